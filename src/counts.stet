@@ -121,9 +121,62 @@ fn sweep(ranges: [Range]) -> List<Step> {
 
 fn top_count(open: [Range]) -> Count? { Count((try open.last()).count) }
 
-// Returns how many steps begin at or before the position.
-fn Counts.steps_up_to(self, position: Size) -> Size {
-  @steps.partition_point(step => step.start <= position)
+// Adds up separate runs. A run that doesn't cover a position says nothing about it.
+pub fn Counts.total(runs: [Counts]) -> Counts {
+  claim every position: Size { is_total(count_at(result.steps, position), runs, position) }
+
+  var total = Counts { steps: [] }
+  for done, run in runs {
+    invariant every position: Size {
+      is_total(count_at(total.steps, position), runs[..done], position)
+    }
+
+    total = total.plus(run)
+  }
+
+  total
+}
+
+spec fn is_total(count: Count?, runs: [Counts], position: Int) -> Bool {
+  (count is none) == (every run in runs { count_at(run.steps, position) is none })
+    and (count else 0) == runs.sum(run => count_at(run.steps, position) else 0)
+}
+
+fn Counts.plus(self, other: Counts) -> Counts {
+  claim every position: Size {
+    is_sum(
+      count_at(result.steps, position),
+      count_at(@steps, position),
+      count_at(other.steps, position),
+    )
+  }
+
+  var steps = List<Step>(), position: Size = 0
+  loop {
+    invariant is_in_order(steps) and every step in steps { step.start <= position }
+    invariant every earlier: Size {
+      if earlier < position {
+        is_sum(count_at(steps, earlier), count_at(@steps, earlier), count_at(other.steps, earlier))
+      }
+    }
+
+    (ours, our_end) = @stretch_at(position)
+    (theirs, their_end) = other.stretch_at(position)
+    steps.push(Step { start: position, count: sum(ours, theirs) })
+    position = earliest(our_end, their_end) else return Counts { steps }
+  }
+}
+
+spec fn is_sum(count: Count?, a: Count?, b: Count?) -> Bool {
+  (count is none) == (a is none and b is none) and (count else 0) == (a else 0) + (b else 0)
+}
+
+fn sum(a: Count?, b: Count?) -> Count? {
+  if a is some(first) and b is some(second) { first + second } else { a else b }
+}
+
+fn earliest(a: Size?, b: Size?) -> Size? {
+  if a is some(first) and b is some(second) { min(first, second) } else { a else b }
 }
 
 // Returns the count at a position, and the first position after it where the count may differ.
@@ -135,6 +188,6 @@ pub fn Counts.stretch_at(self, position: Size) -> (Count?, Size?) {
     }
   }
 
-  passed = @steps_up_to(position)
+  passed = @steps.partition_point(step => step.start <= position)
   (@steps.get(passed - 1)?.count, @steps.get(passed)?.start)
 }

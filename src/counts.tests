@@ -61,3 +61,29 @@ test "a run agrees with the model" (small: List<SmallRange>) {
     expect counts.stretch_at(position).0 == model_count(ranges, position)
   }
 }
+
+test "runs add up, and one that doesn't cover a character says nothing about it" {
+  first = Counts.of_run([range(0, 4, 1), range(1, 3, 0)])
+  second = Counts.of_run([range(2, 7, 2), range(5, 6, 0)])
+  expect picture(Counts.total([first, second]), 8) == "1023202."
+  expect picture(Counts.total([]), 2) == ".."
+}
+
+test "an inner range of one run doesn't override the outer range of another" {
+  runs = [Counts.of_run([range(0, 3, 4)]), Counts.of_run([range(1, 2, 0)])]
+  expect picture(Counts.total(runs), 3) == "444"
+}
+
+test "the largest counts add up exactly" {
+  run = Counts.of_run([range(0, 1, u64.max_value())])
+  expect picture(Counts.total([run, run, run]), 1) == "55340232221128654845"
+}
+
+test "a total agrees with the model" (small: List<List<SmallRange>>) {
+  runs = small.map(each => ranges_of(each))
+  total = Counts.total(runs.map(ranges => Counts.of_run(ranges)))
+  for position in 0..=13 {
+    found = runs.filter_map(ranges => model_count(ranges, position))
+    expect total.stretch_at(position).0 == if found.is_empty() { none } else { some(found.sum()) }
+  }
+}
