@@ -1,0 +1,98 @@
+// The source text as lines, and what the tests reached on each. Code is whatever isn't white space.
+import ./counts { Count, Counts, count_at }
+
+// `start` and `end` are in bytes, and include the line break. A line that has neither missed code
+// nor code that ran is blank, or is outside every range.
+pub data Line { start: Size, end: Size, has_missed: Bool, has_run: Bool }
+
+pub type Listing {
+  pub readonly text: Text,
+  pub readonly counts: Counts,
+  pub readonly lines: List<Line>,
+}
+  // Every byte is on a line.
+  claim @lines.size > 0 and is_unbroken(@lines, @text.size)
+  claim every line in @lines { is_right(line, @text.bytes, @counts) }
+
+spec fn is_unbroken(lines: [Line], end: Int) -> Bool {
+  last = lines.last() else return end == 0
+  lines[0].start == 0
+    and last.end == end
+    and every i in 1..lines.size { lines[i].start == lines[i - 1].end }
+}
+
+// Only a count of 0 is a miss. Text that no range covers has no count.
+spec fn is_right(line: Line, text: [u8], counts: Counts) -> Bool {
+  line.start <= line.end <= text.size
+    and line.has_missed == (any at in line.start..line.end {
+      not text[at].is_space() and count_at(counts.steps, at) == some(0)
+    })
+}
+
+// An empty text has one empty line.
+pub fn Listing.new(take text: Text, take counts: Counts) -> Listing {
+  claim result.text == old text and result.counts.steps == (old counts).steps
+
+  var lines = List<Line>(), start: Size = 0
+  while start < text.size or lines.is_empty() {
+    invariant start <= text.size and is_unbroken(lines, start)
+    invariant every line in lines { is_right(line, text.bytes, counts) }
+
+    end = if text.bytes[start..].find('\n') is some(at) { start + at + 1 } else { text.size }
+    lines.push(measure(text.bytes, counts, start, end))
+    start = end
+  }
+
+  Listing { text, counts, lines }
+}
+
+fn measure(text: [u8], counts: Counts, start: Size, end: Size) -> Line {
+  require start <= end <= text.size
+  claim result.start == start and result.end == end and is_right(result, text, counts)
+
+  var line = Line { start, end: start, has_missed: false, has_run: false }
+  while line.end < end {
+    invariant line.start == start and line.end <= end and is_right(line, text, counts)
+
+    stretch = stretch_from(text, counts, line.end, end)
+    if stretch.is_missed_code() { line.has_missed = true }
+    if stretch.has_code and stretch.count is some(count) and count > 0 { line.has_run = true }
+    line.end = stretch.end
+  }
+
+  line
+}
+
+// A part of a line that has one count.
+pub data Stretch { start: Size, end: Size, count: Count?, has_code: Bool }
+
+pub fn Stretch.is_missed_code(self) -> Bool { @has_code and @count == some(0) }
+
+fn stretch_from(text: [u8], counts: Counts, start: Size, limit: Size) -> Stretch {
+  require start < limit <= text.size
+  claim result.start == start and start < result.end <= limit
+  claim every at in start..result.end { count_at(counts.steps, at) == result.count }
+  claim result.has_code == any at in start..result.end { not text[at].is_space() }
+
+  (count, change) = counts.stretch_at(start)
+  end = min(change else limit, limit)
+  Stretch { start, end, count, has_code: text[start..end].any(byte => not byte.is_space()) }
+}
+
+// Returns the parts of a line from left to right, without the white space at its end.
+pub fn Listing.stretches(self, index: Size) -> List<Stretch> {
+  var stretches = List<Stretch>(), start = @lines[index].start
+  end = start + @line_text(index).size
+  while start < end {
+    stretch = stretch_from(@text.bytes, @counts, start, end)
+    stretches.push(stretch)
+    start = stretch.end
+  }
+
+  stretches
+}
+
+// Returns a line without the white space at its end.
+pub fn Listing.line_text(self, index: Size) -> Str {
+  @text[@lines[index].start..@lines[index].end].trim_end()
+}
