@@ -1,0 +1,110 @@
+// Draws one row of the listing: a gutter with its mark, number and count, and then its text.
+import extra/tui { Frame, Style }
+import ./counts { Count }
+import ./listing { Line, Listing, Stretch }
+import ./theme
+
+const count_width = 4
+const tab_width = 8
+
+fn number_width(listing: Listing) -> Size { "{listing.lines.size}".size }
+
+pub fn gutter_width(listing: Listing) -> Size { number_width(listing) + count_width + 5 }
+
+// Returns a frame of one row, with the text scrolled sideways by `left` columns.
+pub fn line(listing: Listing, index: Size, columns: Size, left: Size, is_selected: Bool) -> Frame {
+  var row = Frame.new((columns, 1))
+  stretches = listing.stretches(index)
+  highest = stretches.filter_map(part => if part.has_code { part.count } else { none }).max()
+  count = if highest is some(times) { short_count(times) } else { "" }
+  gutter(edit row, listing, mark(listing.lines[index]), "{index + 1}", count, is_selected)
+
+  start = gutter_width(listing)
+  row.put_frame(start, 0, code(listing, index, stretches, max(columns - start, 0), left))
+  row
+}
+
+fn mark(line: Line) -> Str {
+  if not line.has_missed { " " } else if line.has_run { "~" } else { "✗" }
+}
+
+fn gutter(
+  edit row: Frame,
+  listing: Listing,
+  mark: Str,
+  number: Str,
+  count: Str,
+  is_selected: Bool,
+) {
+  row.put(0, 0, mark, theme.missed_mark)
+  row.append(
+    " {number.pad_start(number_width(listing))} {count.pad_start(count_width)}",
+    if is_selected { theme.selected } else { theme.quiet },
+  )
+  row.append("│", theme.quiet)
+}
+
+// Rounds a count down to fit the gutter.
+fn short_count(count: Count) -> Text {
+  if count < 10_000 { return "{count}" }
+  var scaled = count
+  for unit in "kMGTPE".chars {
+    scaled /= 1000
+    if scaled < 1000 { return "{scaled}{unit}" }
+  }
+
+  "many"
+}
+
+fn code(listing: Listing, index: Size, stretches: [Stretch], columns: Size, left: Size) -> Frame {
+  var frame = Frame.new((columns, 1)), column: Size = 0
+  var is_missed_to_left = false, is_missed_to_right = false, is_indentation = true
+  right = left + columns
+  for stretch in stretches {
+    // A minified line can be very long, so text that's out of sight isn't measured.
+    if column <= right {
+      var text = listing.text[stretch.start..stretch.end]
+      if is_indentation {
+        column = put(edit frame, text[..text.size - text.trim_start().size], column, left, Style {})
+        text = text.trim_start()
+        is_indentation = text.is_empty()
+      }
+
+      if stretch.is_missed_code() and column < left { is_missed_to_left = true }
+      column = put(edit frame, text, column, left, tint(stretch, listing.lines[index]))
+    }
+
+    if stretch.is_missed_code() and column > right { is_missed_to_right = true }
+  }
+
+  if left > 0 and column > 0 { frame.put(0, 0, "‹", edge_style(is_missed_to_left)) }
+  if column > right {
+    frame.put(columns - 1, 0, "›", edge_style(is_missed_to_right))
+  }
+
+  frame
+}
+
+fn edge_style(hides_missed: Bool) -> Style {
+  if hides_missed { theme.missed } else { theme.quiet }
+}
+
+// The underline shows which part of a line was missed, where there are no colors.
+fn tint(stretch: Stretch, line: Line) -> Style {
+  if stretch.is_missed_code() { return Style { ..theme.missed, underline: line.has_run } }
+  if stretch.count is some(count) and count > 0 { theme.ran } else { Style {} }
+}
+
+// Draws text at a column of its line, and returns the column after it.
+fn put(edit frame: Frame, text: Str, start: Size, left: Size, style: Style) -> Size {
+  var column = start, is_first = true
+  for piece in text.split('\t') {
+    if not is_first { column = (column + 1).round_up(tab_width) }
+    is_first = false
+    end = column + tui.display_width(piece)
+    if end > left { frame.put(column - left, 0, piece, style) }
+    column = end
+  }
+
+  column
+}

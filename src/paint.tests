@@ -1,0 +1,42 @@
+import ./samples { marked }
+
+fn drawn(source: Str, columns: Size = 40, left: Size = 0) -> Frame {
+  line(marked(source), 0, columns, left, false)
+}
+
+fn text_where(frame: Frame, is_wanted: fn(Style) -> Bool) -> Text {
+  frame.runs()[0].filter(run => is_wanted(run.style)).map(run => run.text).join("")
+}
+
+fn red_text(frame: Frame) -> Text {
+  text_where(frame, style => style.background == theme.missed.background)
+}
+
+test "the gutter has a mark, the line's number and its highest count" {
+  expect drawn("a").text().trim_end() == "  1    1│ a"
+  expect drawn("  «a»").text().trim_end() == "✗ 1    0│   a"
+  expect drawn("a «b»").text().trim_end() == "~ 1    1│ a b"
+  expect drawn("‹a›").text().trim_end() == "  1     │ a"
+}
+
+test "just the missed characters are tinted as missed, and those that ran as run" {
+  frame = drawn("«  日本»x‹y›«z»")
+  expect red_text(frame) == "日本z" and text_where(frame, style => style.underline) == "日本z"
+  expect text_where(frame, style => style == theme.ran) == "x"
+}
+
+test "tabs line up across stretches, and control characters are harmless" {
+  expect drawn("ab«c\td»\x1b[2J").text().trim_end() == "~ 1    1│ abc     d?[2J"
+}
+
+test "an edge says whether there's missed code beyond it" {
+  expect drawn("abcdefgh«i»", 15).text().trim_end().ends_with("│ abcd›")
+  expect red_text(drawn("abcdefgh«i»", 15)) == "›"
+  expect red_text(drawn("abcdefghi", 15)) == ""
+  expect red_text(drawn("«a»bcdefghi", 15, 4)) == "‹"
+}
+
+test "a large count is shortened" {
+  counts: List<Count> = [9999, 10_000, 999_999, 1_000_000, i128.max_value()]
+  expect counts.map(count => short_count(count)) == ["9999", "10k", "999k", "1M", "many"]
+}
