@@ -12,6 +12,8 @@ pub type App {
   pub readonly name: Text,
   pub readonly run_count: Size,
   pub readonly listing: Listing,
+  // A message for the reader, which lasts until her next key.
+  pub readonly notice: Text,
   pub readonly cursor: Size = 0,
   // How many columns the text is scrolled sideways.
   pub readonly left: Size = 0,
@@ -19,8 +21,13 @@ pub type App {
   top: Size = 0,
 }
 
-pub fn App.new(take name: Text, run_count: Size, take listing: Listing) -> App {
-  App { name, run_count, listing }
+pub fn App.new(
+  take name: Text,
+  run_count: Size,
+  take listing: Listing,
+  take notice: Text = "",
+) -> App {
+  App { name, run_count, listing, notice }
 }
 
 // The rows that are in the window.
@@ -43,6 +50,7 @@ fn App.row_count(self) -> Size { @listing.lines.size }
 pub fn App.act(edit self, action: Action, window: Window) {
   page = @page(window.rows)
   @top = page.top
+  @notice.clear()
   match action {
     :up => @move_to(@cursor - 1)
     :down => @move_to(@cursor + 1)

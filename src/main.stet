@@ -10,13 +10,19 @@ import ./app { App }
 import ./load
 import ./view
 
-// Shows what the tests missed in a source file. Each COVERAGE file is one run, with a line
-// "START END COUNT" for each range of characters.
-data Options { source: cli.File, coverage: Files }
+// Shows what the tests missed in a source file. A COVERAGE file is JSON from V8, or else one run
+// with a line "START END COUNT" for each range of characters.
+data Options {
+  source: cli.File,
+  coverage: Files,
+  script: Text?,  // add up every V8 script whose path ends in PATH
+}
 
 type Files = List<cli.File> where it.size > 0, "needs at least one file"
 
-Options is cli.Cli { source as "SOURCE", coverage as "COVERAGE" }
+Options is cli.Cli {
+  source as "SOURCE", coverage as "COVERAGE", script as "--script PATH"
+}
 
 // How long the program has to finish after a signal such as SIGTERM.
 const time_to_stop = 5s
@@ -38,7 +44,7 @@ fn run_on_screen(edit app: App) -> ui.Ending {
 
 fn main() -> u8 {
   options = cli.read<Options>("missed") catch e { return cli.report(e) }
-  var app = load.open(options.source, options.coverage) catch e {
+  var app = load.open(options.source, options.coverage, options.script) catch e {
     return io.report(1, "missed: {e}")
   }
 

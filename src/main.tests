@@ -72,3 +72,56 @@ test "it needs a source and some coverage" {
   Env.arguments = ["cart.js"]
   expect main() == 2
 }
+
+// Saves a report from V8 in which each of these scripts ran once.
+fn save_report(name: Str, urls: [Text], length: Int = 13) {
+  range = "\{\"startOffset\":0,\"endOffset\":{length},\"count\":1}"
+  scripts = urls.map(
+    url => "\{\"url\":\"{url}\",\"functions\":[\{\"functionName\":\"\",\"ranges\":[{range}]}]}"
+  )
+  Fs.files[name] = copy "\{\"result\":[{scripts.join(",")}]}".bytes
+}
+
+fn first_screen(arguments: List<Text>) -> Text {
+  Env.arguments = arguments.map(argument => argument)
+  Stdin.after(1s, "q")
+  expect main() == 0
+  Stdout.out.utf8_lossy()
+}
+
+test "V8's runs of the source are added to the others, and a file with none is mentioned" {
+  run_as_written()
+  own = "file://{io.real_path("cart.js")}"
+  save_report("a.json", [own, "file:///other/cart.js", "{own}?again"])
+  save_report("b.json", ["file:///other/cart.js"])
+  screen = first_screen(["cart.js", "one.txt", "a.json", "b.json"])
+  expect screen.contains("0 of 2 measured lines missed · 3 runs")
+  expect screen.contains("No run of this source in 1 file.") and not screen.contains("Using")
+}
+
+test "a script from another folder is used, and named" {
+  run_as_written()
+  save_report("a.json", ["file:///ci/cart.js"])
+  expect first_screen(["cart.js", "a.json"]).contains("Using the runs of /ci/cart.js.")
+}
+
+test "two scripts that could be the source are refused" {
+  save_report("one.txt", ["file:///x/cart.js", "file:///y/cart.js"])
+  expect refusal().contains("choose with --script")
+}
+
+test "--script adds up the scripts that it names" {
+  run_as_written()
+  save_report("a.json", ["file:///x/out/app.js", "file:///y/out/app.js", "file:///x/app.js"])
+  expect first_screen(["cart.js", "a.json", "--script", "out/app.js"]).contains("· 2 runs")
+}
+
+test "reports that never mention the source are refused" {
+  for name in ["one.txt", "two.txt"] { save_report(name, ["file:///x/till.js"]) }
+  expect refusal().contains("no coverage file has a run of")
+}
+
+test "a report from before the source was edited is refused" {
+  save_report("one.txt", ["file:///x/cart.js"], length: 12)
+  expect refusal().contains("the script that ran has length 12, but the source has 13")
+}

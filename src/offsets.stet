@@ -9,7 +9,7 @@ data Mark { offset: Size, byte: Size }
 
 // Converts offsets in one text. A conversion walks forward from the nearest mark.
 pub type Offsets {
-  text: Str,
+  pub readonly text: Str,
   unit: Unit,
   marks: List<Mark>,
   // The length of the text, in the unit.
@@ -48,11 +48,15 @@ pub fn Offsets.new(text: Str, unit: Unit) -> Offsets {
   Offsets { text, unit, marks, length: offset }
 }
 
-// Returns the same range in bytes.
-pub fn Offsets.in_bytes(self, range: Range) -> Range {
+// Returns the same range in bytes. Its offsets count from `origin`.
+pub fn Offsets.in_bytes(self, range: Range, origin: Size = 0) -> Range {
   if range.start > range.end { fail BadRange.backward(range.start, range.end) }
-  if range.end > @length { fail BadRange.past_end(range.end, @length) }
-  Range { start: @byte_at(range.start), end: @byte_at(range.end), count: range.count }
+  if range.end > @length - origin { fail BadRange.past_end(range.end, @length - origin) }
+  Range {
+    start: @byte_at(origin + range.start),
+    end: @byte_at(origin + range.end),
+    count: range.count,
+  }
 }
 
 fn Offsets.byte_at(self, target: Size) -> Size {

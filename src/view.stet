@@ -55,7 +55,8 @@ fn title_bar(edit frame: Frame, app: App) {
 
 fn status_bar(edit frame: Frame, app: App) {
   frame.put(0, 0, " ".repeat(frame.columns), theme.bar)
-  frame.put(1, 0, describe_line(app, app.cursor), theme.bar)
+  text = if app.notice.is_empty() { describe_line(app, app.cursor) } else { app.notice }
+  frame.put(1, 0, text, theme.bar)
 }
 
 // Gives the exact counts of a line's code, from left to right.

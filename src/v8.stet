@@ -1,0 +1,88 @@
+// The coverage that V8 writes, as under Node's NODE_V8_COVERAGE. A file lists every script that a
+// process loaded, so the source's has to be picked out.
+import json { Json }
+import ./counts { Counts, Range }
+import ./offsets { Offsets }
+
+data Report { result: List<Script> }
+pub data Script { url: Text, functions: List<Function> }
+pub data Function { function_name: Text, ranges: List<Block> }
+pub data Block { start_offset: Size, end_offset: Size, count: u64 }
+
+Report is Json
+Script is Json
+Function is Json { casing = :camel }
+Block is Json { casing = :camel }
+
+// Returns the scripts that have the same file name as `path`.
+pub fn read(report: Str, path: Str) -> List<Script> {
+  var scripts = json.decode<Report>(report).result
+  scripts.retain(script => shared_names(script.path(), path) > 0)
+  scripts
+}
+
+// A script is named by a URL, or sometimes by a plain path.
+pub fn Script.path(self) -> Text {
+  (_, some(address)) = @url.cut_text("://") else return @url
+  encoded = address.cut('#').0.cut('?').0
+  encoded.percent_decode() else encoded
+}
+
+// Counts the names that two paths share at their ends.
+fn shared_names(a: Str, b: Str) -> Size {
+  ours = a.split('/').list().reversed()
+  theirs = b.split('/').list().reversed()
+  var shared: Size = 0
+  while shared < min(ours.size, theirs.size) and ours[shared] == theirs[shared] { shared += 1 }
+  shared
+}
+
+// Returns the paths whose ends are most like the source's, since the tests may have run elsewhere.
+pub fn closest_paths(paths: [Text], source: Str) -> List<Text> {
+  best = paths.map(path => shared_names(path, source)).max() else return []
+  Set.of(paths.filter(path => shared_names(path, source) == best)).keys()
+}
+
+// Returns whether the path's last names are those of `ending`.
+pub fn ends_in(path: Str, ending: Str) -> Bool {
+  shared_names(path, ending) == ending.count("/") + 1
+}
+
+pub data OtherText { recorded: Size, actual: Size }
+
+OtherText is Shown {
+  fn text(self) -> LogLine {
+    "the script that ran has length {@recorded}, but the source has {@actual}, so they differ"
+  }
+}
+
+// `offsets` has to count UTF-16 units. V8 lists a function before those inside it, as
+// `Counts.of_run` needs for equal ranges.
+pub fn Script.counts(self, offsets: Offsets) -> Counts {
+  skipped = @skipped_units(offsets)
+  var ranges = List<Range>()
+  for function in @functions {
+    for block in function.ranges {
+      range = Range { start: block.start_offset, end: block.end_offset, count: block.count }
+      ranges.push(offsets.in_bytes(range, skipped))
+    }
+  }
+
+  Counts.of_run(ranges)
+}
+
+// Checks that the script is as long as the source. Node leaves out an ES module's byte-order mark,
+// so the script may begin one unit into the source.
+fn Script.skipped_units(self, offsets: Offsets) -> Size {
+  recorded = @length() else return 0
+  if recorded == offsets.length { return 0 }
+  if recorded == offsets.length - 1 and offsets.text.starts_with("\u{feff}") { return 1 }
+  fail OtherText { recorded, actual: offsets.length }
+}
+
+// The script's top level is a nameless function, which V8 leaves out of a process's later reports.
+fn Script.length(self) -> Size? {
+  first = try @functions.first()
+  whole = try first.ranges.first()
+  if first.function_name.is_empty() and whole.start_offset == 0 { whole.end_offset } else { none }
+}

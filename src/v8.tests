@@ -1,0 +1,61 @@
+const source = "f('😀');g()"
+
+fn counts_of(text: Str, functions: Str) -> Text {
+  [script] = read(`{"result":[{"url":"a.js","functions":[` + functions + "]}]}", "a.js")
+    else panic("no script")
+  run = script.counts(Offsets.new(text, :utf16))
+  var picture = "", byte: Size = 0
+  for char in text.chars {
+    picture.add(if run.stretch_at(byte).0 is some(count) { "{count}" } else { "." })
+    byte += char.utf8_size()
+  }
+
+  picture
+}
+
+fn function(name: Str, start: Int, end: Int, count: Int) -> Text {
+  range = "\{\"startOffset\":{start},\"endOffset\":{end},\"count\":{count}}"
+  "\{\"functionName\":\"{name}\",\"ranges\":[{range}],\"isBlockCoverage\":true}"
+}
+
+test "offsets are in UTF-16 units" {
+  expect counts_of(source, "{function("", 0, 11, 1)},{function("g", 8, 11, 0)}") == "1111111000"
+}
+
+test "a function that fills its file is inside the script" {
+  expect counts_of("abc", "{function("", 0, 3, 1)},{function("f", 0, 3, 0)}") == "000"
+}
+
+test "a report with no top level covers just its functions" {
+  expect counts_of(source, function("f", 0, 1, 2)) == "2........."
+}
+
+test "a byte-order mark may or may not have been counted" {
+  expect counts_of("\u{feff}ab", "{function("", 0, 3, 1)},{function("f", 1, 2, 0)}") == "101"
+  expect counts_of("\u{feff}ab", "{function("", 0, 2, 1)},{function("f", 0, 1, 0)}") == ".01"
+}
+
+test "coverage of a longer or a shorter text is refused" {
+  expect counts_of(source, function("", 0, each(10, 12), 1)) fails OtherText { actual: 11, .. }
+}
+
+test "a range that makes no sense is refused" {
+  expect counts_of(source, function("f", 1, 12, 1)) fails offsets.BadRange.past_end(12, 11)
+  expect counts_of(source, function("f", 1, 2, -1)) fails json.Error { .. }
+}
+
+test "a URL's query and escapes aren't part of its path" {
+  expect Script { url: "file:///my%20app/a.js?v=2#x", functions: [] }.path() == "/my app/a.js"
+  expect Script { url: "/100%25/a.js", functions: [] }.path() == "/100%25/a.js"
+}
+
+test "the closest paths are those that share the most names with the end of the source's" {
+  paths: List<Text> = ["/ci/lib/a.js", "/ci/src/a.js", "/ci/src/a.js"]
+  expect closest_paths(paths, "/app/src/a.js") == ["/ci/src/a.js"]
+  expect closest_paths(paths, "/app/a.js") == ["/ci/lib/a.js", "/ci/src/a.js"]
+}
+
+test "an ending is made of whole names" {
+  expect ends_in("/ci/src/a.js", each("a.js", "src/a.js", "/ci/src/a.js"))
+  expect not ends_in("/ci/src/a.js", each("rc/a.js", "lib/a.js", "/src/a.js"))
+}
