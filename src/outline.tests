@@ -1,0 +1,84 @@
+import ./samples { marked }
+
+// Returns the headings of the line that has HERE on it.
+fn headings_in(source: Str) -> List<Text> {
+  listing = marked(source)
+  line = source.lines().find_where(text => text.contains("HERE")) else panic("no HERE")
+  Outline.new(listing).headings(listing, line).map(index => Text(listing.line_text(index).trim()))
+}
+
+fn attached_in(source: Str) -> List<Text> {
+  listing = marked(source)
+  var found = List<Text>()
+  for index, node in Outline.new(listing).nodes {
+    if node.is_attached { found.push(listing.line_text(index).trim()) }
+  }
+
+  found
+}
+
+test "a line's headings open the blocks around it, and not those that have ended" {
+  expect headings_in("class A:\n  def f():\n    x\n  def g():\n    HERE")
+    == ["class A:", "def g():"]
+  expect headings_in("def f():\n  x\nHERE") == []
+}
+
+test "a tab reaches the next multiple of eight columns" {
+  expect headings_in("a\n    b\n\tc\n        HERE") == ["a", "b"]
+}
+
+test "blank lines and notes at the margin neither open nor end a block" {
+  expect headings_in("f\n  if a\n\n#ifdef X\n// old\n    HERE") == ["f", "if a"]
+  expect headings_in("#id \{\n  HERE") == ["#id \{"]
+  expect Outline.new(marked("a\n\n  b\n\nc")).nodes.map(node => node.body_end) == [3, 2, 3, 4, 5]
+}
+
+test "a branch is shown with the first line of its statement" {
+  expect headings_in("if a\n  x\nelif b\n  y\n\nelse\n  HERE") == ["if a", "else"]
+  expect headings_in("try \{\n  x\n}\ncatch (e) \{\n  HERE") == ["try \{", "catch (e) \{"]
+  expect headings_in("if a\n  x\nelsewhere\n  HERE") == ["elsewhere"]
+}
+
+test "a heading that ends on a later line is shown by its first" {
+  expect headings_in("void f()\n\{\n  HERE") == ["void f()"]
+  expect headings_in("def f(\n  a,\n):\n  HERE") == ["def f("]
+}
+
+test "a brace that begins an item of a list is a heading of its own" {
+  expect headings_in("[\n  \{\n    a\n  },\n  \{\n    HERE") == ["[", "\{"]
+}
+
+test "a case is under its switch, however it's indented" {
+  expect headings_in("switch x \{\ncase 1:\n\ta\ncase 2:\n\tHERE") == ["switch x \{", "case 2:"]
+  expect headings_in("match x:\n  case 1:\n    a\n  case 2:\n    HERE") == ["match x:", "case 2:"]
+}
+
+test "a wrapped condition is part of its statement" {
+  expect attached_in("if (\n  a\n) \{\n  x\n}") == ["a", ") \{", "}"]
+  expect attached_in("if a &&\n\tb ||\n\tc \{\n\tx\n}") == ["b ||", "c \{", "}"]
+  expect attached_in("if (a\n    and b):\n  x") == ["and b):"]
+  expect attached_in("call(\n  a\n)") == [")"]
+}
+
+type Depth = Size where it <= 4
+
+test "blocks agree with a plain reading of the indentation" (depths: List<Depth?>) {
+  listing =
+    marked(depths.map(depth => if depth is some(n) { "{" ".repeat(n)}x\n" } else { "\n" }).join(""))
+  outline = Outline.new(listing)
+  for line, each in depths {
+    depth = each else continue
+    var expected = List<Size>(), limit = depth
+    for earlier in reverse 0..line {
+      if depths[earlier] is some(other) and other < limit {
+        expected.insert(0, earlier)
+        limit = other
+      }
+    }
+
+    expect outline.headings(listing, line) == expected
+    for earlier in 0..line {
+      expect (outline.nodes[earlier].body_end > line) == expected.has(earlier)
+    }
+  }
+}
