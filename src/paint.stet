@@ -2,10 +2,10 @@
 import extra/tui { Frame, Style }
 import ./counts { Count }
 import ./listing { Line, Listing, Stretch }
+import ./outline { tab_width }
 import ./theme
 
 const count_width = 4
-const tab_width = 8
 
 fn number_width(listing: Listing) -> Size { "{listing.lines.size}".size }
 
@@ -21,6 +21,19 @@ pub fn line(listing: Listing, index: Size, columns: Size, left: Size, is_selecte
 
   start = gutter_width(listing)
   row.put_frame(start, 0, code(listing, index, stretches, max(columns - start, 0), left))
+  row
+}
+
+// Draws a line on a background that sets it apart from the text that scrolls below it.
+pub fn pinned_line(listing: Listing, index: Size, columns: Size, left: Size) -> Frame {
+  var row = Frame.new((columns, 1))
+  row.put(0, 0, " ".repeat(columns), theme.pinned)
+  row.put(0, 0, "", theme.pinned)
+  for run in line(listing, index, columns, left, false).runs()[0] {
+    row.append(run.text, theme.on_pinned(run.style))
+  }
+
+  row.put(gutter_width(listing) - 2, 0, "║", theme.pinned)
   row
 }
 

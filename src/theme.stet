@@ -8,3 +8,10 @@ pub const missed_mark = Style { color: :red, bold: true }
 pub const quiet = Style { dim: true }
 pub const selected = Style { reverse: true }
 pub const bar = Style { color: :numbered(255), background: :numbered(238) }
+pub const pinned = Style { color: :numbered(252), background: :numbered(236) }
+
+pub fn on_pinned(style: Style) -> Style {
+  if style.background != :usual { return style }
+  color = if style.color == :usual { pinned.color } else { style.color }
+  Style { ..style, color, background: pinned.background }
+}

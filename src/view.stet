@@ -37,9 +37,18 @@ pub fn show(edit app: App) {
 
 fn source(edit frame: Frame, app: App) {
   page = app.page(frame.rows)
+  for slot, index in page.pins.lines {
+    frame.put_frame(0, slot, paint.pinned_line(app.listing, index, frame.columns, app.left))
+  }
+
+  if page.pins.omitted > 0 and not page.pins.lines.is_empty() {
+    more = " +{page.pins.omitted} more "
+    frame.put(frame.columns - more.size, page.pins.lines.size / 2, more, theme.bar)
+  }
+
   for index in page.top..page.end {
     row = paint.line(app.listing, index, frame.columns, app.left, index == app.cursor)
-    frame.put_frame(0, index - page.top, row)
+    frame.put_frame(0, page.pins.lines.size + index - page.top, row)
   }
 }
 

@@ -54,3 +54,29 @@ test "the text scrolls sideways" {
 }
 
 test "an empty file can be shown" { expect status_after("", "jG ").starts_with("Line 1: blank") }
+
+fn pins_after(source: Str, keys: Str, rows: Int) -> List<Text> {
+  screen_after(source, keys, (58, rows + 2))
+    .filter_map(row => Text((try row.cut_text("║").1).trim().replace("  ", "")))
+}
+
+const nested = "class\n def\n  a\n  b\n  c\n  d\n  e\n  f\n next\n  g\nh\ni\nj\nk\nl\nm\nn"
+
+test "opening lines are pinned once they scroll off, until their blocks end" {
+  expect pins_after(nested, "jjjjj", 6) == []
+  expect pins_after(nested, "jjjjjj", 6) == ["class", "def"]
+  expect code_after(nested, "jjjjjj", 6) == ["  b", "  c", "  d", "  e"]
+  expect pins_after(nested, "j".repeat(12), 6) == ["class"]
+  expect pins_after(nested, "G", 6) == []
+}
+
+test "paging skips no line, though pins take up room" {
+  expect code_after(nested, " ", 6) == ["  e", "  f", " next", "  g"]
+  expect code_after(nested, "  b", 6) == ["  e", "  f", " next", "  g"]
+  expect code_after(nested, " b", 6).last() == some("  d")
+}
+
+test "pins take a third of the window at most, and say how many are left out" {
+  source = "a\n b\n  c\n   d\n    e\n" + "     x\n".repeat(20)
+  expect pins_after(source, "G", 9).map(pin => pin.replace(" ", "")) == ["a", "d+2more", "e"]
+}
