@@ -1,18 +1,26 @@
 // The source text as lines, and what the tests reached on each. Code is whatever isn't white space.
 import ./counts { Count, Counts, count_at }
 
-// `start` and `end` are in bytes, and include the line break. A line that has neither missed code
-// nor code that ran is blank, or is outside every range.
-pub data Line { start: Size, end: Size, has_missed: Bool, has_run: Bool }
+// `start` and `end` are in bytes, and include the line break.
+pub data Line { start: Size, end: Size, has_code: Bool, has_missed: Bool, has_run: Bool }
+
+// Counts lines. One that's partly missed counts as missed, and a blank one isn't counted.
+pub data Tally { missed: Size = 0, ran: Size = 0, unmeasured: Size = 0 }
 
 pub type Listing {
   pub readonly text: Text,
   pub readonly counts: Counts,
   pub readonly lines: List<Line>,
+  // The tally of the lines before each line, and lastly of them all.
+  totals: List<Tally>,
 }
   // Every byte is on a line.
   claim @lines.size > 0 and is_unbroken(@lines, @text.size)
   claim every line in @lines { is_right(line, @text.bytes, @counts) }
+  claim @totals.size == @lines.size + 1
+  claim every at, total in @totals { total.missed == missed_among(@lines[..at]) }
+
+pub spec fn missed_among(lines: [Line]) -> Int { lines.count(line => line.has_missed) }
 
 spec fn is_unbroken(lines: [Line], end: Int) -> Bool {
   last = lines.last() else return end == 0
@@ -43,18 +51,54 @@ pub fn Listing.new(take text: Text, take counts: Counts) -> Listing {
     start = end
   }
 
-  Listing { text, counts, lines }
+  Listing { text, counts, totals: running_totals(lines), lines }
+}
+
+fn running_totals(lines: [Line]) -> List<Tally> {
+  claim result.size == lines.size + 1
+  claim every at, total in result { total.missed == missed_among(lines[..at]) }
+
+  var tally = Tally {}, totals: List<Tally> = [Tally {}]
+  for done, line in lines {
+    invariant totals.size == done + 1 and tally.missed == missed_among(lines[..done])
+    invariant every at, total in totals { total.missed == missed_among(lines[..at]) }
+
+    if line.has_missed {
+      tally.missed += 1
+    } else if line.has_run {
+      tally.ran += 1
+    } else if line.has_code {
+      tally.unmeasured += 1
+    }
+
+    totals.push(tally)
+  }
+
+  totals
+}
+
+pub fn Listing.tally(self, start: Size, end: Size) -> Tally {
+  require start <= end <= @lines.size
+  claim result.missed == missed_among(@lines[start..end])
+
+  (before, after) = (@totals[start], @totals[end])
+  Tally {
+    missed: after.missed - before.missed,
+    ran: after.ran - before.ran,
+    unmeasured: after.unmeasured - before.unmeasured,
+  }
 }
 
 fn measure(text: [u8], counts: Counts, start: Size, end: Size) -> Line {
   require start <= end <= text.size
   claim result.start == start and result.end == end and is_right(result, text, counts)
 
-  var line = Line { start, end: start, has_missed: false, has_run: false }
+  var line = Line { start, end: start, has_code: false, has_missed: false, has_run: false }
   while line.end < end {
     invariant line.start == start and line.end <= end and is_right(line, text, counts)
 
     stretch = stretch_from(text, counts, line.end, end)
+    if stretch.has_code { line.has_code = true }
     if stretch.is_missed_code() { line.has_missed = true }
     if stretch.has_code and stretch.count is some(count) and count > 0 { line.has_run = true }
     line.end = stretch.end

@@ -33,3 +33,9 @@ test "a line's stretches stop before its line break" {
   parts = listing.stretches(1).map(part => (listing.text[part.start..part.end], part.count))
   expect parts == [(" ", some(1)), ("é", some(0)), ("b", none), ("c", some(1))]
 }
+
+test "a tally counts a partly missed line as missed, and leaves out blank ones" {
+  listing = marked("a\nb «c»\n«d»\n\n‹e›\nf")
+  expect listing.tally(0, 6) == Tally { missed: 2, ran: 2, unmeasured: 1 }
+  expect listing.tally(2, 4) == Tally { missed: 1 }
+}

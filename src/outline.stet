@@ -6,8 +6,10 @@ pub const tab_width = 8
 
 // Where one line stands in the outline.
 pub data Node {
+  // The line that opens the block around this one.
+  parent: Size?,
   // The line that this one is understood by: the earlier part of its statement, such as the `if` of
-  // an `else`, or otherwise the line that opens the block around it.
+  // an `else`, or otherwise its parent.
   heading: Size?,
   // Whether it's part of its heading's statement, and not of a body.
   is_attached: Bool,
@@ -80,7 +82,8 @@ pub fn Outline.new(listing: Listing) -> Outline {
 
     previous = path.last()
     sibling = climb(edit path, indents, indents[index])
-    var node = Node { heading: path.last(), is_attached: false, body_end: ends[index] }
+    parent = path.last()
+    var node = Node { parent, heading: parent, is_attached: false, body_end: ends[index] }
     if role is :filler {
       if sibling is some(line) { path.push(line) }
     } else {

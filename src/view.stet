@@ -53,9 +53,9 @@ fn source(edit frame: Frame, app: App) {
 }
 
 fn title_bar(edit frame: Frame, app: App) {
-  missed = app.listing.lines.count(line => line.has_missed)
-  measured = app.listing.lines.count(line => line.has_missed or line.has_run)
-  summary = "{missed.with_commas()} of {measured.with_commas()} measured lines missed · {app.run_count.with_noun("run", "runs")}"
+  tally = app.listing.tally(0, app.listing.lines.size)
+  measured = tally.missed + tally.ran
+  summary = "{tally.missed.with_commas()} of {measured.with_commas()} measured lines missed · {app.run_count.with_noun("run", "runs")}"
   name = unicode.truncate_start(app.name, max(frame.columns - summary.char_count() - 4, 12))
   frame.put(0, 0, " ".repeat(frame.columns), theme.bar)
   frame.put(1, 0, name, Style { ..theme.bar, bold: true })
