@@ -21,3 +21,32 @@ pub fn marked(source: Str) -> Listing {
 
   Listing.new(text, Counts.of_run(ranges))
 }
+
+// A line of a generated source, which may be nonsense in any language.
+pub data SampleLine { depth: Depth, word: Word, reach: Reach }
+
+pub type Depth = Size where it <= 3
+
+pub table Word | code: Str {
+  plain        | "x"
+  blank        | ""
+  opener       | "if a \{"
+  wrapped      | "b &&"
+  otherwise    | "else"
+  brace        | "\{"
+  resumed      | ") \{"
+  closer       | "}"
+  label        | "case 1:"
+}
+
+pub table Reach | before: Str | after: Str {
+  ran           | ""          | ""
+  missed        | "«"         | "»"
+  unmeasured    | "‹"         | "›"
+}
+
+pub fn source_of(lines: [SampleLine]) -> Text {
+  lines
+    .map(line => "{line.reach.before}{" ".repeat(line.depth)}{line.word.code}{line.reach.after}\n")
+    .join("")
+}
