@@ -1,11 +1,24 @@
 // What the reader is looking at, and how she moves about. This module draws nothing.
+import ./folds { Row }
 import ./listing { Listing }
 import ./outline { Outline }
+import ./zoom { Zoom, shown_lines }
 
 // The room that there is for source text.
 pub data Window { columns: Size, rows: Size }
 
-pub type Action = up | down | page_up | page_down | first | last | left | right
+pub type Action =
+  | up
+  | down
+  | page_up
+  | page_down
+  | first
+  | last
+  | left
+  | right
+  | zoom_in
+  | zoom_out
+  | toggle_fold
 
 const sideways_step = 8
 
@@ -16,10 +29,15 @@ pub type App {
   outline: Outline,
   // A message for the reader, which lasts until her next key.
   pub readonly notice: Text,
-  pub readonly cursor: Size = 0,
+  pub readonly zoom: Zoom = :whole,
+  // For each line, whether it's outside every fold.
+  is_shown: List<Bool>,
+  pub readonly rows: List<Row>,
+  // The cursor is on a line, which may be in a fold, so that zooming back in returns to that line.
+  line: Size = 0,
   // How many columns the text is scrolled sideways.
   pub readonly left: Size = 0,
-  // Where the window was last scrolled to. It may have been resized since, so use `page`.
+  // The row that the window was last scrolled to. It may have been resized since, so use `page`.
   top: Size = 0,
 }
 
@@ -29,8 +47,14 @@ pub fn App.new(
   take listing: Listing,
   take notice: Text = "",
 ) -> App {
-  App { name, run_count, outline: Outline.new(listing), listing, notice }
+  outline = Outline.new(listing)
+  is_shown = shown_lines(listing, outline, :whole)
+  rows = folds.rows_of(listing, outline, is_shown)
+  App { name, run_count, listing, outline, notice, is_shown, rows }
 }
+
+// Returns the row that the cursor is on.
+pub fn App.cursor(self) -> Size { @rows.partition_point(row => row.end <= @line) }
 
 // What's in the window: the pinned lines, and below them the rows from `top` up to `end`.
 pub data Page { pins: Pins, top: Size, end: Size }
@@ -40,8 +64,8 @@ pub data Pins { lines: List<Size>, omitted: Size }
 
 // Scrolls as little as it takes to keep the cursor in sight and the window full.
 pub fn App.page(self, height: Size) -> Page {
-  var top = @top_to_show(@cursor, @top, height)
-  while top > 0 and @page_from(top - 1, height).end == @row_count() { top -= 1 }
+  var top = @top_to_show(@cursor(), @top, height)
+  while top > 0 and @page_from(top - 1, height).end == @rows.size { top -= 1 }
   @page_from(top, height)
 }
 
@@ -53,8 +77,8 @@ fn App.top_to_show(self, row: Size, from: Size, height: Size) -> Size {
 }
 
 fn App.page_from(self, top: Size, height: Size) -> Page {
-  pins = fit(@outline.headings(@listing, top), height / 3)
-  Page { pins, top, end: min(top + height - pins.lines.size, @row_count()) }
+  pins = fit(@outline.headings(@listing, @rows[top].start), height / 3)
+  Page { pins, top, end: min(top + height - pins.lines.size, @rows.size) }
 }
 
 // The outermost headings say where this is in the file, and the innermost say when it runs.
@@ -64,27 +88,67 @@ fn fit(take lines: List<Size>, room: Size) -> Pins {
   Pins { lines, omitted }
 }
 
-fn App.row_count(self) -> Size { @listing.lines.size }
-
 pub fn App.act(edit self, action: Action, window: Window) {
   page = @page(window.rows)
   @top = page.top
   @notice.clear()
-  last = @row_count() - 1
+  last = @rows.size - 1
   match action {
-    :up => @cursor = max(@cursor - 1, 0)
-    :down => @cursor = min(@cursor + 1, last)
+    :up => @move_to(max(@cursor() - 1, 0))
+    :down => @move_to(min(@cursor() + 1, last))
     :page_up if page.top > 0 => @scroll_to(@top_to_show(page.top - 1, 0, window.rows), window)
     :page_down if page.end <= last => @scroll_to(page.end, window)
-    :first | :page_up => @cursor = 0
-    :last | :page_down => @cursor = last
+    :first | :page_up => @move_to(0)
+    :last | :page_down => @move_to(last)
     :left => @left = max(@left - sideways_step, 0)
     :right => @left += sideways_step
+    :zoom_in => @set_zoom(Zoom.all.get(Int(@zoom) - 1) else @zoom)
+    :zoom_out => @set_zoom(Zoom.all.get(Int(@zoom) + 1) else @zoom)
+    :toggle_fold => @toggle_fold()
   }
 }
 
+fn App.move_to(edit self, row: Size) { @line = @rows[row].start }
+
 // The cursor keeps its place in the window, as far as the new page allows.
 fn App.scroll_to(edit self, top: Size, window: Window) {
-  @cursor = max(min(top + @cursor - @top, @page_from(top, window.rows).end - 1), top)
+  @move_to(max(min(top + @cursor() - @top, @page_from(top, window.rows).end - 1), top))
   @top = top
+}
+
+// This forgets the folds that were opened or closed by hand.
+fn App.set_zoom(edit self, zoom: Zoom) {
+  @zoom = zoom
+  @is_shown = shown_lines(@listing, @outline, zoom)
+  @refold(@cursor() - @top)
+}
+
+// Opens the fold that's at the cursor or that its line heads. Otherwise it folds the block that the
+// line opens, or else the one that it's in.
+fn App.toggle_fold(edit self) {
+  cursor = @cursor()
+  row = @rows[cursor]
+  node = @outline.nodes[row.start]
+  if row.fold is not none {
+    @set_shown(row.start, row.end, true)
+  } else if node.body_end > row.end {
+    is_folded = not @is_shown[row.end..node.body_end].has(true)
+    @set_shown(row.end, node.body_end, is_folded)
+  } else if node.parent is some(parent) {
+    @set_shown(parent + 1, @outline.nodes[parent].body_end, false)
+  } else {
+    @notice = "This line isn't in a block."
+  }
+
+  @refold(cursor - @top)
+}
+
+fn App.set_shown(edit self, start: Size, end: Size, is_shown: Bool) {
+  @is_shown[start..end].fill(is_shown)
+}
+
+// Makes the rows again, and scrolls so that this many are above the cursor.
+fn App.refold(edit self, rows_above: Size) {
+  @rows = folds.rows_of(@listing, @outline, @is_shown)
+  @top = max(@cursor() - rows_above, 0)
 }

@@ -55,7 +55,7 @@ const word_bytes = ascii_set_where(byte => byte.is_letter() or byte.is_digit() o
 
 fn first_word(code: Str) -> Str { code[..code.skip(0, word_bytes)] }
 
-fn indentation(line: Str) -> Size {
+pub fn indentation(line: Str) -> Size {
   var columns: Size = 0
   for byte in line.bytes {
     match byte {

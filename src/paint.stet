@@ -1,8 +1,9 @@
 // Draws one row of the listing: a gutter with its mark, number and count, and then its text.
 import extra/tui { Frame, Style }
 import ./counts { Count }
-import ./listing { Line, Listing, Stretch }
-import ./outline { tab_width }
+import ./folds { Row }
+import ./listing { Line, Listing, Stretch, Tally }
+import ./outline { indentation, tab_width }
 import ./theme
 
 const count_width = 4
@@ -34,6 +35,26 @@ pub fn pinned_line(listing: Listing, index: Size, columns: Size, left: Size) -> 
   }
 
   row.put(gutter_width(listing) - 2, 0, "║", theme.pinned)
+  row
+}
+
+// A fold's label doesn't scroll sideways, and gives up its indentation if it needs the room.
+pub fn fold(
+  listing: Listing,
+  folded: Row,
+  tally: Tally,
+  columns: Size,
+  is_selected: Bool,
+) -> Frame {
+  var row = Frame.new((columns, 1))
+  gutter(edit row, listing, if tally.missed > 0 { "✗" } else { " " }, "⋮", "", is_selected)
+
+  label = "⋯ {folds.label(folded, tally)}"
+  first_code = listing.lines[folded.start..folded.end].find_where(line => line.has_code) else 0
+  indent = indentation(listing.line_text(folded.start + first_code))
+  start = gutter_width(listing)
+  column = max(min(start + indent, columns - label.char_count()), start)
+  row.put(column, 0, label, if tally.missed > 0 { theme.missed } else { theme.fold })
   row
 }
 

@@ -5,6 +5,7 @@ import extra/tui { Style }
 pub const ran = Style { color: :green }
 pub const missed = Style { color: :numbered(224), background: :numbered(88), bold: true }
 pub const missed_mark = Style { color: :red, bold: true }
+pub const fold = Style { color: :cyan, italic: true }
 pub const quiet = Style { dim: true }
 pub const selected = Style { reverse: true }
 pub const bar = Style { color: :numbered(255), background: :numbered(238) }

@@ -3,6 +3,7 @@ import unicode
 import extra/term_ui as ui
 import extra/tui { Frame, Style }
 import ./app { Action, App, Window }
+import ./folds
 import ./paint
 import ./theme
 
@@ -15,6 +16,9 @@ table action_for(key: tui.Key) -> Action? {
   :end or :char('G')       => :last
   :left or :char('h')      => :left
   :right or :char('l')     => :right
+  :char('+') or :char('=') => :zoom_in
+  :char('-')               => :zoom_out
+  :enter                   => :toggle_fold
   else                     => none
 }
 
@@ -47,8 +51,15 @@ fn source(edit frame: Frame, app: App) {
   }
 
   for index in page.top..page.end {
-    row = paint.line(app.listing, index, frame.columns, app.left, index == app.cursor)
-    frame.put_frame(0, page.pins.lines.size + index - page.top, row)
+    row = app.rows[index]
+    is_selected = index == app.cursor()
+    drawn = if row.fold is some(tally) {
+      paint.fold(app.listing, row, tally, frame.columns, is_selected)
+    } else {
+      paint.line(app.listing, row.start, frame.columns, app.left, is_selected)
+    }
+
+    frame.put_frame(0, page.pins.lines.size + index - page.top, drawn)
   }
 }
 
@@ -64,8 +75,19 @@ fn title_bar(edit frame: Frame, app: App) {
 
 fn status_bar(edit frame: Frame, app: App) {
   frame.put(0, 0, " ".repeat(frame.columns), theme.bar)
-  text = if app.notice.is_empty() { describe_line(app, app.cursor) } else { app.notice }
+  text = if app.notice.is_empty() { describe_cursor(app) } else { app.notice }
   frame.put(1, 0, text, theme.bar)
+
+  // The zoom is only named if there's room.
+  hint = "{app.zoom.title} (-/+) "
+  column = frame.columns - hint.char_count()
+  if column > tui.display_width(text) + 2 { frame.put(column, 0, hint, theme.bar) }
+}
+
+fn describe_cursor(app: App) -> Text {
+  row = app.rows[app.cursor()]
+  tally = row.fold else return describe_line(app, row.start)
+  "Lines {row.start + 1}–{row.end}: {folds.label(row, tally)}"
 }
 
 // Gives the exact counts of a line's code, from left to right.

@@ -29,7 +29,7 @@ test "the screen has a summary, the source, and the counts of the cursor's line"
     "✗ 2    0│ d",
     "  3     │ e",
     "  4    1│ f",
-    " Line 1: ran 1×, missed, not measured",
+    " Line 1: ran 1×, missed, not measured    every line (-/+)",
   ]
 }
 
@@ -79,4 +79,32 @@ test "paging skips no line, though pins take up room" {
 test "pins take a third of the window at most, and say how many are left out" {
   source = "a\n b\n  c\n   d\n    e\n" + "     x\n".repeat(20)
   expect pins_after(source, "G", 9).map(pin => pin.replace(" ", "")) == ["a", "d+2more", "e"]
+}
+
+const two_functions = "f\n  a\n  b\ng\n  c\n  if x\n    «d»\n    «e»"
+
+test "- zooms out a level at a time, and + zooms back in" {
+  expect code_after(two_functions, "-", 9)
+    == ["f", "  ⋯ 2 lines, none missed", "g", "  c", "  if x", "    d", "    e"]
+  expect code_after(two_functions, "--", 9)
+    == ["⋯ 3 lines, none missed", "g", "  ⋯ 1 line, none missed", "  if x", "    d", "    e"]
+  expect code_after(two_functions, "-----", 9).last() == some("    ⋯ 2 missed in 2 lines")
+  expect code_after(two_functions, "-----+++", 9) == code_after(two_functions, "", 9)
+}
+
+test "the cursor comes back to its line after zooming out and in" {
+  expect status_after(two_functions, "jj--").starts_with("Lines 1–3: 3 lines, none missed")
+  expect status_after(two_functions, "jj--++").starts_with("Line 3:")
+}
+
+test "Enter folds the block that a line opens or is in, and opens it again" {
+  expect code_after(two_functions, each("jjj\r", "jjjj\r"), 9)
+    == ["f", "  a", "  b", "g", "  ⋯ 2 missed in 4 lines"]
+  expect code_after(two_functions, each("jjj\r\r", "jjjj\r\r", "-\r"), 9).size == 8
+  expect status_after(letters, "\r").starts_with("This line isn't in a block.")
+}
+
+test "a fold says that it hides missed code, however narrow or far scrolled the window is" {
+  expect screen_after("f\n                «a»", "\rlll", (20, 4))[2] == "✗ ⋮     │ ⋯ 1 missed"
+  expect screen_after("f\n «a»", "\r", (1, 4))[2] == "✗"
 }
