@@ -2,10 +2,14 @@
 import unicode
 import extra/term_ui as ui
 import extra/tui { Frame, Style }
-import ./app { Action, App, Window }
+import ./app { Action, App, Page, Window }
 import ./folds
+import ./overview
 import ./paint
 import ./theme
+
+// A narrower screen has no overview.
+const min_columns_for_overview = 60
 
 table action_for(key: tui.Key) -> Action? {
   :up or :char('k')        => :up
@@ -25,22 +29,41 @@ table action_for(key: tui.Key) -> Action? {
 pub fn show(edit app: App) {
   ui.canvas(height: :fixed(1), (edit frame) => title_bar(edit frame, app))
   ui.with_size((columns, rows) => {
-    window = Window { columns: max(columns - paint.gutter_width(app.listing), 0), rows }
+    window = Window {
+      columns: max(source_width(columns) - paint.gutter_width(app.listing), 0),
+      rows,
+    }
+
     ui.on_event(event => {
       :key(key, :plain) = event else return false
       app.act(action_for(key) else return false, window)
       true
     })
 
-    ui.canvas((edit frame) => source(edit frame, app))
+    ui.canvas((edit frame) => body(edit frame, app))
   })
 
   ui.canvas(height: :fixed(1), (edit frame) => status_bar(edit frame, app))
   if ui.is_pressed(:char('q')) { ui.quit() }
 }
 
-fn source(edit frame: Frame, app: App) {
+fn source_width(columns: Size) -> Size {
+  if columns >= min_columns_for_overview { columns - overview.width } else { columns }
+}
+
+fn body(edit frame: Frame, app: App) {
+  if frame.rows == 0 { return }
   page = app.page(frame.rows)
+  var text = Frame.new((source_width(frame.columns), frame.rows))
+  source(edit text, app, page)
+  frame.put_frame(0, 0, text)
+
+  var miniature = Frame.new((frame.columns - text.columns, frame.rows))
+  overview.draw(edit miniature, app.listing, app.rows[page.top].start, app.rows[page.end - 1].end)
+  frame.put_frame(text.columns, 0, miniature)
+}
+
+fn source(edit frame: Frame, app: App, page: Page) {
   for slot, index in page.pins.lines {
     frame.put_frame(0, slot, paint.pinned_line(app.listing, index, frame.columns, app.left))
   }

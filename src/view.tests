@@ -108,3 +108,14 @@ test "a fold says that it hides missed code, however narrow or far scrolled the 
   expect screen_after("f\n                «a»", "\rlll", (20, 4))[2] == "✗ ⋮     │ ⋯ 1 missed"
   expect screen_after("f\n «a»", "\r", (1, 4))[2] == "✗"
 }
+
+test "a wide screen has an overview, which marks all the lines behind a fold as in the window" {
+  source = "a\n".repeat(99) + "«b»"
+  expect screen_after(source, "", (60, 6))[1..5].map(row => row.contains("┃"))
+    == [true, false, false, false]
+  expect screen_after(source, "--", (60, 6))[1..5].all(row => row.contains("┃"))
+}
+
+test "any text can be drawn at any size" (source: Text, columns: u8, rows: u8, zooms: u8) {
+  _ = frame_after(source, "{"-".repeat(zooms % 4)}l\r ", (Int(columns), Int(rows % 40)))
+}
