@@ -1,6 +1,7 @@
 // What the reader is looking at, and how she moves about. This module draws nothing.
 import ./folds { Row }
 import ./listing { Listing }
+import ./misses
 import ./outline { Outline }
 import ./zoom { Zoom, shown_lines }
 
@@ -19,6 +20,8 @@ pub type Action =
   | zoom_in
   | zoom_out
   | toggle_fold
+  | next_miss
+  | previous_miss
 
 const sideways_step = 8
 
@@ -105,6 +108,8 @@ pub fn App.act(edit self, action: Action, window: Window) {
     :zoom_in => @set_zoom(Zoom.all.get(Int(@zoom) - 1) else @zoom)
     :zoom_out => @set_zoom(Zoom.all.get(Int(@zoom) + 1) else @zoom)
     :toggle_fold => @toggle_fold()
+    :next_miss => @next_miss(window)
+    :previous_miss => @previous_miss(window)
   }
 }
 
@@ -114,6 +119,45 @@ fn App.move_to(edit self, row: Size) { @line = @rows[row].start }
 fn App.scroll_to(edit self, top: Size, window: Window) {
   @move_to(max(min(top + @cursor() - @top, @page_from(top, window.rows).end - 1), top))
   @top = top
+}
+
+// A long line may have more missed code beyond the window's edge, and that comes first.
+fn App.next_miss(edit self, window: Window) {
+  edge = @left + max(window.columns - 1, 1)
+  if @missed_columns().first_where(each => each >= edge) is some(column) {
+    return @scroll_sideways_to(column, window)
+  }
+
+  row = misses.next_passage(@listing, @rows, @cursor())
+    else return @notice.add("No more missed code below.")
+  @jump_to(row, window)
+}
+
+fn App.previous_miss(edit self, window: Window) {
+  if @missed_columns().last_where(each => each < @left) is some(column) {
+    return @scroll_sideways_to(column, window)
+  }
+
+  row = misses.previous_passage(@listing, @rows, @cursor())
+    else return @notice.add("No more missed code above.")
+  @jump_to(row, window)
+}
+
+fn App.missed_columns(self) -> List<Size> { misses.columns(@listing, @rows[@cursor()]) }
+
+// This leaves some of what leads up to the row in sight, and more room for what follows.
+fn App.jump_to(edit self, row: Size, window: Window) {
+  @move_to(row)
+  @top = max(row - window.rows / 4, 0)
+  if @missed_columns().first() is some(column) { @scroll_sideways_to(column, window) }
+}
+
+fn App.scroll_sideways_to(edit self, column: Size, window: Window) {
+  @left = if column < window.columns - sideways_step {
+    0
+  } else {
+    max(column - window.columns / 3, 0)
+  }
 }
 
 // This forgets the folds that were opened or closed by hand.

@@ -22,6 +22,8 @@ table action_for(key: tui.Key) -> Action? {
   :right or :char('l')     => :right
   :char('+') or :char('=') => :zoom_in
   :char('-')               => :zoom_out
+  :char('n')               => :next_miss
+  :char('N') or :char('p') => :previous_miss
   :enter                   => :toggle_fold
   else                     => none
 }

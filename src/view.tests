@@ -119,3 +119,23 @@ test "a wide screen has an overview, which marks all the lines behind a fold as 
 test "any text can be drawn at any size" (source: Text, columns: u8, rows: u8, zooms: u8) {
   _ = frame_after(source, "{"-".repeat(zooms % 4)}l\r ", (Int(columns), Int(rows % 40)))
 }
+
+test "n and N step through the passages of missed code, and say when there are no more" {
+  source = "a\n«b\n\nc»\nd\n‹e›\nf «g»\nh"
+  expect status_after(source, "n").starts_with("Line 2:")
+  expect status_after(source, each("nn", "GN", "nnnjp")).starts_with("Line 7:")
+  expect status_after(source, "nnN").starts_with("Line 2:")
+  expect status_after(source, "nnn").starts_with("No more missed code below.")
+  expect status_after(source, "nN").starts_with("No more missed code above.")
+}
+
+test "n stops at a fold that hides missed code" {
+  expect status_after(two_functions, "jjj\rgn").starts_with("Lines 5–8: 2 missed")
+}
+
+test "n and N scroll along a long line to its missed code" {
+  source = "a\n{"-".repeat(100)}«first»{"-".repeat(100)}«second»\nb\n«last»"
+  expect code_after(source, each("n", "nnN")).any(row => row.contains("first"))
+  expect code_after(source, "nn").any(row => row.contains("second"))
+  expect code_after(source, "nnn").has("last")
+}

@@ -1,0 +1,53 @@
+// Finds the places that the reader steps through when she asks for the next missed code.
+import extra/tui
+import ./folds { Row }
+import ./listing { Listing }
+import ./outline { tab_width }
+
+fn has_missed(listing: Listing, row: Row) -> Bool { listing.tally(row.start, row.end).missed > 0 }
+
+// Missed rows make one passage if there's nothing but blank lines between them.
+fn begins_passage(listing: Listing, rows: [Row], index: Size) -> Bool {
+  if not has_missed(listing, rows[index]) { return false }
+  before =
+    rows[..index].last_where(row => row.fold is not none or listing.lines[row.start].has_code)
+  before is not some(row) or not has_missed(listing, row)
+}
+
+pub fn next_passage(listing: Listing, rows: [Row], from: Size) -> Size? {
+  for index in from + 1..rows.size {
+    if begins_passage(listing, rows, index) { return index }
+  }
+
+  none
+}
+
+pub fn previous_passage(listing: Listing, rows: [Row], from: Size) -> Size? {
+  for index in reverse 0..from {
+    if begins_passage(listing, rows, index) { return index }
+  }
+
+  none
+}
+
+// Returns the columns at which missed code begins on a row, from left to right.
+pub fn columns(listing: Listing, row: Row) -> List<Size> {
+  if row.fold is not none { return [] }
+  var found = List<Size>(), column: Size = 0, is_in_miss = false
+  for stretch in listing.stretches(row.start) {
+    text = listing.text[stretch.start..stretch.end]
+    if stretch.is_missed_code() and not is_in_miss {
+      found.push(column_after(text[..text.size - text.trim_start().size], column))
+    }
+
+    if stretch.has_code { is_in_miss = stretch.is_missed_code() }
+    column = column_after(text, column)
+  }
+
+  found
+}
+
+fn column_after(text: Str, start: Size) -> Size {
+  (head, some(tail)) = text.cut('\t') else return start + tui.display_width(text)
+  (start + tui.display_width(head) + 1).round_up(tab_width) + tui.display_width(tail)
+}
