@@ -42,6 +42,7 @@ pub type App {
   pub readonly left: Size = 0,
   // The row that the window was last scrolled to. It may have been resized since, so use `page`.
   top: Size = 0,
+  pub shows_help: Bool = false,
 }
 
 pub fn App.new(

@@ -4,6 +4,7 @@ import extra/term_ui as ui
 import extra/tui { Frame, Style }
 import ./app { Action, App, Page, Window }
 import ./folds
+import ./help
 import ./overview
 import ./paint
 import ./theme
@@ -47,6 +48,8 @@ pub fn show(edit app: App) {
 
   ui.canvas(height: :fixed(1), (edit frame) => status_bar(edit frame, app))
   if ui.is_pressed(:char('q')) { ui.quit() }
+  if ui.is_pressed(:char('?')) { app.shows_help = true }
+  if app.shows_help { app.shows_help = help.show() }
 }
 
 fn source_width(columns: Size) -> Size {
@@ -103,10 +106,12 @@ fn status_bar(edit frame: Frame, app: App) {
   text = if app.notice.is_empty() { describe_cursor(app) } else { app.notice }
   frame.put(1, 0, text, theme.bar)
 
-  // The zoom is only named if there's room.
-  hint = "{app.zoom.title} (-/+) "
-  column = frame.columns - hint.char_count()
-  if column > tui.display_width(text) + 2 { frame.put(column, 0, hint, theme.bar) }
+  // The longest hint that fits is shown.
+  zoom = "{app.zoom.title} (-/+)"
+  for hint in ["{zoom} · n next miss · ? help ", "{zoom} · ? help ", "? help "] {
+    column = frame.columns - hint.char_count()
+    if column > tui.display_width(text) + 2 { return frame.put(column, 0, hint, theme.bar) }
+  }
 }
 
 fn describe_cursor(app: App) -> Text {

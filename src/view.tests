@@ -29,7 +29,7 @@ test "the screen has a summary, the source, and the counts of the cursor's line"
     "✗ 2    0│ d",
     "  3     │ e",
     "  4    1│ f",
-    " Line 1: ran 1×, missed, not measured    every line (-/+)",
+    " Line 1: ran 1×, missed, not measured              ? help",
   ]
 }
 
@@ -138,4 +138,15 @@ test "n and N scroll along a long line to its missed code" {
   expect code_after(source, each("n", "nnN")).any(row => row.contains("first"))
   expect code_after(source, "nn").any(row => row.contains("second"))
   expect code_after(source, "nnn").has("last")
+}
+
+test "the status bar names the zoom" {
+  expect status_after(letters, "").contains("every line")
+  expect status_after(two_functions, "-").contains("tested blocks folded")
+}
+
+test "? shows the keys, until any key closes it without doing anything else" {
+  expect frame_after(letters, "?", (80, 24)).text().contains("zoom out or in")
+  expect screen_after(letters, each("?j", "??", "?q"), (80, 24))
+    == screen_after(letters, "", (80, 24))
 }
