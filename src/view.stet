@@ -117,7 +117,13 @@ fn status_bar(edit frame: Frame, app: App) {
 fn describe_cursor(app: App) -> Text {
   row = app.rows[app.cursor()]
   tally = row.fold else return describe_line(app, row.start)
-  "Lines {row.start + 1}–{row.end}: {folds.label(row, tally)}"
+  place = if row.end == row.start + 1 {
+    "Line {row.end}"
+  } else {
+    "Lines {row.start + 1}–{row.end}"
+  }
+
+  "{place}: {folds.label(row, tally)}"
 }
 
 // Gives the exact counts of a line's code, from left to right.

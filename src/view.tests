@@ -94,6 +94,7 @@ test "- zooms out a level at a time, and + zooms back in" {
 
 test "the cursor comes back to its line after zooming out and in" {
   expect status_after(two_functions, "jj--").starts_with("Lines 1–3: 3 lines, none missed")
+  expect status_after(two_functions, "jjjj--").starts_with("Line 5: 1 line, none missed")
   expect status_after(two_functions, "jj--++").starts_with("Line 3:")
 }
 

@@ -56,11 +56,12 @@ spec fn only_adds(after: [Bool], before: [Bool]) -> Bool {
 
 type BlockKind = tested | untested
 
-// A block that no range covers is of neither kind.
+// A block that no range covers is of neither kind. Nor is one missed line, since a fold would take
+// as much room and say less.
 fn is_of_kind(body: Tally, kind: BlockKind) -> Bool {
   match kind {
     :tested => body.missed == 0 and body.ran > 0
-    :untested => body.missed > 0 and body.ran == 0
+    :untested => body.missed > 1 and body.ran == 0
   }
 }
 

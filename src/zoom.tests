@@ -42,6 +42,10 @@ test "the summary folds missed blocks too, and says so" {
   expect zoomed(program, :summary).join("|") == "⋯0||def mixed():|⋯0|  if c:|⋯0|  else:|⋯2|⋯0"
 }
 
+test "the summary shows a lone missed line in place of a fold" {
+  expect zoomed("if a\n  «b»", :summary) == ["if a", "  b"]
+}
+
 test "a block that no range covers isn't tested, and isn't missed" {
   expect zoomed("f\n  ‹a›", :blocks) == ["f", "  a"]
   expect zoomed("f\n  ‹a›", each(:misses, :summary)) == ["⋯0"]
