@@ -1,42 +1,10 @@
-// Types into the built program, PROGRAM, on a terminal of its own, and checks what it draws.
-//
-// Keep this to starting, a key or two and quitting. Test whole screens with a ui.Session.
-import exec
-import io
-import net
-import settings
-import tasks
-import extra/tui
-
-// Plays the program's output on `screen`, which is a terminal emulator, until that shows `text`.
-fn wait_for(terminal: net.Conn, edit screen: tui.Pane, text: Str) {
-  while not screen.frame(0).text().contains(text) {
-    output = tasks.limit_waits(10s, () => terminal.next()) catch _ { none }
-    _ = screen.push(output else panic("it didn't show {text}, but {screen.frame(0).text()}"))
-  }
-}
+// Types into the built program, and checks what it draws. Whole screens are tested with a
+// ui.Session.
+import ./driver { Driver }
 
 fn main() {
-  program = settings.program("PROGRAM") else panic("PROGRAM isn't set")
-  options = exec.Start {
-    input: :terminal,
-    output: :terminal,
-    rows: 24,
-    columns: 80,
-    input_permit: exec.any_input(),
-  }
-
-  io.save("cart.js", "if (a)\n  b()\n")
-  io.save("run.txt", "0 13 1\n9 12 0\n")
-  :started(child) = exec.start("{program} cart.js run.txt", options) else panic("it didn't start")
-  terminal = Exec.stream(child, :input) else panic("it has no terminal")
-  var screen = tui.Pane.new(80, 24, 0)
-  wait_for(terminal, edit screen, "Line 1: ran 1×")
-  terminal.add("j".bytes)
-  wait_for(terminal, edit screen, "Line 2: missed")
-  terminal.add("q".bytes)
-
-  // Read to the end, since it can't end while the terminal's buffer is full.
-  while tasks.limit_waits(10s, () => terminal.next()) is not none {}
-  if not exec.wait_for_end(child) is :exited(0) { panic("it didn't end cleanly") }
+  var program = Driver.start("if (a)\n  b()\n", "0 13 1\n9 12 0\n")
+  program.expect_after("", "Line 1: ran 1×")
+  program.expect_after("j", "Line 2: missed")
+  program.quit()
 }

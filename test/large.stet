@@ -1,0 +1,38 @@
+// Opens a source of a million lines, and a minified one that's a single line of 5 MB.
+import ./driver { Driver }
+
+const tested =
+  "  function tésted(a) \{\n    if (a) \{\n      return compute(a, a + 1)\n    }\n  }\n"
+
+// Opens `count` copies of a piece of code in a wrapper. Every 50,000th has a missed call.
+fn open_copies(piece: Str, count: Size) -> Driver {
+  head = "wrapper \{ "
+  source = "{head}{if piece.has('\n') { "\n" } else { " " }}{piece.repeat(count)}}\n"
+  length = piece.char_count()
+  call = (piece.cut_text("compute").0).char_count()
+  var ranges = "0 {source.char_count()} 1\n"
+  for index in 0..count {
+    start = head.size + 1 + index * length
+    ranges.add("{start} {start + length} 7\n")
+    ranges.add("{start + call} {start + call + 7} {if index % 50_000 == 49_999 { 0 } else { 3 }}\n")
+  }
+
+  Driver.start(source, ranges)
+}
+
+fn main() {
+  var long = open_copies(tested, 200_000)
+  long.expect_after("", "4 of 1,000,002 measured lines missed")
+  long.expect_after("n", "Line 249999: ran 7×, missed, ran 7×")
+  long.expect_after("", "1    1║ wrapper")
+  long.expect_after("--g", "⋯ 249,995 lines, none missed")
+  long.expect_after("j\r", "2    7│   function")
+  long.expect_after("++G", "Line 1000002: ran 1×")
+  long.quit()
+
+  var wide = open_copies(tested.replace("\n", ""), 70_000)
+  wide.expect_after("", "1 of 1 measured lines missed")
+  wide.expect_after("n", "‹")
+  wide.expect_after("n", "No more missed code below.")
+  wide.quit()
+}
