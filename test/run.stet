@@ -2,9 +2,15 @@
 // ui.Session.
 import ./driver { Driver }
 
+// Node wrote this coverage.
+const source: Str = embed "../example/cart.js"
+const coverage: Str = embed "../example/au.json"
+
 fn main() {
-  var program = Driver.start("if (a)\n  b()\n", "0 13 1\n9 12 0\n")
-  program.expect_after("", "Line 1: ran 1×")
-  program.expect_after("j", "Line 2: missed")
+  var program = Driver.start(source, coverage.replace("cart.js", "source.js"))
+  program.expect_after("", "Using the runs of /shop/source.js.")
+  program.expect_after("n", "Line 11: ran 2×, missed")
+  program.expect_after("j", "Line 12: missed")
+  program.expect_after("--g", "⋯ 2 lines, none missed")
   program.quit()
 }
