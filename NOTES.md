@@ -5,7 +5,8 @@
   whose ranges nest just as SPEC.md describes, and a plain list that any script can write.
 - **Which range is innermost when neither is inside the other?** Of two that overlap partly, the one
   that starts later counts. Of two that are the same, the one that's listed later counts, which V8
-  relies on for a function that fills its whole file.
+  relies on for a function that fills its whole file. V8 also gives a class's static and instance
+  initializers the same range, so static code in a class with no instances can show as missed.
 - **Is missed white space missed code?** No. It has its count like any character, but it doesn't
   make its line a missed one, since ranges often begin or end in the space beside code that ran.
 
@@ -16,4 +17,29 @@
 4. A fold never hides missed code without saying so.
 5. Missed code that's shown after zooming out is still inside its surrounding conditions.
 6. The pinned lines are the ones that open the blocks around the text below them.
-7. Ranges that don't fit the source file are refused, and never drawn on the wrong text.
+7. Ranges that don't fit the source file are refused, and never cut down to fit.
+
+## Other rules
+- A V8 script whose length isn't the source's is refused. An edit that keeps the length can't be
+  noticed, and nor can any edit that a plain list's ranges still fit.
+- Each time that V8 lists the script is one run. A V8 file without the script is left out, and the
+  status bar says so at the start, as it does if the script's path isn't the source's own.
+- It's an error if no file has a run, or if two scripts' paths match the source's equally well.
+- A bad file ends the program with 1, a bad command line with 2, and Ctrl-C with 130.
+- A count is from 0 to 2^64 - 1 in each run. The gutter rounds one of 10,000 or more down, as `12k`.
+- In totals, a line that partly ran counts as missed. A measured line is one with code in a range.
+  Comments are code, since the viewer knows no language.
+- A block is fully tested if some of it ran and none was missed. Its fold says how many of its lines
+  no range covers.
+- The farthest zoom folds a block that has several missed lines and no line that fully ran.
+- Zooming forgets the folds that were opened or closed by hand.
+- Tabs stop at every eighth column. Blank lines don't open or end a block, and nor do lines that
+  begin with `//` or `#` at the margin, except for a `#` line that ends in `{`.
+- A statement that's shown keeps its other branches' opening lines (`else`, `catch` and the like),
+  its wrapped condition and its closing bracket. A `case` is under its `switch` at any indentation.
+- A branch is pinned with the first line of its statement, and not with the branches between.
+- Pins take at most a third of the window. Beyond that, the middle ones give way to `+N more`.
+- `n` takes missed lines that are side by side as one stop, and also stops at missed code that's
+  beyond the window's edge. It doesn't wrap around.
+- A line that's cut off ends in `‹` or `›`, which is red if there's missed code beyond it.
+- A terminal of under 60 columns has no overview.
