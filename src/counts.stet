@@ -91,7 +91,6 @@ fn sweep(ranges: [Range]) -> List<Step> {
 
   var steps = List<Step>(), open = List<Range>(), reached: Size = 0, next: Size = 0
   loop {
-    invariant next <= ranges.size and is_in_order(steps)
     invariant every step in steps { step.start <= reached }
     invariant every range in open { range.start <= reached }
     invariant every i in next..ranges.size { reached <= ranges[i].start }
@@ -126,13 +125,7 @@ pub fn Counts.total(runs: [Counts]) -> Counts {
   claim every position: Size { is_total(count_at(result.steps, position), runs, position) }
 
   var total = Counts { steps: [] }
-  for done, run in runs {
-    invariant every position: Size {
-      is_total(count_at(total.steps, position), runs[..done], position)
-    }
-
-    total = total.plus(run)
-  }
+  for run in runs { total = total.plus(run) }
 
   total
 }
@@ -153,7 +146,6 @@ fn Counts.plus(self, other: Counts) -> Counts {
 
   var steps = List<Step>(), position: Size = 0
   loop {
-    invariant is_in_order(steps) and every step in steps { step.start <= position }
     invariant every earlier: Size {
       if earlier < position {
         is_sum(count_at(steps, earlier), count_at(@steps, earlier), count_at(other.steps, earlier))

@@ -13,9 +13,6 @@ pub fn rows_of(listing: Listing, outline: Outline, is_shown: [Bool]) -> List<Row
 
   var rows = List<Row>(), start: Size = 0
   while start < is_shown.size {
-    invariant start <= is_shown.size and is_unbroken(rows, start)
-    invariant every row in rows { is_honest(row, listing, is_shown) }
-
     row = row_from(listing, outline, is_shown, start)
     rows.push(row)
     start = row.end

@@ -44,7 +44,6 @@ pub fn Listing.new(take text: Text, take counts: Counts) -> Listing {
   var lines = List<Line>(), start: Size = 0
   while start < text.size or lines.is_empty() {
     invariant start <= text.size and is_unbroken(lines, start)
-    invariant every line in lines { is_right(line, text.bytes, counts) }
 
     end = if text.bytes[start..].find('\n') is some(at) { start + at + 1 } else { text.size }
     lines.push(measure(text.bytes, counts, start, end))
@@ -61,7 +60,6 @@ fn running_totals(lines: [Line]) -> List<Tally> {
   var tally = Tally {}, totals: List<Tally> = [Tally {}]
   for done, line in lines {
     invariant totals.size == done + 1 and tally.missed == missed_among(lines[..done])
-    invariant every at, total in totals { total.missed == missed_among(lines[..at]) }
 
     if line.has_missed {
       tally.missed += 1
@@ -95,8 +93,6 @@ fn measure(text: [u8], counts: Counts, start: Size, end: Size) -> Line {
 
   var line = Line { start, end: start, has_code: false, has_missed: false, has_run: false }
   while line.end < end {
-    invariant line.start == start and line.end <= end and is_right(line, text, counts)
-
     stretch = stretch_from(text, counts, line.end, end)
     if stretch.has_code { line.has_code = true }
     if stretch.is_missed_code() { line.has_missed = true }

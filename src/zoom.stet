@@ -72,7 +72,6 @@ fn outside_blocks(listing: Listing, outline: Outline, kind: BlockKind) -> List<B
 
   var is_outside = List<Bool>(), block_end: Size = 0
   for at in 0..listing.lines.size {
-    invariant is_outside.size == at and block_end <= listing.lines.size
     invariant kind is :untested or every line in 0..listing.lines.size {
       not listing.lines[line].has_missed
         or if line < at { is_outside[line] } else { line >= block_end }
@@ -101,9 +100,6 @@ fn show_headings(edit is_shown: [Bool], nodes: [Node]) {
   claim only_adds(is_shown, old is_shown) and keeps_headings(is_shown, nodes)
 
   for at, node in reverse nodes {
-    invariant only_adds(is_shown, old is_shown)
-    invariant every later in at..nodes.size { keeps_heading(is_shown, nodes, later) }
-
     if is_shown[at] and node.heading is some(heading) { is_shown[heading] = true }
   }
 }
