@@ -88,7 +88,7 @@ pub fn Outline.new(listing: Listing) -> Outline {
       if sibling is some(line) { path.push(line) }
     } else {
       if sibling is some(line) {
-        node = after_sibling(node, role, line, nodes[line], listing.line_text(line))
+        node = after_sibling(node, role, line, nodes, listing)
         if role is :body_start and node.is_attached { attach_from(edit nodes, line + 1) }
       }
 
@@ -154,19 +154,39 @@ fn body_ends(indents: [Size]) -> List<Size> {
   ends
 }
 
-// Ties a line to the one before it at the same depth, if they belong together.
-fn after_sibling(node: Node, role: Role, line: Size, sibling: Node, text: Str) -> Node {
-  // A `case` may be no deeper than its `switch`, and so may the brace that ends them.
-  earlier = if role_of(text) is :label { sibling.heading } else { some(line) }
+// Ties a line to `sibling`, the one before it at the same depth, if they belong together.
+fn after_sibling(node: Node, role: Role, sibling: Size, nodes: [Node], listing: Listing) -> Node {
+  text = listing.line_text(sibling)
   match role {
-    :sequel => Node { ..node, heading: earlier, is_attached: true }
-    :body_start if text.bytes.last() is not some(',' | ';' | '}') => Node {
+    // This brace ends a switch whose cases are no deeper than it is.
+    :sequel if role_of(text) is :label and not text.ends_with("\{") => Node {
       ..node,
-      heading: line,
+      heading: nodes[sibling].heading,
       is_attached: true,
     }
-    :label if role_of(text) is :label or text.ends_with("\{") => Node { ..node, heading: earlier }
-    :body_start | :label | :statement | :filler => node
+    :sequel => Node { ..node, heading: sibling, is_attached: true }
+    :body_start if text.bytes.last() is not some(',' | ';' | '}') => Node {
+      ..node,
+      heading: sibling,
+      is_attached: true,
+    }
+    :label => Node { ..node, heading: switch_before(sibling, nodes, listing) else node.heading }
+    :body_start | :statement | :filler => node
+  }
+}
+
+// A `case` may be no deeper than its `switch`. Then its sibling is that, an earlier case, or the
+// brace that ends one.
+fn switch_before(sibling: Size, nodes: [Node], listing: Listing) -> Size? {
+  node = nodes[sibling]
+  text = listing.line_text(sibling)
+  if role_of(text) is :label { return node.heading }
+  if text.ends_with("\{") { return sibling }
+  opener = try node.heading
+  if node.is_attached and role_of(listing.line_text(opener)) is :label {
+    nodes[opener].heading
+  } else {
+    none
   }
 }
 

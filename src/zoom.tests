@@ -65,6 +65,13 @@ test "a missed case is shown in its switch, without the other cases" {
   expect zoomed(source, :misses) == ["switch x \{", "⋯0", "case 2:", "\tb", "⋯0", "}"]
 }
 
+test "a case's own braces go with it" {
+  pad = each("", "  ")
+  cases = ["case 1: \{", "    a", "}", "case 2: \{", "    «b»", "}"].map(line => "{pad}{line}\n")
+  expect zoomed("switch x \{\n{cases.join("")}}", :misses).map(line => Text(line.trim()))
+    == ["switch x \{", "⋯0", "case 2: \{", "b", "}", "}"]
+}
+
 test "missed code keeps every line that it's indented under" (lines: List<samples.SampleLine>) {
   listing = marked(samples.source_of(lines))
   is_shown = shown_lines(listing, Outline.new(listing), each(:blocks, :misses))
