@@ -130,7 +130,7 @@ fn App.next_miss(edit self, window: Window) {
   }
 
   row = misses.next_passage(@listing, @rows, @cursor())
-    else return @notice.add("No more missed code below.")
+    else return @notice.add("No more missed passages below.")
   @jump_to(row, window)
 }
 
@@ -140,7 +140,7 @@ fn App.previous_miss(edit self, window: Window) {
   }
 
   row = misses.previous_passage(@listing, @rows, @cursor())
-    else return @notice.add("No more missed code above.")
+    else return @notice.add("No more missed passages above.")
   @jump_to(row, window)
 }
 

@@ -93,8 +93,9 @@ fn source(edit frame: Frame, app: App, page: Page) {
 
 fn title_bar(edit frame: Frame, app: App) {
   tally = app.listing.tally(0, app.listing.lines.size)
-  measured = tally.missed + tally.ran
-  summary = "{tally.missed.with_commas()} of {measured.with_commas()} measured lines missed · {app.run_count.with_noun("run", "runs")}"
+  measured = (tally.missed + tally.ran).with_commas()
+  runs = app.run_count.with_noun("run", "runs")
+  summary = "{tally.missed.with_commas()} of {measured} measured lines missed · {runs}"
   name = unicode.truncate_start(app.name, max(frame.columns - summary.char_count() - 4, 12))
   frame.put(0, 0, " ".repeat(frame.columns), theme.bar)
   frame.put(1, 0, name, Style { ..theme.bar, bold: true })

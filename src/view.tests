@@ -126,8 +126,8 @@ test "n and N step through the passages of missed code, and say when there are n
   expect status_after(source, "n").starts_with("Line 2:")
   expect status_after(source, each("nn", "GN", "nnnjp")).starts_with("Line 7:")
   expect status_after(source, "nnN").starts_with("Line 2:")
-  expect status_after(source, "nnn").starts_with("No more missed code below.")
-  expect status_after(source, "nN").starts_with("No more missed code above.")
+  expect status_after(source, "nnn").starts_with("No more missed passages below.")
+  expect status_after(source, "nN").starts_with("No more missed passages above.")
 }
 
 test "n stops at a fold that hides missed code" {

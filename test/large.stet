@@ -33,6 +33,6 @@ fn main() {
   var wide = open_copies(tested.replace("\n", ""), 70_000)
   wide.expect_after("", "1 of 1 measured lines missed")
   wide.expect_after("n", "‹")
-  wide.expect_after("n", "No more missed code below.")
+  wide.expect_after("n", "No more missed passages below.")
   wide.quit()
 }
