@@ -183,7 +183,7 @@ fn switch_before(sibling: Size, nodes: [Node], listing: Listing) -> Size? {
   if role_of(text) is :label { return node.heading }
   if text.ends_with("\{") { return sibling }
   opener = try node.heading
-  if node.is_attached and role_of(listing.line_text(opener)) is :label {
+  if nodes[opener].parent == node.parent and role_of(listing.line_text(opener)) is :label {
     nodes[opener].heading
   } else {
     none

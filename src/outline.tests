@@ -53,6 +53,10 @@ test "a case is under its switch, however it's indented" {
   expect headings_in("match x:\n  case 1:\n    a\n  case 2:\n    HERE") == ["match x:", "case 2:"]
 }
 
+test "a case that's inside another case keeps it as a heading" {
+  expect headings_in("x\n case 1:\n  case 2:\n  }\n  case HERE:") == ["x", "case 1:"]
+}
+
 test "a wrapped condition is part of its statement" {
   expect attached_in("if (\n  a\n) \{\n  x\n}") == ["a", ") \{", "}"]
   expect attached_in("if a &&\n\tb ||\n\tc \{\n\tx\n}") == ["b ||", "c \{", "}"]
