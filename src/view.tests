@@ -151,3 +151,57 @@ test "? shows the keys, until any key closes it without doing anything else" {
   expect screen_after(letters, each("?j", "??", "?q"), (80, 24))
     == screen_after(letters, "", (80, 24))
 }
+
+// Returns the numbers in the gutter, of the rows that have this edge.
+fn numbers_after(source: Str, keys: Str, edge: Str, rows: Int = 24) -> List<Int> {
+  screen_after(source, keys, (58, rows))
+    .filter(row => row.contains(edge) and not row.contains("⋮"))
+    .filter_map(row => row.words().filter_map(word => word.to_int()).first())
+}
+
+// Returns the numbers of the lines that are shown after zooming out twice.
+fn zoomed_out(source: Str) -> List<Int> { numbers_after(source, "--", "│") }
+
+const commented_else = "def f(a):\n    if a:\n        x()\n    # otherwise\n    else:\n"
+
+test "an else keeps its if, though a comment is between them" {
+  expect zoomed_out("{commented_else}        «go()»") == [1, 2, 5, 6]
+}
+
+test "the if is pinned, and not the comment before its else" {
+  expect numbers_after(commented_else + "        «go()»\n".repeat(30), "G", "║", 14) == [1, 2, 5]
+}
+
+test "an else keeps its if across a comment of several lines" {
+  source = """
+    int f(int a)
+    \{
+        if (a) \{
+            x();
+        }
+        /* why
+         * more
+         */
+        else \{
+            «go();»
+        }
+        return 1;
+    }
+    """
+  expect zoomed_out(source) == [1, 2, 3, 5, 9, 10, 11, 13]
+}
+
+test "a case keeps its switch across a comment" {
+  source = """
+    func f() \{
+      switch k \{
+      case 1:
+        a()
+      // two
+      case 2:
+        «go()»
+      }
+    }
+    """
+  expect zoomed_out(source) == [1, 2, 6, 7, 8, 9]
+}
