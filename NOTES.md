@@ -18,6 +18,8 @@
 5. Missed code that's shown after zooming out is still inside its surrounding conditions.
 6. The pinned lines are the ones that open the blocks around the text below them.
 7. Ranges that don't fit the source file are refused, and never cut down to fit.
+8. Putting a comment line between the parts of a statement never changes which lines of code are
+   its headings. A comment is never the heading of a line of code.
 
 ## Other rules
 - A V8 script whose length isn't the source's is refused. An edit that keeps the length can't be
@@ -35,6 +37,8 @@
 - Zooming forgets the folds that were opened or closed by hand.
 - Tabs stop at every eighth column. Blank lines don't open or end a block, and nor do lines that
   begin with `//` or `#` at the margin, except for a `#` line that ends in `{`.
+- A comment line is in the block that its indentation puts it in, or in the next code's if that's
+  deeper. It's shown or folded like any other line there.
 - A statement that's shown keeps its other branches' opening lines (`else`, `catch` and the like),
   its wrapped condition and its closing bracket. A `case` is under its `switch` at any indentation.
 - A branch is pinned with the first line of its statement, and not with the branches between.

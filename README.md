@@ -46,6 +46,18 @@ Unicode characters from 0, line breaks included, and END is just past the range.
 the script whose path ends most like the source's. To choose for yourself, or to add up runs from
 several machines, `--script src/cart.js` takes every script whose path ends that way.
 
+## How blocks are found
+The viewer knows no language. A line opens a block if the lines after it are indented further. So a
+line at the margin, such as a label or part of a long string, ends the blocks around it. Blank
+lines, comment lines and preprocessor lines don't.
+
+**A comment line** never heads code, or separates the parts of a statement, such as an `if` and its
+`else`. It's one that begins, after its indentation, with `//` or with `#` and a space, or is `#`
+alone, or belongs to a `/* … */` comment that has its lines to itself.
+- Other comments are taken for code, such as `-- this`, an indented `#this`, a docstring, or a
+  `/* … */` that shares a line with anything else.
+- Code or a string's text that begins a line in one of those ways is taken for a comment.
+
 ## What's proved
 - Within one run, each position takes the count of the innermost range that contains it.
 - Runs add up exactly, and a position has no count only if no run covers it.

@@ -1,5 +1,6 @@
 // Finds blocks by indentation, in any language. A line opens a block if the lines after it are
 // indented further. A few common words and brackets then tie a statement's parts together.
+import ./comments { comment_lines }
 import ./listing { Listing }
 
 pub const tab_width = 8
@@ -24,13 +25,22 @@ pub spec fn points_back(nodes: [Node]) -> Bool {
   every index, node in nodes { node.heading is not some(heading) or heading < index }
 }
 
-// What a line is, to judge by its text alone.
+// What a line is, to judge by its text.
 type Role =
   | filler      // its indentation means nothing
+  | comment     // it's in a block, but makes no difference to the code around it
   | body_start  // `{` or `) {`, after a heading
   | sequel      // `}` or `else`
   | label       // `case`
   | statement
+
+fn roles_of(listing: Listing) -> List<Role> {
+  is_comment = comment_lines(listing)
+  List.filled_by(listing.lines.size, index => {
+    role = role_of(listing.line_text(index))
+    if is_comment[index] and role is not :filler { :comment } else { role }
+  })
+}
 
 fn role_of(line: Str) -> Role {
   code = line.trim_start()
@@ -71,25 +81,26 @@ pub fn indentation(line: Str) -> Size {
 pub fn Outline.new(listing: Listing) -> Outline {
   claim result.nodes.size == listing.lines.size
 
-  roles = List.filled_by(listing.lines.size, index => role_of(listing.line_text(index)))
+  roles = roles_of(listing)
   indents = indents_of(listing, roles)
   ends = body_ends(indents)
 
-  // `path` has the latest line at each depth, from the outermost in.
-  var nodes = List<Node>(), path = List<Size>()
+  // `path` has the latest line at each depth, from the outermost in. `previous` is the latest code.
+  var nodes = List<Node>(), path = List<Size>(), previous: Size? = none
   for index, role in roles {
     invariant nodes.size == index and points_back(nodes) and every line in path { line < index }
 
-    previous = path.last()
     sibling = climb(edit path, indents, indents[index])
     parent = path.last()
     var node = Node { parent, heading: parent, is_attached: false, body_end: ends[index] }
-    if role is :filler {
+    if role is :filler | :comment {
+      // The sibling stays on the path, and ahead of a comment, since its statement may go on.
       if sibling is some(line) { path.push(line) }
+      if role is :comment { path.push(index) }
     } else {
-      if sibling is some(line) {
+      if sibling is some(line) and roles[line] is not :comment {
         node = after_sibling(node, role, line, nodes, listing)
-        if role is :body_start and node.is_attached { attach_from(edit nodes, line + 1) }
+        if role is :body_start and node.is_attached { attach_after(edit nodes, line, roles) }
       }
 
       if previous is some(line)
@@ -101,6 +112,7 @@ pub fn Outline.new(listing: Listing) -> Outline {
       }
 
       path.push(index)
+      previous = index
     }
 
     nodes.push(node)
@@ -120,11 +132,16 @@ fn climb(edit path: List<Size>, indents: [Size], indent: Size) -> Size? {
   if first is some(line) and indents[line] == indent { line } else { none }
 }
 
-// The lines between a heading and the start of its body are its parameters or its condition.
-fn attach_from(edit nodes: [Node], first: Size) {
+// The lines between a heading and the start of its body are its parameters or its condition. But a
+// comment that's beside the heading isn't under it, and would be shown even when it's folded.
+fn attach_after(edit nodes: [Node], heading: Size, roles: [Role]) {
   claim if points_back(old nodes) { points_back(nodes) }
 
-  for index in first..nodes.size { nodes[index].is_attached = true }
+  for index in heading + 1..nodes.size {
+    if roles[index] is not :comment or index < nodes[heading].body_end {
+      nodes[index].is_attached = true
+    }
+  }
 }
 
 // Whether a line is this heading, or has been found to continue it.
@@ -132,11 +149,17 @@ fn is_part_of(nodes: [Node], line: Size, heading: Size) -> Bool {
   line == heading or (nodes[line].is_attached and nodes[line].heading == some(heading))
 }
 
-// Filler is as deep as the code that follows it, so it never opens a block or trails behind one.
+// Filler is as deep as the line that follows it, so it never opens a block or trails behind one.
+// A comment may trail behind one, but it's at least as deep as the next code, so it can't head
+// that.
 fn indents_of(listing: Listing, roles: [Role]) -> List<Size> {
-  var indents = List.filled(roles.size, Size(0)), next: Size = 0
+  var indents = List.filled(roles.size, Size(0)), next: Size = 0, next_code: Size = 0
   for index, role in reverse roles {
-    if role is not :filler { next = indentation(listing.line_text(index)) }
+    if role is not :filler {
+      next = indentation(listing.line_text(index))
+      if role is :comment { next = max(next, next_code) } else { next_code = next }
+    }
+
     indents[index] = next
   }
 
@@ -171,7 +194,7 @@ fn after_sibling(node: Node, role: Role, sibling: Size, nodes: [Node], listing: 
       is_attached: true,
     }
     :label => Node { ..node, heading: switch_before(sibling, nodes, listing) else node.heading }
-    :body_start | :statement | :filler => node
+    :body_start | :statement | :filler | :comment => node
   }
 }
 

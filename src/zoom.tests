@@ -72,6 +72,15 @@ test "a case's own braces go with it" {
     == ["switch x \{", "⋯0", "case 2: \{", "b", "}", "}"]
 }
 
+test "a missed comment is shown in the block that it's in" {
+  expect zoomed("if a \{\n  b\n  «// c»\n}", :misses) == ["if a \{", "⋯0", "  // c", "}"]
+  expect zoomed("f\n  if a\n «# b»\n    c", :misses) == ["f", "  if a", " # b", "⋯0"]
+}
+
+test "a comment before an opening brace is folded with its statement" {
+  expect zoomed("f\n  if a\n  // b\n  \{\n    c\n  }\n  «d»", :misses) == ["f", "⋯0", "  d"]
+}
+
 test "missed code keeps every line that it's indented under" (lines: List<samples.SampleLine>) {
   listing = marked(samples.source_of(lines))
   is_shown = shown_lines(listing, Outline.new(listing), each(:blocks, :misses))

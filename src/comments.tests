@@ -1,0 +1,19 @@
+import ./samples { marked }
+
+fn comments_in(source: Str) -> List<Bool> { comment_lines(marked(source)) }
+
+test "a comment line begins with two slashes, or with a hash that stands alone" {
+  expect comments_in(each("//", "  //a", "\t# a \{", "  #", "#\r\n")) == [true]
+  expect comments_in(each("a // b", "a # b", "  #run(c) \{", "#if A", "* a", "")) == [false]
+}
+
+test "a block comment counts if it has its lines to itself" {
+  expect comments_in("a\n  /* b\nc\n  */ \nd\n/**/") == [false, true, true, true, false, true]
+  expect comments_in("/*/\na */") == [true, true]
+  expect comments_in(each("/* a */ b", "/* a */ b /* c */", "a /* b */")) == [false]
+  expect comments_in(each("/* a\n*/ b", "a /* b\n*/", "/* a */ b\nc */")) == [false, false]
+}
+
+test "a block comment that never ends isn't one" {
+  expect comments_in("/*) a\nb\n# c") == [false, false, true]
+}
