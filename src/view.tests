@@ -205,3 +205,40 @@ test "a case keeps its switch across a comment" {
     """
   expect zoomed_out(source) == [1, 2, 6, 7, 8, 9]
 }
+
+test "a condition that's wrapped by backslashes is shown whole" {
+  source = """
+    def f(a):
+        while a > 0 and \\
+              ok(a) and \\
+              a < 9:
+            «go()»
+        return 1
+    """
+  expect zoomed_out(source) == [1, 2, 3, 4, 5]
+}
+
+test "a condition that's wrapped inside brackets is shown whole, without its tested body" {
+  expect zoomed_out("if (check(a,\n          b)) \{\n    x();\n    «go();»\n}") == [1, 2, 4, 5]
+}
+
+test "a condition is shown whole, though its second line isn't indented" {
+  expect zoomed_out("if (a > 0 &&\na < 9) \{\n    «go();»\n}") == [1, 2, 3, 4]
+}
+
+test "a bracket continues no condition if it's in quotes or in a call" {
+  source = """
+    class A \{
+      #run(c) \{
+        each(c, () => \{
+          setup()
+          if (c == '(')
+            x()
+          else
+            «y()»
+        })
+      }
+    }
+    """
+  expect zoomed_out(source) == [1, 2, 3, 5, 7, 8, 9, 10, 11]
+}
