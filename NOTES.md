@@ -15,7 +15,7 @@
 2. Separate runs add up exactly.
 3. Text that no range covers is never counted as missed.
 4. A fold never hides missed code without saying so.
-5. Missed code that's shown after zooming out is still inside its surrounding conditions.
+5. Missed code that's shown after zooming out is inside the whole of its surrounding conditions.
 6. The pinned lines are the ones that open the blocks around the text below them.
 7. Ranges that don't fit the source file are refused, and never cut down to fit.
 8. Putting a comment line between the parts of a statement never changes which lines of code are
@@ -41,6 +41,9 @@
   deeper. It's shown or folded like any other line there.
 - A statement that's shown keeps its other branches' opening lines (`else`, `catch` and the like),
   its wrapped condition and its closing bracket. A `case` is under its `switch` at any indentation.
+- Blank lines, comments and preprocessor lines in the middle of a wrapped condition are shown with
+  it. Its later lines count toward the block that they're indented in, when a zoom decides whether
+  that's tested or missed, and Enter folds them with that block.
 - A branch is pinned with the first line of its statement, and not with the branches between.
 - Pins take at most a third of the window. Beyond that, the middle ones give way to `+N more`.
 - `n` takes missed lines that are side by side as one stop, and also stops at missed code that's

@@ -49,7 +49,7 @@ several machines, `--script src/cart.js` takes every script whose path ends that
 ## How blocks are found
 The viewer knows no language. A line opens a block if the lines after it are indented further. So a
 line at the margin, such as a label or part of a long string, ends the blocks around it. Blank
-lines, comment lines and preprocessor lines don't.
+lines, comment lines, preprocessor lines and the lines of a wrapped condition don't.
 
 **A comment line** never heads code, or separates the parts of a statement, such as an `if` and its
 `else`. It's one that begins, after its indentation, with `//` or with `#` and a space, or is `#`
@@ -57,6 +57,19 @@ alone, or belongs to a `/* … */` comment that has its lines to itself.
 - Other comments are taken for code, such as `-- this`, an indented `#this`, a docstring, or a
   `/* … */` that shares a line with anything else.
 - Code or a string's text that begins a line in one of those ways is taken for a comment.
+
+**The condition** of an `if`, `elif`, `else if`, `while` or `for` runs on to the next line while a
+round bracket in it is open, or its line ends in `\`, or `&&`, `||`, `and` or `or` ends its line or
+begins the next, set off by a space. Brackets inside quotes don't count. At the latest, it ends at a
+line that ends in `{` or `:`. Every zoom shows or folds its lines together, and the first is pinned.
+- The keyword has to begin its line, or follow just `}`, `else`, `async` or a label. So `x = if`
+  doesn't count, and nor do other words, such as `switch`, `elsif` or `until`.
+- A condition is cut short if it's wrapped in any other way, as after a `+` or inside `[…]`, or if
+  one of its lines ends in `{` or `:`, as a callback's may.
+- Quotes are `'`, `"` and backticks, and have to be closed on the same line.
+- The whole of a line is read, even a comment or a body that follows the condition there. So it runs on
+  too far after a stray `(` in such a comment or in a regular expression, after a comment that ends
+  in `or`, and through the rest of a C macro whose lines end in `\`.
 
 ## What's proved
 - Within one run, each position takes the count of the innermost range that contains it.

@@ -22,3 +22,8 @@ pub fn comment_lines(listing: Listing) -> List<Bool> {
 
   is_comment
 }
+
+// A comment or a preprocessor line at the margin doesn't end the blocks around it.
+pub fn is_margin_note(line: Str) -> Bool {
+  line.starts_with("//") or (line.starts_with("#") and not line.ends_with("\{"))
+}

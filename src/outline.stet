@@ -1,6 +1,7 @@
 // Finds blocks by indentation, in any language. A line opens a block if the lines after it are
 // indented further. A few common words and brackets then tie a statement's parts together.
-import ./comments { comment_lines }
+import ./comments { comment_lines, is_margin_note }
+import ./conditions { first_lines, first_word, is_joined, opens_body, word_bytes }
 import ./listing { Listing }
 
 pub const tab_width = 8
@@ -10,7 +11,7 @@ pub data Node {
   // The line that opens the block around this one.
   parent: Size?,
   // The line that this one is understood by: the earlier part of its statement, such as the `if` of
-  // an `else`, or otherwise its parent.
+  // an `else`, or otherwise its parent. A wrapped condition's first line stands for all of it.
   heading: Size?,
   // Whether it's part of its heading's statement, and not of a body.
   is_attached: Bool,
@@ -34,11 +35,15 @@ type Role =
   | label       // `case`
   | statement
 
-fn roles_of(listing: Listing) -> List<Role> {
-  is_comment = comment_lines(listing)
+fn roles_of(listing: Listing, is_comment: [Bool], firsts: [Size]) -> List<Role> {
   List.filled_by(listing.lines.size, index => {
-    role = role_of(listing.line_text(index))
-    if is_comment[index] and role is not :filler { :comment } else { role }
+    match role_of(listing.line_text(index)) {
+      // The line that ends a condition is code, though it may look like a preprocessor line.
+      :filler if firsts[index] < index and firsts.get(index + 1) != some(firsts[index]) =>
+        :statement
+      :filler => :filler
+      role => if is_comment[index] { :comment } else { role }
+    }
   })
 }
 
@@ -53,17 +58,6 @@ fn role_of(line: Str) -> Role {
     else => :statement
   }
 }
-
-// A comment or a preprocessor line at the margin doesn't end the blocks around it.
-fn is_margin_note(line: Str) -> Bool {
-  line.starts_with("//") or (line.starts_with("#") and not line.ends_with("\{"))
-}
-
-fn opens_body(line: Str) -> Bool { line.ends_with("\{") or line.ends_with(":") }
-
-const word_bytes = ascii_set_where(byte => byte.is_letter() or byte.is_digit() or byte == '_')
-
-fn first_word(code: Str) -> Str { code[..code.skip(0, word_bytes)] }
 
 pub fn indentation(line: Str) -> Size {
   var columns: Size = 0
@@ -81,8 +75,10 @@ pub fn indentation(line: Str) -> Size {
 pub fn Outline.new(listing: Listing) -> Outline {
   claim result.nodes.size == listing.lines.size
 
-  roles = roles_of(listing)
-  indents = indents_of(listing, roles)
+  is_comment = comment_lines(listing)
+  firsts = first_lines(listing, is_comment)
+  roles = roles_of(listing, is_comment, firsts)
+  indents = indents_of(listing, roles, firsts)
   ends = body_ends(indents)
 
   // `path` has the latest line at each depth, from the outermost in. `previous` is the latest code.
@@ -99,20 +95,28 @@ pub fn Outline.new(listing: Listing) -> Outline {
       if role is :comment { path.push(index) }
     } else {
       if sibling is some(line) and roles[line] is not :comment {
-        node = after_sibling(node, role, line, nodes, listing)
-        if role is :body_start and node.is_attached { attach_after(edit nodes, line, roles) }
+        if role is not :body_start {
+          node = after_sibling(node, role, line, nodes, listing)
+        } else if awaits_body(line, previous else line, firsts, listing) {
+          node = Node { ..node, heading: line, is_attached: true }
+          attach_after(edit nodes, line, roles)
+        }
       }
 
       if previous is some(line)
           and node.heading is some(heading)
           and is_part_of(nodes, line, heading) {
-        if is_one_condition(listing.line_text(line), listing.line_text(index)) {
-          node.is_attached = true
-        }
+        if is_joined(listing.line_text(line), listing.line_text(index)) { node.is_attached = true }
       }
 
       path.push(index)
       previous = index
+    }
+
+    if firsts[index] < index {
+      node = Node { ..node, heading: firsts[index], is_attached: true }
+    } else if node.heading is some(heading) {
+      node.heading = firsts[heading]
     }
 
     nodes.push(node)
@@ -132,6 +136,15 @@ fn climb(edit path: List<Size>, indents: [Size], indent: Size) -> Size? {
   if first is some(line) and indents[line] == indent { line } else { none }
 }
 
+// Whether a body that starts after `previous`, the latest code, belongs to its sibling. A wrapped
+// condition is judged by its last line, since the others may well end in a comma.
+fn awaits_body(sibling: Size, previous: Size, firsts: [Size], listing: Listing) -> Bool {
+  last = if firsts[previous] == firsts[sibling] { previous } else { sibling }
+  text = listing.line_text(last)
+  has_body = firsts[last] < last and opens_body(text)
+  not has_body and text.bytes.last() is not some(',' | ';' | '}')
+}
+
 // The lines between a heading and the start of its body are its parameters or its condition. But a
 // comment that's beside the heading isn't under it, and would be shown even when it's folded.
 fn attach_after(edit nodes: [Node], heading: Size, roles: [Role]) {
@@ -149,15 +162,21 @@ fn is_part_of(nodes: [Node], line: Size, heading: Size) -> Bool {
   line == heading or (nodes[line].is_attached and nodes[line].heading == some(heading))
 }
 
-// Filler is as deep as the line that follows it, so it never opens a block or trails behind one.
-// A comment may trail behind one, but it's at least as deep as the next code, so it can't head
-// that.
-fn indents_of(listing: Listing, roles: [Role]) -> List<Size> {
-  var indents = List.filled(roles.size, Size(0)), next: Size = 0, next_code: Size = 0
+fn indents_of(listing: Listing, roles: [Role], firsts: [Size]) -> List<Size> {
+  var indents = List.filled_by(roles.size, index => indentation(listing.line_text(index)))
+  var next: Size = 0, next_code: Size = 0
   for index, role in reverse roles {
-    if role is not :filler {
-      next = indentation(listing.line_text(index))
-      if role is :comment { next = max(next, next_code) } else { next_code = next }
+    // A condition's later lines are at least as deep as its first, so they end no block around it.
+    own = max(indents[index], indents[firsts[index]])
+    match role {
+      // Filler is as deep as what follows it, so it never opens a block or trails behind one.
+      :filler => {}
+      // A comment may trail behind a block, but mustn't head the code that follows it.
+      :comment => next = max(own, next_code)
+      :body_start | :sequel | :label | :statement => {
+        next = own
+        next_code = own
+      }
     }
 
     indents[index] = next
@@ -188,11 +207,6 @@ fn after_sibling(node: Node, role: Role, sibling: Size, nodes: [Node], listing: 
       is_attached: true,
     }
     :sequel => Node { ..node, heading: sibling, is_attached: true }
-    :body_start if text.bytes.last() is not some(',' | ';' | '}') => Node {
-      ..node,
-      heading: sibling,
-      is_attached: true,
-    }
     :label => Node { ..node, heading: switch_before(sibling, nodes, listing) else node.heading }
     :body_start | :statement | :filler | :comment => node
   }
@@ -212,13 +226,6 @@ fn switch_before(sibling: Size, nodes: [Node], listing: Listing) -> Size? {
     none
   }
 }
-
-// Whether a condition is wrapped from one line onto the next.
-fn is_one_condition(line: Str, next: Str) -> Bool {
-  is_connective(line.cut_last(' ').1 else "") or is_connective(next.trim_start().cut(' ').0)
-}
-
-fn is_connective(word: Str) -> Bool { word is "&&" | "||" | "and" | "or" }
 
 // Returns the lines that open the blocks around a line, from the outermost in. Of a statement with
 // several branches, it gives the first line and the branch that the line is in.

@@ -64,6 +64,29 @@ test "a wrapped condition is part of its statement" {
   expect attached_in("call(\n  a\n)") == [")"]
 }
 
+test "a wrapped condition at the margin doesn't end the blocks around it" {
+  expect headings_in("f\n  if (a,\nb)\n    x\n  HERE") == ["f"]
+  expect headings_in("f\n  if (a,\nb)\n    x\n  else\n    HERE") == ["f", "if (a,", "else"]
+}
+
+test "any other line at the margin does" {
+  expect headings_in("f\n  if a\nout:\n    HERE") == ["out:"]
+}
+
+test "a condition may end on a line that looks like a preprocessor's" {
+  expect headings_in("f\n  if (a,\n#b)\n  \{\n    HERE") == ["f", "if (a,"]
+}
+
+test "a body's first line isn't part of the condition, whatever it is" {
+  expect attached_in("if (a,\n    b) \{\n    {each("\{", "|| c")}") == ["b) \{"]
+}
+
+test "a bracket that's closed inside a condition's callback stays with the statement" {
+  expect attached_in("if (f(a,\n  x => \{\n    b\n  })) \{\n  c\n}") == ["x => \{", "})) \{", "}"]
+  expect attached_in("if (\n  f(x => \{\n    b\n  })\n) \{\n  c")
+    == ["f(x => \{", "b", "})", ") \{"]
+}
+
 type Depth = Size where it <= 4
 
 test "blocks agree with a plain reading of the indentation" (depths: List<Depth?>) {
