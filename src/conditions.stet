@@ -2,7 +2,7 @@
 import ./comments { is_margin_note }
 import ./listing { Listing }
 
-// A condition that may run on. `last` is its latest line, and `brackets` of them are open there.
+// A condition that may run on. `last` is its latest line, and `brackets` counts those left open.
 data Unfinished { first: Size, last: Size, brackets: Size }
 
 // Returns for each line the first line of the condition that it continues, or else the line itself.
@@ -58,20 +58,16 @@ const blanks_and_braces = ascii_set(" \t}")
 // The keyword may come after `}`, and then after `else`, `async` or a label.
 fn begins_condition(line: Str) -> Bool {
   code = line[line.skip(0, blanks_and_braces)..]
-  word = first_word(code)
-  rest = code[word.size..]
+  var word = first_word(code), rest = code[word.size..]
   if word is "else" | "async" or rest.starts_with(":") {
-    begins_with_keyword(rest.trim_prefix(":").trim_start())
-  } else {
-    begins_with_keyword(code)
+    rest = rest.trim_prefix(":").trim_start()
+    word = first_word(rest)
+    rest = rest[word.size..]
   }
-}
 
-// What follows the word tells it from a name, as in `for.each(` or `if: f(`.
-fn begins_with_keyword(code: Str) -> Bool {
-  word = first_word(code)
+  // What follows the word tells it from a name, as in `for.each(`.
   word is "if" | "elif" | "while" | "for"
-    and code.get(word.size) is none | some(' ' | '\t' | '(' | '!' | '\\')
+    and rest.get(0) is none | some(' ' | '\t' | '(' | '!' | '\\')
 }
 
 // Returns how many round brackets are open at the end of a line, given how many were at its start.

@@ -50,7 +50,7 @@ fn roles_of(listing: Listing, is_comment: [Bool], firsts: [Size]) -> List<Role> 
 fn role_of(line: Str) -> Role {
   code = line.trim_start()
   if code.is_empty() or is_margin_note(line) { return :filler }
-  if code == "\{" or (code.cut(' ').0 is ")" | "):" and opens_body(code)) { return :body_start }
+  if code == "\{" or (opens_body(code) and code.cut(' ').0 is ")" | "):") { return :body_start }
   if code[0] is '}' | ')' | ']' or code == "end" { return :sequel }
   match first_word(code) {
     "else" | "elif" | "elsif" | "elseif" | "catch" | "except" | "rescue" | "finally" => :sequel
