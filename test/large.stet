@@ -1,8 +1,13 @@
-// Opens a source of a million lines, and a minified one that's a single line of 5 MB.
+// Opens sources of a million lines, and a minified one that's a single line of 5 MB.
 import ./driver { Driver }
 
 const tested =
   "  function tésted(a) \{\n    if (a) \{\n      return compute(a, a + 1)\n    }\n  }\n"
+
+const wrapped = "  if (f(a,\nb)) x()\n  /* why */\n  else\n    compute()\n"
+
+// Neither the condition nor the comment ever ends.
+const unclosed = "  if (a,\n  /* b\n  '\n  c\n  compute()\n"
 
 // Opens `count` copies of a piece of code in a wrapper. Every 50,000th has a missed call.
 fn open_copies(piece: Str, count: Size) -> Driver {
@@ -29,6 +34,16 @@ fn main() {
   long.expect_after("j\r", "2    7│   function")
   long.expect_after("++G", "Line 1000002: ran 1×")
   long.quit()
+
+  var commented = open_copies(wrapped, 200_000)
+  commented.expect_after("--", "249997    7│   if (f(a,")
+  commented.expect_after("", "249998    7│ b)) x()")
+  commented.quit()
+
+  var endless = open_copies(unclosed, 200_000)
+  endless.expect_after("--G", "Line 1000002: ran 1×")
+  endless.expect_after("", "2    7║   if (a,")
+  endless.quit()
 
   var wide = open_copies(tested.replace("\n", ""), 70_000)
   wide.expect_after("", "1 of 1 measured lines missed")
