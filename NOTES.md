@@ -1,14 +1,7 @@
 # Notes
 
 ## Open questions
-- **Which format are the lists in?** SPEC.md names none. The program reads the JSON that V8 writes,
-  whose ranges nest just as SPEC.md describes, and a plain list that any script can write.
-- **Which range is innermost when neither is inside the other?** Of two that overlap partly, the one
-  that starts later counts. Of two that are the same, the one that's listed later counts, which V8
-  relies on for a function that fills its whole file. V8 also gives a class's static and instance
-  initializers the same range, so static code in a class with no instances can show as missed.
-- **Is missed white space missed code?** No. It has its count like any character, but it doesn't
-  make its line a missed one, since ranges often begin or end in the space beside code that ran.
+None.
 
 ## Rules that must always hold
 1. Within one run, a character takes the count of the innermost range that contains it.
@@ -22,6 +15,11 @@
    its headings. A comment is never the heading of a line of code.
 
 ## Other rules
+- Of two ranges that overlap partly, the one that starts later counts. Of two that are the same, the
+  one that's listed later counts, which V8 relies on for a function that fills its whole file. V8
+  also gives a class's static and instance initializers the same range, so static code in a class
+  with no instances can show as missed.
+- Missed white space has its count like any character, but it doesn't make its line a missed one.
 - A V8 script whose length isn't the source's is refused. An edit that keeps the length can't be
   noticed, and nor can any edit that a plain list's ranges still fit.
 - Each time that V8 lists the script is one run. A V8 file without the script is left out, and the
@@ -30,7 +28,7 @@
 - A bad file ends the program with 1, a bad command line with 2, and Ctrl-C with 130.
 - A count is from 0 to 2^64 - 1 in each run. The gutter rounds one of 10,000 or more down, as `12k`.
 - In totals, a line that partly ran counts as missed. A measured line is one with code in a range.
-  Comments are code, since the viewer knows no language.
+  Comments count as code there, and in the marks.
 - A block is fully tested if some of it ran and none was missed. Its fold says how many of its lines
   no range covers.
 - The farthest zoom folds a block that has several missed lines and no line that fully ran.

@@ -64,8 +64,8 @@ begins the next, set off by a space. Brackets inside quotes don't count. At the 
 line that ends in `{` or `:`. Every zoom shows or folds its lines together, and the first is pinned.
 - The keyword has to begin its line, or follow just `}`, `else`, `async` or a label. So `x = if`
   doesn't count, and nor do other words, such as `switch`, `elsif` or `until`.
-- A condition is cut short if it's wrapped in any other way, as after a `+` or inside `[…]`, or if
-  one of its lines ends in `{` or `:`, as a callback's may.
+- A condition is cut short if it's wrapped in any other way, as after a `+` or in `[…]` or `{…}`, or
+  if one of its lines ends in `{` or `:`, as a callback's may.
 - Quotes are `'`, `"` and backticks, and have to be closed on the same line.
 - The whole of a line is read, even a comment or a body that follows the condition there. So it runs on
   too far after a stray `(` in such a comment or in a regular expression, after a comment that ends
@@ -84,7 +84,8 @@ line that ends in `{` or `:`. Every zoom shows or folds its lines together, and 
 ## What's only tested
 - Reading the files, picking V8's script, converting offsets, refusing ranges that don't fit, and
   which of two equal ranges counts.
-- Finding blocks and headings, that tested blocks do get folded, and folding by hand.
+- Finding blocks, headings, comments and the ends of conditions, that a condition's lines are shown
+  together, that tested blocks do get folded, and folding by hand.
 - All that's drawn, including the tint, a fold's label, the pins and the overview, and the keys.
 - Size. A million lines with 400,000 ranges open in under a second, and a key then takes from 2 to
   50 ms. On a minified line of several megabytes, a key takes up to half a second.
