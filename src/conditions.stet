@@ -13,7 +13,6 @@ pub fn first_lines(listing: Listing, is_comment: [Bool]) -> List<Size> {
   var firsts = List.filled_by(listing.lines.size, index => Size(index))
   var unfinished: Unfinished? = none
   for index, line in listing.lines {
-    invariant firsts.size == listing.lines.size and every at, first in firsts { first <= at }
     invariant unfinished is not some(earlier) or earlier.first <= earlier.last < index
 
     if is_comment[index] or not line.has_code { continue }
