@@ -67,9 +67,9 @@ line that ends in `{` or `:`. Every zoom shows or folds its lines together, and 
 - A condition is cut short if it's wrapped in any other way, as after a `+` or in `[…]` or `{…}`, or
   if one of its lines ends in `{` or `:`, as a callback's may.
 - Quotes are `'`, `"` and backticks, and have to be closed on the same line.
-- The whole of a line is read, even a comment or a body that follows the condition there. So it runs on
-  too far after a stray `(` in such a comment or in a regular expression, after a comment that ends
-  in `or`, and through the rest of a C macro whose lines end in `\`.
+- The whole of a line is read, even a comment or a body that follows the condition there. So a
+  condition runs on too far after a stray `(` in such a comment or in a regular expression, after a
+  comment that ends in `or`, and through the rest of a C macro whose lines end in `\`.
 
 ## What's proved
 - Within one run, each position takes the count of the innermost range that contains it.
