@@ -242,3 +242,94 @@ test "a bracket continues no condition if it's in quotes or in a call" {
     """
   expect zoomed_out(source) == [1, 2, 3, 5, 7, 8, 9, 10, 11]
 }
+
+const wrapped_function =
+  "static int parse(struct a *x,\n                 int n)\n\{\n    setup();\n    if (n < 0)\n"
+
+test "a function keeps its name, though its parameters are wrapped after a comma" {
+  expect zoomed_out("{wrapped_function}        «return -1;»\n    return 0;\n}")
+    == [1, 2, 3, 5, 6, 8]
+}
+
+test "a wrapped function's name is pinned, and not its brace" {
+  source = "{wrapped_function}{"        «return -1;»\n".repeat(30)}    return 0;\n}"
+  expect numbers_after(source, "G", "║", 14) == [1, 5]
+}
+
+test "a wrapped method keeps its name across a comment" {
+  source = """
+    class A
+    \{
+        public int Parse(string s,
+                         int n)
+        // why
+        \{
+            x();
+            «go();»
+        }
+    }
+    """
+  expect zoomed_out(source) == [1, 2, 3, 4, 6, 8, 9, 10]
+}
+
+test "the summary names a wrapped function that was missed, and folds one that was tested" {
+  source = """
+    int f(int a,
+          int b)
+    \{
+        x();
+    }
+    int g(int a,
+          int b)
+    \{
+        «x();»
+        «y();»
+    }
+    """
+  expect code_after(source, "---", 9) == [
+    "⋯ 5 lines, none missed",
+    "int g(int a,",
+    "      int b)",
+    "\{",
+    "    ⋯ 2 missed in 2 lines",
+    "}",
+  ]
+}
+
+test "a wrapped switch is shown above its missed case" {
+  source = """
+    switch (g(a,
+              b))
+    \{
+      case 1:
+        x();
+      case 2:
+        «go();»
+    }
+    """
+  expect zoomed_out(source) == [1, 2, 3, 6, 7, 8]
+}
+
+test "a function keeps its name, though its closing bracket starts the body" {
+  expect zoomed_out("def f(a,\n      b\n):\n    x()\n    «go()»") == [1, 2, 3, 5]
+}
+
+test "a block stands alone after a wrapped statement that's finished" {
+  source = """
+    void f()
+    \{
+        log(a,
+            b);
+        \{
+            x();
+            «go();»
+        }
+    }
+    """
+  expect zoomed_out(source) == [1, 2, 5, 7, 8, 9]
+}
+
+test "a function keeps its name, though its parameters are declared below it" {
+  source = "int f(a, b)\n    int a;\n    int b;\n\{\n    x();\n    «go();»\n}"
+  expect zoomed_out(source) == [1, 2, 3, 4, 6, 7]
+}
