@@ -32,6 +32,8 @@ pub table Word | code: Str {
   blank        | ""
   opener       | "if a \{"
   wrapped      | "b &&"
+  listed       | "c,"
+  finished     | "d;"
   otherwise    | "else"
   brace        | "\{"
   resumed      | ") \{"
