@@ -136,14 +136,23 @@ fn climb(edit path: List<Size>, indents: [Size], indent: Size) -> Size? {
   if first is some(line) and indents[line] == indent { line } else { none }
 }
 
-// Whether a body that starts after `previous`, the latest code, belongs to its sibling. A wrapped
-// condition is judged by its last line, since the others may well end in a comma.
+// Whether a body that starts after `previous`, the latest code, belongs to its sibling.
 fn awaits_body(sibling: Size, previous: Size, firsts: [Size], listing: Listing) -> Bool {
-  last = if firsts[previous] == firsts[sibling] { previous } else { sibling }
-  text = listing.line_text(last)
-  has_body = firsts[last] < last and opens_body(text)
-  not has_body and text.bytes.last() is not some(',' | ';' | '}')
+  last = listing.line_text(previous)
+
+  // A wrapped condition is judged by its last line alone, which may have begun the body already.
+  if firsts[previous] == firsts[sibling] {
+    return not is_finished(last) and not (firsts[previous] < previous and opens_body(last))
+  }
+
+  // If the last line leaves the statement open, it doesn't matter how the first one ends. Otherwise
+  // that decides, since parameters may have a trailing comma, or be declared below their function.
+  (not is_finished(last) and not last.ends_with("\{"))
+    or not is_finished(listing.line_text(sibling))
 }
+
+// Whether a line ends as a statement, a block or an item of a list does.
+fn is_finished(line: Str) -> Bool { line.bytes.last() is some(',' | ';' | '}') }
 
 // The lines between a heading and the start of its body are its parameters or its condition. But a
 // comment that's beside the heading isn't under it, and would be shown even when it's folded.

@@ -48,6 +48,17 @@ test "a brace that begins an item of a list is a heading of its own" {
   expect headings_in("[\n  \{\n    a\n  },\n  \{\n    HERE") == ["[", "\{"]
 }
 
+test "a body belongs to a statement whose last line is open, however its first line ends" {
+  first = "f(a{each(",", ";", " \{}", "")}"
+  expect headings_in("{first}\n  b)\n\{\n  HERE") == [first]
+}
+
+test "after any other last line, the statement's first line decides" {
+  last = "b{each(",", ";", " \{", " \{}")}"
+  expect headings_in("f(a{each(",", ";", " \{}")}\n  {last}\n\{\n  HERE") == ["\{"]
+  expect headings_in("f(\n  {last}\n\{\n  HERE") == ["f("]
+}
+
 test "a case is under its switch, however it's indented" {
   expect headings_in("switch x \{\ncase 1:\n\ta\ncase 2:\n\tHERE") == ["switch x \{", "case 2:"]
   expect headings_in("match x:\n  case 1:\n    a\n  case 2:\n    HERE") == ["match x:", "case 2:"]
@@ -79,6 +90,7 @@ test "a condition may end on a line that looks like a preprocessor's" {
 
 test "a body's first line isn't part of the condition, whatever it is" {
   expect attached_in("if (a,\n    b) \{\n    {each("\{", "|| c")}") == ["b) \{"]
+  expect attached_in("if (a,\n    b):\n    \{") == ["b):"]
 }
 
 test "a bracket that's closed inside a condition's callback stays with the statement" {
