@@ -6,6 +6,8 @@ const tested =
 
 const wrapped = "  if (f(a,\nb)) x()\n  /* why */\n  else\n    compute()\n"
 
+const parameters = "  int f(int a,\n        int b)\n  \{\n    compute();\n  }\n"
+
 // Neither the condition nor the comment ever ends.
 const unclosed = "  if (a,\n  /* b\n  '\n  c\n  compute()\n"
 
@@ -39,6 +41,11 @@ fn main() {
   commented.expect_after("--", "249997    7│   if (f(a,")
   commented.expect_after("", "249998    7│ b)) x()")
   commented.quit()
+
+  var named = open_copies(parameters, 200_000)
+  named.expect_after("--", "249997    7│   int f(int a,")
+  named.expect_after("", "249998    7│         int b)")
+  named.quit()
 
   var endless = open_copies(unclosed, 200_000)
   endless.expect_after("--G", "Line 1000002: ran 1×")
