@@ -1,7 +1,14 @@
 # Notes
 
 ## Open questions
-None.
+1. Should rule 9 hold where the simple rule for a body's start doesn't reach? It doesn't today if
+   the parameters are indented no further than the function's first line, or if the heading's last
+   line ends in `,`, `;` or `}`, as with a trailing comma before `):`. To tell those from a list or
+   a finished statement, the viewer would have to count brackets.
+2. Should a wrapped `switch` be found if its `{` ends its last line, and its cases are no deeper
+   than it is, as in Go? It's lost today, since the rule is only for a line that starts a body.
+3. Should wrapped parameters be shown before `){`, or before a `)` with the `{` below it? They may
+   be folded today, just as when they're wrapped straight after the `(`.
 
 ## Rules that must always hold
 1. Within one run, a character takes the count of the innermost range that contains it.
@@ -13,6 +20,8 @@ None.
 7. Ranges that don't fit the source file are refused, and never cut down to fit.
 8. Putting a comment line between the parts of a statement never changes which lines of code are
    its headings. A comment is never the heading of a line of code.
+9. Wrapping a function's parameters after a comma, between any two of them, never stops its first
+   line from being shown and pinned above its missed code, within the limits in README.md.
 
 ## Other rules
 - Of two ranges that overlap partly, the one that starts later counts. Of two that are the same, the
@@ -38,7 +47,8 @@ None.
 - A comment line is in the block that its indentation puts it in, or in the next code's if that's
   deeper. It's shown or folded like any other line there.
 - A statement that's shown keeps its other branches' opening lines (`else`, `catch` and the like),
-  its wrapped condition and its closing bracket. A `case` is under its `switch` at any indentation.
+  its wrapped condition and its closing bracket. A `case` is under its `switch` at any indentation,
+  except as in question 2.
 - Blank lines, comments and preprocessor lines in the middle of a wrapped condition are shown with
   it. Its later lines count toward the block that they're indented in, when a zoom decides whether
   that's tested or missed, and Enter folds them with that block.

@@ -71,6 +71,24 @@ line that ends in `{` or `:`. Every zoom shows or folds its lines together, and 
   condition runs on too far after a stray `(` in such a comment or in a regular expression, after a
   comment that ends in `or`, and through the rest of a C macro whose lines end in `\`.
 
+**A line that starts a body** is `{` alone, or one such as `) {`, `):` or `) -> int:`. It belongs to
+the statement above it at the same indentation if the last line of code before it doesn't end in
+`,`, `;`, `{` or `}`. Blank lines, comment lines and preprocessor lines at the margin are passed
+over. Every zoom shows that heading's lines of code with the body, and the first is pinned.
+- After any other last line, it belongs there only if the statement's first line doesn't end in `,`,
+  `;` or `}`. So a block stands alone after `x();` or a call that's wrapped after a comma, and so
+  does an item in a list. But a function that's wrapped after a comma loses its name if its last
+  line ends in `,`, `;` or `}`, as with a trailing comma or an initializer such as `: size{0}`.
+- A wrapped condition goes by its last line alone, and takes no further body after a `{` or a `:`.
+- The statement is taken to begin at the nearest line that's indented just as the body's start is.
+  So its later lines have to be indented further than its first.
+- The whole of the last line is read, even a comment at its end. So a block is taken for the body of
+  a statement that's followed by such a comment, or that needs no semicolon.
+- No other line starts a body. After `){`, or a `)` with the `{` below it, the first line is shown
+  and pinned, but wrapped parameters may be folded. A wrapped `switch` whose last line ends in `{`
+  is lost if its cases are no deeper than it is.
+- A line such as `) -> int:`, which has a word in it, is pinned as well as the first.
+
 ## What's proved
 - Within one run, each position takes the count of the innermost range that contains it.
 - Runs add up exactly, and a position has no count only if no run covers it.
@@ -84,8 +102,8 @@ line that ends in `{` or `:`. Every zoom shows or folds its lines together, and 
 ## What's only tested
 - Reading the files, picking V8's script, converting offsets, refusing ranges that don't fit, and
   which of two equal ranges counts.
-- Finding blocks, headings, comments and the ends of conditions, that a condition's lines are shown
-  together, that tested blocks do get folded, and folding by hand.
+- Finding blocks, headings, comments and the ends of conditions, that the lines of a condition or of
+  a function's heading are shown together, that tested blocks do get folded, and folding by hand.
 - All that's drawn, including the tint, a fold's label, the pins and the overview, and the keys.
 - Size. A million lines with 400,000 ranges open in under a second, and a key then takes from 2 to
   50 ms. On a minified line of several megabytes, a key takes up to half a second.
