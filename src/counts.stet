@@ -36,11 +36,23 @@ spec fn Range.is_as_deep_as(self, other: Range) -> Bool {
 // Whether `count` is that of the innermost range around the position, or none if there's no range.
 pub spec fn is_innermost_count(count: Count?, ranges: [Range], position: Int) -> Bool {
   found = count else return every range in ranges { not range.contains(position) }
-  any inner in ranges {
-    inner.contains(position) and inner.count == found and every other in ranges {
-      if other.contains(position) { inner.is_as_deep_as(other) }
+  any inner in 0..ranges.size {
+    is_innermost(ranges, inner, position) and ranges[inner].count == found
+  }
+}
+
+// Of several ranges that are the same, the one that's listed last is the innermost.
+pub spec fn is_innermost(ranges: [Range], inner: Int, position: Int) -> Bool {
+  range = ranges.get(inner) else return false
+  range.contains(position) and every at, other in ranges {
+    if other.contains(position) {
+      range.is_as_deep_as(other) and (at <= inner or not other.is_as_deep_as(range))
     }
   }
+}
+
+fn Range.comes_before(self, other: Range) -> Bool {
+  @start < other.start or (@start == other.start and @end > other.end)
 }
 
 // Resolves the ranges of one run, which may be in any order.
@@ -50,14 +62,26 @@ pub fn Counts.of_run(take ranges: List<Range>) -> Counts {
   }
 
   // The sort is stable, so of two equal ranges, the one that was listed later stays the inner one.
-  ranges.sort_with((a, b) => a.start < b.start or (a.start == b.start and a.end > b.end))
+  ranges.sort_with((a, b) => a.comes_before(b))
   prove every position: Size {
-    is_innermost_count(last_around(ranges, position), ranges, position)
+    is_innermost_count(last_around(ranges, position), old ranges, position)
   } by {
     last_is_innermost(ranges, position)
+    sorting_keeps_innermost(ranges, old ranges, position)
   }
 
   Counts { steps: sweep(ranges) }
+}
+
+proof fn sorting_keeps_innermost(sorted: [Range], listed: [Range], position: Int) {
+  require keeps_ties(sorted, listed, (a, b) => a.comes_before(b))
+  claim every inner in 0..sorted.size {
+    if is_innermost(sorted, inner, position) {
+      any source in 0..listed.size {
+        is_innermost(listed, source, position) and listed[source] == sorted[inner]
+      }
+    }
+  }
 }
 
 proof fn last_is_innermost(ranges: [Range], position: Int) {
