@@ -1,6 +1,8 @@
 // Coverage tools count a text in characters or in UTF-16 units, and this program counts it in
 // bytes.
-import ./counts { Range }
+part proofs/offsets
+
+import ./counts { Counts, Range, count_at, is_innermost, is_innermost_count }
 
 pub type Unit = character | utf16
 
@@ -53,6 +55,21 @@ pub spec fn Offsets.converts(self, range: Range, origin: Int, in_bytes: Range) -
   @is_at(origin + range.start, in_bytes.start)
     and @is_at(origin + range.end, in_bytes.end)
     and in_bytes.count == range.count
+}
+
+// Whether each byte has the count of the innermost range around its character. These ranges are as
+// a coverage file gives them, before they're converted.
+pub spec fn Offsets.resolves(self, ranges: [Range], origin: Int, counts: Counts) -> Bool {
+  every byte in 0..@text.size {
+    is_innermost_count(count_at(counts.steps, byte), ranges, @offset_of(byte) - origin)
+  }
+}
+
+// The offset of the character that a byte is part of. If that takes two units, it's the second's.
+spec fn Offsets.offset_of(self, byte: Int) -> Int {
+  require 0 <= byte < @text.size
+
+  length_of(@text.bytes[..byte + 1], @unit) - 1
 }
 
 const mark_spacing = 64
@@ -109,6 +126,31 @@ pub fn Offsets.in_bytes(self, range: Range, origin: Size = 0) -> Range {
   }
 }
 
+// Resolves the ranges that `in_bytes` made from those that were `given`.
+pub fn Offsets.resolve(
+  self,
+  take ranges: List<Range>,
+  given: ProofOnly<List<Range>>,
+  origin: Size = 0,
+) -> Counts {
+  proved require @converts_all(given, origin, ranges)
+  claim @resolves(given, origin, result)
+
+  counts = Counts.of_run(ranges)
+  prove every byte in 0..@text.size {
+    is_innermost_count(count_at(counts.steps, byte), given, @offset_of(byte) - origin)
+  } by {
+    converting_keeps_innermost(self, given, origin, old ranges, byte, count_at(counts.steps, byte))
+  }
+
+  counts
+}
+
+pub spec fn Offsets.converts_all(self, given: [Range], origin: Int, ranges: [Range]) -> Bool {
+  ranges.size == given.size
+    and every at in 0..given.size { @converts(given[at], origin, ranges[at]) }
+}
+
 fn Offsets.byte_at(self, target: Size) -> Size {
   require target <= @length
   claim succeeds == @has(target)
@@ -138,53 +180,4 @@ fn Offsets.byte_at(self, target: Size) -> Size {
   prove offset >= target
   if offset != target { fail BadRange.inside_character(target) }
   byte
-}
-
-proof fn next_place(text: [u8], unit: Unit, offset: Int, byte: Int) {
-  require is_utf8(text), is_place(text, unit, offset, byte), byte < text.size
-
-  spec width = utf8_width(text[byte])
-  claim is_place(
-    text,
-    unit,
-    offset + if width == 4 and unit is :utf16 { 2 } else { 1 },
-    byte + width,
-  )
-}
-
-proof fn is_ascii_if_as_long(text: [u8], unit: Unit) {
-  require is_utf8(text)
-  decreases text.size
-  claim length_of(text, unit) <= text.size
-  claim if length_of(text, unit) == text.size {
-    every byte in text { byte < 0x80 }
-  }
-
-  if text.size > 0 {
-    utf8_rest(text)
-    next_place(text, unit, 0, 0)
-    is_ascii_if_as_long(text[utf8_width(text[0])..], unit)
-  }
-}
-
-proof fn places_are_in_order(text: [u8], unit: Unit, a: Int, b: Int) {
-  require text.is_boundary(a), text.is_boundary(b)
-  claim (a < b) == (length_of(text[..a], unit) < length_of(text[..b], unit))
-}
-
-proof fn no_half_character(text: [u8], unit: Unit, offset: Int, byte: Int) {
-  require is_utf8(text), is_place(text, unit, offset, byte), byte < text.size
-  claim if utf8_width(text[byte]) == 4 and unit is :utf16 {
-    every other in 0..text.size + 1 { not is_place(text, unit, offset + 1, other) }
-  }
-
-  next_place(text, unit, offset, byte)
-  prove every other in 0..text.size + 1 {
-    if utf8_width(text[byte]) == 4 and unit is :utf16 and text.is_boundary(other) {
-      length_of(text[..other], unit) != offset + 1
-    }
-  } by {
-    places_are_in_order(text, unit, byte, other)
-    places_are_in_order(text, unit, other, byte + 4)
-  }
 }

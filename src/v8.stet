@@ -59,21 +59,50 @@ OtherText is Shown {
 // `offsets` has to count UTF-16 units. V8 lists a function before those inside it, as
 // `Counts.of_run` needs for equal ranges.
 pub fn Script.counts(self, offsets: Offsets) -> Counts {
+  claim if @skipped_units(offsets) returns origin {
+    succeeds == (every range in ranges_of(@functions) { offsets.fits(range, origin) })
+      and (fails or offsets.resolves(ranges_of(@functions), origin, result))
+  } else {
+    fails
+  }
+
   skipped = @skipped_units(offsets)
   var ranges = List<Range>()
-  for function in @functions {
-    for block in function.ranges {
-      range = Range { start: block.start_offset, end: block.end_offset, count: block.count }
-      ranges.push(offsets.in_bytes(range, skipped))
+  for done, function in @functions {
+    invariant offsets.converts_all(ranges_of(@functions[..done]), skipped, ranges)
+    invariant every range in ranges_of(@functions[..done]) { offsets.fits(range, skipped) }
+
+    for at, block in function.ranges {
+      spec given = ranges_of(@functions[..done]) + function.ranges[..at].map(each => each.range())
+
+      invariant offsets.converts_all(given, skipped, ranges)
+      invariant every range in given { offsets.fits(range, skipped) }
+
+      ranges.push(offsets.in_bytes(block.range(), skipped))
     }
   }
 
-  Counts.of_run(ranges)
+  offsets.resolve(ranges, proof_only(ranges_of(@functions)), skipped)
+}
+
+fn Block.range(self) -> Range {
+  Range { start: @start_offset, end: @end_offset, count: @count }
+}
+
+spec fn ranges_of(functions: [Function]) -> List<Range> {
+  functions.flat_map(function => function.ranges.map(block => block.range()))
 }
 
 // Checks that the script is as long as the source. Node leaves out an ES module's byte-order mark,
 // so the script may begin one unit into the source.
 fn Script.skipped_units(self, offsets: Offsets) -> Size {
+  claim if succeeds {
+    result == 0 or (result == 1 and offsets.text.starts_with("\u{feff}"))
+  }
+
+  claim if succeeds and @length() is some(length) { result + length == offsets.length }
+  claim if @length() is not some(length) or length == offsets.length { succeeds and result == 0 }
+
   recorded = @length() else return 0
   if recorded == offsets.length { return 0 }
   if recorded == offsets.length - 1 and offsets.text.starts_with("\u{feff}") { return 1 }
