@@ -1,5 +1,5 @@
 // What the reader is looking at, and how she moves about. This module draws nothing.
-import ./folds { Row }
+import ./folds { Row, are_rows_of }
 import ./listing { Listing }
 import ./misses
 import ./outline { Outline }
@@ -44,6 +44,8 @@ pub type App {
   top: Size = 0,
   pub shows_help: Bool = false,
 }
+  // Whatever she does, the rows have every line, and each fold counts just what it hides.
+  claim are_rows_of(@rows, @listing, @is_shown)
 
 pub fn App.new(
   take name: Text,
@@ -164,15 +166,13 @@ fn App.scroll_sideways_to(edit self, column: Size, window: Window) {
 // This forgets the folds that were opened or closed by hand.
 fn App.set_zoom(edit self, zoom: Zoom) {
   @zoom = zoom
-  @is_shown = shown_lines(@listing, @outline, zoom)
-  @refold(@cursor() - @top)
+  @refold(shown_lines(@listing, @outline, zoom))
 }
 
 // Opens the fold that's at the cursor or that its line heads. Otherwise it folds the block that the
 // line opens, or else the one that it's in.
 fn App.toggle_fold(edit self) {
-  cursor = @cursor()
-  row = @rows[cursor]
+  row = @rows[@cursor()]
   node = @outline.nodes[row.start]
   if row.fold is not none {
     @set_shown(row.start, row.end, true)
@@ -184,16 +184,18 @@ fn App.toggle_fold(edit self) {
   } else {
     @notice = "This line isn't in a block."
   }
-
-  @refold(cursor - @top)
 }
 
-fn App.set_shown(edit self, start: Size, end: Size, is_shown: Bool) {
-  @is_shown[start..end].fill(is_shown)
+fn App.set_shown(edit self, start: Size, end: Size, are_shown: Bool) {
+  var is_shown = copy @is_shown
+  is_shown[start..end].fill(are_shown)
+  @refold(is_shown)
 }
 
-// Makes the rows again, and scrolls so that this many are above the cursor.
-fn App.refold(edit self, rows_above: Size) {
-  @rows = folds.rows_of(@listing, @outline, @is_shown)
+// Makes the rows for these lines, and scrolls so that as many as before are above the cursor.
+fn App.refold(edit self, take is_shown: List<Bool>) {
+  rows_above = @cursor() - @top
+  @rows = folds.rows_of(@listing, @outline, is_shown)
+  @is_shown = is_shown
   @top = max(@cursor() - rows_above, 0)
 }

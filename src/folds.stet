@@ -1,15 +1,18 @@
 // Turns the lines that are to be shown into rows, with a fold wherever some are left out.
-import ./listing { Listing, Tally, missed_among }
+import ./listing { Listing, Tally, is_tally_of }
 import ./outline { Outline }
 
 // One line of the source, or a fold that stands for the lines from `start` up to `end`.
 pub data Row { start: Size, end: Size, fold: Tally? }
 
-// Every line is in just one row, in order. A fold says exactly how many missed lines it hides.
+// Every line is in just one row, in order. A fold counts exactly the lines that it hides.
+pub spec fn are_rows_of(rows: [Row], listing: Listing, is_shown: [Bool]) -> Bool {
+  is_unbroken(rows, listing.lines.size) and every row in rows { is_honest(row, listing, is_shown) }
+}
+
 pub fn rows_of(listing: Listing, outline: Outline, is_shown: [Bool]) -> List<Row> {
   require is_shown.size == listing.lines.size and outline.nodes.size == listing.lines.size
-  claim is_unbroken(result, listing.lines.size)
-  claim every row in result { is_honest(row, listing, is_shown) }
+  claim are_rows_of(result, listing, is_shown)
 
   var rows = List<Row>(), start: Size = 0
   while start < is_shown.size {
@@ -31,7 +34,7 @@ spec fn is_unbroken(rows: [Row], end: Int) -> Bool {
 spec fn is_honest(row: Row, listing: Listing, is_shown: [Bool]) -> Bool {
   if not (row.start < row.end <= min(is_shown.size, listing.lines.size)) { return false }
   tally = row.fold else return row.end == row.start + 1 and is_shown[row.start]
-  tally.missed == missed_among(listing.lines[row.start..row.end])
+  is_tally_of(tally, listing.lines[row.start..row.end])
     and every line in row.start..row.end { not is_shown[line] }
 }
 
@@ -49,6 +52,12 @@ fn row_from(listing: Listing, outline: Outline, is_shown: [Bool], start: Size) -
 
 // What a fold says of itself. Missed code comes first, where a narrow window won't cut it off.
 pub fn label(row: Row, tally: Tally) -> Text {
+  claim if tally.missed > 0 {
+    result.starts_with(decimal_with_commas(tally.missed) + " missed in ")
+  } else {
+    result.starts_with(decimal_with_commas(row.end - row.start) + " line")
+  }
+
   size = row.end - row.start
   lines = "{size.with_commas()} {if size == 1 { "line" } else { "lines" }}"
   unmeasured = if tally.unmeasured > 0 {

@@ -16,11 +16,19 @@ pub type Listing {
 }
   // Every byte is on a line.
   claim @lines.size > 0 and is_unbroken(@lines, @text.size)
+  claim every line in @lines { is_one_line(line, @text.bytes) }
   claim every line in @lines { is_right(line, @text.bytes, @counts) }
   claim @totals.size == @lines.size + 1
-  claim every at, total in @totals { total.missed == missed_among(@lines[..at]) }
+  claim every at, total in @totals { is_tally_of(total, @lines[..at]) }
 
 pub spec fn missed_among(lines: [Line]) -> Int { lines.count(line => line.has_missed) }
+
+pub spec fn is_tally_of(tally: Tally, lines: [Line]) -> Bool {
+  tally.missed == missed_among(lines)
+    and tally.ran == lines.count(line => line.has_run and not line.has_missed)
+    and tally.unmeasured
+      == lines.count(line => line.has_code and not line.has_run and not line.has_missed)
+}
 
 spec fn is_unbroken(lines: [Line], end: Int) -> Bool {
   last = lines.last() else return end == 0
@@ -29,9 +37,20 @@ spec fn is_unbroken(lines: [Line], end: Int) -> Bool {
     and every i in 1..lines.size { lines[i].start == lines[i - 1].end }
 }
 
+// A line ends at its first line break, or else where the text does.
+spec fn is_one_line(line: Line, text: [u8]) -> Bool {
+  line.start <= line.end <= text.size
+    and (line.end == text.size or (line.start < line.end and text[line.end - 1] == '\n'))
+    and every at in line.start..line.end - 1 { text[at] != '\n' }
+}
+
 // Only a count of 0 is a miss. Text that no range covers has no count.
 spec fn is_right(line: Line, text: [u8], counts: Counts) -> Bool {
   line.start <= line.end <= text.size
+    and line.has_code == (any at in line.start..line.end { not text[at].is_space() })
+    and line.has_run == (any at in line.start..line.end {
+      not text[at].is_space() and count_at(counts.steps, at) is some(count) and count > 0
+    })
     and line.has_missed == (any at in line.start..line.end {
       not text[at].is_space() and count_at(counts.steps, at) == some(0)
     })
@@ -55,11 +74,11 @@ pub fn Listing.new(take text: Text, take counts: Counts) -> Listing {
 
 fn running_totals(lines: [Line]) -> List<Tally> {
   claim result.size == lines.size + 1
-  claim every at, total in result { total.missed == missed_among(lines[..at]) }
+  claim every at, total in result { is_tally_of(total, lines[..at]) }
 
   var tally = Tally {}, totals: List<Tally> = [Tally {}]
   for done, line in lines {
-    invariant totals.size == done + 1 and tally.missed == missed_among(lines[..done])
+    invariant totals.size == done + 1 and is_tally_of(tally, lines[..done])
 
     if line.has_missed {
       tally.missed += 1
@@ -77,7 +96,7 @@ fn running_totals(lines: [Line]) -> List<Tally> {
 
 pub fn Listing.tally(self, start: Size, end: Size) -> Tally {
   require start <= end <= @lines.size
-  claim result.missed == missed_among(@lines[start..end])
+  claim is_tally_of(result, @lines[start..end])
 
   (before, after) = (@totals[start], @totals[end])
   Tally {
@@ -121,6 +140,10 @@ fn stretch_from(text: [u8], counts: Counts, start: Size, limit: Size) -> Stretch
 
 // Returns the parts of a line from left to right, without the white space at its end.
 pub fn Listing.stretches(self, index: Size) -> List<Stretch> {
+  claim every stretch in result {
+    every at in stretch.start..stretch.end { count_at(@counts.steps, at) == stretch.count }
+  }
+
   var stretches = List<Stretch>(), start = @lines[index].start
   end = start + @line_text(index).size
   while start < end {
