@@ -2,7 +2,7 @@
 import extra/tui { Frame, Style }
 import ./counts { Count }
 import ./folds { Row }
-import ./listing { Line, Listing, Stretch, Tally }
+import ./listing { Line, Listing, Stretch, Tally, is_tally_of }
 import ./outline { indentation, tab_width }
 import ./theme
 
@@ -46,6 +46,10 @@ pub fn fold(
   columns: Size,
   is_selected: Bool,
 ) -> Frame {
+  proved require folded.start <= folded.end <= listing.lines.size
+  proved require is_tally_of(tally, listing.lines[folded.start..folded.end])
+  claim Frame.put(text: "⋯ {folds.label(folded, tally)}") called
+
   var row = Frame.new((columns, 1))
   gutter(edit row, listing, if tally.missed > 0 { "✗" } else { " " }, "⋮", "", is_selected)
 

@@ -333,3 +333,55 @@ test "a function keeps its name, though its parameters are declared below it" {
   source = "int f(a, b)\n    int a;\n    int b;\n\{\n    x();\n    «go();»\n}"
   expect zoomed_out(source) == [1, 2, 3, 4, 6, 7]
 }
+
+// These all fit in the window.
+type Sample = List<samples.SampleLine> where it.size < 18
+type Keys = List<Key> where it.size <= 12
+
+table Key   | text: Str {
+  down      | "j"
+  up        | "k"
+  end       | "G"
+  next_miss | "n"
+  right     | "l"
+  zoom_out  | "-"
+  zoom_in   | "+"
+  enter     | "\r"
+}
+
+// Reads the screen as she would: a gap in the lines' numbers has to be made up by the folds there.
+test "the screen accounts for every line and every miss, whatever keys are pressed" (
+  last: samples.SampleLine,
+  rest: Sample,
+  keys: Keys,
+) {
+  lines = rest + [last]
+  screen = screen_after(samples.source_of(lines), "{keys.map(key => key.text).join("")}g", (58, 20))
+  var next: Size = 0
+  for row in screen {
+    (gutter, some(text)) = row.cut_text("│") else continue
+    numbers = text.words().filter_map(word => word.to_int())
+    is_fold = gutter.contains("⋮")
+    size = if not is_fold {
+      1
+    } else if text.contains("missed in") {
+      numbers[1]
+    } else {
+      numbers[0]
+    }
+
+    missed =
+      lines[next..next + size].count(line => line.reach is :missed and line.word is not :blank)
+    if is_fold {
+      expect text.contains("missed in") == (missed > 0)
+      expect missed == 0 or numbers[0] == missed
+    } else {
+      expect gutter.words().filter_map(word => word.to_int())[0] == next + 1
+    }
+
+    expect gutter.starts_with("✗") == (missed > 0)
+    next += size
+  }
+
+  expect next == lines.size
+}
