@@ -157,5 +157,10 @@ pub fn Listing.stretches(self, index: Size) -> List<Stretch> {
 
 // Returns a line without the white space at its end.
 pub fn Listing.line_text(self, index: Size) -> Str {
+  require index < @lines.size
+  claim never panics
+  claim result.size <= @lines[index].end - @lines[index].start
+  claim result.is_empty() == not @lines[index].has_code
+
   @text[@lines[index].start..@lines[index].end].trim_end()
 }
