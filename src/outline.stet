@@ -1,7 +1,11 @@
 // Finds blocks by indentation, in any language. A line opens a block if the lines after it are
 // indented further. A few common words and brackets then tie a statement's parts together.
-import ./comments { comment_lines, is_margin_note }
-import ./conditions { first_lines, first_word, is_joined, opens_body, word_bytes }
+part outline_spec, proofs/outline
+
+import ./comments { are_comments, comment_lines, is_comment_line, is_margin_note }
+import ./conditions {
+  are_firsts, first_lines, first_of, first_word, is_joined, opens_body, word_bytes,
+}
 import ./listing { Listing }
 
 pub const tab_width = 8
@@ -36,6 +40,9 @@ type Role =
   | statement
 
 fn roles_of(listing: Listing, is_comment: [Bool], firsts: [Size]) -> List<Role> {
+  proved require are_comments(is_comment, listing) and are_firsts(firsts, listing)
+  claim are_roles(result, listing)
+
   List.filled_by(listing.lines.size, index => {
     match role_of(listing.line_text(index)) {
       // The line that ends a condition is code, though it may look like a preprocessor line.
@@ -60,8 +67,12 @@ fn role_of(line: Str) -> Role {
 }
 
 pub fn indentation(line: Str) -> Size {
+  claim never panics
+
   var columns: Size = 0
-  for byte in line.bytes {
+  for at, byte in line.bytes {
+    invariant columns <= at * tab_width
+
     match byte {
       ' ' => columns += 1
       '\t' => columns = (columns + 1).round_up(tab_width)
@@ -73,28 +84,28 @@ pub fn indentation(line: Str) -> Size {
 }
 
 pub fn Outline.new(listing: Listing) -> Outline {
-  claim result.nodes.size == listing.lines.size
+  claim is_outline_of(result.nodes, listing)
 
   is_comment = comment_lines(listing)
   firsts = first_lines(listing, is_comment)
   roles = roles_of(listing, is_comment, firsts)
   indents = indents_of(listing, roles, firsts)
   ends = body_ends(indents)
+  prove every line in 0..ends.size { ends[line] == body_end_of(listing, line) }
 
   // `path` has the latest line at each depth, from the outermost in. `previous` is the latest code.
   var nodes = List<Node>(), path = List<Size>(), previous: Size? = none
   for index, role in roles {
-    invariant nodes.size == index and points_back(nodes) and every line in path { line < index }
+    invariant nodes.size == index and points_back(nodes) and is_path(path, listing, index)
+    invariant every line in 0..index {
+      nodes[line].parent == parent_of(listing, line)
+        and nodes[line].body_end == body_end_of(listing, line)
+    }
 
-    sibling = climb(edit path, indents, indents[index])
-    parent = path.last()
+    (parent, sibling) = climb(edit path, index, indents, roles, proof_only(listing))
     var node = Node { parent, heading: parent, is_attached: false, body_end: ends[index] }
-    if role is :filler | :comment {
-      // The sibling stays on the path, and ahead of a comment, since its statement may go on.
-      if sibling is some(line) { path.push(line) }
-      if role is :comment { path.push(index) }
-    } else {
-      if sibling is some(line) and roles[line] is not :comment {
+    if role is not :filler | :comment {
+      if sibling is some(line) {
         if role is not :body_start {
           node = after_sibling(node, role, line, nodes, listing)
         } else if awaits_body(line, previous else line, firsts, listing) {
@@ -109,7 +120,6 @@ pub fn Outline.new(listing: Listing) -> Outline {
         if is_joined(listing.line_text(line), listing.line_text(index)) { node.is_attached = true }
       }
 
-      path.push(index)
       previous = index
     }
 
@@ -125,15 +135,39 @@ pub fn Outline.new(listing: Listing) -> Outline {
   Outline { nodes }
 }
 
-// Removes the lines that are at least this deep from the path. Returns the one at just this depth.
-fn climb(edit path: List<Size>, indents: [Size], indent: Size) -> Size? {
-  claim every line in path { (old path).has(line) }
-  claim result is not some(line) or (old path).has(line)
+// Moves the path on to a line. Returns its parent, and the code before it at just its depth.
+fn climb(
+  edit path: List<Size>,
+  index: Size,
+  indents: [Size],
+  roles: [Role],
+  listing: ProofOnly<Listing>,
+) -> (Size?, Size?) {
+  proved require are_depths(indents, listing) and are_roles(roles, listing)
+  proved require index < roles.size and is_path(path, listing, index)
+  claim is_path(path, listing, index + 1)
+  claim result.0 == parent_of(listing, index)
+  claim if is_code(listing, index) { result.1 == sibling_of(listing, index) }
 
-  kept = path.partition_point(line => indents[line] < indent)
-  first = path.get(kept)
+  proof depth_facts(listing, index)
+  proof unfold is_path(path, listing, index)
+  kept = path.partition_point(line => indents[line] < indents[index])
+  sibling = if path.get(kept) is some(line)
+      and indents[line] == indents[index]
+      and roles[line] is not :comment {
+    some(line)
+  } else {
+    none
+  }
+
   path.truncate(kept)
-  if first is some(line) and indents[line] == indent { line } else { none }
+  parent = path.last()
+  prove parent_of(listing, index) is not some(line) or is_needed(listing, line, index)
+
+  // The sibling stays on the path, and ahead of a comment, since its statement may go on.
+  if roles[index] is :filler | :comment and sibling is some(line) { path.push(line) }
+  if roles[index] is not :filler { path.push(index) }
+  (parent, sibling)
 }
 
 // Whether a body that starts after `previous`, the latest code, belongs to its sibling.
@@ -157,7 +191,10 @@ fn is_finished(line: Str) -> Bool { line.bytes.last() is some(',' | ';' | '}') }
 // The lines between a heading and the start of its body are its parameters or its condition. But a
 // comment that's beside the heading isn't under it, and would be shown even when it's folded.
 fn attach_after(edit nodes: [Node], heading: Size, roles: [Role]) {
-  claim if points_back(old nodes) { points_back(nodes) }
+  claim nodes.size == old nodes.size
+  claim every at in 0..nodes.size {
+    nodes[at] == Node { ..(old nodes)[at], is_attached: nodes[at].is_attached }
+  }
 
   for index in heading + 1..nodes.size {
     if roles[index] is not :comment or index < nodes[heading].body_end {
@@ -172,9 +209,18 @@ fn is_part_of(nodes: [Node], line: Size, heading: Size) -> Bool {
 }
 
 fn indents_of(listing: Listing, roles: [Role], firsts: [Size]) -> List<Size> {
+  proved require are_roles(roles, listing) and are_firsts(firsts, listing)
+  claim are_depths(result, listing)
+
   var indents = List.filled_by(roles.size, index => indentation(listing.line_text(index)))
   var next: Size = 0, next_code: Size = 0
   for index, role in reverse roles {
+    invariant next == depth_of(listing, index) and next_code == next_code_depth(listing, index)
+    invariant every line in 0..indents.size {
+      indents[line]
+        == if line < index { indentation(listing.line_text(line)) } else { depth_of(listing, line) }
+    }
+
     // A condition's later lines are at least as deep as its first, so they end no block around it.
     own = max(indents[index], indents[firsts[index]])
     match role {
@@ -195,10 +241,20 @@ fn indents_of(listing: Listing, roles: [Role], firsts: [Size]) -> List<Size> {
 }
 
 fn body_ends(indents: [Size]) -> List<Size> {
+  claim result.size == indents.size
+    and every line in 0..indents.size { ends_at(indents, line, result[line]) }
+
   var ends = List.filled(indents.size, Size(0))
   for index, indent in reverse indents {
+    invariant every line in index..indents.size { ends_at(indents, line, ends[line]) }
+
     var end = index + 1
-    while end < indents.size and indents[end] > indent { end = ends[end] }
+    while end < indents.size and indents[end] > indent {
+      invariant index < end <= indents.size and every at in index + 1..end { indents[at] > indent }
+
+      end = ends[end]
+    }
+
     ends[index] = end
   }
 
