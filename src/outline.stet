@@ -96,11 +96,8 @@ pub fn Outline.new(listing: Listing) -> Outline {
   // `path` has the latest line at each depth, from the outermost in. `previous` is the latest code.
   var nodes = List<Node>(), path = List<Size>(), previous: Size? = none
   for index, role in roles {
-    invariant nodes.size == index and points_back(nodes) and is_path(path, listing, index)
-    invariant every line in 0..index {
-      nodes[line].parent == parent_of(listing, line)
-        and nodes[line].body_end == body_end_of(listing, line)
-    }
+    invariant nodes.size == index and is_outline_so_far(nodes, listing)
+    invariant is_path(path, listing, index) and previous == previous_code(listing, index)
 
     (parent, sibling) = climb(edit path, index, indents, roles, proof_only(listing))
     var node = Node { parent, heading: parent, is_attached: false, body_end: ends[index] }
@@ -123,12 +120,16 @@ pub fn Outline.new(listing: Listing) -> Outline {
       previous = index
     }
 
+    prove node.heading == leads_to(listing, index)
+
     if firsts[index] < index {
       node = Node { ..node, heading: firsts[index], is_attached: true }
     } else if node.heading is some(heading) {
       node.heading = firsts[heading]
     }
 
+    prove node.heading == heading_of(listing, index)
+    prove node.is_attached == continues(listing, index)
     nodes.push(node)
   }
 
@@ -192,8 +193,12 @@ fn is_finished(line: Str) -> Bool { line.bytes.last() is some(',' | ';' | '}') }
 // comment that's beside the heading isn't under it, and would be shown even when it's folded.
 fn attach_after(edit nodes: [Node], heading: Size, roles: [Role]) {
   claim nodes.size == old nodes.size
-  claim every at in 0..nodes.size {
-    nodes[at] == Node { ..(old nodes)[at], is_attached: nodes[at].is_attached }
+  claim every at, node in old nodes {
+    nodes[at] == Node {
+      ..node,
+      is_attached: node.is_attached
+        or (at > heading and (roles[at] is not :comment or at < nodes[heading].body_end)),
+    }
   }
 
   for index in heading + 1..nodes.size {

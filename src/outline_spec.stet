@@ -2,9 +2,16 @@
 part of outline
 
 pub spec fn is_outline_of(nodes: [Node], listing: Listing) -> Bool {
-  nodes.size == listing.lines.size and every line in 0..nodes.size {
+  nodes.size == listing.lines.size and is_outline_so_far(nodes, listing)
+}
+
+spec fn is_outline_so_far(nodes: [Node], listing: Listing) -> Bool {
+  nodes.size <= listing.lines.size and every line in 0..nodes.size {
     nodes[line].parent == parent_of(listing, line)
       and nodes[line].body_end == body_end_of(listing, line)
+      and nodes[line].heading == heading_of(listing, line)
+      and nodes[line].is_attached
+        == (continues(listing, line) or precedes_body(listing, line, nodes.size))
   }
 }
 
@@ -123,5 +130,104 @@ spec fn is_latest(listing: Listing, line: Int, end: Int) -> Bool {
 
   every at in line + 1..end {
     not is_code(listing, at) or depth_of(listing, at) > depth_of(listing, line)
+  }
+}
+
+// A condition's first line heads its other lines, and stands for them as a heading.
+pub spec fn heading_of(listing: Listing, line: Int) -> Int? {
+  opaque
+
+  require 0 <= line < listing.lines.size
+  decreases (line, 1)
+  claim result is not some(heading) or 0 <= heading < line
+
+  if first_of(listing, line) < line { return first_of(listing, line) }
+  first_of(listing, try leads_to(listing, line))
+}
+
+// The line that this one is understood by. That's its parent, unless it goes with its sibling.
+spec fn leads_to(listing: Listing, line: Int) -> Int? {
+  opaque
+
+  require 0 <= line < listing.lines.size
+  decreases (line, 0)
+  claim result is not some(earlier) or 0 <= earlier < line
+
+  parent = parent_of(listing, line)
+  sibling = sibling_of(listing, line) else return parent
+  follows_case = role_of(listing.line_text(sibling)) is :label
+  follows_brace = listing.line_text(sibling).ends_with("\{")
+  match role_at(listing, line) {
+    :body_start if takes_body(listing, line) => sibling
+    :sequel if follows_case and not follows_brace => heading_of(listing, sibling)
+    :sequel => sibling
+    :label if follows_case => heading_of(listing, sibling) else parent
+    :label if follows_brace => sibling
+    // The sibling may be the brace that ends an earlier case.
+    :label
+      if heading_of(listing, sibling) is some(case)
+        and parent_of(listing, case) == parent_of(listing, sibling)
+        and role_of(listing.line_text(case)) is :label => heading_of(listing, case) else parent
+    else => parent
+  }
+}
+
+// Whether the line starts the body of its sibling's statement.
+spec fn takes_body(listing: Listing, line: Int) -> Bool {
+  opaque
+
+  require 0 <= line < listing.lines.size
+  claim not result
+    or (role_at(listing, line) is :body_start and sibling_of(listing, line) is not none)
+
+  if role_at(listing, line) is not :body_start { return false }
+  sibling = sibling_of(listing, line) else return false
+  previous = previous_code(listing, line) else sibling
+  last = listing.line_text(previous)
+  if first_of(listing, previous) == first_of(listing, sibling) {
+    not is_finished(last) and not (first_of(listing, previous) < previous and opens_body(last))
+  } else {
+    is_left_open(last) or not is_finished(listing.line_text(sibling))
+  }
+}
+
+spec fn is_left_open(text: [u8]) -> Bool { text.last() is not some(',' | ';' | '{' | '}') }
+
+spec fn previous_code(listing: Listing, line: Int) -> Int? {
+  require 0 <= line <= listing.lines.size
+  claim result is not some(previous) or (previous < line and is_code(listing, previous))
+  claim every at in (result else -1) + 1..line { not is_code(listing, at) }
+
+  if line == 0 { return none }
+  if is_code(listing, line - 1) { line - 1 } else { previous_code(listing, line - 1) }
+}
+
+// Whether a line is part of its heading's statement, to judge by the lines up to it.
+spec fn continues(listing: Listing, line: Int) -> Bool {
+  opaque
+
+  require 0 <= line < listing.lines.size
+  decreases line
+
+  if first_of(listing, line) < line or takes_body(listing, line) { return true }
+  if role_at(listing, line) is :sequel and sibling_of(listing, line) is not none { return true }
+  if not is_code(listing, line) { return false }
+  previous = previous_code(listing, line) else return false
+  heading = leads_to(listing, line) else return false
+  is_joined(listing.line_text(previous), listing.line_text(line))
+    and (previous == heading
+      or (continues(listing, previous) and heading_of(listing, previous) == some(heading)))
+}
+
+// Whether the line is between a heading and the start of its body, which is before `end`. A comment
+// has to be under the heading, and not beside it.
+spec fn precedes_body(listing: Listing, line: Int, end: Int) -> Bool {
+  require 0 <= line < end <= listing.lines.size
+
+  any start in line + 1..end {
+    takes_body(listing, start)
+      and sibling_of(listing, start) is some(heading)
+      and heading < line
+      and (role_at(listing, line) is not :comment or line < body_end_of(listing, heading))
   }
 }
