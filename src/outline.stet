@@ -1,6 +1,6 @@
 // Finds blocks by indentation, in any language. A line opens a block if the lines after it are
 // indented further. A few common words and brackets then tie a statement's parts together.
-part outline_spec, proofs/outline
+part outline_spec, outline_rules, proofs/outline
 
 import ./comments { are_comments, comment_lines, is_comment_line, is_margin_note }
 import ./conditions {

@@ -55,3 +55,123 @@ spec fn ends_at(indents: [Size], line: Int, end: Int) -> Bool {
     and (end == indents.size or indents[end] <= indents[line])
     and every at in line + 1..end { indents[at] > indents[line] }
 }
+
+proof fn condition_is_as_deep(listing: Listing, line: Int) {
+  require 0 <= line < listing.lines.size, first_of(listing, line) < line
+  decreases listing.lines.size - line
+
+  spec first = first_of(listing, line)
+  claim is_code(listing, first) and depth_of(listing, line) >= depth_of(listing, first)
+
+  conditions.condition_is_a_run(listing, line)
+  what_is_code(listing, first)
+  unfold role_at(listing, line)
+  unfold depth_of(listing, line)
+  unfold depth_of(listing, first)
+  unfold own_depth(listing, line)
+  unfold own_depth(listing, first)
+  if role_at(listing, line) is :filler { condition_is_as_deep(listing, line + 1) }
+}
+
+// A line stands where the first line of its condition does, or else inside that condition.
+proof fn first_is_near(listing: Listing, line: Int) {
+  require 0 <= line < listing.lines.size
+
+  spec first = first_of(listing, line)
+  claim first_of(listing, first) == first and (first == line or is_code(listing, first))
+  claim is_near(listing, line, first)
+
+  conditions.condition_is_a_run(listing, line)
+  prove every at in first + 1..line + 1 {
+    is_code(listing, first) and depth_of(listing, at) >= depth_of(listing, first)
+  } by {
+    condition_is_as_deep(listing, at)
+  }
+}
+
+// Whether `heading` has the same parent as the line, or is that parent or begins its condition.
+spec fn is_near(listing: Listing, line: Int, heading: Int) -> Bool {
+  require 0 <= heading <= line < listing.lines.size
+
+  parent = parent_of(listing, line)
+  (parent_of(listing, heading) == parent
+      or (parent is some(opener) and heading == first_of(listing, opener)))
+    and every at in heading..line + 1 { depth_of(listing, at) >= depth_of(listing, heading) }
+}
+
+proof fn parent_is_code(listing: Listing, line: Int) {
+  require 0 <= line < listing.lines.size
+  claim if parent_of(listing, line) is some(parent) {
+    role_at(listing, parent) is not :filler
+      and (is_code(listing, parent) or not is_code(listing, line))
+  }
+
+  if parent_of(listing, line) is some(parent) {
+    unfold depth_of(listing, parent)
+    if is_code(listing, line) {
+      next_code_is_as_deep(listing, parent + 1, line, depth_of(listing, line))
+    }
+  }
+}
+
+// If all the code from one line to another has some depth, then so have the lines between.
+proof fn next_code_is_as_deep(listing: Listing, from: Int, to: Int, depth: Int) {
+  require 0 <= from <= to, is_code(listing, to)
+  require every at in from..to + 1 { not is_code(listing, at) or depth_of(listing, at) >= depth }
+  decreases to - from
+  claim next_code_depth(listing, from) >= depth
+  claim every at in from..to + 1 { depth_of(listing, at) >= depth }
+
+  depth_facts(listing, from)
+  if from < to { next_code_is_as_deep(listing, from + 1, to, depth) }
+}
+
+proof fn sibling_is_near(listing: Listing, line: Int) {
+  require is_code(listing, line)
+  claim if sibling_of(listing, line) is some(sibling) {
+    parent_of(listing, sibling) == parent_of(listing, line) and is_near(listing, line, sibling)
+  }
+
+  if sibling_of(listing, line) is some(sibling) {
+    next_code_is_as_deep(listing, sibling, line, depth_of(listing, line))
+  }
+}
+
+spec fn can_head(listing: Listing, line: Int, heading: Int?) -> Bool {
+  require 0 <= line < listing.lines.size
+
+  found = heading else return parent_of(listing, line) is none
+  0 <= found < line
+    and is_near(listing, line, found)
+    and first_of(listing, found) == found
+    and role_at(listing, found) is not :filler
+    and (is_code(listing, found) or not is_code(listing, line))
+}
+
+proof fn heading_is_near(listing: Listing, line: Int) {
+  require 0 <= line < listing.lines.size
+  decreases line
+  claim can_head(listing, line, heading_of(listing, line))
+
+  first_is_near(listing, line)
+  unfold heading_of(listing, line)
+  unfold leads_to(listing, line)
+  if parent_of(listing, line) is some(parent) {
+    parent_is_code(listing, line)
+    first_is_near(listing, parent)
+    prove can_head(listing, line, first_of(listing, parent))
+  }
+
+  if is_code(listing, line) and sibling_of(listing, line) is some(sibling) {
+    sibling_is_near(listing, line)
+    first_is_near(listing, sibling)
+    prove can_head(listing, line, first_of(listing, sibling))
+    heading_is_near(listing, sibling)
+    prove can_head(listing, line, heading_of(listing, sibling))
+    if heading_of(listing, sibling) is some(case)
+        and parent_of(listing, case) == parent_of(listing, sibling) {
+      heading_is_near(listing, case)
+      prove can_head(listing, line, heading_of(listing, case))
+    }
+  }
+}

@@ -1,0 +1,71 @@
+// What follows from outline_spec.stet, in terms that don't depend on how a heading is picked.
+part of outline
+
+// Whether `heading` is the line's heading, or that line's heading, and so on outward.
+pub spec fn is_under(nodes: [Node], line: Int, heading: Int) -> Bool {
+  decreases max(line, 0)
+  claim not result or 0 <= heading < line < nodes.size
+
+  next = nodes.get(line)?.heading else return false
+  next < line and (next == heading or is_under(nodes, next, heading))
+}
+
+// Whether the line is in the block that `opener` opens, however deep.
+pub spec fn is_inside(nodes: [Node], line: Int, opener: Int) -> Bool {
+  0 <= opener < line < nodes.size and line < nodes[opener].body_end
+}
+
+// A line is under each line that opens a block around it, or else under that condition's first
+// line.
+pub proof fn openers_are_headings(nodes: [Node], listing: Listing, line: Int, opener: Int) {
+  require is_outline_of(nodes, listing), is_inside(nodes, line, opener)
+  decreases line
+  claim is_under(nodes, line, first_of(listing, opener))
+
+  heading_is_near(listing, line)
+  if parent_of(listing, line) is some(parent) and heading_of(listing, line) is some(heading) {
+    conditions.condition_is_a_run(listing, parent)
+    if opener < heading { openers_are_headings(nodes, listing, heading, opener) }
+  }
+}
+
+// A line is never under one whose block has ended.
+pub proof fn headings_are_in_reach(nodes: [Node], listing: Listing, line: Int, heading: Int) {
+  require is_outline_of(nodes, listing), is_under(nodes, line, heading)
+  decreases line
+  claim every opener in 0..heading {
+    is_inside(nodes, line, opener) == is_inside(nodes, heading, opener)
+  }
+
+  claim every at in heading..line + 1 { depth_of(listing, at) >= depth_of(listing, heading) }
+
+  heading_is_near(listing, line)
+  if nodes[line].heading is some(next) and next != heading {
+    headings_are_in_reach(nodes, listing, next, heading)
+  }
+}
+
+pub proof fn comments_head_no_code(nodes: [Node], listing: Listing, line: Int, heading: Int) {
+  require is_outline_of(nodes, listing), is_under(nodes, line, heading), is_code(listing, line)
+  decreases line
+  claim is_code(listing, heading) and not is_comment_line(listing, heading)
+
+  heading_is_near(listing, line)
+  what_is_code(listing, heading)
+  if nodes[line].heading is some(next) and next != heading {
+    comments_head_no_code(nodes, listing, next, heading)
+  }
+}
+
+// Code is whatever isn't blank, a comment or a note at the margin, which may still end a condition.
+pub proof fn what_is_code(listing: Listing, line: Int) {
+  require 0 <= line < listing.lines.size
+
+  spec is_plain = listing.lines[line].has_code and not is_comment_line(listing, line)
+  claim if is_code(listing, line) { is_plain }
+  claim if is_plain and not is_margin_note(listing.line_text(line)) { is_code(listing, line) }
+  claim listing.lines[line].has_code or role_at(listing, line) is :filler
+
+  conditions.condition_is_a_run(listing, line)
+  unfold role_at(listing, line)
+}
