@@ -2,7 +2,7 @@
 import ./folds { Row, are_rows_of }
 import ./listing { Listing }
 import ./misses
-import ./outline { Outline }
+import ./outline { Outline, is_outline_of }
 import ./zoom { Zoom, shown_lines }
 
 // The room that there is for source text.
@@ -46,6 +46,7 @@ pub type App {
 }
   // Whatever she does, the rows have every line, and each fold counts just what it hides.
   claim are_rows_of(@rows, @listing, @is_shown)
+  claim is_outline_of(@outline.nodes, @listing)
 
 pub fn App.new(
   take name: Text,
@@ -70,6 +71,8 @@ pub data Pins { lines: List<Size>, omitted: Size }
 
 // Scrolls as little as it takes to keep the cursor in sight and the window full.
 pub fn App.page(self, height: Size) -> Page {
+  claim result.pins == fit(@outline.headings(@listing, @rows[result.top].start), height / 3)
+
   var top = @top_to_show(@cursor(), @top, height)
   while top > 0 and @page_from(top - 1, height).end == @rows.size { top -= 1 }
   @page_from(top, height)
@@ -89,6 +92,14 @@ fn App.page_from(self, top: Size, height: Size) -> Page {
 
 // The outermost headings say where this is in the file, and the innermost say when it runs.
 fn fit(take lines: List<Size>, room: Size) -> Pins {
+  claim result.lines.size == min(old lines.size, room)
+    and result.lines.size + result.omitted == old lines.size
+  claim if result.omitted == 0 {
+    result.lines == old lines
+  } else {
+    result.lines == (old lines)[..room / 2] + (old lines)[room / 2 + result.omitted..]
+  }
+
   omitted = max(lines.size - room, 0)
   if omitted > 0 { lines.remove_range(room / 2, room / 2 + omitted) }
   Pins { lines, omitted }

@@ -300,8 +300,24 @@ fn switch_before(sibling: Size, nodes: [Node], listing: Listing) -> Size? {
 // Returns the lines that open the blocks around a line, from the outermost in. Of a statement with
 // several branches, it gives the first line and the branch that the line is in.
 pub fn Outline.headings(self, listing: Listing, line: Size) -> List<Size> {
+  proved require @nodes.size == listing.lines.size
+  claim are_pins(result, @nodes, listing, line)
+
   var found = List<Size>(), next = @nodes[line].heading, has_branch = false
   while next is some(heading) {
+    spec reached = next else -1
+
+    invariant next is none or is_under(@nodes, line, reached)
+    invariant every at in 0..reached { is_under(@nodes, line, at) == is_under(@nodes, reached, at) }
+    invariant next is none or has_branch == has_later_branch(@nodes, listing, line, reached)
+    invariant every pin in found { pin > reached and is_pin(@nodes, listing, line, pin) }
+    invariant every at in reached + 1..@nodes.size {
+      found.has(at) or not is_pin(@nodes, listing, line, at)
+    }
+
+    invariant every j in 1..found.size { found[j - 1] > found[j] }
+
+    proof later_branch_step(@nodes, listing, line, heading)
     node = @nodes[heading]
     if not node.is_attached {
       found.push(heading)
@@ -311,7 +327,9 @@ pub fn Outline.headings(self, listing: Listing, line: Size) -> List<Size> {
       has_branch = true
     }
 
+    // A branch stands in for the earlier ones of its own statement, and for no block around it.
     next = node.heading
+    if next is some(outer) and @nodes[outer].parent != node.parent { has_branch = false }
   }
 
   found.reversed()

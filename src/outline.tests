@@ -121,3 +121,14 @@ test "blocks agree with a plain reading of the indentation" (depths: List<Depth?
     }
   }
 }
+
+test "every block is pinned, though it's among a function's parameters" {
+  source =
+    "function f(\n  each = item => \{\n    if (item) \{\n      HERE\n    }\n  }\n) \{\n  a\n}"
+  expect headings_in(source) == ["function f(", "each = item => \{", "if (item) \{"]
+}
+
+test "a branch is pinned above a block that's joined to a line in it" {
+  source = "if (a) x()\nelse y = b &&\n  f(() => \{\n    HERE"
+  expect headings_in(source) == ["if (a) x()", "else y = b &&", "f(() => \{"]
+}

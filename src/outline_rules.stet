@@ -1,15 +1,6 @@
 // What follows from outline_spec.stet, in terms that don't depend on how a heading is picked.
 part of outline
 
-// Whether `heading` is the line's heading, or that line's heading, and so on outward.
-pub spec fn is_under(nodes: [Node], line: Int, heading: Int) -> Bool {
-  decreases max(line, 0)
-  claim not result or 0 <= heading < line < nodes.size
-
-  next = nodes.get(line)?.heading else return false
-  next < line and (next == heading or is_under(nodes, next, heading))
-}
-
 // Whether the line is in the block that `opener` opens, however deep.
 pub spec fn is_inside(nodes: [Node], line: Int, opener: Int) -> Bool {
   0 <= opener < line < nodes.size and line < nodes[opener].body_end
@@ -68,4 +59,22 @@ pub proof fn what_is_code(listing: Listing, line: Int) {
 
   conditions.condition_is_a_run(listing, line)
   unfold role_at(listing, line)
+}
+
+// Each block around a line has its opener pinned, unless that's just `{` or the like, which is
+// pinned by the statement that it continues.
+pub proof fn openers_are_pinned(nodes: [Node], listing: Listing, line: Int, opener: Int) {
+  require is_outline_of(nodes, listing), is_inside(nodes, line, opener)
+
+  spec first = first_of(listing, opener)
+  claim is_pin(nodes, listing, line, first)
+    or (nodes[first].is_attached and not has_word(listing, first))
+
+  openers_are_headings(nodes, listing, line, opener)
+  conditions.condition_is_a_run(listing, opener)
+  prove every branch in 0..nodes.size {
+    not (is_under(nodes, line, branch) and follows(nodes, branch, first))
+  } by {
+    headings_are_first_lines(nodes, listing, line, branch)
+  }
 }

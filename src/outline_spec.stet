@@ -231,3 +231,49 @@ spec fn precedes_body(listing: Listing, line: Int, end: Int) -> Bool {
       and (role_at(listing, line) is not :comment or line < body_end_of(listing, heading))
   }
 }
+
+// Whether `heading` is the line's heading, or that line's heading, and so on outward.
+pub spec fn is_under(nodes: [Node], line: Int, heading: Int) -> Bool {
+  decreases max(line, 0)
+  claim not result or 0 <= heading < line < nodes.size
+
+  next = nodes.get(line)?.heading else return false
+  next < line and (next == heading or is_under(nodes, next, heading))
+}
+
+pub spec fn are_pins(pins: [Size], nodes: [Node], listing: Listing, line: Int) -> Bool {
+  (every j in 1..pins.size { pins[j - 1] < pins[j] })
+    and (every pin in pins { is_pin(nodes, listing, line, pin) })
+    and every at in 0..nodes.size { pins.has(at) or not is_pin(nodes, listing, line, at) }
+}
+
+// Each heading is pinned, but of those that continue one statement, just the last that has a word.
+pub spec fn is_pin(nodes: [Node], listing: Listing, line: Int, heading: Int) -> Bool {
+  is_under(nodes, line, heading)
+    and (not nodes[heading].is_attached
+      or (has_word(listing, heading) and not has_later_branch(nodes, listing, line, heading)))
+}
+
+pub spec fn has_word(listing: Listing, line: Int) -> Bool {
+  0 <= line < listing.lines.size and listing.line_text(line).find_in(word_bytes) is not none
+}
+
+spec fn has_later_branch(nodes: [Node], listing: Listing, line: Int, heading: Int) -> Bool {
+  any branch in 0..nodes.size {
+    is_under(nodes, line, branch) and has_word(listing, branch) and follows(nodes, branch, heading)
+  }
+}
+
+// Whether a line goes on from an earlier one in the same block, as an `else` does from its `if`.
+spec fn follows(nodes: [Node], line: Int, earlier: Int) -> Bool {
+  decreases max(line, 0)
+  claim not result
+    or (is_under(nodes, line, earlier) and nodes[line].parent == nodes[earlier].parent)
+
+  node = nodes.get(line) else return false
+  next = node.heading else return false
+  next < line
+    and node.is_attached
+    and nodes[next].parent == node.parent
+    and (next == earlier or follows(nodes, next, earlier))
+}

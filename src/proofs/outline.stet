@@ -175,3 +175,61 @@ proof fn heading_is_near(listing: Listing, line: Int) {
     }
   }
 }
+
+proof fn headings_are_first_lines(nodes: [Node], listing: Listing, line: Int, heading: Int) {
+  require is_outline_of(nodes, listing), is_under(nodes, line, heading)
+  decreases line
+  claim first_of(listing, heading) == heading
+
+  heading_is_near(listing, line)
+  if nodes[line].heading is some(next) and next != heading {
+    headings_are_first_lines(nodes, listing, next, heading)
+  }
+}
+
+// A line's headings make one chain.
+proof fn headings_are_a_chain(nodes: [Node], line: Int, heading: Int, outer: Int) {
+  require is_under(nodes, line, heading), outer < heading
+  decreases line
+  claim is_under(nodes, line, outer) == is_under(nodes, heading, outer)
+
+  if nodes[line].heading is some(next) and next != heading {
+    headings_are_a_chain(nodes, next, heading, outer)
+  }
+}
+
+proof fn follows_through(nodes: [Node], line: Int, heading: Int, outer: Int) {
+  require is_under(nodes, line, heading), outer < heading
+  decreases line
+  claim follows(nodes, line, outer)
+    == (follows(nodes, line, heading) and follows(nodes, heading, outer))
+
+  if nodes[line].heading is some(next) and next != heading {
+    follows_through(nodes, next, heading, outer)
+  }
+}
+
+proof fn later_branch_step(nodes: [Node], listing: Listing, line: Int, heading: Int) {
+  require points_back(nodes), is_under(nodes, line, heading)
+  claim if nodes[heading].heading is some(outer) {
+    has_later_branch(nodes, listing, line, outer)
+      == (follows(nodes, heading, outer)
+        and (has_word(listing, heading) or has_later_branch(nodes, listing, line, heading)))
+  }
+
+  if nodes[heading].heading is some(outer) {
+    prove every branch in 0..nodes.size {
+      if is_under(nodes, line, branch) and branch != heading {
+        follows(nodes, branch, outer)
+          == (follows(nodes, branch, heading) and follows(nodes, heading, outer))
+      }
+    } by {
+      if branch < heading {
+        headings_are_a_chain(nodes, line, heading, branch)
+      } else {
+        headings_are_a_chain(nodes, line, branch, heading)
+        follows_through(nodes, branch, heading, outer)
+      }
+    }
+  }
+}
