@@ -6,7 +6,7 @@ import ./comments { are_comments, comment_lines, is_comment_line, is_margin_note
 import ./conditions {
   are_firsts, first_lines, first_of, first_word, is_joined, opens_body, word_bytes,
 }
-import ./listing { Listing }
+import ./listing { Line, Listing }
 
 pub const tab_width = 8
 

@@ -78,3 +78,37 @@ pub proof fn openers_are_pinned(nodes: [Node], listing: Listing, line: Int, open
     headings_are_first_lines(nodes, listing, line, branch)
   }
 }
+
+// A condition's later lines are part of the statement that its first line is in.
+pub proof fn conditions_are_attached(nodes: [Node], listing: Listing, line: Int) {
+  require is_outline_of(nodes, listing), 0 <= line < nodes.size
+
+  spec first = first_of(listing, line)
+  claim first == line or (nodes[line].is_attached and nodes[line].heading == some(first))
+
+  unfold heading_of(listing, line)
+  unfold continues(listing, line)
+}
+
+// A blank line heads nothing, and has no heading that the line below it lacks.
+pub spec fn blanks_go_with_next(nodes: [Node], lines: [Line]) -> Bool {
+  nodes.size == lines.size and every line, node in nodes {
+    node.heading is not some(heading)
+      or (heading < line
+        and lines[heading].has_code
+        and (lines[line].has_code or is_under(nodes, line + 1, heading)))
+  }
+}
+
+pub proof fn blanks_are_harmless(nodes: [Node], listing: Listing) {
+  require is_outline_of(nodes, listing)
+  claim blanks_go_with_next(nodes, listing.lines)
+
+  prove every line in 0..nodes.size {
+    nodes[line].heading is not some(heading)
+      or (listing.lines[heading].has_code
+        and (listing.lines[line].has_code or is_under(nodes, line + 1, heading)))
+  } by {
+    blank_goes_with_next(nodes, listing, line)
+  }
+}

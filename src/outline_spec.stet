@@ -277,3 +277,17 @@ spec fn follows(nodes: [Node], line: Int, earlier: Int) -> Bool {
     and nodes[next].parent == node.parent
     and (next == earlier or follows(nodes, next, earlier))
 }
+
+// The line that begins the statement that this one is part of.
+pub spec fn statement_of(nodes: [Node], line: Int) -> Int {
+  require 0 <= line < nodes.size
+  decreases line
+  claim result == line or is_under(nodes, line, result)
+
+  node = nodes[line]
+  if node.is_attached and node.heading is some(heading) and heading < line {
+    statement_of(nodes, heading)
+  } else {
+    line
+  }
+}

@@ -1,6 +1,12 @@
 // Decides which lines are shown at each level of zoom.
+part proofs/zoom
+
+import ./conditions { first_of }
 import ./listing { Line, Listing, Tally }
-import ./outline { Node, Outline, points_back }
+import ./outline {
+  Node, Outline, blanks_are_harmless, blanks_go_with_next, is_inside, is_outline_of, is_under,
+  points_back,
+}
 
 // From the closest to the farthest.
 pub table Zoom | title: Str {
@@ -12,6 +18,7 @@ pub table Zoom | title: Str {
 
 pub fn shown_lines(listing: Listing, outline: Outline, zoom: Zoom) -> List<Bool> {
   require outline.nodes.size == listing.lines.size
+  proved require is_outline_of(outline.nodes, listing)
   claim result.size == listing.lines.size
 
   // Only the summary folds missed code away.
@@ -19,6 +26,16 @@ pub fn shown_lines(listing: Listing, outline: Outline, zoom: Zoom) -> List<Bool>
 
   // No line is shown without its heading, nor that without its own, and so on outward.
   claim keeps_headings(result, outline.nodes)
+
+  // A statement's parts, such as the lines of a condition or of a heading, are shown together.
+  claim keeps_statements(result, outline.nodes)
+
+  // So a line is shown inside the whole of each condition around it.
+  claim every line in 0..result.size {
+    result[line] == result[first_of(listing, line)] and every opener in 0..line {
+      if result[line] and is_inside(outline.nodes, line, opener) { result[opener] }
+    }
+  }
 
   var is_shown = match zoom {
     :whole => List.filled(listing.lines.size, true)
@@ -29,8 +46,16 @@ pub fn shown_lines(listing: Listing, outline: Outline, zoom: Zoom) -> List<Bool>
 
   show_headings(edit is_shown, outline.nodes)
   show_attached(edit is_shown, outline.nodes)
-  show_spacing(edit is_shown, listing.lines)
-  show_headings(edit is_shown, outline.nodes)
+  proof blanks_are_harmless(outline.nodes, listing)
+  show_spacing(edit is_shown, listing.lines, proof_only(outline.nodes))
+  prove every line in 0..is_shown.size {
+    is_shown[line] == is_shown[first_of(listing, line)] and every opener in 0..line {
+      if is_shown[line] and is_inside(outline.nodes, line, opener) { is_shown[opener] }
+    }
+  } by {
+    conditions_are_kept(is_shown, outline.nodes, listing, line)
+  }
+
   is_shown
 }
 
@@ -47,6 +72,14 @@ spec fn keeps_heading(is_shown: [Bool], nodes: [Node], at: Int) -> Bool {
     is_shown.get(heading) == some(true)
   } else {
     true
+  }
+}
+
+spec fn keeps_statements(is_shown: [Bool], nodes: [Node]) -> Bool {
+  every at, node in nodes {
+    if node.is_attached and node.heading is some(heading) {
+      is_shown.get(at) == is_shown.get(heading)
+    }
   }
 }
 
@@ -106,9 +139,16 @@ fn show_headings(edit is_shown: [Bool], nodes: [Node]) {
 
 // A statement is shown with the rest of its condition, its other branches and its closing bracket.
 fn show_attached(edit is_shown: [Bool], nodes: [Node]) {
+  proved require points_back(nodes)
+    and is_shown.size == nodes.size
+    and keeps_headings(is_shown, nodes)
   claim only_adds(is_shown, old is_shown)
+  claim keeps_headings(is_shown, nodes) and keeps_statements(is_shown, nodes)
 
   for at, node in nodes {
+    invariant only_adds(is_shown, old is_shown) and keeps_headings(is_shown, nodes)
+    invariant keeps_statements(is_shown, nodes[..at])
+
     if node.is_attached and node.heading is some(heading) and is_shown[heading] {
       is_shown[at] = true
     }
@@ -116,10 +156,20 @@ fn show_attached(edit is_shown: [Bool], nodes: [Node]) {
 }
 
 // Blank lines go with the line below them, so that no fold is made of blank lines alone.
-fn show_spacing(edit is_shown: [Bool], lines: [Line]) {
+fn show_spacing(edit is_shown: [Bool], lines: [Line], nodes: ProofOnly<List<Node>>) {
+  proved require blanks_go_with_next(nodes, lines) and is_shown.size == nodes.size
+  proved require keeps_headings(is_shown, nodes) and keeps_statements(is_shown, nodes)
   claim only_adds(is_shown, old is_shown)
+  claim keeps_headings(is_shown, nodes) and keeps_statements(is_shown, nodes)
 
   for at, line in reverse lines {
+    invariant only_adds(is_shown, old is_shown)
+    invariant keeps_headings(is_shown, nodes) and keeps_statements(is_shown, nodes)
+
+    proof if nodes[at].heading is some(heading) {
+      headings_are_kept(is_shown, nodes, at + 1, heading)
+    }
+
     if not line.has_code and (at == lines.size - 1 or is_shown[at + 1]) { is_shown[at] = true }
   }
 }

@@ -233,3 +233,27 @@ proof fn later_branch_step(nodes: [Node], listing: Listing, line: Int, heading: 
     }
   }
 }
+
+proof fn blank_goes_with_next(nodes: [Node], listing: Listing, line: Int) {
+  require is_outline_of(nodes, listing), 0 <= line < nodes.size
+  claim if nodes[line].heading is some(heading) {
+    listing.lines[heading].has_code
+      and (listing.lines[line].has_code or is_under(nodes, line + 1, heading))
+  }
+
+  heading_is_near(listing, line)
+  if nodes[line].heading is some(heading) { what_is_code(listing, heading) }
+  if not listing.lines[line].has_code {
+    what_is_code(listing, line)
+    conditions.condition_is_a_run(listing, line)
+    unfold heading_of(listing, line)
+    unfold leads_to(listing, line)
+    unfold depth_of(listing, line)
+    if first_of(listing, line) < line {
+      conditions_are_attached(nodes, listing, line + 1)
+    } else if parent_of(listing, line) is some(parent) {
+      depth_facts(listing, parent)
+      openers_are_headings(nodes, listing, line + 1, parent)
+    }
+  }
+}
