@@ -106,6 +106,15 @@ fn fit(take lines: List<Size>, room: Size) -> Pins {
 }
 
 pub fn App.act(edit self, action: Action, window: Window) {
+  // Zooming forgets what was folded by hand, and nothing but Enter folds by hand.
+  claim match action {
+    :zoom_in | :zoom_out => @is_shown == shown_lines(@listing, @outline, @zoom)
+    :toggle_fold => @zoom == old @zoom
+    else => @zoom == old @zoom and @is_shown == old @is_shown
+  }
+
+  claim identical(@listing, old @listing)
+
   page = @page(window.rows)
   @top = page.top
   @notice.clear()

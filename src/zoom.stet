@@ -2,10 +2,10 @@
 part proofs/zoom
 
 import ./conditions { first_of }
-import ./listing { Line, Listing, Tally }
+import ./listing { Line, Listing, Tally, missed_among }
 import ./outline {
   Node, Outline, blanks_are_harmless, blanks_go_with_next, is_inside, is_outline_of, is_under,
-  points_back,
+  points_back, statement_of,
 }
 
 // From the closest to the farthest.
@@ -37,6 +37,16 @@ pub fn shown_lines(listing: Listing, outline: Outline, zoom: Zoom) -> List<Bool>
     }
   }
 
+  // Code is shown just when the zoom asks for a line of its statement, or for one under that.
+  claim every at, line in listing.lines {
+    not line.has_code
+      or result[at] == is_needed(listing, outline.nodes, zoom, statement_of(outline.nodes, at))
+  }
+
+  // Every zoom but the closest folds each tested block. What's left of it is part of its heading.
+  claim zoom is :whole or folds_blocks(result, listing, outline.nodes, :tested)
+  claim zoom is not :summary or folds_blocks(result, listing, outline.nodes, :untested)
+
   var is_shown = match zoom {
     :whole => List.filled(listing.lines.size, true)
     :blocks => outside_blocks(listing, outline, :tested)
@@ -44,7 +54,9 @@ pub fn shown_lines(listing: Listing, outline: Outline, zoom: Zoom) -> List<Bool>
     :summary => summary_lines(listing, outline)
   }
 
+  prove every at in 0..is_shown.size { is_shown[at] == is_wanted(listing, outline.nodes, zoom, at) }
   show_headings(edit is_shown, outline.nodes)
+  prove every at in 0..is_shown.size { is_shown[at] == is_needed(listing, outline.nodes, zoom, at) }
   show_attached(edit is_shown, outline.nodes)
   proof blanks_are_harmless(outline.nodes, listing)
   show_spacing(edit is_shown, listing.lines, proof_only(outline.nodes))
@@ -56,7 +68,55 @@ pub fn shown_lines(listing: Listing, outline: Outline, zoom: Zoom) -> List<Bool>
     conditions_are_kept(is_shown, outline.nodes, listing, line)
   }
 
+  proof blocks_are_folded(is_shown, listing, outline.nodes, zoom, :tested)
+  proof blocks_are_folded(is_shown, listing, outline.nodes, zoom, :untested)
+
   is_shown
+}
+
+// The lines that a zoom asks for, before their headings are added.
+spec fn is_wanted(listing: Listing, nodes: [Node], zoom: Zoom, line: Int) -> Bool {
+  require 0 <= line < nodes.size
+
+  match zoom {
+    :whole => true
+    :blocks => not is_in_block(listing, nodes, :tested, line)
+    :misses => listing.lines.get(line)?.has_missed == some(true)
+    :summary => not is_in_block(listing, nodes, :untested, line)
+      and missed_among(listing.lines.slice(line, nodes[line].body_end) else []) > 0
+  }
+}
+
+spec fn is_needed(listing: Listing, nodes: [Node], zoom: Zoom, line: Int) -> Bool {
+  any wanted in 0..nodes.size {
+    is_wanted(listing, nodes, zoom, wanted) and (wanted == line or is_under(nodes, wanted, line))
+  }
+}
+
+spec fn is_in_block(listing: Listing, nodes: [Node], kind: BlockKind, line: Int) -> Bool {
+  any opener in 0..nodes.size {
+    is_inside(nodes, line, opener) and opens(listing, nodes, kind, opener)
+  }
+}
+
+spec fn opens(listing: Listing, nodes: [Node], kind: BlockKind, opener: Int) -> Bool {
+  require 0 <= opener < nodes.size
+
+  body = listing.lines.slice(opener + 1, nodes[opener].body_end) else return false
+  match kind {
+    :tested => body.any(line => line.has_run) and not body.any(line => line.has_missed)
+    :untested => missed_among(body) > 1 and body.all(line => line.has_missed or not line.has_run)
+  }
+}
+
+spec fn folds_blocks(is_shown: [Bool], listing: Listing, nodes: [Node], kind: BlockKind) -> Bool {
+  is_shown.size == nodes.size
+    and nodes.size == listing.lines.size
+    and every opener in 0..nodes.size {
+      not opens(listing, nodes, kind, opener) or every line in opener + 1..nodes[opener].body_end {
+        not (is_shown[line] and listing.lines[line].has_code) or statement_of(nodes, line) <= opener
+      }
+    }
 }
 
 spec fn shows_misses(is_shown: [Bool], lines: [Line]) -> Bool {
@@ -100,20 +160,33 @@ fn is_of_kind(body: Tally, kind: BlockKind) -> Bool {
 
 // Marks the lines that aren't inside any block of this kind.
 fn outside_blocks(listing: Listing, outline: Outline, kind: BlockKind) -> List<Bool> {
+  proved require is_outline_of(outline.nodes, listing)
   claim result.size == listing.lines.size
-  claim kind is :untested or shows_misses(result, listing.lines)
+  claim every line in 0..result.size {
+    result[line] == not is_in_block(listing, outline.nodes, kind, line)
+  }
 
   var is_outside = List<Bool>(), block_end: Size = 0
+  spec var folded = 0
   for at in 0..listing.lines.size {
-    invariant kind is :untested or every line in 0..listing.lines.size {
-      not listing.lines[line].has_missed
-        or if line < at { is_outside[line] } else { line >= block_end }
+    invariant is_outside.size == at and every line in 0..at {
+      is_outside[line] == not is_in_block(listing, outline.nodes, kind, line)
+    }
+
+    invariant block_end <= at
+      or (0 <= folded < at
+        and opens(listing, outline.nodes, kind, folded)
+        and outline.nodes[folded].body_end == block_end)
+    invariant every opener in 0..at {
+      not opens(listing, outline.nodes, kind, opener) or outline.nodes[opener].body_end <= block_end
     }
 
     is_outside.push(at >= block_end)
     body_end = outline.nodes[at].body_end
+    proof tally_gives_kind(listing, outline.nodes, kind, at)
     if at >= block_end and is_of_kind(listing.tally(at + 1, body_end), kind) {
       block_end = body_end
+      spec folded = at
     }
   }
 
@@ -122,6 +195,8 @@ fn outside_blocks(listing: Listing, outline: Outline, kind: BlockKind) -> List<B
 
 // Marks the missed lines, but of a block in which no line fully ran, just the line that opens it.
 fn summary_lines(listing: Listing, outline: Outline) -> List<Bool> {
+  proved require is_outline_of(outline.nodes, listing)
+
   is_outside = outside_blocks(listing, outline, :untested)
   List.filled_by(listing.lines.size, at => {
     is_outside[at] and listing.tally(at, outline.nodes[at].body_end).missed > 0
@@ -131,9 +206,23 @@ fn summary_lines(listing: Listing, outline: Outline) -> List<Bool> {
 fn show_headings(edit is_shown: [Bool], nodes: [Node]) {
   proved require points_back(nodes) and is_shown.size == nodes.size
   claim only_adds(is_shown, old is_shown) and keeps_headings(is_shown, nodes)
+  claim every line in 0..nodes.size { is_shown[line] == heads_any(old is_shown, nodes, line) }
 
   for at, node in reverse nodes {
+    invariant every line in 0..nodes.size {
+      not is_shown[line] or heads_any(old is_shown, nodes, line)
+    }
+
+    proof heads_further(old is_shown, nodes, at)
     if is_shown[at] and node.heading is some(heading) { is_shown[heading] = true }
+  }
+
+  prove every line in 0..nodes.size {
+    every wanted in 0..nodes.size {
+      is_shown[line] or not (is_shown[wanted] and is_under(nodes, wanted, line))
+    }
+  } by {
+    headings_are_kept(is_shown, nodes, wanted, line)
   }
 }
 
@@ -144,8 +233,13 @@ fn show_attached(edit is_shown: [Bool], nodes: [Node]) {
     and keeps_headings(is_shown, nodes)
   claim only_adds(is_shown, old is_shown)
   claim keeps_headings(is_shown, nodes) and keeps_statements(is_shown, nodes)
+  claim every line in 0..nodes.size { is_shown[line] == (old is_shown)[statement_of(nodes, line)] }
 
   for at, node in nodes {
+    invariant every line in 0..nodes.size {
+      is_shown[line] == (old is_shown)[if line < at { statement_of(nodes, line) } else { line }]
+    }
+
     invariant only_adds(is_shown, old is_shown) and keeps_headings(is_shown, nodes)
     invariant keeps_statements(is_shown, nodes[..at])
 
@@ -161,6 +255,7 @@ fn show_spacing(edit is_shown: [Bool], lines: [Line], nodes: ProofOnly<List<Node
   proved require keeps_headings(is_shown, nodes) and keeps_statements(is_shown, nodes)
   claim only_adds(is_shown, old is_shown)
   claim keeps_headings(is_shown, nodes) and keeps_statements(is_shown, nodes)
+  claim every at, line in lines { not line.has_code or is_shown[at] == (old is_shown)[at] }
 
   for at, line in reverse lines {
     invariant only_adds(is_shown, old is_shown)

@@ -188,7 +188,7 @@ proof fn headings_are_first_lines(nodes: [Node], listing: Listing, line: Int, he
 }
 
 // A line's headings make one chain.
-proof fn headings_are_a_chain(nodes: [Node], line: Int, heading: Int, outer: Int) {
+pub proof fn headings_are_a_chain(nodes: [Node], line: Int, heading: Int, outer: Int) {
   require is_under(nodes, line, heading), outer < heading
   decreases line
   claim is_under(nodes, line, outer) == is_under(nodes, heading, outer)

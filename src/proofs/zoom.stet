@@ -26,3 +26,84 @@ proof fn conditions_are_kept(is_shown: [Bool], nodes: [Node], listing: Listing, 
 
   outline.conditions_are_attached(nodes, listing, line)
 }
+
+spec fn heads_any(is_wanted: [Bool], nodes: [Node], line: Int) -> Bool {
+  any wanted in 0..is_wanted.size {
+    is_wanted[wanted] and (wanted == line or is_under(nodes, wanted, line))
+  }
+}
+
+proof fn heads_further(is_wanted: [Bool], nodes: [Node], line: Int) {
+  require points_back(nodes), 0 <= line < nodes.size
+  claim if nodes[line].heading is some(heading) and heads_any(is_wanted, nodes, line) {
+    heads_any(is_wanted, nodes, heading)
+  }
+
+  if nodes[line].heading is some(heading) {
+    prove every wanted in 0..nodes.size {
+      if is_under(nodes, wanted, line) { is_under(nodes, wanted, heading) }
+    } by {
+      outline.headings_are_a_chain(nodes, wanted, line, heading)
+    }
+  }
+}
+
+proof fn tally_gives_kind(listing: Listing, nodes: [Node], kind: BlockKind, opener: Int) {
+  require is_outline_of(nodes, listing), 0 <= opener < nodes.size
+  claim is_of_kind(listing.tally(opener + 1, nodes[opener].body_end), kind)
+    == opens(listing, nodes, kind, opener)
+}
+
+proof fn blocks_are_folded(
+  is_shown: [Bool],
+  listing: Listing,
+  nodes: [Node],
+  zoom: Zoom,
+  kind: BlockKind,
+) {
+  require is_outline_of(nodes, listing), is_shown.size == nodes.size
+  require every at, line in listing.lines {
+    not line.has_code or is_shown[at] == is_needed(listing, nodes, zoom, statement_of(nodes, at))
+  }
+
+  claim if zoom is :summary or (kind is :tested and zoom is not :whole) {
+    folds_blocks(is_shown, listing, nodes, kind)
+  } by {
+    prove every opener in 0..nodes.size {
+      every line in 0..nodes.size {
+        if opens(listing, nodes, kind, opener) and is_inside(nodes, line, opener) {
+          not is_needed(listing, nodes, zoom, line)
+        }
+      }
+    } by {
+      block_is_not_needed(listing, nodes, zoom, kind, opener, line)
+    }
+  }
+}
+
+proof fn block_is_not_needed(
+  listing: Listing,
+  nodes: [Node],
+  zoom: Zoom,
+  kind: BlockKind,
+  opener: Int,
+  line: Int,
+) {
+  require is_outline_of(nodes, listing),
+    is_inside(nodes, line, opener),
+    opens(listing, nodes, kind, opener)
+  require zoom is :summary or (kind is :tested and zoom is not :whole)
+  claim not is_needed(listing, nodes, zoom, line)
+
+  prove every wanted in 0..nodes.size {
+    if is_under(nodes, wanted, line) { is_inside(nodes, wanted, opener) }
+  } by {
+    outline.headings_are_in_reach(nodes, listing, wanted, line)
+  }
+
+  prove every wanted in 0..nodes.size {
+    if is_inside(nodes, wanted, opener) { not is_wanted(listing, nodes, zoom, wanted) }
+  } by {
+    prove nodes[wanted].body_end <= nodes[opener].body_end
+  }
+}
