@@ -55,6 +55,10 @@ fn roles_of(listing: Listing, is_comment: [Bool], firsts: [Size]) -> List<Role> 
 }
 
 fn role_of(line: Str) -> Role {
+  claim if line.trim_start() == "\{" or line.trim_start() == ") \{" or line.trim_start() == "):" {
+    result is :body_start
+  }
+
   code = line.trim_start()
   if code.is_empty() or is_margin_note(line) { return :filler }
   if code == "\{" or (opens_body(code) and code.cut(' ').0 is ")" | "):") { return :body_start }

@@ -112,3 +112,59 @@ pub proof fn blanks_are_harmless(nodes: [Node], listing: Listing) {
     blank_goes_with_next(nodes, listing, line)
   }
 }
+
+// Whether all the code after `opener` and before `end` is indented further than it, in the text.
+pub spec fn is_indented_under(listing: Listing, opener: Int, end: Int) -> Bool {
+  is_code(listing, opener)
+    and first_of(listing, opener) == opener
+    and every line in opener + 1..end {
+      not is_code(listing, line)
+        or indentation(listing.line_text(line)) > indentation(listing.line_text(opener))
+    }
+}
+
+// No blank line, comment or wrapped condition takes code out of the block that it's indented in.
+pub proof fn indented_code_is_inside(nodes: [Node], listing: Listing, line: Int, opener: Int) {
+  require is_outline_of(nodes, listing), opener < line, is_code(listing, line)
+  require is_indented_under(listing, opener, line + 1)
+  claim is_inside(nodes, line, opener)
+
+  indented_code_is_deeper(listing, opener, line + 1)
+  next_code_is_as_deep(listing, opener + 1, line, depth_of(listing, opener) + 1)
+}
+
+// Whether the lines from `first` on are a function's heading, and `start` is the `{` or the like
+// that starts its body. It makes no difference where the heading is wrapped, or how often.
+pub spec fn is_function_heading(listing: Listing, first: Int, start: Int) -> Bool {
+  first < start
+    and is_indented_under(listing, first, start)
+    and not conditions.can_begin(listing, first)
+    and is_code(listing, start)
+    and first_of(listing, start) == start
+    and role_of(listing.line_text(start)) is :body_start
+    and indentation(listing.line_text(start)) == indentation(listing.line_text(first))
+    and previous_code(listing, start) is some(last)
+    and is_left_open(listing.line_text(last))
+}
+
+// A function's heading is one statement. Its first line is pinned above all of the body, unless
+// that line itself continues another statement.
+pub proof fn functions_keep_their_names(nodes: [Node], listing: Listing, first: Int, start: Int) {
+  require is_outline_of(nodes, listing), is_function_heading(listing, first, start)
+  claim every line in first..start + 1 {
+    not is_code(listing, line) or statement_of(nodes, line) == statement_of(nodes, first)
+  } by {
+    heading_takes_body(listing, first, start)
+    heading_is_one_statement(nodes, listing, first, start, line)
+  }
+
+  claim every line in 0..nodes.size {
+    if is_inside(nodes, line, start) {
+      is_pin(nodes, listing, line, first) or nodes[first].is_attached
+    }
+  } by {
+    heading_takes_body(listing, first, start)
+    openers_are_headings(nodes, listing, line, start)
+    headings_are_a_chain(nodes, line, start, first)
+  }
+}

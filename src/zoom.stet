@@ -74,6 +74,29 @@ pub fn shown_lines(listing: Listing, outline: Outline, zoom: Zoom) -> List<Bool>
   is_shown
 }
 
+// However its parameters are wrapped, a function's heading is shown whole above any of its body.
+pub proof fn functions_are_named(
+  listing: Listing,
+  blocks: Outline,
+  zoom: Zoom,
+  first: Int,
+  start: Int,
+  line: Int,
+) {
+  require is_outline_of(blocks.nodes, listing), outline.is_function_heading(listing, first, start)
+  require is_inside(blocks.nodes, line, start)
+  claim if shown_lines(listing, blocks, zoom) returns is_shown {
+    every at in first..start + 1 {
+      if is_shown[line] and outline.is_code(listing, at) { is_shown[at] }
+    }
+  } by {
+    outline.functions_keep_their_names(blocks.nodes, listing, first, start)
+    if shown_lines(listing, blocks, zoom) returns is_shown {
+      statements_are_kept(is_shown, blocks.nodes)
+    }
+  }
+}
+
 // The lines that a zoom asks for, before their headings are added.
 spec fn is_wanted(listing: Listing, nodes: [Node], zoom: Zoom, line: Int) -> Bool {
   require 0 <= line < nodes.size

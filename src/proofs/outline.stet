@@ -257,3 +257,65 @@ proof fn blank_goes_with_next(nodes: [Node], listing: Listing, line: Int) {
     }
   }
 }
+
+proof fn code_is_at_own_depth(listing: Listing, line: Int) {
+  require is_code(listing, line)
+  claim depth_of(listing, line) >= indentation(listing.line_text(line))
+  claim first_of(listing, line) < line
+    or depth_of(listing, line) == indentation(listing.line_text(line))
+
+  unfold depth_of(listing, line)
+  unfold own_depth(listing, line)
+}
+
+proof fn indented_code_is_deeper(listing: Listing, opener: Int, end: Int) {
+  require is_indented_under(listing, opener, end)
+  claim every line in opener + 1..end {
+    if is_code(listing, line) { depth_of(listing, line) > depth_of(listing, opener) }
+  } by {
+    code_is_at_own_depth(listing, opener)
+    code_is_at_own_depth(listing, line)
+  }
+}
+
+proof fn heading_takes_body(listing: Listing, first: Int, start: Int) {
+  require is_function_heading(listing, first, start)
+  claim takes_body(listing, start) and sibling_of(listing, start) == some(first)
+  claim heading_of(listing, start) == some(first) and continues(listing, start)
+
+  code_is_at_own_depth(listing, first)
+  code_is_at_own_depth(listing, start)
+  indented_code_is_deeper(listing, first, start)
+  prove is_sibling(listing, first, start)
+  if previous_code(listing, start) is some(last) { conditions.condition_is_a_run(listing, last) }
+  unfold role_at(listing, start)
+  unfold takes_body(listing, start)
+  prove takes_body(listing, start)
+  unfold leads_to(listing, start)
+  unfold heading_of(listing, start)
+  unfold continues(listing, start)
+}
+
+proof fn heading_is_one_statement(
+  nodes: [Node],
+  listing: Listing,
+  first: Int,
+  start: Int,
+  line: Int,
+) {
+  require is_outline_of(nodes, listing), is_function_heading(listing, first, start)
+  require first <= line <= start
+  decreases line
+  claim not is_code(listing, line) or statement_of(nodes, line) == statement_of(nodes, first)
+
+  heading_takes_body(listing, first, start)
+  if first < line < start and is_code(listing, line) {
+    prove precedes_body(listing, line, nodes.size)
+    indented_code_is_inside(nodes, listing, line, first)
+    openers_are_headings(nodes, listing, line, first)
+    heading_is_near(listing, line)
+    if nodes[line].heading is some(heading) {
+      heading_is_one_statement(nodes, listing, first, start, heading)
+    }
+  }
+}

@@ -107,3 +107,8 @@ proof fn block_is_not_needed(
     prove nodes[wanted].body_end <= nodes[opener].body_end
   }
 }
+
+proof fn statements_are_kept(is_shown: [Bool], nodes: [Node]) {
+  require is_shown.size == nodes.size, keeps_statements(is_shown, nodes)
+  claim every line in 0..nodes.size { is_shown[line] == is_shown[statement_of(nodes, line)] }
+}
