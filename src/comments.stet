@@ -1,4 +1,6 @@
 // Finds the lines that are nothing but comment, by the marks that most languages use.
+part proofs/comments
+
 import ./listing { Listing }
 
 pub fn comment_lines(listing: Listing) -> List<Bool> {
@@ -94,4 +96,45 @@ spec fn code_on(listing: Listing, line: Int) -> Str {
   require 0 <= line < listing.lines.size
 
   listing.line_text(line).trim_start()
+}
+
+// Some lines that are put in above line `at`.
+pub spec data Insertion { at: Int, size: Int }
+
+// Where a line is afterward.
+pub spec fn Insertion.moved(self, line: Int) -> Int {
+  if line < @at { line } else { line + @size }
+}
+
+// Whether `after` is `before` with these lines put in. The coverage may differ in any way.
+pub spec fn Insertion.turns(self, before: Listing, after: Listing) -> Bool {
+  0 <= @at <= before.lines.size
+    and @size > 0
+    and after.lines.size == before.lines.size + @size
+    and every line in 0..before.lines.size {
+      after.line_text(@moved(line)) == before.line_text(line)
+    }
+}
+
+// Whether the new lines are comments, and don't open or close one around any other line.
+pub spec fn Insertion.adds_comments(self, before: Listing, after: Listing) -> Bool {
+  @turns(before, after)
+    and (every line in @at..@at + @size { is_comment_line(after, line) })
+    and every line in 0..before.lines.size {
+      is_comment_line(after, @moved(line)) == is_comment_line(before, line)
+    }
+}
+
+// A line that begins with `//` or `# ` does that wherever it's put, unless it has a `*/` in it.
+pub proof fn marked_line_adds_a_comment(before: Listing, after: Listing, new: Insertion) {
+  require new.turns(before, after), new.size == 1
+  require is_marked(code_on(after, new.at)), code_on(after, new.at).cut_text("*/").1 is none
+  claim new.adds_comments(before, after)
+
+  unfold is_comment_line(after, new.at)
+  prove every line in 0..before.lines.size {
+    is_comment_line(after, new.moved(line)) == is_comment_line(before, line)
+  } by {
+    comment_is_kept(before, after, new, line)
+  }
 }

@@ -1,7 +1,7 @@
 // Finds the conditions that are wrapped over several lines. Indentation plays no part in this.
 part proofs/conditions
 
-import ./comments { are_comments, is_comment_line, is_margin_note }
+import ./comments { Insertion, are_comments, is_comment_line, is_margin_note }
 import ./listing { Listing }
 
 // A condition that may run on. `last` is its latest line, and `brackets` counts those left open.
@@ -201,4 +201,42 @@ pub spec fn can_begin(listing: Listing, line: Int) -> Bool {
   begins_condition(text)
     and listing.lines[line].has_code
     and not (is_comment_line(listing, line) or is_margin_note(text))
+}
+
+// Comments change no condition.
+pub proof fn comments_change_no_condition(
+  before: Listing,
+  after: Listing,
+  new: Insertion,
+  line: Int,
+) {
+  require new.adds_comments(before, after), 0 <= line < before.lines.size
+  claim first_of(after, new.moved(line)) == new.moved(first_of(before, line))
+
+  unfinished_is_kept(before, after, new, line)
+  continuing_is_kept(before, after, new, line)
+  unfold first_of(before, line)
+  unfold first_of(after, new.moved(line))
+}
+
+pub spec fn ends_condition(listing: Listing, line: Int) -> Bool {
+  require 0 <= line < listing.lines.size
+
+  first = first_of(listing, line)
+  first < line and (line + 1 == listing.lines.size or first_of(listing, line + 1) != first)
+}
+
+pub proof fn comments_move_no_end(before: Listing, after: Listing, new: Insertion, line: Int) {
+  require new.adds_comments(before, after), 0 <= line < before.lines.size
+  claim ends_condition(after, new.moved(line)) == ends_condition(before, line)
+
+  comments_change_no_condition(before, after, new, line)
+  if line + 1 < before.lines.size { comments_change_no_condition(before, after, new, line + 1) }
+  if line + 1 == new.at {
+    comments_are_passed_over(after, new.at, new.at + new.size)
+    continuing_is_kept(before, after, new, new.at)
+    unfinished_is_kept(before, after, new, new.at)
+    unfold first_of(after, new.at)
+    if new.at < before.lines.size { unfold first_of(before, new.at) }
+  }
 }

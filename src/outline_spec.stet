@@ -26,9 +26,7 @@ spec fn role_at(listing: Listing, line: Int) -> Role {
     return if is_comment_line(listing, line) { :comment } else { role }
   }
 
-  first = first_of(listing, line)
-  is_last = line + 1 == listing.lines.size or first_of(listing, line + 1) != first
-  if first < line and is_last { :statement } else { :filler }
+  if conditions.ends_condition(listing, line) { :statement } else { :filler }
 }
 
 pub spec fn is_code(listing: Listing, line: Int) -> Bool {

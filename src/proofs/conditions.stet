@@ -27,3 +27,71 @@ proof fn unfinished_is_a_run(listing: Listing, line: Int) {
     unfold first_of(listing, line - 1)
   }
 }
+
+proof fn comments_are_passed_over(listing: Listing, start: Int, end: Int) {
+  require 0 <= start <= end <= listing.lines.size
+  require every line in start..end { is_comment_line(listing, line) }
+  decreases end - start
+  claim unfinished_before(listing, end) == unfinished_before(listing, start)
+  claim is_continued_from(listing, end) == is_continued_from(listing, start)
+
+  if start < end { comments_are_passed_over(listing, start, end - 1) }
+}
+
+spec fn is_moved(before: Unfinished?, after: Unfinished?, new: Insertion) -> Bool {
+  was = before else return after is none
+  after is some(now)
+    and now.first == new.moved(was.first)
+    and now.last == new.moved(was.last)
+    and now.brackets == was.brackets
+}
+
+proof fn line_is_read_alike(before: Listing, after: Listing, new: Insertion, line: Int) {
+  require new.adds_comments(before, after), 0 <= line < before.lines.size
+
+  spec was = unfinished_before(before, line)
+  spec now = unfinished_before(after, new.moved(line))
+
+  require is_moved(was, now, new)
+
+  claim is_passed_over(after, new.moved(line), now) == is_passed_over(before, line, was)
+  claim if was is some(one) and now is some(other) {
+    runs_on(after, other, new.moved(line)) == runs_on(before, one, line)
+  }
+
+  prove after.line_text(new.moved(line)) == before.line_text(line)
+  if was is some(one) {
+    prove after.line_text(new.moved(one.last)) == before.line_text(one.last)
+  }
+}
+
+proof fn unfinished_is_kept(before: Listing, after: Listing, new: Insertion, line: Int) {
+  require new.adds_comments(before, after), 0 <= line <= before.lines.size
+  decreases line
+  claim is_moved(unfinished_before(before, line), unfinished_before(after, new.moved(line)), new)
+
+  comments_are_passed_over(after, new.at, new.at + new.size)
+  if line > 0 {
+    unfinished_is_kept(before, after, new, line - 1)
+    line_is_read_alike(before, after, new, line - 1)
+    prove after.line_text(new.moved(line - 1)) == before.line_text(line - 1)
+    prove is_moved(
+      unfinished_before(before, line),
+      unfinished_before(after, new.moved(line - 1) + 1),
+      new,
+    )
+  }
+}
+
+proof fn continuing_is_kept(before: Listing, after: Listing, new: Insertion, line: Int) {
+  require new.adds_comments(before, after), 0 <= line <= before.lines.size
+  decreases before.lines.size - line
+  claim is_continued_from(after, new.moved(line)) == is_continued_from(before, line)
+
+  comments_are_passed_over(after, new.at, new.at + new.size)
+  if line < before.lines.size {
+    continuing_is_kept(before, after, new, line + 1)
+    unfinished_is_kept(before, after, new, line)
+    line_is_read_alike(before, after, new, line)
+  }
+}
