@@ -1,8 +1,8 @@
 // Finds blocks by indentation, in any language. A line opens a block if the lines after it are
 // indented further. A few common words and brackets then tie a statement's parts together.
-part outline_spec, outline_rules, proofs/outline
+part outline_spec, outline_rules, proofs/outline, proofs/insertion
 
-import ./comments { are_comments, comment_lines, is_comment_line, is_margin_note }
+import ./comments { Insertion, are_comments, comment_lines, is_comment_line, is_margin_note }
 import ./conditions {
   are_firsts, first_lines, first_of, first_word, is_joined, opens_body, word_bytes,
 }

@@ -168,3 +168,44 @@ pub proof fn functions_keep_their_names(nodes: [Node], listing: Listing, first: 
     headings_are_a_chain(nodes, line, start, first)
   }
 }
+
+// Putting comments in anywhere gives no line of code other headings or other pins.
+pub proof fn comments_change_no_heading(
+  before: Listing,
+  was: [Node],
+  after: Listing,
+  now: [Node],
+  new: Insertion,
+  line: Int,
+) {
+  require are_commented(before, was, after, now, new), is_code(before, line)
+  claim every heading in 0..was.size {
+    is_under(now, new.moved(line), new.moved(heading)) == is_under(was, line, heading)
+  } by {
+    chain_is_kept(before, was, after, now, new, line, heading)
+  }
+
+  claim every heading in 0..was.size {
+    is_pin(now, after, new.moved(line), new.moved(heading)) == is_pin(was, before, line, heading)
+  } by {
+    pin_is_kept(before, was, after, now, new, line, heading)
+  }
+
+  claim every comment in new.at..new.at + new.size {
+    not is_under(now, new.moved(line), comment)
+  } by {
+    line_is_kept(before, after, new, line)
+    comments_head_no_code(now, after, new.moved(line), comment)
+  }
+}
+
+// Whether `was` and `now` are the outlines from before and after some comments were put in.
+pub spec fn are_commented(
+  before: Listing,
+  was: [Node],
+  after: Listing,
+  now: [Node],
+  new: Insertion,
+) -> Bool {
+  new.adds_comments(before, after) and is_outline_of(was, before) and is_outline_of(now, after)
+}
