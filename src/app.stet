@@ -54,6 +54,8 @@ pub fn App.new(
   take listing: Listing,
   take notice: Text = "",
 ) -> App {
+  claim identical(result.listing, old listing)
+
   outline = Outline.new(listing)
   is_shown = shown_lines(listing, outline, :whole)
   rows = folds.rows_of(listing, outline, is_shown)

@@ -129,6 +129,9 @@ fn edge_style(hides_missed: Bool) -> Style {
 
 // The underline shows which part of a line was missed, where there are no colors.
 fn tint(stretch: Stretch, line: Line) -> Style {
+  claim (result.background == theme.missed.background)
+    == (stretch.has_code and stretch.count == some(0))
+
   if stretch.is_missed_code() { return Style { ..theme.missed, underline: line.has_run } }
   if stretch.count is some(count) and count > 0 { theme.ran } else { Style {} }
 }
