@@ -11,6 +11,10 @@ test "a condition begins with its keyword" {
   expect firsts_in("{start}(a,\nb)\nc") == [0, 0, 2]
 }
 
+test "a condition may be wrapped straight after its keyword" {
+  expect firsts_in("if\\\na\nb") == [0, 0, 2]
+}
+
 test "a name or a call begins no condition" {
   start = each("iffy", "for_all", "for.each", "if: f", "x = a if ", "else f", "switch ", "forêt")
   expect firsts_in("{start}(a,\nb)\nc") == [0, 1, 2]

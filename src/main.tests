@@ -125,3 +125,18 @@ test "a report from before the source was edited is refused" {
   save_report("one.txt", ["file:///x/cart.js"], length: 12)
   expect refusal().contains("the script that ran has length 12, but the source has 13")
 }
+
+test "a list counts an emoji as one character, and V8 counts it as two" {
+  run_as_written()
+  Fs.files["cart.js"] = copy "😀ab".bytes
+  Fs.files["one.txt"] = copy "1 2 5\n".bytes
+  save_report("a.json", ["file://{io.real_path("cart.js")}"], length: 4)
+  expect first_screen(["cart.js", "one.txt", "a.json"]).contains("Line 1: ran 1×, ran 6×, ran 1×")
+}
+
+test "a coverage file of either kind may begin with a byte-order mark" {
+  run_as_written()
+  save_report("a.json", ["file://{io.real_path("cart.js")}"])
+  for name in ["one.txt", "a.json"] { Fs.files[name] = concat(["\u{feff}", Fs.files[name]]) }
+  expect first_screen(["cart.js", "one.txt", "a.json"]).contains("Line 1: ran 2×")
+}

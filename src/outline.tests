@@ -39,6 +39,16 @@ test "a branch is shown with the first line of its statement" {
   expect headings_in("if a\n  x\nelsewhere\n  HERE") == ["elsewhere"]
 }
 
+test "each word for a branch goes on from the statement above" {
+  word = each("else", "elif", "elsif", "elseif", "catch", "except", "rescue", "finally")
+  expect headings_in("first\n  x\n{word} b\n  HERE") == ["first", "{word} b"]
+}
+
+test "each way to close a statement is part of it" {
+  closer = each("}", ")", "]", "end")
+  expect attached_in("first\n  x\n{closer}\nnext") == [closer]
+}
+
 test "a heading that ends on a later line is shown by its first" {
   expect headings_in("void f()\n\{\n  HERE") == ["void f()"]
   expect headings_in("def f(\n  a,\n):\n  HERE") == ["def f("]
@@ -62,6 +72,7 @@ test "after any other last line, the statement's first line decides" {
 test "a case is under its switch, however it's indented" {
   expect headings_in("switch x \{\ncase 1:\n\ta\ncase 2:\n\tHERE") == ["switch x \{", "case 2:"]
   expect headings_in("match x:\n  case 1:\n    a\n  case 2:\n    HERE") == ["match x:", "case 2:"]
+  expect headings_in("switch x \{\ncase 1:\n\ta\ndefault:\n\tHERE") == ["switch x \{", "default:"]
 }
 
 test "a case that's inside another case keeps it as a heading" {

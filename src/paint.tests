@@ -36,6 +36,16 @@ test "an edge says whether there's missed code beyond it" {
   expect red_text(drawn("«a»bcdefghi", 15, 4)) == "‹"
 }
 
+test "a fold is red just if it hides missed code" {
+  listing = marked("a\n«b»")
+  drawn_folds = List.filled_by(2, line => {
+    tally = listing.tally(line, line + 1)
+    fold(listing, Row { start: line, end: line + 1, fold: tally }, tally, 40, false)
+  })
+
+  expect drawn_folds.map(frame => red_text(frame)) == ["", "⋯ 1 missed in 1 line"]
+}
+
 test "a large count is shortened" {
   counts: List<Count> = [9999, 10_000, 999_999, 1_000_000, i128.max_value()]
   expect counts.map(count => short_count(count)) == ["9999", "10k", "999k", "1M", "many"]

@@ -28,6 +28,7 @@ test "a function that fills its file is inside the script" {
 
 test "a report with no top level covers just its functions" {
   expect counts_of(source, function("f", 0, 1, 2)) == "2........."
+  expect counts_of(source, function("", 1, 2, 2)) == ".2........"
 }
 
 test "a byte-order mark may or may not have been counted" {
