@@ -131,7 +131,6 @@ pub proof fn marked_line_adds_a_comment(before: Listing, after: Listing, new: In
   require is_marked(code_on(after, new.at)), code_on(after, new.at).cut_text("*/").1 is none
   claim new.adds_comments(before, after)
 
-  unfold is_comment_line(after, new.at)
   prove every line in 0..before.lines.size {
     is_comment_line(after, new.moved(line)) == is_comment_line(before, line)
   } by {

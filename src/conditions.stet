@@ -191,7 +191,6 @@ pub proof fn condition_is_a_run(listing: Listing, line: Int) {
 
   unfinished_is_a_run(listing, line)
   waiting_lines_share_a_first(listing, line)
-  unfold first_of(listing, line)
 }
 
 pub spec fn can_begin(listing: Listing, line: Int) -> Bool {
@@ -215,8 +214,6 @@ pub proof fn comments_change_no_condition(
 
   unfinished_is_kept(before, after, new, line)
   continuing_is_kept(before, after, new, line)
-  unfold first_of(before, line)
-  unfold first_of(after, new.moved(line))
 }
 
 pub spec fn ends_condition(listing: Listing, line: Int) -> Bool {
@@ -236,7 +233,5 @@ pub proof fn comments_move_no_end(before: Listing, after: Listing, new: Insertio
     comments_are_passed_over(after, new.at, new.at + new.size)
     continuing_is_kept(before, after, new, new.at)
     unfinished_is_kept(before, after, new, new.at)
-    unfold first_of(after, new.at)
-    if new.at < before.lines.size { unfold first_of(before, new.at) }
   }
 }

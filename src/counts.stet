@@ -67,21 +67,9 @@ pub fn Counts.of_run(take ranges: List<Range>) -> Counts {
     is_innermost_count(last_around(ranges, position), old ranges, position)
   } by {
     last_is_innermost(ranges, position)
-    sorting_keeps_innermost(ranges, old ranges, position)
   }
 
   Counts { steps: sweep(ranges) }
-}
-
-proof fn sorting_keeps_innermost(sorted: [Range], listed: [Range], position: Int) {
-  require keeps_ties(sorted, listed, (a, b) => a.comes_before(b))
-  claim every inner in 0..sorted.size {
-    if is_innermost(sorted, inner, position) {
-      any source in 0..listed.size {
-        is_innermost(listed, source, position) and listed[source] == sorted[inner]
-      }
-    }
-  }
 }
 
 proof fn last_is_innermost(ranges: [Range], position: Int) {

@@ -77,9 +77,7 @@ fn running_totals(lines: [Line]) -> List<Tally> {
   claim every at, total in result { is_tally_of(total, lines[..at]) }
 
   var tally = Tally {}, totals: List<Tally> = [Tally {}]
-  for done, line in lines {
-    invariant totals.size == done + 1 and is_tally_of(tally, lines[..done])
-
+  for line in lines {
     if line.has_missed {
       tally.missed += 1
     } else if line.has_run {

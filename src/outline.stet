@@ -74,9 +74,7 @@ pub fn indentation(line: Str) -> Size {
   claim never panics
 
   var columns: Size = 0
-  for at, byte in line.bytes {
-    invariant columns <= at * tab_width
-
+  for byte in line.bytes {
     match byte {
       ' ' => columns += 1
       '\t' => columns = (columns + 1).round_up(tab_width)
@@ -311,7 +309,6 @@ pub fn Outline.headings(self, listing: Listing, line: Size) -> List<Size> {
   while next is some(heading) {
     spec reached = next else -1
 
-    invariant next is none or is_under(@nodes, line, reached)
     invariant every at in 0..reached { is_under(@nodes, line, at) == is_under(@nodes, reached, at) }
     invariant next is none or has_branch == has_later_branch(@nodes, listing, line, reached)
     invariant every pin in found { pin > reached and is_pin(@nodes, listing, line, pin) }

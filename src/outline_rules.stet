@@ -42,7 +42,6 @@ pub proof fn comments_head_no_code(nodes: [Node], listing: Listing, line: Int, h
   claim is_code(listing, heading) and not is_comment_line(listing, heading)
 
   heading_is_near(listing, line)
-  what_is_code(listing, heading)
   if nodes[line].heading is some(next) and next != heading {
     comments_head_no_code(nodes, listing, next, heading)
   }
@@ -56,9 +55,6 @@ pub proof fn what_is_code(listing: Listing, line: Int) {
   claim if is_code(listing, line) { is_plain }
   claim if is_plain and not is_margin_note(listing.line_text(line)) { is_code(listing, line) }
   claim listing.lines[line].has_code or role_at(listing, line) is :filler
-
-  conditions.condition_is_a_run(listing, line)
-  unfold role_at(listing, line)
 }
 
 // Each block around a line has its opener pinned, unless that's just `{` or the like, which is
@@ -85,9 +81,6 @@ pub proof fn conditions_are_attached(nodes: [Node], listing: Listing, line: Int)
 
   spec first = first_of(listing, line)
   claim first == line or (nodes[line].is_attached and nodes[line].heading == some(first))
-
-  unfold heading_of(listing, line)
-  unfold continues(listing, line)
 }
 
 // A blank line heads nothing, and has no heading that the line below it lacks.
@@ -129,7 +122,6 @@ pub proof fn indented_code_is_inside(nodes: [Node], listing: Listing, line: Int,
   require is_indented_under(listing, opener, line + 1)
   claim is_inside(nodes, line, opener)
 
-  indented_code_is_deeper(listing, opener, line + 1)
   next_code_is_as_deep(listing, opener + 1, line, depth_of(listing, opener) + 1)
 }
 
@@ -154,7 +146,6 @@ pub proof fn functions_keep_their_names(nodes: [Node], listing: Listing, first: 
   claim every line in first..start + 1 {
     not is_code(listing, line) or statement_of(nodes, line) == statement_of(nodes, first)
   } by {
-    heading_takes_body(listing, first, start)
     heading_is_one_statement(nodes, listing, first, start, line)
   }
 
@@ -163,7 +154,6 @@ pub proof fn functions_keep_their_names(nodes: [Node], listing: Listing, first: 
       is_pin(nodes, listing, line, first) or nodes[first].is_attached
     }
   } by {
-    heading_takes_body(listing, first, start)
     openers_are_headings(nodes, listing, line, start)
     headings_are_a_chain(nodes, line, start, first)
   }

@@ -17,7 +17,6 @@ pub fn read(list: Str, offsets: Offsets) -> Counts {
   lines = list.lines()
   for index, line in lines {
     invariant offsets.converts_all(ranges_on(lines[..index]), 0, ranges)
-    invariant every earlier in lines[..index] { is_acceptable(earlier, offsets) }
 
     (content, _) = line.cut('#')
     if content.is_blank() { continue }

@@ -56,7 +56,6 @@ pub fn shown_lines(listing: Listing, outline: Outline, zoom: Zoom) -> List<Bool>
 
   prove every at in 0..is_shown.size { is_shown[at] == is_wanted(listing, outline.nodes, zoom, at) }
   show_headings(edit is_shown, outline.nodes)
-  prove every at in 0..is_shown.size { is_shown[at] == is_needed(listing, outline.nodes, zoom, at) }
   show_attached(edit is_shown, outline.nodes)
   proof blanks_are_harmless(outline.nodes, listing)
   show_spacing(edit is_shown, listing.lines, proof_only(outline.nodes))
@@ -192,10 +191,6 @@ fn outside_blocks(listing: Listing, outline: Outline, kind: BlockKind) -> List<B
   var is_outside = List<Bool>(), block_end: Size = 0
   spec var folded = 0
   for at in 0..listing.lines.size {
-    invariant is_outside.size == at and every line in 0..at {
-      is_outside[line] == not is_in_block(listing, outline.nodes, kind, line)
-    }
-
     invariant block_end <= at
       or (0 <= folded < at
         and opens(listing, outline.nodes, kind, folded)
@@ -232,10 +227,6 @@ fn show_headings(edit is_shown: [Bool], nodes: [Node]) {
   claim every line in 0..nodes.size { is_shown[line] == heads_any(old is_shown, nodes, line) }
 
   for at, node in reverse nodes {
-    invariant every line in 0..nodes.size {
-      not is_shown[line] or heads_any(old is_shown, nodes, line)
-    }
-
     proof heads_further(old is_shown, nodes, at)
     if is_shown[at] and node.heading is some(heading) { is_shown[heading] = true }
   }
@@ -259,13 +250,6 @@ fn show_attached(edit is_shown: [Bool], nodes: [Node]) {
   claim every line in 0..nodes.size { is_shown[line] == (old is_shown)[statement_of(nodes, line)] }
 
   for at, node in nodes {
-    invariant every line in 0..nodes.size {
-      is_shown[line] == (old is_shown)[if line < at { statement_of(nodes, line) } else { line }]
-    }
-
-    invariant only_adds(is_shown, old is_shown) and keeps_headings(is_shown, nodes)
-    invariant keeps_statements(is_shown, nodes[..at])
-
     if node.is_attached and node.heading is some(heading) and is_shown[heading] {
       is_shown[at] = true
     }
@@ -281,9 +265,6 @@ fn show_spacing(edit is_shown: [Bool], lines: [Line], nodes: ProofOnly<List<Node
   claim every at, line in lines { not line.has_code or is_shown[at] == (old is_shown)[at] }
 
   for at, line in reverse lines {
-    invariant only_adds(is_shown, old is_shown)
-    invariant keeps_headings(is_shown, nodes) and keeps_statements(is_shown, nodes)
-
     proof if nodes[at].heading is some(heading) {
       headings_are_kept(is_shown, nodes, at + 1, heading)
     }

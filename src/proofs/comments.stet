@@ -18,7 +18,6 @@ proof fn opener_is_kept(before: Listing, after: Listing, new: Insertion, line: I
   if line > 0 { opener_is_kept(before, after, new, line - 1) }
   if line == new.at {
     prove unclosed_before(after, line) == unclosed_before(before, line)
-    prove opener_of(after, line) == unclosed_before(before, line)
   }
 }
 
@@ -48,11 +47,4 @@ proof fn comment_is_kept(before: Listing, after: Listing, new: Insertion, line: 
   prove if is_in_block(before, line, before.lines.size) {
     any last in 0..before.lines.size { closes_over(before, last, line) }
   }
-
-  prove if is_in_block(after, new.moved(line), after.lines.size) {
-    any last in 0..after.lines.size { closes_over(after, last, new.moved(line)) }
-  }
-
-  unfold is_comment_line(after, new.moved(line))
-  unfold is_comment_line(before, line)
 }

@@ -24,7 +24,6 @@ proof fn unfinished_is_a_run(listing: Listing, line: Int) {
   if line > 0 {
     unfinished_is_a_run(listing, line - 1)
     waiting_lines_share_a_first(listing, line - 1)
-    unfold first_of(listing, line - 1)
   }
 }
 
@@ -58,11 +57,6 @@ proof fn line_is_read_alike(before: Listing, after: Listing, new: Insertion, lin
   claim if was is some(one) and now is some(other) {
     runs_on(after, other, new.moved(line)) == runs_on(before, one, line)
   }
-
-  prove after.line_text(new.moved(line)) == before.line_text(line)
-  if was is some(one) {
-    prove after.line_text(new.moved(one.last)) == before.line_text(one.last)
-  }
 }
 
 proof fn unfinished_is_kept(before: Listing, after: Listing, new: Insertion, line: Int) {
@@ -74,12 +68,6 @@ proof fn unfinished_is_kept(before: Listing, after: Listing, new: Insertion, lin
   if line > 0 {
     unfinished_is_kept(before, after, new, line - 1)
     line_is_read_alike(before, after, new, line - 1)
-    prove after.line_text(new.moved(line - 1)) == before.line_text(line - 1)
-    prove is_moved(
-      unfinished_before(before, line),
-      unfinished_before(after, new.moved(line - 1) + 1),
-      new,
-    )
   }
 }
 
@@ -92,6 +80,5 @@ proof fn continuing_is_kept(before: Listing, after: Listing, new: Insertion, lin
   if line < before.lines.size {
     continuing_is_kept(before, after, new, line + 1)
     unfinished_is_kept(before, after, new, line)
-    line_is_read_alike(before, after, new, line)
   }
 }

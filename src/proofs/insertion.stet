@@ -22,14 +22,6 @@ proof fn line_is_kept(before: Listing, after: Listing, new: Insertion, line: Int
 
   conditions.comments_change_no_condition(before, after, new, line)
   conditions.comments_move_no_end(before, after, new, line)
-  prove after.line_text(new.moved(first_of(before, line)))
-    == before.line_text(first_of(before, line))
-  unfold role_at(after, moved)
-  unfold role_at(before, line)
-  unfold own_depth(after, moved)
-  unfold own_depth(before, line)
-  unfold depth_of(after, moved)
-  unfold depth_of(before, line)
 }
 
 proof fn code_was_there(before: Listing, after: Listing, new: Insertion, line: Int) {
@@ -49,7 +41,6 @@ proof fn parent_is_kept(before: Listing, after: Listing, new: Insertion, line: I
   claim is_moved(new, parent_of(before, line), parent_of(after, new.moved(line)))
 
   line_is_kept(before, after, new, line)
-  parent_is_code(before, line)
   parent_is_code(after, new.moved(line))
   if parent_of(before, line) is some(parent) { line_is_kept(before, after, new, parent) }
   if parent_of(after, new.moved(line)) is some(parent) {
@@ -98,16 +89,11 @@ proof fn sibling_is_kept(before: Listing, after: Listing, new: Insertion, line: 
   claim is_moved(new, sibling_of(before, line), sibling_of(after, new.moved(line)))
 
   line_is_kept(before, after, new, line)
-  if sibling_of(before, line) is some(sibling) {
-    line_is_kept(before, after, new, sibling)
-    latest_is_kept(before, after, new, sibling, line)
-    prove is_sibling(after, new.moved(sibling), new.moved(line))
-  }
+  if sibling_of(before, line) is some(sibling) { line_is_kept(before, after, new, sibling) }
 
   if sibling_of(after, new.moved(line)) is some(sibling) {
     code_was_there(before, after, new, sibling)
     latest_is_kept(before, after, new, origin_of(new, sibling), line)
-    prove is_sibling(before, origin_of(new, sibling), line)
   }
 }
 
@@ -115,13 +101,10 @@ proof fn body_is_kept(before: Listing, after: Listing, new: Insertion, line: Int
   require new.adds_comments(before, after), is_code(before, line)
   claim takes_body(after, new.moved(line)) == takes_body(before, line)
 
-  line_is_kept(before, after, new, line)
   sibling_is_kept(before, after, new, line)
   previous_is_kept(before, after, new, line)
   if sibling_of(before, line) is some(sibling) { line_is_kept(before, after, new, sibling) }
   if previous_code(before, line) is some(code) { line_is_kept(before, after, new, code) }
-  unfold takes_body(before, line)
-  unfold takes_body(after, new.moved(line))
 }
 
 proof fn heading_is_kept(before: Listing, after: Listing, new: Insertion, line: Int) {
@@ -167,13 +150,9 @@ proof fn continuing_is_kept(before: Listing, after: Listing, new: Insertion, lin
   previous_is_kept(before, after, new, line)
   heading_is_kept(before, after, new, line)
   if previous_code(before, line) is some(code) {
-    line_is_kept(before, after, new, code)
     heading_is_kept(before, after, new, code)
     continuing_is_kept(before, after, new, code)
   }
-
-  unfold continues(before, line)
-  unfold continues(after, new.moved(line))
 }
 
 proof fn preceding_is_kept(before: Listing, after: Listing, new: Insertion, line: Int) {
@@ -181,7 +160,6 @@ proof fn preceding_is_kept(before: Listing, after: Listing, new: Insertion, line
   claim precedes_body(after, new.moved(line), after.lines.size)
     == precedes_body(before, line, before.lines.size)
 
-  line_is_kept(before, after, new, line)
   prove every start in line + 1..before.lines.size {
     if takes_body(before, start) and sibling_of(before, start) is some(heading) and heading < line {
       precedes_body(after, new.moved(line), after.lines.size)
@@ -199,7 +177,6 @@ proof fn preceding_is_kept(before: Listing, after: Listing, new: Insertion, line
     }
   } by {
     code_was_there(before, after, new, start)
-    body_is_kept(before, after, new, origin_of(new, start))
     sibling_is_kept(before, after, new, origin_of(new, start))
   }
 }
@@ -261,9 +238,7 @@ proof fn pin_is_kept(
 
   chain_is_kept(before, was, after, now, new, line, heading)
   if is_under(was, line, heading) {
-    comments_head_no_code(was, before, line, heading)
     line_is_kept(before, after, new, line)
-    line_is_kept(before, after, new, heading)
     node_is_kept(before, was, after, now, new, heading)
     prove every branch in 0..was.size {
       if is_under(was, line, branch)
@@ -272,8 +247,6 @@ proof fn pin_is_kept(
         has_later_branch(now, after, new.moved(line), new.moved(heading))
       }
     } by {
-      comments_head_no_code(was, before, line, branch)
-      line_is_kept(before, after, new, branch)
       chain_is_kept(before, was, after, now, new, line, branch)
       chain_is_kept(before, was, after, now, new, branch, heading)
     }
@@ -286,8 +259,6 @@ proof fn pin_is_kept(
       }
     } by {
       comments_head_no_code(now, after, new.moved(line), branch)
-      code_was_there(before, after, new, branch)
-      line_is_kept(before, after, new, origin_of(new, branch))
       chain_is_kept(before, was, after, now, new, line, origin_of(new, branch))
       chain_is_kept(before, was, after, now, new, origin_of(new, branch), heading)
     }

@@ -22,7 +22,6 @@ proof fn is_ascii_if_as_long(text: [u8], unit: Unit) {
 
   if text.size > 0 {
     utf8_rest(text)
-    next_place(text, unit, 0, 0)
     is_ascii_if_as_long(text[utf8_width(text[0])..], unit)
   }
 }
@@ -36,16 +35,6 @@ proof fn no_half_character(text: [u8], unit: Unit, offset: Int, byte: Int) {
   require is_utf8(text), is_place(text, unit, offset, byte), byte < text.size
   claim if utf8_width(text[byte]) == 4 and unit is :utf16 {
     every other in 0..text.size + 1 { not is_place(text, unit, offset + 1, other) }
-  }
-
-  next_place(text, unit, offset, byte)
-  prove every other in 0..text.size + 1 {
-    if utf8_width(text[byte]) == 4 and unit is :utf16 and text.is_boundary(other) {
-      length_of(text[..other], unit) != offset + 1
-    }
-  } by {
-    places_are_in_order(text, unit, byte, other)
-    places_are_in_order(text, unit, other, byte + 4)
   }
 }
 
@@ -66,9 +55,6 @@ proof fn converting_keeps_innermost(
   prove every at in 0..given.size {
     (ranges[at].start <= byte) == (given[at].start <= position)
       and (ranges[at].end <= byte) == (given[at].end <= position)
-  } by {
-    byte_is_in_order(text, offsets.unit, ranges[at].start, byte)
-    byte_is_in_order(text, offsets.unit, ranges[at].end, byte)
   }
 
   prove every a in 0..given.size {
@@ -78,15 +64,5 @@ proof fn converting_keeps_innermost(
     }
   } by {
     places_are_in_order(text, offsets.unit, ranges[a].start, ranges[b].start)
-    places_are_in_order(text, offsets.unit, ranges[a].end, ranges[b].end)
   }
-
-  prove every at in 0..given.size {
-    if is_innermost(ranges, at, byte) { is_innermost(given, at, position) }
-  }
-}
-
-proof fn byte_is_in_order(text: [u8], unit: Unit, place: Int, byte: Int) {
-  require text.is_boundary(place), 0 <= byte < text.size
-  claim (place <= byte) == (length_of(text[..place], unit) < length_of(text[..byte + 1], unit))
 }

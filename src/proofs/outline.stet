@@ -46,7 +46,6 @@ proof fn depth_facts(listing: Listing, line: Int) {
   claim depth_of(listing, line) >= next_code_depth(listing, line) >= 0
   claim if is_code(listing, line) { depth_of(listing, line) == next_code_depth(listing, line) }
 
-  unfold depth_of(listing, line)
   if line + 1 < listing.lines.size { depth_facts(listing, line + 1) }
 }
 
@@ -65,11 +64,6 @@ proof fn condition_is_as_deep(listing: Listing, line: Int) {
 
   conditions.condition_is_a_run(listing, line)
   what_is_code(listing, first)
-  unfold role_at(listing, line)
-  unfold depth_of(listing, line)
-  unfold depth_of(listing, first)
-  unfold own_depth(listing, line)
-  unfold own_depth(listing, first)
   if role_at(listing, line) is :filler { condition_is_as_deep(listing, line + 1) }
 }
 
@@ -107,7 +101,6 @@ proof fn parent_is_code(listing: Listing, line: Int) {
   }
 
   if parent_of(listing, line) is some(parent) {
-    unfold depth_of(listing, parent)
     if is_code(listing, line) {
       next_code_is_as_deep(listing, parent + 1, line, depth_of(listing, line))
     }
@@ -122,19 +115,7 @@ proof fn next_code_is_as_deep(listing: Listing, from: Int, to: Int, depth: Int) 
   claim next_code_depth(listing, from) >= depth
   claim every at in from..to + 1 { depth_of(listing, at) >= depth }
 
-  depth_facts(listing, from)
   if from < to { next_code_is_as_deep(listing, from + 1, to, depth) }
-}
-
-proof fn sibling_is_near(listing: Listing, line: Int) {
-  require is_code(listing, line)
-  claim if sibling_of(listing, line) is some(sibling) {
-    parent_of(listing, sibling) == parent_of(listing, line) and is_near(listing, line, sibling)
-  }
-
-  if sibling_of(listing, line) is some(sibling) {
-    next_code_is_as_deep(listing, sibling, line, depth_of(listing, line))
-  }
 }
 
 spec fn can_head(listing: Listing, line: Int, heading: Int?) -> Bool {
@@ -154,20 +135,13 @@ proof fn heading_is_near(listing: Listing, line: Int) {
   claim can_head(listing, line, heading_of(listing, line))
 
   first_is_near(listing, line)
-  unfold heading_of(listing, line)
-  unfold leads_to(listing, line)
   if parent_of(listing, line) is some(parent) {
     parent_is_code(listing, line)
-    first_is_near(listing, parent)
     prove can_head(listing, line, first_of(listing, parent))
   }
 
   if is_code(listing, line) and sibling_of(listing, line) is some(sibling) {
-    sibling_is_near(listing, line)
-    first_is_near(listing, sibling)
-    prove can_head(listing, line, first_of(listing, sibling))
     heading_is_near(listing, sibling)
-    prove can_head(listing, line, heading_of(listing, sibling))
     if heading_of(listing, sibling) is some(case)
         and parent_of(listing, case) == parent_of(listing, sibling) {
       heading_is_near(listing, case)
@@ -227,7 +201,6 @@ proof fn later_branch_step(nodes: [Node], listing: Listing, line: Int, heading: 
       if branch < heading {
         headings_are_a_chain(nodes, line, heading, branch)
       } else {
-        headings_are_a_chain(nodes, line, branch, heading)
         follows_through(nodes, branch, heading, outer)
       }
     }
@@ -245,14 +218,10 @@ proof fn blank_goes_with_next(nodes: [Node], listing: Listing, line: Int) {
   if nodes[line].heading is some(heading) { what_is_code(listing, heading) }
   if not listing.lines[line].has_code {
     what_is_code(listing, line)
-    conditions.condition_is_a_run(listing, line)
     unfold heading_of(listing, line)
-    unfold leads_to(listing, line)
-    unfold depth_of(listing, line)
     if first_of(listing, line) < line {
       conditions_are_attached(nodes, listing, line + 1)
     } else if parent_of(listing, line) is some(parent) {
-      depth_facts(listing, parent)
       openers_are_headings(nodes, listing, line + 1, parent)
     }
   }
@@ -263,18 +232,12 @@ proof fn code_is_at_own_depth(listing: Listing, line: Int) {
   claim depth_of(listing, line) >= indentation(listing.line_text(line))
   claim first_of(listing, line) < line
     or depth_of(listing, line) == indentation(listing.line_text(line))
-
-  unfold depth_of(listing, line)
-  unfold own_depth(listing, line)
 }
 
 proof fn indented_code_is_deeper(listing: Listing, opener: Int, end: Int) {
   require is_indented_under(listing, opener, end)
   claim every line in opener + 1..end {
     if is_code(listing, line) { depth_of(listing, line) > depth_of(listing, opener) }
-  } by {
-    code_is_at_own_depth(listing, opener)
-    code_is_at_own_depth(listing, line)
   }
 }
 
@@ -286,14 +249,7 @@ proof fn heading_takes_body(listing: Listing, first: Int, start: Int) {
   code_is_at_own_depth(listing, first)
   code_is_at_own_depth(listing, start)
   indented_code_is_deeper(listing, first, start)
-  prove is_sibling(listing, first, start)
   if previous_code(listing, start) is some(last) { conditions.condition_is_a_run(listing, last) }
-  unfold role_at(listing, start)
-  unfold takes_body(listing, start)
-  prove takes_body(listing, start)
-  unfold leads_to(listing, start)
-  unfold heading_of(listing, start)
-  unfold continues(listing, start)
 }
 
 proof fn heading_is_one_statement(
@@ -310,7 +266,6 @@ proof fn heading_is_one_statement(
 
   heading_takes_body(listing, first, start)
   if first < line < start and is_code(listing, line) {
-    prove precedes_body(listing, line, nodes.size)
     indented_code_is_inside(nodes, listing, line, first)
     openers_are_headings(nodes, listing, line, first)
     heading_is_near(listing, line)

@@ -20,11 +20,8 @@ proof fn conditions_are_kept(is_shown: [Bool], nodes: [Node], listing: Listing, 
     if is_inside(nodes, line, opener) {
       outline.openers_are_headings(nodes, listing, line, opener)
       headings_are_kept(is_shown, nodes, line, first_of(listing, opener))
-      outline.conditions_are_attached(nodes, listing, opener)
     }
   }
-
-  outline.conditions_are_attached(nodes, listing, line)
 }
 
 spec fn heads_any(is_wanted: [Bool], nodes: [Node], line: Int) -> Bool {
@@ -42,8 +39,6 @@ proof fn heads_further(is_wanted: [Bool], nodes: [Node], line: Int) {
   if nodes[line].heading is some(heading) {
     prove every wanted in 0..nodes.size {
       if is_under(nodes, wanted, line) { is_under(nodes, wanted, heading) }
-    } by {
-      outline.headings_are_a_chain(nodes, wanted, line, heading)
     }
   }
 }
@@ -99,12 +94,6 @@ proof fn block_is_not_needed(
     if is_under(nodes, wanted, line) { is_inside(nodes, wanted, opener) }
   } by {
     outline.headings_are_in_reach(nodes, listing, wanted, line)
-  }
-
-  prove every wanted in 0..nodes.size {
-    if is_inside(nodes, wanted, opener) { not is_wanted(listing, nodes, zoom, wanted) }
-  } by {
-    prove nodes[wanted].body_end <= nodes[opener].body_end
   }
 }
 
