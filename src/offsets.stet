@@ -2,7 +2,7 @@
 // bytes.
 part proofs/offsets
 
-import ./counts { Counts, Range, count_at, is_innermost, is_innermost_count }
+import ./counts { Counts, Range, count_at, is_innermost_count }
 
 pub type Unit = character | utf16
 
@@ -12,7 +12,7 @@ data Mark { offset: Size, byte: Size }
 // Converts offsets in one text. A conversion walks forward from the nearest mark.
 pub type Offsets {
   pub readonly text: Str,
-  pub readonly unit: Unit,
+  unit: Unit,
   marks: List<Mark>,
   // The length of the text, in the unit.
   pub readonly length: Size,
@@ -21,15 +21,11 @@ pub type Offsets {
   claim @marks.first() == some(Mark { offset: 0, byte: 0 })
   claim every mark in @marks { is_place(@text.bytes, @unit, mark.offset, mark.byte) }
 
+spec fn length_of(text: [u8], unit: Unit) -> Int { text.sum(byte => units_begun_by(byte, unit)) }
+
 // Every character has one first byte. Those of four bytes are the ones that UTF-16 counts twice.
-spec fn length_of(text: [u8], unit: Unit) -> Int {
-  text.sum(byte => if 0x80 <= byte < 0xc0 {
-    0
-  } else if byte >= 0xf0 and unit is :utf16 {
-    2
-  } else {
-    1
-  })
+spec fn units_begun_by(byte: u8, unit: Unit) -> Int {
+  if 0x80 <= byte < 0xc0 { 0 } else if byte >= 0xf0 and unit is :utf16 { 2 } else { 1 }
 }
 
 // Whether the byte is between two characters, and the text before it is `offset` long.

@@ -121,6 +121,7 @@ spec fn is_in_block(listing: Listing, nodes: [Node], kind: BlockKind, line: Int)
   }
 }
 
+// Whether this line opens a block of the kind.
 spec fn opens(listing: Listing, nodes: [Node], kind: BlockKind, opener: Int) -> Bool {
   require 0 <= opener < nodes.size
 
@@ -131,6 +132,7 @@ spec fn opens(listing: Listing, nodes: [Node], kind: BlockKind, opener: Int) -> 
   }
 }
 
+// Whether the only code that's shown inside each such block is part of its opener's statement.
 spec fn folds_blocks(is_shown: [Bool], listing: Listing, nodes: [Node], kind: BlockKind) -> Bool {
   is_shown.size == nodes.size
     and nodes.size == listing.lines.size
