@@ -53,6 +53,8 @@
   it. Its later lines count toward the block that they're indented in, when a zoom decides whether
   that's tested or missed, and Enter folds them with that block.
 - A branch is pinned with the first line of its statement, and not with the branches between.
+- A block among a function's wrapped parameters, such as a callback, is pinned like any other. But a
+  line with no word in it, such as `{`, isn't pinned if it continues a statement.
 - Pins take at most a third of the window. Beyond that, the middle ones give way to `+N more`.
 - `n` takes missed lines that are side by side as one stop, and also stops at missed code that's
   beyond the window's edge. It doesn't wrap around.

@@ -90,20 +90,59 @@ over. Every zoom shows that heading's lines of code with the body, and the first
 - A line such as `) -> int:`, which has a word in it, is pinned as well as the first.
 
 ## What's proved
-- Within one run, each position takes the count of the innermost range that contains it.
-- Runs add up exactly, and a position has no count only if no run covers it.
-- A line is marked as missed exactly when something on it other than white space has a count of 0.
-  So text that no range covers never makes a missed line.
-- Every line is either shown or in one fold, and each fold holds the exact number of missed lines
-  that it hides.
-- No zoom but the farthest folds a missed line, and no zoom shows a line without the headings that
-  were found for it.
+Each of these is about the calls that return. The program isn't proved never to panic.
+
+**Counts**
+- A plain list is accepted just when each of its lines is blank, a comment or a range that fits the
+  source. A V8 script of the source's length is accepted just when all of its ranges fit, and one
+  that gives another length is refused, unless a byte-order mark makes up the difference. A range
+  fits if it isn't backward, past the end or inside a character, and none is ever cut down.
+- Within one run, each character takes the count of the innermost range that contains it, by the
+  offsets that the file gives. Of two equal ranges, that's the later one.
+- Runs add up exactly, and a character has no count only if no run covers it.
+- A line counts as missed exactly when something on it other than white space has a count of 0. So
+  text that no range covers never makes a missed line.
+
+**Folds**
+- Through any zooming and folding by hand, every line is either shown or in one fold, and each fold
+  holds the exact numbers of lines in it that were missed, that ran and that weren't measured.
+- A fold is drawn with the label for those numbers, which begins with `N missed` just when it hides
+  missed lines. That the label then shows in the right place on the screen is only tested.
+
+**Blocks and pins**
+- The comments, wrapped conditions, blocks and headings that are found are those that the rules
+  above give, as they're written out in src/comments.stet, src/conditions.stet and
+  src/outline_spec.stet. Those share with the code the tests of a line's own text, such as whether it
+  begins with `if`, which are only tested.
+- Code is inside each block that it's indented in. It's under that block's opening line, or the
+  first line of that line's condition, and never under a line in a block that has ended.
+- The pins are the headings of the window's top row, from the outermost in. Each block around that
+  row has its opening line pinned, or its condition's first, unless that continues a statement and
+  has no word in it, like `{`. Pins that there's no room for are counted exactly.
+- A comment never heads code. Putting in comment lines changes no code's headings or pins, so long
+  as the other lines that were comments still are, and no more. That's always so for a line that
+  begins with `//` or `# `, and has no `*/` in it.
+- A function's heading is shown whole with its body at every zoom, however its parameters are
+  wrapped, and its first line is pinned unless that continues some other statement. This is for a
+  heading whose later lines are indented further than its first, whose last line doesn't end in `,`,
+  `;`, `{` or `}`, and which is followed by a line that starts a body. The rest are only tested.
+
+**Zooming,** until something is folded or opened by hand
+- No zoom but the farthest folds a missed line.
+- A line is shown with all of its headings, and with every line of each condition around it. A
+  wrapped condition is shown or folded whole.
+- Every zoom but the closest folds each fully tested block, apart from blank lines and lines that
+  continue its opening statement. The farthest does the same for each block that has several missed
+  lines and none that fully ran.
+- No code is shown but what the zoom asks for, its headings, and the rest of their statements.
 
 ## What's only tested
-- Reading the files, picking V8's script, converting offsets, refusing ranges that don't fit, and
-  which of two equal ranges counts.
-- Finding blocks, headings, comments and the ends of conditions, that the lines of a condition or of
-  a function's heading are shown together, that tested blocks do get folded, and folding by hand.
-- All that's drawn, including the tint, a fold's label, the pins and the overview, and the keys.
+- Reading the files, decoding JSON, picking V8's script and finding its length, and that each run is
+  added once, with its offsets read in the right unit.
+- What a line's own text says: how far it's indented, and whether it begins a condition, leaves a
+  bracket open, is joined to the next, ends a statement, or is a branch, a case or a body's start.
+- Which lines Enter folds or opens, and which blank lines a zoom shows.
+- What ends up on the screen, including the tint, the marks, the folds, the pins and the overview.
+- The keys, scrolling, and stepping to the next missed code.
 - Size. A million lines with 400,000 ranges open in under a second, and a key then takes from 2 to
   50 ms. On a minified line of several megabytes, a key takes up to half a second.
