@@ -125,7 +125,8 @@ Each of these is about the calls that return. The program isn't proved never to 
 - A function's heading is shown whole with its body at every zoom, however its parameters are
   wrapped, and its first line is pinned unless that continues some other statement. This is for a
   heading whose later lines are indented further than its first, whose last line doesn't end in `,`,
-  `;`, `{` or `}`, and which is followed by a line that starts a body. The rest are only tested.
+  `;`, `{` or `}`, and which is followed by a line that starts a body, indented as its first line
+  is. Other headings are only tested.
 
 **Zooming,** until something is folded or opened by hand
 - No zoom but the farthest folds a missed line.

@@ -55,6 +55,7 @@ pub fn App.new(
   take notice: Text = "",
 ) -> App {
   claim identical(result.listing, old listing)
+  claim result.is_shown == shown_lines(result.listing, result.outline, result.zoom)
 
   outline = Outline.new(listing)
   is_shown = shown_lines(listing, outline, :whole)
