@@ -72,6 +72,21 @@ test "a case's own braces go with it" {
     == ["switch x \{", "⋯0", "case 2: \{", "b", "}", "}"]
 }
 
+test "a case keeps its switch after a case whose brace is on a line of its own" {
+  source = "switch (k)\n\{\ncase 1:\n\{\n  a;\n}\ncase 2:\n\{\n  «b;»\n}\n}"
+  expect zoomed(source, :misses) == ["switch (k)", "\{", "⋯0", "case 2:", "\{", "  b;", "}", "}"]
+}
+
+test "a case keeps its switch after a break that's no deeper than it is" {
+  source = "switch (k) \{\ncase 1: \{\n  a;\n}\nbreak;\ncase 2:\n  «b;»\n}"
+  expect zoomed(source, :misses) == ["switch (k) \{", "⋯0", "case 2:", "  b;", "}"]
+}
+
+test "a case keeps a switch whose line ends in a comment" {
+  source = "switch k \{ // why\ncase 1:\n\ta\ncase 2:\n\t«b»\n}"
+  expect zoomed(source, :misses) == ["switch k \{ // why", "⋯0", "case 2:", "\tb", "}"]
+}
+
 test "a missed comment is shown in the block that it's in" {
   expect zoomed("if a \{\n  b\n  «// c»\n}", :misses) == ["if a \{", "⋯0", "  // c", "}"]
   expect zoomed("f\n  if a\n «# b»\n    c", :misses) == ["f", "  if a", " # b", "⋯0"]
