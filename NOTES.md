@@ -5,9 +5,7 @@
    the parameters are indented no further than the function's first line, or if the heading's last
    line ends in `,`, `;` or `}`, as with a trailing comma before `):`. To tell those from a list or
    a finished statement, the viewer would have to count brackets.
-2. Should a wrapped `switch` be found if its `{` ends its last line, and its cases are no deeper
-   than it is, as in Go? It's lost today, since the rule is only for a line that starts a body.
-3. Should wrapped parameters be shown before `){`, or before a `)` with the `{` below it? They may
+2. Should wrapped parameters be shown before `){`, or before a `)` with the `{` below it? They may
    be folded today, just as when they're wrapped straight after the `(`.
 
 ## Rules that must always hold
@@ -47,8 +45,7 @@
 - A comment line is in the block that its indentation puts it in, or in the next code's if that's
   deeper. It's shown or folded like any other line there.
 - A statement that's shown keeps its other branches' opening lines (`else`, `catch` and the like),
-  its wrapped condition and its closing bracket. A `case` is under its `switch` at any indentation,
-  except as in question 2.
+  its wrapped condition and its closing bracket.
 - Blank lines, comments and preprocessor lines in the middle of a wrapped condition are shown with
   it. Its later lines count toward the block that they're indented in, when a zoom decides whether
   that's tested or missed, and Enter folds them with that block.

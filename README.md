@@ -85,9 +85,13 @@ over. Every zoom shows that heading's lines of code with the body, and the first
 - The whole of the last line is read, even a comment at its end. So a block is taken for the body of
   a statement that's followed by such a comment, or that needs no semicolon.
 - No other line starts a body. After `){`, or a `)` with the `{` below it, the first line is shown
-  and pinned, but wrapped parameters may be folded. A wrapped `switch` whose last line ends in `{`
-  is lost if its cases are no deeper than it is.
+  and pinned, but wrapped parameters may be folded.
 - A line such as `) -> int:`, which has a word in it, is pinned as well as the first.
+
+**A `case` or `default`** is under its `switch`, even if it's no deeper. So is any other code beside
+it, from the first case up to a `}` that closes no `{` at that indentation.
+- Such a switch is lost if other code stands beside it before its first case, and ends early at a
+  `}` whose `{` is on a line that's indented further.
 
 ## What's proved
 Each of these is about the calls that return. The program isn't proved never to panic.

@@ -2,7 +2,9 @@
 // indented further. A few common words and brackets then tie a statement's parts together.
 part outline_spec, outline_rules, proofs/outline, proofs/insertion
 
-import ./comments { Insertion, are_comments, comment_lines, is_comment_line, is_margin_note }
+import ./comments {
+  Insertion, are_comments, comment_lines, is_comment_line, is_margin_note, without_comment,
+}
 import ./conditions {
   are_firsts, first_lines, first_of, first_word, is_joined, opens_body, word_bytes,
 }
@@ -97,19 +99,28 @@ pub fn Outline.new(listing: Listing) -> Outline {
 
   // `path` has the latest line at each depth, from the outermost in. `previous` is the latest code.
   var nodes = List<Node>(), path = List<Size>(), previous: Size? = none
+
+  // For each line, the switch that it's in, if it's no deeper than that.
+  var switches = List<Size?>()
   for index, role in roles {
     invariant nodes.size == index and is_outline_so_far(nodes, listing)
     invariant is_path(path, listing, index) and previous == previous_code(listing, index)
+    invariant switches.size == index and are_switches(switches, listing)
 
     (parent, sibling) = climb(edit path, index, indents, roles, proof_only(listing))
     var node = Node { parent, heading: parent, is_attached: false, body_end: ends[index] }
+    var switch: Size? = none
     if role is not :filler | :comment {
       if sibling is some(line) {
-        if role is not :body_start {
-          node = after_sibling(node, role, line, nodes, listing)
-        } else if awaits_body(line, previous else line, firsts, listing) {
+        switch = switch_beside(index, line, previous else line, switches[line], roles, listing)
+        if role is :sequel {
+          closed = if switch is none { switches[line] } else { none }
+          node = Node { ..node, heading: closed else line, is_attached: true }
+        } else if role is :body_start and awaits_body(line, previous else line, firsts, listing) {
           node = Node { ..node, heading: line, is_attached: true }
           attach_after(edit nodes, line, roles)
+        } else {
+          node.heading = switch else parent
         }
       }
 
@@ -133,6 +144,7 @@ pub fn Outline.new(listing: Listing) -> Outline {
     prove node.heading == heading_of(listing, index)
     prove node.is_attached == continues(listing, index)
     nodes.push(node)
+    switches.push(switch)
   }
 
   Outline { nodes }
@@ -268,35 +280,32 @@ fn body_ends(indents: [Size]) -> List<Size> {
   ends
 }
 
-// Ties a line to `sibling`, the one before it at the same depth, if they belong together.
-fn after_sibling(node: Node, role: Role, sibling: Size, nodes: [Node], listing: Listing) -> Node {
-  text = listing.line_text(sibling)
-  match role {
-    // This brace ends a switch whose cases are no deeper than it is.
-    :sequel if role_of(text) is :label and not text.ends_with("\{") => Node {
-      ..node,
-      heading: nodes[sibling].heading,
-      is_attached: true,
+// Cases may be no deeper than their switch. Then it holds the code at that depth from its first
+// case up to its closing brace. `earlier` is the switch that holds the line's sibling.
+fn switch_beside(
+  line: Size,
+  sibling: Size,
+  previous: Size,
+  earlier: Size?,
+  roles: [Role],
+  listing: Listing,
+) -> Size? {
+  if roles[line] is :label and roles[sibling] is not :label {
+    // A wrapped switch has its brace on its last line.
+    if opens_brace(listing.line_text(sibling)) or opens_brace(listing.line_text(previous)) {
+      return sibling
     }
-    :sequel => Node { ..node, heading: sibling, is_attached: true }
-    :label => Node { ..node, heading: switch_before(sibling, nodes, listing) else node.heading }
-    :body_start | :statement | :filler | :comment => node
   }
+
+  switch = try earlier
+  if ends_switch(listing.line_text(line), listing.line_text(sibling)) { none } else { switch }
 }
 
-// A `case` may be no deeper than its `switch`. Then its sibling is that, an earlier case, or the
-// brace that ends one.
-fn switch_before(sibling: Size, nodes: [Node], listing: Listing) -> Size? {
-  node = nodes[sibling]
-  text = listing.line_text(sibling)
-  if role_of(text) is :label { return node.heading }
-  if text.ends_with("\{") { return sibling }
-  opener = try node.heading
-  if nodes[opener].parent == node.parent and role_of(listing.line_text(opener)) is :label {
-    nodes[opener].heading
-  } else {
-    none
-  }
+fn opens_brace(line: Str) -> Bool { without_comment(line).ends_with("\{") }
+
+// A brace beside the cases is the switch's own, unless it closes its sibling's.
+fn ends_switch(line: Str, sibling: Str) -> Bool {
+  line.trim_start().starts_with("}") and not opens_brace(sibling)
 }
 
 // Returns the lines that open the blocks around a line, from the outermost in. Of a statement with

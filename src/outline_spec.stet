@@ -136,38 +136,49 @@ pub spec fn heading_of(listing: Listing, line: Int) -> Int? {
   opaque
 
   require 0 <= line < listing.lines.size
-  decreases (line, 1)
   claim result is not some(heading) or 0 <= heading < line
 
   if first_of(listing, line) < line { return first_of(listing, line) }
   first_of(listing, try leads_to(listing, line))
 }
 
-// The line that this one is understood by. That's its parent, unless it goes with its sibling.
+// The line that this one is understood by. That's its parent, unless it goes with a line beside it.
 spec fn leads_to(listing: Listing, line: Int) -> Int? {
   opaque
 
   require 0 <= line < listing.lines.size
-  decreases (line, 0)
   claim result is not some(earlier) or 0 <= earlier < line
 
   parent = parent_of(listing, line)
   sibling = sibling_of(listing, line) else return parent
-  follows_case = role_of(listing.line_text(sibling)) is :label
-  follows_brace = listing.line_text(sibling).ends_with("\{")
-  match role_at(listing, line) {
-    :body_start if takes_body(listing, line) => sibling
-    :sequel if follows_case and not follows_brace => heading_of(listing, sibling)
-    :sequel => sibling
-    :label if follows_case => heading_of(listing, sibling) else parent
-    :label if follows_brace => sibling
-    // The sibling may be the brace that ends an earlier case.
-    :label
-      if heading_of(listing, sibling) is some(case)
-        and parent_of(listing, case) == parent_of(listing, sibling)
-        and role_of(listing.line_text(case)) is :label => heading_of(listing, case) else parent
-    else => parent
+  if role_at(listing, line) is :sequel {
+    return if switch_of(listing, line) is none {
+      switch_of(listing, sibling) else sibling
+    } else {
+      sibling
+    }
   }
+
+  if takes_body(listing, line) { sibling } else { switch_of(listing, line) else parent }
+}
+
+// The switch that a line is in, if it's no deeper than that. Its closing brace is outside it.
+spec fn switch_of(listing: Listing, line: Int) -> Int? {
+  opaque
+
+  require 0 <= line < listing.lines.size
+  decreases line
+  claim result is not some(switch) or 0 <= switch < line
+
+  if not is_code(listing, line) { return none }
+  sibling = try sibling_of(listing, line)
+  previous = previous_code(listing, line) else sibling
+  is_first_case = role_at(listing, line) is :label
+    and role_at(listing, sibling) is not :label
+    and (opens_brace(listing.line_text(sibling)) or opens_brace(listing.line_text(previous)))
+  if is_first_case { return sibling }
+  if ends_switch(listing.line_text(line), listing.line_text(sibling)) { return none }
+  switch_of(listing, sibling)
 }
 
 // Whether the line starts the body of its sibling's statement.

@@ -107,9 +107,26 @@ proof fn body_is_kept(before: Listing, after: Listing, new: Insertion, line: Int
   if previous_code(before, line) is some(code) { line_is_kept(before, after, new, code) }
 }
 
-proof fn heading_is_kept(before: Listing, after: Listing, new: Insertion, line: Int) {
+proof fn switch_is_kept(before: Listing, after: Listing, new: Insertion, line: Int) {
   require new.adds_comments(before, after), is_code(before, line)
   decreases line
+  claim is_moved(new, switch_of(before, line), switch_of(after, new.moved(line)))
+
+  line_is_kept(before, after, new, line)
+  sibling_is_kept(before, after, new, line)
+  previous_is_kept(before, after, new, line)
+  if previous_code(before, line) is some(code) { line_is_kept(before, after, new, code) }
+  if sibling_of(before, line) is some(sibling) {
+    line_is_kept(before, after, new, sibling)
+    switch_is_kept(before, after, new, sibling)
+  }
+
+  unfold switch_of(before, line)
+  unfold switch_of(after, new.moved(line))
+}
+
+proof fn heading_is_kept(before: Listing, after: Listing, new: Insertion, line: Int) {
+  require new.adds_comments(before, after), is_code(before, line)
   claim is_moved(new, leads_to(before, line), leads_to(after, new.moved(line)))
   claim is_moved(new, heading_of(before, line), heading_of(after, new.moved(line)))
 
@@ -117,17 +134,8 @@ proof fn heading_is_kept(before: Listing, after: Listing, new: Insertion, line: 
   parent_is_kept(before, after, new, line)
   sibling_is_kept(before, after, new, line)
   body_is_kept(before, after, new, line)
-  if sibling_of(before, line) is some(sibling) {
-    line_is_kept(before, after, new, sibling)
-    parent_is_kept(before, after, new, sibling)
-    heading_is_kept(before, after, new, sibling)
-    heading_is_near(before, sibling)
-    if heading_of(before, sibling) is some(case) {
-      line_is_kept(before, after, new, case)
-      parent_is_kept(before, after, new, case)
-      heading_is_kept(before, after, new, case)
-    }
-  }
+  switch_is_kept(before, after, new, line)
+  if sibling_of(before, line) is some(sibling) { switch_is_kept(before, after, new, sibling) }
 
   prove is_moved(new, leads_to(before, line), leads_to(after, new.moved(line))) by {
     unfold leads_to(before, line)

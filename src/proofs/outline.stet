@@ -10,6 +10,11 @@ spec fn are_depths(indents: [Size], listing: Listing) -> Bool {
     and every line in 0..indents.size { indents[line] == depth_of(listing, line) }
 }
 
+spec fn are_switches(switches: [Size?], listing: Listing) -> Bool {
+  switches.size <= listing.lines.size
+    and every line in 0..switches.size { switches[line] == switch_of(listing, line) }
+}
+
 // The path has every line before `end` that can still be a parent or a sibling, in order.
 spec fn is_path(path: [Size], listing: Listing, end: Int) -> Bool {
   opaque
@@ -141,11 +146,29 @@ proof fn heading_is_near(listing: Listing, line: Int) {
   }
 
   if is_code(listing, line) and sibling_of(listing, line) is some(sibling) {
-    heading_is_near(listing, sibling)
-    if heading_of(listing, sibling) is some(case)
-        and parent_of(listing, case) == parent_of(listing, sibling) {
-      heading_is_near(listing, case)
-      prove can_head(listing, line, heading_of(listing, case))
+    first_is_near(listing, sibling)
+    prove can_head(listing, line, first_of(listing, sibling))
+    switch_is_beside(listing, sibling)
+    if switch_of(listing, sibling) is some(switch) {
+      first_is_near(listing, switch)
+      prove can_head(listing, line, first_of(listing, switch))
+    }
+  }
+}
+
+proof fn switch_is_beside(listing: Listing, line: Int) {
+  require 0 <= line < listing.lines.size
+  decreases line
+  claim if switch_of(listing, line) is some(switch) {
+    is_code(listing, switch)
+      and depth_of(listing, switch) == depth_of(listing, line)
+      and every at in switch..line { depth_of(listing, at) >= depth_of(listing, line) }
+  }
+
+  if sibling_of(listing, line) is some(sibling) {
+    switch_is_beside(listing, sibling)
+    if is_code(listing, line) {
+      next_code_is_as_deep(listing, sibling, line, depth_of(listing, line))
     }
   }
 }
