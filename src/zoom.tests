@@ -87,6 +87,20 @@ test "a case keeps a switch whose line ends in a comment" {
   expect zoomed(source, :misses) == ["switch k \{ // why", "⋯0", "case 2:", "\tb", "}"]
 }
 
+test "a bracket in a comment after a condition doesn't swallow the next function" {
+  source = "def f(a):\n  if a:  # in (0, 1]\n    x\ndef g(b):\n  «y»"
+  expect zoomed(source, :misses) == ["⋯0", "def g(b):", "  y"]
+}
+
+test "a condition is shown whole, though a comment follows its ||" {
+  source = "if a || // why\n\tb \{\n\tx\n\t«y»\n}"
+  expect zoomed(source, :misses) == ["if a || // why", "\tb \{", "⋯0", "\ty", "}"]
+}
+
+test "a body keeps its condition, though a comment follows its brace" {
+  expect zoomed("if (a)\n\{ // why\n  «y;»\n}", :misses) == ["if (a)", "\{ // why", "  y;", "}"]
+}
+
 test "a missed comment is shown in the block that it's in" {
   expect zoomed("if a \{\n  b\n  «// c»\n}", :misses) == ["if a \{", "⋯0", "  // c", "}"]
   expect zoomed("f\n  if a\n «# b»\n    c", :misses) == ["f", "  if a", " # b", "⋯0"]
