@@ -56,7 +56,13 @@ lines, comment lines, preprocessor lines and the lines of a wrapped condition do
 alone, or belongs to a `/* … */` comment that has its lines to itself.
 - Other comments are taken for code, such as `-- this`, an indented `#this`, a docstring, or a
   `/* … */` that shares a line with anything else.
+- So is a comment that comes straight after a byte-order mark.
 - Code or a string's text that begins a line in one of those ways is taken for a comment.
+
+**A comment at the end of a line** is left out when the rules below read that line. It follows a
+space, `{` or `;`, outside quotes, and begins with `/*`, with `#` and a space, or with `//`.
+- Python divides with `//`, so that only counts if the code before it ends in `{`, `(`, `:`, `;`, `,`,
+  `&` or `|`. Any other comment is read as code, as in `if (a) // why`.
 
 **The condition** of an `if`, `elif`, `else if`, `while` or `for` runs on to the next line while a
 round bracket in it is open, or its line ends in `\`, or `&&`, `||`, `and` or `or` ends its line or
@@ -67,9 +73,9 @@ line that ends in `{` or `:`. Every zoom shows or folds its lines together, and 
 - A condition is cut short if it's wrapped in any other way, as after a `+` or in `[…]` or `{…}`, or
   if one of its lines ends in `{` or `:`, as a callback's may.
 - Quotes are `'`, `"` and backticks, and have to be closed on the same line.
-- The whole of a line is read, even a comment or a body that follows the condition there. So a
-  condition runs on too far after a stray `(` in such a comment or in a regular expression, after a
-  comment that ends in `or`, and through the rest of a C macro whose lines end in `\`.
+- All of a line's code is read, even a body that follows the condition there. So a condition runs on
+  too far after a stray `(` in a regular expression, through the rest of a C macro whose lines end
+  in `\`, and after a comment that's read as code, if that has a stray `(` or ends in `or`.
 
 **A line that starts a body** is `{` alone, or one such as `) {`, `):` or `) -> int:`. It belongs to
 the statement above it at the same indentation if the last line of code before it doesn't end in
@@ -82,8 +88,7 @@ over. Every zoom shows that heading's lines of code with the body, and the first
 - A wrapped condition goes by its last line alone, and takes no further body after a `{` or a `:`.
 - The statement is taken to begin at the nearest line that's indented just as the body's start is.
   So its later lines have to be indented further than its first.
-- The whole of the last line is read, even a comment at its end. So a block is taken for the body of
-  a statement that's followed by such a comment, or that needs no semicolon.
+- A block is taken for the body of a statement before it that needs no semicolon.
 - No other line starts a body. After `){`, or a `)` with the `{` below it, the first line is shown
   and pinned, but wrapped parameters may be folded.
 - A line such as `) -> int:`, which has a word in it, is pinned as well as the first.
@@ -144,8 +149,9 @@ Each of these is about the calls that return. The program isn't proved never to 
 ## What's only tested
 - Reading the files, decoding JSON, picking V8's script and finding its length, and that each run is
   added once, with its offsets read in the right unit.
-- What a line's own text says: how far it's indented, and whether it begins a condition, leaves a
-  bracket open, is joined to the next, ends a statement, or is a branch, a case or a body's start.
+- What a line's own text says: how far it's indented, where its code ends and a comment begins, and
+  whether it begins a condition, leaves a bracket open, is joined to the next, ends a statement or a
+  switch, or is a branch, a case or a body's start.
 - Which lines Enter folds or opens, and which blank lines a zoom shows.
 - What ends up on the screen, including the tint, the marks, the folds, the pins and the overview.
 - The keys, scrolling, and stepping to the next missed code.

@@ -1,7 +1,7 @@
 // Finds the conditions that are wrapped over several lines. Indentation plays no part in this.
 part proofs/conditions
 
-import ./comments { Insertion, are_comments, is_comment_line, is_margin_note }
+import ./comments { Insertion, are_comments, is_comment_line, is_margin_note, without_comment }
 import ./listing { Listing }
 
 // A condition that may run on. `last` is its latest line, and `brackets` counts those left open.
@@ -50,12 +50,13 @@ pub fn first_lines(listing: Listing, is_comment: [Bool]) -> List<Size> {
   firsts
 }
 
-pub fn opens_body(line: Str) -> Bool { line.ends_with("\{") or line.ends_with(":") }
+pub fn opens_body(line: Str) -> Bool { without_comment(line).bytes.last() is some('{' | ':') }
 
 // Whether `&&` or the like ties a line to the next. A body is never tied to its heading.
 pub fn is_joined(line: Str, next: Str) -> Bool {
   not opens_body(line)
-    and (is_connective(line.cut_last(' ').1 else "") or is_connective(next.trim_start().cut(' ').0))
+    and (is_connective(without_comment(line).cut_last(' ').1 else "")
+      or is_connective(next.trim_start().cut(' ').0))
 }
 
 fn is_connective(word: Str) -> Bool { word is "&&" | "||" | "and" | "or" }
@@ -91,7 +92,7 @@ fn brackets_after(line: Str, at_start: Size) -> Size {
   claim result <= at_start + line.size
 
   var open = at_start, open_before_quote = at_start, quote: u8? = none, is_escaped = false
-  for byte in line.bytes {
+  for byte in without_comment(line).bytes {
     if byte == '(' { open += 1 }
     if byte == ')' and open > 0 { open -= 1 }
     if quote is none and byte is '"' | '\'' | '`' {

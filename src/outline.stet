@@ -61,10 +61,10 @@ fn role_of(line: Str) -> Role {
     result is :body_start
   }
 
-  code = line.trim_start()
-  if code.is_empty() or is_margin_note(line) { return :filler }
+  if line.trim_start().is_empty() or is_margin_note(line) { return :filler }
+  code = without_comment(line.trim_start())
   if code == "\{" or (opens_body(code) and code.cut(' ').0 is ")" | "):") { return :body_start }
-  if code[0] is '}' | ')' | ']' or code == "end" { return :sequel }
+  if code.get(0) is some('}' | ')' | ']') or code == "end" { return :sequel }
   match first_word(code) {
     "else" | "elif" | "elsif" | "elseif" | "catch" | "except" | "rescue" | "finally" => :sequel
     "case" | "default" => :label
@@ -196,12 +196,11 @@ fn awaits_body(sibling: Size, previous: Size, firsts: [Size], listing: Listing) 
 
   // If the last line leaves the statement open, it doesn't matter how the first one ends. Otherwise
   // that decides, since parameters may have a trailing comma, or be declared below their function.
-  (not is_finished(last) and not last.ends_with("\{"))
-    or not is_finished(listing.line_text(sibling))
+  (not is_finished(last) and not opens_brace(last)) or not is_finished(listing.line_text(sibling))
 }
 
 // Whether a line ends as a statement, a block or an item of a list does.
-fn is_finished(line: Str) -> Bool { line.bytes.last() is some(',' | ';' | '}') }
+fn is_finished(line: Str) -> Bool { without_comment(line).bytes.last() is some(',' | ';' | '}') }
 
 // The lines between a heading and the start of its body are its parameters or its condition. But a
 // comment that's beside the heading isn't under it, and would be shown even when it's folded.
@@ -332,7 +331,8 @@ pub fn Outline.headings(self, listing: Listing, line: Size) -> List<Size> {
     if not node.is_attached {
       found.push(heading)
       has_branch = false
-    } else if not has_branch and listing.line_text(heading).find_in(word_bytes) is not none {
+    } else if not has_branch
+        and without_comment(listing.line_text(heading)).find_in(word_bytes) is not none {
       found.push(heading)
       has_branch = true
     }

@@ -200,7 +200,9 @@ spec fn takes_body(listing: Listing, line: Int) -> Bool {
   }
 }
 
-spec fn is_left_open(text: [u8]) -> Bool { text.last() is not some(',' | ';' | '{' | '}') }
+spec fn is_left_open(text: Str) -> Bool {
+  without_comment(text).bytes.last() is not some(',' | ';' | '{' | '}')
+}
 
 spec fn previous_code(listing: Listing, line: Int) -> Int? {
   require 0 <= line <= listing.lines.size
@@ -264,7 +266,8 @@ pub spec fn is_pin(nodes: [Node], listing: Listing, line: Int, heading: Int) -> 
 }
 
 pub spec fn has_word(listing: Listing, line: Int) -> Bool {
-  0 <= line < listing.lines.size and listing.line_text(line).find_in(word_bytes) is not none
+  0 <= line < listing.lines.size
+    and without_comment(listing.line_text(line)).find_in(word_bytes) is not none
 }
 
 spec fn has_later_branch(nodes: [Node], listing: Listing, line: Int, heading: Int) -> Bool {
