@@ -87,3 +87,8 @@ test "a total agrees with the model" (small: List<List<SmallRange>>) {
     expect total.stretch_at(position).0 == if found.is_empty() { none } else { some(found.sum()) }
   }
 }
+
+test "many runs are added up quickly, though each has a range of its own" {
+  runs = List.filled_by(50_000, at => Counts.of_run([Range { start: at, end: at + 1, count: 1 }]))
+  expect Counts.total(runs).stretch_at(0).0 == some(1)
+}
