@@ -88,7 +88,15 @@ test "a total agrees with the model" (small: List<List<SmallRange>>) {
   }
 }
 
-test "many runs are added up quickly, though each has a range of its own" {
-  runs = List.filled_by(50_000, at => Counts.of_run([Range { start: at, end: at + 1, count: 1 }]))
-  expect Counts.total(runs).stretch_at(0).0 == some(1)
+// Time that grew with the runs times the ranges would pass the test's limit.
+test "many runs are added up quickly and exactly, however their ranges are shared out" {
+  size = 50_000
+  reach = each(1, 100, size)
+  ranges = List.filled_by(size, at => range(at, at + reach, 1))
+  var runs = ranges.map(own => Counts.of_run([own]))
+  runs.insert(each(0, size), Counts.of_run(ranges))
+  total = Counts.total(runs)
+  for at in 0..size {
+    expect total.stretch_at(at).0 == some(Count(min(at + 1, reach) + 1))
+  }
 }
