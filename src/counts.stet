@@ -136,10 +136,12 @@ fn top_count(open: [Range]) -> Count? { Count((try open.last()).count) }
 pub fn Counts.total(runs: [Counts]) -> Counts {
   claim every position: Size { is_total(count_at(result.steps, position), runs, position) }
 
-  var total = Counts { steps: [] }
-  for run in runs { total = total.plus(run) }
+  if runs.is_empty() { return Counts { steps: [] } }
+  if runs is [only] { return only }
 
-  total
+  // Adding one run at a time would read the whole sum again for each.
+  half = runs.size / 2
+  Counts.total(runs[..half]).plus(Counts.total(runs[half..]))
 }
 
 spec fn is_total(count: Count?, runs: [Counts], position: Int) -> Bool {
