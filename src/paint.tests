@@ -36,6 +36,11 @@ test "an edge says whether there's missed code beyond it" {
   expect red_text(drawn("«a»bcdefghi", 15, 4)) == "‹"
 }
 
+test "an edge is red if it's drawn over missed code" {
+  expect red_text(drawn("abcd«e»fghi", 15)) == "›"
+  expect red_text(drawn("abcd«e»fghi", 15, 4)) == "‹"
+}
+
 test "a fold is red just if it hides missed code" {
   listing = marked("a\n«b»")
   drawn_folds = List.filled_by(2, line => {
