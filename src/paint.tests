@@ -41,6 +41,30 @@ test "an edge is red if it's drawn over missed code" {
   expect red_text(drawn("abcd«e»fghi", 15, 4)) == "‹"
 }
 
+table Glyph    | text: Str | width: Size | is_missed_code: Bool {
+  ran          | "a"       | 1           | false
+  missed       | "«b»"     | 1           | true
+  wide         | "«日»"    | 2           | true
+  missed_space | "« »"     | 1           | false
+}
+
+test "an edge is red just when missed code is out of sight on its side" (glyphs: List<Glyph>) {
+  left = each(0..4)
+  source = "{glyphs.map(glyph => glyph.text).join("")}{"z".repeat(10)}"
+
+  // Of the five columns, the last has an edge in it, and so has the first once it's scrolled.
+  var column = 0, is_hidden_to_left = false, is_hidden_to_right = false
+  for glyph in glyphs {
+    if glyph.is_missed_code and left > 0 and column <= left { is_hidden_to_left = true }
+    column += glyph.width
+    if glyph.is_missed_code and column > left + 4 { is_hidden_to_right = true }
+  }
+
+  red = red_text(drawn(source, 15, left))
+  expect (red.contains("‹"), red.contains("›")) == (is_hidden_to_left, is_hidden_to_right)
+  expect red.is_blank() == not glyphs.any(glyph => glyph.is_missed_code)
+}
+
 test "a fold is red just if it hides missed code" {
   listing = marked("a\n«b»")
   drawn_folds = List.filled_by(2, line => {
