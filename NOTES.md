@@ -55,5 +55,5 @@
 - Pins take at most a third of the window. Beyond that, the middle ones give way to `+N more`.
 - `n` takes missed lines that are side by side as one stop, and also stops at missed code that's
   beyond the window's edge. It doesn't wrap around.
-- A line that's cut off ends in `‹` or `›`, which is red if there's missed code beyond it.
+- A line that's cut off ends in `‹` or `›`, which is red if there's missed code under or beyond it.
 - A terminal of under 60 columns has no overview.

@@ -100,19 +100,23 @@ fn code(listing: Listing, index: Size, stretches: [Stretch], columns: Size, left
   right = left + columns
   for stretch in stretches {
     // A minified line can be very long, so text that's out of sight isn't measured.
-    if column <= right {
-      var text = listing.text[stretch.start..stretch.end]
-      if is_indentation {
-        column = put(edit frame, text[..text.size - text.trim_start().size], column, left, Style {})
-        text = text.trim_start()
-        is_indentation = text.is_empty()
-      }
-
-      if stretch.is_missed_code() and column < left { is_missed_to_left = true }
-      column = put(edit frame, text, column, left, tint(stretch, listing.lines[index]))
+    if column > right {
+      if stretch.is_missed_code() { is_missed_to_right = true }
+      continue
     }
 
-    if stretch.is_missed_code() and column > right { is_missed_to_right = true }
+    text = listing.text[stretch.start..stretch.end]
+    style = tint(stretch, listing.lines[index])
+    rest = text.trim_start()
+    space_style = if is_indentation { Style {} } else { style }
+    start = put(edit frame, text[..text.size - rest.size], column, left, space_style)
+    end = put(edit frame, rest.trim_end(), start, left, style)
+    column = put(edit frame, rest[rest.trim_end().size..], end, left, style)
+    if stretch.has_code { is_indentation = false }
+
+    // An edge hides the column that it's drawn in, too.
+    if stretch.is_missed_code() and start <= left { is_missed_to_left = true }
+    if stretch.is_missed_code() and end >= right { is_missed_to_right = true }
   }
 
   if left > 0 and column > 0 { frame.put(0, 0, "‹", edge_style(is_missed_to_left)) }
