@@ -141,6 +141,14 @@ test "n and N scroll along a long line to its missed code" {
   expect code_after(source, "nnn").has("last")
 }
 
+test "n stops at missed code beyond the edge, on any line of a passage" {
+  expect code_after("a\n«b»\n{"-".repeat(100)}«far»", "nn").any(row => row.contains("far"))
+}
+
+test "N stops at missed code beyond the edge, when it comes from below" {
+  expect code_after("«b»{"-".repeat(100)}«far»\nc", "GN").any(row => row.contains("far"))
+}
+
 test "the status bar names the zoom" {
   expect status_after(letters, "").contains("every line")
   expect status_after(two_functions, "-").contains("tested blocks folded")
