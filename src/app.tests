@@ -37,3 +37,41 @@ test "no keys lose a line, hide a miss in silence or take the cursor out of sigh
     check(app, lines, height)
   }
 }
+
+type Gap = Size where 1 <= it <= 30
+type Width = Size where 3 <= it <= 40
+
+// Each line is given as the gaps before its misses.
+test "stepping either way scrolls sideways to every miss, and then ends" (
+  lines: List<List<Gap>>,
+  columns: Width,
+) {
+  var source = "first\n", unseen = List<(Size, Size)>()
+  for index, gaps in lines {
+    for at, gap in gaps {
+      source.add("{"-".repeat(gap)}«x»")
+      unseen.push((index + 1, gaps[..at + 1].sum() + at))
+    }
+
+    source.add(";\n")
+  }
+
+  var app = App.new("", 1, marked("{source}last"))
+  window = Window { columns, rows: 5 }
+  step = each(Action.next_miss, Action.previous_miss)
+  if step is :previous_miss { app.act(:last, window) }
+  miss_count = unseen.size
+  for _ in 0..=miss_count {
+    app.act(step, window)
+
+    // She reads down from the cursor to the end of the missed lines, between the two edges.
+    unseen.retain(
+      ((line, column)) => not (app.line <= line
+        and app.listing.lines[app.line..line].all(above => above.has_missed)
+        and (app.left == 0 or app.left < column)
+        and column < app.left + columns - 1)
+    )
+  }
+
+  expect unseen == [] and app.notice.starts_with("No more")
+}
