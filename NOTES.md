@@ -53,7 +53,7 @@
 - A block among a function's wrapped parameters, such as a callback, is pinned like any other. But a
   line with no word in it, such as `{`, isn't pinned if it continues a statement.
 - Pins take at most a third of the window. Beyond that, the middle ones give way to `+N more`.
-- `n` takes missed lines that are side by side as one stop, and also stops at missed code that's
-  beyond the window's edge. It doesn't wrap around.
+- `n` and `N` take missed lines that are side by side as one stop. But a line with missed code near
+  or beyond the window's edge is a stop by itself, which they step along. They don't wrap around.
 - A line that's cut off ends in `‹` or `›`, which is red if there's missed code under or beyond it.
 - A terminal of under 60 columns has no overview.

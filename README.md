@@ -156,4 +156,5 @@ Each of these is about the calls that return. The program isn't proved never to 
 - What ends up on the screen, including the tint, the marks, the folds, the pins and the overview.
 - The keys, scrolling, and stepping to the next missed code.
 - Size. A million lines with 400,000 ranges open in under a second, and a key then takes from 2 to
-  50 ms. On a minified line of several megabytes, a key takes up to half a second.
+  50 ms. A key takes up to half a second on a minified line of several megabytes, or to step over a
+  million missed lines in a row. Shared among 2,000 runs, those ranges open in under two seconds.

@@ -25,6 +25,9 @@ pub type Action =
 
 const sideways_step = 8
 
+// The text is scrolled sideways to show missed code that begins at this column or beyond.
+fn Window.far_column(self) -> Size { max(@columns - sideways_step, 1) }
+
 pub type App {
   pub readonly name: Text,
   pub readonly run_count: Size,
@@ -149,24 +152,26 @@ fn App.scroll_to(edit self, top: Size, window: Window) {
 
 // A long line may have more missed code beyond the window's edge, and that comes first.
 fn App.next_miss(edit self, window: Window) {
-  edge = @left + max(window.columns - 1, 1)
+  edge = @left + max(window.columns - 1, 2)
   if @missed_columns().first_where(each => each >= edge) is some(column) {
     return @scroll_sideways_to(column, window)
   }
 
-  row = misses.next_passage(@listing, @rows, @cursor())
+  row = misses.next_passage(@listing, @rows, @cursor(), window.far_column())
     else return @notice.add("No more missed passages below.")
   @jump_to(row, window)
+  @scroll_sideways_to(@missed_columns().first() else 0, window)
 }
 
 fn App.previous_miss(edit self, window: Window) {
-  if @missed_columns().last_where(each => each < @left) is some(column) {
+  if @left > 0 and @missed_columns().last_where(each => each <= @left) is some(column) {
     return @scroll_sideways_to(column, window)
   }
 
-  row = misses.previous_passage(@listing, @rows, @cursor())
+  row = misses.previous_passage(@listing, @rows, @cursor(), window.far_column())
     else return @notice.add("No more missed passages above.")
   @jump_to(row, window)
+  @scroll_sideways_to(@missed_columns().last() else 0, window)
 }
 
 fn App.missed_columns(self) -> List<Size> { misses.columns(@listing, @rows[@cursor()]) }
@@ -175,15 +180,10 @@ fn App.missed_columns(self) -> List<Size> { misses.columns(@listing, @rows[@curs
 fn App.jump_to(edit self, row: Size, window: Window) {
   @move_to(row)
   @top = max(row - window.rows / 4, 0)
-  if @missed_columns().first() is some(column) { @scroll_sideways_to(column, window) }
 }
 
 fn App.scroll_sideways_to(edit self, column: Size, window: Window) {
-  @left = if column < window.columns - sideways_step {
-    0
-  } else {
-    max(column - window.columns / 3, 0)
-  }
+  @left = if column < window.far_column() { 0 } else { max(column - max(window.columns / 3, 1), 0) }
 }
 
 // This forgets the folds that were opened or closed by hand.

@@ -39,7 +39,7 @@ test "no keys lose a line, hide a miss in silence or take the cursor out of sigh
 }
 
 type Gap = Size where 1 <= it <= 30
-type Width = Size where 3 <= it <= 40
+type Width = Size where it <= 40
 
 // Each line is given as the gaps before its misses.
 test "stepping either way scrolls sideways to every miss, and then ends" (
@@ -73,5 +73,8 @@ test "stepping either way scrolls sideways to every miss, and then ends" (
     )
   }
 
-  expect unseen == [] and app.notice.starts_with("No more")
+  expect app.notice.starts_with("No more")
+
+  // A narrower window has no room between its edges.
+  if columns >= 3 { expect unseen == [] }
 }

@@ -6,25 +6,33 @@ import ./outline { tab_width }
 
 fn has_missed(listing: Listing, row: Row) -> Bool { listing.tally(row.start, row.end).missed > 0 }
 
-// Missed rows make one passage if there's nothing but blank lines between them.
-fn begins_passage(listing: Listing, rows: [Row], index: Size) -> Bool {
+// Missed rows make one passage if there's nothing but blank lines between them. But a row with a
+// miss at column `far` or beyond is a passage by itself, since it's read by scrolling sideways.
+fn begins_passage(listing: Listing, rows: [Row], index: Size, far: Size) -> Bool {
   if not has_missed(listing, rows[index]) { return false }
   before =
     rows[..index].last_where(row => row.fold is not none or listing.lines[row.start].has_code)
-  before is not some(row) or not has_missed(listing, row)
+  before is not some(row)
+    or not has_missed(listing, row)
+    or has_far_miss(listing, row, far)
+    or has_far_miss(listing, rows[index], far)
 }
 
-pub fn next_passage(listing: Listing, rows: [Row], from: Size) -> Size? {
+fn has_far_miss(listing: Listing, row: Row, far: Size) -> Bool {
+  columns(listing, row).any(column => column >= far)
+}
+
+pub fn next_passage(listing: Listing, rows: [Row], from: Size, far: Size) -> Size? {
   for index in from + 1..rows.size {
-    if begins_passage(listing, rows, index) { return index }
+    if begins_passage(listing, rows, index, far) { return index }
   }
 
   none
 }
 
-pub fn previous_passage(listing: Listing, rows: [Row], from: Size) -> Size? {
+pub fn previous_passage(listing: Listing, rows: [Row], from: Size, far: Size) -> Size? {
   for index in reverse 0..from {
-    if begins_passage(listing, rows, index) { return index }
+    if begins_passage(listing, rows, index, far) { return index }
   }
 
   none
