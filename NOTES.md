@@ -1,19 +1,32 @@
 # Notes
 
 ## Open questions
-1. Should rule 9 hold where the simple rule for a body's start doesn't reach? It doesn't today if
-   the parameters are indented no further than the function's first line, or if the heading's last
-   line ends in `,`, `;` or `}`, as with a trailing comma before `):`. To tell those from a list or
-   a finished statement, the viewer would have to count brackets.
+1. Should rule 9 hold where the simple rule for a body's start doesn't reach? It doesn't today if a
+   later line of the heading is indented no further than its first, as Rust's `where` is, or if its
+   last line ends in `,`, `;` or `}`. A trailing comma before `):` would be cured by always giving a
+   line that begins with `)` to the statement above. The rest need brackets counted, or more words.
 2. Should wrapped parameters be shown before `){`, or before a `)` with the `{` below it? They may
    be folded today, just as when they're wrapped straight after the `(`.
+3. Should rule 5 hold where the simple rule for a condition doesn't reach? Today a zoom may fold the
+   later lines of a wrapped `case a,` or `switch`, or of a condition that's wrapped in `[…]` or
+   `{…}`, and all but the last of several cases that share a body. The rule could take in those
+   words and brackets.
+4. Should a label, such as `out:` or `public:`, still end the blocks around it? Missed code after
+   one is shown without its function's name. It could be passed over as a comment is, but then a
+   word and a colon would never open a block, as it does in assembly or YAML.
+5. May the viewer go by a file's extension to tell a `//` comment from Python's division? Today
+   `if (a) // sad :(` is read as an open bracket, and can hide the next block's opening line.
+6. Should Enter on a heading fold its body if the `{` is on the line below? Today it goes by
+   indentation alone, so it folds the block around the heading.
+7. Should an empty coverage file be refused? Today it's a run that covers nothing.
 
 ## Rules that must always hold
 1. Within one run, a character takes the count of the innermost range that contains it.
 2. Separate runs add up exactly.
 3. Text that no range covers is never counted as missed.
 4. A fold never hides missed code without saying so.
-5. Missed code that's shown after zooming out is inside the whole of its surrounding conditions.
+5. Missed code that's shown after zooming out is inside the whole of its surrounding conditions,
+   within the limits in README.md.
 6. The pinned lines are the ones that open the blocks around the text below them.
 7. Ranges that don't fit the source file are refused, and never cut down to fit.
 8. Putting a comment line between the parts of a statement never changes which lines of code are
@@ -28,7 +41,8 @@
   with no instances can show as missed.
 - Missed white space has its count like any character, but it doesn't make its line a missed one.
 - A V8 script whose length isn't the source's is refused. An edit that keeps the length can't be
-  noticed, and nor can any edit that a plain list's ranges still fit.
+  noticed. Nor can any edit that the ranges still fit, in a plain list or in one of a process's
+  later reports, which give no length.
 - Each time that V8 lists the script is one run. A V8 file without the script is left out, and the
   status bar says so at the start, as it does if the script's path isn't the source's own.
 - It's an error if no file has a run, or if two scripts' paths match the source's equally well.

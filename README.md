@@ -140,7 +140,8 @@ Each of these is about the calls that return. The program isn't proved never to 
 **Zooming,** until something is folded or opened by hand
 - No zoom but the farthest folds a missed line.
 - A line is shown with all of its headings, and with every line of each condition around it. A
-  wrapped condition is shown or folded whole.
+  wrapped condition is shown or folded whole. These are the headings and conditions that the rules
+  above find, which may be less than the language means by them.
 - Every zoom but the closest folds each fully tested block, apart from blank lines and lines that
   continue its opening statement. The farthest does the same for each block that has several missed
   lines and none that fully ran.
@@ -152,6 +153,8 @@ Each of these is about the calls that return. The program isn't proved never to 
 - What a line's own text says: how far it's indented, where its code ends and a comment begins, and
   whether it begins a condition, leaves a bracket open, is joined to the next, ends a statement or a
   switch, or is a branch, a case or a body's start.
+- That the rule for cases puts each under the right switch, and that a comment at the end of a line
+  changes no heading.
 - Which lines Enter folds or opens, and which blank lines a zoom shows.
 - What ends up on the screen, including the tint, the marks, the folds, the pins and the overview.
 - The keys, scrolling, and stepping to the next missed code.
