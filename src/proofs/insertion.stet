@@ -115,14 +115,10 @@ proof fn switch_is_kept(before: Listing, after: Listing, new: Insertion, line: I
   line_is_kept(before, after, new, line)
   sibling_is_kept(before, after, new, line)
   previous_is_kept(before, after, new, line)
-  if previous_code(before, line) is some(code) { line_is_kept(before, after, new, code) }
   if sibling_of(before, line) is some(sibling) {
     line_is_kept(before, after, new, sibling)
     switch_is_kept(before, after, new, sibling)
   }
-
-  unfold switch_of(before, line)
-  unfold switch_of(after, new.moved(line))
 }
 
 proof fn heading_is_kept(before: Listing, after: Listing, new: Insertion, line: Int) {
@@ -137,14 +133,7 @@ proof fn heading_is_kept(before: Listing, after: Listing, new: Insertion, line: 
   switch_is_kept(before, after, new, line)
   if sibling_of(before, line) is some(sibling) { switch_is_kept(before, after, new, sibling) }
 
-  prove is_moved(new, leads_to(before, line), leads_to(after, new.moved(line))) by {
-    unfold leads_to(before, line)
-    unfold leads_to(after, new.moved(line))
-  }
-
   if leads_to(before, line) is some(earlier) { line_is_kept(before, after, new, earlier) }
-  unfold heading_of(before, line)
-  unfold heading_of(after, new.moved(line))
 }
 
 proof fn continuing_is_kept(before: Listing, after: Listing, new: Insertion, line: Int) {

@@ -146,7 +146,6 @@ proof fn heading_is_near(listing: Listing, line: Int) {
   }
 
   if is_code(listing, line) and sibling_of(listing, line) is some(sibling) {
-    first_is_near(listing, sibling)
     prove can_head(listing, line, first_of(listing, sibling))
     switch_is_beside(listing, sibling)
     if switch_of(listing, sibling) is some(switch) {
@@ -241,7 +240,6 @@ proof fn blank_goes_with_next(nodes: [Node], listing: Listing, line: Int) {
   if nodes[line].heading is some(heading) { what_is_code(listing, heading) }
   if not listing.lines[line].has_code {
     what_is_code(listing, line)
-    unfold heading_of(listing, line)
     if first_of(listing, line) < line {
       conditions_are_attached(nodes, listing, line + 1)
     } else if parent_of(listing, line) is some(parent) {
