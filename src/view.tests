@@ -393,3 +393,49 @@ test "the screen accounts for every line and every miss, whatever keys are press
 
   expect next == lines.size
 }
+
+// Returns the numbers of the lines that these keys leave folded.
+fn folded_after(source: Str, keys: Str) -> List<Int> {
+  shown = numbers_after(source, keys, "│")
+  List.filled_by(source.lines().size, at => at + 1).filter(number => not shown.has(number))
+}
+
+fn enter_on(line: Int) -> Text { "{"j".repeat(line - 1)}\r" }
+
+test "Enter on a method's name folds its body, though the brace is below, and opens it again" {
+  source = """
+    class A
+    \{
+        int f()
+        \{
+            x();
+            «y();»
+        }
+        int g()
+        \{
+            x();
+        }
+    }
+    """
+  expect folded_after(source, enter_on(3)) == [5, 6]
+  expect code_after(source, enter_on(3), 12)[4].trim() == "⋯ 1 missed in 2 lines"
+  expect status_after(source, enter_on(3)).starts_with("Line 3:")
+  expect folded_after(source, "{enter_on(3)}\r") == []
+}
+
+test "Enter on a wrapped function's name folds its body, and on a parameter folds those" {
+  source = "def f(\n    a,\n    b,\n):\n    x()\n    y()"
+  expect folded_after(source, enter_on(1)) == [5, 6]
+  expect folded_after(source, enter_on(2)) == [2, 3]
+}
+
+test "Enter on a branch folds its own body" {
+  source = "if (a)\n\{\n    x();\n}\nelse\n// why\n\{\n    y();\n}"
+  expect folded_after(source, enter_on(1)) == [3]
+  expect folded_after(source, enter_on(5)) == [8]
+}
+
+test "Enter before a block that stands alone folds the block around both" {
+  source = "void f()\n\{\n    x();\n    \{\n        y();\n    }\n}"
+  expect folded_after(source, enter_on(3)) == [3, 4, 5, 6]
+}
