@@ -16,8 +16,8 @@
    word and a colon would never open a block, as it does in assembly or YAML.
 5. May the viewer go by a file's extension to tell a `//` comment from Python's division? Today
    `if (a) // sad :(` is read as an open bracket, and can hide the next block's opening line.
-6. Should Enter on a heading fold its body if the `{` is on the line below? Today it goes by
-   indentation alone, so it folds the block around the heading.
+6. Should Enter on a function whose body is empty do nothing? Today it does as on the `{`, which
+   folds the block around the function, so rule 10 has that exception.
 7. Should an empty coverage file be refused? Today it's a run that covers nothing.
 
 ## Rules that must always hold
@@ -33,6 +33,8 @@
    its headings. A comment is never the heading of a line of code.
 9. Wrapping a function's parameters after a comma, between any two of them, never stops its first
    line from being shown and pinned above its missed code, within the limits in README.md.
+10. Enter on a function's first line folds its body, if there's a line in it, and leaves its heading
+    shown, whether the `{` ends that line or stands alone below it. Enter again brings it back.
 
 ## Other rules
 - Of two ranges that overlap partly, the one that starts later counts. Of two that are the same, the

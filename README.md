@@ -93,6 +93,14 @@ over. Every zoom shows that heading's lines of code with the body, and the first
   and pinned, but wrapped parameters may be folded.
 - A line such as `) -> int:`, which has a word in it, is pinned as well as the first.
 
+**Enter** folds or opens the block that a line opens, or else folds the one that it's in. On a
+statement's first line, it does what it does on the line that starts that statement's body, which
+may be the `):` that ends its condition, or a `{` below its `)`. A branch such as `else` goes by its
+own body.
+- An empty body is no block, so Enter on its heading folds the block around it.
+- Where the rule above gives the first line no body, as with `){` or Rust's `where`, Enter goes by
+  that line's indentation alone.
+
 **A `case` or `default`** is under its `switch`, even if it's no deeper. So is any other code beside
 it, from the first case up to a `}` that closes no `{` at that indentation.
 - Such a switch is lost if other code stands beside it before its first case, and ends early at a

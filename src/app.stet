@@ -67,7 +67,9 @@ pub fn App.new(
 }
 
 // Returns the row that the cursor is on.
-pub fn App.cursor(self) -> Size { @rows.partition_point(row => row.end <= @line) }
+pub fn App.cursor(self) -> Size { @row_of(@line) }
+
+fn App.row_of(self, line: Size) -> Size { @rows.partition_point(row => row.end <= line) }
 
 // What's in the window: the pinned lines, and below them the rows from `top` up to `end`.
 pub data Page { pins: Pins, top: Size, end: Size }
@@ -193,9 +195,13 @@ fn App.set_zoom(edit self, zoom: Zoom) {
 }
 
 // Opens the fold that's at the cursor or that its line heads. Otherwise it folds the block that the
-// line opens, or else the one that it's in.
+// line opens, or else the one that it's in. A statement's first line stands for its body's start.
 fn App.toggle_fold(edit self) {
-  row = @rows[@cursor()]
+  var row = @rows[@cursor()]
+  if row.fold is none {
+    row = @rows[@row_of(@outline.body_start(@listing, row.start))]
+  }
+
   node = @outline.nodes[row.start]
   if row.fold is not none {
     @set_shown(row.start, row.end, true)

@@ -21,6 +21,8 @@ pub data Node {
   heading: Size?,
   // Whether it's part of its heading's statement, and not of a body.
   is_attached: Bool,
+  // Whether it's the `{` or the like that starts the body of its heading's statement.
+  starts_body: Bool = false,
   // The lines after this one and before `body_end` are its block. There may be none.
   body_end: Size,
 }
@@ -122,6 +124,8 @@ pub fn Outline.new(listing: Listing) -> Outline {
         } else {
           node.heading = switch else parent
         }
+
+        node.starts_body = role is :body_start and (node.is_attached or firsts[index] < index)
       }
 
       if previous is some(line)
@@ -305,6 +309,33 @@ fn opens_brace(line: Str) -> Bool { without_comment(line).ends_with("\{") }
 // A brace beside the cases is the switch's own, unless it closes its sibling's.
 fn ends_switch(line: Str, sibling: Str) -> Bool {
   line.trim_start().starts_with("}") and not opens_brace(sibling)
+}
+
+// Returns the line below this one that starts its statement's body, or else the line itself.
+pub fn Outline.body_start(self, listing: Listing, line: Size) -> Size {
+  // A start may have one of its own, as `) :` does if initializers and then a `{` follow it.
+  var start = line
+  for at in line + 1..@nodes.size {
+    node = @nodes[at]
+    if node.starts_body
+        and node.heading is some(heading)
+        and @goes_back_to(listing, heading, start) {
+      start = at
+    }
+  }
+
+  start
+}
+
+// Whether a line is `first`, or begins with the `)` that closes it.
+fn Outline.goes_back_to(self, listing: Listing, line: Size, first: Size) -> Bool {
+  var at = line
+  while at > first and @nodes[at].is_attached and @nodes[at].parent == @nodes[first].parent {
+    if not listing.line_text(at).trim_start().starts_with(")") { return false }
+    at = @nodes[at].heading else return false
+  }
+
+  at == first
 }
 
 // Returns the lines that open the blocks around a line, from the outermost in. Of a statement with

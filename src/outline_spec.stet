@@ -12,6 +12,7 @@ spec fn is_outline_so_far(nodes: [Node], listing: Listing) -> Bool {
       and nodes[line].heading == heading_of(listing, line)
       and nodes[line].is_attached
         == (continues(listing, line) or precedes_body(listing, line, nodes.size))
+      and nodes[line].starts_body == starts_body(listing, line)
   }
 }
 
@@ -198,6 +199,18 @@ spec fn takes_body(listing: Listing, line: Int) -> Bool {
   } else {
     is_left_open(last) or not is_finished(listing.line_text(sibling))
   }
+}
+
+// A line such as `):` also starts a statement's body by being the end of its condition.
+spec fn starts_body(listing: Listing, line: Int) -> Bool {
+  opaque
+
+  require 0 <= line < listing.lines.size
+
+  takes_body(listing, line)
+    or (role_at(listing, line) is :body_start
+      and sibling_of(listing, line) is not none
+      and first_of(listing, line) < line)
 }
 
 spec fn is_left_open(text: Str) -> Bool {

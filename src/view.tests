@@ -439,3 +439,14 @@ test "Enter before a block that stands alone folds the block around both" {
   source = "void f()\n\{\n    x();\n    \{\n        y();\n    }\n}"
   expect folded_after(source, enter_on(3)) == [3, 4, 5, 6]
 }
+
+test "Enter on a name whose body is empty folds the block around it, as on its brace" {
+  source = "class A\n\{\n    A()\n    \{\n    }\n}"
+  expect folded_after(source, enter_on(each(3, 4))) == [3, 4, 5]
+}
+
+test "Enter on a condition brings back a body whose brace was folded with it" {
+  source = "if (a &&\n    b)\n    \{\n    x();\n    }"
+  expect folded_after(source, enter_on(1)) == [2, 3, 4, 5]
+  expect folded_after(source, "\r\r") == []
+}

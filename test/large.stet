@@ -45,6 +45,7 @@ fn main() {
   var named = open_copies(parameters, 200_000)
   named.expect_after("--", "249997    7│   int f(int a,")
   named.expect_after("", "249998    7│         int b)")
+  named.expect_after("++gj\r", "⋯ 1 line, none missed")
   named.quit()
 
   var endless = open_copies(unclosed, 200_000)
