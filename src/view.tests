@@ -450,3 +450,21 @@ test "Enter on a condition brings back a body whose brace was folded with it" {
   expect folded_after(source, enter_on(1)) == [2, 3, 4, 5]
   expect folded_after(source, "\r\r") == []
 }
+
+fn shared_cases(missed_lines: Size) -> Text {
+  cases = "  case 0:\n    x()\n    break\n  case 1:\n  // two\n  case 2:\n  default:\n"
+  "switch (k) \{\n{cases}    if (a)\n{"      «go()»\n".repeat(missed_lines)}}"
+}
+
+test "a body is shown with every case that shares it" {
+  expect folded_after(shared_cases(1), "--").filter(line => line != 6) == [2, 3, 4]
+}
+
+test "the first and the last of the cases that share a body are pinned above it" {
+  expect numbers_after(shared_cases(30), "G", "║", 20) == [1, 5, 8, 9]
+}
+
+test "a case shares the next one's body if a comment follows its colon, but not if code does" {
+  source = "switch (k) \{\ncase 0: x(); break;\ncase 1: // one\ncase 2:\n    «go();»\n}"
+  expect folded_after(source, "--") == [2]
+}
