@@ -159,6 +159,20 @@ pub proof fn functions_keep_their_names(nodes: [Node], listing: Listing, first: 
   }
 }
 
+// Whether the code from `first` to `last` is all cases that share the body of the last.
+pub spec fn are_shared_cases(listing: Listing, first: Int, last: Int) -> Bool {
+  first <= last
+    and is_code(listing, first)
+    and is_code(listing, last)
+    and every line in first..last + 1 {
+      not is_code(listing, line)
+        or (role_of(listing.line_text(line)) is :label
+          and first_of(listing, line) == line
+          and indentation(listing.line_text(line)) == indentation(listing.line_text(first))
+          and (line == last or without_comment(listing.line_text(line)).ends_with(":")))
+    }
+}
+
 // Putting comments in anywhere gives no line of code other headings or other pins.
 pub proof fn comments_change_no_heading(
   before: Listing,

@@ -2,7 +2,7 @@
 // it's known which switch each case belongs to.
 import ./outline { Outline }
 import ./samples { marked }
-import ./zoom { shown_lines }
+import ./zoom { Zoom, shown_lines }
 
 table Opening | text: Str {
   plain       | "switch (k) \{"
@@ -25,28 +25,69 @@ table Layout | text: Str {
   then_inner | "\n  BODY\n  switch (j) \{\n  case 0:\n    x()\n  }"
 }
 
-data Case { is_default: Bool, layout: Layout, is_missed: Bool }
-data Switch { opening: Opening, indents_cases: Bool, cases: List<Case> }
-
-// The lines of a case's switch, of its label and of its body.
-data Written { switch: Size, label: Size, body: Size }
-
-fn write(edit lines: List<Text>, text: Str, pad: Str) {
-  for line in text.split('\n') { lines.push("{pad}{line}") }
+// What follows the colon of a case that shares the next one's body. Each MARGIN line isn't
+// indented.
+table Gap   | text: Str {
+  nothing   | ""
+  remark    | " // why;"
+  starred   | " /* why */"
+  blank     | "\n"
+  comment   | "\n// why"
+  deeper    | "\n  /* falls\n   * through */"
+  old_case  | "\n/*\ncase 9: x();\n*/"
+  directive | "\nMARGIN#ifdef X"
 }
 
-test "a case is pinned and shown under its own switch, and no other" (switches: List<Switch>) {
+data Sharer { is_default: Bool, gap: Gap }
+
+// With `follows_one_liner`, it comes after a case that has its body on its own line.
+data Case {
+  follows_one_liner: Bool,
+  sharers: List<Sharer>,
+  is_default: Bool,
+  layout: Layout,
+  is_missed: Bool,
+}
+
+data Switch { opening: Opening, indents_cases: Bool, cases: List<Case> }
+
+// The lines of a body's switch, of each of its labels, and of the body itself.
+data Written { switch: Size, labels: List<Size>, body: Size }
+
+fn write(edit lines: List<Text>, text: Str, pad: Str) {
+  for line in text.split('\n') { lines.push(line.strip_prefix("MARGIN") else "{pad}{line}") }
+}
+
+fn label(is_default: Bool) -> Str {
+  if is_default { "default:" } else { "case 1:" }
+}
+
+test "a body is pinned and shown under its own cases and switch, and no others" (
+  switches: List<Switch>,
+) {
   var lines: List<Text> = ["function"], written = List<Written>(), closers = Map<Size, Size>()
+  var one_liners = List<Size>()
   for each in switches {
     switch = lines.size
     write(edit lines, each.opening.text, "  ")
     for case in each.cases {
-      label = lines.size
       rest = case.layout.text.replace("BODY", if case.is_missed { "«go()»" } else { "go()" })
       pad = if each.indents_cases { "    " } else { "  " }
-      write(edit lines, "{if case.is_default { "default" } else { "case 1" }}:{rest}", pad)
+      if case.follows_one_liner {
+        one_liners.push(lines.size)
+        write(edit lines, "case 0: x(); break; // why:", pad)
+      }
+
+      var labels = List<Size>()
+      for sharer in case.sharers {
+        labels.push(lines.size)
+        write(edit lines, "{label(sharer.is_default)}{sharer.gap.text}", pad)
+      }
+
+      labels.push(lines.size)
+      write(edit lines, "{label(case.is_default)}{rest}", pad)
       body = lines.find_last_where(line => line.contains("go()")) else panic("no body")
-      written.push(Written { switch, label, body })
+      written.push(Written { switch, labels, body })
     }
 
     closers[switch] = lines.size
@@ -58,9 +99,20 @@ test "a case is pinned and shown under its own switch, and no other" (switches: 
   is_shown = shown_lines(listing, outline, :misses)
   missed = written.filter(case => listing.lines[case.body].has_missed)
   for case in written {
-    expect outline.headings(listing, case.body) == [0, case.switch, case.label]
+    var pins: List<Size> = [0, case.switch, case.labels[0]]
+    pins.push_unique(case.labels[case.labels.size - 1])
+    expect outline.headings(listing, case.body) == pins
     expect is_shown[case.switch] == missed.any(other => other.switch == case.switch)
-    expect is_shown[case.label] == missed.has(case)
+    expect case.labels.all(at => is_shown[at] == missed.has(case))
     expect is_shown[closers[case.switch]] == is_shown[case.switch]
+  }
+
+  expect one_liners.filter(at => is_shown[at]) == []
+  for zoom in Zoom.all {
+    shown = shown_lines(listing, outline, zoom)
+    for case in written {
+      expect case.labels.all(at => shown[at] == shown[case.labels[0]])
+      expect shown[case.labels[0]] or not shown[case.body]
+    }
   }
 }

@@ -96,6 +96,27 @@ pub proof fn functions_are_named(
   }
 }
 
+// Cases that share a body are shown or folded together, and none of it is shown without them all.
+// The body is the last case's block, or that of a line under it, such as a `{`.
+pub proof fn cases_stay_together(
+  listing: Listing,
+  blocks: Outline,
+  zoom: Zoom,
+  first: Int,
+  last: Int,
+  case: Int,
+) {
+  require is_outline_of(blocks.nodes, listing), outline.are_shared_cases(listing, first, last)
+  require first <= case <= last, outline.is_code(listing, case)
+  claim if shown_lines(listing, blocks, zoom) returns is_shown {
+    is_shown[case] == is_shown[last] and every line in 0..is_shown.size {
+      if is_inside(blocks.nodes, line, last) or is_under(blocks.nodes, line, last) {
+        is_shown[case] or not is_shown[line]
+      }
+    }
+  }
+}
+
 // The lines that a zoom asks for, before their headings are added.
 spec fn is_wanted(listing: Listing, nodes: [Node], zoom: Zoom, line: Int) -> Bool {
   require 0 <= line < nodes.size
