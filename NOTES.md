@@ -9,8 +9,7 @@
    be folded today, just as when they're wrapped straight after the `(`.
 3. Should rule 5 hold where the simple rule for a condition doesn't reach? Today a zoom may fold the
    later lines of a wrapped `case a,` or `switch`, or of a condition that's wrapped in `[…]` or
-   `{…}`, and all but the last of several cases that share a body. The rule could take in those
-   words and brackets.
+   `{…}`. The rule could take in those words and brackets.
 4. Should a label, such as `out:` or `public:`, still end the blocks around it? Missed code after
    one is shown without its function's name. It could be passed over as a comment is, but then a
    word and a colon would never open a block, as it does in assembly or YAML.
@@ -35,6 +34,8 @@
    line from being shown and pinned above its missed code, within the limits in README.md.
 10. Enter on a function's first line folds its body, if there's a line in it, and leaves its heading
     shown, whether the `{` ends that line or stands alone below it. Enter again brings it back.
+11. A case's body is never shown after zooming out without every case that shares it, within the
+    limits in README.md.
 
 ## Other rules
 - Of two ranges that overlap partly, the one that starts later counts. Of two that are the same, the

@@ -106,6 +106,18 @@ it, from the first case up to a `}` that closes no `{` at that indentation.
 - Such a switch is lost if other code stands beside it before its first case, and ends early at a
   `}` whose `{` is on a line that's indented further.
 
+**Cases share a body** when a `case` or `default` line's code ends in `:`, and the next line of code
+is a `case` or `default` line at the same indentation. Blank lines, comment lines and preprocessor
+lines at the margin are passed over, and may be shown or folded. Every zoom shows or folds those
+cases together. The first and the last are pinned above the body, and none between.
+- In a language in which an empty case does nothing, such as Go, it's still taken to share the next
+  one's body.
+- A case that has code of its own and then falls through shares nothing. Nor does one that's
+  followed by a `fallthrough`, a label or an indented `#if`, or whose `:` is on a later line.
+- Code that's no deeper than its cases is under the switch, and may be shown without any of them,
+  unless it's a `{` that starts their body.
+- If the last case's own line begins an `if` or a `try`, a later branch of that is pinned in its place.
+
 ## What's proved
 Each of these is about the calls that return. The program isn't proved never to panic.
 
@@ -150,6 +162,8 @@ Each of these is about the calls that return. The program isn't proved never to 
 - A line is shown with all of its headings, and with every line of each condition around it. A
   wrapped condition is shown or folded whole. These are the headings and conditions that the rules
   above find, which may be less than the language means by them.
+- Cases that share a body are shown or folded together, and no line under the last of them is shown
+  without them all. This leaves out a line that's also part of a wrapped condition.
 - Every zoom but the closest folds each fully tested block, apart from blank lines and lines that
   continue its opening statement. The farthest does the same for each block that has several missed
   lines and none that fully ran.
@@ -160,9 +174,9 @@ Each of these is about the calls that return. The program isn't proved never to 
   added once, with its offsets read in the right unit.
 - What a line's own text says: how far it's indented, where its code ends and a comment begins, and
   whether it begins a condition, leaves a bracket open, is joined to the next, ends a statement or a
-  switch, or is a branch, a case or a body's start.
-- That the rule for cases puts each under the right switch, and that a comment at the end of a line
-  changes no heading.
+  switch, ends in a colon, or is a branch, a case or a body's start.
+- That the rule for cases puts each under the right switch and pins the first and last that share a
+  body, and that a comment at the end of a line changes no heading.
 - Which lines Enter folds or opens, and which blank lines a zoom shows.
 - What ends up on the screen, including the tint, the marks, the folds, the pins and the overview.
 - The keys, scrolling, and stepping to the next missed code.

@@ -104,15 +104,26 @@ pub fn Outline.new(listing: Listing) -> Outline {
 
   // For each line, the switch that it's in, if it's no deeper than that.
   var switches = List<Size?>()
+
+  // The first case that shares the body of `previous`, or else that line itself. It heads all the
+  // later cases, so that finding the pins takes no longer however many there are.
+  var first_case: Size = 0
   for index, role in roles {
     invariant nodes.size == index and is_outline_so_far(nodes, listing)
     invariant is_path(path, listing, index) and previous == previous_code(listing, index)
     invariant switches.size == index and are_switches(switches, listing)
+    invariant previous is not some(line) or first_case == first_case_of(listing, line)
 
     (parent, sibling) = climb(edit path, index, indents, roles, proof_only(listing))
     var node = Node { parent, heading: parent, is_attached: false, body_end: ends[index] }
     var switch: Size? = none
     if role is not :filler | :comment {
+      if not (sibling == previous
+          and sibling is some(line)
+          and shares_body(line, index, roles, listing)) {
+        first_case = index
+      }
+
       if sibling is some(line) {
         switch = switch_beside(index, line, previous else line, switches[line], roles, listing)
         if role is :sequel {
@@ -121,6 +132,8 @@ pub fn Outline.new(listing: Listing) -> Outline {
         } else if role is :body_start and awaits_body(line, previous else line, firsts, listing) {
           node = Node { ..node, heading: line, is_attached: true }
           attach_after(edit nodes, line, roles)
+        } else if first_case < index {
+          node = Node { ..node, heading: first_case, is_attached: true }
         } else {
           node.heading = switch else parent
         }
@@ -303,6 +316,14 @@ fn switch_beside(
   switch = try earlier
   if ends_switch(listing.line_text(line), listing.line_text(sibling)) { none } else { switch }
 }
+
+// Whether a line is a case with no body but that of `next`, which is the next code and just as
+// deep.
+fn shares_body(line: Size, next: Size, roles: [Role], listing: Listing) -> Bool {
+  roles[line] is :label and roles[next] is :label and ends_in_colon(listing.line_text(line))
+}
+
+fn ends_in_colon(line: Str) -> Bool { without_comment(line).ends_with(":") }
 
 fn opens_brace(line: Str) -> Bool { without_comment(line).ends_with("\{") }
 

@@ -143,3 +143,10 @@ test "a branch is pinned above a block that's joined to a line in it" {
   source = "if (a) x()\nelse y = b &&\n  f(() => \{\n    HERE"
   expect headings_in(source) == ["if (a) x()", "else y = b &&", "f(() => \{"]
 }
+
+test "a case shares no body with other code, or with a case at another depth" {
+  expect attached_in("case 1:\ncase 2:\ndefault: x()\ncase 3:") == ["case 2:", "default: x()"]
+  expect attached_in(each("case 1:\nx()\ncase 2:", "case 1:\n  x()\ncase 2:", "out:\ncase 2:"))
+    == []
+  expect attached_in(each("case 1:\n  case 2:", "  case 1:\ncase 2:", "case 1:\ndefaults:")) == []
+}

@@ -169,8 +169,23 @@ pub spec fn are_shared_cases(listing: Listing, first: Int, last: Int) -> Bool {
         or (role_of(listing.line_text(line)) is :label
           and first_of(listing, line) == line
           and indentation(listing.line_text(line)) == indentation(listing.line_text(first))
-          and (line == last or without_comment(listing.line_text(line)).ends_with(":")))
+          and (line == last or ends_in_colon(listing.line_text(line))))
     }
+}
+
+// They're all one statement.
+pub proof fn cases_are_one_statement(
+  nodes: [Node],
+  listing: Listing,
+  first: Int,
+  last: Int,
+  case: Int,
+) {
+  require is_outline_of(nodes, listing), are_shared_cases(listing, first, last)
+  require first <= case <= last, is_code(listing, case)
+  claim statement_of(nodes, case) == statement_of(nodes, first)
+
+  cases_have_one_first(listing, first, last, case)
 }
 
 // Putting comments in anywhere gives no line of code other headings or other pins.

@@ -160,7 +160,24 @@ spec fn leads_to(listing: Listing, line: Int) -> Int? {
     }
   }
 
+  if first_case_of(listing, line) < line { return first_case_of(listing, line) }
   if takes_body(listing, line) { sibling } else { switch_of(listing, line) else parent }
+}
+
+// The first case that shares this one's body, or else the line itself.
+spec fn first_case_of(listing: Listing, line: Int) -> Int {
+  opaque
+
+  require 0 <= line < listing.lines.size
+  decreases line
+  claim 0 <= result <= line
+
+  previous = previous_code(listing, line) else return line
+  is_shared = role_at(listing, line) is :label
+    and role_at(listing, previous) is :label
+    and sibling_of(listing, line) == some(previous)
+    and ends_in_colon(listing.line_text(previous))
+  if is_shared { first_case_of(listing, previous) } else { line }
 }
 
 // The switch that a line is in, if it's no deeper than that. Its closing brace is outside it.
@@ -235,6 +252,7 @@ spec fn continues(listing: Listing, line: Int) -> Bool {
 
   if first_of(listing, line) < line or takes_body(listing, line) { return true }
   if role_at(listing, line) is :sequel and sibling_of(listing, line) is not none { return true }
+  if first_case_of(listing, line) < line { return true }
   if not is_code(listing, line) { return false }
   previous = previous_code(listing, line) else return false
   heading = leads_to(listing, line) else return false

@@ -53,6 +53,11 @@ fn main() {
   endless.expect_after("", "2    7║   if (a,")
   endless.quit()
 
+  var shared = open_copies("  case compute:\n", 1_000_000)
+  shared.expect_after("--Gkk", "Line 1000000: ran 7×")
+  shared.expect_after("", "2    7║   case compute:")
+  shared.quit()
+
   var wide = open_copies(tested.replace("\n", ""), 70_000)
   wide.expect_after("", "1 of 1 measured lines missed")
   wide.expect_after("n", "‹")

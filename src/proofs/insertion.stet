@@ -121,6 +121,20 @@ proof fn switch_is_kept(before: Listing, after: Listing, new: Insertion, line: I
   }
 }
 
+proof fn first_case_is_kept(before: Listing, after: Listing, new: Insertion, line: Int) {
+  require new.adds_comments(before, after), is_code(before, line)
+  decreases line
+  claim first_case_of(after, new.moved(line)) == new.moved(first_case_of(before, line))
+
+  line_is_kept(before, after, new, line)
+  sibling_is_kept(before, after, new, line)
+  previous_is_kept(before, after, new, line)
+  if previous_code(before, line) is some(code) {
+    line_is_kept(before, after, new, code)
+    first_case_is_kept(before, after, new, code)
+  }
+}
+
 proof fn heading_is_kept(before: Listing, after: Listing, new: Insertion, line: Int) {
   require new.adds_comments(before, after), is_code(before, line)
   claim is_moved(new, leads_to(before, line), leads_to(after, new.moved(line)))
@@ -130,6 +144,7 @@ proof fn heading_is_kept(before: Listing, after: Listing, new: Insertion, line: 
   parent_is_kept(before, after, new, line)
   sibling_is_kept(before, after, new, line)
   body_is_kept(before, after, new, line)
+  first_case_is_kept(before, after, new, line)
   switch_is_kept(before, after, new, line)
   if sibling_of(before, line) is some(sibling) { switch_is_kept(before, after, new, sibling) }
 
@@ -145,6 +160,7 @@ proof fn continuing_is_kept(before: Listing, after: Listing, new: Insertion, lin
   sibling_is_kept(before, after, new, line)
   body_is_kept(before, after, new, line)
   previous_is_kept(before, after, new, line)
+  first_case_is_kept(before, after, new, line)
   heading_is_kept(before, after, new, line)
   if previous_code(before, line) is some(code) {
     heading_is_kept(before, after, new, code)

@@ -147,6 +147,13 @@ proof fn heading_is_near(listing: Listing, line: Int) {
 
   if is_code(listing, line) and sibling_of(listing, line) is some(sibling) {
     prove can_head(listing, line, first_of(listing, sibling))
+    first_case_is_beside(listing, line)
+    spec case = first_case_of(listing, line)
+    if case < line {
+      first_is_near(listing, case)
+      prove can_head(listing, line, first_of(listing, case))
+    }
+
     switch_is_beside(listing, sibling)
     if switch_of(listing, sibling) is some(switch) {
       first_is_near(listing, switch)
@@ -169,6 +176,20 @@ proof fn switch_is_beside(listing: Listing, line: Int) {
     if is_code(listing, line) {
       next_code_is_as_deep(listing, sibling, line, depth_of(listing, line))
     }
+  }
+}
+
+proof fn first_case_is_beside(listing: Listing, line: Int) {
+  require is_code(listing, line)
+  decreases line
+
+  spec case = first_case_of(listing, line)
+  claim is_code(listing, case) and depth_of(listing, case) == depth_of(listing, line)
+  claim every at in case..line { depth_of(listing, at) >= depth_of(listing, line) }
+
+  if sibling_of(listing, line) is some(sibling) {
+    first_case_is_beside(listing, sibling)
+    next_code_is_as_deep(listing, sibling, line, depth_of(listing, line))
   }
 }
 
@@ -293,5 +314,18 @@ proof fn heading_is_one_statement(
     if nodes[line].heading is some(heading) {
       heading_is_one_statement(nodes, listing, first, start, heading)
     }
+  }
+}
+
+proof fn cases_have_one_first(listing: Listing, first: Int, last: Int, case: Int) {
+  require are_shared_cases(listing, first, last), first <= case <= last, is_code(listing, case)
+  decreases case
+  claim first_case_of(listing, case) == first_case_of(listing, first)
+
+  if first < case and previous_code(listing, case) is some(previous) {
+    cases_have_one_first(listing, first, last, previous)
+    code_is_at_own_depth(listing, case)
+    code_is_at_own_depth(listing, previous)
+    prove is_sibling(listing, previous, case)
   }
 }
