@@ -140,3 +140,32 @@ test "a coverage file of either kind may begin with a byte-order mark" {
   for name in ["one.txt", "a.json"] { Fs.files[name] = concat(["\u{feff}", Fs.files[name]]) }
   expect first_screen(["cart.js", "one.txt", "a.json"]).contains("Line 1: ran 2×")
 }
+
+fn save_lists_for_two_lines() {
+  Fs.files["cart.js"] = copy "a\nb\n".bytes
+  Fs.files["one.txt"] = []
+  Fs.files["two.txt"] = copy "# nothing".bytes
+  Fs.files["three.txt"] = copy "0 2 0".bytes
+}
+
+test "lists with no range in them are left out, and mentioned" {
+  run_as_written()
+  save_lists_for_two_lines()
+  screen = first_screen(["cart.js", "one.txt", "two.txt", "three.txt"])
+  expect screen.contains("1 of 1 measured lines missed · 1 run")
+  expect screen.contains("No run of this source in 2 files.")
+}
+
+test "lists with no range in them are refused if there's no other run" {
+  run_as_written()
+  save_lists_for_two_lines()
+  expect refusal() == "missed: no coverage file has a run of {io.real_path("cart.js")}"
+}
+
+test "a list whose only range is empty is a run" {
+  run_as_written()
+  save_lists_for_two_lines()
+  Fs.files["one.txt"] = copy "4 4 0".bytes
+  screen = first_screen(["cart.js", "one.txt"])
+  expect screen.contains("· 1 run") and not screen.contains("No run")
+}
