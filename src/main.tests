@@ -169,3 +169,52 @@ test "a list whose only range is empty is a run" {
   screen = first_screen(["cart.js", "one.txt"])
   expect screen.contains("· 1 run") and not screen.contains("No run")
 }
+
+table ListLine | text: Str   | is_range: Bool {
+  blank        | ""          | false
+  spaces       | " \t\r"     | false
+  comment      | "# 0 6 1"   | false
+  indented     | "  #"       | false
+  range        | "0 6 1 # a" | true
+  missed       | "9 12 0"    | true
+  empty_range  | "4 4 0"     | true
+}
+
+// A report lists the source some number of times, which may be none.
+type Coverage = list(lines: List<ListLine>, has_byte_order_mark: Bool) | report(Few)
+type Few = Size where it <= 2
+type Coverages = List<Coverage> where 1 <= it.size <= 4
+
+test "every coverage file is either counted in the title or mentioned as having no run" (
+  files: Coverages,
+) {
+  run_as_written()
+  var arguments: List<Text> = ["cart.js"], runs = List<Size>()
+  for index, file in files {
+    name = "file{index}"
+    arguments.push(name)
+    match file {
+      :list(lines, has_mark) => {
+        text = lines.map(line => line.text).join("\n")
+        Fs.files[name] = concat([if has_mark { "\u{feff}" } else { "" }, text])
+        runs.push(if lines.any(line => line.is_range) { 1 } else { 0 })
+      }
+      :report(count) => {
+        save_report(name, List.filled(count, "file://{io.real_path("cart.js")}"))
+        runs.push(count)
+      }
+    }
+  }
+
+  if runs.sum() == 0 {
+    Env.arguments = arguments.map(argument => argument)
+    expect refusal() == "missed: no coverage file has a run of {io.real_path("cart.js")}"
+    return
+  }
+
+  screen = first_screen(arguments)
+  unused = runs.count(count => count == 0)
+  expect screen.contains("· {runs.sum().with_noun("run", "runs")} ")
+  expect screen.contains("No run of") == (unused > 0)
+  expect unused == 0 or screen.contains("this source in {unused.with_noun("file", "files")}.")
+}
