@@ -17,7 +17,6 @@
    `if (a) // sad :(` is read as an open bracket, and can hide the next block's opening line.
 6. Should Enter on a function whose body is empty do nothing? Today it does as on the `{`, which
    folds the block around the function, so rule 10 has that exception.
-7. Should an empty coverage file be refused? Today it's a run that covers nothing.
 
 ## Rules that must always hold
 1. Within one run, a character takes the count of the innermost range that contains it.
@@ -47,7 +46,8 @@
   noticed. Nor can any edit that the ranges still fit, in a plain list or in one of a process's
   later reports, which give no length.
 - Each time that V8 lists the script is one run. A V8 file without the script is left out, and the
-  status bar says so at the start, as it does if the script's path isn't the source's own.
+  status bar counts it at the start, together with the lists that have no range. It also says if the
+  script's path isn't the source's own.
 - It's an error if no file has a run, or if two scripts' paths match the source's equally well.
 - A bad file ends the program with 1, a bad command line with 2, and Ctrl-C with 130.
 - A count is from 0 to 2^64 - 1 in each run. The gutter rounds one of 10,000 or more down, as `12k`.

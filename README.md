@@ -37,7 +37,8 @@ the red gauge is the share of lines that were missed.
 Give the source, in UTF-8, and then any number of files of either kind. Their runs are added up.
 
 **A plain list** is one run. Each line is `START END COUNT`, and `#` begins a comment. Offsets count
-Unicode characters from 0, line breaks included, and END is just past the range.
+Unicode characters from 0, line breaks included, and END is just past the range. A list with no range
+in it is no run. It's left out, and the status bar says so at the start.
 
     printf '0 30 1\n3 9 0  # missed\n' > tmp/run.txt
     tmp/main example/cart.js tmp/run.txt
@@ -126,6 +127,7 @@ Each of these is about the calls that return. The program isn't proved never to 
   source. A V8 script of the source's length is accepted just when all of its ranges fit, and one
   that gives another length is refused, unless a byte-order mark makes up the difference. A range
   fits if it isn't backward, past the end or inside a character, and none is ever cut down.
+- An accepted list gives a run just when it has a range, which may be an empty one.
 - Within one run, each character takes the count of the innermost range that contains it, by the
   offsets that the file gives. Of two equal ranges, that's the later one.
 - Runs add up exactly, and a character has no count only if no run covers it.
@@ -171,7 +173,7 @@ Each of these is about the calls that return. The program isn't proved never to 
 
 ## What's only tested
 - Reading the files, decoding JSON, picking V8's script and finding its length, and that each run is
-  added once, with its offsets read in the right unit.
+  added once, with its offsets read in the right unit. So is the notice of files that have no run.
 - What a line's own text says: how far it's indented, where its code ends and a comment begins, and
   whether it begins a condition, leaves a bracket open, is joined to the next, ends a statement or a
   switch, ends in a colon, or is a branch, a case or a body's start.

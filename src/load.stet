@@ -32,8 +32,10 @@ pub fn open(source: cli.File, coverage: [cli.File], ending: Text?) -> App {
         }
 
         unused_files.add(index)
+      } else if range_list.read(content, characters) is some(run) {
+        runs.push(run)
       } else {
-        runs.push(range_list.read(content, characters))
+        unused_files.add(index)
       }
     } catch e {
       fail BadInput { message: "{file}: {e}" }

@@ -8,10 +8,12 @@ BadLine is Shown {
   fn text(self) -> LogLine { "line {@number}: {@reason}" }
 }
 
-pub fn read(list: Str, offsets: Offsets) -> Counts {
+// A list with no range in it is no run.
+pub fn read(list: Str, offsets: Offsets) -> Counts? {
   // One bad line is enough to refuse the list, and nothing else is.
   claim succeeds == every line in list.lines() { is_acceptable(line, offsets) }
-  claim if succeeds { offsets.resolves(ranges_on(list.lines()), 0, result) }
+  claim if succeeds { (result is none) == ranges_on(list.lines()).is_empty() }
+  claim if succeeds and result is some(run) { offsets.resolves(ranges_on(list.lines()), 0, run) }
 
   var ranges = List<Range>()
   lines = list.lines()
@@ -31,6 +33,7 @@ pub fn read(list: Str, offsets: Offsets) -> Counts {
     })
   }
 
+  if ranges.is_empty() { return none }
   offsets.resolve(ranges, proof_only(ranges_on(lines)))
 }
 
