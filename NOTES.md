@@ -1,21 +1,7 @@
 # Notes
 
 ## Open questions
-1. Should rule 9 hold where the simple rule for a body's start doesn't reach? It doesn't today if a
-   later line of the heading is indented no further than its first, as Rust's `where` is, or if its
-   last line ends in `,`, `;` or `}`. A trailing comma before `):` would be cured by always giving a
-   line that begins with `)` to the statement above. The rest need brackets counted, or more words.
-2. Should wrapped parameters be shown before `){`, or before a `)` with the `{` below it? They may
-   be folded today, just as when they're wrapped straight after the `(`.
-3. Should rule 5 hold where the simple rule for a condition doesn't reach? Today a zoom may fold the
-   later lines of a wrapped `case a,` or `switch`, or of a condition that's wrapped in `[…]` or
-   `{…}`. The rule could take in those words and brackets.
-4. Should a label, such as `out:` or `public:`, still end the blocks around it? Missed code after
-   one is shown without its function's name. It could be passed over as a comment is, but then a
-   word and a colon would never open a block, as it does in assembly or YAML.
-5. May the viewer go by a file's extension to tell a `//` comment from Python's division? Today
-   `if (a) // sad :(` is read as an open bracket, and can hide the next block's opening line.
-6. Should Enter on a function whose body is empty do nothing? Today it does as on the `{`, which
+1. Should Enter on a function whose body is empty do nothing? Today it does as on the `{`, which
    folds the block around the function, so rule 10 has that exception.
 
 ## Rules that must always hold

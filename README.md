@@ -37,8 +37,8 @@ the red gauge is the share of lines that were missed.
 Give the source, in UTF-8, and then any number of files of either kind. Their runs are added up.
 
 **A plain list** is one run. Each line is `START END COUNT`, and `#` begins a comment. Offsets count
-Unicode characters from 0, line breaks included, and END is just past the range. A list with no range
-in it is no run. It's left out, and the status bar says so at the start.
+Unicode characters from 0, line breaks included, and END is just past the range. A list with no
+range in it is no run. It's left out, and the status bar says so at the start.
 
     printf '0 30 1\n3 9 0  # missed\n' > tmp/run.txt
     tmp/main example/cart.js tmp/run.txt
@@ -48,9 +48,11 @@ the script whose path ends most like the source's. To choose for yourself, or to
 several machines, `--script src/cart.js` takes every script whose path ends that way.
 
 ## How blocks are found
-The viewer knows no language. A line opens a block if the lines after it are indented further. So a
-line at the margin, such as a label or part of a long string, ends the blocks around it. Blank
-lines, comment lines, preprocessor lines and the lines of a wrapped condition don't.
+The viewer knows no language, and doesn't go by a file's extension. A line opens a block if the
+lines after it are indented further. So a line at the margin, such as a label or part of a long
+string, ends the blocks around it, and missed code after `out:` or `public:` is shown without the
+name of its function or class. Blank lines, comment lines, preprocessor lines and the lines of a
+wrapped condition don't end a block.
 
 **A comment line** never heads code, or separates the parts of a statement, such as an `if` and its
 `else`. It's one that begins, after its indentation, with `//` or with `#` and a space, or is `#`
@@ -63,14 +65,16 @@ alone, or belongs to a `/* … */` comment that has its lines to itself.
 **A comment at the end of a line** is left out when the rules below read that line. It follows a
 space, `{` or `;`, outside quotes, and begins with `/*`, with `#` and a space, or with `//`.
 - Python divides with `//`, so that only counts if the code before it ends in `{`, `(`, `:`, `;`, `,`,
-  `&` or `|`. Any other comment is read as code, as in `if (a) // why`.
+  `&` or `|`. Any other comment is read as code, as in `if (a) // why`. So `if (a) // sad :(`
+  leaves a bracket open, which can hide the next block's opening line.
 
 **The condition** of an `if`, `elif`, `else if`, `while` or `for` runs on to the next line while a
 round bracket in it is open, or its line ends in `\`, or `&&`, `||`, `and` or `or` ends its line or
 begins the next, set off by a space. Brackets inside quotes don't count. At the latest, it ends at a
 line that ends in `{` or `:`. Every zoom shows or folds its lines together, and the first is pinned.
 - The keyword has to begin its line, or follow just `}`, `else`, `async` or a label. So `x = if`
-  doesn't count, and nor do other words, such as `switch`, `elsif` or `until`.
+  doesn't count, and nor do other words, such as `switch`, `elsif` or `until`. A zoom may fold the
+  later lines of a wrapped `switch` or `case a,`.
 - A condition is cut short if it's wrapped in any other way, as after a `+` or in `[…]` or `{…}`, or
   if one of its lines ends in `{` or `:`, as a callback's may.
 - Quotes are `'`, `"` and backticks, and have to be closed on the same line.
@@ -88,7 +92,8 @@ over. Every zoom shows that heading's lines of code with the body, and the first
   line ends in `,`, `;` or `}`, as with a trailing comma or an initializer such as `: size{0}`.
 - A wrapped condition goes by its last line alone, and takes no further body after a `{` or a `:`.
 - The statement is taken to begin at the nearest line that's indented just as the body's start is.
-  So its later lines have to be indented further than its first.
+  So its later lines have to be indented further than its first, and a function loses its name to a
+  `where` that's no deeper, as in Rust.
 - A block is taken for the body of a statement before it that needs no semicolon.
 - No other line starts a body. After `){`, or a `)` with the `{` below it, the first line is shown
   and pinned, but wrapped parameters may be folded.
@@ -117,7 +122,7 @@ cases together. The first and the last are pinned above the body, and none betwe
   followed by a `fallthrough`, a label or an indented `#if`, or whose `:` is on a later line.
 - Code that's no deeper than its cases is under the switch, and may be shown without any of them,
   unless it's a `{` that starts their body.
-- If the last case's own line begins an `if` or a `try`, a later branch of that is pinned in its place.
+- If the last case's own line begins an `if` or a `try`, a later branch of that is pinned instead.
 
 ## What's proved
 Each of these is about the calls that return. The program isn't proved never to panic.
