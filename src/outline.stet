@@ -23,6 +23,8 @@ pub data Node {
   is_attached: Bool,
   // Whether it's the `{` or the like that starts the body of its heading's statement.
   starts_body: Bool = false,
+  // Whether it's more than a blank line, a comment or a note at the margin.
+  is_code: Bool = false,
   // The lines after this one and before `body_end` are its block. There may be none.
   body_end: Size,
 }
@@ -147,6 +149,7 @@ pub fn Outline.new(listing: Listing) -> Outline {
         if is_joined(listing.line_text(line), listing.line_text(index)) { node.is_attached = true }
       }
 
+      node.is_code = true
       previous = index
     }
 
@@ -338,11 +341,12 @@ pub fn Outline.body_start(self, listing: Listing, line: Size) -> Size {
   var start = line
   for at in line + 1..@nodes.size {
     node = @nodes[at]
-    if node.starts_body
-        and node.heading is some(heading)
-        and @goes_back_to(listing, heading, start) {
-      start = at
-    }
+    if not node.is_code { continue }
+
+    // The statement is over at the first code that isn't under it.
+    heading = node.heading else break
+    if heading < line { break }
+    if node.starts_body and @goes_back_to(listing, heading, start) { start = at }
   }
 
   start

@@ -13,6 +13,7 @@ spec fn is_outline_so_far(nodes: [Node], listing: Listing) -> Bool {
       and nodes[line].is_attached
         == (continues(listing, line) or precedes_body(listing, line, nodes.size))
       and nodes[line].starts_body == starts_body(listing, line)
+      and nodes[line].is_code == is_code(listing, line)
   }
 }
 
