@@ -115,14 +115,13 @@ pub proof fn cases_stay_together(
       }
     }
   } by {
+    // Both are in the first case's statement, which is shown or folded whole.
     outline.cases_are_one_statement(blocks.nodes, listing, first, last, case)
     outline.cases_are_one_statement(blocks.nodes, listing, first, last, last)
     if shown_lines(listing, blocks, zoom) returns is_shown {
       statements_are_kept(is_shown, blocks.nodes)
       prove every line in 0..is_shown.size {
         if is_under(blocks.nodes, line, last) and is_shown[line] { is_shown[last] }
-      } by {
-        headings_are_kept(is_shown, blocks.nodes, line, last)
       }
     }
   }

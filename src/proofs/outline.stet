@@ -149,10 +149,7 @@ proof fn heading_is_near(listing: Listing, line: Int) {
     prove can_head(listing, line, first_of(listing, sibling))
     first_case_is_beside(listing, line)
     spec case = first_case_of(listing, line)
-    if case < line {
-      first_is_near(listing, case)
-      prove can_head(listing, line, first_of(listing, case))
-    }
+    if case < line { prove can_head(listing, line, first_of(listing, case)) }
 
     switch_is_beside(listing, sibling)
     if switch_of(listing, sibling) is some(switch) {
@@ -324,8 +321,6 @@ proof fn cases_have_one_first(listing: Listing, first: Int, last: Int, case: Int
 
   if first < case and previous_code(listing, case) is some(previous) {
     cases_have_one_first(listing, first, last, previous)
-    code_is_at_own_depth(listing, case)
-    code_is_at_own_depth(listing, previous)
     prove is_sibling(listing, previous, case)
   }
 }
