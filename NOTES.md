@@ -1,18 +1,18 @@
 # Notes
 
 ## Open questions
-1. Should Enter on a function whose body is empty do nothing? Today it does as on the `{`, which
-   folds the block around the function, so rule 10 has that exception.
+None.
 
 ## Rules that must always hold
 1. Within one run, a character takes the count of the innermost range that contains it.
 2. Separate runs add up exactly.
-3. Text that no range covers is never counted as missed.
-4. A fold never hides missed code without saying so.
+3. Text that no range covers is never counted as missed, and nor is a line that no run measures.
+4. A fold never hides missed code, or a line with a missed branch, without saying so. A blank line is
+   never missed.
 5. Missed code that's shown after zooming out is inside the whole of its surrounding conditions,
    within the limits in README.md.
 6. The pinned lines are the ones that open the blocks around the text below them.
-7. Ranges that don't fit the source file are refused, and never cut down to fit.
+7. Ranges and LCOV lines that don't fit the source file are refused, and never cut down to fit.
 8. Putting a comment line between the parts of a statement never changes which lines of code are
    its headings. A comment is never the heading of a line of code.
 9. Wrapping a function's parameters after a comma, between any two of them, never stops its first
@@ -21,6 +21,7 @@
     shown, whether the `{` ends that line or stands alone below it. Enter again brings it back.
 11. A case's body is never shown after zooming out without every case that shares it, within the
     limits in README.md.
+12. A branch is missed just when no run took it, however the runs are ordered or split among files.
 
 ## Other rules
 - Of two ranges that overlap partly, the one that starts later counts. Of two that are the same, the
@@ -31,14 +32,23 @@
 - A V8 script whose length isn't the source's is refused. An edit that keeps the length can't be
   noticed. Nor can any edit that the ranges still fit, in a plain list or in one of a process's
   later reports, which give no length.
-- Each time that V8 lists the script is one run. A V8 file without the script is left out, and the
-  status bar counts it at the start, together with the lists that have no range. It also says if the
-  script's path isn't the source's own.
-- It's an error if no file has a run, or if two scripts' paths match the source's equally well.
+- Each time that V8 lists the script is one run. A V8 or LCOV file with no run of the source is left
+  out, and the status bar counts it at the start, together with the lists that have no range. It
+  also says if a run's path isn't the source's own.
+- It's an error if no file has a run, or if two paths of scripts or records match the source's
+  equally well.
+- An LCOV record is picked by its path alone, so one in which nothing counts can still keep a worse
+  match out. A path that can't be looked up, as in a folder that's closed to the user, is taken as
+  it's written. One that leads to a folder is left out.
+- An LCOV record is cut short if the file ends, or another `SF:` comes, before its `end_of_record`.
+  Lines outside any record are ignored, and so is all that follows a `DA:` line's second field.
+- A branch for an exception doesn't count, but its line has to be readable and to fit the source.
+  BLOCK and BRANCH are compared as text.
 - A bad file ends the program with 1, a bad command line with 2, and Ctrl-C with 130.
 - A count is from 0 to 2^64 - 1 in each run. The gutter rounds one of 10,000 or more down, as `12k`.
-- In totals, a line that partly ran counts as missed. A measured line is one with code in a range.
-  Comments count as code there, and in the marks.
+- In totals, a line that partly ran counts as missed, as does one that ran and has a missed branch.
+  A measured line is one with code that has a count. Comments count as code there, and in the marks.
+- The status bar gives a line's branches only if some of the line ran and a branch was missed.
 - A block is fully tested if some of it ran and none was missed. Its fold says how many of its lines
   no range covers.
 - The farthest zoom folds a block that has several missed lines and no line that fully ran.
@@ -56,7 +66,9 @@
 - A block among a function's wrapped parameters, such as a callback, is pinned like any other. But a
   line with no word in it, such as `{`, isn't pinned if it continues a statement.
 - Pins take at most a third of the window. Beyond that, the middle ones give way to `+N more`.
-- `n` and `N` take missed lines that are side by side as one stop. But a line with missed code near
-  or beyond the window's edge is a stop by itself, which they step along. They don't wrap around.
+- `n` and `N` take missed lines as one stop if only blank or unmeasured lines are between them,
+  folded or not. A fold that hides missed lines is also one stop with a missed row right beside it,
+  whatever else it hides. But a line with missed code near or beyond the window's edge is a stop by
+  itself, which they step along. They don't wrap around.
 - A line that's cut off ends in `‹` or `›`, which is red if there's missed code under or beyond it.
 - A terminal of under 60 columns has no overview.
