@@ -78,3 +78,30 @@ test "stepping either way scrolls sideways to every miss, and then ends" (
   // A narrower window has no room between its edges.
   if columns >= 3 { expect unseen == [] }
 }
+
+// Returns the lines at which a key stops, from wherever the cursor is.
+fn stops(edit app: App, step: Action) -> List<Size> {
+  var found = List<Size>()
+  loop {
+    app.act(step, Window { columns: 80, rows: 5 })
+    if not app.notice.is_empty() { return found }
+    found.push(app.line)
+  }
+}
+
+test "stepping stops at just the missed lines that follow one that ran, at any zoom that shows them" (
+  lines: List<SampleLine>,
+) {
+  var expected = List<Size>(), is_in_passage = false
+  for index, line in lines {
+    if line.word is :blank or line.reach is :unmeasured { continue }
+    if line.reach is :missed and not is_in_passage { expected.push(index + 1) }
+    is_in_passage = line.reach is :missed
+  }
+
+  var app = App.new("", 1, marked("first\n{samples.source_of(lines)}last"))
+  app.set_zoom(each(Zoom.whole, Zoom.blocks, Zoom.misses))
+  expect stops(edit app, :next_miss) == expected
+  app.move_to(app.rows.size - 1)
+  expect stops(edit app, :previous_miss).reversed() == expected
+}

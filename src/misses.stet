@@ -6,16 +6,32 @@ import ./outline { tab_width }
 
 fn has_missed(listing: Listing, row: Row) -> Bool { listing.tally(row.start, row.end).missed > 0 }
 
-// Missed rows make one passage if there's nothing but blank lines between them. But a row with a
-// miss at column `far` or beyond is a passage by itself, since it's read by scrolling sideways.
+// Missed rows make one passage if they're side by side, or no line that fully ran is between their
+// misses. But a row with a miss at column `far` or beyond is a passage by itself, since it's read
+// by scrolling sideways.
 fn begins_passage(listing: Listing, rows: [Row], index: Size, far: Size) -> Bool {
-  if not has_missed(listing, rows[index]) { return false }
-  before =
-    rows[..index].last_where(row => row.fold is not none or listing.lines[row.start].has_code)
-  before is not some(row)
-    or not has_missed(listing, row)
+  row = rows[index]
+  if not has_missed(listing, row) { return false }
+  before = rows[..index].last_where(each => is_measured(listing, each)) else return true
+  not has_missed(listing, before)
+    or are_parted(listing, before, row)
+    or has_far_miss(listing, before, far)
     or has_far_miss(listing, row, far)
-    or has_far_miss(listing, rows[index], far)
+}
+
+fn is_measured(listing: Listing, row: Row) -> Bool {
+  tally = listing.tally(row.start, row.end)
+  tally.missed + tally.ran > 0
+}
+
+// Nothing between these two missed rows is measured, but a fold may hide lines that ran.
+fn are_parted(listing: Listing, above: Row, below: Row) -> Bool {
+  if listing.tally(above.end, below.start).unmeasured == 0 { return false }
+  last = listing.lines[above.start..above.end].find_last_where(line => line.has_missed)
+    else panic("the row above has a miss")
+  first = listing.lines[below.start..below.end].find_where(line => line.has_missed)
+    else panic("the row below has a miss")
+  listing.tally(above.start + last, below.start + first).ran > 0
 }
 
 fn has_far_miss(listing: Listing, row: Row, far: Size) -> Bool {

@@ -130,6 +130,29 @@ test "n and N step through the passages of missed code, and say when there are n
   expect status_after(source, "nN").starts_with("No more missed passages above.")
 }
 
+test "n and N take missed lines as one stop across lines that aren't measured" {
+  source = "a\n«b»\n‹c›\n«d»\ne\n«f»\n"
+  zoom = each("", "--")
+  expect status_after(source, zoom + each("n", "nnN")).starts_with("Line 2:")
+  expect status_after(source, "{zoom}nn").starts_with("Line 6:")
+}
+
+test "a line that ran parts two stops, though it's in a fold with one of them" {
+  expect status_after("f\n «a»\n b\n‹}›\n«g»", "\rnn").starts_with("Line 5:")
+  expect status_after("f\n b\n «a»\n‹}›\n«g»", "\rnn").starts_with("No more")
+  expect status_after("x\n«a»\n‹f›\n b\n «c»", "jj\rgnn").starts_with("Lines 4–5:")
+}
+
+test "a fold with a miss is one stop with the missed line right beside it" {
+  expect status_after("f\n «a»\n b\n\n«g»", "\rnn").starts_with("No more")
+}
+
+test "missed code beyond the edge has its own stop, after a line that isn't measured" {
+  source = "a\n«b»\n‹c›\n{"-".repeat(100)}«far»\n‹d›\n«e»"
+  expect status_after(source, "nn").starts_with("Line 4:")
+  expect status_after(source, "nnn").starts_with("Line 6:")
+}
+
 test "n stops at a fold that hides missed code" {
   expect status_after(two_functions, "jjj\rgn").starts_with("Lines 5–8: 2 missed")
 }
