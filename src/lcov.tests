@@ -1,0 +1,53 @@
+import ./samples { marked }
+
+// In these files, " | " stands for a line break.
+fn file(text: Str) -> List<u8> { copy text.replace(" | ", "\n").bytes }
+
+// Returns the count of each line of a source that has three, if the record is a run.
+fn counts_of(body: Str) -> List<counts.Count?>? {
+  source = marked("a\n  bé \nc\n").lines
+  run = try records(file("SF:a.c | {body} | end_of_record"))[0].run(source)
+  source.map(line => {
+    (count, change) = run.stretch_at(line.start)
+    expect change is not some(end) or end >= line.end
+    count
+  })
+}
+
+test "a file is LCOV if its first line that says anything begins with TN: or SF:" {
+  expect is_lcov(file(each("TN:", "SF:a.c", " \r | # why |   # because | TN:t | 0 1 1")))
+  expect not is_lcov(file(each("", "# SF:a.c", "0 1 1 | SF:a.c", " SF:a.c", "DA:1,1 | TN:")))
+}
+
+test "a record goes from its path to end_of_record, and lines outside it are ignored" {
+  text = "TN: | SF:a b.c | DA:1,1 | end_of_record | DA:2,2 | end_of_record | SF:c | end_of_record"
+  expect records(file(text.replace(" | ", each("\n", "\r\n")))) == [
+    Record { path: "a b.c", number: 2, body: file("DA:1,1\n") },
+    Record { path: "c", number: 7, body: [] },
+  ]
+}
+
+test "a record without its end is refused, wherever it is" {
+  rest = each("", " | DA:1,1 | end_of_rec", " | SF:c | end_of_record")
+  expect records(file("SF:a | end_of_record | SF:b{rest}")) fails BadLine { number: 3, .. }
+}
+
+test "a count goes to the whole of its line, and two for one line add up" {
+  expect counts_of("DA:2,1,abc | FN:1,f | DA:3,0 | DA:2,2 | LF:99") == [none, some(3), some(0)]
+}
+
+test "a record with no count in it is no run" {
+  expect counts_of(each("", "LF:0", "FNDA:1,f")) is none
+}
+
+test "a line that can't be read, or that the source lacks, is refused" {
+  line = each("DA:0,1", "DA:4,1", "DA:", "DA:1", "DA:1,", "DA:1,-1", "DA:1,-", "DA:1,1.5", "DA:x,1")
+  expect counts_of("DA:1,1 | {line}") fails BadLine { number: 3, .. }
+}
+
+test "a line's count has a limit, however it's reached" {
+  most = u64.max_value()
+  expect counts_of("DA:1,{most} | DA:1,0 | DA:2,1") == [some(counts.Count(most)), some(1), none]
+  expect counts_of("DA:1,18446744073709551616") fails BadLine { number: 2, .. }
+  expect counts_of("DA:1,{most} | DA:1,1") fails BadLine { number: 3, .. }
+}
