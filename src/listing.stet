@@ -56,9 +56,18 @@ spec fn is_right(line: Line, text: [u8], counts: Counts) -> Bool {
     })
 }
 
-// An empty text has one empty line.
 pub fn Listing.new(take text: Text, take counts: Counts) -> Listing {
   claim result.text == old text and result.counts.steps == (old counts).steps
+
+  lines = lines_of(text, counts)
+  Listing { text, counts, totals: running_totals(lines), lines }
+}
+
+// An empty text has one empty line.
+pub fn lines_of(text: Str, counts: Counts) -> List<Line> {
+  claim result.size > 0 and is_unbroken(result, text.size)
+  claim every line in result { is_one_line(line, text.bytes) }
+  claim every line in result { is_right(line, text.bytes, counts) }
 
   var lines = List<Line>(), start: Size = 0
   while start < text.size or lines.is_empty() {
@@ -69,7 +78,7 @@ pub fn Listing.new(take text: Text, take counts: Counts) -> Listing {
     start = end
   }
 
-  Listing { text, counts, totals: running_totals(lines), lines }
+  lines
 }
 
 fn running_totals(lines: [Line]) -> List<Tally> {

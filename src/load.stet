@@ -3,7 +3,8 @@ import cli
 import io
 import ./app { App }
 import ./counts { Counts }
-import ./listing { Listing }
+import ./lcov
+import ./listing { Line, Listing }
 import ./offsets { Offsets }
 import ./range_list
 import ./v8
@@ -14,55 +15,78 @@ BadInput is Shown {
   fn text(self) -> LogLine { @message }
 }
 
-// A script that may be the source, and the position of the coverage file that it's from.
-data Candidate { file: Size, script: v8.Script }
+// A script or a record that may be the source's, and the position of the coverage file that it's
+// from. It's picked by `path`.
+data Candidate { file: Size, path: Text, coverage: Coverage }
 
-// `ending` picks V8's scripts by the end of their paths, in place of the source's own path.
+type Coverage = script(v8.Script) | record(lcov.Record)
+
+// `ending` picks scripts and records by the end of their paths, in place of the source's own path.
 pub fn open(source: cli.File, coverage: [cli.File], ending: Text?) -> App {
   text = io.read_text(source.path())
   path = ending else io.real_path(source.path())
   characters = Offsets.new(text, :character)
-  var runs = List<Counts>(), candidates = List<Candidate>(), unused_files = Set<Size>()
+  var runs = List<Counts>(), candidates = List<Candidate>(), used_files = Set<Size>()
   for index, file in coverage {
-    content = io.read_text(file.path()).trim_prefix("\u{feff}")
+    bytes = io.read(file.path())
+    unmarked = bytes.strip_prefix("\u{feff}") else bytes[..]
+    if lcov.is_lcov(unmarked) {
+      records = lcov.records(unmarked) catch e { fail BadInput { message: "{file}: {e}" } }
+      for record in take records {
+        if v8.has_same_name(record.path, path) {
+          candidates.push(Candidate { file: index, path: record.path, coverage: :record(record) })
+        }
+      }
+
+      continue
+    }
+
+    content = unmarked.utf8() else fail io.error(file.path(), :not_utf8)
     {
       if content.trim_start().starts_with("\{") {
         for script in take v8.read(content, path) {
-          candidates.push(Candidate { file: index, script })
+          candidates.push(Candidate { file: index, path: script.path(), coverage: :script(script) })
         }
-
-        unused_files.add(index)
       } else if range_list.read(content, characters) is some(run) {
         runs.push(run)
-      } else {
-        unused_files.add(index)
+        used_files.add(index)
       }
     } catch e {
       fail BadInput { message: "{file}: {e}" }
     }
   }
 
-  chosen = choose(candidates.map(each => each.script.path()), path, is_ending: ending is not none)
+  chosen = choose(candidates.map(each => each.path), path, is_ending: ending is not none)
   units = Offsets.new(text, :utf16)
-  for Candidate { file, script } in candidates {
-    if not chosen.has(script.path()) { continue }
-    runs.push(script.counts(units) catch e {
-      fail BadInput { message: "{coverage[file]}: {script.url}: {e}" }
-    })
+  var lines = List<Line>(), guessed_paths = Set<Text>()
+  for candidate in candidates {
+    if not chosen.has(candidate.path) { continue }
+    file = coverage[candidate.file]
+    match candidate.coverage {
+      :script(script) => runs.push(script.counts(units) catch e {
+        fail BadInput { message: "{file}: {script.url}: {e}" }
+      })
+      :record(record) => {
+        // Only a record needs the lines this early, so they aren't found until then.
+        if lines.is_empty() { lines = listing.lines_of(text, Counts.total([])) }
+        run = record.run(lines) catch e { fail BadInput { message: "{file}: {e}" } }
+        runs.push(run else continue)
+      }
+    }
 
-    _ = unused_files.swap_remove(file)
+    used_files.add(candidate.file)
+    if ending is none and candidate.path != path { guessed_paths.add(candidate.path) }
   }
 
   if runs.is_empty() {
     fail BadInput { message: "no coverage file has a run of {path}" }
   }
 
-  notice =
-    describe_choice(unused_files.size, chosen.filter(each => ending is none and each != path))
+  notice = describe_choice(coverage.size - used_files.size, guessed_paths.keys())
   App.new(source.text(), runs.size, Listing.new(text, Counts.total(runs)), notice)
 }
 
-// Two scripts with different paths are only added up if the user asks, since they may be different
+// Runs with different paths are only added up if the user asks, since they may be of different
 // files.
 fn choose(paths: [Text], wanted: Str, is_ending: Bool) -> List<Text> {
   if is_ending {

@@ -63,6 +63,21 @@ test "a source that isn't UTF-8 is refused" {
   expect refusal().contains("UTF-8")
 }
 
+test "a list that isn't UTF-8 is refused" {
+  Fs.files["two.txt"] = concat(["0 6 2 # ", [0xff]])
+  expect refusal().contains("two.txt") and Log.lines[0].contains("UTF-8")
+}
+
+test "a record that doesn't fit the source is refused, with its file and line" {
+  Fs.files["two.txt"] = copy "SF:cart.js\nDA:3,1\nend_of_record\n".bytes
+  expect refusal() == "missed: two.txt: line 2: the source's lines are 1 to 2, and not 3"
+}
+
+test "an LCOV file that was cut short is refused, whichever source's record that was in" {
+  Fs.files["two.txt"] = copy "SF:cart.js\nDA:1,1\nend_of_record\nSF:b.c\nDA:1,1".bytes
+  expect refusal() == "missed: two.txt: line 4: this record has no end_of_record"
+}
+
 test "a file that's missing is refused" {
   Env.arguments = ["cart.js", "three.txt"]
   expect refusal().contains("no such file")

@@ -17,7 +17,7 @@ Block is Json { casing = :camel }
 // Returns the scripts that have the same file name as `path`.
 pub fn read(report: Str, path: Str) -> List<Script> {
   var scripts = json.decode<Report>(report).result
-  scripts.retain(script => shared_names(script.path(), path) > 0)
+  scripts.retain(script => has_same_name(script.path(), path))
   scripts
 }
 
@@ -27,6 +27,8 @@ pub fn Script.path(self) -> Text {
   encoded = address.cut('#').0.cut('?').0
   encoded.percent_decode() else encoded
 }
+
+pub fn has_same_name(a: Str, b: Str) -> Bool { shared_names(a, b) > 0 }
 
 // Counts the names that two paths share at their ends.
 fn shared_names(a: Str, b: Str) -> Size {
