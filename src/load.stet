@@ -1,6 +1,7 @@
 // Reads the source file and its runs.
 import cli
 import io
+import system
 import ./app { App }
 import ./counts { Counts }
 import ./lcov
@@ -33,8 +34,14 @@ pub fn open(source: cli.File, coverage: [cli.File], ending: Text?) -> App {
     if lcov.is_lcov(unmarked) {
       records = lcov.records(unmarked) catch e { fail BadInput { message: "{file}: {e}" } }
       for record in take records {
-        if v8.has_same_name(record.path, path) {
-          candidates.push(Candidate { file: index, path: record.path, coverage: :record(record) })
+        found = if ending is none {
+          look_up(record.path, source, path) else continue
+        } else {
+          record.path
+        }
+
+        if v8.has_same_name(found, path) {
+          candidates.push(Candidate { file: index, path: found, coverage: :record(record) })
         }
       }
 
@@ -84,6 +91,16 @@ pub fn open(source: cli.File, coverage: [cli.File], ending: Text?) -> App {
 
   notice = describe_choice(coverage.size - used_files.size, guessed_paths.keys())
   App.new(source.text(), runs.size, Listing.new(text, Counts.total(runs)), notice)
+}
+
+// Returns the path that a record is picked by, or none if it's known to be another file's. A path
+// from another machine may lead nowhere, or into a folder that's closed to the user.
+fn look_up(written: Str, source: cli.File, own_path: Str) -> Text? {
+  // A coverage file chooses this path, so what's there is never opened.
+  claim never uses files except [io.stat]
+
+  found = (io.stat(system.any_path(written)) catch _ { none }) else return Text(written)
+  if io.stat(source.path()) is some(own) and own.is_same_file(found) { own_path } else { none }
 }
 
 // Runs with different paths are only added up if the user asks, since they may be of different

@@ -1,4 +1,5 @@
 // Opens LCOV files from a fake disk, and reads the screen.
+import file_details
 import system { FakeDisk, FakeEnv }
 import extra/term_ui as ui
 import extra/tui { Frame }
@@ -88,9 +89,9 @@ test "n takes a missed function as one stop, though its comment isn't measured" 
 }
 
 test "a record in which nothing counts is no run" {
-  empty = record(each("src/a.c", "/here/src/a.c"), "LF:0")
+  empty = record("src/a.c", "LF:0")
   expect refusal([empty]) == "no coverage file has a run of /here/src/a.c"
-  app = opened([empty, "0 1 1"])
+  app = opened([empty, by_lines])
   expect title(app).ends_with("· 1 run") and status_after(app) == "No run of this source in 1 file."
 }
 
@@ -127,4 +128,44 @@ test "records and scripts are picked in one choice" {
   expect status_after(opened([ours, report("/here/src/a.c")]), "g") == "Line 1: ran 1×"
   expect refusal([ours, report("/other/src/a.c")]).ends_with("so choose with --script")
   expect title(opened([ours, report("/other/src/a.c")], ending: "src/a.c")).ends_with("· 2 runs")
+}
+
+test "a record that gives no run isn't named as being used" {
+  app = opened([record("/ci/src/a.c", "LF:0"), "0 1 1"])
+  expect status_after(app) == "No run of this source in 1 file."
+}
+
+test "any path that leads to the source is its own, so the runs add up with no notice" {
+  file_details.make_symlink("src/a.c", "link.c")
+  path = each("src/a.c", "./src/a.c", "/here/src/a.c", "../here/src//a.c", "link.c")
+  app = opened([by_lines, record(path, "DA:1,1"), report("/here/src/a.c")])
+  expect title(app).ends_with("· 3 runs") and status_after(app) == "Line 1: ran 5×"
+}
+
+test "a record whose path leads to another file is left out, unless --script names it" {
+  Fs.files["a.c"] = copy source.bytes
+  (outer, inner) = (record("a.c", "DA:1,5"), record("src/a.c", "DA:1,7"))
+  (name, count) = each(("a.c", 5), ("src/a.c", 7))
+  app = opened(["{outer} | {inner}"], name)
+  expect title(app).ends_with("· 1 run") and status_after(app) == "Line 1: ran {count}×"
+  expect refusal([inner], "a.c") == "no coverage file has a run of /here/a.c"
+  expect status_after(opened([inner], "a.c", "src/a.c")) == "Line 1: ran 7×"
+}
+
+test "another file's record is left out, though that file is outside the current folder" {
+  Fs.files["/ci/src/a.c"] = []
+  expect refusal([record("/ci/src/a.c", "DA:1,9")]).starts_with("no coverage file has a run of")
+}
+
+test "--script doesn't take a record just because its path leads to the source" {
+  app = opened([record("src/a.c", "DA:1,7"), "0 14 1"], ending: "here/src/a.c")
+  expect title(app).ends_with("· 1 run") and status_after(app, "g") == "Line 1: ran 1×"
+}
+
+test "a path that can't be looked up is taken as it's written" {
+  Fs.files["/ci/a.c"] = []
+  Fs.denied = ["/ci", "/ci/a.c"]
+  file_details.make_symlink("loop", "loop")
+  path = each("/ci/a.c", "loop/a.c", "src/a.c/a.c", "\0/a.c")
+  expect status_after(opened([record(path, "DA:1,9")]), "g") == "Line 1: ran 9×"
 }

@@ -12,7 +12,7 @@ fn disk_with_files() -> FakeDisk {
 }
 
 with Env = FakeEnv { vars: Map(), arguments: ["cart.js", "one.txt", "two.txt"] },
-  Fs, Disk = disk_with_files(),
+  Fs, Disk, FileInfo = disk_with_files(),
   Log = FakeLog.new(),
   Signals = FakeSignals.new(),
   Stdin = FakeStdin { input: [], stays_open: true },
