@@ -1,7 +1,9 @@
 // The source text as lines, and what the tests reached on each. Code is whatever isn't white space.
+import ./branches { Branches }
 import ./counts { Count, Counts, count_at }
 
-// `start` and `end` are in bytes, and include the line break.
+// `start` and `end` are in bytes, and include the line break. A line that ran and has a missed
+// branch both `has_run` and `has_missed`, like any other that partly ran.
 pub data Line { start: Size, end: Size, has_code: Bool, has_missed: Bool, has_run: Bool }
 
 // Counts lines. One that's partly missed counts as missed, and a blank one isn't counted.
@@ -10,6 +12,7 @@ pub data Tally { missed: Size = 0, ran: Size = 0, unmeasured: Size = 0 }
 pub type Listing {
   pub readonly text: Text,
   pub readonly counts: Counts,
+  pub readonly branches: Branches,
   pub readonly lines: List<Line>,
   // The tally of the lines before each line, and lastly of them all.
   totals: List<Tally>,
@@ -17,7 +20,9 @@ pub type Listing {
   // Every byte is on a line.
   claim @lines.size > 0 and is_unbroken(@lines, @text.size)
   claim every line in @lines { is_one_line(line, @text.bytes) }
-  claim every line in @lines { is_right(line, @text.bytes, @counts) }
+  claim every at, line in @lines {
+    is_right(line, @text.bytes, @counts, @branches.on(at).missed > 0)
+  }
   claim @totals.size == @lines.size + 1
   claim every at, total in @totals { is_tally_of(total, @lines[..at]) }
 
@@ -44,30 +49,37 @@ spec fn is_one_line(line: Line, text: [u8]) -> Bool {
     and every at in line.start..line.end - 1 { text[at] != '\n' }
 }
 
-// Only a count of 0 is a miss. Text that no range covers has no count.
-spec fn is_right(line: Line, text: [u8], counts: Counts) -> Bool {
+// A miss is a count of 0, or a missed branch on a line that ran. Text that no run covers has no
+// count.
+spec fn is_right(line: Line, text: [u8], counts: Counts, has_missed_branch: Bool) -> Bool {
   line.start <= line.end <= text.size
     and line.has_code == (any at in line.start..line.end { not text[at].is_space() })
     and line.has_run == (any at in line.start..line.end {
       not text[at].is_space() and count_at(counts.steps, at) is some(count) and count > 0
     })
-    and line.has_missed == (any at in line.start..line.end {
-      not text[at].is_space() and count_at(counts.steps, at) == some(0)
-    })
+    and line.has_missed
+      == ((line.has_run and has_missed_branch) or any at in line.start..line.end {
+        not text[at].is_space() and count_at(counts.steps, at) == some(0)
+      })
 }
 
-pub fn Listing.new(take text: Text, take counts: Counts) -> Listing {
+pub fn Listing.new(take text: Text, take counts: Counts, take branches: Branches) -> Listing {
   claim result.text == old text and result.counts.steps == (old counts).steps
+  claim identical(result.branches, old branches)
 
-  lines = lines_of(text, counts)
-  Listing { text, counts, totals: running_totals(lines), lines }
+  var lines = lines_of(text, counts)
+  for at, edit line in lines {
+    if line.has_run and branches.on(at).missed > 0 { line.has_missed = true }
+  }
+
+  Listing { text, counts, branches, totals: running_totals(lines), lines }
 }
 
-// An empty text has one empty line.
+// Returns the lines as their counts alone have them. An empty text has one empty line.
 pub fn lines_of(text: Str, counts: Counts) -> List<Line> {
   claim result.size > 0 and is_unbroken(result, text.size)
   claim every line in result { is_one_line(line, text.bytes) }
-  claim every line in result { is_right(line, text.bytes, counts) }
+  claim every line in result { is_right(line, text.bytes, counts, false) }
 
   var lines = List<Line>(), start: Size = 0
   while start < text.size or lines.is_empty() {
@@ -115,7 +127,7 @@ pub fn Listing.tally(self, start: Size, end: Size) -> Tally {
 
 fn measure(text: [u8], counts: Counts, start: Size, end: Size) -> Line {
   require start <= end <= text.size
-  claim result.start == start and result.end == end and is_right(result, text, counts)
+  claim result.start == start and result.end == end and is_right(result, text, counts, false)
 
   var line = Line { start, end: start, has_code: false, has_missed: false, has_run: false }
   while line.end < end {

@@ -28,6 +28,11 @@ test "white space doesn't decide anything about a line" {
     == [(false, true), (false, false), (false, true), (true, false)]
 }
 
+test "a missed branch makes a line that ran a missed one too, and changes no other line" {
+  expect reach("a¬\n«b¬»\n ¬\n‹c¬›")
+    == [(true, true), (true, false), (false, false), (false, false)]
+}
+
 test "a line's stretches stop before its line break" {
   listing = marked("x\n «é»‹b›c \r\n")
   parts = listing.stretches(1).map(part => (listing.text[part.start..part.end], part.count))

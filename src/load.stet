@@ -3,6 +3,7 @@ import cli
 import io
 import system
 import ./app { App }
+import ./branches { Branches }
 import ./counts { Counts }
 import ./lcov
 import ./listing { Line, Listing }
@@ -90,7 +91,7 @@ pub fn open(source: cli.File, coverage: [cli.File], ending: Text?) -> App {
   }
 
   notice = describe_choice(coverage.size - used_files.size, guessed_paths.keys())
-  App.new(source.text(), runs.size, Listing.new(text, Counts.total(runs)), notice)
+  App.new(source.text(), runs.size, Listing.new(text, Counts.total(runs), Branches.new([])), notice)
 }
 
 // Returns the path that a record is picked by, or none if it's known to be another file's. A path

@@ -25,6 +25,12 @@ test "just the missed characters are tinted as missed, and those that ran as run
   expect text_where(frame, style => style == theme.ran) == "x"
 }
 
+test "a line with a missed branch is marked, and keeps its tint" {
+  frame = drawn("a b¬")
+  expect frame.text().trim_end() == "~ 1    1│ a b"
+  expect text_where(frame, style => style == theme.ran) == "a b" and red_text(frame) == ""
+}
+
 test "tabs line up across stretches, and control characters are harmless" {
   expect drawn("ab«c\td»\x1b[2J").text().trim_end() == "~ 1    1│ abc     d?[2J"
 }

@@ -1,16 +1,21 @@
 // Builds listings for tests.
+import ./branches { Branch, Branches, Outcome }
 import ./counts { Counts, Range }
 import ./listing { Listing }
 
 // Reads source text in which «…» marks code that was missed, and ‹…› text that no range covers. The
-// rest ran once.
+// rest ran once. A ¬ gives its line a branch that was missed.
 pub fn marked(source: Str) -> Listing {
-  var text = "", ranges = List<Range>(), count: u64? = 1
+  var text = "", ranges = List<Range>(), count: u64? = 1, outcomes = List<Outcome>()
   for char in source.chars {
     match char {
       '«' => count = 0
       '‹' => count = none
       '»' | '›' => count = 1
+      '¬' => outcomes.push(Outcome {
+        branch: Branch { line: text.count("\n"), name: copy "{outcomes.size}".bytes },
+        is_taken: false,
+      })
       else => {
         start = text.size
         text.push_char(char)
@@ -19,7 +24,7 @@ pub fn marked(source: Str) -> Listing {
     }
   }
 
-  Listing.new(text, Counts.of_run(ranges))
+  Listing.new(text, Counts.of_run(ranges), Branches.new(outcomes))
 }
 
 // A line of a generated source, which may be nonsense in any language.

@@ -127,7 +127,7 @@ fn describe_cursor(app: App) -> Text {
   "{place}: {folds.label(row, tally)}"
 }
 
-// Gives the exact counts of a line's code, from left to right.
+// Gives the exact counts of a line's code, from left to right, and then any missed branches.
 fn describe_line(app: App, index: Size) -> Text {
   var counts = app.listing.stretches(index).filter(part => part.has_code).map(part => part.count)
   counts.dedup()
@@ -138,5 +138,12 @@ fn describe_line(app: App, index: Size) -> Text {
   })
 
   more = if counts.size > words.size { ", …" } else { "" }
-  "Line {index + 1}: {if words.is_empty() { "blank" } else { words.join(", ") }}{more}"
+  branches = app.listing.branches.on(index)
+  reason = if app.listing.lines[index].has_run and branches.missed > 0 {
+    ", branches missed: {branches.missed.with_commas()} of {branches.total.with_commas()}"
+  } else {
+    ""
+  }
+
+  "Line {index + 1}: {if words.is_empty() { "blank" } else { words.join(", ") }}{more}{reason}"
 }

@@ -33,6 +33,22 @@ test "the screen has a summary, the source, and the counts of the cursor's line"
   ]
 }
 
+test "the status bar gives the missed branches of a line that ran, even in part" {
+  expect status_after("a¬¬", "").starts_with("Line 1: ran 1×, branches missed: 2 of 2 ")
+  expect status_after("a «b»¬", "").starts_with("Line 1: ran 1×, missed, branches missed: 1 of 1 ")
+  expect status_after("«a»¬", "").starts_with("Line 1: missed  ")
+  expect status_after(" ¬", "").starts_with("Line 1: blank  ")
+}
+
+test "a missed branch makes a missed line for the title, folds, zooms, overview and stepping" {
+  branched = two_functions.replace("  a", "  a¬")
+  keys = each("\r", "-", "--", "---", "n", "nnN") + "g"
+  expect screen_after(branched, keys, (80, 12))
+    == screen_after(two_functions.replace("  a", "  a«x»"), keys, (80, 12))
+      .map(row => row.replace("ax", "a "))
+  expect status_after(branched, each("n", "nnN")).starts_with("Line 2:")
+}
+
 test "the window follows the cursor, and stops at the ends" {
   expect code_after(letters, "jjj") == ["a", "b", "c", "d"]
   expect code_after(letters, "jjjjk") == ["b", "c", "d", "e"]
