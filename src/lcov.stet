@@ -1,5 +1,6 @@
 // The coverage that many test tools write. A file has a record for each source, which gives counts
-// to whole lines. It's read as bytes, since other sources' records needn't be UTF-8.
+// to whole lines and their branches. It's read as bytes, since other records needn't be UTF-8.
+import ./branches { Branch, Outcome }
 import ./counts { Counts, Range }
 import ./listing { Line }
 import ./range_list { BadLine }
@@ -40,37 +41,79 @@ pub fn records(content: [u8]) -> List<Record> {
   found
 }
 
-// What line `number` of the coverage file says of a `line` of the source, which counts from 0.
-data Entry { number: Size, line: Size, count: u64 }
+// What line `number` of the coverage file says of a `line` of the source, which counts from 0. The
+// count is that of the whole line, or of the branch that has this name there.
+data Entry { number: Size, line: Size, count: u64, branch: [u8]? }
+
+pub data Run { counts: Counts, outcomes: List<Outcome> }
 
 // A record in which nothing counts is no run.
-pub fn Record.run(self, source: [Line]) -> Counts? {
+pub fn Record.run(self, source: [Line]) -> Run? {
   entries = @entries(source.size)
   if entries.is_empty() { return none }
-  spread(add_up(entries), source)
+  Run { counts: spread(line_counts(entries), source), outcomes: outcomes_of(entries) }
 }
 
+// Returns the entries that count.
 fn Record.entries(self, line_count: Size) -> List<Entry> {
   var entries = List<Entry>(), number = @number
   for text in @body.split('\n') {
     number += 1
-    fields = text.strip_prefix("DA:") else continue
-    (line, count) = parse_line(fields)
-      else fail BadLine { number, reason: "expected DA:LINE,COUNT, with whole numbers in range" }
+    fields = if text.strip_prefix("DA:") is some(rest) {
+      parse_line(rest)
+        else fail BadLine { number, reason: "expected DA:LINE,COUNT, with whole numbers in range" }
+    } else if text.strip_prefix("BRDA:") is some(rest) {
+      parse_branch(rest) else fail BadLine {
+        number,
+        reason: "expected BRDA:LINE,BLOCK,BRANCH,TAKEN, with whole numbers in range",
+      }
+    } else {
+      continue
+    }
+
+    Fields { line, count, branch } = fields
     if not (1 <= line <= line_count) {
       fail BadLine { number, reason: "the source's lines are 1 to {line_count}, and not {line}" }
     }
 
-    entries.push(Entry { number, line: line - 1, count })
+    is_for_exception = branch is some(name) and name.starts_with("e")
+    if not is_for_exception {
+      entries.push(Entry { number, line: line - 1, count, branch })
+    }
   }
 
   entries
 }
 
-fn parse_line(fields: [u8]) -> (Size, u64)? {
-  (line, rest) = fields.cut(',')
-  (count, _) = (try rest).cut(',')
-  (try Size.of(try line.to_u64()), try count.to_u64())
+// These are as they're written, so `line` counts from 1. A branch's name is `BLOCK,BRANCH`.
+data Fields { line: Size, count: u64, branch: [u8]? }
+
+fn parse_line(text: [u8]) -> Fields? {
+  (line, some(rest)) = text.cut(',') else return none
+  Fields { line: try Size.of(try line.to_u64()), count: try rest.cut(',').0.to_u64(), branch: none }
+}
+
+// BRANCH may hold commas, so TAKEN is found from the end.
+fn parse_branch(text: [u8]) -> Fields? {
+  (line, some(rest)) = text.cut(',') else return none
+  (name, some(taken)) = rest.cut_last(',') else return none
+  if not name.has(',') { return none }
+  count = if taken == "-".bytes { 0 } else { try taken.to_u64() }
+  Fields { line: try Size.of(try line.to_u64()), count, branch: name }
+}
+
+fn outcomes_of(entries: [Entry]) -> List<Outcome> {
+  entries.filter_map(entry => Outcome {
+    branch: Branch { line: entry.line, name: copy (try entry.branch) },
+    is_taken: entry.count > 0,
+  })
+}
+
+// A line's branches only make up its count if it has none of its own.
+fn line_counts(entries: [Entry]) -> Map<Size, u64> {
+  counted =
+    Set.of(entries.filter_map(entry => if entry.branch is none { entry.line } else { none }))
+  add_up(entries.filter(entry => entry.branch is none or not counted.has(entry.line)))
 }
 
 // Returns the count of each line that has an entry.

@@ -8,7 +8,7 @@ fn counts_of(body: Str) -> List<counts.Count?>? {
   source = marked("a\n  bé \nc\n").lines
   run = try records(file("SF:a.c | {body} | end_of_record"))[0].run(source)
   source.map(line => {
-    (count, change) = run.stretch_at(line.start)
+    (count, change) = run.counts.stretch_at(line.start)
     expect change is not some(end) or end >= line.end
     count
   })
@@ -37,7 +37,7 @@ test "a count goes to the whole of its line, and two for one line add up" {
 }
 
 test "a record with no count in it is no run" {
-  expect counts_of(each("", "LF:0", "FNDA:1,f")) is none
+  expect counts_of(each("", "LF:0", "FNDA:1,f", "BRDA:1,e0,0,1")) is none
 }
 
 test "a line that can't be read, or that the source lacks, is refused" {
@@ -50,4 +50,22 @@ test "a line's count has a limit, however it's reached" {
   expect counts_of("DA:1,{most} | DA:1,0 | DA:2,1") == [some(counts.Count(most)), some(1), none]
   expect counts_of("DA:1,18446744073709551616") fails BadLine { number: 2, .. }
   expect counts_of("DA:1,{most} | DA:1,1") fails BadLine { number: 3, .. }
+}
+
+test "a line with no count of its own gets the sum of its branches, apart from exceptions" {
+  branches = "BRDA:1,0,0,2 | BRDA:1,0,1,3 | BRDA:1,e0,0,4 | BRDA:2,0,0,9 | BRDA:3,0,0,-"
+  expect counts_of(each("DA:2,0 | {branches}", "{branches} | DA:2,0"))
+    == [some(5), some(0), some(0)]
+}
+
+test "a branch that can't be read, or whose line the source lacks, is refused" {
+  fields =
+    each("0,0,0,1", "4,0,0,1", "4,e0,0,1", "2,0,1", "2,0,1,", "2,0,1,-1", "2,e0,1,x", ",0,0,1")
+  expect counts_of("DA:1,1 | BRDA:{fields}") fails BadLine { number: 3, .. }
+}
+
+test "the sum of a line's branches has the same limit, but only if it's the line's count" {
+  branches = "BRDA:1,0,0,{u64.max_value()} | BRDA:1,0,1,1"
+  expect counts_of(branches) fails BadLine { number: 3, .. }
+  expect counts_of("{branches} | DA:1,7") == [some(7), none, none]
 }

@@ -3,7 +3,7 @@ import cli
 import io
 import system
 import ./app { App }
-import ./branches { Branches }
+import ./branches { Branches, Outcome }
 import ./counts { Counts }
 import ./lcov
 import ./listing { Line, Listing }
@@ -66,7 +66,7 @@ pub fn open(source: cli.File, coverage: [cli.File], ending: Text?) -> App {
 
   chosen = choose(candidates.map(each => each.path), path, is_ending: ending is not none)
   units = Offsets.new(text, :utf16)
-  var lines = List<Line>(), guessed_paths = Set<Text>()
+  var lines = List<Line>(), outcomes = List<Outcome>(), guessed_paths = Set<Text>()
   for candidate in candidates {
     if not chosen.has(candidate.path) { continue }
     file = coverage[candidate.file]
@@ -77,8 +77,9 @@ pub fn open(source: cli.File, coverage: [cli.File], ending: Text?) -> App {
       :record(record) => {
         // Only a record needs the lines this early, so they aren't found until then.
         if lines.is_empty() { lines = listing.lines_of(text, Counts.total([])) }
-        run = record.run(lines) catch e { fail BadInput { message: "{file}: {e}" } }
-        runs.push(run else continue)
+        run = (record.run(lines) catch e { fail BadInput { message: "{file}: {e}" } }) else continue
+        runs.push(take run.counts)
+        outcomes.append(take run.outcomes)
       }
     }
 
@@ -91,7 +92,12 @@ pub fn open(source: cli.File, coverage: [cli.File], ending: Text?) -> App {
   }
 
   notice = describe_choice(coverage.size - used_files.size, guessed_paths.keys())
-  App.new(source.text(), runs.size, Listing.new(text, Counts.total(runs), Branches.new([])), notice)
+  App.new(
+    source.text(),
+    runs.size,
+    Listing.new(text, Counts.total(runs), Branches.new(outcomes)),
+    notice,
+  )
 }
 
 // Returns the path that a record is picked by, or none if it's known to be another file's. A path

@@ -3,6 +3,7 @@ import file_details
 import system { FakeDisk, FakeEnv }
 import extra/term_ui as ui
 import extra/tui { Frame }
+import ./theme
 import ./view
 
 const source = "int f(int a) \{\n  if (a > 1) \{\n    x();\n  }\n  return 0;\n}\nint g() \{\n  y();\n  // why\n  z();\n}\n"
@@ -96,7 +97,15 @@ test "a record in which nothing counts is no run" {
 }
 
 test "just the lines of a picked record are checked" {
-  line = each("DA:0,1", "DA:12,1", "DA:1", "DA:1,-1", "DA:1,18446744073709551616")
+  line = each(
+    "DA:0,1",
+    "DA:12,1",
+    "DA:1",
+    "DA:1,-1",
+    "DA:1,18446744073709551616",
+    "BRDA:12,0,0,1",
+    "BRDA:2,0,1",
+  )
   expect refusal([record("src/a.c", line)]).starts_with("file0: line 2: ")
   other = record(each("b.c", "/ci/a.c"), line)
   expect screen_after(opened(["{by_lines} | {other}"])) == screen_after(opened([by_lines]))
@@ -168,4 +177,56 @@ test "a path that can't be looked up is taken as it's written" {
   file_details.make_symlink("loop", "loop")
   path = each("/ci/a.c", "loop/a.c", "src/a.c/a.c", "\0/a.c")
   expect status_after(opened([record(path, "DA:1,9")]), "g") == "Line 1: ran 9×"
+}
+
+const with_branches = "SF:src/a.c | DA:1,3 | DA:2,3 | DA:3,3 | DA:5,3 | BRDA:2,0,0,3 | BRDA:2,0,1,0 | BRDA:3,e0,0,0 | end_of_record"
+
+// Returns the mark and the number of each line that has either.
+fn gutters_after(app: App, keys: Str = "") -> List<Text> {
+  screen_after(app, keys)
+    .filter(row => row.contains("│") and not row.contains("⋮"))
+    .map(row => row.char_list()[..4].map(char => "{char}").join("").replace(" ", ""))
+}
+
+test "a line that ran and has a missed branch partly ran" {
+  app = opened([with_branches])
+  expect title(app) == "1 of 4 measured lines missed · 1 run"
+  expect gutters_after(app).filter(gutter => gutter.to_int() is none) == ["~2"]
+  expect frame_after(app, "")
+    .runs()[2]
+    .any(run => run.text == "if (a > 1) \{" and run.style == theme.ran)
+  expect status_after(app, "n") == "Line 2: ran 3×, branches missed: 1 of 2"
+  expect gutters_after(app, "--") == ["1", "~2", "4", "6"]
+  expect screen_after(app, "\r")[2].ends_with("⋯ 1 missed in 4 lines, 1 not measured")
+}
+
+test "a branch that another run took isn't missed, wherever that run is" {
+  other = record("./src/a.c", "DA:2,1 | BRDA:2,0,0,- | BRDA:2,0,1,1")
+  var texts: List<Text> = [with_branches, other]
+  if each(false, true) { texts.reverse() }
+  if each(false, true) { texts = [texts.join(" | ")] }
+  app = opened(texts)
+  expect title(app) == "0 of 4 measured lines missed · 2 runs"
+  expect status_after(app, "j") == "Line 2: ran 4×"
+}
+
+test "a run that knows of no branches takes none" {
+  app = opened([with_branches, each("0 {source.size} 1", report("/here/src/a.c"))])
+  expect title(app) == "1 of 11 measured lines missed · 2 runs"
+  expect status_after(app) == "Line 1: ran 4×"
+  expect status_after(app, "j") == "Line 2: ran 4×, branches missed: 1 of 2"
+}
+
+test "branches alone measure their lines, and their names may hold commas" {
+  app = opened([record("src/a.c", "BRDA:2,0,f(a, b),2 | BRDA:2,0,f(a, c),- | BRDA:8,0,0,-")])
+  expect title(app) == "2 of 2 measured lines missed · 1 run"
+  expect status_after(app, "n") == "Line 2: ran 2×, branches missed: 1 of 2"
+  expect gutters_after(app)[7] == "✗8" and status_after(app, "jjjjjjj") == "Line 8: missed"
+}
+
+test "a plain list's missed lines are one stop across a line that it doesn't cover" {
+  Fs.files["src/a.c"] = copy "a\nb\nc\nd\ne\nf\n".bytes
+  app = opened(["0 1 1 | 2 3 0 | 6 7 0 | 8 9 1 | 10 11 0"])
+  expect ["n", "nn", "nnN"].map(keys => status_after(app, keys))
+    == ["Line 2: missed", "Line 6: missed", "Line 2: missed"]
 }
