@@ -69,3 +69,7 @@ test "the sum of a line's branches has the same limit, but only if it's the line
   expect counts_of(branches) fails BadLine { number: 3, .. }
   expect counts_of("{branches} | DA:1,7") == [some(7), none, none]
 }
+
+test "any text in a record is read or refused, and never panics" (text: Text) {
+  _ = counts_of(each("", "DA:", "DA:1,", "BRDA:", "BRDA:1,0,") + text) catch BadLine(_) { none }
+}
