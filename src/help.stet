@@ -24,7 +24,8 @@ pub fn show() -> Bool {
     entry("green", theme.ran, "ran")
     entry("✗ red", theme.missed, "was missed")
     entry("~ red", Style { ..theme.missed, underline: true }, "was missed, on a line that ran")
-    entry("plain", Style {}, "no range covers it")
+    entry("~ green", theme.ran, "ran, but a branch was missed")
+    entry("plain", Style {}, "no run measures it")
     ui.on_event(event => {
       if event is :key(_, :plain) { is_open = false }
       not is_open

@@ -10,12 +10,12 @@ import ./app { App }
 import ./load
 import ./view
 
-// Shows what the tests missed in a source file. A COVERAGE file is JSON from V8, or else one run
-// with a line "START END COUNT" for each range of characters.
+// Shows what the tests missed in a source file. A COVERAGE file is LCOV, with its branches, or JSON
+// from V8, or else one run with a line "START END COUNT" for each range of characters.
 data Options {
   source: cli.File,
   coverage: Files,
-  script: Text?,  // add up every V8 script whose path ends in PATH
+  script: Text?,  // add up every V8 script and LCOV record whose path ends in PATH
 }
 
 type Files = List<cli.File> where it.size > 0, "needs at least one file"

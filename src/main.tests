@@ -88,6 +88,16 @@ test "it needs a source and some coverage" {
   expect main() == 2
 }
 
+test "the usage names every kind of coverage file" {
+  Env.arguments = ["--help"]
+  _ = cli.read<Options>("missed", prints_help: false) catch e {
+    expect e.help.map(line => "{line}").join(" ").contains(each("LCOV", "V8", "START END COUNT"))
+    return
+  }
+
+  panic("it gave no help")
+}
+
 // Saves a report from V8 in which each of these scripts ran once.
 fn save_report(name: Str, urls: [Text], length: Int = 13) {
   range = "\{\"startOffset\":0,\"endOffset\":{length},\"count\":1}"

@@ -199,6 +199,12 @@ test "? shows the keys, until any key closes it without doing anything else" {
     == screen_after(letters, "", (80, 24))
 }
 
+test "the help explains the mark on a line with a missed branch" {
+  expect frame_after(letters, "?", (80, 24))
+    .text()
+    .contains("~ green    ran, but a branch was missed")
+}
+
 // Returns the numbers in the gutter, of the rows that have this edge.
 fn numbers_after(source: Str, keys: Str, edge: Str, rows: Int = 24) -> List<Int> {
   screen_after(source, keys, (58, rows))
