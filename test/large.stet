@@ -27,7 +27,34 @@ fn open_copies(piece: Str, count: Size) -> Driver {
   Driver.start(source, ranges)
 }
 
+// Opens a million measured lines, in 100 MB of LCOV that's mostly other sources' records. Every
+// 50,000th function has a missed branch.
+fn open_lcov() -> Driver {
+  var ours = "SF:source.js\n", other = ""
+  for line in 1..=1_000_000 {
+    ours.add("DA:{line},7\n")
+    if line % 5 == 2 {
+      ours.add(
+        "BRDA:{line},0,0,7\nBRDA:{line},0,1,{if line % 250_000 == 249_997 { 0 } else { 1 }}\n"
+      )
+    }
+  }
+
+  for line in 1..=1000 { other.add("DA:{line},1\n") }
+  var coverage = "TN:\n{ours}end_of_record\n"
+  while coverage.size < 100_000_000 {
+    coverage.add("SF:lib/{coverage.size}/source.js\n{other}end_of_record\n")
+  }
+
+  Driver.start(tested.repeat(200_000), coverage)
+}
+
 fn main() {
+  var branched = open_lcov()
+  branched.expect_after("", "4 of 1,000,000 measured lines missed · 1 run")
+  branched.expect_after("--n", "Line 249997: ran 7×, branches missed: 1 of 2")
+  branched.quit()
+
   var long = open_copies(tested, 200_000)
   long.expect_after("", "4 of 1,000,002 measured lines missed")
   long.expect_after("n", "Line 249999: ran 7×, missed, ran 7×")
