@@ -38,6 +38,19 @@ spec fn is_honest(row: Row, listing: Listing, is_shown: [Bool]) -> Bool {
     and every line in row.start..row.end { not is_shown[line] }
 }
 
+// A fold that hides a line that ran with a missed branch has a miss to report in its `label`.
+pub proof fn missed_branches_are_counted(
+  rows: [Row],
+  listing: Listing,
+  is_shown: [Bool],
+  row: Row,
+  line: Size,
+) {
+  require are_rows_of(rows, listing, is_shown), rows.has(row), row.start <= line < row.end
+  require listing.lines[line].has_run, listing.branches.on(line).missed > 0
+  claim row.fold is not some(tally) or tally.missed > 0
+}
+
 // A fold stops at the end of the block that it begins in, so that its indentation is true of it.
 fn row_from(listing: Listing, outline: Outline, is_shown: [Bool], start: Size) -> Row {
   require start < is_shown.size and is_shown.size == listing.lines.size

@@ -23,6 +23,11 @@ pub type Listing {
   claim every at, line in @lines {
     is_right(line, @text.bytes, @counts, @branches.on(at).missed > 0)
   }
+  // A line that no run measures is never missed, whatever its branches say.
+  claim every line in @lines {
+    not line.has_missed
+      or any at in line.start..line.end { count_at(@counts.steps, at) is not none }
+  }
   claim @totals.size == @lines.size + 1
   claim every at, total in @totals { is_tally_of(total, @lines[..at]) }
 
