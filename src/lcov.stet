@@ -1,8 +1,8 @@
 // The coverage that many test tools write. A file has a record for each source, which gives counts
 // to whole lines and their branches. It's read as bytes, since other records needn't be UTF-8.
 import ./branches { Branch, Outcome }
-import ./counts { Counts, Range }
-import ./listing { Line }
+import ./counts { Counts, Range, count_at }
+import ./listing { Line, are_in_order }
 import ./range_list { BadLine }
 
 pub fn is_lcov(content: [u8]) -> Bool {
@@ -49,13 +49,54 @@ pub data Run { counts: Counts, outcomes: List<Outcome> }
 
 // A record in which nothing counts is no run.
 pub fn Record.run(self, source: [Line]) -> Run? {
+  proved require are_in_order(source)
+  claim if @entries(source.size) returns entries {
+    succeeds == (every line: Size { count_of(entries, line) <= u64.max_value() })
+      and (fails or (result is none) == entries.is_empty())
+  } else {
+    fails
+  }
+
+  // Each line that's named has its count from end to end, and no other line has any.
+  claim if succeeds and result is some(run) {
+    if @entries(source.size) returns entries {
+      every line, span in source {
+        every at in span.start..span.end {
+          (count_at(run.counts.steps, at) is not none) == is_named(entries, line)
+            and (count_at(run.counts.steps, at) else 0) == count_of(entries, line)
+        }
+      }
+    }
+  }
+
   entries = @entries(source.size)
   if entries.is_empty() { return none }
   Run { counts: spread(line_counts(entries), source), outcomes: outcomes_of(entries) }
 }
 
+spec fn is_named(entries: [Entry], line: Int) -> Bool {
+  any entry in entries { entry.line == line }
+}
+
+// The sum of a line's own counts if it has any, and otherwise that of its branches.
+spec fn count_of(entries: [Entry], line: Int) -> Int {
+  if any entry in entries { entry.line == line and entry.branch is none } {
+    entries.sum(entry => if entry.line == line and entry.branch is none { entry.count } else { 0 })
+  } else {
+    sum_on(entries, line)
+  }
+}
+
+spec fn sum_on(entries: [Entry], line: Int) -> Int {
+  entries.sum(entry => if entry.line == line { entry.count } else { 0 })
+}
+
 // Returns the entries that count.
 fn Record.entries(self, line_count: Size) -> List<Entry> {
+  claim if succeeds {
+    every entry in result { entry.line < line_count }
+  }
+
   var entries = List<Entry>(), number = @number
   for text in @body.split('\n') {
     number += 1
@@ -111,6 +152,14 @@ fn outcomes_of(entries: [Entry]) -> List<Outcome> {
 
 // A line's branches only make up its count if it has none of its own.
 fn line_counts(entries: [Entry]) -> Map<Size, u64> {
+  claim succeeds == every line: Size { count_of(entries, line) <= u64.max_value() }
+  claim if succeeds {
+    every line: Size {
+      result.has(line) == is_named(entries, line)
+        and (result.get(line) else 0) == count_of(entries, line)
+    }
+  }
+
   counted =
     Set.of(entries.filter_map(entry => if entry.branch is none { entry.line } else { none }))
   add_up(entries.filter(entry => entry.branch is none or not counted.has(entry.line)))
@@ -118,8 +167,13 @@ fn line_counts(entries: [Entry]) -> Map<Size, u64> {
 
 // Returns the count of each line that has an entry.
 fn add_up(entries: [Entry]) -> Map<Size, u64> {
+  claim succeeds == every line: Size { sum_on(entries, line) <= u64.max_value() }
+  claim if succeeds { are_sums(result, entries) }
+
   var sums = Map<Size, u64>()
-  for entry in entries {
+  for done, entry in entries {
+    invariant are_sums(sums, entries[..done])
+
     sums[entry.line] = (sums.get(entry.line) else 0).checked_add(entry.count) else fail BadLine {
       number: entry.number,
       reason: "this takes a line's count above {u64.max_value()}",
@@ -129,8 +183,22 @@ fn add_up(entries: [Entry]) -> Map<Size, u64> {
   sums
 }
 
+spec fn are_sums(sums: Map<Size, u64>, entries: [Entry]) -> Bool {
+  every line: Size {
+    sums.has(line) == is_named(entries, line) and (sums.get(line) else 0) == sum_on(entries, line)
+  }
+}
+
 // Gives each line's count to all of its text.
 fn spread(sums: Map<Size, u64>, source: [Line]) -> Counts {
+  proved require are_in_order(source) and every line, _ in sums { line < source.size }
+  claim every line, span in source {
+    every at in span.start..span.end {
+      (count_at(result.steps, at) is not none) == sums.has(line)
+        and (count_at(result.steps, at) else 0) == (sums.get(line) else 0)
+    }
+  }
+
   Counts.of_run(sums.map((line, count) => Range {
     start: source[line].start,
     end: source[line].end,

@@ -47,6 +47,12 @@ spec fn is_unbroken(lines: [Line], end: Int) -> Bool {
     and every i in 1..lines.size { lines[i].start == lines[i - 1].end }
 }
 
+pub spec fn are_in_order(lines: [Line]) -> Bool {
+  every j in 0..lines.size {
+    every i in 0..j { lines[i].end <= lines[j].start }
+  }
+}
+
 // A line ends at its first line break, or else where the text does.
 spec fn is_one_line(line: Line, text: [u8]) -> Bool {
   line.start <= line.end <= text.size
@@ -82,13 +88,14 @@ pub fn Listing.new(take text: Text, take counts: Counts, take branches: Branches
 
 // Returns the lines as their counts alone have them. An empty text has one empty line.
 pub fn lines_of(text: Str, counts: Counts) -> List<Line> {
-  claim result.size > 0 and is_unbroken(result, text.size)
+  claim result.size > 0 and is_unbroken(result, text.size) and are_in_order(result)
   claim every line in result { is_one_line(line, text.bytes) }
   claim every line in result { is_right(line, text.bytes, counts, false) }
 
   var lines = List<Line>(), start: Size = 0
   while start < text.size or lines.is_empty() {
     invariant start <= text.size and is_unbroken(lines, start)
+    invariant are_in_order(lines) and every line in lines { line.end <= start }
 
     end = if text.bytes[start..].find('\n') is some(at) { start + at + 1 } else { text.size }
     lines.push(measure(text.bytes, counts, start, end))
