@@ -19,10 +19,10 @@ After zooming out twice, part of that looks like this:
     ~ 38    1│       if (this.items.has('kettle')) {                    ┃⠘⣿⡿⠿⠟     ▊
     ✗ 39    0│         console.warn('Heavy parcel')                     ┃⢸⣒⠂       ▌
 
-Code that ran is green, missed code is on red, and text that no range covers is plain. `✗` marks a
-missed line, and `~` one that partly ran. The gutter has each line's number and highest count, and
-the status bar has the exact counts along the cursor's line. In the overview, `┃` is the window, and
-the red gauge is the share of lines that were missed.
+Code that ran is green, missed code is on red, and text that no run measures is plain. `✗` marks a
+missed line, and `~` one that partly ran, or that ran and has a missed branch. The gutter has each
+line's number and highest count, and the status bar has the exact counts along the cursor's line. In
+the overview, `┃` is the window, and the red gauge is the share of lines that were missed.
 
 | Keys | What they do |
 |-|-|
@@ -33,8 +33,11 @@ the red gauge is the share of lines that were missed.
 | Space, `b`, `g`, `G` or Page Down, Page Up, Home, End | move by a page, or to an end |
 | `?`, `q` | help, quit |
 
+Missed lines with only blank or unmeasured lines between them are one stop for `n` and `N`. Missed
+code near or beyond the window's edge has its own stops.
+
 ## Coverage files
-Give the source, in UTF-8, and then any number of files of either kind. Their runs are added up.
+Give the source, in UTF-8, and then any number of files of these kinds. Their runs are added up.
 
 **A plain list** is one run. Each line is `START END COUNT`, and `#` begins a comment. Offsets count
 Unicode characters from 0, line breaks included, and END is just past the range. A list with no
@@ -46,6 +49,33 @@ range in it is no run. It's left out, and the status bar says so at the start.
 **V8's JSON** is what Node writes into the folder that `NODE_V8_COVERAGE` names. The viewer picks
 the script whose path ends most like the source's. To choose for yourself, or to add up runs from
 several machines, `--script src/cart.js` takes every script whose path ends that way.
+
+**LCOV** is any file whose first line, apart from blank lines and `#` comments, begins with `TN:` or
+`SF:`. A record goes from `SF:PATH` to `end_of_record`, and only its `DA:` and `BRDA:` lines count.
+Each picked record is one run, unless nothing in it counts.
+- Records are picked as V8's scripts are, in one choice among both. But first a record's path is
+  looked up from the current folder. If it leads to the source, it's the source's own path, and if
+  it leads to another file, the record is left out. `--script` goes only by the path as written.
+- `DA:LINE,COUNT` gives a count to a whole line, numbered from 1, and two for one line add up. A line
+  that the record doesn't name isn't measured by that run.
+- `BRDA:LINE,BLOCK,BRANCH,TAKEN` names a branch by its first three fields. A TAKEN of `-` is 0, and a
+  BLOCK that begins with `e` is for an exception, and doesn't count. A line with branches but no
+  `DA:` gets the sum of their TAKENs.
+- A branch is missed if no run took it. A line that ran and has one counts as missed, unless it's
+  blank. It stays green, and the status bar says why: `Line 2: ran 3×, branches missed: 1 of 2`.
+- A picked record is refused if one of those lines can't be read, has a LINE that the source lacks,
+  or takes a line's count above 2^64 - 1. Any record without its `end_of_record` is refused.
+
+LCOV has these limits:
+- An edit to the source goes unnoticed if the lines still fit. Checksums aren't compared.
+- A whole line's count covers what another run missed in part of it. So adding LCOV to V8's JSON can
+  hide a miss that the JSON alone would show.
+- Only LCOV can say that a branch was taken, so no list or V8 file makes up for a missed one. Nor
+  does a run from a tool or a build that names the same branch differently.
+- The viewer can't show where in its line a missed branch is.
+- A file that's cut short between two records looks whole.
+- Only `/` separates the names in a path. A relative path from another folder may lead to another
+  file from this one, and then needs `--script`.
 
 ## How blocks are found
 The viewer knows no language, and doesn't go by a file's extension. A line opens a block if the
@@ -136,12 +166,19 @@ Each of these is about the calls that return. The program isn't proved never to 
 - Within one run, each character takes the count of the innermost range that contains it, by the
   offsets that the file gives. Of two equal ranges, that's the later one.
 - Runs add up exactly, and a character has no count only if no run covers it.
-- A line counts as missed exactly when something on it other than white space has a count of 0. So
-  text that no range covers never makes a missed line.
+- Once an LCOV record's lines are read, each source line that they name has, from end to end, the sum
+  of its `DA:` counts, or of its TAKENs if it has none. No other line has a count. The record is
+  then refused just when such a sum is too large, and is otherwise a run just when a line counts.
+- A line has a missed branch just when some run names a branch there that no run took, in whatever
+  order the runs come. Gathering each record's branches, and the numbers in `1 of 2`, are only tested.
+- A line counts as missed exactly when something on it other than white space has a count of 0, or
+  has a higher count and the line has a missed branch. So a line that no run measures is never a
+  missed one, and nor is a blank line.
 
 **Folds**
 - Through any zooming and folding by hand, every line is either shown or in one fold, and each fold
-  holds the exact numbers of lines in it that were missed, that ran and that weren't measured.
+  holds the exact numbers of lines in it that were missed, that ran and that weren't measured. A
+  line that ran and has a missed branch is among the missed.
 - A fold is drawn with the label for those numbers, which begins with `N missed` just when it hides
   missed lines. That the label then shows in the right place on the screen is only tested.
 
@@ -179,6 +216,9 @@ Each of these is about the calls that return. The program isn't proved never to 
 ## What's only tested
 - Reading the files, decoding JSON, picking V8's script and finding its length, and that each run is
   added once, with its offsets read in the right unit. So is the notice of files that have no run.
+- Telling LCOV from the other kinds, finding its records, looking up their paths and picking them.
+  So are reading their `DA:` and `BRDA:` lines, and leaving out exceptions. Whole files are compared
+  with a simple model, however their records are split among them.
 - What a line's own text says: how far it's indented, where its code ends and a comment begins, and
   whether it begins a condition, leaves a bracket open, is joined to the next, ends a statement or a
   switch, ends in a colon, or is a branch, a case or a body's start.
@@ -190,3 +230,5 @@ Each of these is about the calls that return. The program isn't proved never to 
 - Size. A million lines with 400,000 ranges open in under a second, and a key then takes from 2 to
   50 ms. A key takes up to half a second on a minified line of several megabytes, or to step over a
   million missed lines in a row. Shared among 2,000 runs, those ranges open in under two seconds.
+  A million measured lines in 100 MB of LCOV open in under a second, or in two or three if that's
+  filled with their own runs or branches, or with two million other records.
