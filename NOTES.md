@@ -1,7 +1,9 @@
 # Notes
 
 ## Open questions
-None.
+- Should `--lines` fold even the conditions around chosen missed code, and the cases of a chosen
+  body? Its ticket folds every line that isn't chosen, but rules 5, 9 and 11 need those shown. The
+  rules are kept, so a choice that begins or ends inside a statement may show a few lines outside it.
 
 ## Rules that must always hold
 1. Within one run, a character takes the count of the innermost range that contains it.
@@ -22,6 +24,8 @@ None.
 11. A case's body is never shown after zooming out without every case that shares it, within the
     limits in README.md.
 12. A branch is missed just when no run took it, however the runs are ordered or split among files.
+13. `--lines` never changes a line's count, mark or tint.
+14. With `--lines`, `n` and `N` never stop on a row that has no missed line among those chosen.
 
 ## Other rules
 - Of two ranges that overlap partly, the one that starts later counts. Of two that are the same, the
@@ -58,7 +62,8 @@ None.
 - A comment line is in the block that its indentation puts it in, or in the next code's if that's
   deeper. It's shown or folded like any other line there.
 - A statement that's shown keeps its other branches' opening lines (`else`, `catch` and the like),
-  its wrapped condition and its closing bracket.
+  its wrapped condition and its closing bracket. But `--lines` folds those that aren't chosen, unless
+  rule 5, 9 or 11 needs them.
 - Blank lines, comments and preprocessor lines in the middle of a wrapped condition are shown with
   it. Its later lines count toward the block that they're indented in, when a zoom decides whether
   that's tested or missed, and Enter folds them with that block.
@@ -72,3 +77,8 @@ None.
   itself, which they step along. They don't wrap around.
 - A line that's cut off ends in `‹` or `›`, which is red if there's missed code under or beyond it.
 - A terminal of under 60 columns has no overview.
+- The numbers in `--lines` are digits alone, and may begin with zeros. However large one is, it's
+  just a line that the source lacks. An empty source has one line.
+- With `--lines`, the window opens with the first chosen line at its top, or as near as keeps it full.
+- With `--lines`, a fold's label, the pins and the overview still go by every line, chosen or not.
+  `n` and `N` go by just the chosen lines in a fold.
