@@ -3,6 +3,7 @@ import ./folds { Row, are_rows_of }
 import ./listing { Listing }
 import ./misses
 import ./outline { Outline, is_outline_of }
+import ./span { Span }
 import ./zoom { Zoom, shown_lines }
 
 // The room that there is for source text.
@@ -33,6 +34,8 @@ pub type App {
   pub readonly run_count: Size,
   pub readonly listing: Listing,
   outline: Outline,
+  // The lines that she chose with --lines, if she did.
+  pub readonly chosen: Span?,
   // A message for the reader, which lasts until her next key.
   pub readonly notice: Text,
   pub readonly zoom: Zoom = :whole,
@@ -56,15 +59,21 @@ pub fn App.new(
   run_count: Size,
   take listing: Listing,
   take notice: Text = "",
+  chosen: Span? = none,
 ) -> App {
-  claim identical(result.listing, old listing)
+  require chosen is not some(lines) or lines.end <= listing.lines.size
+  claim identical(result.listing, old listing) and result.chosen == chosen
   claim result.is_shown == shown_lines(result.listing, result.outline, result.zoom)
 
   outline = Outline.new(listing)
   is_shown = shown_lines(listing, outline, :whole)
   rows = folds.rows_of(listing, outline, is_shown)
-  App { name, run_count, listing, outline, notice, is_shown, rows }
+  line = chosen?.start else 0
+  App { name, run_count, listing, outline, chosen, notice, is_shown, rows, line, top: line }
 }
+
+// Returns the chosen lines, or else them all.
+pub fn App.under_review(self) -> Span { @chosen else Span { start: 0, end: @listing.lines.size } }
 
 // Returns the row that the cursor is on.
 pub fn App.cursor(self) -> Size { @row_of(@line) }

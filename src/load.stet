@@ -9,6 +9,7 @@ import ./lcov
 import ./listing { Line, Listing }
 import ./offsets { Offsets }
 import ./range_list
+import ./span { Span }
 import ./v8
 
 pub data BadInput { message: LogLine }
@@ -24,7 +25,7 @@ data Candidate { file: Size, path: Text, coverage: Coverage }
 type Coverage = script(v8.Script) | record(lcov.Record)
 
 // `ending` picks scripts and records by the end of their paths, in place of the source's own path.
-pub fn open(source: cli.File, coverage: [cli.File], ending: Text?) -> App {
+pub fn open(source: cli.File, coverage: [cli.File], ending: Text?, chosen_lines: Span?) -> App {
   text = io.read_text(source.path())
   path = ending else io.real_path(source.path())
   characters = Offsets.new(text, :character)
@@ -91,13 +92,14 @@ pub fn open(source: cli.File, coverage: [cli.File], ending: Text?) -> App {
     fail BadInput { message: "no coverage file has a run of {path}" }
   }
 
+  measured = Listing.new(text, Counts.total(runs), Branches.new(outcomes))
+  if chosen_lines is some(span) and span.end > measured.lines.size {
+    size = system.unquoted_line(measured.lines.size.with_noun("line", "lines"))
+    fail BadInput { message: "--lines goes past the end of {source}, which has {size}" }
+  }
+
   notice = describe_choice(coverage.size - used_files.size, guessed_paths.keys())
-  App.new(
-    source.text(),
-    runs.size,
-    Listing.new(text, Counts.total(runs), Branches.new(outcomes)),
-    notice,
-  )
+  App.new(source.text(), runs.size, measured, notice, chosen_lines)
 }
 
 // Returns the path that a record is picked by, or none if it's known to be another file's. A path

@@ -34,7 +34,7 @@ fn opened(texts: [Text], name: Str = "src/a.c", ending: Text? = none) -> App {
 
 fn reopened(ending: Text? = none) -> App {
   files = cli.read<Arguments>("missed").files
-  open(files[0], files[1..], ending)
+  open(files[0], files[1..], ending, none)
 }
 
 fn refusal(texts: [Text], name: Str = "src/a.c") -> Text {

@@ -8,6 +8,7 @@ import terminal
 import extra/term_ui as ui
 import ./app { App }
 import ./load
+import ./span { Span }
 import ./view
 
 // Shows what the tests missed in a source file. A COVERAGE file is LCOV, with its branches, or JSON
@@ -16,12 +17,16 @@ data Options {
   source: cli.File,
   coverage: Files,
   script: Text?,  // add up every V8 script and LCOV record whose path ends in PATH
+  lines: Span?,   // narrow the view to these lines, numbered from 1, or to one line N
 }
 
 type Files = List<cli.File> where it.size > 0, "needs at least one file"
 
 Options is cli.Cli {
-  source as "SOURCE", coverage as "COVERAGE", script as "--script PATH"
+  source as "SOURCE",
+  coverage as "COVERAGE",
+  script as "--script PATH",
+  lines as "--lines FIRST-LAST"
 }
 
 // How long the program has to finish after a signal such as SIGTERM.
@@ -44,7 +49,7 @@ fn run_on_screen(edit app: App) -> ui.Ending {
 
 fn main() -> u8 {
   options = cli.read<Options>("missed") catch e { return cli.report(e) }
-  var app = load.open(options.source, options.coverage, options.script) catch e {
+  var app = load.open(options.source, options.coverage, options.script, options.lines) catch e {
     return io.report(1, "missed: {e}")
   }
 

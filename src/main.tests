@@ -88,10 +88,11 @@ test "it needs a source and some coverage" {
   expect main() == 2
 }
 
-test "the usage names every kind of coverage file" {
+test "the usage names every kind of coverage file, and --lines" {
   Env.arguments = ["--help"]
   _ = cli.read<Options>("missed", prints_help: false) catch e {
-    expect e.help.map(line => "{line}").join(" ").contains(each("LCOV", "V8", "START END COUNT"))
+    words = each("LCOV", "V8", "START END COUNT", "--lines FIRST-LAST")
+    expect e.help.map(line => "{line}").join(" ").contains(words)
     return
   }
 
@@ -242,4 +243,31 @@ test "every coverage file is either counted in the title or mentioned as having 
   expect screen.contains("· {runs.sum().with_noun("run", "runs")} ")
   expect screen.contains("No run of") == (unused > 0)
   expect unused == 0 or screen.contains("this source in {unused.with_noun("file", "files")}.")
+}
+
+fn save_sixteen_lines() {
+  Fs.files["cart.js"] = copy "if (a)\n  b()\n{"c\n".repeat(14)}".bytes
+}
+
+test "--lines chooses the lines, up to the source's last" {
+  run_as_written()
+  save_sixteen_lines()
+  screen = first_screen(["cart.js", "one.txt", "--lines", "2-16"])
+  expect screen.contains("1 of 1 measured lines missed · 1 run · lines 2–16")
+  expect screen.contains("Line 2: missed")
+}
+
+const huge = "99999999999999999999"
+
+test "--lines of another form, with a 0 or in the wrong order is a bad command line" {
+  value = each("0-3", "9-7", "7-", "1,3", "x", "0", "", "-3", "{huge}9-{huge}8")
+  Env.arguments = ["cart.js", "one.txt", "--lines", "{value}"]
+  expect main() == 2 and Log.lines[0].contains("--lines")
+}
+
+test "a line that the source lacks is refused, with the number that it has" {
+  save_sixteen_lines()
+  value = each("7-17", "17", "1-{huge}", "{huge}8-{huge}9")
+  Env.arguments = ["cart.js", "one.txt", "--lines", "{value}"]
+  expect refusal() == "missed: --lines goes past the end of cart.js, which has 16 lines"
 }

@@ -92,10 +92,12 @@ fn source(edit frame: Frame, app: App, page: Page) {
 }
 
 fn title_bar(edit frame: Frame, app: App) {
-  tally = app.listing.tally(0, app.listing.lines.size)
+  lines = app.under_review()
+  tally = app.listing.tally(lines.start, lines.end)
   measured = (tally.missed + tally.ran).with_commas()
   runs = app.run_count.with_noun("run", "runs")
-  summary = "{tally.missed.with_commas()} of {measured} measured lines missed · {runs}"
+  choice = if app.chosen is some(chosen) { " · {chosen.title()}" } else { "" }
+  summary = "{tally.missed.with_commas()} of {measured} measured lines missed · {runs}{choice}"
   name = unicode.truncate_start(app.name, max(frame.columns - summary.char_count() - 4, 12))
   frame.put(0, 0, " ".repeat(frame.columns), theme.bar)
   frame.put(1, 0, name, Style { ..theme.bar, bold: true })

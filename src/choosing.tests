@@ -1,0 +1,93 @@
+// Opens sources with some of their lines chosen, as --lines does, and reads the screen.
+import extra/term_ui as ui
+import extra/tui { Frame }
+import ./app { App }
+import ./branches { Branches }
+import ./counts { Counts }
+import ./lcov
+import ./listing { Listing, lines_of }
+import ./samples { marked }
+import ./span { Span }
+import ./view
+
+const source = """
+  int f(int a) \{
+    if (a > 1) \{
+      x();
+    }
+    return 0;
+  }
+  int g(int b) \{
+    if (b) \{
+      y();
+    }
+    return 1;
+  }
+  int h() \{
+    z();
+    w();
+  }
+  """
+
+const coverage = "SF:a.c | DA:1,3 | DA:2,3 | DA:3,0 | DA:5,3 | DA:7,2 | DA:8,2 | DA:9,0 | DA:11,2 | DA:13,0 | DA:14,0 | DA:15,0 | end_of_record"
+
+// Opens a.c. An empty `lines` chooses none.
+fn opened(lines: Str) -> App {
+  record = lcov.records(coverage.replace(" | ", "\n"))[0]
+  run = record.run(lines_of(source, Counts.total([]))) else panic("it has no run")
+  choose(Listing.new(source, run.counts, Branches.new([])), lines)
+}
+
+fn choose(take listing: Listing, lines: Str) -> App {
+  App.new("a.c", 1, listing, chosen: Span.read(lines))
+}
+
+// There's just room for all of a.c.
+fn frame_after(take app: App, keys: Str) -> Frame {
+  var shown = app, session = ui.Session.new((59, 18))
+  _ = session.render((edit provider) => with ui.View = edit provider { view.show(edit shown) })
+  session.send_keys(keys, uses_alt: false)
+  session.render((edit provider) => with ui.View = edit provider { view.show(edit shown) })
+}
+
+fn screen_after(app: App, keys: Str = "") -> List<Text> {
+  frame_after(app, keys).text().lines().map(line => Text(line.trim_end()))
+}
+
+fn title(app: App) -> Text { screen_after(app)[0].trim_prefix(" a.c  ") }
+
+// Returns the status bar without its hints.
+fn status_after(app: App, keys: Str = "") -> Text {
+  screen_after(app, keys)[17].trim().cut_text("  ").0
+}
+
+// Returns the numbers of the lines on these rows.
+fn numbers(rows: [Text]) -> List<Int> {
+  rows
+    .filter(row => row.contains("│") and not row.contains("⋮"))
+    .filter_map(row => row.words().filter_map(word => word.to_int()).first())
+}
+
+fn shown_after(app: App, keys: Str = "") -> List<Int> { numbers(screen_after(app, keys)) }
+
+test "it opens with every line shown and marked, and the cursor on the first that's chosen" {
+  app = opened("7-12")
+  expect status_after(app) == "Line 7: ran 2×"
+  expect shown_after(app).size == 16
+  expect numbers(screen_after(app).filter(row => row.starts_with("✗"))) == [3, 9, 13, 14, 15]
+}
+
+test "a long source opens with the chosen lines at the top, so long as the window stays full" {
+  long = marked("a\n".repeat(100))
+  expect shown_after(choose(long, "40-50"))[0] == 40
+  expect shown_after(choose(long, "100"))[0] == 85
+}
+
+test "the title counts just the chosen lines, and says which they are" {
+  expect title(opened("7-12")) == "1 of 4 measured lines missed · 1 run · lines 7–12"
+  expect title(opened("13-16")) == "3 of 3 measured lines missed · 1 run · lines 13–16"
+  expect title(opened(each("14", "14-14"))) == "1 of 1 measured lines missed · 1 run · line 14"
+  expect title(opened("1-16")) == "5 of 11 measured lines missed · 1 run · lines 1–16"
+  expect title(opened("16")) == "0 of 0 measured lines missed · 1 run · line 16"
+  expect title(opened("")) == "5 of 11 measured lines missed · 1 run"
+}
