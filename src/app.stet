@@ -168,7 +168,7 @@ fn App.next_miss(edit self, window: Window) {
     return @scroll_sideways_to(column, window)
   }
 
-  row = misses.next_passage(@listing, @rows, @cursor(), window.far_column())
+  row = misses.next_passage(@listing, @rows, @under_review(), @cursor(), window.far_column())
     else return @notice.add("No more missed passages below.")
   @jump_to(row, window)
   @scroll_sideways_to(@missed_columns().first() else 0, window)
@@ -179,13 +179,16 @@ fn App.previous_miss(edit self, window: Window) {
     return @scroll_sideways_to(column, window)
   }
 
-  row = misses.previous_passage(@listing, @rows, @cursor(), window.far_column())
+  row = misses.previous_passage(@listing, @rows, @under_review(), @cursor(), window.far_column())
     else return @notice.add("No more missed passages above.")
   @jump_to(row, window)
   @scroll_sideways_to(@missed_columns().last() else 0, window)
 }
 
-fn App.missed_columns(self) -> List<Size> { misses.columns(@listing, @rows[@cursor()]) }
+fn App.missed_columns(self) -> List<Size> {
+  row = @rows[@cursor()]
+  if @under_review().has(row.start) { misses.columns(@listing, row) } else { [] }
+}
 
 // This leaves some of what leads up to the row in sight, and more room for what follows.
 fn App.jump_to(edit self, row: Size, window: Window) {

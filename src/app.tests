@@ -91,15 +91,19 @@ fn stops(edit app: App, step: Action) -> List<Size> {
 
 test "stepping stops at just the missed lines that follow one that ran, at any zoom that shows them" (
   lines: List<SampleLine>,
+  ends: (u8, u8)?,
 ) {
+  chosen = ends.map(((one, other)) => samples.span_between(one, other, lines.size + 2))
   var expected = List<Size>(), is_in_passage = false
   for index, line in lines {
+    if chosen is some(span) and not (span.start <= index + 1 < span.end) { continue }
     if line.word is :blank or line.reach is :unmeasured { continue }
     if line.reach is :missed and not is_in_passage { expected.push(index + 1) }
     is_in_passage = line.reach is :missed
   }
 
-  var app = App.new("", 1, marked("first\n{samples.source_of(lines)}last"))
+  var app = App.new("", 1, marked("first\n{samples.source_of(lines)}last"), chosen: chosen)
+  app.move_to(0)
   app.set_zoom(each(Zoom.whole, Zoom.blocks, Zoom.misses))
   expect stops(edit app, :next_miss) == expected
   app.move_to(app.rows.size - 1)

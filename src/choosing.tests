@@ -91,3 +91,30 @@ test "the title counts just the chosen lines, and says which they are" {
   expect title(opened("16")) == "0 of 0 measured lines missed · 1 run · line 16"
   expect title(opened("")) == "5 of 11 measured lines missed · 1 run"
 }
+
+test "n and N go only to missed code in the chosen lines" {
+  (app, zoom) = (opened("7-12"), each("", "--"))
+  expect status_after(app, zoom + each("n", "gn", "GN")) == "Line 9: missed"
+  expect status_after(app, "{zoom}nn") == "No more missed passages below."
+  expect status_after(app, "{zoom}nN") == "No more missed passages above."
+}
+
+test "a passage that begins before the chosen lines has its stop at its first miss among them" {
+  expect status_after(opened(each("14", "14-14", "14-16")), each("gn", "GN")) == "Line 14: missed"
+  expect status_after(choose(marked("a\n«b»\n‹c›\n«d»\ne"), "3-5"), "n") == "Line 4: missed"
+}
+
+test "n stops at a fold only if a miss that it hides is chosen" {
+  expect status_after(opened("3-4"), "g\rn").starts_with("Lines 2–5: 1 missed")
+  expect status_after(opened("4-9"), "g\rn") == "Line 9: missed"
+}
+
+test "a fold of misses that aren't chosen doesn't take the stop of a chosen one beside it" {
+  expect status_after(choose(marked("f\n «a»\n b\n«c»"), "3-4"), "g\rn") == "Line 4: missed"
+}
+
+test "n and N don't step along a long line that isn't chosen" {
+  long = "«a»{"-".repeat(100)}«far»"
+  app = choose(marked("{long}\n«b»\n{long}"), "2")
+  expect status_after(app, each("gn", "GllN")) == "Line 2: missed"
+}

@@ -3,17 +3,22 @@ import extra/tui
 import ./folds { Row }
 import ./listing { Listing }
 import ./outline { tab_width }
+import ./span { Span }
 
-fn has_missed(listing: Listing, row: Row) -> Bool { listing.tally(row.start, row.end).missed > 0 }
+// Only the chosen lines count, even in a fold that hides other misses.
+fn has_missed(listing: Listing, row: Row, chosen: Span) -> Bool {
+  (start, end) = (max(row.start, chosen.start), min(row.end, chosen.end))
+  start < end and listing.tally(start, end).missed > 0
+}
 
 // Missed rows make one passage if they're side by side, or no line that fully ran is between their
 // misses. But a row with a miss at column `far` or beyond is a passage by itself, since it's read
 // by scrolling sideways.
-fn begins_passage(listing: Listing, rows: [Row], index: Size, far: Size) -> Bool {
+fn begins_passage(listing: Listing, rows: [Row], chosen: Span, index: Size, far: Size) -> Bool {
   row = rows[index]
-  if not has_missed(listing, row) { return false }
+  if not has_missed(listing, row, chosen) { return false }
   before = rows[..index].last_where(each => is_measured(listing, each)) else return true
-  not has_missed(listing, before)
+  not has_missed(listing, before, chosen)
     or are_parted(listing, before, row)
     or has_far_miss(listing, before, far)
     or has_far_miss(listing, row, far)
@@ -38,17 +43,23 @@ fn has_far_miss(listing: Listing, row: Row, far: Size) -> Bool {
   columns(listing, row).any(column => column >= far)
 }
 
-pub fn next_passage(listing: Listing, rows: [Row], from: Size, far: Size) -> Size? {
+pub fn next_passage(listing: Listing, rows: [Row], chosen: Span, from: Size, far: Size) -> Size? {
   for index in from + 1..rows.size {
-    if begins_passage(listing, rows, index, far) { return index }
+    if begins_passage(listing, rows, chosen, index, far) { return index }
   }
 
   none
 }
 
-pub fn previous_passage(listing: Listing, rows: [Row], from: Size, far: Size) -> Size? {
+pub fn previous_passage(
+  listing: Listing,
+  rows: [Row],
+  chosen: Span,
+  from: Size,
+  far: Size,
+) -> Size? {
   for index in reverse 0..from {
-    if begins_passage(listing, rows, index, far) { return index }
+    if begins_passage(listing, rows, chosen, index, far) { return index }
   }
 
   none

@@ -2,6 +2,7 @@
 import ./branches { Branch, Branches, Outcome }
 import ./counts { Counts, Range }
 import ./listing { Listing }
+import ./span { Span }
 
 // Reads source text in which «…» marks code that was missed, and ‹…› text that no range covers. The
 // rest ran once. A ¬ gives its line a branch that was missed.
@@ -56,4 +57,10 @@ pub fn source_of(lines: [SampleLine]) -> Text {
   lines
     .map(line => "{line.reach.before}{" ".repeat(line.depth)}{line.word.code}{line.reach.after}\n")
     .join("")
+}
+
+// Returns the lines between two generated positions, in a source of this size.
+pub fn span_between(one: u8, other: u8, size: Size) -> Span {
+  (a, b) = (Int(one) % size, Int(other) % size)
+  Span { start: min(a, b), end: max(a, b) + 1 }
 }

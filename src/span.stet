@@ -27,6 +27,8 @@ fn by_value(digits: Str) -> (Size, Str) {
   (trimmed.size, trimmed)
 }
 
+pub fn Span.has(self, line: Int) -> Bool { @start <= line < @end }
+
 pub fn Span.title(self) -> Text {
   if @end == @start + 1 { "line {@end}" } else { "lines {@start + 1}–{@end}" }
 }
