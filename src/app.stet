@@ -4,7 +4,7 @@ import ./listing { Listing }
 import ./misses
 import ./outline { Outline, is_outline_of }
 import ./span { Span }
-import ./zoom { Zoom, shown_lines }
+import ./zoom { Zoom, narrowed_lines }
 
 // The room that there is for source text.
 pub data Window { columns: Size, rows: Size }
@@ -63,10 +63,10 @@ pub fn App.new(
 ) -> App {
   require chosen is not some(lines) or lines.end <= listing.lines.size
   claim identical(result.listing, old listing) and result.chosen == chosen
-  claim result.is_shown == shown_lines(result.listing, result.outline, result.zoom)
+  claim result.is_shown == narrowed_lines(result.listing, result.outline, result.zoom, chosen)
 
   outline = Outline.new(listing)
-  is_shown = shown_lines(listing, outline, :whole)
+  is_shown = narrowed_lines(listing, outline, :whole, chosen)
   rows = folds.rows_of(listing, outline, is_shown)
   line = chosen?.start else 0
   App { name, run_count, listing, outline, chosen, notice, is_shown, rows, line, top: line }
@@ -125,12 +125,12 @@ fn fit(take lines: List<Size>, room: Size) -> Pins {
 pub fn App.act(edit self, action: Action, window: Window) {
   // Zooming forgets what was folded by hand, and nothing but Enter folds by hand.
   claim match action {
-    :zoom_in | :zoom_out => @is_shown == shown_lines(@listing, @outline, @zoom)
+    :zoom_in | :zoom_out => @is_shown == narrowed_lines(@listing, @outline, @zoom, @chosen)
     :toggle_fold => @zoom == old @zoom
     else => @zoom == old @zoom and @is_shown == old @is_shown
   }
 
-  claim identical(@listing, old @listing)
+  claim identical(@listing, old @listing) and @chosen == old @chosen
 
   page = @page(window.rows)
   @top = page.top
@@ -203,7 +203,7 @@ fn App.scroll_sideways_to(edit self, column: Size, window: Window) {
 // This forgets the folds that were opened or closed by hand.
 fn App.set_zoom(edit self, zoom: Zoom) {
   @zoom = zoom
-  @refold(shown_lines(@listing, @outline, zoom))
+  @refold(narrowed_lines(@listing, @outline, zoom, @chosen))
 }
 
 // Opens the fold that's at the cursor or that its line heads. Otherwise it folds the block that the

@@ -12,7 +12,7 @@ fn check(app: App, lines: [SampleLine], height: Height) {
       missed =
         lines[row.start..row.end].count(line => line.reach is :missed and line.word is not :blank)
       expect folds.label(row, tally).starts_with("{missed} missed") == (missed > 0)
-    } else if app.outline.nodes[row.start].parent is some(parent) {
+    } else if app.chosen is none and app.outline.nodes[row.start].parent is some(parent) {
       expect app.is_shown[parent]
     }
   }
@@ -35,6 +35,29 @@ test "no keys lose a line, hide a miss in silence or take the cursor out of sigh
   for (action, height) in steps {
     app.act(action, Window { columns: 20, rows: height })
     check(app, lines, height)
+  }
+}
+
+test "with lines chosen, the same holds, and n and N stop only at a chosen miss" (
+  last: SampleLine,
+  rest: List<SampleLine>,
+  ends: (u8, u8),
+  steps: List<(Action, Height)>,
+) {
+  lines = rest + [last]
+  chosen = samples.span_between(ends.0, ends.1, lines.size)
+  var app = App.new("", 1, marked(samples.source_of(lines)), chosen: chosen)
+  missed = List
+    .filled_by(lines.size, at => at)[chosen.start..chosen.end]
+    .filter(at => lines[at].reach is :missed and lines[at].word is not :blank)
+  for (action, height) in steps {
+    // The window is narrow enough for some misses to be beyond its edge.
+    app.act(action, Window { columns: height, rows: height })
+    check(app, lines, height)
+    if action is :next_miss | :previous_miss and app.notice.is_empty() {
+      row = app.rows[app.cursor()]
+      expect missed.any(at => row.start <= at < row.end)
+    }
   }
 }
 

@@ -118,3 +118,66 @@ test "n and N don't step along a long line that isn't chosen" {
   app = choose(marked("{long}\n«b»\n{long}"), "2")
   expect status_after(app, each("gn", "GllN")) == "Line 2: missed"
 }
+
+test "zooming out folds the lines that aren't chosen, and Enter or zooming in brings them back" {
+  app = opened("7-12")
+  expect shown_after(app, "-") == [7, 8, 9, 10, 11, 12]
+  expect shown_after(app, "--") == [7, 8, 9, 10, 12]
+  expect shown_after(app, "--g\r") == [1, 2, 3, 4, 5, 6, 7, 8, 9, 10, 12]
+  expect shown_after(app, "--g\r++").size == 16
+  expect shown_after(opened("13-16"), "---") == [13, 16]
+}
+
+test "a fold of lines that aren't chosen says what it hides" {
+  expect status_after(opened("7-12"), "-g") == "Lines 1–6: 1 missed in 6 lines, 2 not measured"
+}
+
+test "choosing every line changes no zoom" {
+  keys = "-".repeat(each(0..4))
+  expect screen_after(opened("1-16"), keys)[1..] == screen_after(opened(""), keys)[1..]
+}
+
+test "missed code that's shown keeps its conditions, and nothing else that isn't chosen" {
+  expect shown_after(opened(each("9", "7-9")), each("-", "--", "---")) == [7, 8, 9]
+  expect shown_after(opened("11"), "-") == [11]
+  expect shown_after(opened("8"), "--") == [8]
+  expect shown_after(opened("14-15"), "--") == [13, 14, 15]
+  expect shown_after(opened("14-15"), "---") == []
+}
+
+// Returns the lines that are shown after zooming out once.
+fn narrowed(text: Str, lines: Str) -> List<Int> { shown_after(choose(marked(text), lines), "-") }
+
+test "missed code keeps the branches before its own, and not those after it" {
+  text = "if a\n  b\nelif c\n  «d»\nelse\n  «e»"
+  expect narrowed(text, "4") == [1, 3, 4]
+}
+
+test "missed code keeps a wrapped heading, and the whole of a condition that it's part of" {
+  text = "int f(int a,\n  int b)\n\{\n  x();\n  if (a &&\n    «b» &&\n    c) \{\n    y();\n  }\n}"
+  expect narrowed(text, "6") == [1, 2, 3, 5, 6, 7]
+}
+
+test "missed code keeps a loop's condition that's below it" {
+  expect narrowed("do \{\n  «a»;\n  b;\n} while (c &&\n  d);\ne;", "2") == [1, 2, 4, 5]
+}
+
+test "a body that ran keeps the cases that share it, and their switch too if one was missed" {
+  text = "switch (k) \{\ncase 0:\n  a;\ncase 1:\ncase 2:\ncase 3:\n  b;\n  «c;»\n}"
+  expect narrowed(text, "7") == [4, 5, 6, 7]
+  expect narrowed(text.replace("case 2:", "«case 2:»"), "7") == [1, 4, 5, 6, 7]
+  expect narrowed(text, "5") == [5]
+}
+
+test "a blank line above the chosen ones isn't made into a fold of its own" {
+  expect narrowed("f\n\n  «a»\n\n  b", "3") == [1, 2, 3]
+}
+
+type Sample = List<samples.SampleLine> where 1 <= it.size <= 16
+
+test "choosing changes no line's count, mark or tint" (lines: Sample, one: u8, other: u8) {
+  sample = marked(samples.source_of(lines))
+  chosen = choose(sample, "{samples.span_between(one, other, lines.size)}")
+  expect frame_after(chosen, "g").runs()[1..17]
+    == frame_after(choose(sample, ""), "g").runs()[1..17]
+}

@@ -67,6 +67,11 @@ pub fn first_word(code: Str) -> Str { code[..code.skip(0, word_bytes)] }
 
 const blanks_and_braces = ascii_set(" \t}")
 
+// Whether a line that closes a block has its loop's condition, as `} while (a);` does.
+pub fn ends_loop(line: Str) -> Bool {
+  first_word(line[line.skip(0, blanks_and_braces)..]) == "while"
+}
+
 // The keyword may come after `}`, and then after `else`, `async` or a label.
 fn begins_condition(line: Str) -> Bool {
   claim not (result and is_margin_note(line))

@@ -29,7 +29,11 @@ pub data Node {
   body_end: Size,
 }
 
-pub type Outline { pub readonly nodes: List<Node> }
+pub type Outline {
+  pub readonly nodes: List<Node>,
+  // For each line, the first line of the condition that it continues, or else the line itself.
+  pub readonly firsts: List<Size>,
+}
   claim points_back(@nodes)
 
 pub spec fn points_back(nodes: [Node]) -> Bool {
@@ -167,7 +171,7 @@ pub fn Outline.new(listing: Listing) -> Outline {
     switches.push(switch)
   }
 
-  Outline { nodes }
+  Outline { nodes, firsts }
 }
 
 // Moves the path on to a line. Returns its parent, and the code before it at just its depth.
@@ -333,6 +337,10 @@ fn opens_brace(line: Str) -> Bool { without_comment(line).ends_with("\{") }
 // A brace beside the cases is the switch's own, unless it closes its sibling's.
 fn ends_switch(line: Str, sibling: Str) -> Bool {
   line.trim_start().starts_with("}") and not opens_brace(sibling)
+}
+
+pub fn Outline.is_case(self, listing: Listing, line: Size) -> Bool {
+  @nodes[line].is_code and role_of(listing.line_text(line)) is :label
 }
 
 // Returns the line below this one that starts its statement's body, or else the line itself.

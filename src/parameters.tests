@@ -2,7 +2,8 @@
 // built from its parts, so it's known which lines belong to each.
 import ./outline { Outline }
 import ./samples { marked }
-import ./zoom { Zoom, shown_lines }
+import ./span { Span }
+import ./zoom { Zoom, narrowed_lines, shown_lines }
 
 // How much deeper than its statement a line is.
 type Depth = Size where 1 <= it <= 9
@@ -89,6 +90,11 @@ test "a function's heading is shown whole with its body, and is pinned by its fi
     expect headings.flat_map(heading => heading).filter(at => not is_shown[at]) == []
     if zoom is :misses { expect tested.filter(at => is_shown[at]) == [] }
   }
+
+  // So it is when only the last missed line is chosen.
+  narrowed =
+    narrowed_lines(listing, outline, :misses, Span { start: lines.size - 1, end: lines.size })
+  expect headings.flat_map(heading => heading).filter(at => not narrowed[at]) == []
 }
 
 // A call ends a statement, an item of a list, or a function that has its body on its last line.

@@ -2,7 +2,7 @@
 // it's known which switch each case belongs to.
 import ./outline { Outline }
 import ./samples { marked }
-import ./zoom { Zoom, shown_lines }
+import ./zoom { Zoom, narrowed_lines, shown_lines }
 
 table Opening | text: Str {
   plain       | "switch (k) \{"
@@ -64,6 +64,7 @@ fn label(is_default: Bool) -> Str {
 
 test "a body is pinned and shown under its own cases and switch, and no others" (
   switches: List<Switch>,
+  ends: (u8, u8),
 ) {
   var lines: List<Text> = ["function"], written = List<Written>(), closers = Map<Size, Size>()
   var one_liners = List<Size>()
@@ -108,11 +109,14 @@ test "a body is pinned and shown under its own cases and switch, and no others" 
   }
 
   expect one_liners.filter(at => is_shown[at]) == []
+  chosen = samples.span_between(ends.0, ends.1, lines.size)
   for zoom in Zoom.all {
     shown = shown_lines(listing, outline, zoom)
+    narrowed = narrowed_lines(listing, outline, zoom, chosen)
     for case in written {
       expect case.labels.all(at => shown[at] == shown[case.labels[0]])
       expect shown[case.labels[0]] or not shown[case.body]
+      expect case.labels.all(at => narrowed[at]) or not narrowed[case.body]
     }
   }
 }

@@ -1,12 +1,13 @@
 // Decides which lines are shown at each level of zoom.
-part proofs/zoom
+part narrowing, proofs/zoom
 
-import ./conditions { first_of }
+import ./conditions { ends_loop, first_of }
 import ./listing { Line, Listing, Tally, missed_among }
 import ./outline {
   Node, Outline, blanks_are_harmless, blanks_go_with_next, is_inside, is_outline_of, is_under,
   points_back, statement_of,
 }
+import ./span { Span }
 
 // From the closest to the farthest.
 pub table Zoom | title: Str {

@@ -177,3 +177,30 @@ test "comments change neither the pins of any code nor which code is shown" (
     expect code.filter(at => is_shown[places[at]]) == code.filter(at => was_shown[at])
   }
 }
+
+// Without braces, branches or cases, a line's conditions are just the lines it's indented under.
+test "narrowing leaves the chosen lines as they were, and just the conditions of their misses" (
+  first: (samples.Depth, samples.Reach),
+  rest: List<(samples.Depth, samples.Reach)>,
+  one: u8,
+  other: u8,
+) {
+  lines =
+    ([first] + rest).map(((depth, reach)) => samples.SampleLine { depth, word: :plain, reach })
+  listing = marked(samples.source_of(lines))
+  (outline, chosen) = (Outline.new(listing), samples.span_between(one, other, lines.size))
+  zoom = each(Zoom.blocks, Zoom.misses, Zoom.summary)
+  was_shown = shown_lines(listing, outline, zoom)
+  var expected = List.filled(lines.size, false)
+  for at in chosen.start..chosen.end {
+    expected[at] = was_shown[at]
+    if not was_shown[at] or lines[at].reach is not :missed { continue }
+    for above in 0..chosen.start {
+      if lines[above + 1..at + 1].all(line => line.depth > lines[above].depth) {
+        expected[above] = true
+      }
+    }
+  }
+
+  expect narrowed_lines(listing, outline, zoom, chosen) == expected
+}
