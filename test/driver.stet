@@ -1,18 +1,17 @@
 // Runs the built program, PROGRAM, on a terminal of its own, for the scripts in this folder.
 import exec
 import io
-import settings
 import tasks
 import extra/tui
 
 // `screen` is a terminal emulator, which plays the program's output.
 pub type Driver { child: exec.Child, screen: tui.Pane }
 
-// Saves the two texts as files, and opens them.
-pub fn Driver.start(source: Str, coverage: Str) -> Driver {
+// Saves the two texts as files, and opens them. `lines` is the value for --lines.
+pub fn Driver.start(source: Str, coverage: Str, lines: Str? = none) -> Driver {
   io.save("source.js", source)
   io.save("coverage", coverage)
-  program = settings.program("PROGRAM") else panic("PROGRAM isn't set")
+  program = Env.get("PROGRAM") else panic("PROGRAM isn't set")
   options = exec.Start {
     input: :terminal,
     output: :terminal,
@@ -21,8 +20,10 @@ pub fn Driver.start(source: Str, coverage: Str) -> Driver {
     input_permit: exec.any_input(),
   }
 
+  var words: List<Text> = ["source.js", "coverage"]
+  if lines is some(value) { words.push("--lines={value}") }
   :started(child) =
-    exec.start("{program} source.js coverage", options) else panic("it didn't start")
+    exec.start(exec.any_program(program, words), options) else panic("it didn't start")
   Driver { child, screen: tui.Pane.new(80, 24, 0) }
 }
 

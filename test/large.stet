@@ -12,7 +12,7 @@ const parameters = "  int f(int a,\n        int b)\n  \{\n    compute();\n  }\n"
 const unclosed = "  if (a,\n  /* b\n  '\n  c\n  compute()\n"
 
 // Opens `count` copies of a piece of code in a wrapper. Every 50,000th has a missed call.
-fn open_copies(piece: Str, count: Size) -> Driver {
+fn open_copies(piece: Str, count: Size, lines: Str? = none) -> Driver {
   head = "wrapper \{ "
   source = "{head}{if piece.has('\n') { "\n" } else { " " }}{piece.repeat(count)}}\n"
   length = piece.char_count()
@@ -24,7 +24,7 @@ fn open_copies(piece: Str, count: Size) -> Driver {
     ranges.add("{start + call} {start + call + 7} {if index % 50_000 == 49_999 { 0 } else { 3 }}\n")
   }
 
-  Driver.start(source, ranges)
+  Driver.start(source, ranges, lines)
 }
 
 // Opens a million measured lines, in 100 MB of LCOV that's mostly other sources' records. Every
@@ -63,6 +63,14 @@ fn main() {
   long.expect_after("j\r", "2    7│   function")
   long.expect_after("++G", "Line 1000002: ran 1×")
   long.quit()
+
+  var narrowed = open_copies(tested, 200_000, "499999-900000")
+  narrowed.expect_after("", "2 of 400,002 measured lines missed · 1 run · lines 499999–900000")
+  narrowed.expect_after("--g", "499998    7│     if (a)")
+  narrowed.expect_after("", "⋯ 1 missed in 499,995 lines")
+  narrowed.expect_after("nn", "Line 749999: ran 7×, missed")
+  narrowed.expect_after("++n", "No more missed passages below.")
+  narrowed.quit()
 
   var commented = open_copies(wrapped, 200_000)
   commented.expect_after("--", "249997    7│   if (f(a,")
