@@ -169,6 +169,12 @@ test "a body that ran keeps the cases that share it, and their switch too if one
   expect narrowed(text, "5") == [5]
 }
 
+test "a body on its case's own line keeps the cases that share it" {
+  text = "switch (k) \{\ncase 0: a; break;\ncase 1:\ncase 2: b; break;\ncase 3: «c;»\n}"
+  expect narrowed(text, "4") == [3, 4]
+  expect narrowed(text, "5") == [1, 5]
+}
+
 test "a blank line above the chosen ones isn't made into a fold of its own" {
   expect narrowed("f\n\n  «a»\n\n  b", "3") == [1, 2, 3]
 }

@@ -27,7 +27,9 @@ fn narrow(edit is_shown: [Bool], listing: Listing, outline: Outline, chosen: Spa
 fn with_cases(is_shown: [Bool], listing: Listing, outline: Outline, chosen: Span) -> List<Bool> {
   var is_around = List.filled(outline.nodes.size, false)
   for at in chosen.start..chosen.end {
-    if is_shown[at] and outline.nodes[at].parent is some(parent) { is_around[parent] = true }
+    if not is_shown[at] { continue }
+    if outline.nodes[at].parent is some(parent) { is_around[parent] = true }
+    if outline.has_own_body(listing, at) { is_around[at] = true }
   }
 
   show_headings(edit is_around, outline.nodes)

@@ -343,6 +343,11 @@ pub fn Outline.is_case(self, listing: Listing, line: Size) -> Bool {
   @nodes[line].is_code and role_of(listing.line_text(line)) is :label
 }
 
+// Whether a case's body begins on the case's own line.
+pub fn Outline.has_own_body(self, listing: Listing, line: Size) -> Bool {
+  @is_case(listing, line) and not ends_in_colon(listing.line_text(line))
+}
+
 // Returns the line below this one that starts its statement's body, or else the line itself.
 pub fn Outline.body_start(self, listing: Listing, line: Size) -> Size {
   // A start may have one of its own, as `) :` does if initializers and then a `{` follow it.
