@@ -132,6 +132,13 @@ pub fn App.act(edit self, action: Action, window: Window) {
 
   claim identical(@listing, old @listing) and @chosen == old @chosen
 
+  // Stepping never takes the cursor to a row that has no missed line among those chosen.
+  claim if action is :next_miss | :previous_miss and @line != old @line and @chosen is some(lines) {
+    any row in @rows {
+      row.start == @line and misses.has_chosen_miss(@listing, row, lines)
+    }
+  }
+
   page = @page(window.rows)
   @top = page.top
   @notice.clear()

@@ -5,8 +5,16 @@ import ./listing { Listing }
 import ./outline { tab_width }
 import ./span { Span }
 
+pub spec fn has_chosen_miss(listing: Listing, row: Row, chosen: Span) -> Bool {
+  any at, line in listing.lines {
+    line.has_missed and row.start <= at < row.end and chosen.start <= at < chosen.end
+  }
+}
+
 // Only the chosen lines count, even in a fold that hides other misses.
 fn has_missed(listing: Listing, row: Row, chosen: Span) -> Bool {
+  claim result == has_chosen_miss(listing, row, chosen)
+
   (start, end) = (max(row.start, chosen.start), min(row.end, chosen.end))
   start < end and listing.tally(start, end).missed > 0
 }
@@ -44,6 +52,10 @@ fn has_far_miss(listing: Listing, row: Row, far: Size) -> Bool {
 }
 
 pub fn next_passage(listing: Listing, rows: [Row], chosen: Span, from: Size, far: Size) -> Size? {
+  claim if result is some(index) {
+    index < rows.size and has_chosen_miss(listing, rows[index], chosen)
+  }
+
   for index in from + 1..rows.size {
     if begins_passage(listing, rows, chosen, index, far) { return index }
   }
@@ -58,6 +70,10 @@ pub fn previous_passage(
   from: Size,
   far: Size,
 ) -> Size? {
+  claim if result is some(index) {
+    index < rows.size and has_chosen_miss(listing, rows[index], chosen)
+  }
+
   for index in reverse 0..from {
     if begins_passage(listing, rows, chosen, index, far) { return index }
   }
