@@ -1,4 +1,5 @@
 // What the reader is looking at, and how she moves about. This module draws nothing.
+import ./conditions { are_firsts }
 import ./folds { Row, are_rows_of }
 import ./listing { Listing }
 import ./misses
@@ -52,7 +53,7 @@ pub type App {
 }
   // Whatever she does, the rows have every line, and each fold counts just what it hides.
   claim are_rows_of(@rows, @listing, @is_shown)
-  claim is_outline_of(@outline.nodes, @listing)
+  claim is_outline_of(@outline.nodes, @listing) and are_firsts(@outline.firsts, @listing)
 
 pub fn App.new(
   take name: Text,

@@ -96,7 +96,7 @@ pub fn indentation(line: Str) -> Size {
 }
 
 pub fn Outline.new(listing: Listing) -> Outline {
-  claim is_outline_of(result.nodes, listing)
+  claim is_outline_of(result.nodes, listing) and are_firsts(result.firsts, listing)
 
   is_comment = comment_lines(listing)
   firsts = first_lines(listing, is_comment)

@@ -1,7 +1,7 @@
 // Decides which lines are shown at each level of zoom.
 part narrowing, proofs/zoom
 
-import ./conditions { ends_loop, first_of }
+import ./conditions { are_firsts, ends_loop, first_of }
 import ./listing { Line, Listing, Tally, missed_among }
 import ./outline {
   Node, Outline, blanks_are_harmless, blanks_go_with_next, is_inside, is_outline_of, is_under,

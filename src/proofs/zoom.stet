@@ -101,3 +101,44 @@ proof fn statements_are_kept(is_shown: [Bool], nodes: [Node]) {
   require is_shown.size == nodes.size, keeps_statements(is_shown, nodes)
   claim every line in 0..nodes.size { is_shown[line] == is_shown[statement_of(nodes, line)] }
 }
+
+proof fn context_is_kept(is_shown: [Bool], listing: Listing, nodes: [Node]) {
+  require is_outline_of(nodes, listing)
+  require keeps_headings(is_shown, nodes), keeps_conditions(is_shown, listing)
+  claim keeps_context(is_shown, listing, nodes)
+
+  prove every line in 0..nodes.size {
+    every at in 0..nodes.size {
+      if is_shown[line] and is_under(nodes, line, at) { is_shown[at] }
+    }
+  } by {
+    headings_are_kept(is_shown, nodes, line, at)
+  }
+
+  prove every line in 0..nodes.size {
+    every opener in 0..line {
+      if is_inside(nodes, line, opener) { is_under(nodes, line, first_of(listing, opener)) }
+    }
+  } by {
+    outline.openers_are_headings(nodes, listing, line, opener)
+  }
+}
+
+proof fn first_lines_are_kept(is_shown: [Bool], nodes: [Node]) {
+  require is_shown.size == nodes.size, keeps_headings(is_shown, nodes)
+  claim every line in 0..nodes.size {
+    is_shown[statement_of(nodes, line)] or not is_shown[line]
+  } by {
+    headings_are_kept(is_shown, nodes, line, statement_of(nodes, line))
+  }
+}
+
+proof fn conditions_follow_firsts(listing: Listing, nodes: [Node]) {
+  require is_outline_of(nodes, listing)
+  claim every line, node in nodes {
+    first_of(listing, line) == line
+      or (node.is_attached and node.heading == some(first_of(listing, line)))
+  } by {
+    outline.conditions_are_attached(nodes, listing, line)
+  }
+}
