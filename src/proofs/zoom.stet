@@ -111,8 +111,6 @@ proof fn context_is_kept(is_shown: [Bool], listing: Listing, nodes: [Node]) {
     every at in 0..nodes.size {
       if is_shown[line] and is_under(nodes, line, at) { is_shown[at] }
     }
-  } by {
-    headings_are_kept(is_shown, nodes, line, at)
   }
 
   prove every line in 0..nodes.size {
@@ -126,11 +124,7 @@ proof fn context_is_kept(is_shown: [Bool], listing: Listing, nodes: [Node]) {
 
 proof fn first_lines_are_kept(is_shown: [Bool], nodes: [Node]) {
   require is_shown.size == nodes.size, keeps_headings(is_shown, nodes)
-  claim every line in 0..nodes.size {
-    is_shown[statement_of(nodes, line)] or not is_shown[line]
-  } by {
-    headings_are_kept(is_shown, nodes, line, statement_of(nodes, line))
-  }
+  claim every line in 0..nodes.size { is_shown[statement_of(nodes, line)] or not is_shown[line] }
 }
 
 proof fn conditions_follow_firsts(listing: Listing, nodes: [Node]) {
@@ -138,7 +132,5 @@ proof fn conditions_follow_firsts(listing: Listing, nodes: [Node]) {
   claim every line, node in nodes {
     first_of(listing, line) == line
       or (node.is_attached and node.heading == some(first_of(listing, line)))
-  } by {
-    outline.conditions_are_attached(nodes, listing, line)
   }
 }
