@@ -76,7 +76,8 @@
   whatever else it hides. But a line with missed code near or beyond the window's edge is a stop by
   itself, which they step along. They don't wrap around.
 - A line that's cut off ends in `‹` or `›`, which is red if there's missed code under or beyond it.
-- A terminal of under 60 columns has no overview.
+- A terminal of under 60 columns has no overview. A title that doesn't fit shortens the file's name,
+  down to 12 columns, and then loses its end, which is where it names the chosen lines.
 - The numbers in `--lines` are digits alone, and may begin with zeros. However large one is, it's
   just a line that the source lacks. An empty source has one line.
 - With `--lines`, the window opens with the first chosen line at its top, or as near as keeps it full.

@@ -36,6 +36,25 @@ the overview, `┃` is the window, and the red gauge is the share of lines that 
 Missed lines with only blank or unmeasured lines between them are one stop for `n` and `N`. Missed
 code near or beyond the window's edge has its own stops.
 
+## Reviewing part of a file
+`--lines FIRST-LAST` chooses those lines, numbered from 1, both ends included. `--lines N` chooses
+one.
+
+    tmp/main example/cart.js example/nz.json example/au.json --lines 34-42
+
+- The viewer opens with every line shown, and the cursor on the first chosen line. No line's count,
+  mark or tint changes.
+- Every other zoom folds the lines that aren't chosen, and shows or folds the chosen ones as it
+  would anyway. Enter opens any fold.
+- Some lines outside the choice stay. Missed code that's shown keeps its headings and the whole of
+  its conditions, and a case's body keeps the cases that share it. Blank lines may stay too.
+- `n` and `N` go only to missed code in the chosen lines, or to a fold that hides some. A passage
+  that begins before them has its stop at its first missed line among them.
+- The title counts only the chosen lines: `1 of 4 measured lines missed · 1 run · lines 7–12`.
+
+A value of any other form, a 0, or a FIRST above LAST ends the program with 2. A line that the source
+lacks ends it with 1, and the message says how many lines there are.
+
 ## Coverage files
 Give the source, in UTF-8, and then any number of files of these kinds. Their runs are added up.
 
@@ -82,7 +101,8 @@ The viewer knows no language, and doesn't go by a file's extension. A line opens
 lines after it are indented further. So a line at the margin, such as a label or part of a long
 string, ends the blocks around it, and missed code after `out:` or `public:` is shown without the
 name of its function or class. Blank lines, comment lines, preprocessor lines and the lines of a
-wrapped condition don't end a block.
+wrapped condition don't end a block. What this section says of every zoom is without `--lines`, which
+can fold the part of a statement that isn't chosen.
 
 **A comment line** never heads code, or separates the parts of a statement, such as an `if` and its
 `else`. It's one that begins, after its indentation, with `//` or with `#` and a space, or is `#`
@@ -195,13 +215,13 @@ Each of these is about the calls that return. The program isn't proved never to 
 - A comment never heads code. Putting in comment lines changes no code's headings or pins, so long
   as the other lines that were comments still are, and no more. That's always so for a line that
   begins with `//` or `# `, and has no `*/` in it.
-- A function's heading is shown whole with its body at every zoom, however its parameters are
-  wrapped, and its first line is pinned unless that continues some other statement. This is for a
-  heading whose later lines are indented further than its first, whose last line doesn't end in `,`,
-  `;`, `{` or `}`, and which is followed by a line that starts a body, indented as its first line
-  is. Other headings are only tested.
+- A function's heading is shown whole with its body at every zoom without `--lines`, however its
+  parameters are wrapped, and its first line is pinned unless that continues some other statement.
+  This is for a heading whose later lines are indented further than its first, whose last line
+  doesn't end in `,`, `;`, `{` or `}`, and which is followed by a line that starts a body, indented
+  as its first line is. Other headings are only tested.
 
-**Zooming,** until something is folded or opened by hand
+**Zooming without `--lines`,** until something is folded or opened by hand
 - No zoom but the farthest folds a missed line.
 - A line is shown with all of its headings, and with every line of each condition around it. A
   wrapped condition is shown or folded whole. These are the headings and conditions that the rules
@@ -212,6 +232,21 @@ Each of these is about the calls that return. The program isn't proved never to 
   continue its opening statement. The farthest does the same for each block that has several missed
   lines and none that fully ran.
 - No code is shown but what the zoom asks for, its headings, and the rest of their statements.
+
+**With `--lines`**
+- `n` and `N` never move the cursor to a row that has no missed line among those chosen. That they
+  find every stop, and scroll sideways only on a chosen line, is only tested.
+- Neither the choice nor any key changes a line's count, or whether it ran or was missed. That its
+  mark and tint are then drawn the same is only tested.
+- Until something is folded or opened by hand:
+  - The closest zoom is as it is without the option, and so is each chosen line at every zoom. No
+    line is shown that the zoom would otherwise fold.
+  - A missed line is shown only with all of its headings, and with every line of its own condition
+    and of each one around it.
+  - At the other zooms, code that isn't chosen is folded unless it's a case above the choice, or its
+    statement has or heads a missed line that's shown and is either chosen or such a case. Which of
+    those lines stay, beyond the headings and conditions, is only tested. So is that a body keeps
+    the cases that share it.
 
 ## What's only tested
 - Reading the files, decoding JSON, picking V8's script and finding its length, and that each run is
@@ -226,9 +261,11 @@ Each of these is about the calls that return. The program isn't proved never to 
   body, and that a comment at the end of a line changes no heading.
 - Which lines Enter folds or opens, and which blank lines a zoom shows.
 - What ends up on the screen, including the tint, the marks, the folds, the pins and the overview.
-- The keys, scrolling, and stepping to the next missed code.
+- The keys, scrolling, and where stepping finds the next missed code.
+- Reading the value of `--lines`, where the cursor starts, and the title's totals.
 - Size. A million lines with 400,000 ranges open in under a second, and a key then takes from 2 to
   50 ms. A key takes up to half a second on a minified line of several megabytes, or to step over a
   million missed lines in a row. Shared among 2,000 runs, those ranges open in under two seconds.
   A million measured lines in 100 MB of LCOV open in under a second, or in two or three if that's
-  filled with their own runs or branches, or with two million other records.
+  filled with their own runs or branches, or with two million other records. With `--lines`, a zoom
+  of a million lines takes up to about 100 ms.
