@@ -40,7 +40,7 @@ code near or beyond the window's edge has its own stops.
 `--lines FIRST-LAST` chooses those lines, numbered from 1, both ends included. `--lines N` chooses
 one.
 
-    tmp/main example/cart.js example/nz.json example/au.json --lines 34-42
+    tmp/main example/cart.js example/nz.json example/au.json --lines 34-45
 
 - The viewer opens with every line shown, and the cursor on the first chosen line. No line's count,
   mark or tint changes.
@@ -236,8 +236,8 @@ Each of these is about the calls that return. The program isn't proved never to 
 **With `--lines`**
 - `n` and `N` never move the cursor to a row that has no missed line among those chosen. That they
   find every stop, and scroll sideways only on a chosen line, is only tested.
-- Neither the choice nor any key changes a line's count, or whether it ran or was missed. That its
-  mark and tint are then drawn the same is only tested.
+- Once the files are read, neither the choice nor any key changes a line's count, or whether it ran
+  or was missed. That its mark and tint are then drawn the same is only tested.
 - Until something is folded or opened by hand:
   - The closest zoom is as it is without the option, and so is each chosen line at every zoom. No
     line is shown that the zoom would otherwise fold.
