@@ -175,7 +175,11 @@ cases together. The first and the last are pinned above the body, and none betwe
 - If the last case's own line begins an `if` or a `try`, a later branch of that is pinned instead.
 
 ## What's proved
-Each of these is about the calls that return. The program isn't proved never to panic.
+These limits apply to all of the rules below:
+- The program isn't proved never to crash.
+- Picking the source's runs out of the files, and drawing the screen, are only tested.
+- A comment, condition, block or heading is one that "How blocks are found" gives, which may be less
+  than the language means by it. So missed code can be shown without a condition that guards it.
 
 **Counts**
 - A plain list is accepted just when each of its lines is blank, a comment or a range that fits the
@@ -186,9 +190,10 @@ Each of these is about the calls that return. The program isn't proved never to 
 - Within one run, each character takes the count of the innermost range that contains it, by the
   offsets that the file gives. Of two equal ranges, that's the later one.
 - Runs add up exactly, and a character has no count only if no run covers it.
-- Once an LCOV record's lines are read, each source line that they name has, from end to end, the sum
-  of its `DA:` counts, or of its TAKENs if it has none. No other line has a count. The record is
-  then refused just when such a sum is too large, and is otherwise a run just when a line counts.
+- An LCOV record gives each line that it names the sum of its `DA:` counts, or of its TAKENs if it has
+  none, and gives no other line a count. It's refused if a sum is too large, and is no run if no line
+  counts. Finding where the record ends, reading its lines, and refusing one that the source lacks
+  are only tested.
 - A line has a missed branch just when some run names a branch there that no run took, in whatever
   order the runs come. Gathering each record's branches, and the numbers in `1 of 2`, are only tested.
 - A line counts as missed exactly when something on it other than white space has a count of 0, or
@@ -199,33 +204,34 @@ Each of these is about the calls that return. The program isn't proved never to 
 - Through any zooming and folding by hand, every line is either shown or in one fold, and each fold
   holds the exact numbers of lines in it that were missed, that ran and that weren't measured. A
   line that ran and has a missed branch is among the missed.
-- A fold is drawn with the label for those numbers, which begins with `N missed` just when it hides
-  missed lines. That the label then shows in the right place on the screen is only tested.
+- A fold's label begins with `N missed`, with the exact number, just when it hides missed lines. The
+  label's other numbers and words are only tested.
 
 **Blocks and pins**
-- The comments, wrapped conditions, blocks and headings that are found are those that the rules
-  above give, as they're written out in src/comments.stet, src/conditions.stet and
-  src/outline_spec.stet. Those share with the code the tests of a line's own text, such as whether it
-  begins with `if`, which are only tested.
-- Code is inside each block that it's indented in. It's under that block's opening line, or the
-  first line of that line's condition, and never under a line in a block that has ended.
+- Comments, wrapped conditions, blocks and headings are found by the rules above, as they're written
+  out in src/comments.stet, src/conditions.stet and src/outline_spec.stet. Reading a single line's
+  text, such as whether it begins with `if`, is only tested.
+- A line's block holds the code after it for as long as all of that is indented further. A label, a
+  string's text or an indented `#if` counts as code, and so can end the block early.
+- Code's headings include the opening line of each block around it, or the first line of a wrapped
+  condition. They never include a line in a block that has ended.
 - The pins are the headings of the window's top row, from the outermost in. Each block around that
   row has its opening line pinned, or its condition's first, unless that continues a statement and
   has no word in it, like `{`. Pins that there's no room for are counted exactly.
-- A comment never heads code. Putting in comment lines changes no code's headings or pins, so long
-  as the other lines that were comments still are, and no more. That's always so for a line that
-  begins with `//` or `# `, and has no `*/` in it.
-- A function's heading is shown whole with its body at every zoom without `--lines`, however its
-  parameters are wrapped, and its first line is pinned unless that continues some other statement.
-  This is for a heading whose later lines are indented further than its first, whose last line
-  doesn't end in `,`, `;`, `{` or `}`, and which is followed by a line that starts a body, indented
-  as its first line is. Other headings are only tested.
+- A comment line never heads code. Putting in comment lines changes no code's headings or pins,
+  unless they open or close a `/* … */` around other lines.
 
 **Zooming without `--lines`,** until something is folded or opened by hand
 - No zoom but the farthest folds a missed line.
 - A line is shown with all of its headings, and with every line of each condition around it. A
-  wrapped condition is shown or folded whole. These are the headings and conditions that the rules
-  above find, which may be less than the language means by them.
+  wrapped condition is shown or folded whole.
+- A function's body is shown with all of its wrapped parameters, and its first line is pinned unless
+  that continues another statement. This holds if:
+  - the body starts on a line such as `{` or `) {`, indented as the function's first line is,
+  - the lines between are indented further, and
+  - the line before that start doesn't end in `,`, `;`, `{` or `}`.
+
+  Otherwise parameters may be folded, as they are when the last one's line ends in `int b) {`.
 - Cases that share a body are shown or folded together, and no line under the last of them is shown
   without them all. This leaves out a line that's also part of a wrapped condition.
 - Every zoom but the closest folds each fully tested block, apart from blank lines and lines that
@@ -237,16 +243,16 @@ Each of these is about the calls that return. The program isn't proved never to 
 - `n` and `N` never move the cursor to a row that has no missed line among those chosen. That they
   find every stop, and scroll sideways only on a chosen line, is only tested.
 - Once the files are read, neither the choice nor any key changes a line's count, or whether it ran
-  or was missed. That its mark and tint are then drawn the same is only tested.
+  or was missed.
 - Until something is folded or opened by hand:
   - The closest zoom is as it is without the option, and so is each chosen line at every zoom. No
     line is shown that the zoom would otherwise fold.
   - A missed line is shown only with all of its headings, and with every line of its own condition
     and of each one around it.
-  - At the other zooms, code that isn't chosen is folded unless it's a case above the choice, or its
-    statement has or heads a missed line that's shown and is either chosen or such a case. Which of
-    those lines stay, beyond the headings and conditions, is only tested. So is that a body keeps
-    the cases that share it.
+  - Zooming out folds the code that isn't chosen. All that may stay are cases above the choice, and
+    the statements around a missed line that's shown, if that line is chosen or is such a case. Which
+    of those stay, beyond the headings and conditions, is only tested. So is that a body keeps the
+    cases that share it.
 
 ## What's only tested
 - Reading the files, decoding JSON, picking V8's script and finding its length, and that each run is
