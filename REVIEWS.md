@@ -74,3 +74,70 @@ hide a miss.
    and `--lines 10000-19999`, it ends in "lines 10000–199", with no sign of the cut.
 8. **`--lines` leaves some other lines shown,** which is NOTES.md's open question. On the ticket's
    a.c, `--lines 9` shows 7, 8 and 9 after zooming out, though the ticket folds all but 9.
+
+## 2027-01-07, a second look, at 61d2142
+The code is as it was for the review above, whose findings stand. I ran the built program on a
+terminal, and tried what that review didn't:
+- 240 generated sources with tabs, wide characters and up to three plain lists, under random keys.
+  The text, tint, marks and red edges agreed with a separate model, cell by cell. Paging down and
+  paging up showed the same lines, and every missed one.
+- 120 sources with long lines, at 20 to 130 columns. `n` and `N` each brought every miss into sight.
+- Some hundreds of Python's and Node's own library files with random misses, comparing what a zoom
+  keeps with the conditions that a parser finds. On Node's I also checked the pins, and Enter twice
+  on 461 functions. What differed was within README.md's limits. For Python, I left out blocks that
+  a less indented line ends early.
+- Signals, Ctrl-Z and `fg`, a closed terminal, resizing, pasting, the help and `NO_COLOR`.
+- Odd values for `--script`, swapped arguments, 285 MB of V8's JSON, and 3,000 runs of the largest
+  count. Nothing panicked.
+
+### Bugs
+Both need a byte-order mark, so they should be rare.
+
+**1. In joined LCOV files, a record after a byte-order mark is lost, with no warning.** Unlike the
+first bug above, every file here ends in a line break.
+
+    printf 'a();\nb();\n' > a.c
+    printf 'SF:a.c\nDA:1,1\nend_of_record\n' > one.info
+    printf '\357\273\277SF:a.c\nDA:1,1\nDA:2,0\nend_of_record\n' > two.info
+    cat one.info two.info > all.info
+    tmp/main a.c all.info
+
+- Right: "1 of 2 measured lines missed · 2 runs", as `tmp/main a.c one.info two.info` gives, since
+  separate runs add up exactly. Or else refuse the file. NOTES.md ignores lines outside any record,
+  but these are a record when two.info is read alone.
+- Seen: "0 of 1 measured lines missed · 1 run". Line 2 has no count or mark, `n` finds nothing, and
+  there's no notice. It's right if two.info begins with `TN:`.
+
+**2. After a byte-order mark, a wrapped condition on the first line loses its later lines.** This one
+is minor. Press `-` twice.
+
+    printf '\357\273\277if max(1,\n       2) > 5:\n    print(1)\n' > b.py
+    printf 'SF:b.py\nDA:1,1\nDA:2,1\nDA:3,0\nend_of_record\n' > b.info
+    tmp/main b.py b.info
+
+- Right: all three lines are shown, as they are without the mark. Rule 5 asks for the whole
+  condition, and README.md's only limit for such a mark is about a comment.
+- Seen: line 2, `2) > 5:`, is folded.
+
+### For the owner to decide
+I saw each of these. They follow from the written rules, but could hurt a user.
+1. **A file that no test loaded can look fully tested.** With LCOV from another machine whose only
+   record is `SF:/…/packages/api/src/index.js`, packages/web/src/index.js takes its counts,
+   and shows "0 of 2 measured lines missed". The only sign is "Using the runs of …", which goes at
+   the first key. At 80 columns, a long path loses its end, which is what tells the files apart.
+2. **Missed code can be shown under a condition that wasn't compiled.** With `-DFAST`, gcov gives
+   the first `if` here a count of 1, the second none, and `puts` 0. After `-` twice, `puts` is shown
+   under `if (a < 0) {`, and the real condition and all three `#` lines are folded.
+
+       #ifdef FAST
+           if (a > 1) {
+       #else
+           if (a < 0) {
+       #endif
+               puts("x");
+           }
+
+3. **The status bar is cut off with no sign,** as the title is. On one line of Node's output with
+   several `?:` in a busy loop, it listed six counts at 80 columns, and never reached "missed".
+4. **Only ASCII white space is blank.** A line with just a no-break space, U+3000 or a byte-order
+   mark looks empty, but in a range of count 0 it's marked `✗` and counts as missed.
