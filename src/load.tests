@@ -297,3 +297,74 @@ test "records match a simple model however they're split, and no fold hides a mi
   expect fold.contains("missed in") == (hidden > 0)
   expect hidden == 0 or fold.contains("⋯ {hidden} missed in 3 lines")
 }
+
+// Saves a source of two lines at each path.
+fn save_sources(paths: [Text]) {
+  for path in paths { save(path, "a(); | b(); | ") }
+}
+
+fn save(path: Str, text: Str) { Fs.files[path] = copy text.replace(" | ", "\n").bytes }
+
+// Opens the files that a command line names. The current folder is /here.
+fn opened_by(command: Str, ending: Text? = none) -> App {
+  Env.arguments = command.words().map(word => Text(word))
+  reopened(ending)
+}
+
+fn refusal_of(command: Str) -> Text {
+  _ = opened_by(command) catch e { return "{e}" }
+  panic("it opened")
+}
+
+// Each package has a src/index.js, and only b's tests ran its second line.
+fn save_packages(a: Str, b: Str) {
+  save_sources(["{a}/src/index.js", "{b}/src/index.js"])
+  save("{a}/cov/lcov.info", record("src/index.js", "DA:1,1 | DA:2,0"))
+  save("{b}/cov/lcov.info", record("src/index.js", "DA:1,1 | DA:2,5"))
+}
+
+test "another package's record is left out, though it has the source's relative path" {
+  (a, b, command) = each(
+    ("/here", "/b", "src/index.js cov/lcov.info ../b/cov/lcov.info"),
+    ("a", "b", "a/src/index.js a/cov/lcov.info b/cov/lcov.info"),
+  )
+  save_packages(a, b)
+  app = opened_by(command)
+  expect title(app) == "1 of 2 measured lines missed · 1 run"
+  expect status_after(app) == "No run of this source in 1 file."
+}
+
+test "--script adds up the records of two packages, if they're written alike" {
+  save_packages("a", "b")
+  app = opened_by("a/src/index.js a/cov/lcov.info b/cov/lcov.info", "src/index.js")
+  expect title(app) == "0 of 2 measured lines missed · 2 runs"
+}
+
+test "a path that leads nowhere from its LCOV file is looked up from the current folder" {
+  save_packages("/here", "/b")
+  Fs.files["/saved/lcov.info"] = Fs.files["/here/cov/lcov.info"]
+  app = opened_by("src/index.js ../saved/lcov.info")
+  expect title(app) == "1 of 2 measured lines missed · 1 run"
+  expect status_after(app) == "Line 1: ran 1×"
+}
+
+const api_on_ci = "/home/runner/work/shop-frontend/shop-frontend/packages/api/src/index.js"
+
+test "a record from another machine is left out if it fits another package better" {
+  // The current folder is the top one, or else the source's package.
+  (api, web) = each(("packages/api/", "packages/web/"), ("/api/", ""))
+  save_sources(["{api}src/index.js", "{web}src/index.js"])
+  save("ci.info", record(api_on_ci, "DA:1,1 | DA:2,1"))
+  expect refusal_of("{web}src/index.js ci.info")
+    == "no coverage file has a run of /here/{web}src/index.js"
+}
+
+test "a record from another machine is used if no other file fits it better" {
+  save("ci.info", record(api_on_ci, "DA:1,1 | DA:2,1"))
+  save_sources(["packages/web/src/index.js"])
+  package = each("api", "web")
+  save_sources(["packages/{package}/src/index.js"])
+  app = opened_by("packages/{package}/src/index.js ci.info")
+  expect title(app) == "0 of 2 measured lines missed · 1 run"
+  expect status_after(app).starts_with("Using the runs of")
+}
