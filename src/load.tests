@@ -368,3 +368,49 @@ test "a record from another machine is used if no other file fits it better" {
   expect title(app) == "0 of 2 measured lines missed · 1 run"
   expect status_after(app).starts_with("Using the runs of")
 }
+
+// Packages that are side by side, inside each other, and outside the current folder.
+table Package | folder: Str {
+  top         | "/here"
+  outer       | "/here/a"
+  inner       | "/here/a/b"
+  namesake    | "/here/lib/a"
+  outside     | "/c"
+}
+
+// How a package's tests name its source, in an LCOV file that's `depth` folders down in it.
+data Writer { package: Package, depth: Few, spelling: Spelling }
+
+type Spelling = from_package | dotted | from_lcov | absolute | on_ci
+type Writers = List<Writer> where 1 <= it.size <= 6
+
+fn Writer.path(self) -> Text {
+  match @spelling {
+    :from_package => "src/index.js"
+    :dotted => "./src/index.js"
+    :from_lcov => "{"../".repeat(@depth)}src/index.js"
+    :absolute => "{@package.folder}/src/index.js"
+    :on_ci => "/ci/job{@package.folder}/src/index.js"
+  }
+}
+
+// This goes by who wrote each record, and looks up no path. Each has its own bit of the count.
+test "a source has the counts of its own package's tests, and never another's" (writers: Writers) {
+  save_sources(Package.all.map(package => "{package.folder}/src/index.js"))
+  ours = each(Package.all)
+  var command = "{ours.folder}/src/index.js", local = 0, remote = 0
+  for index, writer in writers {
+    file = "{writer.package.folder}/{"cov/".repeat(writer.depth)}{index}.info"
+    save(file, record(writer.path(), "DA:1,{1 << index}"))
+    command.add(" {file}")
+    if writer.package != ours { continue }
+    if writer.spelling is :on_ci { remote += 1 << index } else { local += 1 << index }
+  }
+
+  if local + remote == 0 {
+    expect refusal_of(command).starts_with("no coverage file has a run of")
+  } else {
+    count = if local > 0 { local } else { remote }
+    expect status_after(opened_by(command), "g") == "Line 1: ran {count}×"
+  }
+}
