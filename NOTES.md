@@ -26,6 +26,8 @@
 12. A branch is missed just when no run took it, however the runs are ordered or split among files.
 13. `--lines` never changes a line's count, mark or tint.
 14. With `--lines`, `n` and `N` never stop on a row that has no missed line among those chosen.
+15. Without `--script`, a record that README.md's two rules give to another file never changes the
+    source's counts.
 
 ## Other rules
 - Of two ranges that overlap partly, the one that starts later counts. Of two that are the same, the
@@ -42,8 +44,10 @@
 - It's an error if no file has a run, or if two paths of scripts or records match the source's
   equally well.
 - An LCOV record is picked by its path alone, so one in which nothing counts can still keep a worse
-  match out. A path that can't be looked up, as in a folder that's closed to the user, is taken as
-  it's written. One that leads to a folder is left out.
+  match out. A path that can't be looked up, as in a folder that's closed to the user, leads nowhere
+  from there. One that leads to a folder is left out, but a folder is never a better fit.
+- An LCOV file's own folder is the one that it's really in, once links are followed. A source that's
+  opened by a link has both the link's file name and its own. `.` and `..` aren't names in an ending.
 - An LCOV record is cut short if the file ends, or another `SF:` comes, before its `end_of_record`.
   Lines outside any record are ignored, and so is all that follows a `DA:` line's second field.
 - A branch for an exception doesn't count, but its line has to be readable and to fit the source.

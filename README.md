@@ -73,8 +73,15 @@ several machines, `--script src/cart.js` takes every script whose path ends that
 `SF:`. A record goes from `SF:PATH` to `end_of_record`, and only its `DA:` and `BRDA:` lines count.
 Each picked record is one run, unless nothing in it counts.
 - Records are picked as V8's scripts are, in one choice among both. But first a record's path is
-  looked up from the current folder. If it leads to the source, it's the source's own path, and if
-  it leads to another file, the record is left out. `--script` goes only by the path as written.
+  looked up. If it leads to the source, it's the source's own path, and if it leads to another file,
+  the record is left out. `--script` goes only by the path as written. Without it, two rules apply
+  to a record that has the source's file name. Any other is looked up just from the current folder.
+  1. A relative path is looked up from the LCOV file's own folder, then from each folder above that,
+     and last from the current folder. The first place that has it decides.
+  2. A path that leads nowhere is left out if it fits another file better. That's when one of its
+     endings, with more names than it shares with the source's real path, leads to another file from
+     a folder that's above the source, at any height. So `/ci/packages/api/src/index.js` isn't taken
+     for packages/web/src/index.js, as long as packages/api/src/index.js is there.
 - `DA:LINE,COUNT` gives a count to a whole line, numbered from 1, and two for one line add up. A line
   that the record doesn't name isn't measured by that run.
 - `BRDA:LINE,BLOCK,BRANCH,TAKEN` names a branch by its first three fields. A TAKEN of `-` is 0, and a
@@ -93,8 +100,15 @@ LCOV has these limits:
   does a run from a tool or a build that names the same branch differently.
 - The viewer can't show where in its line a missed branch is.
 - A file that's cut short between two records looks whole.
-- Only `/` separates the names in a path. A relative path from another folder may lead to another
-  file from this one, and then needs `--script`.
+- Only `/` separates the names in a path.
+- The first rule goes by where the LCOV file is now. If it was moved out of its package, or comes
+  through a pipe, its paths may lead to another package's files. Your source's record is then left
+  out, and needs `--script`, or another's record counts as your source's.
+- The second rule needs the other file to be there, under the names that the path ends in. If it was
+  deleted or renamed, or the path has too few names to tell the two apart, the record still counts,
+  and the only sign is "Using the runs of". An unrelated file that fits better can also keep your
+  source's own record out, which then needs `--script`.
+- Neither rule applies to V8's scripts.
 
 ## How blocks are found
 The viewer knows no language, and doesn't go by a file's extension. A line opens a block if the

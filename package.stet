@@ -2,6 +2,7 @@ stet 55 sha384:26ddffcae810c9e652173bd82c143449b901fbec22662ef3d37be99e9c436ea6b
 
 // All that this program may access. If its code needs more, stet check says what to add.
 limits src/main.stet
-  // An LCOV record's path is looked up wherever it leads. Only the arguments' files are opened.
+  // An LCOV record's path is looked up wherever it leads, and the folders that it's looked up from
+  // may be listed. Only the arguments' files are opened.
   may read anything
-  only src/load may use system.any_path
+  only src/lookup may use system.any_path

@@ -7,6 +7,7 @@ import ./branches { Branches, Outcome }
 import ./counts { Counts }
 import ./lcov
 import ./listing { Line, Listing }
+import ./lookup { Places, Source }
 import ./offsets { Offsets }
 import ./range_list
 import ./span { Span }
@@ -19,8 +20,12 @@ BadInput is Shown {
 }
 
 // A script or a record that may be the source's, and the position of the coverage file that it's
-// from. It's picked by `path`.
-data Candidate { file: Size, path: Text, coverage: Coverage }
+// from. It's picked by `path`, which ends in `shared_names` of the source's names.
+data Candidate { file: Size, path: Text, shared_names: Size, coverage: Coverage }
+
+fn Candidate.new(file: Size, take path: Text, take coverage: Coverage, source: Str) -> Candidate {
+  Candidate { file, shared_names: v8.shared_names(path, source), path, coverage }
+}
 
 type Coverage = script(v8.Script) | record(lcov.Record)
 
@@ -28,6 +33,7 @@ type Coverage = script(v8.Script) | record(lcov.Record)
 pub fn open(source: cli.File, coverage: [cli.File], ending: Text?, chosen_lines: Span?) -> App {
   text = io.read_text(source.path())
   path = ending else io.real_path(source.path())
+  own = if ending is none { Source.new(source, path) } else { none }
   characters = Offsets.new(text, :character)
   var runs = List<Counts>(), candidates = List<Candidate>(), used_files = Set<Size>()
   for index, file in coverage {
@@ -35,15 +41,16 @@ pub fn open(source: cli.File, coverage: [cli.File], ending: Text?, chosen_lines:
     unmarked = bytes.strip_prefix("\u{feff}") else bytes[..]
     if lcov.is_lcov(unmarked) {
       records = lcov.records(unmarked) catch e { fail BadInput { message: "{file}: {e}" } }
+      var places = Places.new(file)
       for record in take records {
-        found = if ending is none {
-          look_up(record.path, source, path) else continue
+        found = if own is some(ours) {
+          ours.look_up(record.path, edit places) else continue
         } else {
           record.path
         }
 
         if v8.has_same_name(found, path) {
-          candidates.push(Candidate { file: index, path: found, coverage: :record(record) })
+          candidates.push(Candidate.new(index, found, :record(record), path))
         }
       }
 
@@ -54,7 +61,7 @@ pub fn open(source: cli.File, coverage: [cli.File], ending: Text?, chosen_lines:
     {
       if content.trim_start().starts_with("\{") {
         for script in take v8.read(content, path) {
-          candidates.push(Candidate { file: index, path: script.path(), coverage: :script(script) })
+          candidates.push(Candidate.new(index, script.path(), :script(script), path))
         }
       } else if range_list.read(content, characters) is some(run) {
         runs.push(run)
@@ -65,11 +72,15 @@ pub fn open(source: cli.File, coverage: [cli.File], ending: Text?, chosen_lines:
     }
   }
 
-  chosen = choose(candidates.map(each => each.path), path, is_ending: ending is not none)
+  if own is some(ours) {
+    candidates = closest(candidates, ours)
+  } else {
+    candidates.retain(each => v8.ends_in(each.path, path))
+  }
+
   units = Offsets.new(text, :utf16)
   var lines = List<Line>(), outcomes = List<Outcome>(), guessed_paths = Set<Text>()
   for candidate in candidates {
-    if not chosen.has(candidate.path) { continue }
     file = coverage[candidate.file]
     match candidate.coverage {
       :script(script) => runs.push(script.counts(units) catch e {
@@ -102,29 +113,31 @@ pub fn open(source: cli.File, coverage: [cli.File], ending: Text?, chosen_lines:
   App.new(source.text(), runs.size, measured, notice, chosen_lines)
 }
 
-// Returns the path that a record is picked by, or none if it's known to be another file's. A path
-// from another machine may lead nowhere, or into a folder that's closed to the user.
-fn look_up(written: Str, source: cli.File, own_path: Str) -> Text? {
-  // A coverage file chooses this path, so what's there is never opened.
-  claim never uses files except [io.stat]
+// Returns the candidates whose paths end most like the source's, since the tests may have run
+// elsewhere. Runs with different paths are only added up if the user asks, since they may be of
+// different files.
+fn closest(take candidates: List<Candidate>, source: Source) -> List<Candidate> {
+  // A better fit takes many lookups to find, so it's only sought for a path that would be picked.
+  candidates.sort_by_int(each => -each.shared_names)
+  var picked = List<Candidate>(), fits_another = Map<Text, Bool>()
+  for candidate in take candidates {
+    if picked.first() is some(first) and candidate.shared_names < first.shared_names { break }
+    path = candidate.path
+    if candidate.coverage is :record(_)
+        and fits_another.get_or_insert_by(path, () => source.fits_another(path)) {
+      continue
+    }
 
-  found = (io.stat(system.any_path(written)) catch _ { none }) else return Text(written)
-  if io.stat(source.path()) is some(own) and own.is_same_file(found) { own_path } else { none }
-}
+    if picked.first() is some(first) and first.path != path {
+      fail BadInput {
+        message: "both {first.path} and {path} could be the source, so choose with --script",
+      }
+    }
 
-// Runs with different paths are only added up if the user asks, since they may be of different
-// files.
-fn choose(paths: [Text], wanted: Str, is_ending: Bool) -> List<Text> {
-  if is_ending {
-    return Set.of(paths.filter(path => v8.ends_in(path, wanted))).keys()
+    picked.push(candidate)
   }
 
-  closest = v8.closest_paths(paths, wanted)
-  if closest is [one, other, ..] {
-    fail BadInput { message: "both {one} and {other} could be the source, so choose with --script" }
-  }
-
-  closest
+  picked
 }
 
 // Tells the user about coverage that was left out, or matched by a guess.

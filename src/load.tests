@@ -369,6 +369,62 @@ test "a record from another machine is used if no other file fits it better" {
   expect status_after(app).starts_with("Using the runs of")
 }
 
+test "the first place that has a path decides, from the LCOV file's folder up to the current one" {
+  places: List<Text> = ["/x/y/z/", "/x/y/", "/x/", "/", "/here/"]
+  first = each(0..places.size)
+  ours = each(first..places.size)
+  save_sources(places[first..].map(place => "{place}lib/a.js"))
+  save("/x/y/z/lib/b.js", "")
+
+  // After many lookups, the folders are listed.
+  save_sources(["/x/other/a.js"])
+  others = "{record("other/a.js", "DA:1,1")} | ".repeat(each(0, 1000))
+  save("/x/y/z/lcov.info", others + record(each("lib/a.js", "./lib/a.js"), "DA:1,9"))
+  command = "{places[ours]}lib/a.js /x/y/z/lcov.info"
+  if ours == first {
+    expect status_after(opened_by(command)) == "Line 1: ran 9×"
+  } else {
+    expect refusal_of(command).starts_with("no coverage file has a run of")
+  }
+}
+
+test "listing the folders loses no path that a lookup would find" {
+  Fs.ignores_case = true
+  save_sources(["/x/lib/a.js"])
+  if each(false, true) { file_details.chmod("/x", 0o100) }
+  others = "{record("gone/a.js", "DA:1,1")} | ".repeat(1000)
+  save("/x/y/lcov.info", others + record(each("LIB/a.js", "../lib/a.js"), "DA:1,9"))
+  expect status_after(opened_by("/x/lib/a.js /x/y/lcov.info")) == "Line 1: ran 9×"
+}
+
+test "an LCOV file's folder is the one that it's really in" {
+  save_packages("/here", "/b")
+  file_details.make_symlink("/b/cov/lcov.info", "b.info")
+  expect title(opened_by("src/index.js cov/lcov.info b.info")).ends_with("· 1 run")
+}
+
+test "a source that's opened by a link has the link's name too" {
+  save_packages("/here", "/b")
+  io.rename("src/index.js", "src/real.js")
+  file_details.make_symlink("real.js", "src/index.js")
+  app = opened_by("src/index.js cov/lcov.info ../b/cov/lcov.info")
+  expect title(app) == "1 of 2 measured lines missed · 1 run"
+}
+
+test "a record that fits another file better keeps no worse match out, and no script" {
+  save_sources(["api/src/a.c"])
+  theirs = record(each("/ci/api/src/a.c", "/ci/api/./src/a.c", "ci/api/x/../src/a.c"), "DA:1,9")
+  expect status_after(opened([theirs, record("/ci/a.c", "DA:1,5")]), "g") == "Line 1: ran 5×"
+  expect status_after(opened([theirs, report("/ci/api/src/a.c")]), "g") == "Line 1: ran 1×"
+}
+
+test "a fit that's only as good, or that leads to a folder or to the source, isn't a better one" {
+  save_sources(["/src/a.c", "/folder/src/a.c/b.c"])
+  file_details.make_symlink("/here", "/link")
+  path = each("/ci/src/a.c", "/ci/../ci/./src/a.c", "/ci/folder/src/a.c", "/ci/link/src/a.c")
+  expect status_after(opened([record(path, "DA:1,9")]), "g") == "Line 1: ran 9×"
+}
+
 // Packages that are side by side, inside each other, and outside the current folder.
 table Package | folder: Str {
   top         | "/here"

@@ -28,21 +28,17 @@ pub fn Script.path(self) -> Text {
   encoded.percent_decode() else encoded
 }
 
-pub fn has_same_name(a: Str, b: Str) -> Bool { shared_names(a, b) > 0 }
+pub fn has_same_name(a: Str, b: Str) -> Bool { file_name(a) == file_name(b) }
+
+fn file_name(path: Str) -> Str { path.cut_last('/').1 else path }
 
 // Counts the names that two paths share at their ends.
-fn shared_names(a: Str, b: Str) -> Size {
+pub fn shared_names(a: Str, b: Str) -> Size {
   ours = a.split('/').list().reversed()
   theirs = b.split('/').list().reversed()
   var shared: Size = 0
   while shared < min(ours.size, theirs.size) and ours[shared] == theirs[shared] { shared += 1 }
   shared
-}
-
-// Returns the paths whose ends are most like the source's, since the tests may have run elsewhere.
-pub fn closest_paths(paths: [Text], source: Str) -> List<Text> {
-  best = paths.map(path => shared_names(path, source)).max() else return []
-  Set.of(paths.filter(path => shared_names(path, source) == best)).keys()
 }
 
 // Returns whether the path's last names are those of `ending`.

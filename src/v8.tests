@@ -50,10 +50,10 @@ test "a URL's query and escapes aren't part of its path" {
   expect Script { url: "/100%25/a.js", functions: [] }.path() == "/100%25/a.js"
 }
 
-test "the closest paths are those that share the most names with the end of the source's" {
-  paths: List<Text> = ["/ci/lib/a.js", "/ci/src/a.js", "/ci/src/a.js"]
-  expect closest_paths(paths, "/app/src/a.js") == ["/ci/src/a.js"]
-  expect closest_paths(paths, "/app/a.js") == ["/ci/lib/a.js", "/ci/src/a.js"]
+test "two paths share the names that they both end in" {
+  paths: List<Text> = ["/ci/lib/a.js", "/ci/src/a.js", "/app/src/a.js", "/app/src/b.js"]
+  expect paths.map(path => shared_names(path, "/app/src/a.js")) == [1, 2, 4, 0]
+  expect paths.map(path => shared_names(path, "/app/a.js")) == [1, 1, 1, 0]
 }
 
 test "an ending is made of whole names" {

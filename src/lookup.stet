@@ -1,0 +1,116 @@
+// Finds which file an LCOV record's path stands for. A coverage file chooses these paths, so what
+// they lead to is never opened.
+import cli
+import io
+import system
+import unicode
+import ./v8 { has_same_name }
+
+// `given` is the path on the command line, whose file name is another if it's a link.
+pub type Source { given: Text, pub readonly real_path: Text, stat: io.Stat? }
+
+pub fn Source.new(file: cli.File, real_path: Str) -> Source {
+  Source { given: file.text(), real_path, stat: io.stat(file.path()) }
+}
+
+fn Source.is_at(self, found: io.Stat) -> Bool { @stat is some(own) and own.is_same_file(found) }
+
+// Returns the path that a record is picked by, or none if it's known to be another file's. A path
+// that leads nowhere is taken as it's written.
+pub fn Source.look_up(self, written: Str, edit places: Places) -> Text? {
+  claim never uses files except [io.stat, io.list_names]
+
+  has_our_name = has_same_name(written, @real_path) or has_same_name(written, @given)
+  found = if has_our_name and not written.starts_with("/") {
+    places.find(written)
+  } else {
+    stat(written)
+  }
+
+  if @is_at(found else return Text(written)) { @real_path } else { none }
+}
+
+// Whether an ending of the path, with more names than it shares with the source's, leads to another
+// file from a folder above the source.
+pub fn Source.fits_another(self, path: Str) -> Bool {
+  claim never uses files except [io.stat]
+
+  names = names_in(path)
+  for start in reverse 0..names.size - v8.shared_names(names.join("/"), @real_path) {
+    ending = names[start..].join("/")
+    for folder in folders_above(@real_path) {
+      found = stat(folder + ending) else continue
+      if found.kind is not :folder and not @is_at(found) { return true }
+    }
+  }
+
+  false
+}
+
+// `.` and `..` aren't names, so they make no ending longer.
+fn names_in(path: Str) -> List<Str> {
+  var names = List<Str>()
+  for name in path.split('/') {
+    match name {
+      "" | "." => {}
+      ".." => _ = names.pop()
+      else => names.push(name)
+    }
+  }
+
+  names
+}
+
+// The folders that one LCOV file's relative paths are looked up from, in order.
+pub type Places { folders: List<Folder>, lookups: Size = 0 }
+
+// `names` has the keys of what's in the folder, if it has been listed.
+data Folder { path: Text, names: Set<Text>? = none }
+
+// A file may have millions of paths. After this many, it pays to list each folder, and from then on
+// to try only those that have a path's first name.
+const lookups_before_listing = 1000
+
+// The current folder comes last. It's the only one for a pipe that's in no folder.
+pub fn Places.new(lcov: cli.File) -> Places {
+  var paths = folders_above(io.real_path(lcov.path()) catch _ { "" })
+  paths.push_unique("{io.real_path(".") catch _ { "." }}/")
+  Places { folders: paths.map(path => Folder { path }) }
+}
+
+fn Places.find(edit self, path: Str) -> io.Stat? {
+  @lookups += 1
+  if @lookups == lookups_before_listing {
+    for edit folder in @folders { folder.names = keys_in(folder.path) }
+  }
+
+  first = unicode.name_key(path.cut('/').0)
+  for folder in @folders {
+    if folder.names is some(names) and not names.has(first) { continue }
+    if stat(folder.path + path) is some(found) { return found }
+  }
+
+  none
+}
+
+// Some disks ignore case, so these keys do too. A folder may allow lookups but no listing.
+fn keys_in(folder: Str) -> Set<Text>? {
+  names = io.list_names(system.any_path(folder)) catch _ { return none }
+  Set.of(names.map(name => unicode.name_key(name)) + [".", ".."])
+}
+
+// Returns the folders that a real path is in, from the nearest up. Each ends in a slash.
+fn folders_above(path: Str) -> List<Text> {
+  var folders = List<Text>(), rest = path
+  while rest.cut_last('/') is (folder, some(_)) {
+    folders.push("{folder}/")
+    rest = folder
+  }
+
+  folders
+}
+
+// A path from another machine may lead nowhere, or into a folder that's closed to the user.
+fn stat(path: Str) -> io.Stat? {
+  io.stat(system.any_path(path)) catch _ { none }
+}
