@@ -470,3 +470,27 @@ test "a source has the counts of its own package's tests, and never another's" (
     expect status_after(opened_by(command), "g") == "Line 1: ran {count}×"
   }
 }
+
+test "two files that are joined with no line break are refused, whichever source is opened" {
+  save_sources(["one.c", "two.c"])
+  one = record("one.c", "DA:1,1 | DA:2,0")
+  save("one.info", one)
+  save("all.info", "{one}{record("two.c", "DA:2,7")} | ")
+  expect title(opened_by("one.c one.info")).starts_with("1 of 2 ")
+  expect refusal_of("{each("one.c", "two.c")} all.info").starts_with("all.info: line 4: ")
+}
+
+fn save_joined_by(joint: Str) {
+  save_sources(["one.c", "two.c"])
+  save("all.info", "{record("one.c", "DA:1,1")} | {joint}{record("one.c", "DA:1,1 | DA:2,0")} | ")
+}
+
+test "a record after a byte-order mark counts" {
+  save_joined_by("\u{feff}")
+  expect title(opened_by("one.c all.info")) == "1 of 2 measured lines missed · 2 runs"
+}
+
+test "a record that's joined to a comment is refused, whichever source is opened" {
+  save_joined_by("# done")
+  expect refusal_of("{each("one.c", "two.c")} all.info").starts_with("all.info: line 5: ")
+}
