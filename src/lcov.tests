@@ -73,3 +73,61 @@ test "the sum of a line's branches has the same limit, but only if it's the line
 test "any text in a record is read or refused, and never panics" (text: Text) {
   _ = counts_of(each("", "DA:", "DA:1,", "BRDA:", "BRDA:1,0,") + text) catch BadLine(_) { none }
 }
+
+// A whole LCOV file, with the ways that one may begin and end.
+data Whole { head: Head, first: Body, rest: Bodies, tail: Tail }
+
+type Bodies = List<Body> where it.size <= 2
+type Wholes = List<Whole> where 1 <= it.size <= 3
+
+table Head | text: Str {
+  bare     | ""
+  mark     | "\u{feff}"
+  name     | "TN:t\n"
+  comment  | "\u{feff}# why\n"
+  blank    | "\r\n"
+}
+
+table Body | text: Str {
+  line     | "DA:1,0\n"
+  branch   | "FN:1,end_of_record\nBRDA:1,0,0,0\n"
+  empty    | ""
+}
+
+table Tail | text: Str {
+  lf       | "\n"
+  crlf     | "\r\n"
+  bare     | ""
+  cr       | "\r"
+  space    | "\n "
+  mark     | "\n\u{feff}"
+  comment  | "\n# done"
+  name     | "\nTN:"
+}
+
+// Even a record in which nothing counts mustn't be lost, since it can keep a worse match out.
+test "whole files that are joined have the records that they have apart, or are refused" (
+  wholes: Wholes,
+) {
+  var joined = "", expected = List<(Text, List<u8>)>()
+  for whole in wholes {
+    var texts = List<Text>()
+    for body in [whole.first] + whole.rest {
+      path = "{expected.size}.c"
+      texts.push("SF:{path}\n{body.text}end_of_record")
+      expected.push((path, file(body.text)))
+    }
+
+    joined.add("{whole.head.text}{texts.join("\n")}{whole.tail.text}")
+  }
+
+  // This is how load hands a file over.
+  content = joined.trim_prefix("\u{feff}")
+  expect is_lcov(content)
+  found = records(content) catch BadLine(_) {
+    expect wholes[..wholes.size - 1].any(whole => whole.tail is not :lf | :crlf)
+    return
+  }
+
+  expect found.map(record => (record.path, record.body)) == expected
+}
