@@ -28,6 +28,8 @@
 14. With `--lines`, `n` and `N` never stop on a row that has no missed line among those chosen.
 15. Without `--script`, a record that README.md's two rules give to another file never changes the
     source's counts.
+16. Whole LCOV files that are joined give the counts that they'd give apart in that folder, or are
+    refused.
 
 ## Other rules
 - Of two ranges that overlap partly, the one that starts later counts. Of two that are the same, the
@@ -49,7 +51,10 @@
 - An LCOV file's own folder is the one that it's really in, once links are followed. A source that's
   opened by a link has both the link's file name and its own. `.` and `..` aren't names in an ending.
 - An LCOV record is cut short if the file ends, or another `SF:` comes, before its `end_of_record`.
-  Lines outside any record are ignored, and so is all that follows a `DA:` line's second field.
+  All that follows a `DA:` line's second field is ignored, and even a space after `end_of_record` is
+  more text.
+- Outside any record, lines other than `DA:` and `BRDA:` are ignored. But for rule 16, an
+  `end_of_record` there refuses the file if it follows a line with `SF:` in its middle.
 - A branch for an exception doesn't count, but its line has to be readable and to fit the source.
   BLOCK and BRANCH are compared as text.
 - A bad file ends the program with 1, a bad command line with 2, and Ctrl-C with 130.

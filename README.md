@@ -91,6 +91,10 @@ Each picked record is one run, unless nothing in it counts.
   blank. It stays green, and the status bar says why: `Line 2: ran 3×, branches missed: 1 of 2`.
 - A picked record is refused if one of those lines can't be read, has a LINE that the source lacks,
   or takes a line's count above 2^64 - 1. Any record without its `end_of_record` is refused.
+- Whole files may be joined, as with `cat`, and then count as they would apart in that folder. A
+  byte-order mark at the start of any line is ignored. But a file that lacked its last line break
+  can hide the next one's record. So whichever source you open, a file is refused if it has text
+  after an `end_of_record`, or a `DA:` or `BRDA:` line outside any record.
 
 LCOV has these limits:
 - An edit to the source goes unnoticed if the lines still fit. Checksums aren't compared.

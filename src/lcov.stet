@@ -7,7 +7,14 @@ import ./range_list { BadLine }
 
 pub fn is_lcov(content: [u8]) -> Bool {
   first = content.split('\n').first_where(line => not is_blank_or_comment(line)) else return false
-  first.starts_with("TN:") or first.starts_with("SF:")
+  text_of(first).starts_with("TN:") or text_of(first).starts_with("SF:")
+}
+
+// Each of several files that were joined may have begun with a byte-order mark.
+fn text_of(line: [u8]) -> [u8] {
+  var text = line.strip_suffix("\r") else line
+  while text.strip_prefix("\u{feff}") is some(rest) { text = rest }
+  text
 }
 
 fn is_blank_or_comment(line: [u8]) -> Bool {
@@ -17,20 +24,35 @@ fn is_blank_or_comment(line: [u8]) -> Bool {
 // `number` is that of the `SF:` line in the coverage file, and `body` has the lines after it.
 pub data Record { path: Text, number: Size, body: List<u8> }
 
-// Finds the records, and leaves their lines unread.
+// Finds the records, and leaves their lines unread. If files were joined with no line break, one's
+// first line is at the end of another's last, and a record that's hidden there mustn't be lost.
 pub fn records(content: [u8]) -> List<Record> {
   var found = List<Record>(), open: Record? = none, number: Size = 0
+  var has_hidden_start = false
   for raw in content.split('\n') {
     number += 1
-    line = raw.strip_suffix("\r") else raw
+    line = text_of(raw)
     if line.strip_prefix("SF:") is some(path) {
       if open is not none { break }
       open = Record { path: path.utf8_lossy(), number, body: [] }
-    } else if line == "end_of_record".bytes {
+      has_hidden_start = false
+    } else if line.strip_prefix("end_of_record") is some(rest) {
+      if not rest.is_empty() {
+        fail BadLine { number, reason: "there's text after end_of_record" }
+      }
+
+      if has_hidden_start {
+        fail BadLine { number, reason: "this record's SF: doesn't begin a line" }
+      }
+
       if open.take() is some(record) { found.push(record) }
     } else if edit open is some(record) {
       record.body.extend(line)
       record.body.push('\n')
+    } else if line.starts_with("DA:") or line.starts_with("BRDA:") {
+      fail BadLine { number, reason: "this count is outside any record" }
+    } else if line.contains("SF:") {
+      has_hidden_start = true
     }
   }
 

@@ -19,12 +19,31 @@ test "a file is LCOV if its first line that says anything begins with TN: or SF:
   expect not is_lcov(file(each("", "# SF:a.c", "0 1 1 | SF:a.c", " SF:a.c", "DA:1,1 | TN:")))
 }
 
-test "a record goes from its path to end_of_record, and lines outside it are ignored" {
-  text = "TN: | SF:a b.c | DA:1,1 | end_of_record | DA:2,2 | end_of_record | SF:c | end_of_record"
+test "a record goes from its path to end_of_record, and other lines outside it are ignored" {
+  text = "TN: | SF:a b.c | DA:1,1 | end_of_record | LF:2 | end_of_record | SF:c | end_of_record"
   expect records(file(text.replace(" | ", each("\n", "\r\n")))) == [
     Record { path: "a b.c", number: 2, body: file("DA:1,1\n") },
     Record { path: "c", number: 7, body: [] },
   ]
+}
+
+test "a count outside any record is refused, and so is text after a record's end" {
+  line = each("DA:2,2", "BRDA:2,e0,0,0", "\u{feff}DA:", "end_of_record ", "end_of_recordTN:")
+  expect records(file("SF:a | end_of_record | {line} | SF:b | end_of_record")) fails BadLine {
+    number: 3,
+    ..,
+  }
+}
+
+test "a record with no counts is refused if its start is hidden, and a mere mention isn't" {
+  expect records(file("TN:tSF:a | LF:0 | end_of_record")) fails BadLine { number: 3, .. }
+  expect records(file("# SF:a | SF:b | end_of_record | end_of_record | # SF:c")).size == 1
+}
+
+test "a byte-order mark is ignored at the start of any line" {
+  text = " | # why | SF:a.c | DA:1,1 | BRDA:1,0,0,0 | end_of_record"
+  marked_text = text.replace(" | ", "\n" + "\u{feff}".repeat(each(1, 2)))
+  expect is_lcov(marked_text) and records(marked_text) == records(file(text))
 }
 
 test "a record without its end is refused, wherever it is" {
@@ -121,10 +140,8 @@ test "whole files that are joined have the records that they have apart, or are 
     joined.add("{whole.head.text}{texts.join("\n")}{whole.tail.text}")
   }
 
-  // This is how load hands a file over.
-  content = joined.trim_prefix("\u{feff}")
-  expect is_lcov(content)
-  found = records(content) catch BadLine(_) {
+  expect is_lcov(joined)
+  found = records(joined) catch BadLine(_) {
     expect wholes[..wholes.size - 1].any(whole => whole.tail is not :lf | :crlf)
     return
   }

@@ -38,9 +38,8 @@ pub fn open(source: cli.File, coverage: [cli.File], ending: Text?, chosen_lines:
   var runs = List<Counts>(), candidates = List<Candidate>(), used_files = Set<Size>()
   for index, file in coverage {
     bytes = io.read(file.path())
-    unmarked = bytes.strip_prefix("\u{feff}") else bytes[..]
-    if lcov.is_lcov(unmarked) {
-      records = lcov.records(unmarked) catch e { fail BadInput { message: "{file}: {e}" } }
+    if lcov.is_lcov(bytes) {
+      records = lcov.records(bytes) catch e { fail BadInput { message: "{file}: {e}" } }
       var places = Places.new(file)
       for record in take records {
         found = if own is some(ours) {
@@ -57,6 +56,7 @@ pub fn open(source: cli.File, coverage: [cli.File], ending: Text?, chosen_lines:
       continue
     }
 
+    unmarked = bytes.strip_prefix("\u{feff}") else bytes[..]
     content = unmarked.utf8() else fail io.error(file.path(), :not_utf8)
     {
       if content.trim_start().starts_with("\{") {
