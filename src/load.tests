@@ -42,8 +42,8 @@ fn refusal(texts: [Text], name: Str = "src/a.c") -> Text {
   panic("it opened")
 }
 
-fn frame_after(take app: App, keys: Str) -> Frame {
-  var shown = app, session = ui.Session.new((59, 14))
+fn frame_after(take app: App, keys: Str, columns: Int = 59) -> Frame {
+  var shown = app, session = ui.Session.new((columns, 14))
   _ = session.render((edit provider) => with ui.View = edit provider { view.show(edit shown) })
   session.send_keys(keys, uses_alt: false)
   session.render((edit provider) => with ui.View = edit provider { view.show(edit shown) })
@@ -493,4 +493,37 @@ test "a record after a byte-order mark counts" {
 test "a record that's joined to a comment is refused, whichever source is opened" {
   save_joined_by("# done")
   expect refusal_of("{each("one.c", "two.c")} all.info").starts_with("all.info: line 5: ")
+}
+
+// Returns the title and the status bar.
+fn bars(app: App, columns: Int) -> (Text, Text) {
+  rows = frame_after(app, "", columns).text().split('\n').list().map(row => Text(row.trim_end()))
+  (rows[0], rows[13])
+}
+
+test "a title that's cut off says so, and names no line that wasn't chosen" {
+  name = "a_very_long_file_name_for_the_title.c"
+  save(name, "a(); | ".repeat(20_000))
+  body = List.filled_by(20_000, at => "DA:{at + 1},{at % 2}").join("\n")
+  save("all.info", "{record(name, body)} | ".repeat(12))
+  Env.arguments = [name, "all.info"]
+  files = cli.read<Arguments>("missed").files
+  app = open(files[0], files[1..], none, Span.read("10000-19999"))
+  summary = "5,000 of 10,000 measured lines missed · 12 runs · lines 10000–"
+  expect bars(app, 80).0 == " …the_title.c  {summary}…"
+  expect bars(app, 120).0 == " {name}  {summary}19999"
+}
+
+test "a path that doesn't fit in the notice keeps its end" {
+  save_sources(["packages/api/src/index.js"])
+  save("ci.info", record(api_on_ci, "DA:1,1 | DA:2,1"))
+  expect bars(opened_by("packages/api/src/index.js ci.info"), 80).1
+    == " Using the runs of …/work/shop-frontend/shop-frontend/packages/api/src/index.js."
+}
+
+test "a status that's cut off says so, and shows no part of a count" {
+  save("src/a.c", "abcdefghij")
+  ranges = List.filled_by(9, at => "{at} {at + 1} {1_000_001 + at}") + ["9 10 0"]
+  expect bars(opened([ranges.join(" | ")]), 80).1
+    == " Line 1: ran 1000001×, ran 1000002×, ran 1000003×, ran 1000004×, ran 1000005×, …"
 }
