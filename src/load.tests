@@ -496,8 +496,8 @@ test "a record that's joined to a comment is refused, whichever source is opened
 }
 
 // Returns the title and the status bar.
-fn bars(app: App, columns: Int) -> (Text, Text) {
-  rows = frame_after(app, "", columns).text().split('\n').list().map(row => Text(row.trim_end()))
+fn bars(app: App, columns: Int, keys: Str = "") -> (Text, Text) {
+  rows = frame_after(app, keys, columns).text().split('\n').list().map(row => Text(row.trim_end()))
   (rows[0], rows[13])
 }
 
@@ -526,4 +526,61 @@ test "a status that's cut off says so, and shows no part of a count" {
   ranges = List.filled_by(9, at => "{at} {at + 1} {1_000_001 + at}") + ["9 10 0"]
   expect bars(opened([ranges.join(" | ")]), 80).1
     == " Line 1: ran 1000001×, ran 1000002×, ran 1000003×, ran 1000004×, ran 1000005×, …"
+}
+
+// Parts of a name, which take more or fewer columns than they have bytes or characters.
+table Piece | text: Str {
+  word      | "abc"
+  number    | "2027"
+  thousands | "1,234"
+  wide      | "日本"
+  accented  | "e\u{301}"
+  control   | "\x01"
+}
+
+type Pieces = List<Piece> where it.size <= 8
+
+table StatusKeys | text: Str {
+  first_notice   | ""
+  counts         | "g"
+  fold           | "\rj"
+  later_notice   | "N"
+}
+
+fn numbers_in(text: Str) -> List<Text> {
+  spaced = text.char_list().map(char => if char is '0'..='9' | ',' { "{char}" } else { " " })
+  spaced.join("").words().map(word => Text(word.trim_chars(","))).filter(word => word != "")
+}
+
+// Compares a bar with what it says when there's room, leaving out the status bar's hints.
+fn check_bar(shown: Str, whole: Str) {
+  expect numbers_in(shown).all(number => numbers_in(whole).has(number))
+  (start, rest) = shown.cut_last_text("…")
+  expect if rest is some(end) { whole.ends_with(end) } else { start == whole }
+}
+
+fn without_hints(status: Str) -> Str { status.cut_text("  ").0 }
+
+test "at any width, a bar shows no part of a number, and loses its end only with a sign" (
+  pieces: Pieces,
+  count: u64,
+  keys: StatusKeys,
+) {
+  odd = pieces.map(piece => piece.text).join("")
+  name = "{odd}.c"
+  save(name, "f | {" a | ".repeat(1200)}")
+  body = "DA:1,{count} | BRDA:1,0,0,0 | DA:1100,0"
+  Env.arguments = [name, "ci.info", "none.txt"]
+  save("ci.info", record("/ci/{odd}/{name}", body))
+  save("none.txt", "")
+  files = cli.read<Arguments>("missed").files
+  app = open(files[0], files[1..], none, Span.read("1-1150"))
+
+  (whole_title, whole_status) = bars(app, 300, keys.text)
+  expect not (whole_title + whole_status).contains("…")
+  for columns in 1..=130 {
+    (top, bottom) = bars(app, columns, keys.text)
+    check_bar(top, whole_title)
+    check_bar(without_hints(bottom), without_hints(whole_status))
+  }
 }
