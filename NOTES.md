@@ -30,6 +30,7 @@
     source's counts.
 16. Whole LCOV files that are joined give the counts that they'd give apart in that folder, or are
     refused.
+17. The title and the status bar never show part of a number, and never lose their end without a `…`.
 
 ## Other rules
 - Of two ranges that overlap partly, the one that starts later counts. Of two that are the same, the
@@ -87,6 +88,9 @@
 - A line that's cut off ends in `‹` or `›`, which is red if there's missed code under or beyond it.
 - A terminal of under 60 columns has no overview. A title that doesn't fit shortens the file's name,
   down to 12 columns, and then loses its end, which is where it names the chosen lines.
+- The path in "Using the runs of" gives up all of itself, if need be, before that message loses its
+  end. Digits in a name or a path are a number too, as is `1,234` or `18.20`.
+- The help is drawn over the rest of the screen, and on a low terminal that includes the bars.
 - The numbers in `--lines` are digits alone, and may begin with zeros. However large one is, it's
   just a line that the source lacks. An empty source has one line.
 - With `--lines`, the window opens with the first chosen line at its top, or as near as keeps it full.

@@ -22,7 +22,9 @@ After zooming out twice, part of that looks like this:
 Code that ran is green, missed code is on red, and text that no run measures is plain. `✗` marks a
 missed line, and `~` one that partly ran, or that ran and has a missed branch. The gutter has each
 line's number and highest count, and the status bar has the exact counts along the cursor's line. In
-the overview, `┃` is the window, and the red gauge is the share of lines that were missed.
+the overview, `┃` is the window, and the red gauge is the share of lines that were missed. A title
+or a status that doesn't fit ends in `…`, and never in part of a number. A file's name or path loses
+its start to a `…` first.
 
 | Keys | What they do |
 |-|-|

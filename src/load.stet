@@ -2,7 +2,7 @@
 import cli
 import io
 import system
-import ./app { App }
+import ./app { App, Notice }
 import ./branches { Branches, Outcome }
 import ./counts { Counts }
 import ./lcov
@@ -79,7 +79,7 @@ pub fn open(source: cli.File, coverage: [cli.File], ending: Text?, chosen_lines:
   }
 
   units = Offsets.new(text, :utf16)
-  var lines = List<Line>(), outcomes = List<Outcome>(), guessed_paths = Set<Text>()
+  var lines = List<Line>(), outcomes = List<Outcome>(), guessed_path: Text? = none
   for candidate in candidates {
     file = coverage[candidate.file]
     match candidate.coverage {
@@ -96,7 +96,7 @@ pub fn open(source: cli.File, coverage: [cli.File], ending: Text?, chosen_lines:
     }
 
     used_files.add(candidate.file)
-    if ending is none and candidate.path != path { guessed_paths.add(candidate.path) }
+    if ending is none and candidate.path != path { guessed_path = candidate.path }
   }
 
   if runs.is_empty() {
@@ -109,7 +109,7 @@ pub fn open(source: cli.File, coverage: [cli.File], ending: Text?, chosen_lines:
     fail BadInput { message: "--lines goes past the end of {source}, which has {size}" }
   }
 
-  notice = describe_choice(coverage.size - used_files.size, guessed_paths.keys())
+  notice = Notice { text: describe_unused(coverage.size - used_files.size), guessed_path }
   App.new(source.text(), runs.size, measured, notice, chosen_lines)
 }
 
@@ -140,12 +140,10 @@ fn closest(take candidates: List<Candidate>, source: Source) -> List<Candidate> 
   picked
 }
 
-// Tells the user about coverage that was left out, or matched by a guess.
-fn describe_choice(unused_files: Size, guessed_paths: [Text]) -> Text {
-  var sentences = guessed_paths.map(path => "Using the runs of {path}.")
-  if unused_files > 0 {
-    sentences.insert(0, "No run of this source in {unused_files.with_noun("file", "files")}.")
+fn describe_unused(files: Size) -> Text {
+  if files == 0 {
+    ""
+  } else {
+    "No run of this source in {files.with_noun("file", "files")}."
   }
-
-  sentences.join(" ")
 }

@@ -1,12 +1,12 @@
 // What the screen shows, and what each key does.
-import unicode
 import extra/term_ui as ui
 import extra/tui { Frame, Style }
-import ./app { Action, App, Page, Window }
+import ./app { Action, App, Notice, Page, Window }
 import ./folds
 import ./help
 import ./overview
 import ./paint
+import ./shorten
 import ./theme
 
 // A narrower screen has no overview.
@@ -98,16 +98,23 @@ fn title_bar(edit frame: Frame, app: App) {
   runs = app.run_count.with_noun("run", "runs")
   choice = if app.chosen is some(chosen) { " · {chosen.title()}" } else { "" }
   summary = "{tally.missed.with_commas()} of {measured} measured lines missed · {runs}{choice}"
-  name = unicode.truncate_start(app.name, max(frame.columns - summary.char_count() - 4, 12))
+  name = shorten.keep_end(app.name, max(frame.columns - summary.char_count() - 4, 12))
+  bar(edit frame, "{name}  {summary}", bold_bytes: name.size)
+}
+
+// Fills a row with a bar that has this text after a margin, if there's room for one.
+fn bar(edit frame: Frame, text: Str, bold_bytes: Size = 0) {
+  margin = if frame.columns > 1 { 1 } else { 0 }
+  shown = shorten.keep_start(text, frame.columns - margin)
   frame.put(0, 0, " ".repeat(frame.columns), theme.bar)
-  frame.put(1, 0, name, Style { ..theme.bar, bold: true })
-  frame.append("  {summary}", theme.bar)
+  frame.put(margin, 0, shown, theme.bar)
+  frame.put(margin, 0, shown.first_bytes(bold_bytes), Style { ..theme.bar, bold: true })
 }
 
 fn status_bar(edit frame: Frame, app: App) {
-  frame.put(0, 0, " ".repeat(frame.columns), theme.bar)
-  text = if app.notice.is_empty() { describe_cursor(app) } else { app.notice }
-  frame.put(1, 0, text, theme.bar)
+  notice = describe_notice(app.notice, frame.columns - 1)
+  text = if notice.is_empty() { describe_cursor(app) } else { notice }
+  bar(edit frame, text)
 
   // The longest hint that fits is shown.
   zoom = "{app.zoom.title} (-/+)"
@@ -115,6 +122,13 @@ fn status_bar(edit frame: Frame, app: App) {
     column = frame.columns - hint.char_count()
     if column > tui.display_width(text) + 2 { return frame.put(column, 0, hint, theme.bar) }
   }
+}
+
+// A path gives up its start before the message loses its end, since that tells files apart.
+fn describe_notice(notice: Notice, columns: Int) -> Text {
+  path = notice.guessed_path else return notice.text
+  lead = "{notice.text} Using the runs of ".trim_start()
+  "{lead}{shorten.keep_end(path, max(columns - lead.char_count() - 1, 1))}."
 }
 
 fn describe_cursor(app: App) -> Text {
