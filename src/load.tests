@@ -584,3 +584,24 @@ test "at any width, a bar shows no part of a number, and loses its end only with
     check_bar(without_hints(bottom), without_hints(whole_status))
   }
 }
+
+// A script that has a source of two lines. `second` is the range for its second line.
+fn script(url: Str, second: (Str, Str, Str)) -> Text {
+  ranges = [("0", "10", "1"), second].map(((start, end, count)) => {
+    "\{\"startOffset\":{start},\"endOffset\":{end},\"count\":{count}}"
+  })
+
+  "\{\"url\":\"{url}\",\"functions\":[\{\"functionName\":\"\",\"ranges\":[{ranges.join(",")}]}]}"
+}
+
+fn save_report(scripts: [Text]) { save("v8.json", "\{\"result\":[{scripts.join(",")}]}") }
+
+test "a negative count refuses a report only if its script is picked" {
+  save_sources(["a.js", "b.js"])
+  save_report([
+    script("file:///ci/a.js", ("5", "9", "0")),
+    script("file:///ci/b.js", ("5", "9", "-2094967296")),
+  ])
+  expect title(opened_by("a.js v8.json")) == "1 of 2 measured lines missed · 1 run"
+  expect refusal_of("b.js v8.json").starts_with("v8.json: ")
+}
