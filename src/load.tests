@@ -605,3 +605,16 @@ test "a negative count refuses a report only if its script is picked" {
   expect title(opened_by("a.js v8.json")) == "1 of 2 measured lines missed · 1 run"
   expect refusal_of("b.js v8.json").starts_with("v8.json: ")
 }
+
+test "whatever number a script has, and wherever, it matters only if the script is picked" {
+  save_sources(["src/a.js"])
+  odd = each("-1", "0.5", "1e999", "-1e999", "18446744073709551616", "9".repeat(400))
+  second: (Str, Str, Str) = each((odd, "9", "0"), ("5", odd, "0"), ("5", "9", odd))
+  other = each("/ci/src/b.js", "/ci/lib/a.js")
+  var scripts: List<Text> = [script("/ci/src/a.js", ("5", "9", "0")), script(other, second)]
+  if each(false, true) { scripts.reverse() }
+  save_report(scripts)
+  app = opened_by("src/a.js v8.json", each(none, "src/a.js"))
+  expect title(app) == "1 of 2 measured lines missed · 1 run"
+  expect opened_by("src/a.js v8.json", other) fails BadInput { .. }
+}
