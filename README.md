@@ -70,6 +70,8 @@ range in it is no run. It's left out, and the status bar says so at the start.
 **V8's JSON** is what Node writes into the folder that `NODE_V8_COVERAGE` names. The viewer picks
 the script whose path ends most like the source's. To choose for yourself, or to add up runs from
 several machines, `--script src/cart.js` takes every script whose path ends that way.
+After billions of turns of a loop, V8 may write a negative count. That refuses the file if its script
+is picked, but the numbers in any other script never do.
 
 **LCOV** is any file whose first line, apart from blank lines and `#` comments, begins with `TN:` or
 `SF:`. A record goes from `SF:PATH` to `end_of_record`, and only its `DA:` and `BRDA:` lines count.

@@ -27,7 +27,7 @@ fn Candidate.new(file: Size, take path: Text, take coverage: Coverage, source: S
   Candidate { file, shared_names: v8.shared_names(path, source), path, coverage }
 }
 
-type Coverage = script(v8.Script) | record(lcov.Record)
+type Coverage = script(v8.Listed) | record(lcov.Record)
 
 // `ending` picks scripts and records by the end of their paths, in place of the source's own path.
 pub fn open(source: cli.File, coverage: [cli.File], ending: Text?, chosen_lines: Span?) -> App {
@@ -83,7 +83,7 @@ pub fn open(source: cli.File, coverage: [cli.File], ending: Text?, chosen_lines:
   for candidate in candidates {
     file = coverage[candidate.file]
     match candidate.coverage {
-      :script(script) => runs.push(script.counts(units) catch e {
+      :script(script) => runs.push(script.checked().counts(units) catch e {
         fail BadInput { message: "{file}: {script.url}: {e}" }
       })
       :record(record) => {

@@ -4,25 +4,66 @@ import json { Json }
 import ./counts { Counts, Range }
 import ./offsets { Offsets }
 
-data Report { result: List<Script> }
-pub data Script { url: Text, functions: List<Function> }
-pub data Function { function_name: Text, ranges: List<Block> }
-pub data Block { start_offset: Size, end_offset: Size, count: u64 }
+data Report { result: List<Listed> }
+
+// A script as the report lists it. V8's counts can overflow, so its numbers may be anything.
+pub data Listed { url: Text, functions: List<ListedFunction> }
+pub data ListedFunction { function_name: Text, ranges: List<ListedBlock> }
+pub data ListedBlock { start_offset: Figure, end_offset: Figure, count: Figure }
+
+// Any number, which is only kept if it's whole and in range. That takes less room than its text.
+pub data Figure { value: u64? }
 
 Report is Json
-Script is Json
-Function is Json { casing = :camel }
-Block is Json { casing = :camel }
+Listed is Json
+ListedFunction is Json { casing = :camel }
+ListedBlock is Json { casing = :camel }
+
+pub Figure is StandIn {
+  fn stand_in(self) -> json.Number { panic("a report is never written") }
+
+  fn from_stand_in(take number: json.Number) -> Figure? {
+    Figure { value: number.source.to_u64() else json.try_decode<u64>(number.source) }
+  }
+}
 
 // Returns the scripts that have the same file name as `path`.
-pub fn read(report: Str, path: Str) -> List<Script> {
+pub fn read(report: Str, path: Str) -> List<Listed> {
   var scripts = json.decode<Report>(report).result
   scripts.retain(script => has_same_name(script.path(), path))
   scripts
 }
 
+// A script that was picked, and whose numbers are sound.
+pub data Script { functions: List<Function> }
+pub data Function { function_name: Text, ranges: List<Block> }
+pub data Block { start_offset: Size, end_offset: Size, count: u64 }
+
+pub data BadNumber {}
+
+BadNumber is Shown {
+  fn text(self) -> LogLine { "a count or an offset is negative, too large or not whole" }
+}
+
+pub fn Listed.checked(self) -> Script {
+  functions = @functions.map(function => Function {
+    function_name: function.function_name,
+    ranges: function.ranges.map(block => block.checked() else fail BadNumber {}),
+  })
+
+  Script { functions }
+}
+
+fn ListedBlock.checked(self) -> Block? {
+  Block {
+    start_offset: try Size.of(try @start_offset.value),
+    end_offset: try Size.of(try @end_offset.value),
+    count: try @count.value,
+  }
+}
+
 // A script is named by a URL, or sometimes by a plain path.
-pub fn Script.path(self) -> Text {
+pub fn Listed.path(self) -> Text {
   (_, some(address)) = @url.cut_text("://") else return @url
   encoded = address.cut('#').0.cut('?').0
   encoded.percent_decode() else encoded

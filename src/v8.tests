@@ -3,7 +3,7 @@ const source = "f('😀');g()"
 fn counts_of(text: Str, functions: Str) -> Text {
   [script] = read(`{"result":[{"url":"a.js","functions":[` + functions + "]}]}", "a.js")
     else panic("no script")
-  run = script.counts(Offsets.new(text, :utf16))
+  run = script.checked().counts(Offsets.new(text, :utf16))
   var picture = "", byte: Size = 0
   for char in text.chars {
     picture.add(if run.stretch_at(byte).0 is some(count) { "{count}" } else { "." })
@@ -42,12 +42,25 @@ test "coverage of a longer or a shorter text is refused" {
 
 test "a range that makes no sense is refused" {
   expect counts_of(source, function("f", 1, 12, 1)) fails offsets.BadRange.past_end(12, 11)
-  expect counts_of(source, function("f", 1, 2, -1)) fails json.Error { .. }
+  expect counts_of(source, function("f", 1, 2, -1)) fails BadNumber {}
+}
+
+test "a whole number may be written with a point, and a count may be the largest" {
+  (written, count) = each(("7.0", u64(7)), ("18446744073709551615", u64.max_value()))
+  expect counts_of("a", function("f", 0, 1, 7).replace("7", written)) == "{count}"
+}
+
+test "a report of the wrong shape is refused, whichever script that's in" {
+  functions = each("1", "[\{}]", "[{function("f", 0, 1, 7).replace("7", "null")}]")
+  expect read(
+    `{"result":[{"url":"b.js","functions":` + functions + "}]}",
+    "a.js",
+  ) fails json.Error { .. }
 }
 
 test "a URL's query and escapes aren't part of its path" {
-  expect Script { url: "file:///my%20app/a.js?v=2#x", functions: [] }.path() == "/my app/a.js"
-  expect Script { url: "/100%25/a.js", functions: [] }.path() == "/100%25/a.js"
+  expect Listed { url: "file:///my%20app/a.js?v=2#x", functions: [] }.path() == "/my app/a.js"
+  expect Listed { url: "/100%25/a.js", functions: [] }.path() == "/100%25/a.js"
 }
 
 test "two paths share the names that they both end in" {
