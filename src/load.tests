@@ -618,3 +618,22 @@ test "whatever number a script has, and wherever, it matters only if the script 
   expect title(app) == "1 of 2 measured lines missed · 1 run"
   expect opened_by("src/a.js v8.json", other) fails BadInput { .. }
 }
+
+test "a wrapped condition on the first line is shown whole, after a byte-order mark" {
+  save("src/a.c", "{each("", "\u{feff}")}if max(1, |        2) > 5: |     print(1) | ")
+  app = opened([record("src/a.c", "DA:1,1 | DA:2,1 | DA:3,0")])
+  expect gutters_after(app, "--") == ["1", "2", "✗3"]
+}
+
+test "a line that looks empty is blank, and hides no condition" {
+  save("src/a.c", "if (a) \{ | {each("\u{a0}", "\u{3000}", "\u{feff}")} |     b(); | } | ")
+  app = opened(["0 22 1 | 9 19 0"])
+  expect title(app).starts_with("1 of 3 measured lines missed")
+  expect gutters_after(app) == ["1", "2", "✗3", "4"]
+  expect gutters_after(app, "--").filter(gutter => gutter != "2") == ["1", "✗3", "4"]
+}
+
+test "a missed character that can't be seen doesn't make its line a missed one" {
+  save("src/a.c", "a();{each("\u{a0}", "\u{3000}", "\u{feff}")} | ")
+  expect title(opened(["0 6 1 | 4 5 0"])).starts_with("0 of 1 measured lines missed")
+}
