@@ -1,0 +1,93 @@
+// Generates sources twice over, with and without characters that can't be seen.
+import extra/term_ui as ui
+import extra/tui { Run }
+import ./app { App }
+import ./counts
+import ./listing
+import ./outline { Outline }
+import ./samples { Depth, Reach, marked }
+import ./view
+
+// The byte-order mark, and Unicode's White_Space apart from the line feed.
+const unseen: Str = "\u{feff}\t\u{b}\u{c}\r \u{85}\u{a0}\u{1680}\u{2000}\u{2001}\u{2002}\u{2003}\u{2004}\u{2005}\u{2006}\u{2007}\u{2008}\u{2009}\u{200a}\u{2028}\u{2029}\u{202f}\u{205f}\u{3000}"
+
+fn unseen_at(position: u8) -> Text {
+  chars = unseen.char_list()
+  "{chars[position % chars.size]}"
+}
+
+test "a character is code just when it isn't white space or a byte-order mark" {
+  chars =
+    List.filled_by(0x10100, at => at).filter_map(at => Char.of(u32(at))).filter(c => c != '\n')
+  text = chars.map(char => "{char}\n").join("")
+  lines = listing.lines_of(text, counts.Counts.total([]))
+  for at, char in chars { expect lines[at].has_code != unseen.contains("{char}") }
+}
+
+// A piece of a line, which is code if it has no `space`.
+data Piece { space: u8?, reach: Reach }
+
+fn line_of(pieces: [Piece], spell: fn(u8) -> Text) -> Text {
+  pieces
+    .map(piece => {
+      text = if piece.space is some(position) { spell(position) } else { Text("é") }
+      "{piece.reach.before}{text}{piece.reach.after}"
+    })
+    .join("")
+}
+
+test "whatever its count, such a character does to its line's totals just what a space does" (
+  pieces: List<Piece>,
+) {
+  branch = each("", "¬")
+  odd = marked(line_of(pieces, position => unseen_at(position)) + branch)
+  plain = marked(line_of(pieces, _ => Text(" ")) + branch)
+  expect odd.tally(0, 1) == plain.tally(0, 1) and odd.lines[0].has_run == plain.lines[0].has_run
+}
+
+table Code  | text: Str {
+  blank     | ""
+  plain     | "x();"
+  opener    | "if (a) \{"
+  unclosed  | "if f(a,"
+  closing   | "b):"
+  otherwise | "else"
+  closer    | "}"
+  label     | "case 1:"
+  slashes   | "// why"
+  opening   | "/* why"
+  ending    | "*/"
+  note      | "#if A"
+}
+
+// A blank line is filled with `spaces`.
+data Drawn { depth: Depth, code: Code, reach: Reach, spaces: List<u8> }
+
+type Source = List<Drawn> where it.size <= 8
+
+fn source_of(lines: [Drawn], has_spaces: Bool) -> Text {
+  lines
+    .map(line => {
+      spaces = if has_spaces and line.code is :blank { line.spaces } else { [] }
+      text = line.code.text + spaces.map(position => unseen_at(position)).join("")
+      "{line.reach.before}{" ".repeat(line.depth)}{text}{line.reach.after}\n"
+    })
+    .join("")
+}
+
+fn screen_after(source: Str, keys: Str) -> List<List<Run>> {
+  var app = App.new("a.c", 1, marked(source)), session = ui.Session.new((70, 10))
+  _ = session.render((edit provider) => with ui.View = edit provider { view.show(edit app) })
+  session.send_keys(keys, uses_alt: false)
+  session.render((edit provider) => with ui.View = edit provider { view.show(edit app) }).runs()
+}
+
+test "a mark at the start, and white space on blank lines, change no block and no screen" (
+  lines: Source,
+  reach: Reach,
+) {
+  plain = source_of(lines, false)
+  odd = each("", "{reach.before}\u{feff}{reach.after}") + source_of(lines, true)
+  expect Outline.new(marked(odd)).nodes == Outline.new(marked(plain)).nodes
+  for keys in ["", "--", "\rn"] { expect screen_after(odd, keys) == screen_after(plain, keys) }
+}
