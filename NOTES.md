@@ -31,6 +31,8 @@
 16. Whole LCOV files that are joined give the counts that they'd give apart in that folder, or are
     refused.
 17. The title and the status bar never show part of a number, and never lose their end without a `…`.
+18. Unicode's white space and the byte-order mark never make a line missed or measured, and a mark at
+    the source's start changes no comment, condition or block.
 
 ## Other rules
 - Of two ranges that overlap partly, the one that starts later counts. Of two that are the same, the
@@ -38,6 +40,7 @@
   also gives a class's static and instance initializers the same range, so static code in a class
   with no instances can show as missed.
 - Missed white space has its count like any character, but it doesn't make its line a missed one.
+  U+200B and the other zero-width characters aren't white space, apart from the byte-order mark.
 - A V8 script whose length isn't the source's is refused. An edit that keeps the length can't be
   noticed. Nor can any edit that the ranges still fit, in a plain list or in one of a process's
   later reports, which give no length.

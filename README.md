@@ -126,12 +126,17 @@ name of its function or class. Blank lines, comment lines, preprocessor lines an
 wrapped condition don't end a block. What this section says of every zoom is without `--lines`, which
 can fold the part of a statement that isn't chosen.
 
+**White space** is Unicode's, and the byte-order mark. It never makes a line missed or measured, and
+a line with nothing else on it is blank. A mark at the source's start changes no comment, condition
+or block. Offsets still count all of these characters.
+- Only spaces and tabs indent. On a line that isn't blank, the rules below read a no-break space or
+  the like as they would any other character.
+
 **A comment line** never heads code, or separates the parts of a statement, such as an `if` and its
 `else`. It's one that begins, after its indentation, with `//` or with `#` and a space, or is `#`
 alone, or belongs to a `/* … */` comment that has its lines to itself.
 - Other comments are taken for code, such as `-- this`, an indented `#this`, a docstring, or a
   `/* … */` that shares a line with anything else.
-- So is a comment that comes straight after a byte-order mark.
 - Code or a string's text that begins a line in one of those ways is taken for a comment.
 
 **A comment at the end of a line** is left out when the rules below read that line. It follows a

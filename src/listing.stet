@@ -1,6 +1,7 @@
 // The source text as lines, and what the tests reached on each. Code is whatever isn't white space.
 import ./branches { Branches }
 import ./counts { Count, Counts, count_at }
+import ./spaces { is_space_at }
 
 // `start` and `end` are in bytes, and include the line break. A line that ran and has a missed
 // branch both `has_run` and `has_missed`, like any other that partly ran.
@@ -64,13 +65,13 @@ spec fn is_one_line(line: Line, text: [u8]) -> Bool {
 // count.
 spec fn is_right(line: Line, text: [u8], counts: Counts, has_missed_branch: Bool) -> Bool {
   line.start <= line.end <= text.size
-    and line.has_code == (any at in line.start..line.end { not text[at].is_space() })
+    and line.has_code == (any at in line.start..line.end { not is_space_at(text, at) })
     and line.has_run == (any at in line.start..line.end {
-      not text[at].is_space() and count_at(counts.steps, at) is some(count) and count > 0
+      not is_space_at(text, at) and count_at(counts.steps, at) is some(count) and count > 0
     })
     and line.has_missed
       == ((line.has_run and has_missed_branch) or any at in line.start..line.end {
-        not text[at].is_space() and count_at(counts.steps, at) == some(0)
+        not is_space_at(text, at) and count_at(counts.steps, at) == some(0)
       })
 }
 
@@ -162,21 +163,24 @@ fn stretch_from(text: [u8], counts: Counts, start: Size, limit: Size) -> Stretch
   require start < limit <= text.size
   claim result.start == start and start < result.end <= limit
   claim every at in start..result.end { count_at(counts.steps, at) == result.count }
-  claim result.has_code == any at in start..result.end { not text[at].is_space() }
+  claim result.has_code == any at in start..result.end { not is_space_at(text, at) }
 
   (count, change) = counts.stretch_at(start)
   end = min(change else limit, limit)
-  Stretch { start, end, count, has_code: text[start..end].any(byte => not byte.is_space()) }
+  var at = start
+  while at < end and is_space_at(text, at) { at += 1 }
+  Stretch { start, end, count, has_code: at < end }
 }
 
-// Returns the parts of a line from left to right, without the white space at its end.
+// Returns the parts of a line from left to right, which make up its `line_text`.
 pub fn Listing.stretches(self, index: Size) -> List<Stretch> {
   claim every stretch in result {
     every at in stretch.start..stretch.end { count_at(@counts.steps, at) == stretch.count }
   }
 
-  var stretches = List<Stretch>(), start = @lines[index].start
-  end = start + @line_text(index).size
+  line = @lines[index]
+  end = line.start + @text[line.start..line.end].trim_end().size
+  var stretches = List<Stretch>(), start = end - @line_text(index).size
   while start < end {
     stretch = stretch_from(@text.bytes, @counts, start, end)
     stretches.push(stretch)
@@ -186,12 +190,17 @@ pub fn Listing.stretches(self, index: Size) -> List<Stretch> {
   stretches
 }
 
-// Returns a line without the white space at its end.
+// Returns a line without the ASCII white space at its end, or the byte-order mark that begins the
+// source. A blank line has no text.
 pub fn Listing.line_text(self, index: Size) -> Str {
   require index < @lines.size
   claim never panics
   claim result.size <= @lines[index].end - @lines[index].start
   claim result.is_empty() == not @lines[index].has_code
 
-  @text[@lines[index].start..@lines[index].end].trim_end()
+  line = @lines[index]
+  if not line.has_code { return "" }
+  text = @text[line.start..line.end]
+  if index == 0 and text.strip_prefix("\u{feff}") is some(rest) { return rest.trim_end() }
+  text.trim_end()
 }

@@ -3,6 +3,7 @@ import extra/tui
 import ./folds { Row }
 import ./listing { Listing }
 import ./outline { tab_width }
+import ./spaces
 import ./span { Span }
 
 pub spec fn has_chosen_miss(listing: Listing, row: Row, chosen: Span) -> Bool {
@@ -88,7 +89,7 @@ pub fn columns(listing: Listing, row: Row) -> List<Size> {
   for stretch in listing.stretches(row.start) {
     text = listing.text[stretch.start..stretch.end]
     if stretch.is_missed_code() and not is_in_miss {
-      found.push(column_after(text[..text.size - text.trim_start().size], column))
+      found.push(column_after(spaces.around_code(text).0, column))
     }
 
     if stretch.has_code { is_in_miss = stretch.is_missed_code() }

@@ -8,4 +8,5 @@ test "missed code begins at its first visible character, counted in screen colum
   expect columns_in("«  ab»日本«c d»") == [2, 8]
   expect columns_in("a«b»c\td\t«e»") == [1, 16]
   expect columns_in("a« »b") == []
+  expect columns_in("a«\u{a0}\u{3000}b»c«\u{a0}»") == [4]
 }

@@ -4,6 +4,7 @@ import ./counts { Count }
 import ./folds { Row }
 import ./listing { Line, Listing, Stretch, Tally, is_tally_of }
 import ./outline { indentation, tab_width }
+import ./spaces
 import ./theme
 
 const count_width = 4
@@ -109,10 +110,12 @@ fn code(listing: Listing, index: Size, stretches: [Stretch], columns: Size, left
     style = tint(stretch, listing.lines[index])
     rest = text.trim_start()
     space_style = if is_indentation { Style {} } else { style }
-    start = put(edit frame, text[..text.size - rest.size], column, left, space_style)
-    end = put(edit frame, rest.trim_end(), start, left, style)
-    column = put(edit frame, rest[rest.trim_end().size..], end, left, style)
-    if stretch.has_code { is_indentation = false }
+    column = put(edit frame, text[..text.size - rest.size], column, left, space_style)
+    (before, middle, after) = spaces.around_code(rest)
+    start = put(edit frame, before, column, left, style)
+    end = put(edit frame, middle, start, left, style)
+    column = put(edit frame, after, end, left, style)
+    if not rest.is_empty() { is_indentation = false }
 
     // An edge hides the column that it's drawn in, too.
     if stretch.is_missed_code() and start <= left { is_missed_to_left = true }

@@ -47,6 +47,11 @@ test "an edge is red if it's drawn over missed code" {
   expect red_text(drawn("abcd«e»fghi", 15, 4)) == "‹"
 }
 
+test "an edge isn't red for white space of any kind" {
+  expect red_text(drawn("abc«d\u{a0}\u{3000}»efg", 15)) == "d"
+  expect red_text(drawn("abcd«\u{a0}e»f", 15, 4)) == "e"
+}
+
 table Glyph    | text: Str | width: Size | is_missed_code: Bool {
   ran          | "a"       | 1           | false
   missed       | "«b»"     | 1           | true

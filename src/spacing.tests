@@ -24,6 +24,11 @@ test "a character is code just when it isn't white space or a byte-order mark" {
   for at, char in chars { expect lines[at].has_code != unseen.contains("{char}") }
 }
 
+test "only spaces and tabs indent" {
+  source = "a\n{each("\u{a0}", "\u{3000}", "\u{feff}")}  b\n"
+  expect Outline.new(marked(source)).nodes[1].parent is none
+}
+
 // A piece of a line, which is code if it has no `space`.
 data Piece { space: u8?, reach: Reach }
 
