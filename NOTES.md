@@ -1,9 +1,7 @@
 # Notes
 
 ## Open questions
-- Should `--lines` fold even the conditions around chosen missed code, and the cases of a chosen
-  body? Its ticket folds every line that isn't chosen, but rules 5, 9 and 11 need those shown. The
-  rules are kept, so a choice that begins or ends inside a statement may show a few lines outside it.
+None.
 
 ## Rules that must always hold
 1. Within one run, a character takes the count of the innermost range that contains it.
@@ -30,9 +28,10 @@
     source's counts.
 16. Whole LCOV files that are joined give the counts that they'd give apart in that folder, or are
     refused.
-17. The title and the status bar never show part of a number, and never lose their end without a `…`.
-18. Unicode's white space and the byte-order mark never make a line missed or measured, and a mark at
-    the source's start changes no comment, condition or block.
+17. The title and the status bar never show part of a number, and never lose their end without a
+    `…`.
+18. Unicode's white space and the byte-order mark never make a line missed or measured, and a mark
+    at the source's start changes no comment, condition or block.
 
 ## Other rules
 - Of two ranges that overlap partly, the one that starts later counts. Of two that are the same, the
@@ -53,7 +52,8 @@
   match out. A path that can't be looked up, as in a folder that's closed to the user, leads nowhere
   from there. One that leads to a folder is left out, but a folder is never a better fit.
 - An LCOV file's own folder is the one that it's really in, once links are followed. A source that's
-  opened by a link has both the link's file name and its own. `.` and `..` aren't names in an ending.
+  opened by a link has both the link's file name and its own. `.` and `..` aren't names in an
+  ending.
 - An LCOV record is cut short if the file ends, or another `SF:` comes, before its `end_of_record`.
   All that follows a `DA:` line's second field is ignored, and even a space after `end_of_record` is
   more text.
@@ -76,7 +76,7 @@
   deeper. It's shown or folded like any other line there.
 - A statement that's shown keeps its other branches' opening lines (`else`, `catch` and the like),
   its wrapped condition and its closing bracket. But `--lines` folds those that aren't chosen, unless
-  rule 5, 9 or 11 needs them.
+  rule 5, 9 or 11 needs them, since those rules win over it.
 - Blank lines, comments and preprocessor lines in the middle of a wrapped condition are shown with
   it. Its later lines count toward the block that they're indented in, when a zoom decides whether
   that's tested or missed, and Enter folds them with that block.

@@ -70,8 +70,10 @@ range in it is no run. It's left out, and the status bar says so at the start.
 **V8's JSON** is what Node writes into the folder that `NODE_V8_COVERAGE` names. The viewer picks
 the script whose path ends most like the source's. To choose for yourself, or to add up runs from
 several machines, `--script src/cart.js` takes every script whose path ends that way.
-After billions of turns of a loop, V8 may write a negative count. That refuses the file if its script
-is picked, but the numbers in any other script never do.
+After billions of turns of a loop, V8 may write a negative count. That refuses the file if its
+script is picked, but the numbers in any other script never do.
+- A script that isn't as long as the source is refused. That includes a .ts file that Node ran.
+- A class's static initializers can show as missed, though they ran, if it has no instances.
 
 **LCOV** is any file whose first line, apart from blank lines and `#` comments, begins with `TN:` or
 `SF:`. A record goes from `SF:PATH` to `end_of_record`, and only its `DA:` and `BRDA:` lines count.
@@ -108,23 +110,32 @@ LCOV has these limits:
   does a run from a tool or a build that names the same branch differently.
 - The viewer can't show where in its line a missed branch is.
 - A file that's cut short between two records looks whole.
+- Only the best match counts. A file that has both `SF:one.c` and `SF:/ci/one.c` loses the second
+  with no notice, unless `--script` takes both.
 - Only `/` separates the names in a path.
 - The first rule goes by where the LCOV file is now. If it was moved out of its package, or comes
   through a pipe, its paths may lead to another package's files. Your source's record is then left
   out, and needs `--script`, or another's record counts as your source's.
 - The second rule needs the other file to be there, under the names that the path ends in. If it was
   deleted or renamed, or the path has too few names to tell the two apart, the record still counts,
-  and the only sign is "Using the runs of". An unrelated file that fits better can also keep your
-  source's own record out, which then needs `--script`.
+  and the only sign is "Using the runs of", which goes at the first key. An unrelated file that fits
+  better can also keep your source's own record out, which then needs `--script`.
 - Neither rule applies to V8's scripts.
 
 ## How blocks are found
 The viewer knows no language, and doesn't go by a file's extension. A line opens a block if the
 lines after it are indented further. So a line at the margin, such as a label or part of a long
 string, ends the blocks around it, and missed code after `out:` or `public:` is shown without the
-name of its function or class. Blank lines, comment lines, preprocessor lines and the lines of a
-wrapped condition don't end a block. What this section says of every zoom is without `--lines`, which
-can fold the part of a statement that isn't chosen.
+name of its function or class. Blank lines, comment lines and the lines of a wrapped condition don't
+end a block. What this section says of every zoom is without `--lines`, which can fold the part of a
+statement that isn't chosen.
+- Only preprocessor lines at the margin leave a block open. An indented `#ifdef` is code, so it can
+  end a block, or part an `else` from its `if`.
+- With an `if` in each arm of an `#ifdef`, the body is shown under the last, even if that one wasn't
+  compiled.
+- A `do` loop can lose a `while (a);` that's on the line below its `}`. A shell's `then` or `do` on
+  its own line is shown without its `if` or `for`, and Ruby's `when` without its `case`. A Rust arm
+  that's wrapped at `|` keeps only its last pattern.
 
 **White space** is Unicode's, and the byte-order mark. It never makes a line missed or measured, and
 a line with nothing else on it is blank. A mark at the source's start changes no comment, condition
@@ -152,8 +163,8 @@ line that ends in `{` or `:`. Every zoom shows or folds its lines together, and 
 - The keyword has to begin its line, or follow just `}`, `else`, `async` or a label. So `x = if`
   doesn't count, and nor do other words, such as `switch`, `elsif` or `until`. A zoom may fold the
   later lines of a wrapped `switch` or `case a,`.
-- A condition is cut short if it's wrapped in any other way, as after a `+` or in `[…]` or `{…}`, or
-  if one of its lines ends in `{` or `:`, as a callback's may.
+- A condition is cut short if it's wrapped in any other way, as after `+` or `>`, or in `[…]` or
+  `{…}`, or if one of its lines ends in `{` or `:`, as a callback's may.
 - Quotes are `'`, `"` and backticks, and have to be closed on the same line.
 - All of a line's code is read, even a body that follows the condition there. So a condition runs on
   too far after a stray `(` in a regular expression, through the rest of a C macro whose lines end
@@ -212,7 +223,8 @@ These limits apply to all of the rules below:
 - A plain list is accepted just when each of its lines is blank, a comment or a range that fits the
   source. A V8 script of the source's length is accepted just when all of its ranges fit, and one
   that gives another length is refused, unless a byte-order mark makes up the difference. A range
-  fits if it isn't backward, past the end or inside a character, and none is ever cut down.
+  fits if it isn't backward, past the end or inside a character, and none is ever cut down. Reading
+  a script's numbers, and refusing one that's negative, too large or not whole, are only tested.
 - An accepted list gives a run just when it has a range, which may be an empty one.
 - Within one run, each character takes the count of the innermost range that contains it, by the
   offsets that the file gives. Of two equal ranges, that's the later one.
@@ -225,7 +237,7 @@ These limits apply to all of the rules below:
   order the runs come. Gathering each record's branches, and the numbers in `1 of 2`, are only tested.
 - A line counts as missed exactly when something on it other than white space has a count of 0, or
   has a higher count and the line has a missed branch. So a line that no run measures is never a
-  missed one, and nor is a blank line.
+  missed one, and nor is a blank line. Which characters are white space is only tested.
 
 **Folds**
 - Through any zooming and folding by hand, every line is either shown or in one fold, and each fold
@@ -286,7 +298,8 @@ These limits apply to all of the rules below:
   added once, with its offsets read in the right unit. So is the notice of files that have no run.
 - Telling LCOV from the other kinds, finding its records, looking up their paths and picking them.
   So are reading their `DA:` and `BRDA:` lines, and leaving out exceptions. Whole files are compared
-  with a simple model, however their records are split among them.
+  with a simple model, however their records are split among them. Generated cases also check that a
+  source gets only its own package's counts, and that joining files loses no record.
 - What a line's own text says: how far it's indented, where its code ends and a comment begins, and
   whether it begins a condition, leaves a bracket open, is joined to the next, ends a statement or a
   switch, ends in a colon, or is a branch, a case or a body's start.
@@ -294,11 +307,14 @@ These limits apply to all of the rules below:
   body, and that a comment at the end of a line changes no heading.
 - Which lines Enter folds or opens, and which blank lines a zoom shows.
 - What ends up on the screen, including the tint, the marks, the folds, the pins and the overview.
+  The title and the status bar are read at every width up to 130 columns.
+- That a byte-order mark at the source's start changes no comment, condition or block.
 - The keys, scrolling, and where stepping finds the next missed code.
 - Reading the value of `--lines`, where the cursor starts, and the title's totals.
 - Size. A million lines with 400,000 ranges open in under a second, and a key then takes from 2 to
   50 ms. A key takes up to half a second on a minified line of several megabytes, or to step over a
   million missed lines in a row. Shared among 2,000 runs, those ranges open in under two seconds.
   A million measured lines in 100 MB of LCOV open in under a second, or in two or three if that's
-  filled with their own runs or branches, or with two million other records. With `--lines`, a zoom
-  of a million lines takes up to about 100 ms.
+  filled with their own runs or branches, or with two million other records. Those can take a few
+  times as long if they have the source's file name, and their first name is in several of the
+  folders to look in. With `--lines`, a zoom of a million lines takes up to about 100 ms.
