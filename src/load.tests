@@ -425,6 +425,11 @@ test "a fit that's only as good, or that leads to a folder or to the source, isn
   expect status_after(opened([record(path, "DA:1,9")]), "g") == "Line 1: ran 9×"
 }
 
+test "a path of very many names doesn't keep the source from opening" {
+  app = opened([record("/{"ab/".repeat(200_000)}a.c", "DA:1,9")])
+  expect status_after(app).ends_with("/ab/a.c.")
+}
+
 // Packages that are side by side, inside each other, and outside the current folder.
 table Package | folder: Str {
   top         | "/here"

@@ -30,6 +30,9 @@ pub fn Source.look_up(self, written: Str, edit places: Places) -> Text? {
   if @is_at(found else return Text(written)) { @real_path } else { none }
 }
 
+// The system looks up no path that's longer than this.
+const max_path_bytes = 4096
+
 // Whether an ending of the path, with more names than it shares with the source's, leads to another
 // file from a folder above the source.
 pub fn Source.fits_another(self, path: Str) -> Bool {
@@ -38,6 +41,7 @@ pub fn Source.fits_another(self, path: Str) -> Bool {
   names = names_in(path)
   for start in reverse 0..names.size - v8.shared_names(names.join("/"), @real_path) {
     ending = names[start..].join("/")
+    if ending.size > max_path_bytes { break }
     for folder in folders_above(@real_path) {
       found = stat(folder + ending) else continue
       if found.kind is not :folder and not @is_at(found) { return true }
