@@ -642,3 +642,31 @@ test "a missed character that can't be seen doesn't make its line a missed one" 
   save("src/a.c", "a();{each("\u{a0}", "\u{3000}", "\u{feff}")} | ")
   expect title(opened(["0 6 1 | 4 5 0"])).starts_with("0 of 1 measured lines missed")
 }
+
+test "the first message counts the files that have no run, and then names a path that was guessed" {
+  save_sources(["a.c"])
+  for name in ["ci.info", "copy.info"] { save(name, "{record("/ci/a.c", "DA:1,2 | DA:2,0")} | ") }
+  save("none.txt", "# nothing | ")
+  command = "a.c ci.info none.txt copy.info"
+  (app, unused) = (opened_by(command), "No run of this source in 1 file.")
+  expect bars(app, 100).0 == " a.c  1 of 2 measured lines missed · 2 runs"
+  expect without_hints(bars(app, 100).1) == " {unused} Using the runs of /ci/a.c."
+  expect without_hints(bars(app, 100, "g").1) == " Line 1: ran 4×"
+  expect without_hints(bars(app, 58).1) == " {unused} Using the runs of …/a.c."
+  expect without_hints(bars(opened_by(command, "a.c"), 100).1) == " {unused}"
+}
+
+test "a report from V8 may begin with white space" {
+  save_sources(["a.c"])
+  function = `{"functionName":"","ranges":[{"startOffset":0,"endOffset":10,"count":3}]}`
+  save("x.json", "\n  \{\"result\":[\{\"url\":\"file:///x/a.c\",\"functions\":[{function}]}]}\n")
+  expect without_hints(bars(opened_by("a.c x.json"), 100, "g").1) == " Line 1: ran 3×"
+}
+
+test "the status bar gives a line's first 20 counts, and says if there are more" {
+  (letters, more) = each((20, ""), (21, ", …"))
+  save("src/a.c", "a".repeat(letters))
+  ranges = List.filled_by(letters, at => "{at} {at + 1} {at % 2 + 1} | ")
+  counts = List.filled(10, "ran 1×, ran 2×").join(", ")
+  expect without_hints(bars(opened([ranges.join("")]), 200).1) == " Line 1: {counts}{more}"
+}

@@ -271,3 +271,28 @@ test "a line that the source lacks is refused, with the number that it has" {
   Env.arguments = ["cart.js", "one.txt", "--lines", "{value}"]
   expect refusal() == "missed: --lines goes past the end of cart.js, which has 16 lines"
 }
+
+test "a bad list is reported before a bad record, and either or a lack of runs before --lines" {
+  Fs.files["a.c"] = copy "a();\nb();\n".bytes
+  Fs.files["bad.info"] = copy "SF:a.c\nDA:3,1\nend_of_record\n".bytes
+  Fs.files["bad.txt"] = copy "0 11 1\n".bytes
+  Fs.files["none.txt"] = copy "# nothing\n".bytes
+  (command, message) = each(
+    ("a.c bad.info bad.txt", "bad.txt: line 1: a range ends at 11, but the source's length is 10"),
+    ("a.c bad.info --lines 3", "bad.info: line 2: the source's lines are 1 to 2, and not 3"),
+    ("a.c none.txt --lines 3", "no coverage file has a run of /here/a.c"),
+  )
+  Env.arguments = command.words().map(word => Text(word))
+  expect refusal() == "missed: {message}"
+}
+
+test "two paths that could be the source are named in the order of their files" {
+  Fs.files["a.c"] = copy "a();\nb();\n".bytes
+  save_report("x.json", ["file:///x/a.c"], length: 10)
+  Fs.files["x.json"] = concat(["\n  ", Fs.files["x.json"], "\n"])
+  Fs.files["y.info"] = copy "SF:/y/a.c\nDA:1,1\nDA:2,0\nend_of_record\n".bytes
+  (files, paths) =
+    each(("x.json y.info", "/x/a.c and /y/a.c"), ("y.info x.json", "/y/a.c and /x/a.c"))
+  Env.arguments = "a.c {files}".words().map(word => Text(word))
+  expect refusal() == "missed: both {paths} could be the source, so choose with --script"
+}

@@ -513,3 +513,34 @@ test "a case shares the next one's body if a comment follows its colon, but not 
   source = "switch (k) \{\ncase 0: x(); break;\ncase 1: // one\ncase 2:\n    «go();»\n}"
   expect folded_after(source, "--") == [2]
 }
+
+const long_block = "f\n" + "  a\n".repeat(29)
+
+test "a key that has another name does the same" {
+  // The first keys leave it room to move.
+  (first, key, same) = each(
+    ("", "\x1b[6~", " "),
+    ("G", "\x1b[5~", "b"),
+    ("", "\x1b[F", "G"),
+    ("G", "\x1b[H", "g"),
+    ("G", "\x1b[A", "k"),
+    ("l", "\x1b[D", "h"),
+    ("", "\x1b[C", "l"),
+    ("-", "=", "+"),
+  )
+  screen = frame_after(long_block, first + key, (100, 14)).runs()
+  expect screen == frame_after(long_block, first + same, (100, 14)).runs()
+  expect screen != frame_after(long_block, first, (100, 14)).runs()
+}
+
+test "+ forgets a fold that was made by hand, even at the closest zoom" {
+  expect screen_after(long_block, "\rj", (100, 14))[13].starts_with(" Lines 2–30: ")
+  expect frame_after(long_block, "\r+", (100, 14)).runs()
+    == frame_after(long_block, "", (100, 14)).runs()
+}
+
+test "n finds the column that missed code is drawn at, after several tabs" {
+  source = "x\na\tb{"\t".repeat(8)}«c»\n"
+  expect code_after(source, "", 12)[1] == "a{" ".repeat(7)}b{" ".repeat(38)}›"
+  expect code_after(source, "n", 12)[1] == "‹{" ".repeat(15)}c"
+}
