@@ -1,9 +1,9 @@
 // The coverage that many test tools write. A file has a record for each source, which gives counts
 // to whole lines and their branches. It's read as bytes, since other records needn't be UTF-8.
+import ./bad_input { BadLine }
 import ./branches { Branch, Outcome }
 import ./counts { Counts, Range, count_at }
 import ./listing { Line, are_in_order }
-import ./range_list { BadLine }
 
 pub fn is_lcov(content: [u8]) -> Bool {
   first = content.split('\n').first_where(line => not is_blank_or_comment(line)) else return false

@@ -3,28 +3,24 @@ import cli
 import io
 import system
 import ./app { App, Notice }
+import ./bad_input { BadInput }
 import ./branches { Branches, Outcome }
 import ./counts { Counts }
 import ./lcov
 import ./listing { Line, Listing }
 import ./lookup { Places, Source }
 import ./offsets { Offsets }
+import ./path_names { ends_in, has_same_name, shared_names }
 import ./range_list
 import ./span { Span }
 import ./v8
-
-pub data BadInput { message: LogLine }
-
-BadInput is Shown {
-  fn text(self) -> LogLine { @message }
-}
 
 // A script or a record that may be the source's, and the position of the coverage file that it's
 // from. It's picked by `path`, which ends in `shared_names` of the source's names.
 data Candidate { file: Size, path: Text, shared_names: Size, coverage: Coverage }
 
 fn Candidate.new(file: Size, take path: Text, take coverage: Coverage, source: Str) -> Candidate {
-  Candidate { file, shared_names: v8.shared_names(path, source), path, coverage }
+  Candidate { file, shared_names: shared_names(path, source), path, coverage }
 }
 
 type Coverage = script(v8.Listed) | record(lcov.Record)
@@ -48,7 +44,7 @@ pub fn open(source: cli.File, coverage: [cli.File], ending: Text?, chosen_lines:
           record.path
         }
 
-        if v8.has_same_name(found, path) {
+        if has_same_name(found, path) {
           candidates.push(Candidate.new(index, found, :record(record), path))
         }
       }
@@ -75,7 +71,7 @@ pub fn open(source: cli.File, coverage: [cli.File], ending: Text?, chosen_lines:
   if own is some(ours) {
     candidates = closest(candidates, ours)
   } else {
-    candidates.retain(each => v8.ends_in(each.path, path))
+    candidates.retain(each => ends_in(each.path, path))
   }
 
   units = Offsets.new(text, :utf16)

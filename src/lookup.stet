@@ -4,7 +4,7 @@ import cli
 import io
 import system
 import unicode
-import ./v8 { has_same_name }
+import ./path_names { folders_above, has_same_name, names_in, shared_names }
 
 // `given` is the path on the command line, whose file name is another if it's a link.
 pub type Source { given: Text, pub readonly real_path: Text, stat: io.Stat? }
@@ -39,7 +39,7 @@ pub fn Source.fits_another(self, path: Str) -> Bool {
   claim never uses files except [io.stat]
 
   names = names_in(path)
-  for start in reverse 0..names.size - v8.shared_names(names.join("/"), @real_path) {
+  for start in reverse 0..names.size - shared_names(names.join("/"), @real_path) {
     ending = names[start..].join("/")
     if ending.size > max_path_bytes { break }
     for folder in folders_above(@real_path) {
@@ -49,20 +49,6 @@ pub fn Source.fits_another(self, path: Str) -> Bool {
   }
 
   false
-}
-
-// `.` and `..` aren't names, so they make no ending longer.
-fn names_in(path: Str) -> List<Str> {
-  var names = List<Str>()
-  for name in path.split('/') {
-    match name {
-      "" | "." => {}
-      ".." => _ = names.pop()
-      else => names.push(name)
-    }
-  }
-
-  names
 }
 
 // The folders that one LCOV file's relative paths are looked up from, in order.
@@ -101,17 +87,6 @@ fn Places.find(edit self, path: Str) -> io.Stat? {
 fn keys_in(folder: Str) -> Set<Text>? {
   names = io.list_names(system.any_path(folder)) catch _ { return none }
   Set.of(names.map(name => unicode.name_key(name)) + [".", ".."])
-}
-
-// Returns the folders that a real path is in, from the nearest up. Each ends in a slash.
-fn folders_above(path: Str) -> List<Text> {
-  var folders = List<Text>(), rest = path
-  while rest.cut_last('/') is (folder, some(_)) {
-    folders.push("{folder}/")
-    rest = folder
-  }
-
-  folders
 }
 
 // A path from another machine may lead nowhere, or into a folder that's closed to the user.

@@ -1,12 +1,7 @@
 // The plain format for one run. Each line is `START END COUNT`, and # begins a comment.
+import ./bad_input { BadLine }
 import ./counts { Counts, Range }
 import ./offsets { Offsets }
-
-pub data BadLine { number: Size, reason: LogLine }
-
-BadLine is Shown {
-  fn text(self) -> LogLine { "line {@number}: {@reason}" }
-}
 
 // A list with no range in it is no run.
 pub fn read(list: Str, offsets: Offsets) -> Counts? {

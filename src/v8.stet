@@ -3,6 +3,7 @@
 import json { Json }
 import ./counts { Counts, Range }
 import ./offsets { Offsets }
+import ./path_names { has_same_name }
 
 data Report { result: List<Listed> }
 
@@ -67,24 +68,6 @@ pub fn Listed.path(self) -> Text {
   (_, some(address)) = @url.cut_text("://") else return @url
   encoded = address.cut('#').0.cut('?').0
   encoded.percent_decode() else encoded
-}
-
-pub fn has_same_name(a: Str, b: Str) -> Bool { file_name(a) == file_name(b) }
-
-fn file_name(path: Str) -> Str { path.cut_last('/').1 else path }
-
-// Counts the names that two paths share at their ends.
-pub fn shared_names(a: Str, b: Str) -> Size {
-  ours = a.split('/').list().reversed()
-  theirs = b.split('/').list().reversed()
-  var shared: Size = 0
-  while shared < min(ours.size, theirs.size) and ours[shared] == theirs[shared] { shared += 1 }
-  shared
-}
-
-// Returns whether the path's last names are those of `ending`.
-pub fn ends_in(path: Str, ending: Str) -> Bool {
-  shared_names(path, ending) == ending.count("/") + 1
 }
 
 pub data OtherText { recorded: Size, actual: Size }
