@@ -8,132 +8,114 @@ import ./branches { Branches, Outcome }
 import ./counts { Counts }
 import ./lcov
 import ./listing { Line, Listing }
-import ./lookup { Places, Source }
 import ./offsets { Offsets }
-import ./path_names { ends_in, has_same_name, shared_names }
+import ./picking { Candidate, Target }
 import ./range_list
 import ./span { Span }
 import ./v8
 
-// A script or a record that may be the source's, and the position of the coverage file that it's
-// from. It's picked by `path`, which ends in `shared_names` of the source's names.
-data Candidate { file: Size, path: Text, shared_names: Size, coverage: Coverage }
-
-fn Candidate.new(file: Size, take path: Text, take coverage: Coverage, source: Str) -> Candidate {
-  Candidate { file, shared_names: shared_names(path, source), path, coverage }
-}
-
-type Coverage = script(v8.Listed) | record(lcov.Record)
-
 // `ending` picks scripts and records by the end of their paths, in place of the source's own path.
 pub fn open(source: cli.File, coverage: [cli.File], ending: Text?, chosen_lines: Span?) -> App {
   text = io.read_text(source.path())
-  path = ending else io.real_path(source.path())
-  own = if ending is none { Source.new(source, path) } else { none }
+  runs = read_runs(text, coverage, Target.new(source, ending))
+  measured = Listing.new(text, Counts.total(runs.counts), Branches.new(runs.outcomes))
+  if chosen_lines is some(span) { check_choice(span, measured, source) }
+
+  unused = describe_unused(coverage.size - runs.files.size)
+  notice = Notice { text: unused, guessed_path: runs.guessed_path }
+  App.new(source.text(), runs.counts.size, measured, notice, chosen_lines)
+}
+
+fn check_choice(span: Span, measured: Listing, source: cli.File) {
+  if span.end <= measured.lines.size { return }
+  size = system.unquoted_line(measured.lines.size.with_noun("line", "lines"))
+  fail BadInput { message: "--lines goes past the end of {source}, which has {size}" }
+}
+
+// The source's runs, and the positions of the coverage files that they're from.
+data Runs {
+  counts: List<Counts> = [],
+  outcomes: List<Outcome> = [],
+  files: Set<Size> = Set(),
+  // The path of the scripts and records, if it isn't the source's own.
+  guessed_path: Text? = none,
+}
+
+fn Runs.add(edit self, file: Size, take counts: Counts, take outcomes: List<Outcome> = []) {
+  @counts.push(counts)
+  @outcomes.append(outcomes)
+  @files.add(file)
+}
+
+// A list is always the source's. Scripts and records can't be picked until every file is read.
+fn read_runs(text: Str, coverage: [cli.File], target: Target) -> Runs {
   characters = Offsets.new(text, :character)
-  var runs = List<Counts>(), candidates = List<Candidate>(), used_files = Set<Size>()
+  var runs = Runs {}, candidates = List<Candidate>()
   for index, file in coverage {
-    bytes = io.read(file.path())
-    if lcov.is_lcov(bytes) {
-      records = lcov.records(bytes) catch e { fail BadInput { message: "{file}: {e}" } }
-      var places = Places.new(file)
-      for record in take records {
-        found = if own is some(ours) {
-          ours.look_up(record.path, edit places) else continue
-        } else {
-          record.path
-        }
-
-        if has_same_name(found, path) {
-          candidates.push(Candidate.new(index, found, :record(record), path))
-        }
-      }
-
-      continue
-    }
-
-    unmarked = bytes.strip_prefix("\u{feff}") else bytes[..]
-    content = unmarked.utf8() else fail io.error(file.path(), :not_utf8)
-    {
-      if content.trim_start().starts_with("\{") {
-        for script in take v8.read(content, path) {
-          candidates.push(Candidate.new(index, script.path(), :script(script), path))
-        }
-      } else if range_list.read(content, characters) is some(run) {
-        runs.push(run)
-        used_files.add(index)
-      }
-    } catch e {
-      fail BadInput { message: "{file}: {e}" }
+    match take read_file(file, characters) {
+      :list(run) => if take run is some(counts) { runs.add(index, counts) }
+      :scripts(scripts) => candidates.append(target.among_scripts(scripts, index))
+      :records(records) => candidates.append(target.among_records(records, index, file))
     }
   }
 
-  if own is some(ours) {
-    candidates = closest(candidates, ours)
+  runs.add_picked(target.pick(candidates), text, coverage, target)
+  if runs.counts.is_empty() {
+    fail BadInput { message: "no coverage file has a run of {target}" }
+  }
+
+  runs
+}
+
+type Contents = list(Counts?) | scripts(List<v8.Listed>) | records(List<lcov.Record>)
+
+// Tells the three formats apart by how they begin.
+fn read_file(file: cli.File, characters: Offsets) -> Contents {
+  bytes = io.read(file.path())
+  if lcov.is_lcov(bytes) {
+    return :records(lcov.records(bytes) catch e { fail fault_in(file, "{e}") })
+  }
+
+  unmarked = bytes.strip_prefix("\u{feff}") else bytes[..]
+  content = unmarked.utf8() else fail io.error(file.path(), :not_utf8)
+  if content.trim_start().starts_with("\{") {
+    :scripts(v8.read(content) catch e { fail fault_in(file, "{e}") })
   } else {
-    candidates.retain(each => ends_in(each.path, path))
+    :list(range_list.read(content, characters) catch e { fail fault_in(file, "{e}") })
   }
+}
 
+// Only now are a script's numbers and a record's lines checked, so no other source's can matter.
+fn Runs.add_picked(
+  edit self,
+  picked: [Candidate],
+  text: Str,
+  coverage: [cli.File],
+  target: Target,
+) {
   units = Offsets.new(text, :utf16)
-  var lines = List<Line>(), outcomes = List<Outcome>(), guessed_path: Text? = none
-  for candidate in candidates {
+  var lines = List<Line>()
+  for candidate in picked {
     file = coverage[candidate.file]
     match candidate.coverage {
-      :script(script) => runs.push(script.checked().counts(units) catch e {
-        fail BadInput { message: "{file}: {script.url}: {e}" }
-      })
+      :script(script) => {
+        counts = script.checked().counts(units) catch e { fail fault_in(file, "{script.url}: {e}") }
+        @add(candidate.file, counts)
+      }
       :record(record) => {
         // Only a record needs the lines this early, so they aren't found until then.
         if lines.is_empty() { lines = listing.lines_of(text, Counts.total([])) }
-        run = (record.run(lines) catch e { fail BadInput { message: "{file}: {e}" } }) else continue
-        runs.push(take run.counts)
-        outcomes.append(take run.outcomes)
+        run = (record.run(lines) catch e { fail fault_in(file, "{e}") }) else continue
+        @add(candidate.file, take run.counts, take run.outcomes)
       }
     }
 
-    used_files.add(candidate.file)
-    if ending is none and candidate.path != path { guessed_path = candidate.path }
+    if target.is_guess(candidate.path) { @guessed_path = candidate.path }
   }
-
-  if runs.is_empty() {
-    fail BadInput { message: "no coverage file has a run of {path}" }
-  }
-
-  measured = Listing.new(text, Counts.total(runs), Branches.new(outcomes))
-  if chosen_lines is some(span) and span.end > measured.lines.size {
-    size = system.unquoted_line(measured.lines.size.with_noun("line", "lines"))
-    fail BadInput { message: "--lines goes past the end of {source}, which has {size}" }
-  }
-
-  notice = Notice { text: describe_unused(coverage.size - used_files.size), guessed_path }
-  App.new(source.text(), runs.size, measured, notice, chosen_lines)
 }
 
-// Returns the candidates whose paths end most like the source's, since the tests may have run
-// elsewhere. Runs with different paths are only added up if the user asks, since they may be of
-// different files.
-fn closest(take candidates: List<Candidate>, source: Source) -> List<Candidate> {
-  // A better fit takes many lookups to find, so it's only sought for a path that would be picked.
-  candidates.sort_by_int(each => -each.shared_names)
-  var picked = List<Candidate>(), fits_another = Map<Text, Bool>()
-  for candidate in take candidates {
-    if picked.first() is some(first) and candidate.shared_names < first.shared_names { break }
-    path = candidate.path
-    if candidate.coverage is :record(_)
-        and fits_another.get_or_insert_by(path, () => source.fits_another(path)) {
-      continue
-    }
-
-    if picked.first() is some(first) and first.path != path {
-      fail BadInput {
-        message: "both {first.path} and {path} could be the source, so choose with --script",
-      }
-    }
-
-    picked.push(candidate)
-  }
-
-  picked
+fn fault_in(file: cli.File, reason: LogLine) -> BadInput {
+  BadInput { message: "{file}: {reason}" }
 }
 
 fn describe_unused(files: Size) -> Text {

@@ -9,8 +9,8 @@ import ./path_names { folders_above, has_same_name, names_in, shared_names }
 // `given` is the path on the command line, whose file name is another if it's a link.
 pub type Source { given: Text, pub readonly real_path: Text, stat: io.Stat? }
 
-pub fn Source.new(file: cli.File, real_path: Str) -> Source {
-  Source { given: file.text(), real_path, stat: io.stat(file.path()) }
+pub fn Source.new(file: cli.File) -> Source {
+  Source { given: file.text(), real_path: io.real_path(file.path()), stat: io.stat(file.path()) }
 }
 
 fn Source.is_at(self, found: io.Stat) -> Bool { @stat is some(own) and own.is_same_file(found) }

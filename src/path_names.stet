@@ -4,12 +4,20 @@ pub fn has_same_name(a: Str, b: Str) -> Bool { file_name(a) == file_name(b) }
 
 fn file_name(path: Str) -> Str { path.cut_last('/').1 else path }
 
+fn folder_of(path: Str) -> Str? {
+  (folder, some(_)) = path.cut_last('/') else return none
+  folder
+}
+
 // Counts the names that two paths share at their ends.
 pub fn shared_names(a: Str, b: Str) -> Size {
-  ours = a.split('/').list().reversed()
-  theirs = b.split('/').list().reversed()
-  var shared: Size = 0
-  while shared < min(ours.size, theirs.size) and ours[shared] == theirs[shared] { shared += 1 }
+  var ours = a, theirs = b, shared: Size = 0
+  while has_same_name(ours, theirs) {
+    shared += 1
+    ours = folder_of(ours) else break
+    theirs = folder_of(theirs) else break
+  }
+
   shared
 }
 
@@ -35,7 +43,7 @@ pub fn names_in(path: Str) -> List<Str> {
 // Returns the folders that a real path is in, from the nearest up. Each ends in a slash.
 pub fn folders_above(path: Str) -> List<Text> {
   var folders = List<Text>(), rest = path
-  while rest.cut_last('/') is (folder, some(_)) {
+  while folder_of(rest) is some(folder) {
     folders.push("{folder}/")
     rest = folder
   }

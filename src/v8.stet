@@ -3,7 +3,6 @@
 import json { Json }
 import ./counts { Counts, Range }
 import ./offsets { Offsets }
-import ./path_names { has_same_name }
 
 data Report { result: List<Listed> }
 
@@ -28,12 +27,7 @@ pub Figure is StandIn {
   }
 }
 
-// Returns the scripts that have the same file name as `path`.
-pub fn read(report: Str, path: Str) -> List<Listed> {
-  var scripts = json.decode<Report>(report).result
-  scripts.retain(script => has_same_name(script.path(), path))
-  scripts
-}
+pub fn read(report: Str) -> List<Listed> { json.decode<Report>(report).result }
 
 // A script that was picked, and whose numbers are sound.
 pub data Script { functions: List<Function> }

@@ -1,8 +1,8 @@
 const source = "f('😀');g()"
 
 fn counts_of(text: Str, functions: Str) -> Text {
-  [script] = read(`{"result":[{"url":"a.js","functions":[` + functions + "]}]}", "a.js")
-    else panic("no script")
+  [script] =
+    read(`{"result":[{"url":"a.js","functions":[` + functions + "]}]}") else panic("no script")
   run = script.checked().counts(Offsets.new(text, :utf16))
   var picture = "", byte: Size = 0
   for char in text.chars {
@@ -52,10 +52,7 @@ test "a whole number may be written with a point, and a count may be the largest
 
 test "a report of the wrong shape is refused, whichever script that's in" {
   functions = each("1", "[\{}]", "[{function("f", 0, 1, 7).replace("7", "null")}]")
-  expect read(
-    `{"result":[{"url":"b.js","functions":` + functions + "}]}",
-    "a.js",
-  ) fails json.Error { .. }
+  expect read(`{"result":[{"url":"b.js","functions":` + functions + "}]}") fails json.Error { .. }
 }
 
 test "a URL's query and escapes aren't part of its path" {
