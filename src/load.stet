@@ -8,6 +8,7 @@ import ./branches { Branches, Outcome }
 import ./counts { Counts }
 import ./lcov
 import ./listing { Line, Listing }
+import ./lookup
 import ./offsets { Offsets }
 import ./picking { Candidate, Target }
 import ./range_list
@@ -49,6 +50,9 @@ fn Runs.add(edit self, file: Size, take counts: Counts, take outcomes: List<Outc
 
 // A list is always the source's. Scripts and records can't be picked until every file is read.
 fn read_runs(text: Str, coverage: [cli.File], target: Target) -> Runs {
+  // A path from a record only ever gets a stat. The other two take files from the command line.
+  claim never uses files except [io.stat, read_file, lookup.Places.new]
+
   characters = Offsets.new(text, :character)
   var runs = Runs {}, candidates = List<Candidate>()
   for index, file in coverage {

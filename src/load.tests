@@ -376,7 +376,7 @@ test "the first place that has a path decides, from the LCOV file's folder up to
   save_sources(places[first..].map(place => "{place}lib/a.js"))
   save("/x/y/z/lib/b.js", "")
 
-  // After many lookups, the folders are listed.
+  // With many paths to search for, the folders are listed.
   save_sources(["/x/other/a.js"])
   others = "{record("other/a.js", "DA:1,1")} | ".repeat(each(0, 1000))
   save("/x/y/z/lcov.info", others + record(each("lib/a.js", "./lib/a.js"), "DA:1,9"))

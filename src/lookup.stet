@@ -15,18 +15,18 @@ pub fn Source.new(file: cli.File) -> Source {
 
 fn Source.is_at(self, found: io.Stat) -> Bool { @stat is some(own) and own.is_same_file(found) }
 
+// Whether a record's path is looked up from each of the places, and not just the current folder.
+pub fn Source.needs_search(self, written: Str) -> Bool {
+  not written.starts_with("/")
+    and (has_same_name(written, @real_path) or has_same_name(written, @given))
+}
+
 // Returns the path that a record is picked by, or none if it's known to be another file's. A path
 // that leads nowhere is taken as it's written.
-pub fn Source.look_up(self, written: Str, edit places: Places) -> Text? {
-  claim never uses files except [io.stat, io.list_names]
+pub fn Source.look_up(self, written: Str, places: Places) -> Text? {
+  claim never uses files except [io.stat]
 
-  has_our_name = has_same_name(written, @real_path) or has_same_name(written, @given)
-  found = if has_our_name and not written.starts_with("/") {
-    places.find(written)
-  } else {
-    stat(written)
-  }
-
+  found = if @needs_search(written) { places.find(written) } else { stat(written) }
   if @is_at(found else return Text(written)) { @real_path } else { none }
 }
 
@@ -52,28 +52,29 @@ pub fn Source.fits_another(self, path: Str) -> Bool {
 }
 
 // The folders that one LCOV file's relative paths are looked up from, in order.
-pub type Places { folders: List<Folder>, lookups: Size = 0 }
+pub type Places { folders: List<Folder> }
 
-// `names` has the keys of what's in the folder, if it has been listed.
-data Folder { path: Text, names: Set<Text>? = none }
+// `names` has the keys of what's in the folder, if it was listed.
+data Folder { path: Text, names: Set<Text>? }
 
-// A file may have millions of paths. After this many, it pays to list each folder, and from then on
-// to try only those that have a path's first name.
-const lookups_before_listing = 1000
+// A file may have millions of paths to search for. With this many, it pays to list each folder
+// first, and to try only those that have a path's first name.
+const searches_worth_listing = 1000
 
+// This is all that lists a folder, so it's told how many paths there are, and never what they are.
 // The current folder comes last. It's the only one for a pipe that's in no folder.
-pub fn Places.new(lcov: cli.File) -> Places {
+pub fn Places.new(lcov: cli.File, searches: Size) -> Places {
   var paths = folders_above(io.real_path(lcov.path()) catch _ { "" })
   paths.push_unique("{io.real_path(".") catch _ { "." }}/")
-  Places { folders: paths.map(path => Folder { path }) }
+  folders = paths.map(path => Folder {
+    path,
+    names: if searches >= searches_worth_listing { keys_in(path) } else { none },
+  })
+
+  Places { folders }
 }
 
-fn Places.find(edit self, path: Str) -> io.Stat? {
-  @lookups += 1
-  if @lookups == lookups_before_listing {
-    for edit folder in @folders { folder.names = keys_in(folder.path) }
-  }
-
+fn Places.find(self, path: Str) -> io.Stat? {
   first = unicode.name_key(path.cut('/').0)
   for folder in @folders {
     if folder.names is some(names) and not names.has(first) { continue }

@@ -53,10 +53,12 @@ pub fn Target.among_records(
   file: Size,
   location: cli.File,
 ) -> List<Candidate> {
-  var found = List<Candidate>(), places = Places.new(location)
+  searches = records.count(record => self is :source(source) and source.needs_search(record.path))
+  places = Places.new(location, searches)
+  var found = List<Candidate>()
   for record in take records {
     path = match self {
-      :source(source) => source.look_up(record.path, edit places) else continue
+      :source(source) => source.look_up(record.path, places) else continue
       :ending(_) => record.path
     }
 
