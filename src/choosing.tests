@@ -1,14 +1,12 @@
 // Opens sources with some of their lines chosen, as --lines does, and reads the screen.
-import extra/term_ui as ui
-import extra/tui { Frame }
 import ./app { App }
 import ./branches { Branches }
 import ./counts { Counts }
 import ./lcov
 import ./listing { Listing, lines_of }
-import ./samples { marked }
+import ./samples
+import ./screens { app_of, screen_after, screen_of }
 import ./span { Span }
-import ./view
 
 const source = """
   int f(int a) \{
@@ -35,118 +33,95 @@ const coverage = "SF:a.c | DA:1,3 | DA:2,3 | DA:3,0 | DA:5,3 | DA:7,2 | DA:8,2 |
 fn opened(lines: Str) -> App {
   record = lcov.records(coverage.replace(" | ", "\n"))[0]
   run = record.run(lines_of(source, Counts.total([]))) else panic("it has no run")
-  choose(Listing.new(source, run.counts, Branches.new([])), lines)
+  App.new("a.c", 1, Listing.new(source, run.counts, Branches.new([])), chosen: Span.read(lines))
 }
-
-fn choose(take listing: Listing, lines: Str) -> App {
-  App.new("a.c", 1, listing, chosen: Span.read(lines))
-}
-
-// There's just room for all of a.c.
-fn frame_after(take app: App, keys: Str) -> Frame {
-  var shown = app, session = ui.Session.new((59, 18))
-  _ = session.render((edit provider) => with ui.View = edit provider { view.show(edit shown) })
-  session.send_keys(keys, uses_alt: false)
-  session.render((edit provider) => with ui.View = edit provider { view.show(edit shown) })
-}
-
-fn screen_after(app: App, keys: Str = "") -> List<Text> {
-  frame_after(app, keys).text().lines().map(line => Text(line.trim_end()))
-}
-
-fn title(app: App) -> Text { screen_after(app)[0].trim_prefix(" a.c  ") }
-
-// Returns the status bar without its hints.
-fn status_after(app: App, keys: Str = "") -> Text {
-  screen_after(app, keys)[17].trim().cut_text("  ").0
-}
-
-// Returns the numbers of the lines on these rows.
-fn numbers(rows: [Text]) -> List<Int> {
-  rows
-    .filter(row => row.contains("│") and not row.contains("⋮"))
-    .filter_map(row => row.words().filter_map(word => word.to_int()).first())
-}
-
-fn shown_after(app: App, keys: Str = "") -> List<Int> { numbers(screen_after(app, keys)) }
 
 test "it opens with every line shown and marked, and the cursor on the first that's chosen" {
   app = opened("7-12")
-  expect status_after(app) == "Line 7: ran 2×"
-  expect shown_after(app).size == 16
-  expect numbers(screen_after(app).filter(row => row.starts_with("✗"))) == [3, 9, 13, 14, 15]
+  expect screen_after(app).message() == "Line 7: ran 2×"
+  expect screen_after(app).shown().size == 16
+  expect screen_after(app).rows().filter(row => row.mark == "✗").filter_map(row => row.number)
+    == [3, 9, 13, 14, 15]
 }
 
 test "a long source opens with the chosen lines at the top, so long as the window stays full" {
-  long = marked("a\n".repeat(100))
-  expect shown_after(choose(long, "40-50"))[0] == 40
-  expect shown_after(choose(long, "100"))[0] == 85
+  long = "a\n".repeat(100)
+  size = (58, 18)
+  expect screen_after(app_of(long, "40-50"), "", size).shown()[0] == 40
+  expect screen_after(app_of(long, "100"), "", size).shown()[0] == 85
 }
 
 test "the title counts just the chosen lines, and says which they are" {
-  expect title(opened("7-12")) == "1 of 4 measured lines missed · 1 run · lines 7–12"
-  expect title(opened("13-16")) == "3 of 3 measured lines missed · 1 run · lines 13–16"
-  expect title(opened(each("14", "14-14"))) == "1 of 1 measured lines missed · 1 run · line 14"
-  expect title(opened("1-16")) == "5 of 11 measured lines missed · 1 run · lines 1–16"
-  expect title(opened("16")) == "0 of 0 measured lines missed · 1 run · line 16"
-  expect title(opened("")) == "5 of 11 measured lines missed · 1 run"
+  expect screen_after(opened("7-12")).summary()
+    == "1 of 4 measured lines missed · 1 run · lines 7–12"
+  expect screen_after(opened("13-16")).summary()
+    == "3 of 3 measured lines missed · 1 run · lines 13–16"
+  expect screen_after(opened(each("14", "14-14"))).summary()
+    == "1 of 1 measured lines missed · 1 run · line 14"
+  expect screen_after(opened("1-16")).summary()
+    == "5 of 11 measured lines missed · 1 run · lines 1–16"
+  expect screen_after(opened("16")).summary() == "0 of 0 measured lines missed · 1 run · line 16"
+  expect screen_after(opened("")).summary() == "5 of 11 measured lines missed · 1 run"
 }
 
 test "n and N go only to missed code in the chosen lines" {
   (app, zoom) = (opened("7-12"), each("", "--"))
-  expect status_after(app, zoom + each("n", "gn", "GN")) == "Line 9: missed"
-  expect status_after(app, "{zoom}nn") == "No more missed passages below."
-  expect status_after(app, "{zoom}nN") == "No more missed passages above."
+  expect screen_after(app, zoom + each("n", "gn", "GN")).message() == "Line 9: missed"
+  expect screen_after(app, "{zoom}nn").message() == "No more missed passages below."
+  expect screen_after(app, "{zoom}nN").message() == "No more missed passages above."
 }
 
 test "a passage that begins before the chosen lines has its stop at its first miss among them" {
-  expect status_after(opened(each("14", "14-14", "14-16")), each("gn", "GN")) == "Line 14: missed"
-  expect status_after(choose(marked("a\n«b»\n‹c›\n«d»\ne"), "3-5"), "n") == "Line 4: missed"
+  expect screen_after(opened(each("14", "14-14", "14-16")), each("gn", "GN")).message()
+    == "Line 14: missed"
+  expect screen_after(app_of("a\n«b»\n‹c›\n«d»\ne", "3-5"), "n").message() == "Line 4: missed"
 }
 
 test "n stops at a fold only if a miss that it hides is chosen" {
-  expect status_after(opened("3-4"), "g\rn").starts_with("Lines 2–5: 1 missed")
-  expect status_after(opened("4-9"), "g\rn") == "Line 9: missed"
+  expect screen_after(opened("3-4"), "g\rn").message().starts_with("Lines 2–5: 1 missed")
+  expect screen_after(opened("4-9"), "g\rn").message() == "Line 9: missed"
 }
 
 test "a fold of misses that aren't chosen doesn't take the stop of a chosen one beside it" {
-  expect status_after(choose(marked("f\n «a»\n b\n«c»"), "3-4"), "g\rn") == "Line 4: missed"
+  expect screen_after(app_of("f\n «a»\n b\n«c»", "3-4"), "g\rn").message() == "Line 4: missed"
 }
 
 test "n and N don't step along a long line that isn't chosen" {
   long = "«a»{"-".repeat(100)}«far»"
-  app = choose(marked("{long}\n«b»\n{long}"), "2")
-  expect status_after(app, each("gn", "GllN")) == "Line 2: missed"
+  app = app_of("{long}\n«b»\n{long}", "2")
+  expect screen_after(app, each("gn", "GllN")).message() == "Line 2: missed"
 }
 
 test "zooming out folds the lines that aren't chosen, and Enter or zooming in brings them back" {
   app = opened("7-12")
-  expect shown_after(app, "-") == [7, 8, 9, 10, 11, 12]
-  expect shown_after(app, "--") == [7, 8, 9, 10, 12]
-  expect shown_after(app, "--g\r") == [1, 2, 3, 4, 5, 6, 7, 8, 9, 10, 12]
-  expect shown_after(app, "--g\r++").size == 16
-  expect shown_after(opened("13-16"), "---") == [13, 16]
+  expect screen_after(app, "-").shown() == [7, 8, 9, 10, 11, 12]
+  expect screen_after(app, "--").shown() == [7, 8, 9, 10, 12]
+  expect screen_after(app, "--g\r").shown() == [1, 2, 3, 4, 5, 6, 7, 8, 9, 10, 12]
+  expect screen_after(app, "--g\r++").shown().size == 16
+  expect screen_after(opened("13-16"), "---").shown() == [13, 16]
 }
 
 test "a fold of lines that aren't chosen says what it hides" {
-  expect status_after(opened("7-12"), "-g") == "Lines 1–6: 1 missed in 6 lines, 2 not measured"
+  expect screen_after(opened("7-12"), "-g").message()
+    == "Lines 1–6: 1 missed in 6 lines, 2 not measured"
 }
 
 test "choosing every line changes no zoom" {
   keys = "-".repeat(each(0..4))
-  expect screen_after(opened("1-16"), keys)[1..] == screen_after(opened(""), keys)[1..]
+  expect screen_after(opened("1-16"), keys).text()[1..]
+    == screen_after(opened(""), keys).text()[1..]
 }
 
 test "missed code that's shown keeps its conditions, and nothing else that isn't chosen" {
-  expect shown_after(opened(each("9", "7-9")), each("-", "--", "---")) == [7, 8, 9]
-  expect shown_after(opened("11"), "-") == [11]
-  expect shown_after(opened("8"), "--") == [8]
-  expect shown_after(opened("14-15"), "--") == [13, 14, 15]
-  expect shown_after(opened("14-15"), "---") == []
+  expect screen_after(opened(each("9", "7-9")), each("-", "--", "---")).shown() == [7, 8, 9]
+  expect screen_after(opened("11"), "-").shown() == [11]
+  expect screen_after(opened("8"), "--").shown() == [8]
+  expect screen_after(opened("14-15"), "--").shown() == [13, 14, 15]
+  expect screen_after(opened("14-15"), "---").shown() == []
 }
 
 // Returns the lines that are shown after zooming out once.
-fn narrowed(text: Str, lines: Str) -> List<Int> { shown_after(choose(marked(text), lines), "-") }
+fn narrowed(text: Str, lines: Str) -> List<Int> { screen_after(app_of(text, lines), "-").shown() }
 
 test "missed code keeps the branches before its own, and not those after it" {
   text = "if a\n  b\nelif c\n  «d»\nelse\n  «e»"
@@ -182,8 +157,7 @@ test "a blank line above the chosen ones isn't made into a fold of its own" {
 type Sample = List<samples.SampleLine> where 1 <= it.size <= 16
 
 test "choosing changes no line's count, mark or tint" (lines: Sample, one: u8, other: u8) {
-  sample = marked(samples.source_of(lines))
-  chosen = choose(sample, "{samples.span_between(one, other, lines.size)}")
-  expect frame_after(chosen, "g").runs()[1..17]
-    == frame_after(choose(sample, ""), "g").runs()[1..17]
+  sample = samples.source_of(lines)
+  chosen = app_of(sample, "{samples.span_between(one, other, lines.size)}")
+  expect screen_after(chosen, "g").frame.runs()[1..17] == screen_of(sample, "g").frame.runs()[1..17]
 }

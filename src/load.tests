@@ -1,10 +1,8 @@
 // Opens LCOV files from a fake disk, and reads the screen.
 import file_details
 import system { FakeDisk, FakeEnv }
-import extra/term_ui as ui
-import extra/tui { Frame }
+import ./screens { screen_after }
 import ./theme
-import ./view
 
 const source = "int f(int a) \{\n  if (a > 1) \{\n    x();\n  }\n  return 0;\n}\nint g() \{\n  y();\n  // why\n  z();\n}\n"
 
@@ -42,31 +40,13 @@ fn refusal(texts: [Text], name: Str = "src/a.c") -> Text {
   panic("it opened")
 }
 
-fn frame_after(take app: App, keys: Str, columns: Int = 59) -> Frame {
-  var shown = app, session = ui.Session.new((columns, 14))
-  _ = session.render((edit provider) => with ui.View = edit provider { view.show(edit shown) })
-  session.send_keys(keys, uses_alt: false)
-  session.render((edit provider) => with ui.View = edit provider { view.show(edit shown) })
-}
-
-fn screen_after(app: App, keys: Str = "") -> List<Text> {
-  frame_after(app, keys).text().lines().map(line => Text(line.trim_end()))
-}
-
-fn title(app: App) -> Text { screen_after(app)[0].cut_text("  ").1 else "" }
-
-// Returns the status bar without its hints.
-fn status_after(app: App, keys: Str = "") -> Text {
-  screen_after(app, keys)[13].trim().cut_text("  ").0
-}
-
 fn record(path: Str, body: Str) -> Text { "SF:{path} | {body} | end_of_record" }
 
 const by_lines = "TN:t | SF:src/a.c | FN:1,f | DA:1,3 | DA:2,1,abc | DA:2,2 | DA:3,3 | DA:5,3 | DA:7,0 | DA:8,0 | DA:10,0 | LF:99 | end_of_record"
 
 test "a record gives counts to the lines that it names, and leaves the others unmeasured" {
   text = each("", "\u{feff}") + by_lines.replace(" | ", each("\n", "\r\n"))
-  expect screen_after(opened([text]))[..12] == [
+  expect screen_after(opened([text])).text()[..12] == [
     " src/a.c  3 of 7 measured lines missed · 1 run",
     "   1    3│ int f(int a) \{",
     "   2    3│   if (a > 1) \{",
@@ -85,15 +65,16 @@ test "a record gives counts to the lines that it names, and leaves the others un
 test "n takes a missed function as one stop, though its comment isn't measured" {
   app = opened([by_lines.replace(" | ", each("\n", "\r\n"))])
   zoom = each("", "--")
-  expect status_after(app, "{zoom}n") == "Line 7: missed"
-  expect status_after(app, "{zoom}nn") == "No more missed passages below."
+  expect screen_after(app, "{zoom}n").message() == "Line 7: missed"
+  expect screen_after(app, "{zoom}nn").message() == "No more missed passages below."
 }
 
 test "a record in which nothing counts is no run" {
   empty = record("src/a.c", "LF:0")
   expect refusal([empty]) == "no coverage file has a run of /here/src/a.c"
   app = opened([empty, by_lines])
-  expect title(app).ends_with("· 1 run") and status_after(app) == "No run of this source in 1 file."
+  expect screen_after(app).summary().ends_with("· 1 run")
+    and screen_after(app).message() == "No run of this source in 1 file."
 }
 
 test "just the lines of a picked record are checked" {
@@ -108,13 +89,14 @@ test "just the lines of a picked record are checked" {
   )
   expect refusal([record("src/a.c", line)]).starts_with("file0: line 2: ")
   other = record(each("b.c", "/ci/a.c"), line)
-  expect screen_after(opened(["{by_lines} | {other}"])) == screen_after(opened([by_lines]))
+  expect screen_after(opened(["{by_lines} | {other}"])).text()
+    == screen_after(opened([by_lines])).text()
 }
 
 test "another source's record needn't be UTF-8" {
-  expected = screen_after(opened([by_lines]))
+  expected = screen_after(opened([by_lines])).text()
   Fs.files["file0"].extend(concat(["\nSF:", [0xe9], ".c\nFN:1,", [0xe9], "\nend_of_record\n"]))
-  expect screen_after(reopened()) == expected
+  expect screen_after(reopened()).text() == expected
 }
 
 // A report from V8, in which all of the source ran once.
@@ -126,29 +108,33 @@ fn report(path: Str) -> Text {
 
 test "a record from another machine is used, and named" {
   app = opened([record("/ci/src/a.c", "DA:1,9")])
-  expect status_after(app) == "Using the runs of /ci/src/a.c."
-  expect status_after(app, "g") == "Line 1: ran 9×"
+  expect screen_after(app).message() == "Using the runs of /ci/src/a.c."
+  expect screen_after(app, "g").message() == "Line 1: ran 9×"
 }
 
 test "records and scripts are picked in one choice" {
   ours = record("/ci/src/a.c", "DA:1,9")
-  expect status_after(opened([ours, report("/ci/src/a.c"), "0 14 5"]), "g") == "Line 1: ran 15×"
-  expect status_after(opened([ours, report("/ci/lib/a.c")]), "g") == "Line 1: ran 9×"
-  expect status_after(opened([ours, report("/here/src/a.c")]), "g") == "Line 1: ran 1×"
+  expect screen_after(opened([ours, report("/ci/src/a.c"), "0 14 5"]), "g").message()
+    == "Line 1: ran 15×"
+  expect screen_after(opened([ours, report("/ci/lib/a.c")]), "g").message() == "Line 1: ran 9×"
+  expect screen_after(opened([ours, report("/here/src/a.c")]), "g").message() == "Line 1: ran 1×"
   expect refusal([ours, report("/other/src/a.c")]).ends_with("so choose with --script")
-  expect title(opened([ours, report("/other/src/a.c")], ending: "src/a.c")).ends_with("· 2 runs")
+  expect screen_after(opened([ours, report("/other/src/a.c")], ending: "src/a.c"))
+    .summary()
+    .ends_with("· 2 runs")
 }
 
 test "a record that gives no run isn't named as being used" {
   app = opened([record("/ci/src/a.c", "LF:0"), "0 1 1"])
-  expect status_after(app) == "No run of this source in 1 file."
+  expect screen_after(app).message() == "No run of this source in 1 file."
 }
 
 test "any path that leads to the source is its own, so the runs add up with no notice" {
   file_details.make_symlink("src/a.c", "link.c")
   path = each("src/a.c", "./src/a.c", "/here/src/a.c", "../here/src//a.c", "link.c")
   app = opened([by_lines, record(path, "DA:1,1"), report("/here/src/a.c")])
-  expect title(app).ends_with("· 3 runs") and status_after(app) == "Line 1: ran 5×"
+  expect screen_after(app).summary().ends_with("· 3 runs")
+    and screen_after(app).message() == "Line 1: ran 5×"
 }
 
 test "a record whose path leads to another file is left out, unless --script names it" {
@@ -156,9 +142,10 @@ test "a record whose path leads to another file is left out, unless --script nam
   (outer, inner) = (record("a.c", "DA:1,5"), record("src/a.c", "DA:1,7"))
   (name, count) = each(("a.c", 5), ("src/a.c", 7))
   app = opened(["{outer} | {inner}"], name)
-  expect title(app).ends_with("· 1 run") and status_after(app) == "Line 1: ran {count}×"
+  expect screen_after(app).summary().ends_with("· 1 run")
+    and screen_after(app).message() == "Line 1: ran {count}×"
   expect refusal([inner], "a.c") == "no coverage file has a run of /here/a.c"
-  expect status_after(opened([inner], "a.c", "src/a.c")) == "Line 1: ran 7×"
+  expect screen_after(opened([inner], "a.c", "src/a.c")).message() == "Line 1: ran 7×"
 }
 
 test "another file's record is left out, though that file is outside the current folder" {
@@ -168,7 +155,8 @@ test "another file's record is left out, though that file is outside the current
 
 test "--script doesn't take a record just because its path leads to the source" {
   app = opened([record("src/a.c", "DA:1,7"), "0 14 1"], ending: "here/src/a.c")
-  expect title(app).ends_with("· 1 run") and status_after(app, "g") == "Line 1: ran 1×"
+  expect screen_after(app).summary().ends_with("· 1 run")
+    and screen_after(app, "g").message() == "Line 1: ran 1×"
 }
 
 test "a path that can't be looked up is taken as it's written" {
@@ -176,28 +164,21 @@ test "a path that can't be looked up is taken as it's written" {
   Fs.denied = ["/ci", "/ci/a.c"]
   file_details.make_symlink("loop", "loop")
   path = each("/ci/a.c", "loop/a.c", "src/a.c/a.c", "\0/a.c")
-  expect status_after(opened([record(path, "DA:1,9")]), "g") == "Line 1: ran 9×"
+  expect screen_after(opened([record(path, "DA:1,9")]), "g").message() == "Line 1: ran 9×"
 }
 
 const with_branches = "SF:src/a.c | DA:1,3 | DA:2,3 | DA:3,3 | DA:5,3 | BRDA:2,0,0,3 | BRDA:2,0,1,0 | BRDA:3,e0,0,0 | end_of_record"
 
-// Returns the mark and the number of each line that has either.
-fn gutters_after(app: App, keys: Str = "") -> List<Text> {
-  screen_after(app, keys)
-    .filter(row => row.contains("│") and not row.contains("⋮"))
-    .map(row => row.char_list()[..4].map(char => "{char}").join("").replace(" ", ""))
-}
-
 test "a line that ran and has a missed branch partly ran" {
   app = opened([with_branches])
-  expect title(app) == "1 of 4 measured lines missed · 1 run"
-  expect gutters_after(app).filter(gutter => gutter.to_int() is none) == ["~2"]
-  expect frame_after(app, "")
+  expect screen_after(app).summary() == "1 of 4 measured lines missed · 1 run"
+  expect screen_after(app).shown_with_marks().filter(gutter => gutter.to_int() is none) == ["~2"]
+  expect screen_after(app).frame
     .runs()[2]
     .any(run => run.text == "if (a > 1) \{" and run.style == theme.ran)
-  expect status_after(app, "n") == "Line 2: ran 3×, branches missed: 1 of 2"
-  expect gutters_after(app, "--") == ["1", "~2", "4", "6"]
-  expect screen_after(app, "\r")[2].ends_with("⋯ 1 missed in 4 lines, 1 not measured")
+  expect screen_after(app, "n").message() == "Line 2: ran 3×, branches missed: 1 of 2"
+  expect screen_after(app, "--").shown_with_marks() == ["1", "~2", "4", "6"]
+  expect screen_after(app, "\r").text()[2].ends_with("⋯ 1 missed in 4 lines, 1 not measured")
 }
 
 test "a branch that another run took isn't missed, wherever that run is" {
@@ -206,28 +187,29 @@ test "a branch that another run took isn't missed, wherever that run is" {
   if each(false, true) { texts.reverse() }
   if each(false, true) { texts = [texts.join(" | ")] }
   app = opened(texts)
-  expect title(app) == "0 of 4 measured lines missed · 2 runs"
-  expect status_after(app, "j") == "Line 2: ran 4×"
+  expect screen_after(app).summary() == "0 of 4 measured lines missed · 2 runs"
+  expect screen_after(app, "j").message() == "Line 2: ran 4×"
 }
 
 test "a run that knows of no branches takes none" {
   app = opened([with_branches, each("0 {source.size} 1", report("/here/src/a.c"))])
-  expect title(app) == "1 of 11 measured lines missed · 2 runs"
-  expect status_after(app) == "Line 1: ran 4×"
-  expect status_after(app, "j") == "Line 2: ran 4×, branches missed: 1 of 2"
+  expect screen_after(app).summary() == "1 of 11 measured lines missed · 2 runs"
+  expect screen_after(app).message() == "Line 1: ran 4×"
+  expect screen_after(app, "j").message() == "Line 2: ran 4×, branches missed: 1 of 2"
 }
 
 test "branches alone measure their lines, and their names may hold commas" {
   app = opened([record("src/a.c", "BRDA:2,0,f(a, b),2 | BRDA:2,0,f(a, c),- | BRDA:8,0,0,-")])
-  expect title(app) == "2 of 2 measured lines missed · 1 run"
-  expect status_after(app, "n") == "Line 2: ran 2×, branches missed: 1 of 2"
-  expect gutters_after(app)[7] == "✗8" and status_after(app, "jjjjjjj") == "Line 8: missed"
+  expect screen_after(app).summary() == "2 of 2 measured lines missed · 1 run"
+  expect screen_after(app, "n").message() == "Line 2: ran 2×, branches missed: 1 of 2"
+  expect screen_after(app).shown_with_marks()[7] == "✗8"
+    and screen_after(app, "jjjjjjj").message() == "Line 8: missed"
 }
 
 test "a plain list's missed lines are one stop across a line that it doesn't cover" {
   Fs.files["src/a.c"] = copy "a\nb\nc\nd\ne\nf\n".bytes
   app = opened(["0 1 1 | 2 3 0 | 6 7 0 | 8 9 1 | 10 11 0"])
-  expect ["n", "nn", "nnN"].map(keys => status_after(app, keys))
+  expect ["n", "nn", "nnN"].map(keys => screen_after(app, keys).message())
     == ["Line 2: missed", "Line 6: missed", "Line 2: missed"]
 }
 
@@ -287,13 +269,14 @@ test "records match a simple model however they're split, and no fold hides a mi
   runs = all_files.flat_map(file => file)
   lines = [1, 2, 3, 4, 5].map(line => model_line(runs, line))
   run_count = runs.count(run => run.any(said => said.kind is not :exception))
-  expect title(app).starts_with("{lines.count(line => line.1)} of") and app.run_count == run_count
+  expect screen_after(app).summary().starts_with("{lines.count(line => line.1)} of")
+    and app.run_count == run_count
   for index, line in lines {
-    expect status_after(app, "g{"j".repeat(index)}") == "Line {index + 1}: {line.0}"
+    expect screen_after(app, "g{"j".repeat(index)}").message() == "Line {index + 1}: {line.0}"
   }
 
   hidden = lines[1..4].count(line => line.1)
-  fold = screen_after(app, "\r")[2]
+  fold = screen_after(app, "\r").text()[2]
   expect fold.contains("missed in") == (hidden > 0)
   expect hidden == 0 or fold.contains("⋯ {hidden} missed in 3 lines")
 }
@@ -330,22 +313,22 @@ test "another package's record is left out, though it has the source's relative 
   )
   save_packages(a, b)
   app = opened_by(command)
-  expect title(app) == "1 of 2 measured lines missed · 1 run"
-  expect status_after(app) == "No run of this source in 1 file."
+  expect screen_after(app).summary() == "1 of 2 measured lines missed · 1 run"
+  expect screen_after(app).message() == "No run of this source in 1 file."
 }
 
 test "--script adds up the records of two packages, if they're written alike" {
   save_packages("a", "b")
   app = opened_by("a/src/index.js a/cov/lcov.info b/cov/lcov.info", "src/index.js")
-  expect title(app) == "0 of 2 measured lines missed · 2 runs"
+  expect screen_after(app).summary() == "0 of 2 measured lines missed · 2 runs"
 }
 
 test "a path that leads nowhere from its LCOV file is looked up from the current folder" {
   save_packages("/here", "/b")
   Fs.files["/saved/lcov.info"] = Fs.files["/here/cov/lcov.info"]
   app = opened_by("src/index.js ../saved/lcov.info")
-  expect title(app) == "1 of 2 measured lines missed · 1 run"
-  expect status_after(app) == "Line 1: ran 1×"
+  expect screen_after(app).summary() == "1 of 2 measured lines missed · 1 run"
+  expect screen_after(app).message() == "Line 1: ran 1×"
 }
 
 const api_on_ci = "/home/runner/work/shop-frontend/shop-frontend/packages/api/src/index.js"
@@ -365,8 +348,8 @@ test "a record from another machine is used if no other file fits it better" {
   package = each("api", "web")
   save_sources(["packages/{package}/src/index.js"])
   app = opened_by("packages/{package}/src/index.js ci.info")
-  expect title(app) == "0 of 2 measured lines missed · 1 run"
-  expect status_after(app).starts_with("Using the runs of")
+  expect screen_after(app).summary() == "0 of 2 measured lines missed · 1 run"
+  expect screen_after(app).message().starts_with("Using the runs of")
 }
 
 test "the first place that has a path decides, from the LCOV file's folder up to the current one" {
@@ -382,7 +365,7 @@ test "the first place that has a path decides, from the LCOV file's folder up to
   save("/x/y/z/lcov.info", others + record(each("lib/a.js", "./lib/a.js"), "DA:1,9"))
   command = "{places[ours]}lib/a.js /x/y/z/lcov.info"
   if ours == first {
-    expect status_after(opened_by(command)) == "Line 1: ran 9×"
+    expect screen_after(opened_by(command)).message() == "Line 1: ran 9×"
   } else {
     expect refusal_of(command).starts_with("no coverage file has a run of")
   }
@@ -394,13 +377,13 @@ test "listing the folders loses no path that a lookup would find" {
   if each(false, true) { file_details.chmod("/x", 0o100) }
   others = "{record("gone/a.js", "DA:1,1")} | ".repeat(1000)
   save("/x/y/lcov.info", others + record(each("LIB/a.js", "../lib/a.js"), "DA:1,9"))
-  expect status_after(opened_by("/x/lib/a.js /x/y/lcov.info")) == "Line 1: ran 9×"
+  expect screen_after(opened_by("/x/lib/a.js /x/y/lcov.info")).message() == "Line 1: ran 9×"
 }
 
 test "an LCOV file's folder is the one that it's really in" {
   save_packages("/here", "/b")
   file_details.make_symlink("/b/cov/lcov.info", "b.info")
-  expect title(opened_by("src/index.js cov/lcov.info b.info")).ends_with("· 1 run")
+  expect screen_after(opened_by("src/index.js cov/lcov.info b.info")).summary().ends_with("· 1 run")
 }
 
 test "a source that's opened by a link has the link's name too" {
@@ -408,26 +391,28 @@ test "a source that's opened by a link has the link's name too" {
   io.rename("src/index.js", "src/real.js")
   file_details.make_symlink("real.js", "src/index.js")
   app = opened_by("src/index.js cov/lcov.info ../b/cov/lcov.info")
-  expect title(app) == "1 of 2 measured lines missed · 1 run"
+  expect screen_after(app).summary() == "1 of 2 measured lines missed · 1 run"
 }
 
 test "a record that fits another file better keeps no worse match out, and no script" {
   save_sources(["api/src/a.c"])
   theirs = record(each("/ci/api/src/a.c", "/ci/api/./src/a.c", "ci/api/x/../src/a.c"), "DA:1,9")
-  expect status_after(opened([theirs, record("/ci/a.c", "DA:1,5")]), "g") == "Line 1: ran 5×"
-  expect status_after(opened([theirs, report("/ci/api/src/a.c")]), "g") == "Line 1: ran 1×"
+  expect screen_after(opened([theirs, record("/ci/a.c", "DA:1,5")]), "g").message()
+    == "Line 1: ran 5×"
+  expect screen_after(opened([theirs, report("/ci/api/src/a.c")]), "g").message()
+    == "Line 1: ran 1×"
 }
 
 test "a fit that's only as good, or that leads to a folder or to the source, isn't a better one" {
   save_sources(["/src/a.c", "/folder/src/a.c/b.c"])
   file_details.make_symlink("/here", "/link")
   path = each("/ci/src/a.c", "/ci/../ci/./src/a.c", "/ci/folder/src/a.c", "/ci/link/src/a.c")
-  expect status_after(opened([record(path, "DA:1,9")]), "g") == "Line 1: ran 9×"
+  expect screen_after(opened([record(path, "DA:1,9")]), "g").message() == "Line 1: ran 9×"
 }
 
 test "a path of very many names doesn't keep the source from opening" {
   app = opened([record("/{"ab/".repeat(200_000)}a.c", "DA:1,9")])
-  expect status_after(app).ends_with("/ab/a.c.")
+  expect screen_after(app).message().ends_with("/ab/a.c.")
 }
 
 // Packages that are side by side, inside each other, and outside the current folder.
@@ -472,7 +457,7 @@ test "a source has the counts of its own package's tests, and never another's" (
     expect refusal_of(command).starts_with("no coverage file has a run of")
   } else {
     count = if local > 0 { local } else { remote }
-    expect status_after(opened_by(command), "g") == "Line 1: ran {count}×"
+    expect screen_after(opened_by(command), "g").message() == "Line 1: ran {count}×"
   }
 }
 
@@ -481,7 +466,7 @@ test "two files that are joined with no line break are refused, whichever source
   one = record("one.c", "DA:1,1 | DA:2,0")
   save("one.info", one)
   save("all.info", "{one}{record("two.c", "DA:2,7")} | ")
-  expect title(opened_by("one.c one.info")).starts_with("1 of 2 ")
+  expect screen_after(opened_by("one.c one.info")).summary().starts_with("1 of 2 ")
   expect refusal_of("{each("one.c", "two.c")} all.info").starts_with("all.info: line 4: ")
 }
 
@@ -492,18 +477,13 @@ fn save_joined_by(joint: Str) {
 
 test "a record after a byte-order mark counts" {
   save_joined_by("\u{feff}")
-  expect title(opened_by("one.c all.info")) == "1 of 2 measured lines missed · 2 runs"
+  expect screen_after(opened_by("one.c all.info")).summary()
+    == "1 of 2 measured lines missed · 2 runs"
 }
 
 test "a record that's joined to a comment is refused, whichever source is opened" {
   save_joined_by("# done")
   expect refusal_of("{each("one.c", "two.c")} all.info").starts_with("all.info: line 5: ")
-}
-
-// Returns the title and the status bar.
-fn bars(app: App, columns: Int, keys: Str = "") -> (Text, Text) {
-  rows = frame_after(app, keys, columns).text().split('\n').list().map(row => Text(row.trim_end()))
-  (rows[0], rows[13])
 }
 
 test "a title that's cut off says so, and names no line that wasn't chosen" {
@@ -515,21 +495,21 @@ test "a title that's cut off says so, and names no line that wasn't chosen" {
   files = cli.read<Arguments>("missed").files
   app = open(files[0], files[1..], none, Span.read("10000-19999"))
   summary = "5,000 of 10,000 measured lines missed · 12 runs · lines 10000–"
-  expect bars(app, 80).0 == " …the_title.c  {summary}…"
-  expect bars(app, 120).0 == " {name}  {summary}19999"
+  expect screen_after(app, size: (80, 14)).title_bar() == " …the_title.c  {summary}…"
+  expect screen_after(app, size: (120, 14)).title_bar() == " {name}  {summary}19999"
 }
 
 test "a path that doesn't fit in the notice keeps its end" {
   save_sources(["packages/api/src/index.js"])
   save("ci.info", record(api_on_ci, "DA:1,1 | DA:2,1"))
-  expect bars(opened_by("packages/api/src/index.js ci.info"), 80).1
+  expect screen_after(opened_by("packages/api/src/index.js ci.info"), size: (80, 14)).status_bar()
     == " Using the runs of …/work/shop-frontend/shop-frontend/packages/api/src/index.js."
 }
 
 test "a status that's cut off says so, and shows no part of a count" {
   save("src/a.c", "abcdefghij")
   ranges = List.filled_by(9, at => "{at} {at + 1} {1_000_001 + at}") + ["9 10 0"]
-  expect bars(opened([ranges.join(" | ")]), 80).1
+  expect screen_after(opened([ranges.join(" | ")]), size: (80, 14)).status_bar()
     == " Line 1: ran 1000001×, ran 1000002×, ran 1000003×, ran 1000004×, ran 1000005×, …"
 }
 
@@ -557,14 +537,12 @@ fn numbers_in(text: Str) -> List<Text> {
   spaced.join("").words().map(word => Text(word.trim_chars(","))).filter(word => word != "")
 }
 
-// Compares a bar with what it says when there's room, leaving out the status bar's hints.
+// Compares a bar with what it says when there's room.
 fn check_bar(shown: Str, whole: Str) {
   expect numbers_in(shown).all(number => numbers_in(whole).has(number))
   (start, rest) = shown.cut_last_text("…")
   expect if rest is some(end) { whole.ends_with(end) } else { start == whole }
 }
-
-fn without_hints(status: Str) -> Str { status.cut_text("  ").0 }
 
 test "at any width, a bar shows no part of a number, and loses its end only with a sign" (
   pieces: Pieces,
@@ -581,12 +559,12 @@ test "at any width, a bar shows no part of a number, and loses its end only with
   files = cli.read<Arguments>("missed").files
   app = open(files[0], files[1..], none, Span.read("1-1150"))
 
-  (whole_title, whole_status) = bars(app, 300, keys.text)
-  expect not (whole_title + whole_status).contains("…")
+  whole = screen_after(app, keys.text, (300, 14))
+  expect not (whole.title_bar() + whole.status_bar()).contains("…")
   for columns in 1..=130 {
-    (top, bottom) = bars(app, columns, keys.text)
-    check_bar(top, whole_title)
-    check_bar(without_hints(bottom), without_hints(whole_status))
+    screen = screen_after(app, keys.text, (columns, 14))
+    check_bar(screen.title_bar(), whole.title_bar())
+    check_bar(screen.message(), whole.message())
   }
 }
 
@@ -607,7 +585,7 @@ test "a negative count refuses a report only if its script is picked" {
     script("file:///ci/a.js", ("5", "9", "0")),
     script("file:///ci/b.js", ("5", "9", "-2094967296")),
   ])
-  expect title(opened_by("a.js v8.json")) == "1 of 2 measured lines missed · 1 run"
+  expect screen_after(opened_by("a.js v8.json")).summary() == "1 of 2 measured lines missed · 1 run"
   expect refusal_of("b.js v8.json").starts_with("v8.json: ")
 }
 
@@ -620,27 +598,30 @@ test "whatever number a script has, and wherever, it matters only if the script 
   if each(false, true) { scripts.reverse() }
   save_report(scripts)
   app = opened_by("src/a.js v8.json", each(none, "src/a.js"))
-  expect title(app) == "1 of 2 measured lines missed · 1 run"
+  expect screen_after(app).summary() == "1 of 2 measured lines missed · 1 run"
   expect opened_by("src/a.js v8.json", other) fails BadInput { .. }
 }
 
 test "a wrapped condition on the first line is shown whole, after a byte-order mark" {
   save("src/a.c", "{each("", "\u{feff}")}if max(1, |        2) > 5: |     print(1) | ")
   app = opened([record("src/a.c", "DA:1,1 | DA:2,1 | DA:3,0")])
-  expect gutters_after(app, "--") == ["1", "2", "✗3"]
+  expect screen_after(app, "--").shown_with_marks() == ["1", "2", "✗3"]
 }
 
 test "a line that looks empty is blank, and hides no condition" {
   save("src/a.c", "if (a) \{ | {each("\u{a0}", "\u{3000}", "\u{feff}")} |     b(); | } | ")
   app = opened(["0 22 1 | 9 19 0"])
-  expect title(app).starts_with("1 of 3 measured lines missed")
-  expect gutters_after(app) == ["1", "2", "✗3", "4"]
-  expect gutters_after(app, "--").filter(gutter => gutter != "2") == ["1", "✗3", "4"]
+  expect screen_after(app).summary().starts_with("1 of 3 measured lines missed")
+  expect screen_after(app).shown_with_marks() == ["1", "2", "✗3", "4"]
+  expect screen_after(app, "--").shown_with_marks().filter(gutter => gutter != "2")
+    == ["1", "✗3", "4"]
 }
 
 test "a missed character that can't be seen doesn't make its line a missed one" {
   save("src/a.c", "a();{each("\u{a0}", "\u{3000}", "\u{feff}")} | ")
-  expect title(opened(["0 6 1 | 4 5 0"])).starts_with("0 of 1 measured lines missed")
+  expect screen_after(opened(["0 6 1 | 4 5 0"]))
+    .summary()
+    .starts_with("0 of 1 measured lines missed")
 }
 
 test "the first message counts the files that have no run, and then names a path that was guessed" {
@@ -649,18 +630,19 @@ test "the first message counts the files that have no run, and then names a path
   save("none.txt", "# nothing | ")
   command = "a.c ci.info none.txt copy.info"
   (app, unused) = (opened_by(command), "No run of this source in 1 file.")
-  expect bars(app, 100).0 == " a.c  1 of 2 measured lines missed · 2 runs"
-  expect without_hints(bars(app, 100).1) == " {unused} Using the runs of /ci/a.c."
-  expect without_hints(bars(app, 100, "g").1) == " Line 1: ran 4×"
-  expect without_hints(bars(app, 58).1) == " {unused} Using the runs of …/a.c."
-  expect without_hints(bars(opened_by(command, "a.c"), 100).1) == " {unused}"
+  expect screen_after(app, size: (100, 14)).title_bar()
+    == " a.c  1 of 2 measured lines missed · 2 runs"
+  expect screen_after(app, size: (100, 14)).message() == "{unused} Using the runs of /ci/a.c."
+  expect screen_after(app, "g", (100, 14)).message() == "Line 1: ran 4×"
+  expect screen_after(app, size: (58, 14)).message() == "{unused} Using the runs of …/a.c."
+  expect screen_after(opened_by(command, "a.c"), size: (100, 14)).message() == "{unused}"
 }
 
 test "a report from V8 may begin with white space" {
   save_sources(["a.c"])
   function = `{"functionName":"","ranges":[{"startOffset":0,"endOffset":10,"count":3}]}`
   save("x.json", "\n  \{\"result\":[\{\"url\":\"file:///x/a.c\",\"functions\":[{function}]}]}\n")
-  expect without_hints(bars(opened_by("a.c x.json"), 100, "g").1) == " Line 1: ran 3×"
+  expect screen_after(opened_by("a.c x.json"), "g", (100, 14)).message() == "Line 1: ran 3×"
 }
 
 test "the status bar gives a line's first 20 counts, and says if there are more" {
@@ -668,5 +650,6 @@ test "the status bar gives a line's first 20 counts, and says if there are more"
   save("src/a.c", "a".repeat(letters))
   ranges = List.filled_by(letters, at => "{at} {at + 1} {at % 2 + 1} | ")
   counts = List.filled(10, "ran 1×, ran 2×").join(", ")
-  expect without_hints(bars(opened([ranges.join("")]), 200).1) == " Line 1: {counts}{more}"
+  expect screen_after(opened([ranges.join("")]), size: (200, 14)).message()
+    == "Line 1: {counts}{more}"
 }

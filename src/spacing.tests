@@ -1,12 +1,9 @@
 // Generates sources twice over, with and without characters that can't be seen.
-import extra/term_ui as ui
-import extra/tui { Run }
-import ./app { App }
 import ./counts
 import ./listing
 import ./outline { Outline }
 import ./samples { Depth, Reach, marked }
-import ./view
+import ./screens { screen_of }
 
 // The byte-order mark, and Unicode's White_Space apart from the line feed.
 const unseen: Str = "\u{feff}\t\u{b}\u{c}\r \u{85}\u{a0}\u{1680}\u{2000}\u{2001}\u{2002}\u{2003}\u{2004}\u{2005}\u{2006}\u{2007}\u{2008}\u{2009}\u{200a}\u{2028}\u{2029}\u{202f}\u{205f}\u{3000}"
@@ -80,13 +77,6 @@ fn source_of(lines: [Drawn], has_spaces: Bool) -> Text {
     .join("")
 }
 
-fn screen_after(source: Str, keys: Str) -> List<List<Run>> {
-  var app = App.new("a.c", 1, marked(source)), session = ui.Session.new((70, 10))
-  _ = session.render((edit provider) => with ui.View = edit provider { view.show(edit app) })
-  session.send_keys(keys, uses_alt: false)
-  session.render((edit provider) => with ui.View = edit provider { view.show(edit app) }).runs()
-}
-
 test "a mark at the start, and white space on blank lines, change no block and no screen" (
   lines: Source,
   reach: Reach,
@@ -94,5 +84,8 @@ test "a mark at the start, and white space on blank lines, change no block and n
   plain = source_of(lines, false)
   odd = each("", "{reach.before}\u{feff}{reach.after}") + source_of(lines, true)
   expect Outline.new(marked(odd)).nodes == Outline.new(marked(plain)).nodes
-  for keys in ["", "--", "\rn"] { expect screen_after(odd, keys) == screen_after(plain, keys) }
+  for keys in ["", "--", "\rn"] {
+    expect screen_of(odd, keys, (70, 10)).frame.runs()
+      == screen_of(plain, keys, (70, 10)).frame.runs()
+  }
 }

@@ -1,30 +1,12 @@
-// A Session runs the view with no terminal.
-import ./samples { marked }
-
-fn frame_after(source: Str, keys: Str, size: (Int, Int)) -> Frame {
-  var app = App.new("cart.js", 1, marked(source)), session = ui.Session.new(size)
-  _ = session.render((edit provider) => with ui.View = edit provider { show(edit app) })
-  session.send_keys(keys, uses_alt: false)
-  session.render((edit provider) => with ui.View = edit provider { show(edit app) })
-}
-
-fn screen_after(source: Str, keys: Str, size: (Int, Int) = (58, 6)) -> List<Text> {
-  frame_after(source, keys, size).text().lines().map(line => Text(line.trim_end()))
-}
-
-// Returns what's to the right of the gutter, on each row between the bars.
-fn code_after(source: Str, keys: Str, rows: Int = 4) -> List<Text> {
-  screen_after(source, keys, (58, rows + 2))
-    .filter_map(row => Text((try row.cut_text("│").1).trim_prefix(" ")))
-}
-
-fn status_after(source: Str, keys: Str) -> Text { screen_after(source, keys)[5].trim() }
+// What the screen shows, and what each key does.
+import ./samples
+import ./screens { low, screen_of }
 
 const letters = "a\nb\nc\nd\ne\nf\ng\nh\ni\nj\n"
 
 test "the screen has a summary, the source, and the counts of the cursor's line" {
-  expect screen_after("a «b» ‹c›\n«d»\n‹e›\nf", "") == [
-    " cart.js  2 of 3 measured lines missed · 1 run",
+  expect screen_of("a «b» ‹c›\n«d»\n‹e›\nf", size: low).text() == [
+    " a.c  2 of 3 measured lines missed · 1 run",
     "~ 1    1│ a b c",
     "✗ 2    0│ d",
     "  3     │ e",
@@ -34,195 +16,193 @@ test "the screen has a summary, the source, and the counts of the cursor's line"
 }
 
 test "the status bar gives the missed branches of a line that ran, even in part" {
-  expect status_after("a¬¬", "").starts_with("Line 1: ran 1×, branches missed: 2 of 2 ")
-  expect status_after("a «b»¬", "").starts_with("Line 1: ran 1×, missed, branches missed: 1 of 1 ")
-  expect status_after("«a»¬", "").starts_with("Line 1: missed  ")
-  expect status_after(" ¬", "").starts_with("Line 1: blank  ")
+  expect screen_of("a¬¬", size: low).message() == "Line 1: ran 1×, branches missed: 2 of 2"
+  expect screen_of("a «b»¬", size: low).message()
+    == "Line 1: ran 1×, missed, branches missed: 1 of 1"
+  expect screen_of("«a»¬", size: low).message() == "Line 1: missed"
+  expect screen_of(" ¬", size: low).message() == "Line 1: blank"
 }
 
 test "a missed branch makes a missed line for the title, folds, zooms, overview and stepping" {
   branched = two_functions.replace("  a", "  a¬")
   keys = each("\r", "-", "--", "---", "n", "nnN") + "g"
-  expect screen_after(branched, keys, (80, 12))
-    == screen_after(two_functions.replace("  a", "  a«x»"), keys, (80, 12))
+  expect screen_of(branched, keys, (80, 12)).text()
+    == screen_of(two_functions.replace("  a", "  a«x»"), keys, (80, 12))
+      .text()
       .map(row => row.replace("ax", "a "))
-  expect status_after(branched, each("n", "nnN")).starts_with("Line 2:")
+  expect screen_of(branched, each("n", "nnN"), low).message().starts_with("Line 2:")
 }
 
 test "the window follows the cursor, and stops at the ends" {
-  expect code_after(letters, "jjj") == ["a", "b", "c", "d"]
-  expect code_after(letters, "jjjjk") == ["b", "c", "d", "e"]
-  expect code_after(letters, "Gj") == ["g", "h", "i", "j"]
-  expect code_after(letters, "Ggk") == ["a", "b", "c", "d"]
-  expect ui.highlighted_text(frame_after(letters, "\x1b[B", (58, 6))).trim() == "2    1"
+  expect screen_of(letters, "jjj", low).code() == ["a", "b", "c", "d"]
+  expect screen_of(letters, "jjjjk", low).code() == ["b", "c", "d", "e"]
+  expect screen_of(letters, "Gj", low).code() == ["g", "h", "i", "j"]
+  expect screen_of(letters, "Ggk", low).code() == ["a", "b", "c", "d"]
+  expect ui.highlighted_text(screen_of(letters, "\x1b[B", low).frame).trim() == "2    1"
 }
 
 test "paging moves by a window" {
-  expect code_after(letters, " ") == ["e", "f", "g", "h"]
-  expect code_after(letters, "  ") == ["g", "h", "i", "j"]
-  expect code_after(letters, "Gb") == ["c", "d", "e", "f"]
-  expect status_after(letters, "   ").starts_with("Line 10:")
+  expect screen_of(letters, " ", low).code() == ["e", "f", "g", "h"]
+  expect screen_of(letters, "  ", low).code() == ["g", "h", "i", "j"]
+  expect screen_of(letters, "Gb", low).code() == ["c", "d", "e", "f"]
+  expect screen_of(letters, "   ", low).message().starts_with("Line 10:")
 }
 
 test "the text scrolls sideways" {
-  expect code_after("0123456789abc", "l") == ["‹9abc"]
-  expect code_after("0123456789abc", "lhh") == ["0123456789abc"]
+  expect screen_of("0123456789abc", "l", low).code() == ["‹9abc"]
+  expect screen_of("0123456789abc", "lhh", low).code() == ["0123456789abc"]
 }
 
-test "an empty file can be shown" { expect status_after("", "jG ").starts_with("Line 1: blank") }
-
-fn pins_after(source: Str, keys: Str, rows: Int) -> List<Text> {
-  screen_after(source, keys, (58, rows + 2))
-    .filter_map(row => Text((try row.cut_text("║").1).trim().replace("  ", "")))
+test "an empty file can be shown" {
+  expect screen_of("", "jG ", low).message().starts_with("Line 1: blank")
 }
 
+const six_lines: (Int, Int) = (58, 8)
 const nested = "class\n def\n  a\n  b\n  c\n  d\n  e\n  f\n next\n  g\nh\ni\nj\nk\nl\nm\nn"
 
 test "opening lines are pinned once they scroll off, until their blocks end" {
-  expect pins_after(nested, "jjjjj", 6) == []
-  expect pins_after(nested, "jjjjjj", 6) == ["class", "def"]
-  expect code_after(nested, "jjjjjj", 6) == ["  b", "  c", "  d", "  e"]
-  expect pins_after(nested, "j".repeat(12), 6) == ["class"]
-  expect pins_after(nested, "G", 6) == []
+  expect screen_of(nested, "jjjjj", six_lines).pins() == []
+  expect screen_of(nested, "jjjjjj", six_lines).pins().map(pin => pin.text) == ["class", " def"]
+  expect screen_of(nested, "jjjjjj", six_lines).code() == ["  b", "  c", "  d", "  e"]
+  expect screen_of(nested, "j".repeat(12), six_lines).pins().map(pin => pin.text) == ["class"]
+  expect screen_of(nested, "G", six_lines).pins() == []
 }
 
 test "paging skips no line, though pins take up room" {
-  expect code_after(nested, " ", 6) == ["  e", "  f", " next", "  g"]
-  expect code_after(nested, "  b", 6) == ["  e", "  f", " next", "  g"]
-  expect code_after(nested, " b", 6).last() == some("  d")
+  expect screen_of(nested, " ", six_lines).code() == ["  e", "  f", " next", "  g"]
+  expect screen_of(nested, "  b", six_lines).code() == ["  e", "  f", " next", "  g"]
+  expect screen_of(nested, " b", six_lines).code().last() == some("  d")
 }
 
 test "pins take a third of the window at most, and say how many are left out" {
   source = "a\n b\n  c\n   d\n    e\n" + "     x\n".repeat(20)
-  expect pins_after(source, "G", 9).map(pin => pin.replace(" ", "")) == ["a", "d+2more", "e"]
+  expect screen_of(source, "G", (58, 11)).pins().map(pin => pin.text.replace(" ", ""))
+    == ["a", "d+2more", "e"]
 }
 
 const two_functions = "f\n  a\n  b\ng\n  c\n  if x\n    «d»\n    «e»"
 
 test "- zooms out a level at a time, and + zooms back in" {
-  expect code_after(two_functions, "-", 9)
+  expect screen_of(two_functions, "-").code()
     == ["f", "  ⋯ 2 lines, none missed", "g", "  c", "  if x", "    d", "    e"]
-  expect code_after(two_functions, "--", 9)
+  expect screen_of(two_functions, "--").code()
     == ["⋯ 3 lines, none missed", "g", "  ⋯ 1 line, none missed", "  if x", "    d", "    e"]
-  expect code_after(two_functions, "-----", 9).last() == some("    ⋯ 2 missed in 2 lines")
-  expect code_after(two_functions, "-----+++", 9) == code_after(two_functions, "", 9)
+  expect screen_of(two_functions, "-----").code().last() == some("    ⋯ 2 missed in 2 lines")
+  expect screen_of(two_functions, "-----+++").code() == screen_of(two_functions).code()
 }
 
 test "the cursor comes back to its line after zooming out and in" {
-  expect status_after(two_functions, "jj--").starts_with("Lines 1–3: 3 lines, none missed")
-  expect status_after(two_functions, "jjjj--").starts_with("Line 5: 1 line, none missed")
-  expect status_after(two_functions, "jj--++").starts_with("Line 3:")
+  expect screen_of(two_functions, "jj--", low)
+    .message()
+    .starts_with("Lines 1–3: 3 lines, none missed")
+  expect screen_of(two_functions, "jjjj--", low)
+    .message()
+    .starts_with("Line 5: 1 line, none missed")
+  expect screen_of(two_functions, "jj--++", low).message().starts_with("Line 3:")
 }
 
 test "Enter folds the block that a line opens or is in, and opens it again" {
-  expect code_after(two_functions, each("jjj\r", "jjjj\r"), 9)
+  expect screen_of(two_functions, each("jjj\r", "jjjj\r")).code()
     == ["f", "  a", "  b", "g", "  ⋯ 2 missed in 4 lines"]
-  expect code_after(two_functions, each("jjj\r\r", "jjjj\r\r", "-\r"), 9).size == 8
-  expect status_after(letters, "\r").starts_with("This line isn't in a block.")
+  expect screen_of(two_functions, each("jjj\r\r", "jjjj\r\r", "-\r")).code().size == 8
+  expect screen_of(letters, "\r", low).message().starts_with("This line isn't in a block.")
 }
 
 test "a fold says that it hides missed code, however narrow or far scrolled the window is" {
-  expect screen_after("f\n                «a»", "\rlll", (20, 4))[2] == "✗ ⋮     │ ⋯ 1 missed"
-  expect screen_after("f\n «a»", "\r", (1, 4))[2] == "✗"
+  expect screen_of("f\n                «a»", "\rlll", (20, 4)).text()[2] == "✗ ⋮     │ ⋯ 1 missed"
+  expect screen_of("f\n «a»", "\r", (1, 4)).text()[2] == "✗"
 }
 
 test "a wide screen has an overview, which marks all the lines behind a fold as in the window" {
   source = "a\n".repeat(99) + "«b»"
-  expect screen_after(source, "", (60, 6))[1..5].map(row => row.contains("┃"))
+  expect screen_of(source, size: (60, 6)).text()[1..5].map(row => row.contains("┃"))
     == [true, false, false, false]
-  expect screen_after(source, "--", (60, 6))[1..5].all(row => row.contains("┃"))
+  expect screen_of(source, "--", (60, 6)).text()[1..5].all(row => row.contains("┃"))
 }
 
 test "any text can be drawn at any size" (source: Text, columns: u8, rows: u8, zooms: u8) {
-  _ = frame_after(source, "{"-".repeat(zooms % 4)}l\r ", (Int(columns), Int(rows % 40)))
+  _ = screen_of(source, "{"-".repeat(zooms % 4)}l\r ", (Int(columns), Int(rows % 40)))
 }
 
 test "n and N step through the passages of missed code, and say when there are no more" {
   source = "a\n«b\n\nc»\nd\n‹e›\nf «g»\nh"
-  expect status_after(source, "n").starts_with("Line 2:")
-  expect status_after(source, each("nn", "GN", "nnnjp")).starts_with("Line 7:")
-  expect status_after(source, "nnN").starts_with("Line 2:")
-  expect status_after(source, "nnn").starts_with("No more missed passages below.")
-  expect status_after(source, "nN").starts_with("No more missed passages above.")
+  expect screen_of(source, "n", low).message().starts_with("Line 2:")
+  expect screen_of(source, each("nn", "GN", "nnnjp"), low).message().starts_with("Line 7:")
+  expect screen_of(source, "nnN", low).message().starts_with("Line 2:")
+  expect screen_of(source, "nnn", low).message().starts_with("No more missed passages below.")
+  expect screen_of(source, "nN", low).message().starts_with("No more missed passages above.")
 }
 
 test "n and N take missed lines as one stop across lines that aren't measured" {
   source = "a\n«b»\n‹c›\n«d»\ne\n«f»\n"
   zoom = each("", "--")
-  expect status_after(source, zoom + each("n", "nnN")).starts_with("Line 2:")
-  expect status_after(source, "{zoom}nn").starts_with("Line 6:")
+  expect screen_of(source, zoom + each("n", "nnN"), low).message().starts_with("Line 2:")
+  expect screen_of(source, "{zoom}nn", low).message().starts_with("Line 6:")
 }
 
 test "a line that ran parts two stops, though it's in a fold with one of them" {
-  expect status_after("f\n «a»\n b\n‹}›\n«g»", "\rnn").starts_with("Line 5:")
-  expect status_after("f\n b\n «a»\n‹}›\n«g»", "\rnn").starts_with("No more")
-  expect status_after("x\n«a»\n‹f›\n b\n «c»", "jj\rgnn").starts_with("Lines 4–5:")
+  expect screen_of("f\n «a»\n b\n‹}›\n«g»", "\rnn", low).message().starts_with("Line 5:")
+  expect screen_of("f\n b\n «a»\n‹}›\n«g»", "\rnn", low).message().starts_with("No more")
+  expect screen_of("x\n«a»\n‹f›\n b\n «c»", "jj\rgnn", low).message().starts_with("Lines 4–5:")
 }
 
 test "a fold with a miss is one stop with the missed line right beside it" {
-  expect status_after("f\n «a»\n b\n\n«g»", "\rnn").starts_with("No more")
+  expect screen_of("f\n «a»\n b\n\n«g»", "\rnn", low).message().starts_with("No more")
 }
 
 test "missed code beyond the edge has its own stop, after a line that isn't measured" {
   source = "a\n«b»\n‹c›\n{"-".repeat(100)}«far»\n‹d›\n«e»"
-  expect status_after(source, "nn").starts_with("Line 4:")
-  expect status_after(source, "nnn").starts_with("Line 6:")
+  expect screen_of(source, "nn", low).message().starts_with("Line 4:")
+  expect screen_of(source, "nnn", low).message().starts_with("Line 6:")
 }
 
 test "n stops at a fold that hides missed code" {
-  expect status_after(two_functions, "jjj\rgn").starts_with("Lines 5–8: 2 missed")
+  expect screen_of(two_functions, "jjj\rgn", low).message().starts_with("Lines 5–8: 2 missed")
 }
 
 test "n and N scroll along a long line to its missed code" {
   source = "a\n{"-".repeat(100)}«first»{"-".repeat(100)}«second»\nb\n«last»"
-  expect code_after(source, each("n", "nnN")).any(row => row.contains("first"))
-  expect code_after(source, "nn").any(row => row.contains("second"))
-  expect code_after(source, "nnn").has("last")
+  expect screen_of(source, each("n", "nnN"), low).code().any(row => row.contains("first"))
+  expect screen_of(source, "nn", low).code().any(row => row.contains("second"))
+  expect screen_of(source, "nnn", low).code().has("last")
 }
 
 test "n stops at missed code beyond the edge, on any line of a passage" {
-  expect code_after("a\n«b»\n{"-".repeat(100)}«far»", "nn").any(row => row.contains("far"))
+  expect screen_of("a\n«b»\n{"-".repeat(100)}«far»", "nn", low)
+    .code()
+    .any(row => row.contains("far"))
 }
 
 test "N stops at missed code beyond the edge, when it comes from below" {
-  expect code_after("«b»{"-".repeat(100)}«far»\nc", "GN").any(row => row.contains("far"))
+  expect screen_of("«b»{"-".repeat(100)}«far»\nc", "GN", low).code().any(row => row.contains("far"))
 }
 
 test "the status bar names the zoom" {
-  expect status_after(letters, "").contains("every line")
-  expect status_after(two_functions, "-").contains("tested blocks folded")
+  expect screen_of(letters).status_bar().contains("every line")
+  expect screen_of(two_functions, "-").status_bar().contains("tested blocks folded")
 }
 
 test "? shows the keys, until any key closes it without doing anything else" {
-  expect frame_after(letters, "?", (80, 24)).text().contains("zoom out or in")
-  expect screen_after(letters, each("?j", "??", "?q"), (80, 24))
-    == screen_after(letters, "", (80, 24))
+  expect screen_of(letters, "?", (80, 24)).frame.text().contains("zoom out or in")
+  expect screen_of(letters, each("?j", "??", "?q"), (80, 24)).text()
+    == screen_of(letters, size: (80, 24)).text()
 }
 
 test "the help explains the mark on a line with a missed branch" {
-  expect frame_after(letters, "?", (80, 24))
+  expect screen_of(letters, "?", (80, 24)).frame
     .text()
     .contains("~ green    ran, but a branch was missed")
 }
 
-// Returns the numbers in the gutter, of the rows that have this edge.
-fn numbers_after(source: Str, keys: Str, edge: Str, rows: Int = 24) -> List<Int> {
-  screen_after(source, keys, (58, rows))
-    .filter(row => row.contains(edge) and not row.contains("⋮"))
-    .filter_map(row => row.words().filter_map(word => word.to_int()).first())
-}
-
-// Returns the numbers of the lines that are shown after zooming out twice.
-fn zoomed_out(source: Str) -> List<Int> { numbers_after(source, "--", "│") }
-
 const commented_else = "def f(a):\n    if a:\n        x()\n    # otherwise\n    else:\n"
 
 test "an else keeps its if, though a comment is between them" {
-  expect zoomed_out("{commented_else}        «go()»") == [1, 2, 5, 6]
+  expect screen_of("{commented_else}        «go()»", "--").shown() == [1, 2, 5, 6]
 }
 
 test "the if is pinned, and not the comment before its else" {
-  expect numbers_after(commented_else + "        «go()»\n".repeat(30), "G", "║", 14) == [1, 2, 5]
+  expect screen_of(commented_else + "        «go()»\n".repeat(30), "G", (58, 14)).pinned()
+    == [1, 2, 5]
 }
 
 test "an else keeps its if across a comment of several lines" {
@@ -241,7 +221,7 @@ test "an else keeps its if across a comment of several lines" {
         return 1;
     }
     """
-  expect zoomed_out(source) == [1, 2, 3, 5, 9, 10, 11, 13]
+  expect screen_of(source, "--").shown() == [1, 2, 3, 5, 9, 10, 11, 13]
 }
 
 test "a case keeps its switch across a comment" {
@@ -256,7 +236,7 @@ test "a case keeps its switch across a comment" {
       }
     }
     """
-  expect zoomed_out(source) == [1, 2, 6, 7, 8, 9]
+  expect screen_of(source, "--").shown() == [1, 2, 6, 7, 8, 9]
 }
 
 test "a condition that's wrapped by backslashes is shown whole" {
@@ -268,15 +248,16 @@ test "a condition that's wrapped by backslashes is shown whole" {
             «go()»
         return 1
     """
-  expect zoomed_out(source) == [1, 2, 3, 4, 5]
+  expect screen_of(source, "--").shown() == [1, 2, 3, 4, 5]
 }
 
 test "a condition that's wrapped inside brackets is shown whole, without its tested body" {
-  expect zoomed_out("if (check(a,\n          b)) \{\n    x();\n    «go();»\n}") == [1, 2, 4, 5]
+  expect screen_of("if (check(a,\n          b)) \{\n    x();\n    «go();»\n}", "--").shown()
+    == [1, 2, 4, 5]
 }
 
 test "a condition is shown whole, though its second line isn't indented" {
-  expect zoomed_out("if (a > 0 &&\na < 9) \{\n    «go();»\n}") == [1, 2, 3, 4]
+  expect screen_of("if (a > 0 &&\na < 9) \{\n    «go();»\n}", "--").shown() == [1, 2, 3, 4]
 }
 
 test "a bracket continues no condition if it's in quotes or in a call" {
@@ -293,20 +274,20 @@ test "a bracket continues no condition if it's in quotes or in a call" {
       }
     }
     """
-  expect zoomed_out(source) == [1, 2, 3, 5, 7, 8, 9, 10, 11]
+  expect screen_of(source, "--").shown() == [1, 2, 3, 5, 7, 8, 9, 10, 11]
 }
 
 const wrapped_function =
   "static int parse(struct a *x,\n                 int n)\n\{\n    setup();\n    if (n < 0)\n"
 
 test "a function keeps its name, though its parameters are wrapped after a comma" {
-  expect zoomed_out("{wrapped_function}        «return -1;»\n    return 0;\n}")
+  expect screen_of("{wrapped_function}        «return -1;»\n    return 0;\n}", "--").shown()
     == [1, 2, 3, 5, 6, 8]
 }
 
 test "a wrapped function's name is pinned, and not its brace" {
   source = "{wrapped_function}{"        «return -1;»\n".repeat(30)}    return 0;\n}"
-  expect numbers_after(source, "G", "║", 14) == [1, 5]
+  expect screen_of(source, "G", (58, 14)).pinned() == [1, 5]
 }
 
 test "a wrapped method keeps its name across a comment" {
@@ -322,7 +303,7 @@ test "a wrapped method keeps its name across a comment" {
         }
     }
     """
-  expect zoomed_out(source) == [1, 2, 3, 4, 6, 8, 9, 10]
+  expect screen_of(source, "--").shown() == [1, 2, 3, 4, 6, 8, 9, 10]
 }
 
 test "the summary names a wrapped function that was missed, and folds one that was tested" {
@@ -339,7 +320,7 @@ test "the summary names a wrapped function that was missed, and folds one that w
         «y();»
     }
     """
-  expect code_after(source, "---", 9) == [
+  expect screen_of(source, "---").code() == [
     "⋯ 5 lines, none missed",
     "int g(int a,",
     "      int b)",
@@ -360,11 +341,11 @@ test "a wrapped switch is shown above its missed case" {
         «go();»
     }
     """
-  expect zoomed_out(source) == [1, 2, 3, 6, 7, 8]
+  expect screen_of(source, "--").shown() == [1, 2, 3, 6, 7, 8]
 }
 
 test "a function keeps its name, though its closing bracket starts the body" {
-  expect zoomed_out("def f(a,\n      b\n):\n    x()\n    «go()»") == [1, 2, 3, 5]
+  expect screen_of("def f(a,\n      b\n):\n    x()\n    «go()»", "--").shown() == [1, 2, 3, 5]
 }
 
 test "a block stands alone after a wrapped statement that's finished" {
@@ -379,12 +360,12 @@ test "a block stands alone after a wrapped statement that's finished" {
         }
     }
     """
-  expect zoomed_out(source) == [1, 2, 5, 7, 8, 9]
+  expect screen_of(source, "--").shown() == [1, 2, 5, 7, 8, 9]
 }
 
 test "a function keeps its name, though its parameters are declared below it" {
   source = "int f(a, b)\n    int a;\n    int b;\n\{\n    x();\n    «go();»\n}"
-  expect zoomed_out(source) == [1, 2, 3, 4, 6, 7]
+  expect screen_of(source, "--").shown() == [1, 2, 3, 4, 6, 7]
 }
 
 // These all fit in the window.
@@ -409,30 +390,22 @@ test "the screen accounts for every line and every miss, whatever keys are press
   keys: Keys,
 ) {
   lines = rest + [last]
-  screen = screen_after(samples.source_of(lines), "{keys.map(key => key.text).join("")}g", (58, 20))
+  screen = screen_of(samples.source_of(lines), "{keys.map(key => key.text).join("")}g", (58, 20))
   var next: Size = 0
-  for row in screen {
-    (gutter, some(text)) = row.cut_text("│") else continue
-    numbers = text.words().filter_map(word => word.to_int())
-    is_fold = gutter.contains("⋮")
-    size = if not is_fold {
-      1
-    } else if text.contains("missed in") {
-      numbers[1]
-    } else {
-      numbers[0]
-    }
-
+  for row in screen.rows() {
+    numbers = row.text.words().filter_map(word => word.to_int())
+    says_missed = row.text.contains("missed in")
+    size = if row.number is not none { 1 } else if says_missed { numbers[1] } else { numbers[0] }
     missed =
       lines[next..next + size].count(line => line.reach is :missed and line.word is not :blank)
-    if is_fold {
-      expect text.contains("missed in") == (missed > 0)
-      expect missed == 0 or numbers[0] == missed
+    if row.number is some(number) {
+      expect number == next + 1
     } else {
-      expect gutter.words().filter_map(word => word.to_int())[0] == next + 1
+      expect says_missed == (missed > 0)
+      expect missed == 0 or numbers[0] == missed
     }
 
-    expect gutter.starts_with("✗") == (missed > 0)
+    expect (row.mark == "✗") == (missed > 0)
     next += size
   }
 
@@ -441,7 +414,7 @@ test "the screen accounts for every line and every miss, whatever keys are press
 
 // Returns the numbers of the lines that these keys leave folded.
 fn folded_after(source: Str, keys: Str) -> List<Int> {
-  shown = numbers_after(source, keys, "│")
+  shown = screen_of(source, keys).shown()
   List.filled_by(source.lines().size, at => at + 1).filter(number => not shown.has(number))
 }
 
@@ -463,8 +436,8 @@ test "Enter on a method's name folds its body, though the brace is below, and op
     }
     """
   expect folded_after(source, enter_on(3)) == [5, 6]
-  expect code_after(source, enter_on(3), 12)[4].trim() == "⋯ 1 missed in 2 lines"
-  expect status_after(source, enter_on(3)).starts_with("Line 3:")
+  expect screen_of(source, enter_on(3)).code()[4].trim() == "⋯ 1 missed in 2 lines"
+  expect screen_of(source, enter_on(3), low).message().starts_with("Line 3:")
   expect folded_after(source, "{enter_on(3)}\r") == []
 }
 
@@ -506,7 +479,7 @@ test "a body is shown with every case that shares it" {
 }
 
 test "the first and the last of the cases that share a body are pinned above it" {
-  expect numbers_after(shared_cases(30), "G", "║", 20) == [1, 5, 8, 9]
+  expect screen_of(shared_cases(30), "G", (58, 20)).pinned() == [1, 5, 8, 9]
 }
 
 test "a case shares the next one's body if a comment follows its colon, but not if code does" {
@@ -528,19 +501,19 @@ test "a key that has another name does the same" {
     ("", "\x1b[C", "l"),
     ("-", "=", "+"),
   )
-  screen = frame_after(long_block, first + key, (100, 14)).runs()
-  expect screen == frame_after(long_block, first + same, (100, 14)).runs()
-  expect screen != frame_after(long_block, first, (100, 14)).runs()
+  screen = screen_of(long_block, first + key, (100, 14)).frame.runs()
+  expect screen == screen_of(long_block, first + same, (100, 14)).frame.runs()
+  expect screen != screen_of(long_block, first, (100, 14)).frame.runs()
 }
 
 test "+ forgets a fold that was made by hand, even at the closest zoom" {
-  expect screen_after(long_block, "\rj", (100, 14))[13].starts_with(" Lines 2–30: ")
-  expect frame_after(long_block, "\r+", (100, 14)).runs()
-    == frame_after(long_block, "", (100, 14)).runs()
+  expect screen_of(long_block, "\rj", (100, 14)).message().starts_with("Lines 2–30: ")
+  expect screen_of(long_block, "\r+", (100, 14)).frame.runs()
+    == screen_of(long_block, size: (100, 14)).frame.runs()
 }
 
 test "n finds the column that missed code is drawn at, after several tabs" {
   source = "x\na\tb{"\t".repeat(8)}«c»\n"
-  expect code_after(source, "", 12)[1] == "a{" ".repeat(7)}b{" ".repeat(38)}›"
-  expect code_after(source, "n", 12)[1] == "‹{" ".repeat(15)}c"
+  expect screen_of(source, "", (58, 14)).code()[1] == "a{" ".repeat(7)}b{" ".repeat(38)}›"
+  expect screen_of(source, "n", (58, 14)).code()[1] == "‹{" ".repeat(15)}c"
 }
