@@ -1,12 +1,8 @@
 // Opens sources with some of their lines chosen, as --lines does, and reads the screen.
 import ./app { App }
-import ./branches { Branches }
-import ./counts { Counts }
-import ./lcov
-import ./listing { Listing, lines_of }
+import ./inputs { command_for, disk_with_source, opened, save }
 import ./samples
 import ./screens { app_of, screen_after, screen_of }
-import ./span { Span }
 
 const source = """
   int f(int a) \{
@@ -29,15 +25,16 @@ const source = """
 
 const coverage = "SF:a.c | DA:1,3 | DA:2,3 | DA:3,0 | DA:5,3 | DA:7,2 | DA:8,2 | DA:9,0 | DA:11,2 | DA:13,0 | DA:14,0 | DA:15,0 | end_of_record"
 
-// Opens a.c. An empty `lines` chooses none.
-fn opened(lines: Str) -> App {
-  record = lcov.records(coverage.replace(" | ", "\n"))[0]
-  run = record.run(lines_of(source, Counts.total([]))) else panic("it has no run")
-  App.new("a.c", 1, Listing.new(source, run.counts, Branches.new([])), chosen: Span.read(lines))
+with Fs, Disk, FileInfo, FileControl = disk_with_source()
+
+// Opens that source as a.c. An empty `lines` chooses none.
+fn choose(lines: Str) -> App {
+  save("a.c", source)
+  opened(command_for([coverage], "a.c") + if lines.is_empty() { "" } else { " --lines {lines}" })
 }
 
 test "it opens with every line shown and marked, and the cursor on the first that's chosen" {
-  app = opened("7-12")
+  app = choose("7-12")
   expect screen_after(app).message() == "Line 7: ran 2×"
   expect screen_after(app).shown().size == 16
   expect screen_after(app).rows().filter(row => row.mark == "✗").filter_map(row => row.number)
@@ -52,34 +49,34 @@ test "a long source opens with the chosen lines at the top, so long as the windo
 }
 
 test "the title counts just the chosen lines, and says which they are" {
-  expect screen_after(opened("7-12")).summary()
+  expect screen_after(choose("7-12")).summary()
     == "1 of 4 measured lines missed · 1 run · lines 7–12"
-  expect screen_after(opened("13-16")).summary()
+  expect screen_after(choose("13-16")).summary()
     == "3 of 3 measured lines missed · 1 run · lines 13–16"
-  expect screen_after(opened(each("14", "14-14"))).summary()
+  expect screen_after(choose(each("14", "14-14"))).summary()
     == "1 of 1 measured lines missed · 1 run · line 14"
-  expect screen_after(opened("1-16")).summary()
+  expect screen_after(choose("1-16")).summary()
     == "5 of 11 measured lines missed · 1 run · lines 1–16"
-  expect screen_after(opened("16")).summary() == "0 of 0 measured lines missed · 1 run · line 16"
-  expect screen_after(opened("")).summary() == "5 of 11 measured lines missed · 1 run"
+  expect screen_after(choose("16")).summary() == "0 of 0 measured lines missed · 1 run · line 16"
+  expect screen_after(choose("")).summary() == "5 of 11 measured lines missed · 1 run"
 }
 
 test "n and N go only to missed code in the chosen lines" {
-  (app, zoom) = (opened("7-12"), each("", "--"))
+  (app, zoom) = (choose("7-12"), each("", "--"))
   expect screen_after(app, zoom + each("n", "gn", "GN")).message() == "Line 9: missed"
   expect screen_after(app, "{zoom}nn").message() == "No more missed passages below."
   expect screen_after(app, "{zoom}nN").message() == "No more missed passages above."
 }
 
 test "a passage that begins before the chosen lines has its stop at its first miss among them" {
-  expect screen_after(opened(each("14", "14-14", "14-16")), each("gn", "GN")).message()
+  expect screen_after(choose(each("14", "14-14", "14-16")), each("gn", "GN")).message()
     == "Line 14: missed"
   expect screen_after(app_of("a\n«b»\n‹c›\n«d»\ne", "3-5"), "n").message() == "Line 4: missed"
 }
 
 test "n stops at a fold only if a miss that it hides is chosen" {
-  expect screen_after(opened("3-4"), "g\rn").message().starts_with("Lines 2–5: 1 missed")
-  expect screen_after(opened("4-9"), "g\rn").message() == "Line 9: missed"
+  expect screen_after(choose("3-4"), "g\rn").message().starts_with("Lines 2–5: 1 missed")
+  expect screen_after(choose("4-9"), "g\rn").message() == "Line 9: missed"
 }
 
 test "a fold of misses that aren't chosen doesn't take the stop of a chosen one beside it" {
@@ -93,31 +90,31 @@ test "n and N don't step along a long line that isn't chosen" {
 }
 
 test "zooming out folds the lines that aren't chosen, and Enter or zooming in brings them back" {
-  app = opened("7-12")
+  app = choose("7-12")
   expect screen_after(app, "-").shown() == [7, 8, 9, 10, 11, 12]
   expect screen_after(app, "--").shown() == [7, 8, 9, 10, 12]
   expect screen_after(app, "--g\r").shown() == [1, 2, 3, 4, 5, 6, 7, 8, 9, 10, 12]
   expect screen_after(app, "--g\r++").shown().size == 16
-  expect screen_after(opened("13-16"), "---").shown() == [13, 16]
+  expect screen_after(choose("13-16"), "---").shown() == [13, 16]
 }
 
 test "a fold of lines that aren't chosen says what it hides" {
-  expect screen_after(opened("7-12"), "-g").message()
+  expect screen_after(choose("7-12"), "-g").message()
     == "Lines 1–6: 1 missed in 6 lines, 2 not measured"
 }
 
 test "choosing every line changes no zoom" {
   keys = "-".repeat(each(0..4))
-  expect screen_after(opened("1-16"), keys).text()[1..]
-    == screen_after(opened(""), keys).text()[1..]
+  expect screen_after(choose("1-16"), keys).text()[1..]
+    == screen_after(choose(""), keys).text()[1..]
 }
 
 test "missed code that's shown keeps its conditions, and nothing else that isn't chosen" {
-  expect screen_after(opened(each("9", "7-9")), each("-", "--", "---")).shown() == [7, 8, 9]
-  expect screen_after(opened("11"), "-").shown() == [11]
-  expect screen_after(opened("8"), "--").shown() == [8]
-  expect screen_after(opened("14-15"), "--").shown() == [13, 14, 15]
-  expect screen_after(opened("14-15"), "---").shown() == []
+  expect screen_after(choose(each("9", "7-9")), each("-", "--", "---")).shown() == [7, 8, 9]
+  expect screen_after(choose("11"), "-").shown() == [11]
+  expect screen_after(choose("8"), "--").shown() == [8]
+  expect screen_after(choose("14-15"), "--").shown() == [13, 14, 15]
+  expect screen_after(choose("14-15"), "---").shown() == []
 }
 
 // Returns the lines that are shown after zooming out once.

@@ -1,12 +1,10 @@
+import ./inputs { bytes_of }
 import ./samples { marked }
-
-// In these files, " | " stands for a line break.
-fn file(text: Str) -> List<u8> { copy text.replace(" | ", "\n").bytes }
 
 // Returns the count of each line of a source that has three, if the record is a run.
 fn counts_of(body: Str) -> List<counts.Count?>? {
   source = marked("a\n  bé \nc\n").lines
-  run = try records(file("SF:a.c | {body} | end_of_record"))[0].run(source)
+  run = try records(bytes_of("SF:a.c | {body} | end_of_record"))[0].run(source)
   source.map(line => {
     (count, change) = run.counts.stretch_at(line.start)
     expect change is not some(end) or end >= line.end
@@ -15,40 +13,40 @@ fn counts_of(body: Str) -> List<counts.Count?>? {
 }
 
 test "a file is LCOV if its first line that says anything begins with TN: or SF:" {
-  expect is_lcov(file(each("TN:", "SF:a.c", " \r | # why |   # because | TN:t | 0 1 1")))
-  expect not is_lcov(file(each("", "# SF:a.c", "0 1 1 | SF:a.c", " SF:a.c", "DA:1,1 | TN:")))
+  expect is_lcov(bytes_of(each("TN:", "SF:a.c", " \r | # why |   # because | TN:t | 0 1 1")))
+  expect not is_lcov(bytes_of(each("", "# SF:a.c", "0 1 1 | SF:a.c", " SF:a.c", "DA:1,1 | TN:")))
 }
 
 test "a record goes from its path to end_of_record, and other lines outside it are ignored" {
   text = "TN: | SF:a b.c | DA:1,1 | end_of_record | LF:2 | end_of_record | SF:c | end_of_record"
-  expect records(file(text.replace(" | ", each("\n", "\r\n")))) == [
-    Record { path: "a b.c", number: 2, body: file("DA:1,1\n") },
+  expect records(bytes_of(text.replace(" | ", each("\n", "\r\n")))) == [
+    Record { path: "a b.c", number: 2, body: bytes_of("DA:1,1\n") },
     Record { path: "c", number: 7, body: [] },
   ]
 }
 
 test "a count outside any record is refused, and so is text after a record's end" {
   line = each("DA:2,2", "BRDA:2,e0,0,0", "\u{feff}DA:", "end_of_record ", "end_of_recordTN:")
-  expect records(file("SF:a | end_of_record | {line} | SF:b | end_of_record")) fails BadLine {
+  expect records(bytes_of("SF:a | end_of_record | {line} | SF:b | end_of_record")) fails BadLine {
     number: 3,
     ..,
   }
 }
 
 test "a record with no counts is refused if its start is hidden, and a mere mention isn't" {
-  expect records(file("TN:tSF:a | LF:0 | end_of_record")) fails BadLine { number: 3, .. }
-  expect records(file("# SF:a | SF:b | end_of_record | end_of_record | # SF:c")).size == 1
+  expect records(bytes_of("TN:tSF:a | LF:0 | end_of_record")) fails BadLine { number: 3, .. }
+  expect records(bytes_of("# SF:a | SF:b | end_of_record | end_of_record | # SF:c")).size == 1
 }
 
 test "a byte-order mark is ignored at the start of any line" {
   text = " | # why | SF:a.c | DA:1,1 | BRDA:1,0,0,0 | end_of_record"
   marked_text = text.replace(" | ", "\n" + "\u{feff}".repeat(each(1, 2)))
-  expect is_lcov(marked_text) and records(marked_text) == records(file(text))
+  expect is_lcov(marked_text) and records(marked_text) == records(bytes_of(text))
 }
 
 test "a record without its end is refused, wherever it is" {
   rest = each("", " | DA:1,1 | end_of_rec", " | SF:c | end_of_record")
-  expect records(file("SF:a | end_of_record | SF:b{rest}")) fails BadLine { number: 3, .. }
+  expect records(bytes_of("SF:a | end_of_record | SF:b{rest}")) fails BadLine { number: 3, .. }
 }
 
 test "a count goes to the whole of its line, and two for one line add up" {
@@ -134,7 +132,7 @@ test "whole files that are joined have the records that they have apart, or are 
     for body in [whole.first] + whole.rest {
       path = "{expected.size}.c"
       texts.push("SF:{path}\n{body.text}end_of_record")
-      expected.push((path, file(body.text)))
+      expected.push((path, bytes_of(body.text)))
     }
 
     joined.add("{whole.head.text}{texts.join("\n")}{whole.tail.text}")

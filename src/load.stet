@@ -10,21 +10,21 @@ import ./lcov
 import ./listing { Line, Listing }
 import ./lookup
 import ./offsets { Offsets }
+import ./options { Options }
 import ./picking { Candidate, Target }
 import ./range_list
 import ./span { Span }
 import ./v8
 
-// `ending` picks scripts and records by the end of their paths, in place of the source's own path.
-pub fn open(source: cli.File, coverage: [cli.File], ending: Text?, chosen_lines: Span?) -> App {
-  text = io.read_text(source.path())
-  runs = read_runs(text, coverage, Target.new(source, ending))
+pub fn open(options: Options) -> App {
+  text = io.read_text(options.source.path())
+  runs = read_runs(text, options.coverage, Target.new(options.source, options.script))
   measured = Listing.new(text, Counts.total(runs.counts), Branches.new(runs.outcomes))
-  if chosen_lines is some(span) { check_choice(span, measured, source) }
+  if options.lines is some(span) { check_choice(span, measured, options.source) }
 
-  unused = describe_unused(coverage.size - runs.files.size)
+  unused = describe_unused(options.coverage.size - runs.files.size)
   notice = Notice { text: unused, guessed_path: runs.guessed_path }
-  App.new(source.text(), runs.counts.size, measured, notice, chosen_lines)
+  App.new(options.source.text(), runs.counts.size, measured, notice, options.lines)
 }
 
 fn check_choice(span: Span, measured: Listing, source: cli.File) {

@@ -1,52 +1,16 @@
 // Opens LCOV files from a fake disk, and reads the screen.
 import file_details
-import system { FakeDisk, FakeEnv }
+import ./inputs {
+  by_lines, command_for, disk_with_source, opened, record, refusal, save, save_sources, source,
+}
 import ./screens { screen_after }
 import ./theme
 
-const source = "int f(int a) \{\n  if (a > 1) \{\n    x();\n  }\n  return 0;\n}\nint g() \{\n  y();\n  // why\n  z();\n}\n"
-
-fn disk_with_source() -> FakeDisk {
-  var disk = FakeDisk.new()
-  disk.files["src/a.c"] = copy source.bytes
-  disk
-}
-
-with Env = FakeEnv { vars: Map(), arguments: [] },
-  Fs, Disk, FileInfo, FileControl = disk_with_source()
-
-data Arguments { files: List<cli.File> }
-
-Arguments is cli.Cli { files as "FILE" }
-
-// Saves each text as a coverage file, with a line break for " | ", and opens them.
-fn opened(texts: [Text], name: Str = "src/a.c", ending: Text? = none) -> App {
-  Env.arguments = [name]
-  for index, text in texts {
-    Fs.files["file{index}"] = copy text.replace(" | ", "\n").bytes
-    Env.arguments.push("file{index}")
-  }
-
-  reopened(ending)
-}
-
-fn reopened(ending: Text? = none) -> App {
-  files = cli.read<Arguments>("missed").files
-  open(files[0], files[1..], ending, none)
-}
-
-fn refusal(texts: [Text], name: Str = "src/a.c") -> Text {
-  _ = opened(texts, name) catch e { return "{e}" }
-  panic("it opened")
-}
-
-fn record(path: Str, body: Str) -> Text { "SF:{path} | {body} | end_of_record" }
-
-const by_lines = "TN:t | SF:src/a.c | FN:1,f | DA:1,3 | DA:2,1,abc | DA:2,2 | DA:3,3 | DA:5,3 | DA:7,0 | DA:8,0 | DA:10,0 | LF:99 | end_of_record"
+with Fs, Disk, FileInfo, FileControl = disk_with_source()
 
 test "a record gives counts to the lines that it names, and leaves the others unmeasured" {
   text = each("", "\u{feff}") + by_lines.replace(" | ", each("\n", "\r\n"))
-  expect screen_after(opened([text])).text()[..12] == [
+  expect screen_after(opened(command_for([text]))).text()[..12] == [
     " src/a.c  3 of 7 measured lines missed · 1 run",
     "   1    3│ int f(int a) \{",
     "   2    3│   if (a > 1) \{",
@@ -63,7 +27,7 @@ test "a record gives counts to the lines that it names, and leaves the others un
 }
 
 test "n takes a missed function as one stop, though its comment isn't measured" {
-  app = opened([by_lines.replace(" | ", each("\n", "\r\n"))])
+  app = opened(command_for([by_lines.replace(" | ", each("\n", "\r\n"))]))
   zoom = each("", "--")
   expect screen_after(app, "{zoom}n").message() == "Line 7: missed"
   expect screen_after(app, "{zoom}nn").message() == "No more missed passages below."
@@ -71,8 +35,8 @@ test "n takes a missed function as one stop, though its comment isn't measured" 
 
 test "a record in which nothing counts is no run" {
   empty = record("src/a.c", "LF:0")
-  expect refusal([empty]) == "no coverage file has a run of /here/src/a.c"
-  app = opened([empty, by_lines])
+  expect refusal(command_for([empty])) == "no coverage file has a run of /here/src/a.c"
+  app = opened(command_for([empty, by_lines]))
   expect screen_after(app).summary().ends_with("· 1 run")
     and screen_after(app).message() == "No run of this source in 1 file."
 }
@@ -87,16 +51,16 @@ test "just the lines of a picked record are checked" {
     "BRDA:12,0,0,1",
     "BRDA:2,0,1",
   )
-  expect refusal([record("src/a.c", line)]).starts_with("file0: line 2: ")
+  expect refusal(command_for([record("src/a.c", line)])).starts_with("file0: line 2: ")
   other = record(each("b.c", "/ci/a.c"), line)
-  expect screen_after(opened(["{by_lines} | {other}"])).text()
-    == screen_after(opened([by_lines])).text()
+  expect screen_after(opened(command_for(["{by_lines} | {other}"]))).text()
+    == screen_after(opened(command_for([by_lines]))).text()
 }
 
 test "another source's record needn't be UTF-8" {
-  expected = screen_after(opened([by_lines])).text()
+  expected = screen_after(opened(command_for([by_lines]))).text()
   Fs.files["file0"].extend(concat(["\nSF:", [0xe9], ".c\nFN:1,", [0xe9], "\nend_of_record\n"]))
-  expect screen_after(reopened()).text() == expected
+  expect screen_after(opened("src/a.c file0")).text() == expected
 }
 
 // A report from V8, in which all of the source ran once.
@@ -107,54 +71,58 @@ fn report(path: Str) -> Text {
 }
 
 test "a record from another machine is used, and named" {
-  app = opened([record("/ci/src/a.c", "DA:1,9")])
+  app = opened(command_for([record("/ci/src/a.c", "DA:1,9")]))
   expect screen_after(app).message() == "Using the runs of /ci/src/a.c."
   expect screen_after(app, "g").message() == "Line 1: ran 9×"
 }
 
 test "records and scripts are picked in one choice" {
   ours = record("/ci/src/a.c", "DA:1,9")
-  expect screen_after(opened([ours, report("/ci/src/a.c"), "0 14 5"]), "g").message()
+  expect screen_after(opened(command_for([ours, report("/ci/src/a.c"), "0 14 5"])), "g").message()
     == "Line 1: ran 15×"
-  expect screen_after(opened([ours, report("/ci/lib/a.c")]), "g").message() == "Line 1: ran 9×"
-  expect screen_after(opened([ours, report("/here/src/a.c")]), "g").message() == "Line 1: ran 1×"
-  expect refusal([ours, report("/other/src/a.c")]).ends_with("so choose with --script")
-  expect screen_after(opened([ours, report("/other/src/a.c")], ending: "src/a.c"))
+  expect screen_after(opened(command_for([ours, report("/ci/lib/a.c")])), "g").message()
+    == "Line 1: ran 9×"
+  expect screen_after(opened(command_for([ours, report("/here/src/a.c")])), "g").message()
+    == "Line 1: ran 1×"
+  expect refusal(command_for([ours, report("/other/src/a.c")])).ends_with("so choose with --script")
+  expect screen_after(opened(command_for([ours, report("/other/src/a.c")]) + " --script src/a.c"))
     .summary()
     .ends_with("· 2 runs")
 }
 
 test "a record that gives no run isn't named as being used" {
-  app = opened([record("/ci/src/a.c", "LF:0"), "0 1 1"])
+  app = opened(command_for([record("/ci/src/a.c", "LF:0"), "0 1 1"]))
   expect screen_after(app).message() == "No run of this source in 1 file."
 }
 
 test "any path that leads to the source is its own, so the runs add up with no notice" {
   file_details.make_symlink("src/a.c", "link.c")
   path = each("src/a.c", "./src/a.c", "/here/src/a.c", "../here/src//a.c", "link.c")
-  app = opened([by_lines, record(path, "DA:1,1"), report("/here/src/a.c")])
+  app = opened(command_for([by_lines, record(path, "DA:1,1"), report("/here/src/a.c")]))
   expect screen_after(app).summary().ends_with("· 3 runs")
     and screen_after(app).message() == "Line 1: ran 5×"
 }
 
 test "a record whose path leads to another file is left out, unless --script names it" {
-  Fs.files["a.c"] = copy source.bytes
+  save("a.c", source)
   (outer, inner) = (record("a.c", "DA:1,5"), record("src/a.c", "DA:1,7"))
   (name, count) = each(("a.c", 5), ("src/a.c", 7))
-  app = opened(["{outer} | {inner}"], name)
+  app = opened(command_for(["{outer} | {inner}"], name))
   expect screen_after(app).summary().ends_with("· 1 run")
     and screen_after(app).message() == "Line 1: ran {count}×"
-  expect refusal([inner], "a.c") == "no coverage file has a run of /here/a.c"
-  expect screen_after(opened([inner], "a.c", "src/a.c")).message() == "Line 1: ran 7×"
+  expect refusal(command_for([inner], "a.c")) == "no coverage file has a run of /here/a.c"
+  expect screen_after(opened(command_for([inner], "a.c") + " --script src/a.c")).message()
+    == "Line 1: ran 7×"
 }
 
 test "another file's record is left out, though that file is outside the current folder" {
   Fs.files["/ci/src/a.c"] = []
-  expect refusal([record("/ci/src/a.c", "DA:1,9")]).starts_with("no coverage file has a run of")
+  expect refusal(command_for([record("/ci/src/a.c", "DA:1,9")]))
+    .starts_with("no coverage file has a run of")
 }
 
 test "--script doesn't take a record just because its path leads to the source" {
-  app = opened([record("src/a.c", "DA:1,7"), "0 14 1"], ending: "here/src/a.c")
+  app = opened(command_for([record("src/a.c", "DA:1,7"), "0 14 1"]) + " --script here/src/a.c")
   expect screen_after(app).summary().ends_with("· 1 run")
     and screen_after(app, "g").message() == "Line 1: ran 1×"
 }
@@ -164,13 +132,14 @@ test "a path that can't be looked up is taken as it's written" {
   Fs.denied = ["/ci", "/ci/a.c"]
   file_details.make_symlink("loop", "loop")
   path = each("/ci/a.c", "loop/a.c", "src/a.c/a.c", "\0/a.c")
-  expect screen_after(opened([record(path, "DA:1,9")]), "g").message() == "Line 1: ran 9×"
+  expect screen_after(opened(command_for([record(path, "DA:1,9")])), "g").message()
+    == "Line 1: ran 9×"
 }
 
 const with_branches = "SF:src/a.c | DA:1,3 | DA:2,3 | DA:3,3 | DA:5,3 | BRDA:2,0,0,3 | BRDA:2,0,1,0 | BRDA:3,e0,0,0 | end_of_record"
 
 test "a line that ran and has a missed branch partly ran" {
-  app = opened([with_branches])
+  app = opened(command_for([with_branches]))
   expect screen_after(app).summary() == "1 of 4 measured lines missed · 1 run"
   expect screen_after(app).shown_with_marks().filter(gutter => gutter.to_int() is none) == ["~2"]
   expect screen_after(app).frame
@@ -186,20 +155,22 @@ test "a branch that another run took isn't missed, wherever that run is" {
   var texts: List<Text> = [with_branches, other]
   if each(false, true) { texts.reverse() }
   if each(false, true) { texts = [texts.join(" | ")] }
-  app = opened(texts)
+  app = opened(command_for(texts))
   expect screen_after(app).summary() == "0 of 4 measured lines missed · 2 runs"
   expect screen_after(app, "j").message() == "Line 2: ran 4×"
 }
 
 test "a run that knows of no branches takes none" {
-  app = opened([with_branches, each("0 {source.size} 1", report("/here/src/a.c"))])
+  app = opened(command_for([with_branches, each("0 {source.size} 1", report("/here/src/a.c"))]))
   expect screen_after(app).summary() == "1 of 11 measured lines missed · 2 runs"
   expect screen_after(app).message() == "Line 1: ran 4×"
   expect screen_after(app, "j").message() == "Line 2: ran 4×, branches missed: 1 of 2"
 }
 
 test "branches alone measure their lines, and their names may hold commas" {
-  app = opened([record("src/a.c", "BRDA:2,0,f(a, b),2 | BRDA:2,0,f(a, c),- | BRDA:8,0,0,-")])
+  app = opened(command_for([
+    record("src/a.c", "BRDA:2,0,f(a, b),2 | BRDA:2,0,f(a, c),- | BRDA:8,0,0,-"),
+  ]))
   expect screen_after(app).summary() == "2 of 2 measured lines missed · 1 run"
   expect screen_after(app, "n").message() == "Line 2: ran 2×, branches missed: 1 of 2"
   expect screen_after(app).shown_with_marks()[7] == "✗8"
@@ -207,8 +178,8 @@ test "branches alone measure their lines, and their names may hold commas" {
 }
 
 test "a plain list's missed lines are one stop across a line that it doesn't cover" {
-  Fs.files["src/a.c"] = copy "a\nb\nc\nd\ne\nf\n".bytes
-  app = opened(["0 1 1 | 2 3 0 | 6 7 0 | 8 9 1 | 10 11 0"])
+  save("src/a.c", "a\nb\nc\nd\ne\nf\n")
+  app = opened(command_for(["0 1 1 | 2 3 0 | 6 7 0 | 8 9 1 | 10 11 0"]))
   expect ["n", "nn", "nnN"].map(keys => screen_after(app, keys).message())
     == ["Line 2: missed", "Line 6: missed", "Line 2: missed"]
 }
@@ -260,11 +231,11 @@ test "records match a simple model however they're split, and no fold hides a mi
   files: Files,
   last: Said,
 ) {
-  Fs.files["src/a.c"] = copy "f\n a\n\n b\ng\n".bytes
+  save("src/a.c", "f\n a\n\n b\ng\n")
   all_files = files + [[[Said { ..last, kind: :whole }]]]
-  app = opened(all_files.map(file => {
+  app = opened(command_for(all_files.map(file => {
     file.map(run => record("src/a.c", run.map(said => said.text()).join(" | "))).join(" | ")
-  }))
+  })))
 
   runs = all_files.flat_map(file => file)
   lines = [1, 2, 3, 4, 5].map(line => model_line(runs, line))
@@ -281,24 +252,6 @@ test "records match a simple model however they're split, and no fold hides a mi
   expect hidden == 0 or fold.contains("⋯ {hidden} missed in 3 lines")
 }
 
-// Saves a source of two lines at each path.
-fn save_sources(paths: [Text]) {
-  for path in paths { save(path, "a(); | b(); | ") }
-}
-
-fn save(path: Str, text: Str) { Fs.files[path] = copy text.replace(" | ", "\n").bytes }
-
-// Opens the files that a command line names. The current folder is /here.
-fn opened_by(command: Str, ending: Text? = none) -> App {
-  Env.arguments = command.words().map(word => Text(word))
-  reopened(ending)
-}
-
-fn refusal_of(command: Str) -> Text {
-  _ = opened_by(command) catch e { return "{e}" }
-  panic("it opened")
-}
-
 // Each package has a src/index.js, and only b's tests ran its second line.
 fn save_packages(a: Str, b: Str) {
   save_sources(["{a}/src/index.js", "{b}/src/index.js"])
@@ -312,21 +265,21 @@ test "another package's record is left out, though it has the source's relative 
     ("a", "b", "a/src/index.js a/cov/lcov.info b/cov/lcov.info"),
   )
   save_packages(a, b)
-  app = opened_by(command)
+  app = opened(command)
   expect screen_after(app).summary() == "1 of 2 measured lines missed · 1 run"
   expect screen_after(app).message() == "No run of this source in 1 file."
 }
 
 test "--script adds up the records of two packages, if they're written alike" {
   save_packages("a", "b")
-  app = opened_by("a/src/index.js a/cov/lcov.info b/cov/lcov.info", "src/index.js")
+  app = opened("a/src/index.js a/cov/lcov.info b/cov/lcov.info --script src/index.js")
   expect screen_after(app).summary() == "0 of 2 measured lines missed · 2 runs"
 }
 
 test "a path that leads nowhere from its LCOV file is looked up from the current folder" {
   save_packages("/here", "/b")
   Fs.files["/saved/lcov.info"] = Fs.files["/here/cov/lcov.info"]
-  app = opened_by("src/index.js ../saved/lcov.info")
+  app = opened("src/index.js ../saved/lcov.info")
   expect screen_after(app).summary() == "1 of 2 measured lines missed · 1 run"
   expect screen_after(app).message() == "Line 1: ran 1×"
 }
@@ -338,7 +291,7 @@ test "a record from another machine is left out if it fits another package bette
   (api, web) = each(("packages/api/", "packages/web/"), ("/api/", ""))
   save_sources(["{api}src/index.js", "{web}src/index.js"])
   save("ci.info", record(api_on_ci, "DA:1,1 | DA:2,1"))
-  expect refusal_of("{web}src/index.js ci.info")
+  expect refusal("{web}src/index.js ci.info")
     == "no coverage file has a run of /here/{web}src/index.js"
 }
 
@@ -347,7 +300,7 @@ test "a record from another machine is used if no other file fits it better" {
   save_sources(["packages/web/src/index.js"])
   package = each("api", "web")
   save_sources(["packages/{package}/src/index.js"])
-  app = opened_by("packages/{package}/src/index.js ci.info")
+  app = opened("packages/{package}/src/index.js ci.info")
   expect screen_after(app).summary() == "0 of 2 measured lines missed · 1 run"
   expect screen_after(app).message().starts_with("Using the runs of")
 }
@@ -365,9 +318,9 @@ test "the first place that has a path decides, from the LCOV file's folder up to
   save("/x/y/z/lcov.info", others + record(each("lib/a.js", "./lib/a.js"), "DA:1,9"))
   command = "{places[ours]}lib/a.js /x/y/z/lcov.info"
   if ours == first {
-    expect screen_after(opened_by(command)).message() == "Line 1: ran 9×"
+    expect screen_after(opened(command)).message() == "Line 1: ran 9×"
   } else {
-    expect refusal_of(command).starts_with("no coverage file has a run of")
+    expect refusal(command).starts_with("no coverage file has a run of")
   }
 }
 
@@ -377,29 +330,29 @@ test "listing the folders loses no path that a lookup would find" {
   if each(false, true) { file_details.chmod("/x", 0o100) }
   others = "{record("gone/a.js", "DA:1,1")} | ".repeat(1000)
   save("/x/y/lcov.info", others + record(each("LIB/a.js", "../lib/a.js"), "DA:1,9"))
-  expect screen_after(opened_by("/x/lib/a.js /x/y/lcov.info")).message() == "Line 1: ran 9×"
+  expect screen_after(opened("/x/lib/a.js /x/y/lcov.info")).message() == "Line 1: ran 9×"
 }
 
 test "an LCOV file's folder is the one that it's really in" {
   save_packages("/here", "/b")
   file_details.make_symlink("/b/cov/lcov.info", "b.info")
-  expect screen_after(opened_by("src/index.js cov/lcov.info b.info")).summary().ends_with("· 1 run")
+  expect screen_after(opened("src/index.js cov/lcov.info b.info")).summary().ends_with("· 1 run")
 }
 
 test "a source that's opened by a link has the link's name too" {
   save_packages("/here", "/b")
   io.rename("src/index.js", "src/real.js")
   file_details.make_symlink("real.js", "src/index.js")
-  app = opened_by("src/index.js cov/lcov.info ../b/cov/lcov.info")
+  app = opened("src/index.js cov/lcov.info ../b/cov/lcov.info")
   expect screen_after(app).summary() == "1 of 2 measured lines missed · 1 run"
 }
 
 test "a record that fits another file better keeps no worse match out, and no script" {
   save_sources(["api/src/a.c"])
   theirs = record(each("/ci/api/src/a.c", "/ci/api/./src/a.c", "ci/api/x/../src/a.c"), "DA:1,9")
-  expect screen_after(opened([theirs, record("/ci/a.c", "DA:1,5")]), "g").message()
+  expect screen_after(opened(command_for([theirs, record("/ci/a.c", "DA:1,5")])), "g").message()
     == "Line 1: ran 5×"
-  expect screen_after(opened([theirs, report("/ci/api/src/a.c")]), "g").message()
+  expect screen_after(opened(command_for([theirs, report("/ci/api/src/a.c")])), "g").message()
     == "Line 1: ran 1×"
 }
 
@@ -407,11 +360,12 @@ test "a fit that's only as good, or that leads to a folder or to the source, isn
   save_sources(["/src/a.c", "/folder/src/a.c/b.c"])
   file_details.make_symlink("/here", "/link")
   path = each("/ci/src/a.c", "/ci/../ci/./src/a.c", "/ci/folder/src/a.c", "/ci/link/src/a.c")
-  expect screen_after(opened([record(path, "DA:1,9")]), "g").message() == "Line 1: ran 9×"
+  expect screen_after(opened(command_for([record(path, "DA:1,9")])), "g").message()
+    == "Line 1: ran 9×"
 }
 
 test "a path of very many names doesn't keep the source from opening" {
-  app = opened([record("/{"ab/".repeat(200_000)}a.c", "DA:1,9")])
+  app = opened(command_for([record("/{"ab/".repeat(200_000)}a.c", "DA:1,9")]))
   expect screen_after(app).message().ends_with("/ab/a.c.")
 }
 
@@ -454,10 +408,10 @@ test "a source has the counts of its own package's tests, and never another's" (
   }
 
   if local + remote == 0 {
-    expect refusal_of(command).starts_with("no coverage file has a run of")
+    expect refusal(command).starts_with("no coverage file has a run of")
   } else {
     count = if local > 0 { local } else { remote }
-    expect screen_after(opened_by(command), "g").message() == "Line 1: ran {count}×"
+    expect screen_after(opened(command), "g").message() == "Line 1: ran {count}×"
   }
 }
 
@@ -466,8 +420,8 @@ test "two files that are joined with no line break are refused, whichever source
   one = record("one.c", "DA:1,1 | DA:2,0")
   save("one.info", one)
   save("all.info", "{one}{record("two.c", "DA:2,7")} | ")
-  expect screen_after(opened_by("one.c one.info")).summary().starts_with("1 of 2 ")
-  expect refusal_of("{each("one.c", "two.c")} all.info").starts_with("all.info: line 4: ")
+  expect screen_after(opened("one.c one.info")).summary().starts_with("1 of 2 ")
+  expect refusal("{each("one.c", "two.c")} all.info").starts_with("all.info: line 4: ")
 }
 
 fn save_joined_by(joint: Str) {
@@ -477,13 +431,12 @@ fn save_joined_by(joint: Str) {
 
 test "a record after a byte-order mark counts" {
   save_joined_by("\u{feff}")
-  expect screen_after(opened_by("one.c all.info")).summary()
-    == "1 of 2 measured lines missed · 2 runs"
+  expect screen_after(opened("one.c all.info")).summary() == "1 of 2 measured lines missed · 2 runs"
 }
 
 test "a record that's joined to a comment is refused, whichever source is opened" {
   save_joined_by("# done")
-  expect refusal_of("{each("one.c", "two.c")} all.info").starts_with("all.info: line 5: ")
+  expect refusal("{each("one.c", "two.c")} all.info").starts_with("all.info: line 5: ")
 }
 
 test "a title that's cut off says so, and names no line that wasn't chosen" {
@@ -491,9 +444,7 @@ test "a title that's cut off says so, and names no line that wasn't chosen" {
   save(name, "a(); | ".repeat(20_000))
   body = List.filled_by(20_000, at => "DA:{at + 1},{at % 2}").join("\n")
   save("all.info", "{record(name, body)} | ".repeat(12))
-  Env.arguments = [name, "all.info"]
-  files = cli.read<Arguments>("missed").files
-  app = open(files[0], files[1..], none, Span.read("10000-19999"))
+  app = opened("{name} all.info --lines 10000-19999")
   summary = "5,000 of 10,000 measured lines missed · 12 runs · lines 10000–"
   expect screen_after(app, size: (80, 14)).title_bar() == " …the_title.c  {summary}…"
   expect screen_after(app, size: (120, 14)).title_bar() == " {name}  {summary}19999"
@@ -502,14 +453,14 @@ test "a title that's cut off says so, and names no line that wasn't chosen" {
 test "a path that doesn't fit in the notice keeps its end" {
   save_sources(["packages/api/src/index.js"])
   save("ci.info", record(api_on_ci, "DA:1,1 | DA:2,1"))
-  expect screen_after(opened_by("packages/api/src/index.js ci.info"), size: (80, 14)).status_bar()
+  expect screen_after(opened("packages/api/src/index.js ci.info"), size: (80, 14)).status_bar()
     == " Using the runs of …/work/shop-frontend/shop-frontend/packages/api/src/index.js."
 }
 
 test "a status that's cut off says so, and shows no part of a count" {
   save("src/a.c", "abcdefghij")
   ranges = List.filled_by(9, at => "{at} {at + 1} {1_000_001 + at}") + ["9 10 0"]
-  expect screen_after(opened([ranges.join(" | ")]), size: (80, 14)).status_bar()
+  expect screen_after(opened(command_for([ranges.join(" | ")])), size: (80, 14)).status_bar()
     == " Line 1: ran 1000001×, ran 1000002×, ran 1000003×, ran 1000004×, ran 1000005×, …"
 }
 
@@ -553,11 +504,9 @@ test "at any width, a bar shows no part of a number, and loses its end only with
   name = "{odd}.c"
   save(name, "f | {" a | ".repeat(1200)}")
   body = "DA:1,{count} | BRDA:1,0,0,0 | DA:1100,0"
-  Env.arguments = [name, "ci.info", "none.txt"]
   save("ci.info", record("/ci/{odd}/{name}", body))
   save("none.txt", "")
-  files = cli.read<Arguments>("missed").files
-  app = open(files[0], files[1..], none, Span.read("1-1150"))
+  app = opened("{name} ci.info none.txt --lines 1-1150")
 
   whole = screen_after(app, keys.text, (300, 14))
   expect not (whole.title_bar() + whole.status_bar()).contains("…")
@@ -585,8 +534,8 @@ test "a negative count refuses a report only if its script is picked" {
     script("file:///ci/a.js", ("5", "9", "0")),
     script("file:///ci/b.js", ("5", "9", "-2094967296")),
   ])
-  expect screen_after(opened_by("a.js v8.json")).summary() == "1 of 2 measured lines missed · 1 run"
-  expect refusal_of("b.js v8.json").starts_with("v8.json: ")
+  expect screen_after(opened("a.js v8.json")).summary() == "1 of 2 measured lines missed · 1 run"
+  expect refusal("b.js v8.json").starts_with("v8.json: ")
 }
 
 test "whatever number a script has, and wherever, it matters only if the script is picked" {
@@ -597,20 +546,20 @@ test "whatever number a script has, and wherever, it matters only if the script 
   var scripts: List<Text> = [script("/ci/src/a.js", ("5", "9", "0")), script(other, second)]
   if each(false, true) { scripts.reverse() }
   save_report(scripts)
-  app = opened_by("src/a.js v8.json", each(none, "src/a.js"))
+  app = opened("src/a.js v8.json {each("", "--script src/a.js")}")
   expect screen_after(app).summary() == "1 of 2 measured lines missed · 1 run"
-  expect opened_by("src/a.js v8.json", other) fails BadInput { .. }
+  expect opened("src/a.js v8.json --script {other}") fails BadInput { .. }
 }
 
 test "a wrapped condition on the first line is shown whole, after a byte-order mark" {
   save("src/a.c", "{each("", "\u{feff}")}if max(1, |        2) > 5: |     print(1) | ")
-  app = opened([record("src/a.c", "DA:1,1 | DA:2,1 | DA:3,0")])
+  app = opened(command_for([record("src/a.c", "DA:1,1 | DA:2,1 | DA:3,0")]))
   expect screen_after(app, "--").shown_with_marks() == ["1", "2", "✗3"]
 }
 
 test "a line that looks empty is blank, and hides no condition" {
   save("src/a.c", "if (a) \{ | {each("\u{a0}", "\u{3000}", "\u{feff}")} |     b(); | } | ")
-  app = opened(["0 22 1 | 9 19 0"])
+  app = opened(command_for(["0 22 1 | 9 19 0"]))
   expect screen_after(app).summary().starts_with("1 of 3 measured lines missed")
   expect screen_after(app).shown_with_marks() == ["1", "2", "✗3", "4"]
   expect screen_after(app, "--").shown_with_marks().filter(gutter => gutter != "2")
@@ -619,7 +568,7 @@ test "a line that looks empty is blank, and hides no condition" {
 
 test "a missed character that can't be seen doesn't make its line a missed one" {
   save("src/a.c", "a();{each("\u{a0}", "\u{3000}", "\u{feff}")} | ")
-  expect screen_after(opened(["0 6 1 | 4 5 0"]))
+  expect screen_after(opened(command_for(["0 6 1 | 4 5 0"])))
     .summary()
     .starts_with("0 of 1 measured lines missed")
 }
@@ -629,20 +578,20 @@ test "the first message counts the files that have no run, and then names a path
   for name in ["ci.info", "copy.info"] { save(name, "{record("/ci/a.c", "DA:1,2 | DA:2,0")} | ") }
   save("none.txt", "# nothing | ")
   command = "a.c ci.info none.txt copy.info"
-  (app, unused) = (opened_by(command), "No run of this source in 1 file.")
+  (app, unused) = (opened(command), "No run of this source in 1 file.")
   expect screen_after(app, size: (100, 14)).title_bar()
     == " a.c  1 of 2 measured lines missed · 2 runs"
   expect screen_after(app, size: (100, 14)).message() == "{unused} Using the runs of /ci/a.c."
   expect screen_after(app, "g", (100, 14)).message() == "Line 1: ran 4×"
   expect screen_after(app, size: (58, 14)).message() == "{unused} Using the runs of …/a.c."
-  expect screen_after(opened_by(command, "a.c"), size: (100, 14)).message() == "{unused}"
+  expect screen_after(opened("{command} --script a.c"), size: (100, 14)).message() == "{unused}"
 }
 
 test "a report from V8 may begin with white space" {
   save_sources(["a.c"])
   function = `{"functionName":"","ranges":[{"startOffset":0,"endOffset":10,"count":3}]}`
   save("x.json", "\n  \{\"result\":[\{\"url\":\"file:///x/a.c\",\"functions\":[{function}]}]}\n")
-  expect screen_after(opened_by("a.c x.json"), "g", (100, 14)).message() == "Line 1: ran 3×"
+  expect screen_after(opened("a.c x.json"), "g", (100, 14)).message() == "Line 1: ran 3×"
 }
 
 test "the status bar gives a line's first 20 counts, and says if there are more" {
@@ -650,6 +599,6 @@ test "the status bar gives a line's first 20 counts, and says if there are more"
   save("src/a.c", "a".repeat(letters))
   ranges = List.filled_by(letters, at => "{at} {at + 1} {at % 2 + 1} | ")
   counts = List.filled(10, "ran 1×, ran 2×").join(", ")
-  expect screen_after(opened([ranges.join("")]), size: (200, 14)).message()
+  expect screen_after(opened(command_for([ranges.join("")])), size: (200, 14)).message()
     == "Line 1: {counts}{more}"
 }

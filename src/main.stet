@@ -8,26 +8,8 @@ import terminal
 import extra/term_ui as ui
 import ./app { App }
 import ./load
-import ./span { Span }
+import ./options { Options }
 import ./view
-
-// Shows what the tests missed in a source file. A COVERAGE file is LCOV, with its branches, or JSON
-// from V8, or else one run with a line "START END COUNT" for each range of characters.
-data Options {
-  source: cli.File,
-  coverage: Files,
-  script: Text?,  // add up every V8 script and LCOV record whose path ends in PATH
-  lines: Span?,   // narrow the view to these lines, numbered from 1, or to one line N
-}
-
-type Files = List<cli.File> where it.size > 0, "needs at least one file"
-
-Options is cli.Cli {
-  source as "SOURCE",
-  coverage as "COVERAGE",
-  script as "--script PATH",
-  lines as "--lines FIRST-LAST"
-}
 
 // How long the program has to finish after a signal such as SIGTERM.
 const time_to_stop = 5s
@@ -49,9 +31,7 @@ fn run_on_screen(edit app: App) -> ui.Ending {
 
 fn main() -> u8 {
   options = cli.read<Options>("missed") catch e { return cli.report(e) }
-  var app = load.open(options.source, options.coverage, options.script, options.lines) catch e {
-    return io.report(1, "missed: {e}")
-  }
+  var app = load.open(options) catch e { return io.report(1, "missed: {e}") }
 
   ending = run_on_screen(edit app) catch e {
     return io.report(1, "missed: can't use the terminal: {e}")

@@ -2,6 +2,7 @@
 import sockets { FakeSignals }
 import system { FakeDisk, FakeEnv, FakeLog, FakeStdin, FakeStdout }
 import unix { FakeTerminal }
+import ./inputs { arguments_of, save }
 
 fn disk_with_files() -> FakeDisk {
   var disk = FakeDisk.new()
@@ -46,7 +47,8 @@ test "it says so if there's no terminal" {
   expect main() == 1 and Log.lines.any(line => line.contains("can't use the terminal"))
 }
 
-fn refusal() -> Text {
+// Returns what the program says as it ends with 1.
+fn error_from_main() -> Text {
   // If the files were accepted, the program would need a way to end.
   Stdin.after(1s, "q")
   expect main() == 1 and Stdout.out.is_empty()
@@ -54,33 +56,34 @@ fn refusal() -> Text {
 }
 
 test "a range that doesn't fit the source is refused, with its file and line" {
-  Fs.files["two.txt"] = copy "0 6 2\n0 14 1\n".bytes
-  expect refusal() == "missed: two.txt: line 2: a range ends at 14, but the source's length is 13"
+  save("two.txt", "0 6 2\n0 14 1\n")
+  expect error_from_main()
+    == "missed: two.txt: line 2: a range ends at 14, but the source's length is 13"
 }
 
 test "a source that isn't UTF-8 is refused" {
   Fs.files["cart.js"] = [0xff]
-  expect refusal().contains("UTF-8")
+  expect error_from_main().contains("UTF-8")
 }
 
 test "a list that isn't UTF-8 is refused" {
   Fs.files["two.txt"] = concat(["0 6 2 # ", [0xff]])
-  expect refusal().contains("two.txt") and Log.lines[0].contains("UTF-8")
+  expect error_from_main().contains("two.txt") and Log.lines[0].contains("UTF-8")
 }
 
 test "a record that doesn't fit the source is refused, with its file and line" {
-  Fs.files["two.txt"] = copy "SF:cart.js\nDA:3,1\nend_of_record\n".bytes
-  expect refusal() == "missed: two.txt: line 2: the source's lines are 1 to 2, and not 3"
+  save("two.txt", "SF:cart.js\nDA:3,1\nend_of_record\n")
+  expect error_from_main() == "missed: two.txt: line 2: the source's lines are 1 to 2, and not 3"
 }
 
 test "an LCOV file that was cut short is refused, whichever source's record that was in" {
-  Fs.files["two.txt"] = copy "SF:cart.js\nDA:1,1\nend_of_record\nSF:b.c\nDA:1,1".bytes
-  expect refusal() == "missed: two.txt: line 4: this record has no end_of_record"
+  save("two.txt", "SF:cart.js\nDA:1,1\nend_of_record\nSF:b.c\nDA:1,1")
+  expect error_from_main() == "missed: two.txt: line 4: this record has no end_of_record"
 }
 
 test "a file that's missing is refused" {
   Env.arguments = ["cart.js", "three.txt"]
-  expect refusal().contains("no such file")
+  expect error_from_main().contains("no such file")
 }
 
 test "it needs a source and some coverage" {
@@ -133,7 +136,7 @@ test "a script from another folder is used, and named" {
 
 test "two scripts that could be the source are refused" {
   save_report("one.txt", ["file:///x/cart.js", "file:///y/cart.js"])
-  expect refusal().contains("choose with --script")
+  expect error_from_main().contains("choose with --script")
 }
 
 test "--script adds up the scripts that it names" {
@@ -144,18 +147,18 @@ test "--script adds up the scripts that it names" {
 
 test "reports that never mention the source are refused" {
   for name in ["one.txt", "two.txt"] { save_report(name, ["file:///x/till.js"]) }
-  expect refusal().contains("no coverage file has a run of")
+  expect error_from_main().contains("no coverage file has a run of")
 }
 
 test "a report from before the source was edited is refused" {
   save_report("one.txt", ["file:///x/cart.js"], length: 12)
-  expect refusal().contains("the script that ran has length 12, but the source has 13")
+  expect error_from_main().contains("the script that ran has length 12, but the source has 13")
 }
 
 test "a list counts an emoji as one character, and V8 counts it as two" {
   run_as_written()
-  Fs.files["cart.js"] = copy "😀ab".bytes
-  Fs.files["one.txt"] = copy "1 2 5\n".bytes
+  save("cart.js", "😀ab")
+  save("one.txt", "1 2 5\n")
   save_report("a.json", ["file://{io.real_path("cart.js")}"], length: 4)
   expect first_screen(["cart.js", "one.txt", "a.json"]).contains("Line 1: ran 1×, ran 6×, ran 1×")
 }
@@ -168,10 +171,10 @@ test "a coverage file of either kind may begin with a byte-order mark" {
 }
 
 fn save_lists_for_two_lines() {
-  Fs.files["cart.js"] = copy "a\nb\n".bytes
+  save("cart.js", "a\nb\n")
   Fs.files["one.txt"] = []
-  Fs.files["two.txt"] = copy "# nothing".bytes
-  Fs.files["three.txt"] = copy "0 2 0".bytes
+  save("two.txt", "# nothing")
+  save("three.txt", "0 2 0")
 }
 
 test "lists with no range in them are left out, and mentioned" {
@@ -185,13 +188,13 @@ test "lists with no range in them are left out, and mentioned" {
 test "lists with no range in them are refused if there's no other run" {
   run_as_written()
   save_lists_for_two_lines()
-  expect refusal() == "missed: no coverage file has a run of {io.real_path("cart.js")}"
+  expect error_from_main() == "missed: no coverage file has a run of {io.real_path("cart.js")}"
 }
 
 test "a list whose only range is empty is a run" {
   run_as_written()
   save_lists_for_two_lines()
-  Fs.files["one.txt"] = copy "4 4 0".bytes
+  save("one.txt", "4 4 0")
   screen = first_screen(["cart.js", "one.txt"])
   expect screen.contains("· 1 run") and not screen.contains("No run")
 }
@@ -234,7 +237,7 @@ test "every coverage file is either counted in the title or mentioned as having 
 
   if runs.sum() == 0 {
     Env.arguments = arguments.map(argument => argument)
-    expect refusal() == "missed: no coverage file has a run of {io.real_path("cart.js")}"
+    expect error_from_main() == "missed: no coverage file has a run of {io.real_path("cart.js")}"
     return
   }
 
@@ -245,9 +248,7 @@ test "every coverage file is either counted in the title or mentioned as having 
   expect unused == 0 or screen.contains("this source in {unused.with_noun("file", "files")}.")
 }
 
-fn save_sixteen_lines() {
-  Fs.files["cart.js"] = copy "if (a)\n  b()\n{"c\n".repeat(14)}".bytes
-}
+fn save_sixteen_lines() { save("cart.js", "if (a)\n  b()\n{"c\n".repeat(14)}") }
 
 test "--lines chooses the lines, up to the source's last" {
   run_as_written()
@@ -269,30 +270,30 @@ test "a line that the source lacks is refused, with the number that it has" {
   save_sixteen_lines()
   value = each("7-17", "17", "1-{huge}", "{huge}8-{huge}9")
   Env.arguments = ["cart.js", "one.txt", "--lines", "{value}"]
-  expect refusal() == "missed: --lines goes past the end of cart.js, which has 16 lines"
+  expect error_from_main() == "missed: --lines goes past the end of cart.js, which has 16 lines"
 }
 
 test "a bad list is reported before a bad record, and either or a lack of runs before --lines" {
-  Fs.files["a.c"] = copy "a();\nb();\n".bytes
-  Fs.files["bad.info"] = copy "SF:a.c\nDA:3,1\nend_of_record\n".bytes
-  Fs.files["bad.txt"] = copy "0 11 1\n".bytes
-  Fs.files["none.txt"] = copy "# nothing\n".bytes
+  save("a.c", "a();\nb();\n")
+  save("bad.info", "SF:a.c\nDA:3,1\nend_of_record\n")
+  save("bad.txt", "0 11 1\n")
+  save("none.txt", "# nothing\n")
   (command, message) = each(
     ("a.c bad.info bad.txt", "bad.txt: line 1: a range ends at 11, but the source's length is 10"),
     ("a.c bad.info --lines 3", "bad.info: line 2: the source's lines are 1 to 2, and not 3"),
     ("a.c none.txt --lines 3", "no coverage file has a run of /here/a.c"),
   )
-  Env.arguments = command.words().map(word => Text(word))
-  expect refusal() == "missed: {message}"
+  Env.arguments = arguments_of(command)
+  expect error_from_main() == "missed: {message}"
 }
 
 test "two paths that could be the source are named in the order of their files" {
-  Fs.files["a.c"] = copy "a();\nb();\n".bytes
+  save("a.c", "a();\nb();\n")
   save_report("x.json", ["file:///x/a.c"], length: 10)
   Fs.files["x.json"] = concat(["\n  ", Fs.files["x.json"], "\n"])
-  Fs.files["y.info"] = copy "SF:/y/a.c\nDA:1,1\nDA:2,0\nend_of_record\n".bytes
+  save("y.info", "SF:/y/a.c\nDA:1,1\nDA:2,0\nend_of_record\n")
   (files, paths) =
     each(("x.json y.info", "/x/a.c and /y/a.c"), ("y.info x.json", "/y/a.c and /x/a.c"))
-  Env.arguments = "a.c {files}".words().map(word => Text(word))
-  expect refusal() == "missed: both {paths} could be the source, so choose with --script"
+  Env.arguments = arguments_of("a.c {files}")
+  expect error_from_main() == "missed: both {paths} could be the source, so choose with --script"
 }
