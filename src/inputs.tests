@@ -53,3 +53,23 @@ pub fn refusal(command: Str) -> Text {
 }
 
 pub fn record(path: Str, body: Str) -> Text { "SF:{path} | {body} | end_of_record" }
+
+// The parts of V8's JSON. A number may be given as text, so that it can be any at all.
+pub fn v8_range(start: any Shown, end: any Shown, count: any Shown) -> Text {
+  "\{\"startOffset\":{start},\"endOffset\":{end},\"count\":{count}}"
+}
+
+pub fn v8_function(name: Str, ranges: [Text]) -> Text {
+  "\{\"functionName\":\"{name}\",\"ranges\":[{ranges.join(",")}],\"isBlockCoverage\":true}"
+}
+
+pub fn v8_script(url: Str, functions: [Text]) -> Text {
+  "\{\"url\":\"{url}\",\"functions\":[{functions.join(",")}]}"
+}
+
+pub fn v8_report(scripts: [Text]) -> Text { "\{\"result\":[{scripts.join(",")}]}" }
+
+// A report in which the whole of each script ran `count` times.
+pub fn report_of(urls: [Text], length: Int = source.size, count: Int = 1) -> Text {
+  v8_report(urls.map(url => v8_script(url, [v8_function("", [v8_range(0, length, count)])])))
+}

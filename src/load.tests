@@ -1,7 +1,8 @@
 // Opens LCOV files from a fake disk, and reads the screen.
 import file_details
 import ./inputs {
-  by_lines, command_for, disk_with_source, opened, record, refusal, save, save_sources, source,
+  by_lines, command_for, disk_with_source, opened, record, refusal, report_of, v8_function,
+  v8_range, v8_report, v8_script, save, save_sources, source,
 }
 import ./screens { screen_after }
 import ./theme
@@ -63,13 +64,6 @@ test "another source's record needn't be UTF-8" {
   expect screen_after(opened("src/a.c file0")).text() == expected
 }
 
-// A report from V8, in which all of the source ran once.
-fn report(path: Str) -> Text {
-  range = "\{\"startOffset\":0,\"endOffset\":{source.size},\"count\":1}"
-  function = "\{\"functionName\":\"\",\"ranges\":[{range}]}"
-  "\{\"result\":[\{\"url\":\"file://{path}\",\"functions\":[{function}]}]}"
-}
-
 test "a record from another machine is used, and named" {
   app = opened(command_for([record("/ci/src/a.c", "DA:1,9")]))
   expect screen_after(app).message() == "Using the runs of /ci/src/a.c."
@@ -78,14 +72,19 @@ test "a record from another machine is used, and named" {
 
 test "records and scripts are picked in one choice" {
   ours = record("/ci/src/a.c", "DA:1,9")
-  expect screen_after(opened(command_for([ours, report("/ci/src/a.c"), "0 14 5"])), "g").message()
+  expect screen_after(opened(command_for([ours, report_of(["file:///ci/src/a.c"]), "0 14 5"])), "g")
+      .message()
     == "Line 1: ran 15×"
-  expect screen_after(opened(command_for([ours, report("/ci/lib/a.c")])), "g").message()
+  expect screen_after(opened(command_for([ours, report_of(["file:///ci/lib/a.c"])])), "g").message()
     == "Line 1: ran 9×"
-  expect screen_after(opened(command_for([ours, report("/here/src/a.c")])), "g").message()
+  expect screen_after(opened(command_for([ours, report_of(["file:///here/src/a.c"])])), "g")
+      .message()
     == "Line 1: ran 1×"
-  expect refusal(command_for([ours, report("/other/src/a.c")])).ends_with("so choose with --script")
-  expect screen_after(opened(command_for([ours, report("/other/src/a.c")]) + " --script src/a.c"))
+  expect refusal(command_for([ours, report_of(["file:///other/src/a.c"])]))
+    .ends_with("so choose with --script")
+  expect screen_after(
+    opened(command_for([ours, report_of(["file:///other/src/a.c"])]) + " --script src/a.c")
+  )
     .summary()
     .ends_with("· 2 runs")
 }
@@ -98,7 +97,7 @@ test "a record that gives no run isn't named as being used" {
 test "any path that leads to the source is its own, so the runs add up with no notice" {
   file_details.make_symlink("src/a.c", "link.c")
   path = each("src/a.c", "./src/a.c", "/here/src/a.c", "../here/src//a.c", "link.c")
-  app = opened(command_for([by_lines, record(path, "DA:1,1"), report("/here/src/a.c")]))
+  app = opened(command_for([by_lines, record(path, "DA:1,1"), report_of(["file:///here/src/a.c"])]))
   expect screen_after(app).summary().ends_with("· 3 runs")
     and screen_after(app).message() == "Line 1: ran 5×"
 }
@@ -161,7 +160,10 @@ test "a branch that another run took isn't missed, wherever that run is" {
 }
 
 test "a run that knows of no branches takes none" {
-  app = opened(command_for([with_branches, each("0 {source.size} 1", report("/here/src/a.c"))]))
+  app = opened(command_for([
+    with_branches,
+    each("0 {source.size} 1", report_of(["file:///here/src/a.c"])),
+  ]))
   expect screen_after(app).summary() == "1 of 11 measured lines missed · 2 runs"
   expect screen_after(app).message() == "Line 1: ran 4×"
   expect screen_after(app, "j").message() == "Line 2: ran 4×, branches missed: 1 of 2"
@@ -352,7 +354,8 @@ test "a record that fits another file better keeps no worse match out, and no sc
   theirs = record(each("/ci/api/src/a.c", "/ci/api/./src/a.c", "ci/api/x/../src/a.c"), "DA:1,9")
   expect screen_after(opened(command_for([theirs, record("/ci/a.c", "DA:1,5")])), "g").message()
     == "Line 1: ran 5×"
-  expect screen_after(opened(command_for([theirs, report("/ci/api/src/a.c")])), "g").message()
+  expect screen_after(opened(command_for([theirs, report_of(["file:///ci/api/src/a.c"])])), "g")
+      .message()
     == "Line 1: ran 1×"
 }
 
@@ -518,22 +521,16 @@ test "at any width, a bar shows no part of a number, and loses its end only with
 }
 
 // A script that has a source of two lines. `second` is the range for its second line.
-fn script(url: Str, second: (Str, Str, Str)) -> Text {
-  ranges = [("0", "10", "1"), second].map(((start, end, count)) => {
-    "\{\"startOffset\":{start},\"endOffset\":{end},\"count\":{count}}"
-  })
-
-  "\{\"url\":\"{url}\",\"functions\":[\{\"functionName\":\"\",\"ranges\":[{ranges.join(",")}]}]}"
+fn script(url: Str, second: Text) -> Text {
+  v8_script(url, [v8_function("", [v8_range(0, 10, 1), second])])
 }
-
-fn save_report(scripts: [Text]) { save("v8.json", "\{\"result\":[{scripts.join(",")}]}") }
 
 test "a negative count refuses a report only if its script is picked" {
   save_sources(["a.js", "b.js"])
-  save_report([
-    script("file:///ci/a.js", ("5", "9", "0")),
-    script("file:///ci/b.js", ("5", "9", "-2094967296")),
-  ])
+  save("v8.json", v8_report([
+    script("file:///ci/a.js", v8_range(5, 9, 0)),
+    script("file:///ci/b.js", v8_range(5, 9, -2094967296)),
+  ]))
   expect screen_after(opened("a.js v8.json")).summary() == "1 of 2 measured lines missed · 1 run"
   expect refusal("b.js v8.json").starts_with("v8.json: ")
 }
@@ -541,11 +538,11 @@ test "a negative count refuses a report only if its script is picked" {
 test "whatever number a script has, and wherever, it matters only if the script is picked" {
   save_sources(["src/a.js"])
   odd = each("-1", "0.5", "1e999", "-1e999", "18446744073709551616", "9".repeat(400))
-  second: (Str, Str, Str) = each((odd, "9", "0"), ("5", odd, "0"), ("5", "9", odd))
+  second = each(v8_range(odd, 9, 0), v8_range(5, odd, 0), v8_range(5, 9, odd))
   other = each("/ci/src/b.js", "/ci/lib/a.js")
-  var scripts: List<Text> = [script("/ci/src/a.js", ("5", "9", "0")), script(other, second)]
+  var scripts: List<Text> = [script("/ci/src/a.js", v8_range(5, 9, 0)), script(other, second)]
   if each(false, true) { scripts.reverse() }
-  save_report(scripts)
+  save("v8.json", v8_report(scripts))
   app = opened("src/a.js v8.json {each("", "--script src/a.js")}")
   expect screen_after(app).summary() == "1 of 2 measured lines missed · 1 run"
   expect opened("src/a.js v8.json --script {other}") fails BadInput { .. }
@@ -589,8 +586,7 @@ test "the first message counts the files that have no run, and then names a path
 
 test "a report from V8 may begin with white space" {
   save_sources(["a.c"])
-  function = `{"functionName":"","ranges":[{"startOffset":0,"endOffset":10,"count":3}]}`
-  save("x.json", "\n  \{\"result\":[\{\"url\":\"file:///x/a.c\",\"functions\":[{function}]}]}\n")
+  save("x.json", "\n  {report_of(["file:///x/a.c"], 10, count: 3)}\n")
   expect screen_after(opened("a.c x.json"), "g", (100, 14)).message() == "Line 1: ran 3×"
 }
 

@@ -2,7 +2,7 @@
 import sockets { FakeSignals }
 import system { FakeDisk, FakeEnv, FakeLog, FakeStdin, FakeStdout }
 import unix { FakeTerminal }
-import ./inputs { arguments_of, save }
+import ./inputs { arguments_of, report_of, save }
 
 fn disk_with_files() -> FakeDisk {
   var disk = FakeDisk.new()
@@ -103,13 +103,7 @@ test "the usage names every kind of coverage file, and --lines" {
 }
 
 // Saves a report from V8 in which each of these scripts ran once.
-fn save_report(name: Str, urls: [Text], length: Int = 13) {
-  range = "\{\"startOffset\":0,\"endOffset\":{length},\"count\":1}"
-  scripts = urls.map(
-    url => "\{\"url\":\"{url}\",\"functions\":[\{\"functionName\":\"\",\"ranges\":[{range}]}]}"
-  )
-  Fs.files[name] = copy "\{\"result\":[{scripts.join(",")}]}".bytes
-}
+fn save_report(name: Str, urls: [Text], length: Int = 13) { save(name, report_of(urls, length)) }
 
 fn first_screen(arguments: List<Text>) -> Text {
   Env.arguments = arguments.map(argument => argument)
@@ -289,8 +283,7 @@ test "a bad list is reported before a bad record, and either or a lack of runs b
 
 test "two paths that could be the source are named in the order of their files" {
   save("a.c", "a();\nb();\n")
-  save_report("x.json", ["file:///x/a.c"], length: 10)
-  Fs.files["x.json"] = concat(["\n  ", Fs.files["x.json"], "\n"])
+  save("x.json", "\n  {report_of(["file:///x/a.c"], 10, count: 3)}\n")
   save("y.info", "SF:/y/a.c\nDA:1,1\nDA:2,0\nend_of_record\n")
   (files, paths) =
     each(("x.json y.info", "/x/a.c and /y/a.c"), ("y.info x.json", "/y/a.c and /x/a.c"))

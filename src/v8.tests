@@ -1,8 +1,9 @@
+import ./inputs { v8_function, v8_range, v8_report, v8_script }
+
 const source = "f('😀');g()"
 
-fn counts_of(text: Str, functions: Str) -> Text {
-  [script] =
-    read(`{"result":[{"url":"a.js","functions":[` + functions + "]}]}") else panic("no script")
+fn counts_of(text: Str, functions: [Text]) -> Text {
+  [script] = read(v8_report([v8_script("a.js", functions)])) else panic("no script")
   run = script.checked().counts(Offsets.new(text, :utf16))
   var picture = "", byte: Size = 0
   for char in text.chars {
@@ -13,46 +14,49 @@ fn counts_of(text: Str, functions: Str) -> Text {
   picture
 }
 
-fn function(name: Str, start: Int, end: Int, count: Int) -> Text {
-  range = "\{\"startOffset\":{start},\"endOffset\":{end},\"count\":{count}}"
-  "\{\"functionName\":\"{name}\",\"ranges\":[{range}],\"isBlockCoverage\":true}"
+fn function(name: Str, start: Int, end: Int, count: any Shown) -> Text {
+  v8_function(name, [v8_range(start, end, count)])
 }
 
 test "offsets are in UTF-16 units" {
-  expect counts_of(source, "{function("", 0, 11, 1)},{function("g", 8, 11, 0)}") == "1111111000"
+  expect counts_of(source, [function("", 0, 11, 1), function("g", 8, 11, 0)]) == "1111111000"
 }
 
 test "a function that fills its file is inside the script" {
-  expect counts_of("abc", "{function("", 0, 3, 1)},{function("f", 0, 3, 0)}") == "000"
+  expect counts_of("abc", [function("", 0, 3, 1), function("f", 0, 3, 0)]) == "000"
 }
 
 test "a report with no top level covers just its functions" {
-  expect counts_of(source, function("f", 0, 1, 2)) == "2........."
-  expect counts_of(source, function("", 1, 2, 2)) == ".2........"
+  expect counts_of(source, [function("f", 0, 1, 2)]) == "2........."
+  expect counts_of(source, [function("", 1, 2, 2)]) == ".2........"
 }
 
 test "a byte-order mark may or may not have been counted" {
-  expect counts_of("\u{feff}ab", "{function("", 0, 3, 1)},{function("f", 1, 2, 0)}") == "101"
-  expect counts_of("\u{feff}ab", "{function("", 0, 2, 1)},{function("f", 0, 1, 0)}") == ".01"
+  expect counts_of("\u{feff}ab", [function("", 0, 3, 1), function("f", 1, 2, 0)]) == "101"
+  expect counts_of("\u{feff}ab", [function("", 0, 2, 1), function("f", 0, 1, 0)]) == ".01"
 }
 
 test "coverage of a longer or a shorter text is refused" {
-  expect counts_of(source, function("", 0, each(10, 12), 1)) fails OtherText { actual: 11, .. }
+  expect counts_of(source, [function("", 0, each(10, 12), 1)]) fails OtherText { actual: 11, .. }
 }
 
 test "a range that makes no sense is refused" {
-  expect counts_of(source, function("f", 1, 12, 1)) fails offsets.BadRange.past_end(12, 11)
-  expect counts_of(source, function("f", 1, 2, -1)) fails BadNumber {}
+  expect counts_of(source, [function("f", 1, 12, 1)]) fails offsets.BadRange.past_end(12, 11)
+  expect counts_of(source, [function("f", 1, 2, -1)]) fails BadNumber {}
 }
 
 test "a whole number may be written with a point, and a count may be the largest" {
   (written, count) = each(("7.0", u64(7)), ("18446744073709551615", u64.max_value()))
-  expect counts_of("a", function("f", 0, 1, 7).replace("7", written)) == "{count}"
+  expect counts_of("a", [function("f", 0, 1, written)]) == "{count}"
 }
 
 test "a report of the wrong shape is refused, whichever script that's in" {
-  functions = each("1", "[\{}]", "[{function("f", 0, 1, 7).replace("7", "null")}]")
-  expect read(`{"result":[{"url":"b.js","functions":` + functions + "}]}") fails json.Error { .. }
+  script = each(
+    `{"url":"b.js","functions":1}`,
+    v8_script("b.js", ["\{}"]),
+    v8_script("b.js", [function("f", 0, 1, "null")]),
+  )
+  expect read(v8_report([script])) fails json.Error { .. }
 }
 
 test "a URL's query and escapes aren't part of its path" {
