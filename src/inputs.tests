@@ -73,3 +73,6 @@ pub fn v8_report(scripts: [Text]) -> Text { "\{\"result\":[{scripts.join(",")}]}
 pub fn report_of(urls: [Text], length: Int = source.size, count: Int = 1) -> Text {
   v8_report(urls.map(url => v8_script(url, [v8_function("", [v8_range(0, length, count)])])))
 }
+
+// Where a package's source was when its tests ran on another machine.
+pub const api_on_ci = "/home/runner/work/shop-frontend/shop-frontend/packages/api/src/index.js"

@@ -1,5 +1,10 @@
-import ./inputs { bytes_of }
+import ./inputs {
+  by_lines, bytes_of, command_for, disk_with_source, opened, record, refusal, save, save_sources,
+}
 import ./samples { marked }
+import ./screens { screen_after }
+
+with Fs, Disk, FileInfo, FileControl = disk_with_source()
 
 // Returns the count of each line of a source that has three, if the record is a run.
 fn counts_of(body: Str) -> List<counts.Count?>? {
@@ -145,4 +150,68 @@ test "whole files that are joined have the records that they have apart, or are 
   }
 
   expect found.map(record => (record.path, record.body)) == expected
+}
+
+test "a record gives counts to the lines that it names, and leaves the others unmeasured" {
+  text = each("", "\u{feff}") + by_lines.replace(" | ", each("\n", "\r\n"))
+  expect screen_after(opened(command_for([text]))).text()[..12] == [
+    " src/a.c  3 of 7 measured lines missed · 1 run",
+    "   1    3│ int f(int a) \{",
+    "   2    3│   if (a > 1) \{",
+    "   3    3│     x();",
+    "   4     │   }",
+    "   5    3│   return 0;",
+    "   6     │ }",
+    "✗  7    0│ int g() \{",
+    "✗  8    0│   y();",
+    "   9     │   // why",
+    "✗ 10    0│   z();",
+    "  11     │ }",
+  ]
+}
+
+test "just the lines of a picked record are checked" {
+  line = each(
+    "DA:0,1",
+    "DA:12,1",
+    "DA:1",
+    "DA:1,-1",
+    "DA:1,18446744073709551616",
+    "BRDA:12,0,0,1",
+    "BRDA:2,0,1",
+  )
+  expect refusal(command_for([record("src/a.c", line)])).starts_with("file0: line 2: ")
+  other = record(each("b.c", "/ci/a.c"), line)
+  expect screen_after(opened(command_for(["{by_lines} | {other}"]))).text()
+    == screen_after(opened(command_for([by_lines]))).text()
+}
+
+test "another source's record needn't be UTF-8" {
+  expected = screen_after(opened(command_for([by_lines]))).text()
+  Fs.files["file0"].extend(concat(["\nSF:", [0xe9], ".c\nFN:1,", [0xe9], "\nend_of_record\n"]))
+  expect screen_after(opened("src/a.c file0")).text() == expected
+}
+
+test "two files that are joined with no line break are refused, whichever source is opened" {
+  save_sources(["one.c", "two.c"])
+  one = record("one.c", "DA:1,1 | DA:2,0")
+  save("one.info", one)
+  save("all.info", "{one}{record("two.c", "DA:2,7")} | ")
+  expect screen_after(opened("one.c one.info")).summary().starts_with("1 of 2 ")
+  expect refusal("{each("one.c", "two.c")} all.info").starts_with("all.info: line 4: ")
+}
+
+fn save_joined_by(joint: Str) {
+  save_sources(["one.c", "two.c"])
+  save("all.info", "{record("one.c", "DA:1,1")} | {joint}{record("one.c", "DA:1,1 | DA:2,0")} | ")
+}
+
+test "a record after a byte-order mark counts" {
+  save_joined_by("\u{feff}")
+  expect screen_after(opened("one.c all.info")).summary() == "1 of 2 measured lines missed · 2 runs"
+}
+
+test "a record that's joined to a comment is refused, whichever source is opened" {
+  save_joined_by("# done")
+  expect refusal("{each("one.c", "two.c")} all.info").starts_with("all.info: line 5: ")
 }

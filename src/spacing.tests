@@ -1,9 +1,12 @@
-// Generates sources twice over, with and without characters that can't be seen.
+// White space and the byte-order mark, which can't be seen and aren't code.
 import ./counts
+import ./inputs { command_for, disk_with_source, opened, record, save }
 import ./listing
 import ./outline { Outline }
 import ./samples { Depth, Reach, marked }
-import ./screens { screen_of }
+import ./screens { screen_after, screen_of }
+
+with Fs, Disk, FileInfo, FileControl = disk_with_source()
 
 // The byte-order mark, and Unicode's White_Space apart from the line feed.
 const unseen: Str = "\u{feff}\t\u{b}\u{c}\r \u{85}\u{a0}\u{1680}\u{2000}\u{2001}\u{2002}\u{2003}\u{2004}\u{2005}\u{2006}\u{2007}\u{2008}\u{2009}\u{200a}\u{2028}\u{2029}\u{202f}\u{205f}\u{3000}"
@@ -24,6 +27,28 @@ test "a character is code just when it isn't white space or a byte-order mark" {
 test "only spaces and tabs indent" {
   source = "a\n{each("\u{a0}", "\u{3000}", "\u{feff}")}  b\n"
   expect Outline.new(marked(source)).nodes[1].parent is none
+}
+
+test "a wrapped condition on the first line is shown whole, after a byte-order mark" {
+  save("src/a.c", "{each("", "\u{feff}")}if max(1, |        2) > 5: |     print(1) | ")
+  app = opened(command_for([record("src/a.c", "DA:1,1 | DA:2,1 | DA:3,0")]))
+  expect screen_after(app, "--").shown_with_marks() == ["1", "2", "✗3"]
+}
+
+test "a line that looks empty is blank, and hides no condition" {
+  save("src/a.c", "if (a) \{ | {each("\u{a0}", "\u{3000}", "\u{feff}")} |     b(); | } | ")
+  app = opened(command_for(["0 22 1 | 9 19 0"]))
+  expect screen_after(app).summary().starts_with("1 of 3 measured lines missed")
+  expect screen_after(app).shown_with_marks() == ["1", "2", "✗3", "4"]
+  expect screen_after(app, "--").shown_with_marks().filter(gutter => gutter != "2")
+    == ["1", "✗3", "4"]
+}
+
+test "a missed character that can't be seen doesn't make its line a missed one" {
+  save("src/a.c", "a();{each("\u{a0}", "\u{3000}", "\u{feff}")} | ")
+  expect screen_after(opened(command_for(["0 6 1 | 4 5 0"])))
+    .summary()
+    .starts_with("0 of 1 measured lines missed")
 }
 
 // A piece of a line, which is code if it has no `space`.

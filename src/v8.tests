@@ -1,4 +1,11 @@
-import ./inputs { v8_function, v8_range, v8_report, v8_script }
+import ./bad_input { BadInput }
+import ./inputs {
+  disk_with_source, opened, refusal, save, save_sources, v8_function, v8_range, v8_report,
+  v8_script,
+}
+import ./screens { screen_after }
+
+with Fs, Disk, FileInfo, FileControl = disk_with_source()
 
 const source = "f('😀');g()"
 
@@ -62,4 +69,32 @@ test "a report of the wrong shape is refused, whichever script that's in" {
 test "a URL's query and escapes aren't part of its path" {
   expect Listed { url: "file:///my%20app/a.js?v=2#x", functions: [] }.path() == "/my app/a.js"
   expect Listed { url: "/100%25/a.js", functions: [] }.path() == "/100%25/a.js"
+}
+
+// A script that has a source of two lines. `second` is the range for its second line.
+fn script(url: Str, second: Text) -> Text {
+  v8_script(url, [v8_function("", [v8_range(0, 10, 1), second])])
+}
+
+test "a negative count refuses a report only if its script is picked" {
+  save_sources(["a.js", "b.js"])
+  save("v8.json", v8_report([
+    script("file:///ci/a.js", v8_range(5, 9, 0)),
+    script("file:///ci/b.js", v8_range(5, 9, -2094967296)),
+  ]))
+  expect screen_after(opened("a.js v8.json")).summary() == "1 of 2 measured lines missed · 1 run"
+  expect refusal("b.js v8.json").starts_with("v8.json: ")
+}
+
+test "whatever number a script has, and wherever, it matters only if the script is picked" {
+  save_sources(["src/a.js"])
+  odd = each("-1", "0.5", "1e999", "-1e999", "18446744073709551616", "9".repeat(400))
+  second = each(v8_range(odd, 9, 0), v8_range(5, odd, 0), v8_range(5, 9, odd))
+  other = each("/ci/src/b.js", "/ci/lib/a.js")
+  var scripts: List<Text> = [script("/ci/src/a.js", v8_range(5, 9, 0)), script(other, second)]
+  if each(false, true) { scripts.reverse() }
+  save("v8.json", v8_report(scripts))
+  app = opened("src/a.js v8.json {each("", "--script src/a.js")}")
+  expect screen_after(app).summary() == "1 of 2 measured lines missed · 1 run"
+  expect opened("src/a.js v8.json --script {other}") fails BadInput { .. }
 }
