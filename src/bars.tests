@@ -1,8 +1,22 @@
 // What the title and the status bar say, and how they're cut to fit.
 import ./inputs { api_on_ci, command_for, disk_with_source, opened, record, save, save_sources }
-import ./screens { screen_after }
+import ./samples { two_functions }
+import ./screens { low, screen_after, screen_of }
 
 with Fs, Disk, FileInfo, FileControl = disk_with_source()
+
+test "the status bar gives the missed branches of a line that ran, even in part" {
+  expect screen_of("a¬¬", size: low).message() == "Line 1: ran 1×, branches missed: 2 of 2"
+  expect screen_of("a «b»¬", size: low).message()
+    == "Line 1: ran 1×, missed, branches missed: 1 of 1"
+  expect screen_of("«a»¬", size: low).message() == "Line 1: missed"
+  expect screen_of(" ¬", size: low).message() == "Line 1: blank"
+}
+
+test "the status bar names the zoom" {
+  expect screen_of("a").status_bar().contains("every line")
+  expect screen_of(two_functions, "-").status_bar().contains("tested blocks folded")
+}
 
 test "the first message counts the files that have no run, and then names a path that was guessed" {
   save_sources(["a.c"])

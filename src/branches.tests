@@ -1,5 +1,6 @@
 import ./inputs { command_for, disk_with_source, opened, record, report_of, source }
-import ./screens { screen_after }
+import ./samples { two_functions }
+import ./screens { low, screen_after, screen_of }
 import ./theme
 
 with Fs, Disk, FileInfo, FileControl = disk_with_source()
@@ -67,4 +68,14 @@ test "branches alone measure their lines, and their names may hold commas" {
   expect screen_after(app, "n").message() == "Line 2: ran 2×, branches missed: 1 of 2"
   expect screen_after(app).shown_with_marks()[7] == "✗8"
     and screen_after(app, "jjjjjjj").message() == "Line 8: missed"
+}
+
+test "a missed branch makes a missed line for the title, folds, zooms, overview and stepping" {
+  branched = two_functions.replace("  a", "  a¬")
+  keys = each("\r", "-", "--", "---", "n", "nnN") + "g"
+  expect screen_of(branched, keys, (80, 12)).text()
+    == screen_of(two_functions.replace("  a", "  a«x»"), keys, (80, 12))
+      .text()
+      .map(row => row.replace("ax", "a "))
+  expect screen_of(branched, each("n", "nnN"), low).message().starts_with("Line 2:")
 }

@@ -1,4 +1,5 @@
 import ./samples { marked }
+import ./screens { screen_of }
 
 fn comments_in(source: Str) -> List<Bool> { comment_lines(marked(source)) }
 
@@ -28,4 +29,49 @@ test "a line's code ends before its comments" {
 test "what only looks like a comment is kept" {
   line = each("if f(a) // 2:", "a && #b in c", "get http://a/*", `f(/a\//)`, "'a, // b'", "  # a")
   expect without_comment(line) == line
+}
+
+const commented_else = "def f(a):\n    if a:\n        x()\n    # otherwise\n    else:\n"
+
+test "an else keeps its if, though a comment is between them" {
+  expect screen_of("{commented_else}        «go()»", "--").shown() == [1, 2, 5, 6]
+}
+
+test "the if is pinned, and not the comment before its else" {
+  expect screen_of(commented_else + "        «go()»\n".repeat(30), "G", (58, 14)).pinned()
+    == [1, 2, 5]
+}
+
+test "an else keeps its if across a comment of several lines" {
+  source = """
+    int f(int a)
+    \{
+        if (a) \{
+            x();
+        }
+        /* why
+         * more
+         */
+        else \{
+            «go();»
+        }
+        return 1;
+    }
+    """
+  expect screen_of(source, "--").shown() == [1, 2, 3, 5, 9, 10, 11, 13]
+}
+
+test "a case keeps its switch across a comment" {
+  source = """
+    func f() \{
+      switch k \{
+      case 1:
+        a()
+      // two
+      case 2:
+        «go()»
+      }
+    }
+    """
+  expect screen_of(source, "--").shown() == [1, 2, 6, 7, 8, 9]
 }

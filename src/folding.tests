@@ -1,7 +1,68 @@
-// Generates statements inside and after one another, with their headings in every layout. The
-// source is built from its parts, so it's known which lines are each one's body.
+// What Enter folds and opens.
 import ./app { App, Window }
-import ./samples { marked }
+import ./samples { marked, two_functions }
+import ./screens { folded_after, low, screen_of }
+
+test "Enter folds the block that a line opens or is in, and opens it again" {
+  expect screen_of(two_functions, each("jjj\r", "jjjj\r")).code()
+    == ["f", "  a", "  b", "g", "  ⋯ 2 missed in 4 lines"]
+  expect screen_of(two_functions, each("jjj\r\r", "jjjj\r\r", "-\r")).code().size == 8
+  expect screen_of("a\nb", "\r", low).message().starts_with("This line isn't in a block.")
+}
+
+fn enter_on(line: Int) -> Text { "{"j".repeat(line - 1)}\r" }
+
+test "Enter on a method's name folds its body, though the brace is below, and opens it again" {
+  source = """
+    class A
+    \{
+        int f()
+        \{
+            x();
+            «y();»
+        }
+        int g()
+        \{
+            x();
+        }
+    }
+    """
+  expect folded_after(source, enter_on(3)) == [5, 6]
+  expect screen_of(source, enter_on(3)).code()[4].trim() == "⋯ 1 missed in 2 lines"
+  expect screen_of(source, enter_on(3), low).message().starts_with("Line 3:")
+  expect folded_after(source, "{enter_on(3)}\r") == []
+}
+
+test "Enter on a wrapped function's name folds its body, and on a parameter folds those" {
+  source = "def f(\n    a,\n    b,\n):\n    x()\n    y()"
+  expect folded_after(source, enter_on(1)) == [5, 6]
+  expect folded_after(source, enter_on(2)) == [2, 3]
+}
+
+test "Enter on a branch folds its own body" {
+  source = "if (a)\n\{\n    x();\n}\nelse\n// why\n\{\n    y();\n}"
+  expect folded_after(source, enter_on(1)) == [3]
+  expect folded_after(source, enter_on(5)) == [8]
+}
+
+test "Enter before a block that stands alone folds the block around both" {
+  source = "void f()\n\{\n    x();\n    \{\n        y();\n    }\n}"
+  expect folded_after(source, enter_on(3)) == [3, 4, 5, 6]
+}
+
+test "Enter on a name whose body is empty folds the block around it, as on its brace" {
+  source = "class A\n\{\n    A()\n    \{\n    }\n}"
+  expect folded_after(source, enter_on(each(3, 4))) == [3, 4, 5]
+}
+
+test "Enter on a condition brings back a body whose brace was folded with it" {
+  source = "if (a &&\n    b)\n    \{\n    x();\n    }"
+  expect folded_after(source, enter_on(1)) == [2, 3, 4, 5]
+  expect folded_after(source, "\r\r") == []
+}
+
+// The tests below generate statements inside and after one another, with their headings in every
+// layout. The source is built from its parts, so it's known which lines are each one's body.
 
 // A heading's first lines, then the line that starts its body, if that's another, and its last
 // line.
@@ -82,7 +143,7 @@ fn source_of(statements: [Statement]) -> (Text, List<Written>) {
 
 const window = Window { columns: 20, rows: 9 }
 
-fn enter_on(edit app: App, line: Size) {
+fn press_enter_on(edit app: App, line: Size) {
   app.act(:first, window)
   for _ in 0..app.rows.count(row => row.end <= line) { app.act(:down, window) }
   app.act(:toggle_fold, window)
@@ -99,7 +160,7 @@ test "Enter on a statement's first line folds just its body, and then opens it" 
   var app = App.new("", 1, marked(source))
   for each in written {
     for line in [each.first, each.start] {
-      enter_on(edit app, line)
+      press_enter_on(edit app, line)
       expect folds_of(app) == [(each.start + 1, each.end)]
       expect app.rows[app.cursor()].start == line
       app.act(:toggle_fold, window)
@@ -116,12 +177,12 @@ test "Enter on a first line does as it does on the body's start, whatever is fol
   (source, written) = source_of(statements)
   var app = App.new("", 1, marked(source))
   for _ in 0..zoom_outs { app.act(:zoom_out, window) }
-  for line in earlier { enter_on(edit app, Int(line) % app.listing.lines.size) }
+  for line in earlier { press_enter_on(edit app, Int(line) % app.listing.lines.size) }
   for each in written {
     if app.rows.any(row => row.fold is not none and row.start <= each.first < row.end) { continue }
     var on_first = copy app, on_start = copy app
-    enter_on(edit on_first, each.first)
-    enter_on(edit on_start, each.start)
+    press_enter_on(edit on_first, each.first)
+    press_enter_on(edit on_start, each.start)
     expect on_first.rows == on_start.rows
     expect on_first.rows[on_first.cursor()].start == each.first
   }

@@ -1,6 +1,7 @@
+// Where n and N stop.
 import ./inputs { by_lines, command_for, disk_with_source, opened, save }
-import ./samples { marked }
-import ./screens { screen_after }
+import ./samples { marked, two_functions }
+import ./screens { low, screen_after, screen_of }
 
 with Fs, Disk, FileInfo, FileControl = disk_with_source()
 
@@ -13,6 +14,65 @@ test "missed code begins at its first visible character, counted in screen colum
   expect columns_in("a«b»c\td\t«e»") == [1, 16]
   expect columns_in("a« »b") == []
   expect columns_in("a«\u{a0}\u{3000}b»c«\u{a0}»") == [4]
+}
+
+test "n and N step through the passages of missed code, and say when there are no more" {
+  source = "a\n«b\n\nc»\nd\n‹e›\nf «g»\nh"
+  expect screen_of(source, "n", low).message().starts_with("Line 2:")
+  expect screen_of(source, each("nn", "GN", "nnnjp"), low).message().starts_with("Line 7:")
+  expect screen_of(source, "nnN", low).message().starts_with("Line 2:")
+  expect screen_of(source, "nnn", low).message().starts_with("No more missed passages below.")
+  expect screen_of(source, "nN", low).message().starts_with("No more missed passages above.")
+}
+
+test "n and N take missed lines as one stop across lines that aren't measured" {
+  source = "a\n«b»\n‹c›\n«d»\ne\n«f»\n"
+  zoom = each("", "--")
+  expect screen_of(source, zoom + each("n", "nnN"), low).message().starts_with("Line 2:")
+  expect screen_of(source, "{zoom}nn", low).message().starts_with("Line 6:")
+}
+
+test "a line that ran parts two stops, though it's in a fold with one of them" {
+  expect screen_of("f\n «a»\n b\n‹}›\n«g»", "\rnn", low).message().starts_with("Line 5:")
+  expect screen_of("f\n b\n «a»\n‹}›\n«g»", "\rnn", low).message().starts_with("No more")
+  expect screen_of("x\n«a»\n‹f›\n b\n «c»", "jj\rgnn", low).message().starts_with("Lines 4–5:")
+}
+
+test "a fold with a miss is one stop with the missed line right beside it" {
+  expect screen_of("f\n «a»\n b\n\n«g»", "\rnn", low).message().starts_with("No more")
+}
+
+test "missed code beyond the edge has its own stop, after a line that isn't measured" {
+  source = "a\n«b»\n‹c›\n{"-".repeat(100)}«far»\n‹d›\n«e»"
+  expect screen_of(source, "nn", low).message().starts_with("Line 4:")
+  expect screen_of(source, "nnn", low).message().starts_with("Line 6:")
+}
+
+test "n stops at a fold that hides missed code" {
+  expect screen_of(two_functions, "jjj\rgn", low).message().starts_with("Lines 5–8: 2 missed")
+}
+
+test "n and N scroll along a long line to its missed code" {
+  source = "a\n{"-".repeat(100)}«first»{"-".repeat(100)}«second»\nb\n«last»"
+  expect screen_of(source, each("n", "nnN"), low).code().any(row => row.contains("first"))
+  expect screen_of(source, "nn", low).code().any(row => row.contains("second"))
+  expect screen_of(source, "nnn", low).code().has("last")
+}
+
+test "n stops at missed code beyond the edge, on any line of a passage" {
+  expect screen_of("a\n«b»\n{"-".repeat(100)}«far»", "nn", low)
+    .code()
+    .any(row => row.contains("far"))
+}
+
+test "N stops at missed code beyond the edge, when it comes from below" {
+  expect screen_of("«b»{"-".repeat(100)}«far»\nc", "GN", low).code().any(row => row.contains("far"))
+}
+
+test "n finds the column that missed code is drawn at, after several tabs" {
+  source = "x\na\tb{"\t".repeat(8)}«c»\n"
+  expect screen_of(source, "", (58, 14)).code()[1] == "a{" ".repeat(7)}b{" ".repeat(38)}›"
+  expect screen_of(source, "n", (58, 14)).code()[1] == "‹{" ".repeat(15)}c"
 }
 
 test "n takes a missed function as one stop, though its comment isn't measured" {

@@ -1,9 +1,89 @@
-// Generates nested functions and calls, with their parameters wrapped in every way. The source is
-// built from its parts, so it's known which lines belong to each.
+// Functions whose parameters are wrapped over several lines.
 import ./outline { Outline }
 import ./samples { marked }
+import ./screens { screen_of }
 import ./span { Span }
 import ./zoom { Zoom, narrowed_lines, shown_lines }
+
+const wrapped_function =
+  "static int parse(struct a *x,\n                 int n)\n\{\n    setup();\n    if (n < 0)\n"
+
+test "a function keeps its name, though its parameters are wrapped after a comma" {
+  expect screen_of("{wrapped_function}        «return -1;»\n    return 0;\n}", "--").shown()
+    == [1, 2, 3, 5, 6, 8]
+}
+
+test "a wrapped function's name is pinned, and not its brace" {
+  source = "{wrapped_function}{"        «return -1;»\n".repeat(30)}    return 0;\n}"
+  expect screen_of(source, "G", (58, 14)).pinned() == [1, 5]
+}
+
+test "a wrapped method keeps its name across a comment" {
+  source = """
+    class A
+    \{
+        public int Parse(string s,
+                         int n)
+        // why
+        \{
+            x();
+            «go();»
+        }
+    }
+    """
+  expect screen_of(source, "--").shown() == [1, 2, 3, 4, 6, 8, 9, 10]
+}
+
+test "the summary names a wrapped function that was missed, and folds one that was tested" {
+  source = """
+    int f(int a,
+          int b)
+    \{
+        x();
+    }
+    int g(int a,
+          int b)
+    \{
+        «x();»
+        «y();»
+    }
+    """
+  expect screen_of(source, "---").code() == [
+    "⋯ 5 lines, none missed",
+    "int g(int a,",
+    "      int b)",
+    "\{",
+    "    ⋯ 2 missed in 2 lines",
+    "}",
+  ]
+}
+
+test "a function keeps its name, though its closing bracket starts the body" {
+  expect screen_of("def f(a,\n      b\n):\n    x()\n    «go()»", "--").shown() == [1, 2, 3, 5]
+}
+
+test "a block stands alone after a wrapped statement that's finished" {
+  source = """
+    void f()
+    \{
+        log(a,
+            b);
+        \{
+            x();
+            «go();»
+        }
+    }
+    """
+  expect screen_of(source, "--").shown() == [1, 2, 5, 7, 8, 9]
+}
+
+test "a function keeps its name, though its parameters are declared below it" {
+  source = "int f(a, b)\n    int a;\n    int b;\n\{\n    x();\n    «go();»\n}"
+  expect screen_of(source, "--").shown() == [1, 2, 3, 4, 6, 7]
+}
+
+// The tests below generate nested functions and calls, with their parameters wrapped in every way.
+// The source is built from its parts, so it's known which lines belong to each.
 
 // How much deeper than its statement a line is.
 type Depth = Size where 1 <= it <= 9

@@ -28,6 +28,9 @@ pub fn marked(source: Str) -> Listing {
   Listing.new(text, Counts.of_run(ranges), Branches.new(outcomes))
 }
 
+// The first is fully tested, and the second has a missed block.
+pub const two_functions = "f\n  a\n  b\ng\n  c\n  if x\n    «d»\n    «e»"
+
 // A line of a generated source, which may be nonsense in any language.
 pub data SampleLine { depth: Depth, word: Word, reach: Reach }
 

@@ -80,3 +80,9 @@ pub fn Screen.shown_with_marks(self) -> List<Text> {
 }
 
 pub fn Screen.pinned(self) -> List<Int> { @pins().filter_map(row => row.number) }
+
+// Returns the numbers of the lines that these keys leave folded.
+pub fn folded_after(source: Str, keys: Str) -> List<Int> {
+  shown = screen_of(source, keys).shown()
+  List.filled_by(source.lines().size, at => at + 1).filter(number => not shown.has(number))
+}

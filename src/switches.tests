@@ -1,8 +1,43 @@
-// Generates switches one after another, in every layout. The source is built from its parts, so
-// it's known which switch each case belongs to.
+// Switches, and the cases that share a body.
 import ./outline { Outline }
 import ./samples { marked }
+import ./screens { folded_after, screen_of }
 import ./zoom { Zoom, narrowed_lines, shown_lines }
+
+test "a wrapped switch is shown above its missed case" {
+  source = """
+    switch (g(a,
+              b))
+    \{
+      case 1:
+        x();
+      case 2:
+        «go();»
+    }
+    """
+  expect screen_of(source, "--").shown() == [1, 2, 3, 6, 7, 8]
+}
+
+fn shared_cases(missed_lines: Size) -> Text {
+  cases = "  case 0:\n    x()\n    break\n  case 1:\n  // two\n  case 2:\n  default:\n"
+  "switch (k) \{\n{cases}    if (a)\n{"      «go()»\n".repeat(missed_lines)}}"
+}
+
+test "a body is shown with every case that shares it" {
+  expect folded_after(shared_cases(1), "--").filter(line => line != 6) == [2, 3, 4]
+}
+
+test "the first and the last of the cases that share a body are pinned above it" {
+  expect screen_of(shared_cases(30), "G", (58, 20)).pinned() == [1, 5, 8, 9]
+}
+
+test "a case shares the next one's body if a comment follows its colon, but not if code does" {
+  source = "switch (k) \{\ncase 0: x(); break;\ncase 1: // one\ncase 2:\n    «go();»\n}"
+  expect folded_after(source, "--") == [2]
+}
+
+// The tests below generate switches one after another, in every layout. The source is built from
+// its parts, so it's known which switch each case belongs to.
 
 table Opening | text: Str {
   plain       | "switch (k) \{"

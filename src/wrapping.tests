@@ -1,8 +1,49 @@
-// Generates nested statements whose conditions are wrapped in every way, and at any indentation.
-// The source is built from its parts, so it's known which lines belong to each.
+// Conditions that are wrapped over several lines.
 import ./outline { Outline }
 import ./samples { marked }
+import ./screens { screen_of }
 import ./zoom { Zoom, shown_lines }
+
+test "a condition that's wrapped by backslashes is shown whole" {
+  source = """
+    def f(a):
+        while a > 0 and \\
+              ok(a) and \\
+              a < 9:
+            «go()»
+        return 1
+    """
+  expect screen_of(source, "--").shown() == [1, 2, 3, 4, 5]
+}
+
+test "a condition that's wrapped inside brackets is shown whole, without its tested body" {
+  expect screen_of("if (check(a,\n          b)) \{\n    x();\n    «go();»\n}", "--").shown()
+    == [1, 2, 4, 5]
+}
+
+test "a condition is shown whole, though its second line isn't indented" {
+  expect screen_of("if (a > 0 &&\na < 9) \{\n    «go();»\n}", "--").shown() == [1, 2, 3, 4]
+}
+
+test "a bracket continues no condition if it's in quotes or in a call" {
+  source = """
+    class A \{
+      #run(c) \{
+        each(c, () => \{
+          setup()
+          if (c == '(')
+            x()
+          else
+            «y()»
+        })
+      }
+    }
+    """
+  expect screen_of(source, "--").shown() == [1, 2, 3, 5, 7, 8, 9, 10, 11]
+}
+
+// The tests below generate nested statements whose conditions are wrapped in every way, and at any
+// indentation. The source is built from its parts, so it's known which lines belong to each.
 
 // A later branch comes after a plain `if`.
 table Keyword | text: Str   | is_branch: Bool {
