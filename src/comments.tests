@@ -1,5 +1,8 @@
+// Comment lines, which change no block. remarks.tests has the comments at the ends of lines.
+import ./outline { Outline }
 import ./samples { marked }
 import ./screens { screen_of }
+import ./zoom { Zoom, shown_lines, zoomed }
 
 fn comments_in(source: Str) -> List<Bool> { comment_lines(marked(source)) }
 
@@ -74,4 +77,66 @@ test "a case keeps its switch across a comment" {
     }
     """
   expect screen_of(source, "--").shown() == [1, 2, 6, 7, 8, 9]
+}
+
+test "a missed comment is shown in the block that it's in" {
+  expect zoomed("if a \{\n  b\n  «// c»\n}", :misses) == ["if a \{", "⋯0", "  // c", "}"]
+  expect zoomed("f\n  if a\n «# b»\n    c", :misses) == ["f", "  if a", " # b", "⋯0"]
+}
+
+test "a comment before an opening brace is folded with its statement" {
+  expect zoomed("f\n  if a\n  // b\n  \{\n    c\n  }\n  «d»", :misses) == ["f", "⋯0", "  d"]
+}
+
+// Each PAD is the comment's indentation. Some of these hold what would matter in code.
+table CommentForm | text: Str {
+  slashes         | "PAD// why"
+  old_code        | "PAD//if a \{"
+  hash            | "PAD# this or"
+  hash_and_brace  | "PAD# else \{"
+  lone_hash       | "PAD#"
+  spaced          | "\nPAD# why\n"
+  one_line        | "PAD/* why */"
+  starred         | "PAD/**\nPAD * why\nPAD */"
+  ragged          | "PAD/*/ why\ncase 1:\n\nPAD  }\n// more\nPADelse */"
+}
+
+data Comment { form: CommentForm, depth: samples.Depth }
+
+// A generated line, and the comments that go before it.
+data Commented { comments: List<Comment>, line: samples.SampleLine }
+
+// Returns the source, and the place in it of each of the generated lines.
+fn with_comments(lines: [Commented], reach: samples.Reach) -> (Text, List<Size>) {
+  var source = "", places = List<Size>()
+  for each in lines {
+    for comment in each.comments {
+      text = comment.form.text.replace("PAD", " ".repeat(comment.depth))
+      source.add("{reach.before}{text}{reach.after}\n")
+    }
+
+    places.push(source.count("\n"))
+    source.add(samples.source_of([each.line]))
+  }
+
+  (source, places)
+}
+
+test "comments change neither the pins of any code nor which code is shown" (
+  lines: List<Commented>,
+) {
+  (source, places) = with_comments(lines, :unmeasured)
+  (plain, commented) = (marked(samples.source_of(lines.map(each => each.line))), marked(source))
+  (plain_outline, outline) = (Outline.new(plain), Outline.new(commented))
+  code = List.filled_by(lines.size, at => at).filter(at => lines[at].line.word is not :blank)
+  for at in code {
+    expect outline.headings(commented, places[at])
+      == plain_outline.headings(plain, at).map(heading => places[heading])
+  }
+
+  for zoom in Zoom.all {
+    was_shown = shown_lines(plain, plain_outline, zoom)
+    is_shown = shown_lines(commented, outline, zoom)
+    expect code.filter(at => is_shown[places[at]]) == code.filter(at => was_shown[at])
+  }
 }

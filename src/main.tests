@@ -1,3 +1,4 @@
+// The program from end to end: its command line, its exit codes and what it prints as it ends.
 // These tests run the real main on a fake terminal. Time is simulated, so waiting takes no time.
 import sockets { FakeSignals }
 import system { FakeDisk, FakeEnv, FakeLog, FakeStdin, FakeStdout }

@@ -1,6 +1,29 @@
-// Generates sources twice over, with and without comments at the ends of their lines.
+// Comments at the ends of lines of code.
 import ./outline { Outline }
 import ./samples { Depth, marked }
+import ./zoom { zoomed }
+
+test "a case keeps a switch whose line ends in a comment" {
+  source = "switch k \{ // why\ncase 1:\n\ta\ncase 2:\n\t«b»\n}"
+  expect zoomed(source, :misses) == ["switch k \{ // why", "⋯0", "case 2:", "\tb", "}"]
+}
+
+test "a bracket in a comment after a condition doesn't swallow the next function" {
+  source = "def f(a):\n  if a:  # in (0, 1]\n    x\ndef g(b):\n  «y»"
+  expect zoomed(source, :misses) == ["⋯0", "def g(b):", "  y"]
+}
+
+test "a condition is shown whole, though a comment follows its ||" {
+  source = "if a || // why\n\tb \{\n\tx\n\t«y»\n}"
+  expect zoomed(source, :misses) == ["if a || // why", "\tb \{", "⋯0", "\ty", "}"]
+}
+
+test "a body keeps its condition, though a comment follows its brace" {
+  expect zoomed("if (a)\n\{ // why\n  «y;»\n}", :misses) == ["if (a)", "\{ // why", "  y;", "}"]
+}
+
+// The test below generates sources twice over, with and without comments at the ends of their
+// lines.
 
 // After an operand, `//` could be a division.
 table Code | text: Str | ends_in_operand: Bool {

@@ -2,7 +2,29 @@
 import ./outline { Outline }
 import ./samples { marked }
 import ./screens { folded_after, screen_of }
-import ./zoom { Zoom, narrowed_lines, shown_lines }
+import ./zoom { Zoom, narrowed_lines, shown_lines, zoomed }
+
+test "a missed case is shown in its switch, without the other cases" {
+  source = "switch x \{\ncase 1:\n\ta\ncase 2:\n\t«b»\ncase 3:\n\tc\n}"
+  expect zoomed(source, :misses) == ["switch x \{", "⋯0", "case 2:", "\tb", "⋯0", "}"]
+}
+
+test "a case's own braces go with it" {
+  pad = each("", "  ")
+  cases = ["case 1: \{", "    a", "}", "case 2: \{", "    «b»", "}"].map(line => "{pad}{line}\n")
+  expect zoomed("switch x \{\n{cases.join("")}}", :misses).map(line => Text(line.trim()))
+    == ["switch x \{", "⋯0", "case 2: \{", "b", "}", "}"]
+}
+
+test "a case keeps its switch after a case whose brace is on a line of its own" {
+  source = "switch (k)\n\{\ncase 1:\n\{\n  a;\n}\ncase 2:\n\{\n  «b;»\n}\n}"
+  expect zoomed(source, :misses) == ["switch (k)", "\{", "⋯0", "case 2:", "\{", "  b;", "}", "}"]
+}
+
+test "a case keeps its switch after a break that's no deeper than it is" {
+  source = "switch (k) \{\ncase 1: \{\n  a;\n}\nbreak;\ncase 2:\n  «b;»\n}"
+  expect zoomed(source, :misses) == ["switch (k) \{", "⋯0", "case 2:", "  b;", "}"]
+}
 
 test "a wrapped switch is shown above its missed case" {
   source = """

@@ -2,7 +2,7 @@ import ./folds
 import ./samples { marked }
 
 // Writes each fold as ⋯ and the number of missed lines in it.
-fn zoomed(source: Str, zoom: Zoom) -> List<Text> {
+pub fn zoomed(source: Str, zoom: Zoom) -> List<Text> {
   listing = marked(source)
   outline = Outline.new(listing)
   folds.rows_of(listing, outline, shown_lines(listing, outline, zoom)).map(row => {
@@ -60,56 +60,6 @@ test "a wrapped condition and a closing bracket stay with missed code" {
   expect zoomed(source, :misses) == ["⋯0", "if (", "  a &&", "  b", ") \{", "  c", "}", "⋯0"]
 }
 
-test "a missed case is shown in its switch, without the other cases" {
-  source = "switch x \{\ncase 1:\n\ta\ncase 2:\n\t«b»\ncase 3:\n\tc\n}"
-  expect zoomed(source, :misses) == ["switch x \{", "⋯0", "case 2:", "\tb", "⋯0", "}"]
-}
-
-test "a case's own braces go with it" {
-  pad = each("", "  ")
-  cases = ["case 1: \{", "    a", "}", "case 2: \{", "    «b»", "}"].map(line => "{pad}{line}\n")
-  expect zoomed("switch x \{\n{cases.join("")}}", :misses).map(line => Text(line.trim()))
-    == ["switch x \{", "⋯0", "case 2: \{", "b", "}", "}"]
-}
-
-test "a case keeps its switch after a case whose brace is on a line of its own" {
-  source = "switch (k)\n\{\ncase 1:\n\{\n  a;\n}\ncase 2:\n\{\n  «b;»\n}\n}"
-  expect zoomed(source, :misses) == ["switch (k)", "\{", "⋯0", "case 2:", "\{", "  b;", "}", "}"]
-}
-
-test "a case keeps its switch after a break that's no deeper than it is" {
-  source = "switch (k) \{\ncase 1: \{\n  a;\n}\nbreak;\ncase 2:\n  «b;»\n}"
-  expect zoomed(source, :misses) == ["switch (k) \{", "⋯0", "case 2:", "  b;", "}"]
-}
-
-test "a case keeps a switch whose line ends in a comment" {
-  source = "switch k \{ // why\ncase 1:\n\ta\ncase 2:\n\t«b»\n}"
-  expect zoomed(source, :misses) == ["switch k \{ // why", "⋯0", "case 2:", "\tb", "}"]
-}
-
-test "a bracket in a comment after a condition doesn't swallow the next function" {
-  source = "def f(a):\n  if a:  # in (0, 1]\n    x\ndef g(b):\n  «y»"
-  expect zoomed(source, :misses) == ["⋯0", "def g(b):", "  y"]
-}
-
-test "a condition is shown whole, though a comment follows its ||" {
-  source = "if a || // why\n\tb \{\n\tx\n\t«y»\n}"
-  expect zoomed(source, :misses) == ["if a || // why", "\tb \{", "⋯0", "\ty", "}"]
-}
-
-test "a body keeps its condition, though a comment follows its brace" {
-  expect zoomed("if (a)\n\{ // why\n  «y;»\n}", :misses) == ["if (a)", "\{ // why", "  y;", "}"]
-}
-
-test "a missed comment is shown in the block that it's in" {
-  expect zoomed("if a \{\n  b\n  «// c»\n}", :misses) == ["if a \{", "⋯0", "  // c", "}"]
-  expect zoomed("f\n  if a\n «# b»\n    c", :misses) == ["f", "  if a", " # b", "⋯0"]
-}
-
-test "a comment before an opening brace is folded with its statement" {
-  expect zoomed("f\n  if a\n  // b\n  \{\n    c\n  }\n  «d»", :misses) == ["f", "⋯0", "  d"]
-}
-
 test "missed code keeps every line that it's indented under" (lines: List<samples.SampleLine>) {
   listing = marked(samples.source_of(lines))
   is_shown = shown_lines(listing, Outline.new(listing), each(:blocks, :misses))
@@ -122,59 +72,6 @@ test "missed code keeps every line that it's indented under" (lines: List<sample
       expect is_shown[earlier]
       limit = other.depth
     }
-  }
-}
-
-// Each PAD is the comment's indentation. Some of these hold what would matter in code.
-table CommentForm | text: Str {
-  slashes         | "PAD// why"
-  old_code        | "PAD//if a \{"
-  hash            | "PAD# this or"
-  hash_and_brace  | "PAD# else \{"
-  lone_hash       | "PAD#"
-  spaced          | "\nPAD# why\n"
-  one_line        | "PAD/* why */"
-  starred         | "PAD/**\nPAD * why\nPAD */"
-  ragged          | "PAD/*/ why\ncase 1:\n\nPAD  }\n// more\nPADelse */"
-}
-
-data Comment { form: CommentForm, depth: samples.Depth }
-
-// A generated line, and the comments that go before it.
-data Commented { comments: List<Comment>, line: samples.SampleLine }
-
-// Returns the source, and the place in it of each of the generated lines.
-fn with_comments(lines: [Commented], reach: samples.Reach) -> (Text, List<Size>) {
-  var source = "", places = List<Size>()
-  for each in lines {
-    for comment in each.comments {
-      text = comment.form.text.replace("PAD", " ".repeat(comment.depth))
-      source.add("{reach.before}{text}{reach.after}\n")
-    }
-
-    places.push(source.count("\n"))
-    source.add(samples.source_of([each.line]))
-  }
-
-  (source, places)
-}
-
-test "comments change neither the pins of any code nor which code is shown" (
-  lines: List<Commented>,
-) {
-  (source, places) = with_comments(lines, :unmeasured)
-  (plain, commented) = (marked(samples.source_of(lines.map(each => each.line))), marked(source))
-  (plain_outline, outline) = (Outline.new(plain), Outline.new(commented))
-  code = List.filled_by(lines.size, at => at).filter(at => lines[at].line.word is not :blank)
-  for at in code {
-    expect outline.headings(commented, places[at])
-      == plain_outline.headings(plain, at).map(heading => places[heading])
-  }
-
-  for zoom in Zoom.all {
-    was_shown = shown_lines(plain, plain_outline, zoom)
-    is_shown = shown_lines(commented, outline, zoom)
-    expect code.filter(at => is_shown[places[at]]) == code.filter(at => was_shown[at])
   }
 }
 
