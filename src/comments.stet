@@ -30,51 +30,6 @@ pub fn comment_lines(listing: Listing) -> List<Bool> {
   is_comment
 }
 
-// A comment or a preprocessor line at the margin doesn't end the blocks around it.
-pub fn is_margin_note(line: Str) -> Bool {
-  line.starts_with("//") or (line.starts_with("#") and not line.ends_with("\{"))
-}
-
-// Returns a line of code without the comments at its end. Marks inside quotes don't count.
-pub fn without_comment(line: Str) -> Str {
-  claim never panics
-  claim result.size <= line.size
-  claim line.has('/') or line.has('#') or result == line
-
-  if not line.has('/') and not line.has('#') { return line }
-
-  // `end` is where the latest code ends, and `comment_end` is where the latest `/* … */` does.
-  var end: Size = 0, comment_end: Size = 0, quote: u8? = none, is_escaped = false
-  for at, byte in line.bytes {
-    if at < comment_end { continue }
-    if quote is none and byte is '/' | '#' and begins_comment(line.bytes, at, end) {
-      rest = line.bytes[at..].strip_prefix("/*") else break
-      comment_end = at + (rest.find_bytes("*/") else break) + "/**/".size
-      continue
-    }
-
-    if quote is none and byte is '"' | '\'' | '`' {
-      quote = byte
-    } else if quote == some(byte) and not is_escaped {
-      quote = none
-    }
-
-    is_escaped = byte == '\\' and not is_escaped
-    if not byte.is_space() { end = at + 1 }
-  }
-
-  line.first_bytes(end)
-}
-
-// `//` is Python's division too, so it only counts where there's nothing before it to divide.
-fn begins_comment(line: [u8], at: Size, code_end: Size) -> Bool {
-  last = line[..code_end].last() else return false
-  if at == code_end and last is not '{' | ';' { return false }
-  line[at..].starts_with("# ")
-    or line[at..].starts_with("/*")
-    or (line[at..].starts_with("//") and last is '{' | '(' | ':' | ';' | ',' | '&' | '|')
-}
-
 pub spec fn are_comments(is_comment: [Bool], listing: Listing) -> Bool {
   is_comment.size == listing.lines.size
     and every line in 0..is_comment.size { is_comment[line] == is_comment_line(listing, line) }

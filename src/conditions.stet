@@ -1,8 +1,9 @@
 // Finds the conditions that are wrapped over several lines. Indentation plays no part in this.
 part proofs/conditions
 
-import ./comments { Insertion, are_comments, is_comment_line, is_margin_note, without_comment }
+import ./comments { Insertion, are_comments, is_comment_line }
 import ./listing { Listing }
+import ./syntax { begins_condition, brackets_after, is_joined, is_margin_note, opens_body }
 
 // A condition that may run on. `last` is its latest line, and `brackets` counts those left open.
 data Unfinished { first: Size, last: Size, brackets: Size }
@@ -48,70 +49,6 @@ pub fn first_lines(listing: Listing, is_comment: [Bool]) -> List<Size> {
 
   proof waiting_lines_share_a_first(listing, listing.lines.size)
   firsts
-}
-
-pub fn opens_body(line: Str) -> Bool { without_comment(line).bytes.last() is some('{' | ':') }
-
-// Whether `&&` or the like ties a line to the next. A body is never tied to its heading.
-pub fn is_joined(line: Str, next: Str) -> Bool {
-  not opens_body(line)
-    and (is_connective(without_comment(line).cut_last(' ').1 else "")
-      or is_connective(next.trim_start().cut(' ').0))
-}
-
-fn is_connective(word: Str) -> Bool { word is "&&" | "||" | "and" | "or" }
-
-pub const word_bytes = ascii_set_where(byte => byte.is_letter() or byte.is_digit() or byte == '_')
-
-pub fn first_word(code: Str) -> Str { code[..code.skip(0, word_bytes)] }
-
-const blanks_and_braces = ascii_set(" \t}")
-
-// Whether a line that closes a block has its loop's condition, as `} while (a);` does.
-pub fn ends_loop(line: Str) -> Bool {
-  first_word(line[line.skip(0, blanks_and_braces)..]) == "while"
-}
-
-// The keyword may come after `}`, and then after `else`, `async` or a label.
-fn begins_condition(line: Str) -> Bool {
-  claim not (result and is_margin_note(line))
-
-  code = line[line.skip(0, blanks_and_braces)..]
-  var word = first_word(code), rest = code[word.size..]
-  if word is "else" | "async" or rest.starts_with(":") {
-    rest = rest.trim_prefix(":").trim_start()
-    word = first_word(rest)
-    rest = rest[word.size..]
-  }
-
-  // What follows the word tells it from a name, as in `for.each(`.
-  word is "if" | "elif" | "while" | "for"
-    and rest.get(0) is none | some(' ' | '\t' | '(' | '!' | '\\')
-}
-
-// Returns how many round brackets are open at the end of a line, given how many were at its start.
-// A quote that isn't closed on its line, as in `1'000` or `<'a>`, hides no brackets.
-fn brackets_after(line: Str, at_start: Size) -> Size {
-  require at_start + line.size <= Size.largest()
-  claim never panics
-  claim result <= at_start + line.size
-
-  var open = at_start, open_before_quote = at_start, quote: u8? = none, is_escaped = false
-  for byte in without_comment(line).bytes {
-    if byte == '(' { open += 1 }
-    if byte == ')' and open > 0 { open -= 1 }
-    if quote is none and byte is '"' | '\'' | '`' {
-      quote = byte
-      open_before_quote = open
-    } else if quote == some(byte) and not is_escaped {
-      quote = none
-      open = open_before_quote
-    }
-
-    is_escaped = byte == '\\' and not is_escaped
-  }
-
-  open
 }
 
 pub spec fn are_firsts(firsts: [Size], listing: Listing) -> Bool {

@@ -2,13 +2,13 @@
 // indented further. A few common words and brackets then tie a statement's parts together.
 part outline_spec, outline_rules, proofs/outline, proofs/insertion
 
-import ./comments {
-  Insertion, are_comments, comment_lines, is_comment_line, is_margin_note, without_comment,
-}
-import ./conditions {
-  are_firsts, first_lines, first_of, first_word, is_joined, opens_body, word_bytes,
-}
+import ./comments { Insertion, are_comments, comment_lines, is_comment_line }
+import ./conditions { are_firsts, first_lines, first_of }
 import ./listing { Line, Listing }
+import ./syntax {
+  Role, ends_in_colon, ends_switch, has_any_word, is_finished, is_joined, is_margin_note,
+  opens_body, opens_brace, role_of, without_comment, word_bytes,
+}
 
 pub const tab_width = 8
 
@@ -40,15 +40,6 @@ pub spec fn points_back(nodes: [Node]) -> Bool {
   every index, node in nodes { node.heading is not some(heading) or heading < index }
 }
 
-// What a line is, to judge by its text.
-type Role =
-  | filler      // its indentation means nothing
-  | comment     // it's in a block, but makes no difference to the code around it
-  | body_start  // `{` or `) {`, after a heading
-  | sequel      // `}` or `else`
-  | label       // `case`
-  | statement
-
 fn roles_of(listing: Listing, is_comment: [Bool], firsts: [Size]) -> List<Role> {
   proved require are_comments(is_comment, listing) and are_firsts(firsts, listing)
   claim are_roles(result, listing)
@@ -62,22 +53,6 @@ fn roles_of(listing: Listing, is_comment: [Bool], firsts: [Size]) -> List<Role> 
       role => if is_comment[index] { :comment } else { role }
     }
   })
-}
-
-fn role_of(line: Str) -> Role {
-  claim if line.trim_start() == "\{" or line.trim_start() == ") \{" or line.trim_start() == "):" {
-    result is :body_start
-  }
-
-  if line.trim_start().is_empty() or is_margin_note(line) { return :filler }
-  code = without_comment(line.trim_start())
-  if code == "\{" or (opens_body(code) and code.cut(' ').0 is ")" | "):") { return :body_start }
-  if code.get(0) is some('}' | ')' | ']') or code == "end" { return :sequel }
-  match first_word(code) {
-    "else" | "elif" | "elsif" | "elseif" | "catch" | "except" | "rescue" | "finally" => :sequel
-    "case" | "default" => :label
-    else => :statement
-  }
 }
 
 pub fn indentation(line: Str) -> Size {
@@ -223,9 +198,6 @@ fn awaits_body(sibling: Size, previous: Size, firsts: [Size], listing: Listing) 
   (not is_finished(last) and not opens_brace(last)) or not is_finished(listing.line_text(sibling))
 }
 
-// Whether a line ends as a statement, a block or an item of a list does.
-fn is_finished(line: Str) -> Bool { without_comment(line).bytes.last() is some(',' | ';' | '}') }
-
 // The lines between a heading and the start of its body are its parameters or its condition. But a
 // comment that's beside the heading isn't under it, and would be shown even when it's folded.
 fn attach_after(edit nodes: [Node], heading: Size, roles: [Role]) {
@@ -330,15 +302,6 @@ fn shares_body(line: Size, next: Size, roles: [Role], listing: Listing) -> Bool 
   roles[line] is :label and roles[next] is :label and ends_in_colon(listing.line_text(line))
 }
 
-fn ends_in_colon(line: Str) -> Bool { without_comment(line).ends_with(":") }
-
-fn opens_brace(line: Str) -> Bool { without_comment(line).ends_with("\{") }
-
-// A brace beside the cases is the switch's own, unless it closes its sibling's.
-fn ends_switch(line: Str, sibling: Str) -> Bool {
-  line.trim_start().starts_with("}") and not opens_brace(sibling)
-}
-
 pub fn Outline.is_case(self, listing: Listing, line: Size) -> Bool {
   @nodes[line].is_code and role_of(listing.line_text(line)) is :label
 }
@@ -400,8 +363,7 @@ pub fn Outline.headings(self, listing: Listing, line: Size) -> List<Size> {
     if not node.is_attached {
       found.push(heading)
       has_branch = false
-    } else if not has_branch
-        and without_comment(listing.line_text(heading)).find_in(word_bytes) is not none {
+    } else if not has_branch and has_any_word(listing.line_text(heading)) {
       found.push(heading)
       has_branch = true
     }

@@ -1,13 +1,14 @@
 // Decides which lines are shown at each level of zoom.
 part narrowing, proofs/zoom
 
-import ./conditions { are_firsts, ends_loop, first_of }
+import ./conditions { are_firsts, first_of }
 import ./listing { Line, Listing, Tally, missed_among }
 import ./outline {
   Node, Outline, blanks_are_harmless, blanks_go_with_next, is_inside, is_outline_of, is_under,
   points_back, statement_of,
 }
 import ./span { Span }
+import ./syntax { ends_loop }
 
 // From the closest to the farthest.
 pub table Zoom | title: Str {
