@@ -10,6 +10,8 @@ pub type Role =
   | label       // `case`
   | statement
 
+pub fn Role.is_code(self) -> Bool { self is not :filler | :comment }
+
 pub fn role_of(line: Str) -> Role {
   claim if line.trim_start() == "\{" or line.trim_start() == ") \{" or line.trim_start() == "):" {
     result is :body_start

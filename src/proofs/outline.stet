@@ -15,6 +15,37 @@ spec fn are_switches(switches: [Size?], listing: Listing) -> Bool {
     and every line in 0..switches.size { switches[line] == switch_of(listing, line) }
 }
 
+spec fn are_relatives(relatives: [Relatives], listing: Listing) -> Bool {
+  relatives.size <= listing.lines.size and every line in 0..relatives.size {
+    relatives[line].parent == parent_of(listing, line)
+      and relatives[line].sibling
+        == if is_code(listing, line) { sibling_of(listing, line) } else { none }
+  }
+}
+
+spec fn is_survey_of(survey: Survey, listing: Listing) -> Bool {
+  size = listing.lines.size
+  are_firsts(survey.firsts, listing)
+    and are_roles(survey.roles, listing)
+    and (survey.relatives.size == size and are_relatives(survey.relatives, listing))
+    and (survey.switches.size == size and are_switches(survey.switches, listing))
+    and (survey.body_ends.size == size and survey.first_cases.size == size)
+    and every line in 0..size {
+      survey.body_ends[line] == body_end_of(listing, line)
+        and survey.first_cases[line] == first_case_of(listing, line)
+    }
+}
+
+spec fn is_tie_of(tie: Tie, listing: Listing, line: Int) -> Bool {
+  require 0 <= line < listing.lines.size
+
+  tie.line() == leads_to(listing, line)
+    and (tie is :starts_body_of(_)) == takes_body(listing, line)
+    and (tie is :goes_on_from(_))
+      == (role_at(listing, line) is :sequel and sibling_of(listing, line) is not none)
+    and (tie is :shares_body_of(_)) == (first_case_of(listing, line) < line)
+}
+
 // The path has every line before `end` that can still be a parent or a sibling, in order.
 spec fn is_path(path: [Size], listing: Listing, end: Int) -> Bool {
   opaque
