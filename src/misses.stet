@@ -1,8 +1,7 @@
 // Finds the places that the reader steps through when she asks for the next missed code.
-import extra/tui
+import ./columns { column_after }
 import ./folds { Row }
 import ./listing { Listing }
-import ./outline { tab_width }
 import ./spaces
 import ./span { Span }
 
@@ -97,9 +96,4 @@ pub fn columns(listing: Listing, row: Row) -> List<Size> {
   }
 
   found
-}
-
-fn column_after(text: Str, start: Size) -> Size {
-  (head, some(tail)) = text.cut('\t') else return start + tui.display_width(text)
-  (start + tui.display_width(head) + 1).round_up(tab_width) + tui.display_width(tail)
 }

@@ -2,6 +2,7 @@
 // indented further. A few common words and brackets then tie a statement's parts together.
 part outline_survey, outline_ties, outline_spec, outline_rules, proofs/outline, proofs/insertion
 
+import ./columns { indentation }
 import ./comments { Insertion, are_comments, comment_lines, is_comment_line }
 import ./conditions { are_firsts, first_lines, first_of }
 import ./listing { Line, Listing }
@@ -9,8 +10,6 @@ import ./syntax {
   Role, ends_in_colon, ends_switch, has_any_word, is_finished, is_joined, is_margin_note,
   opens_body, opens_brace, role_of, without_comment, word_bytes,
 }
-
-pub const tab_width = 8
 
 // Where one line stands in the outline.
 pub data Node {
@@ -38,21 +37,6 @@ pub type Outline {
 
 pub spec fn points_back(nodes: [Node]) -> Bool {
   every index, node in nodes { node.heading is not some(heading) or heading < index }
-}
-
-pub fn indentation(line: Str) -> Size {
-  claim never panics
-
-  var columns: Size = 0
-  for byte in line.bytes {
-    match byte {
-      ' ' => columns += 1
-      '\t' => columns = (columns + 1).round_up(tab_width)
-      else => break
-    }
-  }
-
-  columns
 }
 
 pub fn Outline.new(listing: Listing) -> Outline {

@@ -1,8 +1,8 @@
 // A miniature of the whole file. Each of its rows has a mark if it's in the window, a sketch of its
 // text in Braille dots, and a gauge of how much of it was missed.
 import extra/tui { Frame, Style }
+import ./columns { indentation }
 import ./listing { Line, Listing, Tally }
-import ./outline { indentation }
 import ./theme
 
 const sketch_width = 10

@@ -1,9 +1,9 @@
 // Draws one row of the listing: a gutter with its mark, number and count, and then its text.
 import extra/tui { Frame, Style }
+import ./columns { indentation, lay_out }
 import ./counts { Count }
 import ./folds { Row }
 import ./listing { Line, Listing, Stretch, Tally, is_tally_of }
-import ./outline { indentation, tab_width }
 import ./spaces
 import ./theme
 
@@ -145,14 +145,7 @@ fn tint(stretch: Stretch, line: Line) -> Style {
 
 // Draws text at a column of its line, and returns the column after it.
 fn put(edit frame: Frame, text: Str, start: Size, left: Size, style: Style) -> Size {
-  var column = start, is_first = true
-  for piece in text.split('\t') {
-    if not is_first { column = (column + 1).round_up(tab_width) }
-    is_first = false
-    end = column + tui.display_width(piece)
+  lay_out(text, start, (piece, column, end) => {
     if end > left { frame.put(column - left, 0, piece, style) }
-    column = end
-  }
-
-  column
+  })
 }
