@@ -178,9 +178,8 @@ pub fn Listing.stretches(self, index: Size) -> List<Stretch> {
     every at in stretch.start..stretch.end { count_at(@counts.steps, at) == stretch.count }
   }
 
-  line = @lines[index]
-  end = line.start + @text[line.start..line.end].trim_end().size
-  var stretches = List<Stretch>(), start = end - @line_text(index).size
+  var stretches = List<Stretch>(), start = @text_start(index)
+  end = start + @line_text(index).size
   while start < end {
     stretch = stretch_from(@text.bytes, @counts, start, end)
     stretches.push(stretch)
@@ -190,8 +189,8 @@ pub fn Listing.stretches(self, index: Size) -> List<Stretch> {
   stretches
 }
 
-// Returns a line without the ASCII white space at its end, or the byte-order mark that begins the
-// source. A blank line has no text.
+// Returns a line from its `text_start`, without the ASCII white space at its end. A blank line has
+// no text.
 pub fn Listing.line_text(self, index: Size) -> Str {
   require index < @lines.size
   claim never panics
@@ -200,7 +199,18 @@ pub fn Listing.line_text(self, index: Size) -> Str {
 
   line = @lines[index]
   if not line.has_code { return "" }
-  text = @text[line.start..line.end]
-  if index == 0 and text.strip_prefix("\u{feff}") is some(rest) { return rest.trim_end() }
-  text.trim_end()
+  @text[@text_start(index)..line.end].trim_end()
+}
+
+const byte_order_mark: Str = "\u{feff}"
+
+// Returns where a line's text starts. A byte-order mark that begins the source isn't part of it.
+fn Listing.text_start(self, index: Size) -> Size {
+  require index < @lines.size
+
+  if index == 0 and @text.starts_with(byte_order_mark) {
+    byte_order_mark.size
+  } else {
+    @lines[index].start
+  }
 }

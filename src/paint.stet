@@ -108,14 +108,17 @@ fn code(listing: Listing, index: Size, stretches: [Stretch], columns: Size, left
 
     text = listing.text[stretch.start..stretch.end]
     style = tint(stretch, listing.lines[index])
-    rest = text.trim_start()
-    space_style = if is_indentation { Style {} } else { style }
-    column = put(edit frame, text[..text.size - rest.size], column, left, space_style)
+
+    // Indentation isn't tinted. That's ASCII white space alone, so a no-break space is.
+    (blanks, rest) = spaces.split_ascii_blanks(text)
+    column = put(edit frame, blanks, column, left, if is_indentation { Style {} } else { style })
+    if not rest.is_empty() { is_indentation = false }
+
+    // But no white space of any kind turns an edge red, so find where the code itself is.
     (before, middle, after) = spaces.around_code(rest)
     start = put(edit frame, before, column, left, style)
     end = put(edit frame, middle, start, left, style)
     column = put(edit frame, after, end, left, style)
-    if not rest.is_empty() { is_indentation = false }
 
     // An edge hides the column that it's drawn in, too.
     if stretch.is_missed_code() and start <= left { is_missed_to_left = true }

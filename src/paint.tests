@@ -25,6 +25,10 @@ test "just the missed characters are tinted as missed, and those that ran as run
   expect text_where(frame, style => style == theme.ran) == "x"
 }
 
+test "a no-break space at the start of a line is tinted, as indentation isn't" {
+  expect text_where(drawn("\t \u{a0} a"), style => style == theme.ran) == "\u{a0} a"
+}
+
 test "a line with a missed branch is marked, and keeps its tint" {
   frame = drawn("a b¬")
   expect frame.text().trim_end() == "~ 1    1│ a b"

@@ -21,6 +21,12 @@ pub fn is_space_at(text: [u8], at: Size) -> Bool {
   text.decode_char(start) is some((char, _)) and is_space(char)
 }
 
+// Returns the ASCII white space that a text begins with, and the rest.
+pub fn split_ascii_blanks(text: Str) -> (Str, Str) {
+  rest = text.trim_start()
+  (text[..text.size - rest.size], rest)
+}
+
 // Returns the white space that a text begins with, the code after that, and the space at its end.
 pub fn around_code(text: Str) -> (Str, Str, Str) {
   (before, rest) = unicode.split_prefix_where(text, char => is_space(char))
