@@ -70,9 +70,10 @@ test "N stops at missed code beyond the edge, when it comes from below" {
 }
 
 test "n finds the column that missed code is drawn at, after several tabs" {
-  source = "x\na\tb{"\t".repeat(8)}«c»\n"
-  expect screen_of(source, "", (58, 14)).code()[1] == "a{" ".repeat(7)}b{" ".repeat(38)}›"
-  expect screen_of(source, "n", (58, 14)).code()[1] == "‹{" ".repeat(15)}c"
+  save("src/a.c", "x | a\tb{"\t".repeat(8)}c | ")
+  app = opened(command_for(["0 15 1 | 13 14 0 | "]))
+  expect screen_after(app, "", (58, 14)).code()[1] == "a{" ".repeat(7)}b{" ".repeat(38)}›"
+  expect screen_after(app, "n", (58, 14)).code()[1] == "‹{" ".repeat(15)}c"
 }
 
 test "n takes a missed function as one stop, though its comment isn't measured" {

@@ -1,7 +1,10 @@
 // What the screen shows, and how the keys move and zoom it. bars.tests has the title and the status
 // bar, misses.tests has n and N, and folding.tests has Enter.
+import ./inputs { command_for, disk_with_source, opened, save }
 import ./samples { two_functions }
-import ./screens { low, screen_of }
+import ./screens { Screen, low, screen_after, screen_of }
+
+with Fs, Disk, FileInfo, FileControl = disk_with_source()
 
 const letters = "a\nb\nc\nd\ne\nf\ng\nh\ni\nj\n"
 
@@ -154,7 +157,11 @@ test "the screen accounts for every line and every miss, whatever keys are press
   expect next == lines.size
 }
 
-const long_block = "f\n" + "  a\n".repeat(29)
+// Shows a line that opens a block of 29 more.
+fn long_block_after(keys: Str) -> Screen {
+  save("src/a.c", "f\n" + "  a\n".repeat(29))
+  screen_after(opened(command_for(["0 118 1 | "])), keys, (100, 14))
+}
 
 test "a key that has another name does the same" {
   // The first keys leave it room to move.
@@ -168,13 +175,12 @@ test "a key that has another name does the same" {
     ("", "\x1b[C", "l"),
     ("-", "=", "+"),
   )
-  screen = screen_of(long_block, first + key, (100, 14)).frame.runs()
-  expect screen == screen_of(long_block, first + same, (100, 14)).frame.runs()
-  expect screen != screen_of(long_block, first, (100, 14)).frame.runs()
+  screen = long_block_after(first + key).frame.runs()
+  expect screen == long_block_after(first + same).frame.runs()
+  expect screen != long_block_after(first).frame.runs()
 }
 
 test "+ forgets a fold that was made by hand, even at the closest zoom" {
-  expect screen_of(long_block, "\rj", (100, 14)).message().starts_with("Lines 2–30: ")
-  expect screen_of(long_block, "\r+", (100, 14)).frame.runs()
-    == screen_of(long_block, size: (100, 14)).frame.runs()
+  expect long_block_after("\rj").message().starts_with("Lines 2–30: ")
+  expect long_block_after("\r+").frame.runs() == long_block_after("").frame.runs()
 }
