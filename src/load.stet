@@ -71,7 +71,7 @@ fn read_runs(text: Str, coverage: [cli.File], target: Target) -> Runs {
   runs
 }
 
-type Contents = list(Counts?) | scripts(List<v8.Listed>) | records(List<lcov.Record>)
+type Contents = list(Counts?) | scripts(List<v8.Script>) | records(List<lcov.Record>)
 
 // Tells the three formats apart by how they begin.
 fn read_file(file: cli.File, characters: Offsets) -> Contents {
@@ -103,7 +103,7 @@ fn Runs.add_picked(
     file = coverage[candidate.file]
     match candidate.coverage {
       :script(script) => {
-        counts = script.checked().counts(units) catch e { fail fault_in(file, "{script.url}: {e}") }
+        counts = script.counts(units) catch e { fail fault_in(file, "{script.url}: {e}") }
         @add(candidate.file, counts)
       }
       :record(record) => {

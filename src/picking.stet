@@ -25,7 +25,7 @@ pub Target is Shown {
 // A script or a record that may be the source's. `file` is the position of its coverage file.
 pub data Candidate { file: Size, path: Text, coverage: Coverage }
 
-pub type Coverage = script(v8.Listed) | record(lcov.Record)
+pub type Coverage = script(v8.Script) | record(lcov.Record)
 
 fn Target.could_be(self, path: Str) -> Bool {
   match self {
@@ -34,7 +34,7 @@ fn Target.could_be(self, path: Str) -> Bool {
   }
 }
 
-pub fn Target.among_scripts(self, take scripts: List<v8.Listed>, file: Size) -> List<Candidate> {
+pub fn Target.among_scripts(self, take scripts: List<v8.Script>, file: Size) -> List<Candidate> {
   var found = List<Candidate>()
   for script in take scripts {
     path = script.path()

@@ -4,64 +4,47 @@ import json { Json }
 import ./counts { Counts, Range }
 import ./offsets { Offsets }
 
-data Report { result: List<Listed> }
+data Report { result: List<Script> }
 
-// A script as the report lists it. V8's counts can overflow, so its numbers may be anything.
-pub data Listed { url: Text, functions: List<ListedFunction> }
-pub data ListedFunction { function_name: Text, ranges: List<ListedBlock> }
-pub data ListedBlock { start_offset: Figure, end_offset: Figure, count: Figure }
+pub data Script { url: Text, functions: List<Function> }
+pub data Function { function_name: Text, ranges: List<RawRange> }
+
+// V8's counts can overflow, so these may be any numbers. They're checked if the script is picked.
+pub data RawRange { start_offset: Figure, end_offset: Figure, count: Figure }
 
 // Any number, which is only kept if it's whole and in range. That takes less room than its text.
 pub data Figure { value: u64? }
 
 Report is Json
-Listed is Json
-ListedFunction is Json { casing = :camel }
-ListedBlock is Json { casing = :camel }
+Script is Json
+Function is Json { casing = :camel }
+RawRange is Json { casing = :camel }
 
 pub Figure is StandIn {
-  fn stand_in(self) -> json.Number { panic("a report is never written") }
+  // -1 stands for every number that isn't kept.
+  fn stand_in(self) -> json.Number {
+    value = @value else return json.Number.from_int(-1)
+    json.Number.of("{value}") else panic("digits make a number")
+  }
 
   fn from_stand_in(take number: json.Number) -> Figure? {
     Figure { value: number.source.to_u64() else json.try_decode<u64>(number.source) }
   }
 }
 
-pub fn read(report: Str) -> List<Listed> { json.decode<Report>(report).result }
+pub fn read(report: Str) -> List<Script> { json.decode<Report>(report).result }
 
-// A script that was picked, and whose numbers are sound.
-pub data Script { functions: List<Function> }
-pub data Function { function_name: Text, ranges: List<Block> }
-pub data Block { start_offset: Size, end_offset: Size, count: u64 }
+// A script is named by a URL, or sometimes by a plain path.
+pub fn Script.path(self) -> Text {
+  (_, some(address)) = @url.cut_text("://") else return @url
+  encoded = address.cut('#').0.cut('?').0
+  encoded.percent_decode() else encoded
+}
 
 pub data BadNumber {}
 
 BadNumber is Shown {
   fn text(self) -> LogLine { "a count or an offset is negative, too large or not whole" }
-}
-
-pub fn Listed.checked(self) -> Script {
-  functions = @functions.map(function => Function {
-    function_name: function.function_name,
-    ranges: function.ranges.map(block => block.checked() else fail BadNumber {}),
-  })
-
-  Script { functions }
-}
-
-fn ListedBlock.checked(self) -> Block? {
-  Block {
-    start_offset: try Size.of(try @start_offset.value),
-    end_offset: try Size.of(try @end_offset.value),
-    count: try @count.value,
-  }
-}
-
-// A script is named by a URL, or sometimes by a plain path.
-pub fn Listed.path(self) -> Text {
-  (_, some(address)) = @url.cut_text("://") else return @url
-  encoded = address.cut('#').0.cut('?').0
-  encoded.percent_decode() else encoded
 }
 
 pub data OtherText { recorded: Size, actual: Size }
@@ -75,38 +58,56 @@ OtherText is Shown {
 // `offsets` has to count UTF-16 units. V8 lists a function before those inside it, as
 // `Counts.of_run` needs for equal ranges.
 pub fn Script.counts(self, offsets: Offsets) -> Counts {
-  claim if @skipped_units(offsets) returns origin {
+  claim if are_sound(@functions) and @skipped_units(offsets) returns origin {
     succeeds == (every range in ranges_of(@functions) { offsets.fits(range, origin) })
       and (fails or offsets.resolves(ranges_of(@functions), origin, result))
   } else {
     fails
   }
 
+  var ranges = @ranges()
   skipped = @skipped_units(offsets)
-  var ranges = List<Range>()
-  for done, function in @functions {
-    invariant offsets.converts_all(ranges_of(@functions[..done]), skipped, ranges)
-    invariant every range in ranges_of(@functions[..done]) { offsets.fits(range, skipped) }
+  spec given = ranges_of(@functions)
+  for done, edit range in ranges {
+    invariant offsets.converts_all(given[..done], skipped, ranges[..done])
+    invariant ranges[done..] == given[done..]
+    invariant every earlier in given[..done] { offsets.fits(earlier, skipped) }
 
-    for at, block in function.ranges {
-      spec given = ranges_of(@functions[..done]) + function.ranges[..at].map(each => each.range())
-
-      invariant offsets.converts_all(given, skipped, ranges)
-      invariant every range in given { offsets.fits(range, skipped) }
-
-      ranges.push(offsets.in_bytes(block.range(), skipped))
-    }
+    range = offsets.in_bytes(range, skipped)
   }
 
-  offsets.resolve(ranges, proof_only(ranges_of(@functions)), skipped)
+  offsets.resolve(ranges, proof_only(given), skipped)
 }
 
-fn Block.range(self) -> Range {
-  Range { start: @start_offset, end: @end_offset, count: @count }
+// Returns every function's ranges, still in V8's units.
+fn Script.ranges(self) -> List<Range> {
+  claim succeeds == are_sound(@functions)
+  claim if succeeds { result == ranges_of(@functions) }
+
+  var ranges = List<Range>()
+  for function in @functions {
+    for raw in function.ranges { ranges.push(raw.checked() else fail BadNumber {}) }
+  }
+
+  ranges
+}
+
+fn RawRange.checked(self) -> Range? {
+  Range {
+    start: try Size.of(try @start_offset.value),
+    end: try Size.of(try @end_offset.value),
+    count: try @count.value,
+  }
+}
+
+spec fn are_sound(functions: [Function]) -> Bool {
+  every function in functions {
+    every raw in function.ranges { raw.checked() is not none }
+  }
 }
 
 spec fn ranges_of(functions: [Function]) -> List<Range> {
-  functions.flat_map(function => function.ranges.map(block => block.range()))
+  functions.flat_map(function => function.ranges.filter_map(raw => raw.checked()))
 }
 
 // Checks that the script is as long as the source. Node leaves out an ES module's byte-order mark,
@@ -128,6 +129,6 @@ fn Script.skipped_units(self, offsets: Offsets) -> Size {
 // The script's top level is a nameless function, which V8 leaves out of a process's later reports.
 fn Script.length(self) -> Size? {
   first = try @functions.first()
-  whole = try first.ranges.first()
-  if first.function_name.is_empty() and whole.start_offset == 0 { whole.end_offset } else { none }
+  whole = try (try first.ranges.first()).checked()
+  if first.function_name.is_empty() and whole.start == 0 { whole.end } else { none }
 }

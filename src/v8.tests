@@ -11,7 +11,7 @@ const source = "f('😀');g()"
 
 fn counts_of(text: Str, functions: [Text]) -> Text {
   [script] = read(v8_report([v8_script("a.js", functions)])) else panic("no script")
-  run = script.checked().counts(Offsets.new(text, :utf16))
+  run = script.counts(Offsets.new(text, :utf16))
   var picture = "", byte: Size = 0
   for char in text.chars {
     picture.add(if run.stretch_at(byte).0 is some(count) { "{count}" } else { "." })
@@ -57,6 +57,16 @@ test "a whole number may be written with a point, and a count may be the largest
   expect counts_of("a", [function("f", 0, 1, written)]) == "{count}"
 }
 
+test "a bad number is reported before a wrong length, and that before a range that doesn't fit" {
+  (too_long, past_end) = (function("", 0, 12, 1), function("f", 1, 13, 1))
+  expect counts_of(source, [too_long, past_end, function("g", 1, 2, -1)]) fails BadNumber {}
+  expect counts_of(source, [too_long, past_end]) fails OtherText { .. }
+}
+
+test "a figure reads back as it's written" (figure: Figure) {
+  expect json.decode<Figure>(json.encode(figure)) == figure
+}
+
 test "a report of the wrong shape is refused, whichever script that's in" {
   script = each(
     `{"url":"b.js","functions":1}`,
@@ -67,8 +77,8 @@ test "a report of the wrong shape is refused, whichever script that's in" {
 }
 
 test "a URL's query and escapes aren't part of its path" {
-  expect Listed { url: "file:///my%20app/a.js?v=2#x", functions: [] }.path() == "/my app/a.js"
-  expect Listed { url: "/100%25/a.js", functions: [] }.path() == "/100%25/a.js"
+  expect Script { url: "file:///my%20app/a.js?v=2#x", functions: [] }.path() == "/my app/a.js"
+  expect Script { url: "/100%25/a.js", functions: [] }.path() == "/100%25/a.js"
 }
 
 // A script that has a source of two lines. `second` is the range for its second line.
