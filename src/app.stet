@@ -5,7 +5,7 @@ import ./listing { Listing }
 import ./misses
 import ./outline { Outline, is_outline_of }
 import ./span { Span }
-import ./zoom { Zoom, narrowed_lines }
+import ./zoom { Zoom, shown_lines }
 
 // The room that there is for source text.
 pub data Window { columns: Size, rows: Size }
@@ -67,10 +67,10 @@ pub fn App.new(
 ) -> App {
   require chosen is not some(lines) or lines.end <= listing.lines.size
   claim identical(result.listing, old listing) and result.chosen == chosen
-  claim result.is_shown == narrowed_lines(result.listing, result.outline, result.zoom, chosen)
+  claim result.is_shown == shown_lines(result.listing, result.outline, result.zoom, chosen)
 
   outline = Outline.new(listing)
-  is_shown = narrowed_lines(listing, outline, :whole, chosen)
+  is_shown = shown_lines(listing, outline, :whole, chosen)
   rows = folds.rows_of(listing, outline, is_shown)
   line = chosen?.start else 0
   App { name, run_count, listing, outline, chosen, notice, is_shown, rows, line, top: line }
@@ -129,7 +129,7 @@ fn fit(take lines: List<Size>, room: Size) -> Pins {
 pub fn App.act(edit self, action: Action, window: Window) {
   // Zooming forgets what was folded by hand, and nothing but Enter folds by hand.
   claim match action {
-    :zoom_in | :zoom_out => @is_shown == narrowed_lines(@listing, @outline, @zoom, @chosen)
+    :zoom_in | :zoom_out => @is_shown == shown_lines(@listing, @outline, @zoom, @chosen)
     :toggle_fold => @zoom == old @zoom
     else => @zoom == old @zoom and @is_shown == old @is_shown
   }
@@ -139,7 +139,7 @@ pub fn App.act(edit self, action: Action, window: Window) {
   // Stepping never takes the cursor to a row that has no missed line among those chosen.
   claim if action is :next_miss | :previous_miss and @line != old @line and @chosen is some(lines) {
     any row in @rows {
-      row.start == @line and misses.has_chosen_miss(@listing, row, lines)
+      row.start == @line and misses.has_miss_within(@listing, row, lines)
     }
   }
 
@@ -214,7 +214,7 @@ fn App.scroll_sideways_to(edit self, column: Size, window: Window) {
 // This forgets the folds that were opened or closed by hand.
 fn App.set_zoom(edit self, zoom: Zoom) {
   @zoom = zoom
-  @refold(narrowed_lines(@listing, @outline, zoom, @chosen))
+  @refold(shown_lines(@listing, @outline, zoom, @chosen))
 }
 
 // Opens the fold that's at the cursor or that its line heads. Otherwise it folds the block that the

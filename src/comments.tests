@@ -2,7 +2,7 @@
 import ./outline { Outline }
 import ./samples { marked }
 import ./screens { screen_of }
-import ./zoom { Zoom, shown_lines, zoomed }
+import ./zoom { Zoom, zoomed_lines, zoomed }
 
 fn comments_in(source: Str) -> List<Bool> { comment_lines(marked(source)) }
 
@@ -123,8 +123,8 @@ test "comments change neither the pins of any code nor which code is shown" (
   }
 
   for zoom in Zoom.all {
-    was_shown = shown_lines(plain, plain_outline, zoom)
-    is_shown = shown_lines(commented, outline, zoom)
+    was_shown = zoomed_lines(plain, plain_outline, zoom)
+    is_shown = zoomed_lines(commented, outline, zoom)
     expect code.filter(at => is_shown[places[at]]) == code.filter(at => was_shown[at])
   }
 }

@@ -1,32 +1,33 @@
-// Finds the places that the reader steps through when she asks for the next missed code.
+// Finds the places that the reader steps through when she asks for the next missed code. She only
+// stops `within` the lines under review, which are those that --lines chose, or else them all.
 import ./columns { column_after }
 import ./folds { Row }
 import ./listing { Listing }
 import ./spaces
 import ./span { Span }
 
-pub spec fn has_chosen_miss(listing: Listing, row: Row, chosen: Span) -> Bool {
+pub spec fn has_miss_within(listing: Listing, row: Row, within: Span) -> Bool {
   any at, line in listing.lines {
-    line.has_missed and row.start <= at < row.end and chosen.start <= at < chosen.end
+    line.has_missed and row.start <= at < row.end and within.start <= at < within.end
   }
 }
 
-// Only the chosen lines count, even in a fold that hides other misses.
-fn has_missed(listing: Listing, row: Row, chosen: Span) -> Bool {
-  claim result == has_chosen_miss(listing, row, chosen)
+// Only the lines under review count, even in a fold that hides other misses.
+fn has_missed(listing: Listing, row: Row, within: Span) -> Bool {
+  claim result == has_miss_within(listing, row, within)
 
-  (start, end) = (max(row.start, chosen.start), min(row.end, chosen.end))
+  (start, end) = (max(row.start, within.start), min(row.end, within.end))
   start < end and listing.tally(start, end).missed > 0
 }
 
 // Missed rows make one passage if they're side by side, or no line that fully ran is between their
 // misses. But a row with a miss at column `far` or beyond is a passage by itself, since it's read
 // by scrolling sideways.
-fn begins_passage(listing: Listing, rows: [Row], chosen: Span, index: Size, far: Size) -> Bool {
+fn begins_passage(listing: Listing, rows: [Row], within: Span, index: Size, far: Size) -> Bool {
   row = rows[index]
-  if not has_missed(listing, row, chosen) { return false }
+  if not has_missed(listing, row, within) { return false }
   before = rows[..index].last_where(each => is_measured(listing, each)) else return true
-  not has_missed(listing, before, chosen)
+  not has_missed(listing, before, within)
     or are_parted(listing, before, row)
     or has_far_miss(listing, before, far)
     or has_far_miss(listing, row, far)
@@ -51,13 +52,13 @@ fn has_far_miss(listing: Listing, row: Row, far: Size) -> Bool {
   columns(listing, row).any(column => column >= far)
 }
 
-pub fn next_passage(listing: Listing, rows: [Row], chosen: Span, from: Size, far: Size) -> Size? {
+pub fn next_passage(listing: Listing, rows: [Row], within: Span, from: Size, far: Size) -> Size? {
   claim if result is some(index) {
-    index < rows.size and has_chosen_miss(listing, rows[index], chosen)
+    index < rows.size and has_miss_within(listing, rows[index], within)
   }
 
   for index in from + 1..rows.size {
-    if begins_passage(listing, rows, chosen, index, far) { return index }
+    if begins_passage(listing, rows, within, index, far) { return index }
   }
 
   none
@@ -66,16 +67,16 @@ pub fn next_passage(listing: Listing, rows: [Row], chosen: Span, from: Size, far
 pub fn previous_passage(
   listing: Listing,
   rows: [Row],
-  chosen: Span,
+  within: Span,
   from: Size,
   far: Size,
 ) -> Size? {
   claim if result is some(index) {
-    index < rows.size and has_chosen_miss(listing, rows[index], chosen)
+    index < rows.size and has_miss_within(listing, rows[index], within)
   }
 
   for index in reverse 0..from {
-    if begins_passage(listing, rows, chosen, index, far) { return index }
+    if begins_passage(listing, rows, within, index, far) { return index }
   }
 
   none

@@ -1,28 +1,6 @@
 // Folds away the lines that --lines doesn't choose, but for those that the chosen ones depend on.
 part of zoom
 
-pub fn narrowed_lines(listing: Listing, outline: Outline, zoom: Zoom, chosen: Span?) -> List<Bool> {
-  proved require is_outline_of(outline.nodes, listing) and are_firsts(outline.firsts, listing)
-  claim result.size == listing.lines.size
-
-  // A choice changes nothing at the closest zoom. At the others it only folds lines outside it.
-  claim if shown_lines(listing, outline, zoom) returns was_shown {
-    if chosen is some(span) and zoom is not :whole {
-      only_folds_outside(result, was_shown, span) and folds_the_rest(result, listing, outline, span)
-    } else {
-      result == was_shown
-    }
-  }
-
-  // Missed code is still shown with its headings, and inside the whole of each condition around it.
-  claim keeps_context(result, listing, outline.nodes)
-
-  var is_shown = shown_lines(listing, outline, zoom)
-  proof context_is_kept(is_shown, listing, outline.nodes)
-  if chosen is some(span) and zoom is not :whole { narrow(edit is_shown, listing, outline, span) }
-  is_shown
-}
-
 fn narrow(edit is_shown: [Bool], listing: Listing, outline: Outline, chosen: Span) {
   proved require is_outline_of(outline.nodes, listing) and are_firsts(outline.firsts, listing)
   proved require keeps_context(is_shown, listing, outline.nodes)

@@ -3,7 +3,7 @@ import ./outline { Outline }
 import ./samples { marked }
 import ./screens { screen_of }
 import ./span { Span }
-import ./zoom { Zoom, narrowed_lines, shown_lines }
+import ./zoom { Zoom, shown_lines, zoomed_lines }
 
 const wrapped_function =
   "static int parse(struct a *x,\n                 int n)\n\{\n    setup();\n    if (n < 0)\n"
@@ -166,14 +166,13 @@ test "a function's heading is shown whole with its body, and is pinned by its fi
   expect outline.headings(listing, lines.size - 1) == headings.map(heading => heading[0])
 
   for zoom in Zoom.all {
-    is_shown = shown_lines(listing, outline, zoom)
+    is_shown = zoomed_lines(listing, outline, zoom)
     expect headings.flat_map(heading => heading).filter(at => not is_shown[at]) == []
     if zoom is :misses { expect tested.filter(at => is_shown[at]) == [] }
   }
 
   // So it is when only the last missed line is chosen.
-  narrowed =
-    narrowed_lines(listing, outline, :misses, Span { start: lines.size - 1, end: lines.size })
+  narrowed = shown_lines(listing, outline, :misses, Span { start: lines.size - 1, end: lines.size })
   expect headings.flat_map(heading => heading).filter(at => not narrowed[at]) == []
 }
 

@@ -2,7 +2,7 @@
 import ./outline { Outline }
 import ./samples { marked }
 import ./screens { folded_after, screen_of }
-import ./zoom { Zoom, narrowed_lines, shown_lines, zoomed }
+import ./zoom { Zoom, shown_lines, zoomed_lines, zoomed }
 
 test "a missed case is shown in its switch, without the other cases" {
   source = "switch x \{\ncase 1:\n\ta\ncase 2:\n\t«b»\ncase 3:\n\tc\n}"
@@ -154,7 +154,7 @@ test "a body is pinned and shown under its own cases and switch, and no others" 
 
   listing = marked(lines.join("\n"))
   outline = Outline.new(listing)
-  is_shown = shown_lines(listing, outline, :misses)
+  is_shown = zoomed_lines(listing, outline, :misses)
   missed = written.filter(case => listing.lines[case.body].has_missed)
   for case in written {
     var pins: List<Size> = [0, case.switch, case.labels[0]]
@@ -168,8 +168,8 @@ test "a body is pinned and shown under its own cases and switch, and no others" 
   expect one_liners.filter(at => is_shown[at]) == []
   chosen = samples.span_between(ends.0, ends.1, lines.size)
   for zoom in Zoom.all {
-    shown = shown_lines(listing, outline, zoom)
-    narrowed = narrowed_lines(listing, outline, zoom, chosen)
+    shown = zoomed_lines(listing, outline, zoom)
+    narrowed = shown_lines(listing, outline, zoom, chosen)
     for case in written {
       expect case.labels.all(at => shown[at] == shown[case.labels[0]])
       expect shown[case.labels[0]] or not shown[case.body]

@@ -2,7 +2,7 @@
 import ./outline { Outline }
 import ./samples { marked }
 import ./screens { screen_of }
-import ./zoom { Zoom, shown_lines }
+import ./zoom { Zoom, zoomed_lines }
 
 test "a condition that's wrapped by backslashes is shown whole" {
   source = """
@@ -126,7 +126,7 @@ test "a condition is shown or folded whole, is pinned by its first line, and lea
   expect outline.headings(listing, lines.size - 1) == [0] + written.flat_map(each => each.pins)
 
   for zoom in Zoom.all {
-    is_shown = shown_lines(listing, outline, zoom)
+    is_shown = zoomed_lines(listing, outline, zoom)
     last_miss = List
       .filled_by(lines.size, at => is_shown[at] and listing.lines[at].has_missed)
       .find_last_where(is_shown_miss => is_shown_miss)

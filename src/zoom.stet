@@ -18,7 +18,31 @@ pub table Zoom | title: Str {
   summary      | "missed blocks folded"
 }
 
-pub fn shown_lines(listing: Listing, outline: Outline, zoom: Zoom) -> List<Bool> {
+// Returns whether each line is shown at a zoom, until something is folded or opened by hand.
+pub fn shown_lines(listing: Listing, outline: Outline, zoom: Zoom, chosen: Span?) -> List<Bool> {
+  proved require is_outline_of(outline.nodes, listing) and are_firsts(outline.firsts, listing)
+  claim result.size == listing.lines.size
+
+  // A choice changes nothing at the closest zoom. At the others it only folds lines outside it.
+  claim if zoomed_lines(listing, outline, zoom) returns was_shown {
+    if chosen is some(span) and zoom is not :whole {
+      only_folds_outside(result, was_shown, span) and folds_the_rest(result, listing, outline, span)
+    } else {
+      result == was_shown
+    }
+  }
+
+  // Missed code is still shown with its headings, and inside the whole of each condition around it.
+  claim keeps_context(result, listing, outline.nodes)
+
+  var is_shown = zoomed_lines(listing, outline, zoom)
+  proof context_is_kept(is_shown, listing, outline.nodes)
+  if chosen is some(span) and zoom is not :whole { narrow(edit is_shown, listing, outline, span) }
+  is_shown
+}
+
+// Returns whether the zoom alone would show each line, before --lines folds any more.
+pub fn zoomed_lines(listing: Listing, outline: Outline, zoom: Zoom) -> List<Bool> {
   require outline.nodes.size == listing.lines.size
   proved require is_outline_of(outline.nodes, listing)
   claim result.size == listing.lines.size
@@ -86,13 +110,13 @@ pub proof fn functions_are_named(
 ) {
   require is_outline_of(blocks.nodes, listing), outline.is_function_heading(listing, first, start)
   require is_inside(blocks.nodes, line, start)
-  claim if shown_lines(listing, blocks, zoom) returns is_shown {
+  claim if zoomed_lines(listing, blocks, zoom) returns is_shown {
     every at in first..start + 1 {
       if is_shown[line] and outline.is_code(listing, at) { is_shown[at] }
     }
   } by {
     outline.functions_keep_their_names(blocks.nodes, listing, first, start)
-    if shown_lines(listing, blocks, zoom) returns is_shown {
+    if zoomed_lines(listing, blocks, zoom) returns is_shown {
       statements_are_kept(is_shown, blocks.nodes)
     }
   }
@@ -110,7 +134,7 @@ pub proof fn cases_stay_together(
 ) {
   require is_outline_of(blocks.nodes, listing), outline.are_shared_cases(listing, first, last)
   require first <= case <= last, outline.is_code(listing, case)
-  claim if shown_lines(listing, blocks, zoom) returns is_shown {
+  claim if zoomed_lines(listing, blocks, zoom) returns is_shown {
     is_shown[case] == is_shown[last] and every line in 0..is_shown.size {
       if is_inside(blocks.nodes, line, last) or is_under(blocks.nodes, line, last) {
         is_shown[case] or not is_shown[line]
@@ -120,7 +144,7 @@ pub proof fn cases_stay_together(
     // Both are in the first case's statement, which is shown or folded whole.
     outline.cases_are_one_statement(blocks.nodes, listing, first, last, case)
     outline.cases_are_one_statement(blocks.nodes, listing, first, last, last)
-    if shown_lines(listing, blocks, zoom) returns is_shown {
+    if zoomed_lines(listing, blocks, zoom) returns is_shown {
       statements_are_kept(is_shown, blocks.nodes)
       prove every line in 0..is_shown.size {
         if is_under(blocks.nodes, line, last) and is_shown[line] { is_shown[last] }

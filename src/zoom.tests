@@ -5,7 +5,7 @@ import ./samples { marked }
 pub fn zoomed(source: Str, zoom: Zoom) -> List<Text> {
   listing = marked(source)
   outline = Outline.new(listing)
-  folds.rows_of(listing, outline, shown_lines(listing, outline, zoom)).map(row => {
+  folds.rows_of(listing, outline, zoomed_lines(listing, outline, zoom)).map(row => {
     if row.fold is some(tally) { "⋯{tally.missed}" } else { Text(listing.line_text(row.start)) }
   })
 }
@@ -62,7 +62,7 @@ test "a wrapped condition and a closing bracket stay with missed code" {
 
 test "missed code keeps every line that it's indented under" (lines: List<samples.SampleLine>) {
   listing = marked(samples.source_of(lines))
-  is_shown = shown_lines(listing, Outline.new(listing), each(:blocks, :misses))
+  is_shown = zoomed_lines(listing, Outline.new(listing), each(:blocks, :misses))
   for at, line in lines {
     if line.reach is not :missed or line.word is :blank { continue }
     expect is_shown[at]
@@ -87,7 +87,7 @@ test "narrowing leaves the chosen lines as they were, and just the conditions of
   listing = marked(samples.source_of(lines))
   (outline, chosen) = (Outline.new(listing), samples.span_between(one, other, lines.size))
   zoom = each(Zoom.blocks, Zoom.misses, Zoom.summary)
-  was_shown = shown_lines(listing, outline, zoom)
+  was_shown = zoomed_lines(listing, outline, zoom)
   var expected = List.filled(lines.size, false)
   for at in chosen.start..chosen.end {
     expected[at] = was_shown[at]
@@ -99,5 +99,5 @@ test "narrowing leaves the chosen lines as they were, and just the conditions of
     }
   }
 
-  expect narrowed_lines(listing, outline, zoom, chosen) == expected
+  expect shown_lines(listing, outline, zoom, chosen) == expected
 }
