@@ -3,6 +3,7 @@ import ./conditions { are_firsts }
 import ./folds { Row, are_rows_of }
 import ./listing { Listing }
 import ./misses
+import ./notice { Notice }
 import ./outline { Outline, is_outline_of }
 import ./span { Span }
 import ./zoom { Zoom, shown_lines }
@@ -30,9 +31,6 @@ const sideways_step = 8
 // The text is scrolled sideways to show missed code that begins at this column or beyond.
 fn Window.far_column(self) -> Size { max(@columns - sideways_step, 1) }
 
-// `guessed_path` is that of the runs in use, if it isn't the source's own.
-pub data Notice { text: Text = "", guessed_path: Text? = none }
-
 pub type App {
   pub readonly name: Text,
   pub readonly run_count: Size,
@@ -41,7 +39,7 @@ pub type App {
   // The lines that she chose with --lines, if she did.
   pub readonly chosen: Span?,
   // A message for the reader, which lasts until her next key.
-  pub readonly notice: Notice,
+  pub readonly notice: Notice?,
   pub readonly zoom: Zoom = :whole,
   // For each line, whether it's outside every fold.
   is_shown: List<Bool>,
@@ -62,7 +60,7 @@ pub fn App.new(
   take name: Text,
   run_count: Size,
   take listing: Listing,
-  take notice: Notice = Notice {},
+  take notice: Notice? = none,
   chosen: Span? = none,
 ) -> App {
   require chosen is not some(lines) or lines.end <= listing.lines.size
@@ -145,7 +143,7 @@ pub fn App.act(edit self, action: Action, window: Window) {
 
   page = @page(window.rows)
   @top = page.top
-  @notice = Notice {}
+  @notice = none
   last = @rows.size - 1
   match action {
     :up => @move_to(max(@cursor() - 1, 0))
@@ -164,6 +162,8 @@ pub fn App.act(edit self, action: Action, window: Window) {
   }
 }
 
+fn App.tell(edit self, take notice: Notice) { @notice = notice }
+
 fn App.move_to(edit self, row: Size) { @line = @rows[row].start }
 
 // The cursor keeps its place in the window, as far as the new page allows.
@@ -180,7 +180,7 @@ fn App.next_miss(edit self, window: Window) {
   }
 
   row = misses.next_passage(@listing, @rows, @under_review(), @cursor(), window.far_column())
-    else return @notice.text.add("No more missed passages below.")
+    else return @tell(:no_miss_below)
   @jump_to(row, window)
   @scroll_sideways_to(@missed_columns().first() else 0, window)
 }
@@ -191,7 +191,7 @@ fn App.previous_miss(edit self, window: Window) {
   }
 
   row = misses.previous_passage(@listing, @rows, @under_review(), @cursor(), window.far_column())
-    else return @notice.text.add("No more missed passages above.")
+    else return @tell(:no_miss_above)
   @jump_to(row, window)
   @scroll_sideways_to(@missed_columns().last() else 0, window)
 }
@@ -234,7 +234,7 @@ fn App.toggle_fold(edit self) {
   } else if node.parent is some(parent) {
     @set_shown(parent + 1, @outline.nodes[parent].body_end, false)
   } else {
-    @notice.text = "This line isn't in a block."
+    @tell(:not_in_block)
   }
 }
 

@@ -54,7 +54,7 @@ test "with lines chosen, the same holds, and n and N stop only at a chosen miss"
     // The window is narrow enough for some misses to be beyond its edge.
     app.act(action, Window { columns: height, rows: height })
     check(app, lines, height)
-    if action is :next_miss | :previous_miss and app.notice.text.is_empty() {
+    if action is :next_miss | :previous_miss and app.notice is none {
       row = app.rows[app.cursor()]
       expect missed.any(at => row.start <= at < row.end)
     }
@@ -96,7 +96,7 @@ test "stepping either way scrolls sideways to every miss, and then ends" (
     )
   }
 
-  expect app.notice.text.starts_with("No more")
+  expect app.notice == some(if step is :next_miss { :no_miss_below } else { :no_miss_above })
 
   // A narrower window has no room between its edges.
   if columns >= 3 { expect unseen == [] }
@@ -107,7 +107,7 @@ fn stops(edit app: App, step: Action) -> List<Size> {
   var found = List<Size>()
   loop {
     app.act(step, Window { columns: 80, rows: 5 })
-    if not app.notice.text.is_empty() { return found }
+    if app.notice is not none { return found }
     found.push(app.line)
   }
 }

@@ -2,13 +2,14 @@
 import cli
 import io
 import system
-import ./app { App, Notice }
+import ./app { App }
 import ./bad_input { BadInput }
 import ./branches { Branches, Outcome }
 import ./counts { Counts }
 import ./lcov
 import ./listing { Line, Listing }
 import ./lookup
+import ./notice { Caveats, Notice }
 import ./offsets { Offsets }
 import ./options { Options }
 import ./picking { Candidate, Target }
@@ -22,8 +23,8 @@ pub fn open(options: Options) -> App {
   measured = Listing.new(text, Counts.total(runs.counts), Branches.new(runs.outcomes))
   if options.lines is some(span) { check_choice(span, measured, options.source) }
 
-  unused = describe_unused(options.coverage.size - runs.files.size)
-  notice = Notice { text: unused, guessed_path: runs.guessed_path }
+  unused_files = options.coverage.size - runs.files.size
+  notice = Notice.on_opening(Caveats { unused_files, guessed_path: runs.guessed_path })
   App.new(options.source.text(), runs.counts.size, measured, notice, options.lines)
 }
 
@@ -120,12 +121,4 @@ fn Runs.add_picked(
 
 fn fault_in(file: cli.File, reason: LogLine) -> BadInput {
   BadInput { message: "{file}: {reason}" }
-}
-
-fn describe_unused(files: Size) -> Text {
-  if files == 0 {
-    ""
-  } else {
-    "No run of this source in {files.with_noun("file", "files")}."
-  }
 }

@@ -1,4 +1,4 @@
-// The lines that the reader chooses with --lines.
+// A stretch of lines, such as those that the reader chooses with --lines.
 
 // The lines from `start` up to `end`. She numbers them from 1, and includes both ends.
 pub data Span { start: Size, end: Size } where start < end

@@ -1,12 +1,13 @@
 // What the screen shows, and what each key does.
 import extra/term_ui as ui
 import extra/tui { Frame, Style }
-import ./app { Action, App, Notice, Page, Window }
+import ./app { Action, App, Page, Window }
 import ./folds
 import ./help
 import ./overview
 import ./paint
 import ./shorten
+import ./span { Span }
 import ./theme
 
 // A narrower screen has no overview.
@@ -112,8 +113,12 @@ fn bar(edit frame: Frame, text: Str, bold_bytes: Size = 0) {
 }
 
 fn status_bar(edit frame: Frame, app: App) {
-  notice = describe_notice(app.notice, frame.columns - 1)
-  text = if notice.is_empty() { describe_cursor(app) } else { notice }
+  text = if app.notice is some(notice) {
+    notice.describe(frame.columns - 1)
+  } else {
+    describe_cursor(app)
+  }
+
   bar(edit frame, text)
 
   // The longest hint that fits is shown.
@@ -124,24 +129,19 @@ fn status_bar(edit frame: Frame, app: App) {
   }
 }
 
-// A path gives up its start before the message loses its end, since that tells files apart.
-fn describe_notice(notice: Notice, columns: Int) -> Text {
-  path = notice.guessed_path else return notice.text
-  lead = "{notice.text} Using the runs of ".trim_start()
-  "{lead}{shorten.keep_end(path, max(columns - lead.char_count() - 1, 1))}."
-}
-
 fn describe_cursor(app: App) -> Text {
   row = app.rows[app.cursor()]
-  tally = row.fold else return describe_line(app, row.start)
-  place = if row.end == row.start + 1 {
-    "Line {row.end}"
+  place = capitalized(Span { start: row.start, end: row.end }.title())
+  about = if row.fold is some(tally) {
+    folds.label(row, tally)
   } else {
-    "Lines {row.start + 1}–{row.end}"
+    describe_line(app, row.start)
   }
 
-  "{place}: {folds.label(row, tally)}"
+  "{place}: {about}"
 }
+
+fn capitalized(words: Str) -> Text { "{words[..1].upper_ascii()}{words[1..]}" }
 
 // Gives the exact counts of a line's code, from left to right, and then any missed branches.
 fn describe_line(app: App, index: Size) -> Text {
@@ -161,5 +161,5 @@ fn describe_line(app: App, index: Size) -> Text {
     ""
   }
 
-  "Line {index + 1}: {if words.is_empty() { "blank" } else { words.join(", ") }}{more}{reason}"
+  "{if words.is_empty() { "blank" } else { words.join(", ") }}{more}{reason}"
 }
