@@ -104,7 +104,10 @@ fn Runs.add_picked(
     file = coverage[candidate.file]
     match candidate.coverage {
       :script(script) => {
-        counts = script.counts(units) catch e { fail fault_in(file, "{script.url}: {e}") }
+        counts = script.counts(units) catch e {
+          fail BadInput { message: "{file}: {script.url}: {e}" }
+        }
+
         @add(candidate.file, counts)
       }
       :record(record) => {

@@ -147,7 +147,8 @@ test "reports that never mention the source are refused" {
 
 test "a report from before the source was edited is refused" {
   save_report("one.txt", ["file:///x/cart.js"], length: 12)
-  expect error_from_main().contains("the script that ran has length 12, but the source has 13")
+  expect error_from_main()
+    == "missed: one.txt: file:///x/cart.js: the script that ran has length 12, but the source has 13, so they differ"
 }
 
 test "a list counts an emoji as one character, and V8 counts it as two" {

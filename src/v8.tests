@@ -93,7 +93,8 @@ test "a negative count refuses a report only if its script is picked" {
     script("file:///ci/b.js", v8_range(5, 9, -2094967296)),
   ]))
   expect screen_after(opened("a.js v8.json")).summary() == "1 of 2 measured lines missed · 1 run"
-  expect refusal("b.js v8.json").starts_with("v8.json: ")
+  expect refusal("b.js v8.json")
+    == "v8.json: file:///ci/b.js: a count or an offset is negative, too large or not whole"
 }
 
 test "whatever number a script has, and wherever, it matters only if the script is picked" {
