@@ -40,7 +40,7 @@ pub fn first_lines(listing: Listing, is_comment: [Bool]) -> List<Size> {
       }
     }
 
-    unfinished = if not opens_body(text) and (condition.first < index or begins_condition(text)) {
+    unfinished = if (condition.first < index or begins_condition(text)) and not opens_body(text) {
       Unfinished { ..condition, brackets: brackets_after(text, condition.brackets) }
     } else {
       none

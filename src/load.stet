@@ -98,20 +98,21 @@ fn Runs.add_picked(
   coverage: [cli.File],
   target: Target,
 ) {
-  units = Offsets.new(text, :utf16)
-  var lines = List<Line>()
+  // Each of these takes a pass over the source, so it isn't made until it's needed.
+  var known_units: Offsets? = none, lines = List<Line>()
   for candidate in picked {
     file = coverage[candidate.file]
     match candidate.coverage {
       :script(script) => {
+        units = known_units.take() else Offsets.new(text, :utf16)
         counts = script.counts(units) catch e {
           fail BadInput { message: "{file}: {script.url}: {e}" }
         }
 
         @add(candidate.file, counts)
+        known_units = units
       }
       :record(record) => {
-        // Only a record needs the lines this early, so they aren't found until then.
         if lines.is_empty() { lines = listing.lines_of(text, Counts.total([])) }
         run = (record.run(lines) catch e { fail fault_in(file, "{e}") }) else continue
         @add(candidate.file, take run.counts, take run.outcomes)

@@ -4,21 +4,27 @@ import cli
 import io
 import system
 import unicode
-import ./path_names { folders_above, has_same_name, names_in, shared_names }
+import ./path_names { file_name, folders_above, names_in, shared_names }
 
-// `given` is the path on the command line, whose file name is another if it's a link.
-pub type Source { given: Text, pub readonly real_path: Text, stat: io.Stat? }
+// It has two file names if the path on the command line is a link.
+pub type Source { pub readonly real_path: Text, real_name: Text, given_name: Text, stat: io.Stat? }
 
 pub fn Source.new(file: cli.File) -> Source {
-  Source { given: file.text(), real_path: io.real_path(file.path()), stat: io.stat(file.path()) }
+  real_path = io.real_path(file.path())
+  Source {
+    real_name: file_name(real_path),
+    given_name: file_name(file.text()),
+    real_path,
+    stat: io.stat(file.path()),
+  }
 }
 
 fn Source.is_at(self, found: io.Stat) -> Bool { @stat is some(own) and own.is_same_file(found) }
 
 // Whether a record's path is looked up from each of the places, and not just the current folder.
 pub fn Source.needs_search(self, written: Str) -> Bool {
-  not written.starts_with("/")
-    and (has_same_name(written, @real_path) or has_same_name(written, @given))
+  name = file_name(written)
+  not written.starts_with("/") and (name == @real_name or name == @given_name)
 }
 
 // Returns the path that a record is picked by, or none if it's known to be another file's. A path

@@ -2,23 +2,21 @@
 
 pub fn has_same_name(a: Str, b: Str) -> Bool { file_name(a) == file_name(b) }
 
-fn file_name(path: Str) -> Str { path.cut_last('/').1 else path }
-
-fn folder_of(path: Str) -> Str? {
-  (folder, some(_)) = path.cut_last('/') else return none
-  folder
-}
+pub fn file_name(path: Str) -> Str { path.cut_last('/').1 else path }
 
 // Counts the names that two paths share at their ends.
 pub fn shared_names(a: Str, b: Str) -> Size {
   var ours = a, theirs = b, shared: Size = 0
-  while has_same_name(ours, theirs) {
+  loop {
+    name = file_name(ours)
+    if name != file_name(theirs) { return shared }
     shared += 1
-    ours = folder_of(ours) else break
-    theirs = folder_of(theirs) else break
-  }
 
-  shared
+    // Go on to their folders, unless one of them has no more.
+    if name.size == ours.size or name.size == theirs.size { return shared }
+    ours = ours[..ours.size - name.size - 1]
+    theirs = theirs[..theirs.size - name.size - 1]
+  }
 }
 
 // Returns whether the path's last names are those of `ending`.
@@ -43,7 +41,7 @@ pub fn names_in(path: Str) -> List<Str> {
 // Returns the folders that a real path is in, from the nearest up. Each ends in a slash.
 pub fn folders_above(path: Str) -> List<Text> {
   var folders = List<Text>(), rest = path
-  while folder_of(rest) is some(folder) {
+  while rest.cut_last('/') is (folder, some(_)) {
     folders.push("{folder}/")
     rest = folder
   }

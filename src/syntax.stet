@@ -17,8 +17,9 @@ pub fn role_of(line: Str) -> Role {
     result is :body_start
   }
 
-  if line.trim_start().is_empty() or is_margin_note(line) { return :filler }
-  code = without_comment(line.trim_start())
+  unindented = line.trim_start()
+  if unindented.is_empty() or is_margin_note(line) { return :filler }
+  code = without_comment(unindented)
   if code == "\{" or (opens_body(code) and code.cut(' ').0 is ")" | "):") { return :body_start }
   if code.get(0) is some('}' | ')' | ']') or code == "end" { return :sequel }
   match first_word(code) {
