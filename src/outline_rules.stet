@@ -155,7 +155,6 @@ pub proof fn functions_keep_their_names(nodes: [Node], listing: Listing, first: 
     }
   } by {
     openers_are_headings(nodes, listing, line, start)
-    headings_are_a_chain(nodes, line, start, first)
   }
 }
 

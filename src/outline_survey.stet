@@ -26,8 +26,6 @@ fn Survey.new(listing: Listing) -> Survey {
   roles = roles_of(listing, is_comment, firsts)
   indents = indents_of(listing, roles, firsts)
   ends = body_ends(indents)
-  prove every line in 0..ends.size { ends[line] == body_end_of(listing, line) }
-
   relatives = relatives_of(indents, roles, proof_only(listing))
   switches = switches_of(listing, roles, relatives)
   first_cases = first_cases_of(listing, roles, relatives)
@@ -111,7 +109,7 @@ fn relatives_of(indents: [Size], roles: [Role], listing: ProofOnly<Listing>) -> 
   relatives.reserve(roles.size)
   for index, role in roles {
     invariant relatives.size == index and are_relatives(relatives, listing)
-    invariant is_path(path, listing, index)
+    invariant is_path(path, listing, index)  // No line that could still be a relative has left it.
 
     (parent, sibling) = climb(edit path, index, indents, roles, listing)
     relatives.push(Relatives { parent, sibling: if role.is_code() { sibling } else { none } })

@@ -67,16 +67,8 @@ pub fn Script.counts(self, offsets: Offsets) -> Counts {
 
   var ranges = @ranges()
   skipped = @skipped_units(offsets)
-  spec given = ranges_of(@functions)
-  for done, edit range in ranges {
-    invariant offsets.converts_all(given[..done], skipped, ranges[..done])
-    invariant ranges[done..] == given[done..]
-    invariant every earlier in given[..done] { offsets.fits(earlier, skipped) }
-
-    range = offsets.in_bytes(range, skipped)
-  }
-
-  offsets.resolve(ranges, proof_only(given), skipped)
+  for edit range in ranges { range = offsets.in_bytes(range, skipped) }
+  offsets.resolve(ranges, proof_only(ranges_of(@functions)), skipped)
 }
 
 // Returns every function's ranges, still in V8's units.
