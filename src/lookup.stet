@@ -29,11 +29,11 @@ pub fn Source.needs_search(self, written: Str) -> Bool {
 
 // Returns the path that a record is picked by, or none if it's known to be another file's. A path
 // that leads nowhere is taken as it's written.
-pub fn Source.look_up(self, written: Str, places: Places) -> Text? {
+pub fn Source.look_up(self, written: Str, places: Places) -> Str? {
   claim never uses files except [io.stat]
 
   found = if @needs_search(written) { places.find(written) } else { stat(written) }
-  if @is_at(found else return Text(written)) { @real_path } else { none }
+  if @is_at(found else return written) { @real_path } else { none }
 }
 
 // The system looks up no path that's longer than this.

@@ -57,7 +57,7 @@ pub fn Target.among_records(
   places = Places.new(location, searches)
   var found = List<Candidate>()
   for record in take records {
-    path = match self {
+    path: Str = match self {
       :source(source) => source.look_up(record.path, places) else continue
       :ending(_) => record.path
     }
