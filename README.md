@@ -1,30 +1,51 @@
 # missed
 
-A terminal viewer that shows what the tests never reached in a source file. It tints the text by
-how often it ran, pins the opening lines of the blocks that you're in, and draws a miniature of the
-whole file. Zooming out folds the tested code away.
+`missed` is a terminal viewer that shows what the tests never reached in a source file. Use it
+before a review, when the file is too long to read through. It tints the code by whether it ran, and
+zooming out folds the tested code away, which leaves each miss inside the conditions that guard it.
+It works on any language that indents its blocks.
+
+## Try it
+Build it, and open the example with the coverage of two test runs:
 
     stet build
     tmp/main example/cart.js example/nz.json example/au.json
 
-After zooming out twice, part of that looks like this:
+Press `-` twice to zoom out. A terminal of 80 columns and 24 rows then shows this:
 
-       4    2║ class Cart {                                             ┊⣛⡛⠛⠛⠒⠒⠂
-       ⋮     │   ⋯ 8 lines, none missed                                 ┊⠜⠒⠒⠒⠒⠒⠒⠒  ▍
-      33     │                                                          ┊⢹⣿⣶⣒⣒⠂    █
-      34    2│   shipping() {                                           ┃⡸⠓⠒⠒      █
-      35    2│     if (this.country === 'NZ') {                         ┃⢲⣶⣄⣀⣀⣀
-    ~ 36    1│       return this.subtotal() >= 5000 ? 0 : 600           ┃⡸⠭⠉⠉⠉
-      37    1│     } else if (this.country === 'AU') {                  ┃⢲⣶⣤⣤⣀⣀    ▍
-    ~ 38    1│       if (this.items.has('kettle')) {                    ┃⠘⣿⡿⠿⠟     ▊
-    ✗ 39    0│         console.warn('Heavy parcel')                     ┃⢸⣒⠂       ▌
+     example/cart.js  17 of 45 measured lines missed · 2 runs
+       ⋮     │ ⋯ 2 lines, none missed                                   ┃⣛⡛⠛⠛⠒⠒⠂
+       3     │                                                          ┃⡹⠿⠿⠆
+       4    2│ class Cart {                                             ┃⢲⣶⣶⣆⣀⣀    ▊
+       ⋮     │   ⋯ 4 lines, none missed                                 ┃⠜⠒⠒⠒⠒⠒⠒⠒  ▍
+       9     │                                                          ┃⢹⣿⣶⣒⣒⠂    █
+      10    4│   add(name, quantity = 1) {                              ┃⡸⠓⠒⠒      █
+    ~ 11    4│     if (!(name in prices)) {                             ┃⢲⣶⣄⣀⣀⣀
+    ✗ 12    0│       throw new Error(`We don't sell ${name}`)           ┃⡸⠭⠉⠉⠉
+    ✗ 13    0│     }                                                    ┃⢲⣶⣤⣤⣀⣀    ▍
+       ⋮     │     ⋯ 1 line, none missed                                ┊⠘⣿⡿⠿⠟     ▊
+      15    4│   }                                                      ┊⢸⣒⠂       ▌
+      16     │                                                          ┊⢥⣄⣀⣀⣀⡀
+    ✗ 17    0│   remove(name) {                                         ┊⣃⣀⣀⡀
+    ✗ 18    0│     const quantity = this.items.get(name)                ┊
+    ✗ 19    0│     if (quantity > 1) {                                  ┊
+    ✗ 20    0│       this.items.set(name, quantity - 1)                 ┊
+    ✗ 21    0│     } else {                                             ┊
+    ✗ 22    0│       this.items.delete(name)                            ┊
+    ✗ 23    0│     }                                                    ┊
+    ✗ 24    0│   }                                                      ┊
+       ⋮     │   ⋯ 8 lines, none missed                                 ┊
+      33     │                                                          ┊
+     Lines 1–2: 2 lines, none missed  missed code only (-/+) · n next miss · ? help
 
 Code that ran is green, missed code is on red, and text that no run measures is plain. `✗` marks a
-missed line, and `~` one that partly ran, or that ran and has a missed branch. The gutter has each
-line's number and highest count, and the status bar has the exact counts along the cursor's line. In
-the overview, `┃` is the window, and the red gauge is the share of lines that were missed. A title
-or a status that doesn't fit ends in `…`, and never in part of a number. A file's name or path loses
-its start to a `…` first.
+missed line, and `~` marks one that partly ran, or that ran and has a missed branch. Both count as
+missed. Beside the mark are the line's number and its highest count, and the status bar has the
+exact counts along the cursor's line. Each `⋯` is a fold, which says what it hides.
+
+As you scroll, the lines that open the blocks around you stay pinned at the top. On the right is an
+overview of the whole file. There `┃` is the window, and the red gauge is the share of lines that
+were missed.
 
 | Keys | What they do |
 |-|-|
@@ -35,15 +56,60 @@ its start to a `…` first.
 | Space, `b`, `g`, `G` or Page Down, Page Up, Home, End | move by a page, or to an end |
 | `?`, `q` | help, quit |
 
-Missed lines with only blank or unmeasured lines between them are one stop for `n` and `N`. Missed
-code near or beyond the window's edge has its own stops.
+## Use it on your own code
+Run your tests with coverage turned on. Then give the viewer one source file, and any number of
+coverage files, whose runs it adds up. Node writes coverage into the folder that `NODE_V8_COVERAGE`
+names, so this works as it stands:
 
-## Reviewing part of a file
-`--lines FIRST-LAST` chooses those lines, numbered from 1, both ends included. `--lines N` chooses
-one.
+    NODE_V8_COVERAGE=tmp/coverage node -e "new (require('./example/cart.js').Cart)('NZ').total()"
+    tmp/main example/cart.js tmp/coverage/*.json
+
+In your own project, put your tests' command, such as `node --test`, in place of `node -e …`. Empty
+that folder after you edit the source, since the old runs no longer fit it.
+
+For other languages, have your coverage tool write LCOV. The usual commands are `coverage lcov` for
+Python, `lcov --capture` for C and `cargo llvm-cov --lcov` for Rust. Give that file in the same way.
+You can also write a plain list of ranges yourself, as "Coverage files" shows.
+
+The viewer finds the source's runs by their paths. If it can't tell which are yours, add
+`--script src/cart.js` to take every run whose path ends that way.
+
+To review just part of a file, choose its lines. The title then counts only those, `n` and `N` stay
+among them, and zooming out folds the rest:
 
     tmp/main example/cart.js example/nz.json example/au.json --lines 34-45
 
+## What you can rely on
+These are proved for every input:
+- **The counts are exact.** Within one run, a character takes the count of the innermost range that
+  contains it, and separate runs add up exactly.
+- **Text that no run measures is never counted as missed.**
+- **A fold never hides missed code without saying so.** Its label begins with the exact number of
+  missed lines in it.
+- **Zooming out keeps missed code in its context.** A missed line is shown with the lines that open
+  the blocks around it, and with the whole of their conditions. Only the farthest zoom, `--lines` or
+  your own Enter can fold a missed line, and only Enter can take its context away.
+
+The compiler also checks that a path in an LCOV record is only ever looked up, with `stat`. It's
+never used to open a file or to list a folder.
+
+The rest is only tested. That includes reading the files' text, picking the source's runs out of
+them, the keys, and drawing the screen. The program isn't proved never to crash. It also knows no
+language, and finds blocks and conditions by indentation and a few common words. So in some layouts,
+missed code is shown without a condition that guards it.
+
+That's all that you need to start. The rest of this page has the exact rules and their limits, and
+ends with the full lists of what's proved and what's tested.
+
+## Moving about, and `--lines`
+Missed lines with only blank or unmeasured lines between them are one stop for `n` and `N`. Missed
+code near or beyond the window's edge has its own stops.
+
+A title or a status that doesn't fit ends in `…`, and never in part of a number. A file's name or
+path loses its start to a `…` first.
+
+`--lines FIRST-LAST` chooses those lines, numbered from 1, both ends included. `--lines N` chooses
+one.
 - The viewer opens with every line shown, and the cursor on the first chosen line. No line's count,
   mark or tint changes.
 - Every other zoom folds the lines that aren't chosen, and shows or folds the chosen ones as it
@@ -52,46 +118,39 @@ one.
   its conditions, and a case's body keeps the cases that share it. Blank lines may stay too.
 - `n` and `N` go only to missed code in the chosen lines, or to a fold that hides some. A passage
   that begins before them has its stop at its first missed line among them.
-- The title counts only the chosen lines: `1 of 4 measured lines missed · 1 run · lines 7–12`.
+- The title counts only the chosen lines: `1 of 4 measured lines missed · 1 run · lines 7–12`. A
+  fold's label, the pins and the overview go by every line, chosen or not.
 
-A value of any other form, a 0, or a FIRST above LAST ends the program with 2. A line that the source
-lacks ends it with 1, and the message says how many lines there are.
+A value of any other form, a 0, or a FIRST above LAST ends the program with 2. A line that the
+source lacks ends it with 1, and the message says how many lines there are.
 
 ## Coverage files
-Give the source, in UTF-8, and then any number of files of these kinds. Their runs are added up.
+The source has to be in UTF-8. A bad file ends the program with 1, a bad command line
+with 2, and Ctrl-C with 130.
 
-**A plain list** is one run. Each line is `START END COUNT`, and `#` begins a comment. Offsets count
+### Plain lists
+A plain list is one run. Each line is `START END COUNT`, and `#` begins a comment. Offsets count
 Unicode characters from 0, line breaks included, and END is just past the range. A list with no
-range in it is no run. It's left out, and the status bar says so at the start.
+range in it is no run.
 
     printf '0 30 1\n3 9 0  # missed\n' > tmp/run.txt
     tmp/main example/cart.js tmp/run.txt
 
-**V8's JSON** is what Node writes into the folder that `NODE_V8_COVERAGE` names. The viewer picks
-the script whose path ends most like the source's. To choose for yourself, or to add up runs from
-several machines, `--script src/cart.js` takes every script whose path ends that way.
-After billions of turns of a loop, V8 may write a negative count. That refuses the file if its
-script is picked, but the numbers in any other script never do.
+### V8's JSON
+This is what Node writes. Each time that it lists the source's script is one run.
+- After billions of turns of a loop, V8 may write a negative count. That refuses the file if its
+  script is picked, but the numbers in any other script never do.
 - A script that isn't as long as the source is refused. That includes a .ts file that Node ran.
 - A class's static initializers can show as missed, though they ran, if it has no instances.
 
-**LCOV** is any file whose first line, apart from blank lines and `#` comments, begins with `TN:` or
+### LCOV
+A file is LCOV if its first line, apart from blank lines and `#` comments, begins with `TN:` or
 `SF:`. A record goes from `SF:PATH` to `end_of_record`, and only its `DA:` and `BRDA:` lines count.
 Each picked record is one run, unless nothing in it counts.
-- Records are picked as V8's scripts are, in one choice among both. But first a record's path is
-  looked up. If it leads to the source, it's the source's own path, and if it leads to another file,
-  the record is left out. `--script` goes only by the path as written. Without it, two rules apply
-  to a record that has the source's file name. Any other is looked up just from the current folder.
-  1. A relative path is looked up from the LCOV file's own folder, then from each folder above that,
-     and last from the current folder. The first place that has it decides.
-  2. A path that leads nowhere is left out if it fits another file better. That's when one of its
-     endings, with more names than it shares with the source's real path, leads to another file from
-     a folder that's above the source, at any height. So `/ci/packages/api/src/index.js` isn't taken
-     for packages/web/src/index.js, as long as packages/api/src/index.js is there.
-- `DA:LINE,COUNT` gives a count to a whole line, numbered from 1, and two for one line add up. A line
-  that the record doesn't name isn't measured by that run.
-- `BRDA:LINE,BLOCK,BRANCH,TAKEN` names a branch by its first three fields. A TAKEN of `-` is 0, and a
-  BLOCK that begins with `e` is for an exception, and doesn't count. A line with branches but no
+- `DA:LINE,COUNT` gives a count to a whole line, numbered from 1, and two for one line add up. A
+  line that the record doesn't name isn't measured by that run.
+- `BRDA:LINE,BLOCK,BRANCH,TAKEN` names a branch by its first three fields. A TAKEN of `-` is 0, and
+  a BLOCK that begins with `e` is for an exception, and doesn't count. A line with branches but no
   `DA:` gets the sum of their TAKENs.
 - A branch is missed if no run took it. A line that ran and has one counts as missed, unless it's
   blank. It stays green, and the status bar says why: `Line 2: ran 3×, branches missed: 1 of 2`.
@@ -110,6 +169,28 @@ LCOV has these limits:
   does a run from a tool or a build that names the same branch differently.
 - The viewer can't show where in its line a missed branch is.
 - A file that's cut short between two records looks whole.
+
+### Which runs are the source's
+A plain list always is. Of V8's scripts and LCOV's records, in one choice among both, the viewer
+picks those with the source's file name whose path ends most like its own. If that isn't the
+source's own path, the status bar names it at the start, and it also counts the files of any kind
+that were left out for having no run. It's an error if two paths match equally well, or if no file
+has a run.
+
+To choose for yourself, or to add up runs from several machines, `--script PATH` takes every script
+and record whose path ends in PATH, and looks none of them up.
+
+Without `--script`, a record's path is looked up first. If it leads to the source, it's the source's
+own path, and if it leads to another file, the record is left out. Two rules apply to a record that
+has the source's file name. Any other is looked up just from the current folder.
+1. A relative path is looked up from the LCOV file's own folder, then from each folder above that,
+   and last from the current folder. The first place that has it decides.
+2. A path that leads nowhere is left out if it fits another file better. That's when one of its
+   endings, with more names than it shares with the source's real path, leads to another file from
+   a folder that's above the source, at any height. So `/ci/packages/api/src/index.js` isn't taken
+   for packages/web/src/index.js, as long as packages/api/src/index.js is there.
+
+Picking has these limits:
 - Only the best match counts. A file that has both `SF:one.c` and `SF:/ci/one.c` loses the second
   with no notice, unless `--script` takes both.
 - Only `/` separates the names in a path.
@@ -152,8 +233,8 @@ alone, or belongs to a `/* … */` comment that has its lines to itself.
 
 **A comment at the end of a line** is left out when the rules below read that line. It follows a
 space, `{` or `;`, outside quotes, and begins with `/*`, with `#` and a space, or with `//`.
-- Python divides with `//`, so that only counts if the code before it ends in `{`, `(`, `:`, `;`, `,`,
-  `&` or `|`. Any other comment is read as code, as in `if (a) // why`. So `if (a) // sad :(`
+- Python divides with `//`, so that only counts if the code before it ends in `{`, `(`, `:`, `;`,
+  `,`, `&` or `|`. Any other comment is read as code, as in `if (a) // why`. So `if (a) // sad :(`
   leaves a bracket open, which can hide the next block's opening line.
 
 **The condition** of an `if`, `elif`, `else if`, `while` or `for` runs on to the next line while a
@@ -212,12 +293,9 @@ cases together. The first and the last are pinned above the body, and none betwe
   unless it's a `{` that starts their body.
 - If the last case's own line begins an `if` or a `try`, a later branch of that is pinned instead.
 
-## What's proved
-These limits apply to all of the rules below:
-- The program isn't proved never to crash.
-- Picking the source's runs out of the files, and drawing the screen, are only tested.
-- A comment, condition, block or heading is one that "How blocks are found" gives, which may be less
-  than the language means by it. So missed code can be shown without a condition that guards it.
+## What's proved, in full
+The limits in "What you can rely on" apply to all of this. A comment, condition, block or heading is
+one that "How blocks are found" gives, which may be less than the language means by it.
 
 **Counts**
 - A plain list is accepted just when each of its lines is blank, a comment or a range that fits the
@@ -229,12 +307,13 @@ These limits apply to all of the rules below:
 - Within one run, each character takes the count of the innermost range that contains it, by the
   offsets that the file gives. Of two equal ranges, that's the later one.
 - Runs add up exactly, and a character has no count only if no run covers it.
-- An LCOV record gives each line that it names the sum of its `DA:` counts, or of its TAKENs if it has
-  none, and gives no other line a count. It's refused if a sum is too large, and is no run if no line
-  counts. Finding where the record ends, reading its lines, and refusing one that the source lacks
-  are only tested.
+- An LCOV record gives each line that it names the sum of its `DA:` counts, or of its TAKENs if it
+  has none, and gives no other line a count. It's refused if a sum is too large, and is no run if no
+  line counts. Finding where the record ends, reading its lines, and refusing one that the source
+  lacks are only tested.
 - A line has a missed branch just when some run names a branch there that no run took, in whatever
-  order the runs come. Gathering each record's branches, and the numbers in `1 of 2`, are only tested.
+  order the runs come. Gathering each record's branches, and the numbers in `1 of 2`, are only
+  tested.
 - A line counts as missed exactly when something on it other than white space has a count of 0, or
   has a higher count and the line has a missed branch. So a line that no run measures is never a
   missed one, and nor is a blank line. Which characters are white space is only tested.
@@ -279,21 +358,19 @@ These limits apply to all of the rules below:
 - No code is shown but what the zoom asks for, its headings, and the rest of their statements.
 
 **With `--lines`**
-- `n` and `N` never move the cursor to a row that has no missed line among those chosen. That they
-  find every stop, and scroll sideways only on a chosen line, is only tested.
-- Once the files are read, neither the choice nor any key changes a line's count, or whether it ran
-  or was missed.
-- Until something is folded or opened by hand:
-  - The closest zoom is as it is without the option, and so is each chosen line at every zoom. No
-    line is shown that the zoom would otherwise fold.
-  - A missed line is shown only with all of its headings, and with every line of its own condition
-    and of each one around it.
-  - Zooming out folds the code that isn't chosen. All that may stay are cases above the choice, and
-    the statements around a missed line that's shown, if that line is chosen or is such a case. Which
-    of those stay, beyond the headings and conditions, is only tested. So is that a body keeps the
-    cases that share it.
+- Choosing lines changes no line's count, or whether it ran or was missed. Nor does any key.
+- `n` and `N` never move the cursor to a row that has no missed line among those chosen.
 
-## What's only tested
+**Zooming with `--lines`,** until something is folded or opened by hand
+- The closest zoom is the same as without the option.
+- At the other zooms, the option only folds more lines, and never a chosen one.
+- A missed line that's shown still has all of its headings, and every line of its own condition and
+  of each one around it.
+- Zooming out folds all the code that isn't chosen, with two exceptions. A `case` line above the
+  choice may stay. So may the statements around a missed line that's shown, if that line is chosen
+  or is such a `case`.
+
+## What's only tested, in full
 - Reading the files, decoding JSON, picking V8's script and finding its length, and that each run is
   added once, with its offsets read in the right unit. So is the notice of files that have no run.
 - Telling LCOV from the other kinds, finding its records, looking up their paths and picking them.
@@ -311,10 +388,18 @@ These limits apply to all of the rules below:
 - That a byte-order mark at the source's start changes no comment, condition or block.
 - The keys, scrolling, and where stepping finds the next missed code.
 - Reading the value of `--lines`, where the cursor starts, and the title's totals.
-- Size. A million lines with 400,000 ranges open in under a second, and a key then takes from 2 to
-  50 ms. A key takes up to half a second on a minified line of several megabytes, or to step over a
-  million missed lines in a row. Shared among 2,000 runs, those ranges open in under two seconds.
-  A million measured lines in 100 MB of LCOV open in under a second, or in two or three if that's
-  filled with their own runs or branches, or with two million other records. Those can take a few
-  times as long if they have the source's file name, and their first name is in several of the
-  folders to look in. With `--lines`, a zoom of a million lines takes up to about 100 ms.
+- With `--lines`, that `n` and `N` find every stop and scroll sideways only on a chosen line, that a
+  body keeps the cases that share it, and which lines stay beyond the headings and conditions.
+- That a million lines can be opened and moved through.
+
+## Speed
+These were measured by hand, and vary with the machine.
+- A million lines with 400,000 ranges open in under a second, or in under two if the ranges are
+  shared among 2,000 runs.
+- A key then takes up to about 50 ms, or about 100 ms to zoom with `--lines`. It takes up to half a
+  second on a minified line of several megabytes, or to step over a million missed lines in a row.
+- A million measured lines in 100 MB of LCOV open in about a second, if the rest of the file is
+  other sources' records of ordinary size.
+- LCOV with millions of branches or of tiny records takes several seconds. 93 MB with 2.4 million
+  one-line runs has taken from 4 to 10. Other sources' records are slowest if they have the source's
+  file name, and their first name is in several of the folders to look in.
