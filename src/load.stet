@@ -51,7 +51,8 @@ fn Runs.add(edit self, file: Size, take counts: Counts, take outcomes: List<Outc
 
 // A list is always the source's. Scripts and records can't be picked until every file is read.
 fn read_runs(text: Str, coverage: [cli.File], target: Target) -> Runs {
-  // A path from a record only ever gets a stat. The other two take files from the command line.
+  // A path from a record only ever gets a stat. `read_file` and `Places.new` do more, but the only
+  // paths that they're given are from the command line.
   claim never uses files except [io.stat, read_file, lookup.Places.new]
 
   characters = Offsets.new(text, :character)

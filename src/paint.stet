@@ -109,12 +109,12 @@ fn code(listing: Listing, index: Size, stretches: [Stretch], columns: Size, left
     text = listing.text[stretch.start..stretch.end]
     style = tint(stretch, listing.lines[index])
 
-    // Indentation isn't tinted. That's ASCII white space alone, so a no-break space is.
+    // Indentation isn't tinted. Only ASCII counts as that, so a no-break space has its tint.
     (blanks, rest) = spaces.split_ascii_blanks(text)
     column = put(edit frame, blanks, column, left, if is_indentation { Style {} } else { style })
     if not rest.is_empty() { is_indentation = false }
 
-    // But no white space of any kind turns an edge red, so find where the code itself is.
+    // Missed white space of any kind never turns an edge red, so find where the code itself is.
     (before, middle, after) = spaces.around_code(rest)
     start = put(edit frame, before, column, left, style)
     end = put(edit frame, middle, start, left, style)
